@@ -1,0 +1,36 @@
+// A short check of the built server, on real sockets and files.
+import exec
+import json { Json }
+import settings
+import web
+
+data Joined is Json { token: Text }
+data Saved is Json { id: Text }
+
+// Starts the server, and waits until it says that it's ready.
+fn start() -> exec.Child {
+  program = settings.program("PROGRAM") else panic("PROGRAM isn't set")
+  options = exec.Start {
+    output: :pipe,
+    error: :inherit,
+    overrides: exec.any_environment(),
+    settings: [
+      exec.EnvVar { name: "ADMIN_NAME", value: "admin" },
+      exec.EnvVar { name: "ADMIN_PASSWORD", value: "a long password" },
+    ],
+  }
+
+  :started(server) = exec.start(program, options) else panic("the server didn't start")
+  if Exec.stream(server, :output)?.next() is none { panic("the server didn't start") }
+  server
+}
+
+fn main() {
+  url = settings.url("URL") else panic("URL isn't set")
+  var api = web.Client { site: web.site(url) }
+  server = start()
+  token = api.post_json<Joined>("/login", `{"name":"admin","password":"a long password"}`).token
+  api.auth = web.bearer_from_secret(copy token, url)
+  _ = api.post_json<Saved>("/receipts", `{"name":"Beans","product":"111","quantity":100}`)
+  if exec.stop(server, :term, 10s) is not :exited(0) { panic("the server didn't stop cleanly") }
+}
