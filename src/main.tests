@@ -1,4 +1,5 @@
 // These tests run the real server on a simulated network, disk and clock.
+import json
 import server/scenarios { TestClient, anonymous, as_user, kill, start, stored_rows }
 
 const admin_settings: [Text] = ["ADMIN_NAME=admin", "ADMIN_PASSWORD=admin password"]
@@ -8,6 +9,12 @@ fn with_server(scene: fn()) { scenarios.run(main, settings: admin_settings, scen
 fn log_in(name: Str) -> TestClient {
   as_user(name)
     .with_login(anonymous().post("/login", "name={name}&password={name}+password", :form))
+}
+
+// `kind` is "pantries" or "coordinators". Returns the new account's id.
+fn add_account(by: TestClient, kind: Str, name: Str) -> Text {
+  body = json.object().put("name", name).put("password", "{name} password").finish()
+  by.post("/{kind}", body).text_at("id")
 }
 
 const beans = `{"name":"Beans","product":"111","lot":"A150","quantity":100}`
@@ -23,5 +30,38 @@ test "a receipt is saved once for each idempotency key, and survives a crash" wi
     kill()
     start([])
     expect stored_rows("receipts").size == 1
+  })
+}
+
+test "the admin adds and removes coordinators, who add pantries" with scenarios {
+  with_server(() => {
+    admin = log_in("admin")
+    ann_id = add_account(admin, "coordinators", "ann")
+    ann = log_in("ann")
+    north_id = add_account(ann, "pantries", "north")
+    expect ann.get("/pantries").text_at("pantries.0.id") == north_id
+    expect admin.get("/coordinators").text_at("coordinators.0.id") == ann_id
+    expect log_in("north").post("/receipts", beans).status() == 403
+    expect ann.post("/coordinators", `{"name":"bo","password":"a long password"}`).status() == 403
+    expect admin.delete("/coordinators/{north_id}").status() == 404
+
+    expect ann.post("/receipts", beans).status() == 201
+    expect admin.delete("/coordinators/{ann_id}").status() == 204
+    expect ann.post("/receipts", beans).status() == 401
+  })
+}
+
+test "a pantry changes its password, and a coordinator can reset it" with scenarios {
+  with_server(() => {
+    admin = log_in("admin")
+    north_id = add_account(admin, "pantries", "north")
+    change = `{"old_password":"north password","password":"only we know"}`
+    north = as_user("north").with_login(log_in("north").put("/password", change))
+    expect anonymous().post("/login", "name=north&password=north+password", :form).status() == 401
+
+    reset = `{"password":"north password"}`
+    expect admin.put("/pantries/{north_id}/password", reset).status() == 204
+    expect north.post("/logout", "").status() == 401
+    expect log_in("north").post("/logout", "").status() == 204
   })
 }

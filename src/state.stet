@@ -17,7 +17,13 @@ pub data Label { product: Code, lot: Code? = none, date: Date? = none }
 // Some units of one product that arrived together, with the same label.
 pub data Receipt { name: Name, donor: Name?, label: Label, quantity: Quantity, at: Moment }
 
-pub type State { pub receipts: store.Table<Text, Receipt> = store.Table() }
+pub data Pantry { name: Text }
+
+pub type State {
+  pub pantries: store.Table<Text, Pantry> = store.Table(),  // by the id of the pantry's account
+  pub receipts: store.Table<Text, Receipt> = store.Table(),
+}
+
 pub State is store.Tables
 
 pub const database = saved_state.Database<State>.new()
@@ -26,15 +32,17 @@ pub State is saved_state.Stored {
   keeps_members = true
 
   fn rules(before: State, after: State, edit tx: Tx) {
-    State { receipts } = after  // A new table won't compile until it's listed here.
+    State { pantries, receipts } = after  // A new table won't compile until it's listed here.
 
-    is_unchanged = receipts.all_changes(before.receipts, (_, _, _) => false)
+    is_unchanged = pantries.all_changes(before.pantries, (_, _, _) => false)
+      and receipts.all_changes(before.receipts, (_, _, _) => false)
     tx.guard_rule(
       "only a coordinator changes the records",
       tx.role >= coordinator_role or is_unchanged,
     )
 
-    history_is_fixed = receipts.all_old_rows(before.receipts, _ => false)
+    history_is_fixed = pantries.all_old_rows(before.pantries, _ => false)
+      and receipts.all_old_rows(before.receipts, _ => false)
     kept_history = tx.keeps_rule("history is never rewritten", history_is_fixed)
     proved require kept_history
   }
