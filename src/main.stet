@@ -11,10 +11,12 @@ import server/members
 import server/saved_state
 import ./accounts
 import ./state { admin_role, coordinator_role, database }
+import ./stock
 import ./warehouse
 
 fn add_routes(edit router: http.Router<Text>) {
   accounts.add_routes(edit router)
+  stock.add_routes(edit router)
   warehouse.add_routes(edit router)
   router.health("/healthz", () => true)
 }

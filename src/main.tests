@@ -1,6 +1,6 @@
 // These tests run the real server on a simulated network, disk and clock.
 import json
-import server/scenarios { TestClient, anonymous, as_user, kill, start, stored_rows }
+import server/scenarios { Reply, TestClient, anonymous, as_user, kill, start }
 
 const admin_settings: [Text] = ["ADMIN_NAME=admin", "ADMIN_PASSWORD=admin password"]
 
@@ -17,6 +17,11 @@ fn add_account(by: TestClient, kind: Str, name: Str) -> Text {
   by.post("/{kind}", body).text_at("id")
 }
 
+fn discard(by: TestClient, stock: Str, quantity: Int) -> Reply {
+  body = json.object().put("stock", stock).put("quantity", quantity).put("reason", "Dented")
+  by.post("/discards", body.finish())
+}
+
 const beans = `{"name":"Beans","product":"111","lot":"A150","quantity":100}`
 
 test "a receipt is saved once for each idempotency key, and survives a crash" with scenarios {
@@ -29,7 +34,7 @@ test "a receipt is saved once for each idempotency key, and survives a crash" wi
 
     kill()
     start([])
-    expect stored_rows("receipts").size == 1
+    expect admin.get("/stock").int_at("stock.size") == 1
   })
 }
 
@@ -63,5 +68,24 @@ test "a pantry changes its password, and a coordinator can reset it" with scenar
     expect admin.put("/pantries/{north_id}/password", reset).status() == 204
     expect north.post("/logout", "").status() == 401
     expect log_in("north").post("/logout", "").status() == 204
+  })
+}
+
+test "only what's on hand can be discarded" with scenarios {
+  with_server(() => {
+    admin = log_in("admin")
+    id = admin.post("/receipts", beans).text_at("id")
+    expect discard(admin, id, 30).status() == 201
+    expect discard(admin, id, 71).text_at("error") == "not_enough"
+    expect discard(admin, id, 71).text_at("field") == "stock.{id}"
+    expect discard(admin, id, 0).status() == 400
+    expect discard(admin, "nothing", 1).status() == 404
+
+    stock = admin.get("/stock/{id}")
+    expect (stock.int_at("on_hand"), stock.int_at("discarded")) == (70, 30)
+    expect stock.text_at("contents.0.label.lot") == "A150"
+
+    expect discard(admin, id, 70).status() == 201
+    expect admin.get("/stock").int_at("stock.size") == 0
   })
 }

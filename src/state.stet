@@ -17,25 +17,67 @@ pub data Label { product: Code, lot: Code? = none, date: Date? = none }
 // Some units of one product that arrived together, with the same label.
 pub data Receipt { name: Name, donor: Name?, label: Label, quantity: Quantity, at: Moment }
 
+// Some packages that all hold the same things: a receipt's loose units, or one repacking's boxes.
+// The API calls it stock. The counts are of packages.
+pub data Batch {
+  name: Name,
+  contents: Map<Text, Size>,  // how many units of each receipt are in one package
+  on_hand: Size,
+  discarded: Size = 0,
+}
+
+pub data Discard { batch: Text, quantity: Quantity, reason: Name, at: Moment }
+
 pub data Pantry { name: Text }
 
 pub type State {
   pub pantries: store.Table<Text, Pantry> = store.Table(),  // by the id of the pantry's account
   pub receipts: store.Table<Text, Receipt> = store.Table(),
+  pub batches: store.Table<Text, Batch> = store.Table(),
+  pub discards: store.Table<Text, Discard> = store.Table(),
 }
 
 pub State is store.Tables
 
 pub const database = saved_state.Database<State>.new()
 
+// Looks up an id that another row holds. Receipts are never removed.
+pub fn State.receipt(self, id: Str) -> Receipt {
+  @receipts.get(id) else panic("a row names a receipt that doesn't exist")
+}
+
+// How many of a receipt's units are in this batch's packages, wherever those are now.
+pub spec fn Batch.units_of(self, receipt: Str) -> Int {
+  (@contents.get(receipt) else 0) * (@on_hand + @discarded)
+}
+
+// Every unit that was received is counted once.
+pub spec fn State.is_balanced(self) -> Bool {
+  every id: Text {
+    @batches.sum(batch => batch.units_of(id)) == (@receipts.row(id)?.quantity else 0)
+  }
+}
+
+pub proof fn new_state_is_balanced() { claim State {}.is_balanced() }
+
+fn is_same<K: store.SavedKey, V: Copy + Owned + Equal, In: store.Place<V>, By: store.Indexes<K, V>>(
+  after: store.Table<K, V, In, By>,
+  before: store.Table<K, V, In, By>,
+) -> Bool {
+  after.all_changes(before, (_, _, _) => false)
+}
+
 pub State is saved_state.Stored {
   keeps_members = true
 
   fn rules(before: State, after: State, edit tx: Tx) {
-    State { pantries, receipts } = after  // A new table won't compile until it's listed here.
+    // A new table won't compile until it's listed here.
+    State { pantries, receipts, batches, discards } = after
 
-    is_unchanged = pantries.all_changes(before.pantries, (_, _, _) => false)
-      and receipts.all_changes(before.receipts, (_, _, _) => false)
+    is_unchanged = is_same(pantries, before.pantries)
+      and is_same(receipts, before.receipts)
+      and is_same(batches, before.batches)
+      and is_same(discards, before.discards)
     tx.guard_rule(
       "only a coordinator changes the records",
       tx.role >= coordinator_role or is_unchanged,
@@ -43,7 +85,27 @@ pub State is saved_state.Stored {
 
     history_is_fixed = pantries.all_old_rows(before.pantries, _ => false)
       and receipts.all_old_rows(before.receipts, _ => false)
+      and discards.all_old_rows(before.discards, _ => false)
+      and batches.all_changes(before.batches, (_, was, now) => {
+        was is none or now?.contents == was?.contents
+      })
+
     kept_history = tx.keeps_rule("history is never rewritten", history_is_fixed)
     proved require kept_history
+
+    discards_add_up = discards.totals_match(
+      before.discards,
+      key: discard => discard.batch,
+      amount: discard => discard.quantity,
+      totals: batches,
+      totals_before: before.batches,
+      total: batch => batch.discarded,
+    )
+    kept_discards = tx.keeps_rule("what's counted as discarded was discarded", discards_add_up)
+    proved require kept_discards
+
+    if not tx.skips_proof {
+      proved require if before.is_balanced() { after.is_balanced() }
+    }
   }
 }

@@ -1,5 +1,6 @@
 // These tests break each rule in `State.rules` on purpose. The routes never do, so nothing else
 // would notice if a rule were weakened or removed.
+import ./ledger
 
 fn receipt(quantity: Quantity) -> Receipt {
   label = Label { product: "111" }
@@ -9,19 +10,30 @@ fn receipt(quantity: Quantity) -> Receipt {
 // Returns the name of the rule that this edit breaks, or "" if it breaks none.
 fn broken_rule(make_edit: fn(edit State), role: Int = coordinator_role) -> Text {
   var before = State {}
-  before.receipts.insert("beans", receipt(10))
+  ledger.receive(edit before, "beans", receipt(10))
   var after = copy before, tx = saved_state.fake_tx("ann", Moment.epoch(), role: role)
   make_edit(edit after)
   saved_state.run_rules(before, after, edit tx)
   tx.broken_rule.map(e => "{e.text()}") else ""
 }
 
+fn edit_beans(edit state: State, change: fn(edit Batch)) {
+  expect state.batches.update("beans", change)
+}
+
 test "only a coordinator changes the records" {
-  expect broken_rule(state => state.receipts.insert("more", receipt(5))) == ""
-  expect broken_rule(state => state.receipts.insert("more", receipt(5)), role: 0)
+  expect broken_rule(state => ledger.receive(edit state, "more", receipt(5))) == ""
+  expect broken_rule(state => ledger.receive(edit state, "more", receipt(5)), role: 0)
     == "only a coordinator changes the records"
 }
 
 test "history is never rewritten" {
   expect broken_rule(state => state.receipts.remove("beans")) == "history is never rewritten"
+  expect broken_rule(state => edit_beans(edit state, batch => batch.contents.clear()))
+    == "history is never rewritten"
+}
+
+test "what's counted as discarded was discarded" {
+  expect broken_rule(state => edit_beans(edit state, batch => batch.discarded = 1))
+    == "what's counted as discarded was discarded"
 }

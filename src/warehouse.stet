@@ -3,9 +3,13 @@ import json { Json }
 import time { Date }
 import server/http { Created, Reply, Request, Response, Staff }
 import server/verbs { Verbs }
-import ./state { Code, database, Label, Name, Quantity, Receipt }
+import ./ledger
+import ./state { Code, database, Discard, Label, Name, Quantity, Receipt }
 
-pub fn add_routes(edit router: http.Router<Text>) { router.write("POST /receipts", receive) }
+pub fn add_routes(edit router: http.Router<Text>) {
+  router.write("POST /receipts", receive)
+  router.write("POST /discards", discard)
+}
 
 data Saved is Json { id: Text }
 
@@ -30,7 +34,18 @@ fn receive(caller: Staff<Text>, request: Request, new: NewReceipt) -> Response {
       at: tx.now,
     }
 
-    state.receipts.insert(id, receipt)
+    ledger.receive(edit state, id, receipt)
+    Created(Saved { id }).respond()
+  })
+}
+
+data NewDiscard is Json { stock: Text, quantity: Quantity, reason: Name }
+
+fn discard(caller: Staff<Text>, request: Request, new: NewDiscard) -> Response {
+  database.write(request, caller, (state, tx) => {
+    id = tx.new_id()
+    discarded = Discard { batch: new.stock, quantity: new.quantity, reason: new.reason, at: tx.now }
+    ledger.discard(edit state, id, discarded)
     Created(Saved { id }).respond()
   })
 }

@@ -1,0 +1,49 @@
+// The routes that show the warehouse's stock.
+import error
+import json { Json }
+import server/http { Request, Staff }
+import server/verbs { Verbs }
+import ./state { Batch, database, Label, State }
+
+pub fn add_routes(edit router: http.Router<Text>) {
+  router.read("GET /stock", list)
+  router.read("GET /stock/:id", show)
+}
+
+// `units` is how many are in one package.
+data Content { receipt: Text, name: Text, donor: Text?, label: Label, units: Int }
+data Stock is Json { id: Text, name: Text, on_hand: Int, discarded: Int, contents: List<Content> }
+
+fn describe(state: State, id: Str, batch: Batch) -> Stock {
+  contents = batch.contents.map((receipt_id, units) => {
+    receipt = state.receipt(receipt_id)
+    Content {
+      receipt: receipt_id,
+      name: receipt.name,
+      donor: receipt.donor,
+      label: receipt.label,
+      units,
+    }
+  })
+
+  Stock { id, name: batch.name, on_hand: batch.on_hand, discarded: batch.discarded, contents }
+}
+
+type PageSize = Int where 1 <= it <= 200
+data Wanted is http.Query { from: Text = "", limit: PageSize = 50 }
+data StockPage is Json { stock: List<Stock>, next: Text? }
+
+// Lists what's on hand, oldest first.
+fn list(_: Staff<Text>, request: Request, wanted: Wanted) -> StockPage {
+  database.read(request, state => {
+    page = state.batches.all().page(wanted.from, wanted.limit, (id, batch) => {
+      if batch.on_hand > 0 { some(describe(state, id, batch)) } else { none }
+    })
+
+    StockPage { stock: page.items, next: page.next }
+  })
+}
+
+fn show(_: Staff<Text>, request: Request, id: Str) -> Stock {
+  database.read(request, state => describe(state, id, error.found(state.batches.get(id))))
+}
