@@ -1,15 +1,96 @@
 // The moves that stock can make. Each claims that it neither loses nor invents a unit. One that
 // fails may have edited the State, and relies on the store to undo that.
 import error
-import ./state { Batch, Discard, Quantity, Receipt, State }
+import ./state { Batch, Discard, Quantity, Receipt, Repacking, State }
+
+pub const max_receipts_in_a_box = 200
 
 // A receipt's loose units are a batch, under the receipt's own id.
 pub fn receive(edit state: State, id: Str, take receipt: Receipt) {
   claim if (old state).is_balanced() { state.is_balanced() }
 
-  contents = Map<Text, Size>.of_pairs([(copy id, 1)])
+  contents = one_unit_of(id)
   state.batches.insert(id, Batch { name: receipt.name, contents, on_hand: receipt.quantity })
   state.receipts.insert(id, receipt)
+}
+
+// The boxes are a new batch, under the repacking's id. Boxes that go into them are recorded by
+// their receipts, so a recall finds its units in one step however often they've been repacked.
+pub fn repack(edit state: State, id: Str, take repacking: Repacking) {
+  claim if succeeds and (old state).is_balanced() { state.is_balanced() }
+
+  var contents = Map<Text, Size>()
+  for portion in repacking.each_box {
+    invariant every receipt: Text {
+      state.units_of(receipt) + (contents.get(receipt) else 0) * repacking.quantity
+        == (old state).units_of(receipt)
+    }
+    invariant every key: Text {
+      identical(state.batches.row(key)?.contents, (old state).batches.row(key)?.contents)
+    }
+
+    needed = portion.quantity * repacking.quantity
+    var source = in_stock(state, portion.batch, needed)
+    add_contents(edit contents, source.contents, portion.quantity)
+    source.on_hand -= needed
+    state.batches.put(portion.batch, source)
+  }
+
+  if contents.size > max_receipts_in_a_box {
+    fail error.conflict("a box can hold units of at most 200 receipts", code: "too_mixed")
+  }
+
+  state.batches.insert(id, Batch { name: repacking.name, contents, on_hand: repacking.quantity })
+  state.repackings.insert(id, repacking)
+}
+
+fn add_contents(edit box: Map<Text, Size>, package: Map<Text, Size>, count: Quantity) {
+  claim every receipt: Text {
+    (box.get(receipt) else 0)
+      == ((old box).get(receipt) else 0) + (package.get(receipt) else 0) * count
+  }
+
+  for receipt, units in package { box[receipt] = (box.get(receipt) else 0) + units * count }
+}
+
+// Empties boxes all the way, so that their units are loose under their receipts again.
+pub fn unpack(edit state: State, id: Str, quantity: Quantity) {
+  claim if succeeds and (old state).is_balanced() { state.is_balanced() }
+
+  var boxes = in_stock(state, id, quantity)
+  if not state.repackings.has(id) {
+    fail about(id, error.conflict("only repacked boxes can be unpacked", code: "not_a_box"))
+  }
+
+  boxes.on_hand -= quantity
+  boxes.unpacked += quantity
+  state.batches.put(id, boxes)
+  for receipt, units in boxes.contents {
+    invariant every each: Text {
+      state.units_of(each)
+          + (if _rest.has(each) { (boxes.contents.get(each) else 0) * quantity } else { 0 })
+        == (old state).units_of(each)
+    }
+
+    put_back(edit state, receipt, units * quantity)
+  }
+}
+
+fn put_back(edit state: State, receipt: Str, units: Size) {
+  claim every each: Text {
+    state.units_of(each) == (old state).units_of(each) + if each == receipt { units } else { 0 }
+  }
+
+  var loose = state.batch(receipt)
+  if loose.contents != one_unit_of(receipt) { panic("a receipt's batch holds its loose units") }
+  loose.on_hand += units
+  state.batches.put(receipt, loose)
+}
+
+fn one_unit_of(receipt: Str) -> Map<Text, Size> {
+  var contents = Map<Text, Size>()
+  contents[receipt] = 1
+  contents
 }
 
 pub fn discard(edit state: State, id: Str, take discarded: Discard) {

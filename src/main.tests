@@ -17,11 +17,29 @@ fn add_account(by: TestClient, kind: Str, name: Str) -> Text {
   by.post("/{kind}", body).text_at("id")
 }
 
+data Item is json.Json { stock: Text, quantity: Int }
+
+fn items(pairs: [(Text, Int)]) -> List<Item> {
+  pairs.map(((stock, quantity)) => Item { stock, quantity })
+}
+
+fn repack(by: TestClient, quantity: Int, each_box: [(Text, Int)]) -> Reply {
+  body = json.object().put("name", "Family box").put("quantity", quantity)
+  by.post("/repackings", body.put("each_box", items(each_box)).finish())
+}
+
+fn unpack(by: TestClient, stock: Str, quantity: Int) -> Reply {
+  by.post("/unpackings", json.encode(Item { stock, quantity }))
+}
+
+fn on_hand(by: TestClient, stock: Str) -> Int { by.get("/stock/{stock}").int_at("on_hand") }
+
 fn discard(by: TestClient, stock: Str, quantity: Int) -> Reply {
   body = json.object().put("stock", stock).put("quantity", quantity).put("reason", "Dented")
   by.post("/discards", body.finish())
 }
 
+const rice = `{"name":"Rice","product":"222","quantity":100}`
 const beans = `{"name":"Beans","product":"111","lot":"A150","quantity":100}`
 
 test "a receipt is saved once for each idempotency key, and survives a crash" with scenarios {
@@ -87,5 +105,36 @@ test "only what's on hand can be discarded" with scenarios {
 
     expect discard(admin, id, 70).status() == 201
     expect admin.get("/stock").int_at("stock.size") == 0
+  })
+}
+
+test "boxes are repacked into other boxes, and unpacked to loose units" with scenarios {
+  with_server(() => {
+    admin = log_in("admin")
+    cans = admin.post("/receipts", beans).text_at("id")
+    bags = admin.post("/receipts", rice).text_at("id")
+    boxes = repack(admin, 10, [(cans, 3), (bags, 1)]).text_at("id")
+    crates = repack(admin, 4, [(boxes, 2), (cans, 1)]).text_at("id")
+    expect [cans, bags, boxes, crates].map(id => on_hand(admin, id)) == [66, 90, 2, 4]
+
+    crate = admin.get("/stock/{crates}")
+    expect (crate.text_at("contents.0.receipt"), crate.int_at("contents.0.units")) == (cans, 7)
+    expect crate.text_at("made_from.0.stock") == boxes
+
+    expect unpack(admin, crates, 3).status() == 204
+    expect [cans, bags, boxes, crates].map(id => on_hand(admin, id)) == [87, 96, 2, 1]
+    expect unpack(admin, crates, 2).text_at("error") == "not_enough"
+    expect unpack(admin, cans, 1).text_at("error") == "not_a_box"
+  })
+}
+
+test "a repacking that runs short takes nothing" with scenarios {
+  with_server(() => {
+    admin = log_in("admin")
+    cans = admin.post("/receipts", beans).text_at("id")
+    expect repack(admin, 10, [(cans, 6), (cans, 5)]).text_at("error") == "not_enough"
+    expect repack(admin, 1_000_000_000, [(cans, 1_000_000_000)]).text_at("error") == "not_enough"
+    expect repack(admin, 10, []).status() == 400
+    expect on_hand(admin, cans) == 100
   })
 }

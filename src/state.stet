@@ -17,6 +17,11 @@ pub data Label { product: Code, lot: Code? = none, date: Date? = none }
 // Some units of one product that arrived together, with the same label.
 pub data Receipt { name: Name, donor: Name?, label: Label, quantity: Quantity, at: Moment }
 
+pub data Portion { batch: Text, quantity: Quantity }
+
+// `quantity` boxes were made, and each was given the same portions.
+pub data Repacking { name: Name, each_box: List<Portion>, quantity: Quantity, at: Moment }
+
 // Some packages that all hold the same things: a receipt's loose units, or one repacking's boxes.
 // The API calls it stock. The counts are of packages.
 pub data Batch {
@@ -24,6 +29,7 @@ pub data Batch {
   contents: Map<Text, Size>,  // how many units of each receipt are in one package
   on_hand: Size,
   discarded: Size = 0,
+  unpacked: Size = 0,  // boxes that were emptied, whose units are loose again
 }
 
 pub data Discard { batch: Text, quantity: Quantity, reason: Name, at: Moment }
@@ -33,7 +39,8 @@ pub data Pantry { name: Text }
 pub type State {
   pub pantries: store.Table<Text, Pantry> = store.Table(),  // by the id of the pantry's account
   pub receipts: store.Table<Text, Receipt> = store.Table(),
-  pub batches: store.Table<Text, Batch> = store.Table(),
+  pub repackings: store.Table<Text, Repacking> = store.Table(),
+  pub batches: store.Table<Text, Batch> = store.Table(),  // by receipt or repacking
   pub discards: store.Table<Text, Discard> = store.Table(),
 }
 
@@ -41,9 +48,13 @@ pub State is store.Tables
 
 pub const database = saved_state.Database<State>.new()
 
-// Looks up an id that another row holds. Receipts are never removed.
+// These look up an id that another row holds. Rows are never removed.
 pub fn State.receipt(self, id: Str) -> Receipt {
   @receipts.get(id) else panic("a row names a receipt that doesn't exist")
+}
+
+pub fn State.batch(self, id: Str) -> Batch {
+  @batches.get(id) else panic("a row names a batch that doesn't exist")
 }
 
 // How many of a receipt's units are in this batch's packages, wherever those are now.
@@ -51,11 +62,13 @@ pub spec fn Batch.units_of(self, receipt: Str) -> Int {
   (@contents.get(receipt) else 0) * (@on_hand + @discarded)
 }
 
+pub spec fn State.units_of(self, receipt: Str) -> Int {
+  @batches.sum(batch => batch.units_of(receipt))
+}
+
 // Every unit that was received is counted once.
 pub spec fn State.is_balanced(self) -> Bool {
-  every id: Text {
-    @batches.sum(batch => batch.units_of(id)) == (@receipts.row(id)?.quantity else 0)
-  }
+  every id: Text { @units_of(id) == (@receipts.row(id)?.quantity else 0) }
 }
 
 pub proof fn new_state_is_balanced() { claim State {}.is_balanced() }
@@ -72,10 +85,11 @@ pub State is saved_state.Stored {
 
   fn rules(before: State, after: State, edit tx: Tx) {
     // A new table won't compile until it's listed here.
-    State { pantries, receipts, batches, discards } = after
+    State { pantries, receipts, repackings, batches, discards } = after
 
     is_unchanged = is_same(pantries, before.pantries)
       and is_same(receipts, before.receipts)
+      and is_same(repackings, before.repackings)
       and is_same(batches, before.batches)
       and is_same(discards, before.discards)
     tx.guard_rule(
@@ -85,6 +99,7 @@ pub State is saved_state.Stored {
 
     history_is_fixed = pantries.all_old_rows(before.pantries, _ => false)
       and receipts.all_old_rows(before.receipts, _ => false)
+      and repackings.all_old_rows(before.repackings, _ => false)
       and discards.all_old_rows(before.discards, _ => false)
       and batches.all_changes(before.batches, (_, was, now) => {
         was is none or now?.contents == was?.contents

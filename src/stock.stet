@@ -10,9 +10,19 @@ pub fn add_routes(edit router: http.Router<Text>) {
   router.read("GET /stock/:id", show)
 }
 
-// `units` is how many are in one package.
+// `units` and `quantity` are how many are in one package.
+data Source { stock: Text, quantity: Int }
 data Content { receipt: Text, name: Text, donor: Text?, label: Label, units: Int }
-data Stock is Json { id: Text, name: Text, on_hand: Int, discarded: Int, contents: List<Content> }
+
+data Stock is Json {
+  id: Text,
+  name: Text,
+  on_hand: Int,
+  discarded: Int,
+  unpacked: Int,
+  contents: List<Content>,
+  made_from: List<Source>,
+}
 
 fn describe(state: State, id: Str, batch: Batch) -> Stock {
   contents = batch.contents.map((receipt_id, units) => {
@@ -26,7 +36,16 @@ fn describe(state: State, id: Str, batch: Batch) -> Stock {
     }
   })
 
-  Stock { id, name: batch.name, on_hand: batch.on_hand, discarded: batch.discarded, contents }
+  each_box = state.repackings.get(id)?.each_box else []
+  Stock {
+    id,
+    name: batch.name,
+    on_hand: batch.on_hand,
+    discarded: batch.discarded,
+    unpacked: batch.unpacked,
+    contents,
+    made_from: each_box.map(portion => Source { stock: portion.batch, quantity: portion.quantity }),
+  }
 }
 
 type PageSize = Int where 1 <= it <= 200

@@ -4,10 +4,12 @@ import time { Date }
 import server/http { Created, Reply, Request, Response, Staff }
 import server/verbs { Verbs }
 import ./ledger
-import ./state { Code, database, Discard, Label, Name, Quantity, Receipt }
+import ./state { Code, database, Discard, Label, Name, Portion, Quantity, Receipt, Repacking }
 
 pub fn add_routes(edit router: http.Router<Text>) {
   router.write("POST /receipts", receive)
+  router.write("POST /repackings", repack)
+  router.write("POST /unpackings", unpack)
   router.write("POST /discards", discard)
 }
 
@@ -36,6 +38,32 @@ fn receive(caller: Staff<Text>, request: Request, new: NewReceipt) -> Response {
 
     ledger.receive(edit state, id, receipt)
     Created(Saved { id }).respond()
+  })
+}
+
+data Item is Json { stock: Text, quantity: Quantity }
+type Items = List<Item> where 1 <= it.size <= 200, "must have 1 to 200 items"
+
+fn portions(items: [Item]) -> List<Portion> {
+  items.map(item => Portion { batch: item.stock, quantity: item.quantity })
+}
+
+data NewRepacking is Json { name: Name, quantity: Quantity, each_box: Items }
+
+fn repack(caller: Staff<Text>, request: Request, new: NewRepacking) -> Response {
+  database.write(request, caller, (state, tx) => {
+    id = tx.new_id()
+    each_box = portions(new.each_box)
+    repacking = Repacking { name: new.name, each_box, quantity: new.quantity, at: tx.now }
+    ledger.repack(edit state, id, repacking)
+    Created(Saved { id }).respond()
+  })
+}
+
+fn unpack(caller: Staff<Text>, request: Request, boxes: Item) -> Response {
+  database.write(request, caller, (state, _) => {
+    ledger.unpack(edit state, boxes.stock, boxes.quantity)
+    http.empty(204)
   })
 }
 
