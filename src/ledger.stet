@@ -1,7 +1,7 @@
 // The moves that stock can make. Each claims that it neither loses nor invents a unit. One that
 // fails may have edited the State, and relies on the store to undo that.
 import error
-import ./state { Batch, Discard, Quantity, Receipt, Repacking, State }
+import ./state { Batch, Delivery, DeliveryKey, Discard, Quantity, Receipt, Repacking, State }
 
 pub const max_receipts_in_a_box = 200
 
@@ -25,6 +25,7 @@ pub fn repack(edit state: State, id: Str, take repacking: Repacking) {
       state.units_of(receipt) + (contents.get(receipt) else 0) * repacking.quantity
         == (old state).units_of(receipt)
     }
+
     invariant every key: Text {
       identical(state.batches.row(key)?.contents, (old state).batches.row(key)?.contents)
     }
@@ -91,6 +92,17 @@ fn one_unit_of(receipt: Str) -> Map<Text, Size> {
   var contents = Map<Text, Size>()
   contents[receipt] = 1
   contents
+}
+
+pub fn ship(edit state: State, key: DeliveryKey, take delivery: Delivery) {
+  claim if succeeds and (old state).is_balanced() { state.is_balanced() }
+
+  if not state.pantries.has(key.0) { fail error.not_found("there's no such pantry") }
+  var batch = in_stock(state, delivery.batch, delivery.quantity)
+  batch.on_hand -= delivery.quantity
+  batch.shipped += delivery.quantity
+  state.batches.put(delivery.batch, batch)
+  state.deliveries.insert(key, delivery)
 }
 
 pub fn discard(edit state: State, id: Str, take discarded: Discard) {

@@ -1,5 +1,6 @@
 // These tests run the real server on a simulated network, disk and clock.
 import json
+import tasks
 import server/scenarios { Reply, TestClient, anonymous, as_user, kill, start }
 
 const admin_settings: [Text] = ["ADMIN_NAME=admin", "ADMIN_PASSWORD=admin password"]
@@ -30,6 +31,10 @@ fn repack(by: TestClient, quantity: Int, each_box: [(Text, Int)]) -> Reply {
 
 fn unpack(by: TestClient, stock: Str, quantity: Int) -> Reply {
   by.post("/unpackings", json.encode(Item { stock, quantity }))
+}
+
+fn ship(by: TestClient, pantry: Str, pairs: [(Text, Int)]) -> Reply {
+  by.post("/shipments", json.object().put("pantry", pantry).put("items", items(pairs)).finish())
 }
 
 fn on_hand(by: TestClient, stock: Str) -> Int { by.get("/stock/{stock}").int_at("on_hand") }
@@ -136,5 +141,37 @@ test "a repacking that runs short takes nothing" with scenarios {
     expect repack(admin, 1_000_000_000, [(cans, 1_000_000_000)]).text_at("error") == "not_enough"
     expect repack(admin, 10, []).status() == 400
     expect on_hand(admin, cans) == 100
+  })
+}
+
+test "a shipment leaves whole or not at all" with scenarios {
+  with_server(() => {
+    admin = log_in("admin")
+    north = add_account(admin, "pantries", "north")
+    cans = admin.post("/receipts", beans).text_at("id")
+    bags = admin.post("/receipts", rice).text_at("id")
+    expect ship(admin, north, [(cans, 40), (bags, 5)]).status() == 201
+    expect ship(admin, north, [(bags, 5), (cans, 61)]).text_at("field") == "stock.{cans}"
+    expect ship(admin, north, [(cans, 60), (cans, 1)]).text_at("error") == "not_enough"
+    expect ship(admin, "nobody", [(cans, 1)]).status() == 404
+    expect (on_hand(admin, cans), on_hand(admin, bags)) == (60, 95)
+    expect admin.get("/stock/{cans}").int_at("shipped") == 40
+  })
+}
+
+// With `only: []` there are no faults, and just the order of the server's tasks changes.
+test "when three requests want the same units, only one gets them" with scenarios {
+  with_server(() => {
+    admin = log_in("admin")
+    north = add_account(admin, "pantries", "north")
+    cans = admin.post("/receipts", beans).text_at("id")
+    statuses = simulate(only: [], () => tasks.map_index(3, i => match i {
+      0 => ship(admin, north, [(cans, 60)]).status()
+      1 => repack(admin, 20, [(cans, 3)]).status()
+      else => discard(admin, cans, 60).status()
+    }))
+
+    expect statuses.sorted() == [201, 409, 409]
+    expect on_hand(admin, cans) == 40
   })
 }

@@ -28,9 +28,14 @@ pub data Batch {
   name: Name,
   contents: Map<Text, Size>,  // how many units of each receipt are in one package
   on_hand: Size,
+  shipped: Size = 0,
   discarded: Size = 0,
   unpacked: Size = 0,  // boxes that were emptied, whose units are loose again
 }
+
+// One item of a shipment. Its key is the pantry, the shipment's id and the item's position.
+pub data Delivery { batch: Text, quantity: Quantity, at: Moment }
+pub type DeliveryKey = (Text, Text, Int)
 
 pub data Discard { batch: Text, quantity: Quantity, reason: Name, at: Moment }
 
@@ -41,6 +46,7 @@ pub type State {
   pub receipts: store.Table<Text, Receipt> = store.Table(),
   pub repackings: store.Table<Text, Repacking> = store.Table(),
   pub batches: store.Table<Text, Batch> = store.Table(),  // by receipt or repacking
+  pub deliveries: store.Table<DeliveryKey, Delivery> = store.Table(),
   pub discards: store.Table<Text, Discard> = store.Table(),
 }
 
@@ -59,7 +65,7 @@ pub fn State.batch(self, id: Str) -> Batch {
 
 // How many of a receipt's units are in this batch's packages, wherever those are now.
 pub spec fn Batch.units_of(self, receipt: Str) -> Int {
-  (@contents.get(receipt) else 0) * (@on_hand + @discarded)
+  (@contents.get(receipt) else 0) * (@on_hand + @shipped + @discarded)
 }
 
 pub spec fn State.units_of(self, receipt: Str) -> Int {
@@ -85,12 +91,13 @@ pub State is saved_state.Stored {
 
   fn rules(before: State, after: State, edit tx: Tx) {
     // A new table won't compile until it's listed here.
-    State { pantries, receipts, repackings, batches, discards } = after
+    State { pantries, receipts, repackings, batches, deliveries, discards } = after
 
     is_unchanged = is_same(pantries, before.pantries)
       and is_same(receipts, before.receipts)
       and is_same(repackings, before.repackings)
       and is_same(batches, before.batches)
+      and is_same(deliveries, before.deliveries)
       and is_same(discards, before.discards)
     tx.guard_rule(
       "only a coordinator changes the records",
@@ -100,6 +107,7 @@ pub State is saved_state.Stored {
     history_is_fixed = pantries.all_old_rows(before.pantries, _ => false)
       and receipts.all_old_rows(before.receipts, _ => false)
       and repackings.all_old_rows(before.repackings, _ => false)
+      and deliveries.all_old_rows(before.deliveries, _ => false)
       and discards.all_old_rows(before.discards, _ => false)
       and batches.all_changes(before.batches, (_, was, now) => {
         was is none or now?.contents == was?.contents
@@ -107,6 +115,17 @@ pub State is saved_state.Stored {
 
     kept_history = tx.keeps_rule("history is never rewritten", history_is_fixed)
     proved require kept_history
+
+    shipments_add_up = deliveries.totals_match(
+      before.deliveries,
+      key: delivery => delivery.batch,
+      amount: delivery => delivery.quantity,
+      totals: batches,
+      totals_before: before.batches,
+      total: batch => batch.shipped,
+    )
+    kept_shipments = tx.keeps_rule("what's counted as shipped went to a pantry", shipments_add_up)
+    proved require kept_shipments
 
     discards_add_up = discards.totals_match(
       before.discards,

@@ -37,3 +37,8 @@ test "what's counted as discarded was discarded" {
   expect broken_rule(state => edit_beans(edit state, batch => batch.discarded = 1))
     == "what's counted as discarded was discarded"
 }
+
+test "what's counted as shipped went to a pantry" {
+  expect broken_rule(state => edit_beans(edit state, batch => batch.shipped = 1))
+    == "what's counted as shipped went to a pantry"
+}

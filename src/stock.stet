@@ -18,6 +18,7 @@ data Stock is Json {
   id: Text,
   name: Text,
   on_hand: Int,
+  shipped: Int,
   discarded: Int,
   unpacked: Int,
   contents: List<Content>,
@@ -41,6 +42,7 @@ fn describe(state: State, id: Str, batch: Batch) -> Stock {
     id,
     name: batch.name,
     on_hand: batch.on_hand,
+    shipped: batch.shipped,
     discarded: batch.discarded,
     unpacked: batch.unpacked,
     contents,

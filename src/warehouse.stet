@@ -4,12 +4,15 @@ import time { Date }
 import server/http { Created, Reply, Request, Response, Staff }
 import server/verbs { Verbs }
 import ./ledger
-import ./state { Code, database, Discard, Label, Name, Portion, Quantity, Receipt, Repacking }
+import ./state {
+  Code, database, Delivery, Discard, Label, Name, Portion, Quantity, Receipt, Repacking,
+}
 
 pub fn add_routes(edit router: http.Router<Text>) {
   router.write("POST /receipts", receive)
   router.write("POST /repackings", repack)
   router.write("POST /unpackings", unpack)
+  router.write("POST /shipments", ship)
   router.write("POST /discards", discard)
 }
 
@@ -64,6 +67,20 @@ fn unpack(caller: Staff<Text>, request: Request, boxes: Item) -> Response {
   database.write(request, caller, (state, _) => {
     ledger.unpack(edit state, boxes.stock, boxes.quantity)
     http.empty(204)
+  })
+}
+
+data NewShipment is Json { pantry: Text, items: Items }
+
+fn ship(caller: Staff<Text>, request: Request, new: NewShipment) -> Response {
+  database.write(request, caller, (state, tx) => {
+    id = tx.new_id()
+    for position, item in new.items {
+      delivery = Delivery { batch: item.stock, quantity: item.quantity, at: tx.now }
+      ledger.ship(edit state, (new.pantry, id, position), delivery)
+    }
+
+    Created(Saved { id }).respond()
   })
 }
 
