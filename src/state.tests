@@ -3,7 +3,7 @@
 import ./ledger
 
 fn receipt(quantity: Quantity) -> Receipt {
-  label = Label { product: "111" }
+  label = Label { product: ProductCode.read("111") else panic("that's a code") }
   Receipt { name: "Beans", donor: none, label, quantity, at: Moment.epoch() }
 }
 

@@ -3,10 +3,9 @@ import json { Json }
 import time { Date }
 import server/http { Created, Reply, Request, Response, Staff }
 import server/verbs { Verbs }
+import ./codes { LotCode, ProductCode }
 import ./ledger
-import ./state {
-  Code, database, Delivery, Discard, Label, Name, Portion, Quantity, Receipt, Repacking,
-}
+import ./state { database, Delivery, Discard, Label, Name, Portion, Quantity, Receipt, Repacking }
 
 pub fn add_routes(edit router: http.Router<Text>) {
   router.write("POST /receipts", receive)
@@ -21,8 +20,8 @@ data Saved is Json { id: Text }
 data NewReceipt is Json {
   name: Name,
   donor: Name? = none,
-  product: Code,
-  lot: Code? = none,
+  product: ProductCode,
+  lot: LotCode? = none,
   date: Date? = none,
   quantity: Quantity,
 }
