@@ -1,8 +1,7 @@
 // The stored data, and the rules that every change to it has to follow.
-import time { Date }
 import server/saved_state { Tx }
 import server/store
-import ./codes { LotCode, ProductCode }
+import ./matching { Label }
 
 // An account's role. Pantries have 0, and a higher role includes the lower ones.
 pub const coordinator_role = 1
@@ -10,9 +9,6 @@ pub const admin_role = 2
 
 pub type Quantity = Int where 1 <= it <= 1_000_000_000
 pub type Name = Text where not it.is_blank() and it.size <= 200, "must be 1 to 200 bytes"
-
-// What could be read on a donation's label.
-pub data Label { product: ProductCode, lot: LotCode? = none, date: Date? = none }
 
 // Some units of one product that arrived together, with the same label.
 pub data Receipt { name: Name, donor: Name?, label: Label, quantity: Quantity, at: Moment }

@@ -3,7 +3,8 @@ import error
 import json { Json }
 import server/http { Request, Staff }
 import server/verbs { Verbs }
-import ./state { Batch, database, Label, State }
+import ./matching { Label }
+import ./state { Batch, database, State }
 
 pub fn add_routes(edit router: http.Router<Text>) {
   router.read("GET /stock", list)

@@ -5,7 +5,8 @@ import server/http { Created, Reply, Request, Response, Staff }
 import server/verbs { Verbs }
 import ./codes { LotCode, ProductCode }
 import ./ledger
-import ./state { database, Delivery, Discard, Label, Name, Portion, Quantity, Receipt, Repacking }
+import ./matching { Label }
+import ./state { database, Delivery, Discard, Name, Portion, Quantity, Receipt, Repacking }
 
 pub fn add_routes(edit router: http.Router<Text>) {
   router.write("POST /receipts", receive)

@@ -1,0 +1,109 @@
+// Decides what one line of a recall means for one label.
+import json { Json }
+import time { Date }
+import ./codes { Lot, LotCode, ProductCode }
+
+// What could be read on a donation's label.
+pub data Label is Json { product: ProductCode, lot: LotCode? = none, date: Date? = none }
+
+// One line of a recall. A range includes its ends, and is open at an end that's left out.
+pub data Line is Json {
+  product: ProductCode,
+  lot_from: LotCode? = none,
+  lot_to: LotCode? = none,
+  date_from: Date? = none,
+  date_to: Date? = none,
+}
+  where is_lot_range(lot_from, lot_to), "needs lots that are readable, of one pattern and in order",
+    is_date_range(date_from, date_to), "needs its dates in order"
+
+// A range that ran backward would clear everything.
+fn is_lot_range(from: LotCode?, to: LotCode?) -> Bool {
+  if from is some(code) and code.lot is none { return false }
+  if to is some(code) and code.lot is none { return false }
+  first = from?.lot else return true
+  last = to?.lot else return true
+  first.pattern == last.pattern and first.place <= last.place
+}
+
+fn is_date_range(from: Date?, to: Date?) -> Bool {
+  first = from else return true
+  last = to else return true
+  first <= last
+}
+
+pub type Verdict = clear | possibly_affected | affected
+
+pub fn worse(a: Verdict, b: Verdict) -> Verdict {
+  claim (result is :clear) == (a is :clear and b is :clear)
+  claim (result is :affected) == (a is :affected or b is :affected)
+
+  if Int(a) >= Int(b) { a } else { b }
+}
+
+pub fn Line.judge(self, label: Label) -> Verdict {
+  // Only something that was read on the label can clear it.
+  claim (result is :clear)
+    == (label.product.key != @product.key
+      or (label.lot?.lot is some(lot) and @rules_out_lot(lot))
+      or (label.date is some(date) and @rules_out_date(date)))
+
+  // Nothing is called affected on a guess.
+  claim (result is :affected)
+    == (result is not :clear and @can_check_lot(label.lot?.lot) and @can_check_date(label.date))
+
+  if label.product.key != @product.key { return :clear }
+  verdict_for(@lot_fit(label.lot), @date_fit(label.date))
+}
+
+spec fn Line.rules_out_lot(self, lot: Lot) -> Bool {
+  (@lot_from?.lot is some(first) and lot.pattern == first.pattern and lot.place < first.place)
+    or (@lot_to?.lot is some(last) and lot.pattern == last.pattern and lot.place > last.place)
+}
+
+spec fn Line.rules_out_date(self, date: Date) -> Bool {
+  (@date_from is some(first) and date < first) or (@date_to is some(last) and date > last)
+}
+
+spec fn Line.can_check_lot(self, lot: Lot?) -> Bool {
+  (@lot_from is none or lot?.pattern == @lot_from?.lot?.pattern)
+    and (@lot_to is none or lot?.pattern == @lot_to?.lot?.pattern)
+}
+
+spec fn Line.can_check_date(self, date: Date?) -> Bool {
+  date is not none or (@date_from is none and @date_to is none)
+}
+
+// Whatever lot a label really had, losing the lot code or the date doesn't clear it.
+pub proof fn a_torn_label_is_never_cleared(line: Line, whole: Label, torn: Label) {
+  require torn.product == whole.product
+  require torn.lot?.lot is none or torn.lot == whole.lot
+  require torn.date is none or torn.date == whole.date
+  claim if line.judge(whole) is not :clear { line.judge(torn) is not :clear }
+}
+
+type Fit = inside | unknown | outside
+
+table verdict_for(lot: Fit, date: Fit) -> Verdict {
+  :outside | _        => :clear
+  _        | :outside => :clear
+  :inside  | :inside  => :affected
+  _        | _        => :possibly_affected
+}
+
+fn Line.lot_fit(self, code: LotCode?) -> Fit {
+  end = @lot_from?.lot else @lot_to?.lot else return :inside
+  lot = code?.lot else return :unknown
+  if lot.pattern != end.pattern { return :unknown }
+  if @lot_from?.lot is some(first) and lot.place < first.place { return :outside }
+  if @lot_to?.lot is some(last) and lot.place > last.place { return :outside }
+  :inside
+}
+
+fn Line.date_fit(self, printed: Date?) -> Fit {
+  if @date_from is none and @date_to is none { return :inside }
+  date = printed else return :unknown
+  if @date_from is some(first) and date < first { return :outside }
+  if @date_to is some(last) and date > last { return :outside }
+  :inside
+}

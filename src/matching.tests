@@ -1,0 +1,58 @@
+import json
+
+// Both are given as the fields of a JSON object.
+fn verdict(line: Str, label: Str) -> Verdict {
+  json.decode<Line>("\{\"product\":\"111\",{line}}")
+    .judge(json.decode<Label>("\{\"product\":\"0111\",{label}}"))
+}
+
+const lots = `"lot_from":"A95","lot_to":"A200"`
+const dates = `"date_from":"2027-01-31","date_to":"2027-03-01"`
+
+test "a range includes its ends" {
+  expect verdict(lots, each(`"lot":"A95"`, `"lot":"a-100"`, `"lot":"A0200"`)) == :affected
+  expect verdict(lots, each(`"lot":"A94"`, `"lot":"A201"`, `"lot":"A1000"`, `"lot":"B100"`))
+    == :clear
+  expect verdict(dates, each(`"date":"2027-01-31"`, `"date":"2027-03-01"`)) == :affected
+  expect verdict(dates, each(`"date":"2027-01-30"`, `"date":"9999-02-01"`)) == :clear
+}
+
+test "a lot that's missing, unreadable or of another pattern is possibly affected" {
+  label = each(`"lot":null`, `"lot":""`, `"lot":"A3?0"`, `"lot":"300"`, `"lot":"A300X"`)
+  expect verdict(lots, label) == :possibly_affected
+}
+
+test "a recall of every lot needs no lot code" {
+  expect verdict(`"lot_from":null`, `"lot":null`) == :affected
+  expect verdict(dates, `"date":"2027-02-01"`) == :affected
+}
+
+test "a range can be open at one end" {
+  expect verdict(`"lot_from":"A95"`, `"lot":"Z1"`) == :affected
+  expect verdict(`"lot_to":"A95"`, `"lot":"Z1"`) == :clear
+  expect verdict(`"date_to":"2027-01-01"`, `"date":"1999-01-01"`) == :affected
+}
+
+test "with both ranges, either can clear a label, and it takes both to be sure" {
+  both = "{lots},{dates}"
+  expect verdict(both, `"lot":"A100","date":"2027-02-01"`) == :affected
+  expect verdict(both, each(`"lot":"A100"`, `"date":"2027-02-01"`)) == :possibly_affected
+  expect verdict(both, each(`"lot":"A300"`, `"date":"2028-02-01"`)) == :clear
+}
+
+test "another product is clear" {
+  line = json.decode<Line>(`{"product":"111"}`)
+  expect line.judge(json.decode<Label>(`{"product":"1110"}`)) == :clear
+}
+
+test "a range that could clear everything is refused" {
+  range = each(
+    `"lot_from":"A200","lot_to":"A95"`,
+    `"lot_from":"A1","lot_to":"A1B"`,
+    `"lot_from":"A1?"`,
+    `"lot_to":""`,
+    `"date_from":"2027-01-02","date_to":"2027-01-01"`,
+  )
+
+  expect verdict(range, `"lot":null`) fails json.Error { .. }
+}
