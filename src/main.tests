@@ -1,7 +1,7 @@
 // These tests run the real server on a simulated network, disk and clock.
 import json
 import tasks
-import server/scenarios { Reply, TestClient, anonymous, as_user, kill, start }
+import server/scenarios { Reply, TestClient, anonymous, as_user, kill, start, wait }
 
 const admin_settings: [Text] = ["ADMIN_NAME=admin", "ADMIN_PASSWORD=admin password"]
 
@@ -44,6 +44,15 @@ fn discard(by: TestClient, stock: Str, quantity: Int) -> Reply {
   by.post("/discards", body.finish())
 }
 
+// `lines` is a JSON list. Returns the new recall's id.
+fn upload(by: TestClient, lines: Str) -> Text {
+  by.post("/recalls", "\{\"title\":\"Listeria\",\"lines\":{lines}}").text_at("id")
+}
+
+fn accept(by: TestClient, recall: Str) -> Reply { by.post("/recalls/{recall}/accept", "") }
+fn withdraw(by: TestClient, recall: Str) -> Reply { by.post("/recalls/{recall}/withdraw", "") }
+
+const some_beans = `[{"product":"111","lot_from":"A100","lot_to":"A200"}]`
 const rice = `{"name":"Rice","product":"222","quantity":100}`
 const beans = `{"name":"Beans","product":"111","lot":"A150","quantity":100}`
 
@@ -173,5 +182,33 @@ test "when three requests want the same units, only one gets them" with scenario
 
     expect statuses.sorted() == [201, 409, 409]
     expect on_hand(admin, cans) == 40
+  })
+}
+
+test "a recall is uploaded as a draft, accepted, and withdrawn for good" with scenarios {
+  with_server(() => {
+    admin = log_in("admin")
+    id = upload(admin, some_beans)
+    expect admin.get("/recalls/{id}").json_at("lines") == some_beans
+    expect admin.get("/recalls").text_at("recalls.0.status") == "draft"
+
+    accepted = accept(admin, id)
+    expect accepted.text_at("status") == "accepted"
+    wait(1h)
+    expect accept(admin, id).body == accepted.body
+    expect withdraw(admin, id).text_at("status") == "withdrawn"
+    expect accept(admin, id).status() == 409
+    expect accept(admin, "nothing").status() == 404
+  })
+}
+
+test "a recall with a bad line is refused whole, and the reply says which" with scenarios {
+  with_server(() => {
+    admin = log_in("admin")
+    lines = `[{"product":"111"},{"product":"111","lot_from":"A2","lot_to":"A1"}]`
+    reply = admin.post("/recalls", "\{\"title\":\"Listeria\",\"lines\":{lines}}")
+    expect (reply.status(), reply.text_at("field")) == (400, "lines[1]")
+    expect admin.post("/recalls", `{"title":"Listeria","lines":[]}`).status() == 400
+    expect admin.get("/recalls").int_at("recalls.size") == 0
   })
 }

@@ -1,7 +1,7 @@
 // The stored data, and the rules that every change to it has to follow.
 import server/saved_state { Tx }
 import server/store
-import ./matching { Label }
+import ./matching { Label, Line }
 
 // An account's role. Pantries have 0, and a higher role includes the lower ones.
 pub const coordinator_role = 1
@@ -37,6 +37,24 @@ pub data Discard { batch: Text, quantity: Quantity, reason: Name, at: Moment }
 
 pub data Pantry { name: Text }
 
+pub type Status = draft | accepted | withdrawn
+
+pub data Recall {
+  title: Name,
+  status: Status = :draft,
+  uploaded_at: Moment,
+  accepted_at: Moment? = none,
+  withdrawn_at: Moment? = none,
+}
+
+// A line's key is its recall and its position there.
+pub type LineKey = (Text, Int)
+pub data LineIndexes { product: store.Index<Text> }
+
+pub LineIndexes is store.Indexes<LineKey, Line> {
+  fn add_keys(edit self, _key: LineKey, line: Line) { @product.add(line.product.key) }
+}
+
 pub type State {
   pub pantries: store.Table<Text, Pantry> = store.Table(),  // by the id of the pantry's account
   pub receipts: store.Table<Text, Receipt> = store.Table(),
@@ -44,6 +62,8 @@ pub type State {
   pub batches: store.Table<Text, Batch> = store.Table(),  // by receipt or repacking
   pub deliveries: store.Table<DeliveryKey, Delivery> = store.Table(),
   pub discards: store.Table<Text, Discard> = store.Table(),
+  pub recalls: store.Table<Text, Recall> = store.Table(),
+  pub lines: store.Table<LineKey, Line, store.InMemory, LineIndexes> = store.Table(),
 }
 
 pub State is store.Tables
@@ -87,7 +107,7 @@ pub State is saved_state.Stored {
 
   fn rules(before: State, after: State, edit tx: Tx) {
     // A new table won't compile until it's listed here.
-    State { pantries, receipts, repackings, batches, deliveries, discards } = after
+    State { pantries, receipts, repackings, batches, deliveries, discards, recalls, lines } = after
 
     is_unchanged = is_same(pantries, before.pantries)
       and is_same(receipts, before.receipts)
@@ -95,6 +115,8 @@ pub State is saved_state.Stored {
       and is_same(batches, before.batches)
       and is_same(deliveries, before.deliveries)
       and is_same(discards, before.discards)
+      and is_same(recalls, before.recalls)
+      and is_same(lines, before.lines)
     tx.guard_rule(
       "only a coordinator changes the records",
       tx.role >= coordinator_role or is_unchanged,
@@ -111,6 +133,23 @@ pub State is saved_state.Stored {
 
     kept_history = tx.keeps_rule("history is never rewritten", history_is_fixed)
     proved require kept_history
+
+    recalls_go_forward = recalls.all_changes(before.recalls, (_, was, now) => {
+      (was?.status, now?.status) is (none, some(:draft))
+        | (some(:draft), some(:accepted))
+        | (some(:draft | :accepted), some(:withdrawn))
+    })
+
+    kept_recalls =
+      tx.keeps_rule("a recall goes from draft to accepted to withdrawn", recalls_go_forward)
+    proved require kept_recalls
+
+    lines_are_fixed = lines.all_changes(before.lines, ((recall, _), was, _) => {
+      was is none and not before.recalls.has(recall)
+    })
+
+    kept_lines = tx.keeps_rule("a recall's lines stay as they were uploaded", lines_are_fixed)
+    proved require kept_lines
 
     shipments_add_up = deliveries.totals_match(
       before.deliveries,

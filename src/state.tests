@@ -3,8 +3,10 @@
 import ./codes { ProductCode }
 import ./ledger
 
+fn beans() -> ProductCode { ProductCode.read("111") else panic("that's a code") }
+
 fn receipt(quantity: Quantity) -> Receipt {
-  label = Label { product: ProductCode.read("111") else panic("that's a code") }
+  label = Label { product: beans() }
   Receipt { name: "Beans", donor: none, label, quantity, at: Moment.epoch() }
 }
 
@@ -12,6 +14,14 @@ fn receipt(quantity: Quantity) -> Receipt {
 fn broken_rule(make_edit: fn(edit State), role: Int = coordinator_role) -> Text {
   var before = State {}
   ledger.receive(edit before, "beans", receipt(10))
+  before.recalls.insert("recall", Recall { title: "Beans", uploaded_at: Moment.epoch() })
+  before.lines.insert(("recall", 0), Line { product: beans() })
+  before.recalls.insert("old", Recall {
+    title: "Old",
+    status: :withdrawn,
+    uploaded_at: Moment.epoch(),
+  })
+
   var after = copy before, tx = saved_state.fake_tx("ann", Moment.epoch(), role: role)
   make_edit(edit after)
   saved_state.run_rules(before, after, edit tx)
@@ -42,4 +52,21 @@ test "what's counted as discarded was discarded" {
 test "what's counted as shipped went to a pantry" {
   expect broken_rule(state => edit_beans(edit state, batch => batch.shipped = 1))
     == "what's counted as shipped went to a pantry"
+}
+
+fn set_status(edit state: State, id: Str, status: Status) {
+  expect state.recalls.update(id, recall => recall.status = status)
+}
+
+test "a recall goes from draft to accepted to withdrawn" {
+  rule = "a recall goes from draft to accepted to withdrawn"
+  expect broken_rule(state => set_status(edit state, "recall", :accepted)) == ""
+  expect broken_rule(state => set_status(edit state, "old", :accepted)) == rule
+  expect broken_rule(state => state.recalls.remove("recall")) == rule
+}
+
+test "a recall's lines stay as they were uploaded" {
+  rule = "a recall's lines stay as they were uploaded"
+  expect broken_rule(state => state.lines.remove(("recall", 0))) == rule
+  expect broken_rule(state => state.lines.insert(("recall", 1), Line { product: beans() })) == rule
 }

@@ -4,6 +4,7 @@ import json { Json }
 import server/http { Request, Staff }
 import server/verbs { Verbs }
 import ./matching { Label }
+import ./paging { Wanted }
 import ./state { Batch, database, State }
 
 pub fn add_routes(edit router: http.Router<Text>) {
@@ -51,8 +52,6 @@ fn describe(state: State, id: Str, batch: Batch) -> Stock {
   }
 }
 
-type PageSize = Int where 1 <= it <= 200
-data Wanted is http.Query { from: Text = "", limit: PageSize = 50 }
 data StockPage is Json { stock: List<Stock>, next: Text? }
 
 // Lists what's on hand, oldest first.
