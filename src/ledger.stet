@@ -1,6 +1,7 @@
 // The moves that stock can make. Each claims that it neither loses nor invents a unit. One that
 // fails may have edited the State, and relies on the store to undo that.
 import error
+import ./quarantine
 import ./state { Batch, Delivery, DeliveryKey, Discard, Quantity, Receipt, Repacking, State }
 
 pub const max_receipts_in_a_box = 200
@@ -26,12 +27,13 @@ pub fn repack(edit state: State, id: Str, take repacking: Repacking) {
         == (old state).units_of(receipt)
     }
 
+    invariant not quarantine.has_recalled_units(state, contents)
     invariant every key: Text {
       identical(state.batches.row(key)?.contents, (old state).batches.row(key)?.contents)
     }
 
     needed = portion.quantity * repacking.quantity
-    var source = in_stock(state, portion.batch, needed)
+    var source = fit_to_use(state, portion.batch, needed)
     add_contents(edit contents, source.contents, portion.quantity)
     source.on_hand -= needed
     state.batches.put(portion.batch, source)
@@ -46,6 +48,7 @@ pub fn repack(edit state: State, id: Str, take repacking: Repacking) {
 }
 
 fn add_contents(edit box: Map<Text, Size>, package: Map<Text, Size>, count: Quantity) {
+  claim every receipt: Text { box.has(receipt) == ((old box).has(receipt) or package.has(receipt)) }
   claim every receipt: Text {
     (box.get(receipt) else 0)
       == ((old box).get(receipt) else 0) + (package.get(receipt) else 0) * count
@@ -98,7 +101,7 @@ pub fn ship(edit state: State, key: DeliveryKey, take delivery: Delivery) {
   claim if succeeds and (old state).is_balanced() { state.is_balanced() }
 
   if not state.pantries.has(key.0) { fail error.not_found("there's no such pantry") }
-  var batch = in_stock(state, delivery.batch, delivery.quantity)
+  var batch = fit_to_use(state, delivery.batch, delivery.quantity)
   batch.on_hand -= delivery.quantity
   batch.shipped += delivery.quantity
   state.batches.put(delivery.batch, batch)
@@ -120,6 +123,16 @@ fn in_stock(state: State, id: Str, quantity: Int) -> Batch {
   batch = state.batches.get(id) else fail about(id, error.not_found("there's no such stock"))
   if batch.on_hand < quantity {
     fail about(id, error.conflict("there isn't that much on hand", code: "not_enough"))
+  }
+
+  batch
+}
+
+// The same, for stock that's on its way to a family.
+fn fit_to_use(state: State, id: Str, quantity: Int) -> Batch {
+  batch = in_stock(state, id, quantity)
+  if quarantine.is_quarantined(state, batch) {
+    fail about(id, error.conflict("a recall has quarantined this stock", code: "quarantined"))
   }
 
   batch

@@ -212,3 +212,62 @@ test "a recall with a bad line is refused whole, and the reply says which" with 
     expect admin.get("/recalls").int_at("recalls.size") == 0
   })
 }
+
+fn is_quarantined(by: TestClient, stock: Str) -> Bool {
+  by.get("/stock/{stock}").json_at("quarantined") == "true"
+}
+
+test "accepting a recall quarantines its boxes, and donations that come later" with scenarios {
+  with_server(() => {
+    admin = log_in("admin")
+    north = add_account(admin, "pantries", "north")
+    cans = admin.post("/receipts", beans).text_at("id")
+    bags = admin.post("/receipts", rice).text_at("id")
+    boxes = repack(admin, 10, [(cans, 3), (bags, 1)]).text_at("id")
+    recall = upload(admin, some_beans)
+    expect ship(admin, north, [(boxes, 1)]).status() == 201  // A draft holds nothing.
+
+    expect accept(admin, recall).status() == 200
+    late = admin.post("/receipts", `{"name":"Beans","product":"0111","quantity":5}`).text_at("id")
+    for id in [cans, boxes, late] {
+      expect ship(admin, north, [(bags, 1), (id, 1)]).text_at("error") == "quarantined"
+      expect repack(admin, 1, [(bags, 1), (id, 1)]).text_at("error") == "quarantined"
+      expect discard(admin, id, 1).status() == 201
+    }
+
+    // Unpacking saves the rice, and the beans stay held.
+    expect unpack(admin, boxes, 8).status() == 204
+    expect ship(admin, north, [(bags, 98)]).status() == 201
+    expect admin.get("/stock/{cans}").text_at("contents.0.held_by.0") == recall
+  })
+}
+
+test "withdrawing a recall frees only what no other covers" with scenarios {
+  with_server(() => {
+    admin = log_in("admin")
+    cans = admin.post("/receipts", beans).text_at("id")
+    bags = admin.post("/receipts", rice).text_at("id")
+    first = upload(admin, `[{"product":"111"},{"product":"222"}]`)
+    second = upload(admin, some_beans)
+    for recall in [first, second] { expect accept(admin, recall).status() == 200 }
+
+    for _ in 0..2 { expect withdraw(admin, first).status() == 200 }
+    expect is_quarantined(admin, cans) and not is_quarantined(admin, bags)
+    expect withdraw(admin, second).status() == 200
+    expect not is_quarantined(admin, cans)
+  })
+}
+
+test "one recall is withdrawn as another is accepted, and the stock ends up held" with scenarios {
+  with_server(() => {
+    admin = log_in("admin")
+    cans = admin.post("/receipts", beans).text_at("id")
+    (first, second) = (upload(admin, some_beans), upload(admin, some_beans))
+    expect accept(admin, first).status() == 200
+    statuses = simulate(only: [], () => tasks.map_index(2, i => {
+      if i == 0 { withdraw(admin, first).status() } else { accept(admin, second).status() }
+    }))
+
+    expect statuses == [200, 200] and is_quarantined(admin, cans)
+  })
+}

@@ -2,6 +2,7 @@
 import server/saved_state { Tx }
 import server/store
 import ./matching { Label, Line }
+import ./quarantine
 
 // An account's role. Pantries have 0, and a higher role includes the lower ones.
 pub const coordinator_role = 1
@@ -150,6 +151,23 @@ pub State is saved_state.Stored {
 
     kept_lines = tx.keeps_rule("a recall's lines stay as they were uploaded", lines_are_fixed)
     proved require kept_lines
+
+    ships_only_clear = deliveries.all_new_values(
+      before.deliveries,
+      delivery => delivery.batch,
+      id => {
+        batches.get(id) is some(batch) and not quarantine.is_quarantined(after, batch)
+      },
+    )
+    kept_shipping = tx.keeps_rule("recalled food is never shipped", ships_only_clear)
+    proved require kept_shipping
+
+    packs_only_clear = repackings.all_changes(before.repackings, (id, _, _) => {
+      batches.get(id) is some(boxes) and not quarantine.is_quarantined(after, boxes)
+    })
+
+    kept_packing = tx.keeps_rule("recalled food is never packed into a box", packs_only_clear)
+    proved require kept_packing
 
     shipments_add_up = deliveries.totals_match(
       before.deliveries,

@@ -10,6 +10,13 @@ fn receipt(quantity: Quantity) -> Receipt {
   Receipt { name: "Beans", donor: none, label, quantity, at: Moment.epoch() }
 }
 
+const boxes_of_beans = Repacking {
+  name: "Box",
+  each_box: [Portion { batch: "beans", quantity: 1 }],
+  quantity: 2,
+  at: Moment.epoch(),
+}
+
 // Returns the name of the rule that this edit breaks, or "" if it breaks none.
 fn broken_rule(make_edit: fn(edit State), role: Int = coordinator_role) -> Text {
   var before = State {}
@@ -22,6 +29,7 @@ fn broken_rule(make_edit: fn(edit State), role: Int = coordinator_role) -> Text 
     uploaded_at: Moment.epoch(),
   })
 
+  ledger.repack(edit before, "boxes", boxes_of_beans) catch _ { panic("there are enough") }
   var after = copy before, tx = saved_state.fake_tx("ann", Moment.epoch(), role: role)
   make_edit(edit after)
   saved_state.run_rules(before, after, edit tx)
@@ -69,4 +77,29 @@ test "a recall's lines stay as they were uploaded" {
   rule = "a recall's lines stay as they were uploaded"
   expect broken_rule(state => state.lines.remove(("recall", 0))) == rule
   expect broken_rule(state => state.lines.insert(("recall", 1), Line { product: beans() })) == rule
+}
+
+test "recalled food is never shipped" {
+  delivery = Delivery { batch: each("beans", "boxes"), quantity: 1, at: Moment.epoch() }
+  status: Status = each(Status.all[1..])
+  broken = broken_rule(state => {
+    state.deliveries.insert(("north", "1", 0), delivery)
+    expect state.batches.update(delivery.batch, batch => {
+      batch.on_hand -= 1
+      batch.shipped += 1
+    })
+
+    set_status(edit state, "recall", status)
+  })
+
+  expect broken == if status is :accepted { "recalled food is never shipped" } else { "" }
+}
+
+test "recalled food is never packed into a box" {
+  broken = broken_rule(state => {
+    ledger.repack(edit state, "more", boxes_of_beans) catch _ { panic("there are enough") }
+    set_status(edit state, "recall", :accepted)
+  })
+
+  expect broken == "recalled food is never packed into a box"
 }

@@ -5,6 +5,7 @@ import server/http { Request, Staff }
 import server/verbs { Verbs }
 import ./matching { Label }
 import ./paging { Wanted }
+import ./quarantine
 import ./state { Batch, database, State }
 
 pub fn add_routes(edit router: http.Router<Text>) {
@@ -12,13 +13,22 @@ pub fn add_routes(edit router: http.Router<Text>) {
   router.read("GET /stock/:id", show)
 }
 
-// `units` and `quantity` are how many are in one package.
+// `units` and `quantity` are how many are in one package. `held_by` has the ids of recalls.
 data Source { stock: Text, quantity: Int }
-data Content { receipt: Text, name: Text, donor: Text?, label: Label, units: Int }
+
+data Content {
+  receipt: Text,
+  name: Text,
+  donor: Text?,
+  label: Label,
+  units: Int,
+  held_by: List<Text>,
+}
 
 data Stock is Json {
   id: Text,
   name: Text,
+  quarantined: Bool,
   on_hand: Int,
   shipped: Int,
   discarded: Int,
@@ -36,6 +46,7 @@ fn describe(state: State, id: Str, batch: Batch) -> Stock {
       donor: receipt.donor,
       label: receipt.label,
       units,
+      held_by: quarantine.holds_on(state, receipt.label).keys(),
     }
   })
 
@@ -43,6 +54,7 @@ fn describe(state: State, id: Str, batch: Batch) -> Stock {
   Stock {
     id,
     name: batch.name,
+    quarantined: quarantine.is_quarantined(state, batch),
     on_hand: batch.on_hand,
     shipped: batch.shipped,
     discarded: batch.discarded,
