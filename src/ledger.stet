@@ -48,7 +48,10 @@ pub fn repack(edit state: State, id: Str, take repacking: Repacking) {
 }
 
 fn add_contents(edit box: Map<Text, Size>, package: Map<Text, Size>, count: Quantity) {
-  claim every receipt: Text { box.has(receipt) == ((old box).has(receipt) or package.has(receipt)) }
+  claim every receipt: Text {
+    box.has(receipt) == ((old box).has(receipt) or package.has(receipt))
+  }
+
   claim every receipt: Text {
     (box.get(receipt) else 0)
       == ((old box).get(receipt) else 0) + (package.get(receipt) else 0) * count

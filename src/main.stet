@@ -13,12 +13,14 @@ import ./accounts
 import ./recalls
 import ./state { admin_role, coordinator_role, database }
 import ./stock
+import ./sweep
 import ./warehouse
 
 fn add_routes(edit router: http.Router<Text>) {
   accounts.add_routes(edit router)
   recalls.add_routes(edit router)
   stock.add_routes(edit router)
+  sweep.add_routes(edit router)
   warehouse.add_routes(edit router)
   router.health("/healthz", () => true)
 }

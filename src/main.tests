@@ -271,3 +271,34 @@ test "one recall is withdrawn as another is accepted, and the stock ends up held
     expect statuses == [200, 200] and is_quarantined(admin, cans)
   })
 }
+
+test "a sweep follows a recalled lot through two repackings to a pantry" with scenarios {
+  with_server(() => {
+    admin = log_in("admin")
+    north = add_account(admin, "pantries", "north")
+    cans = admin.post("/receipts", beans).text_at("id")
+    torn = admin.post("/receipts", `{"name":"Beans","product":"111","quantity":5}`).text_at("id")
+    bags = admin.post("/receipts", rice).text_at("id")
+    boxes = repack(admin, 10, [(cans, 3), (bags, 1)]).text_at("id")
+    crates = repack(admin, 4, [(boxes, 2), (cans, 1), (torn, 1), (bags, 1)]).text_at("id")
+    shipment = ship(admin, north, [(crates, 3), (bags, 9)]).text_at("id")
+    expect discard(admin, boxes, 2).status() == 201
+
+    recall =
+      upload(admin, `[{"product":"111","lot_from":"A100","lot_to":"A200"},{"product":"9-9"}]`)
+    sweep = admin.get("/recalls/{recall}/sweep")
+    expect sweep.json_at("totals.affected")
+      == `{"received":100,"on_hand":73,"shipped":21,"discarded":6}`
+    expect sweep.json_at("totals.possibly_affected")
+      == `{"received":5,"on_hand":2,"shipped":3,"discarded":0}`
+    expect sweep.int_at("stock.affected.size") == 2
+    expect sweep.text_at("stock.affected.1.id") == crates
+    expect sweep.text_at("stock.possibly_affected.0.id") == torn
+    expect sweep.text_at("stock.clear.0.id") == bags
+    expect sweep.json_at("repackings.1.through") == json.encode([boxes, cans, torn])
+    expect sweep.int_at("shipments.size") == 1
+    expect sweep.text_at("shipments.0.shipment") == shipment
+    expect sweep.text_at("shipments.0.pantry_name") == "north"
+    expect sweep.json_at("never_received") == `["9-9"]`
+  })
+}

@@ -19,7 +19,7 @@ pub fn add_routes(edit router: http.Router<Text>) {
   })
 }
 
-data Summary is Json {
+pub data Summary is Json {
   id: Text,
   title: Text,
   status: Status,
@@ -28,7 +28,7 @@ data Summary is Json {
   withdrawn_at: Moment?,
 }
 
-fn summarize(id: Str, recall: Recall) -> Summary {
+pub fn summarize(id: Str, recall: Recall) -> Summary {
   Recall { title, status, uploaded_at, accepted_at, withdrawn_at } = recall
   Summary { id, title, status, uploaded_at, accepted_at, withdrawn_at }
 }

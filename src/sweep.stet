@@ -1,0 +1,191 @@
+// A recall's sweep: what it covers, and where all of that has gone. It's worked out afresh for each
+// request, so it can be read before the recall is accepted, and is never out of date.
+import error
+import json { Json }
+import server/http { Request, Staff }
+import server/verbs { Verbs }
+import ./matching { Label, Line, Verdict, worse }
+import ./quarantine
+import ./recalls
+import ./state { Batch, database, Delivery, Receipt, Repacking, State }
+import ./tracing { Tally }
+
+pub fn add_routes(edit router: http.Router<Text>) { router.read("GET /recalls/:id/sweep", show) }
+
+fn show(_: Staff<Text>, request: Request, id: Str) -> Sweep {
+  database.read(request, state => sweep(state, id))
+}
+
+pub data Sweep is Json {
+  recall: recalls.Summary,
+  totals: Totals,
+  stock: SortedStock,
+  receipts: List<FoundReceipt>,
+  repackings: List<FoundRepacking>,
+  shipments: List<FoundDelivery>,
+  never_received: List<Text>,
+}
+
+pub fn sweep(state: State, recall_id: Str) -> Sweep {
+  recall = error.found(state.recalls.get(recall_id))
+  lines = state.lines.all().under(recall_id).values()
+  verdicts = tracing.match_receipts(state, lines)
+  receipts = find_receipts(state, verdicts)
+  batches = judge_batches(state, verdicts)
+  Sweep {
+    recall: recalls.summarize(recall_id, recall),
+    totals: Totals {
+      affected: add_up(receipts, :affected),
+      possibly_affected: add_up(receipts, :possibly_affected),
+    },
+    stock: sort_stock(state, batches),
+    receipts,
+    repackings: find_repackings(state, batches),
+    shipments: find_deliveries(state, batches),
+    never_received: never_received(state, lines),
+  }
+}
+
+// ## Counts of units
+
+pub data Units { received: Int, on_hand: Int, shipped: Int, discarded: Int }
+pub data Totals { affected: Units, possibly_affected: Units }
+
+pub data FoundReceipt {
+  id: Text,
+  name: Text,
+  donor: Text?,
+  label: Label,
+  verdict: Verdict,
+  units: Units,
+}
+
+spec fn Units.are_counted_once(self) -> Bool { @received == @on_hand + @shipped + @discarded }
+
+fn find_receipts(state: State, verdicts: Map<Text, Verdict>) -> List<FoundReceipt> {
+  claim if state.is_balanced() {
+    every receipt in result { receipt.units.are_counted_once() }
+  }
+
+  tallies = tracing.count_units(state, verdicts)
+  var found = List<FoundReceipt>()
+  for id, verdict in verdicts {
+    Receipt { name, donor, label, quantity, .. } = state.receipt(id)
+    Tally { on_hand, shipped, discarded } = tallies.get(id) else panic("each receipt has a batch")
+    units = Units { received: quantity, on_hand, shipped, discarded }
+    found.push(FoundReceipt { id, name, donor, label, verdict, units })
+  }
+
+  found
+}
+
+fn add_up(receipts: [FoundReceipt], verdict: Verdict) -> Units {
+  chosen = receipts.filter(receipt => receipt.verdict == verdict)
+  Units {
+    received: chosen.sum(receipt => receipt.units.received),
+    on_hand: chosen.sum(receipt => receipt.units.on_hand),
+    shipped: chosen.sum(receipt => receipt.units.shipped),
+    discarded: chosen.sum(receipt => receipt.units.discarded),
+  }
+}
+
+// ## Counts of packages
+
+// Returns the verdict on each batch that isn't clear.
+fn judge_batches(state: State, receipts: Map<Text, Verdict>) -> Map<Text, Verdict> {
+  var verdicts = Map<Text, Verdict>()
+  for row in state.batches.all() {
+    verdict = row.read(batch => worst_inside(batch, receipts))
+    if verdict is not :clear { verdicts[row.key()] = verdict }
+  }
+
+  verdicts
+}
+
+fn worst_inside(batch: Batch, receipts: Map<Text, Verdict>) -> Verdict {
+  var verdict = Verdict.clear
+  for id, _ in batch.contents { verdict = worse(verdict, receipts.get(id) else :clear) }
+  verdict
+}
+
+// Stock that's clear of this recall may still be `quarantined` by another.
+pub data Shelved { id: Text, name: Text, on_hand: Int, quarantined: Bool }
+
+pub data SortedStock {
+  affected: List<Shelved> = [],
+  possibly_affected: List<Shelved> = [],
+  clear: List<Shelved> = [],
+}
+
+fn sort_stock(state: State, verdicts: Map<Text, Verdict>) -> SortedStock {
+  var sorted = SortedStock {}
+  for row in state.batches.all() {
+    if row.read(batch => batch.on_hand == 0) { continue }
+    (id, batch) = (row.key(), row.value())
+    quarantined = quarantine.is_quarantined(state, batch)
+    shelved = Shelved { id, name: batch.name, on_hand: batch.on_hand, quarantined }
+    match verdicts.get(id) else :clear {
+      :affected => sorted.affected.push(shelved)
+      :possibly_affected => sorted.possibly_affected.push(shelved)
+      :clear => sorted.clear.push(shelved)
+    }
+  }
+
+  sorted
+}
+
+// `through` is the stock that brought the recalled units into these boxes.
+pub data FoundRepacking {
+  id: Text,
+  name: Text,
+  at: Moment,
+  quantity: Int,
+  verdict: Verdict,
+  through: List<Text>,
+}
+
+fn find_repackings(state: State, verdicts: Map<Text, Verdict>) -> List<FoundRepacking> {
+  verdicts.filter_map((id, verdict) => {
+    Repacking { name, each_box, quantity, at } = try state.repackings.get(id)
+    sources = Set.of(each_box.map(portion => portion.batch)).keys()
+    FoundRepacking {
+      id,
+      name,
+      at,
+      quantity,
+      verdict,
+      through: sources.filter(source => verdicts.has(source)),
+    }
+  })
+}
+
+pub data FoundDelivery {
+  shipment: Text,
+  pantry: Text,
+  pantry_name: Text,
+  at: Moment,
+  stock: Text,
+  quantity: Int,
+  verdict: Verdict,
+}
+
+fn find_deliveries(state: State, verdicts: Map<Text, Verdict>) -> List<FoundDelivery> {
+  var found = List<FoundDelivery>()
+  for row in state.deliveries.all() {
+    Delivery { batch, quantity, at } = row.value()
+    verdict = verdicts.get(batch) else continue
+    (pantry, shipment, _) = row.key()
+    pantry_name = state.pantries.get(pantry)?.name else panic("shipments go to known pantries")
+    found.push(FoundDelivery { shipment, pantry, pantry_name, at, stock: batch, quantity, verdict })
+  }
+
+  found
+}
+
+// A mistyped product code matches nothing, which would otherwise look like good news.
+fn never_received(state: State, lines: [Line]) -> List<Text> {
+  var received = Set<Text>()
+  for row in state.receipts.all() { received.add(row.read(receipt => receipt.label.product.key)) }
+  unknown = lines.filter(line => not received.has(line.product.key))
+  Set.of(unknown.map(line => "{line.product}")).keys()
+}
