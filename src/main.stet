@@ -10,6 +10,7 @@ import server/http
 import server/members
 import server/saved_state
 import ./accounts
+import ./pull_list
 import ./recalls
 import ./state { admin_role, coordinator_role, database }
 import ./stock
@@ -18,6 +19,7 @@ import ./warehouse
 
 fn add_routes(edit router: http.Router<Text>) {
   accounts.add_routes(edit router)
+  pull_list.add_routes(edit router)
   recalls.add_routes(edit router)
   stock.add_routes(edit router)
   sweep.add_routes(edit router)

@@ -302,3 +302,43 @@ test "a sweep follows a recalled lot through two repackings to a pantry" with sc
     expect sweep.json_at("never_received") == `["9-9"]`
   })
 }
+
+test "a pantry's pull list has its own recalled food, while a recall covers it" with scenarios {
+  with_server(() => {
+    admin = log_in("admin")
+    north_id = add_account(admin, "pantries", "north")
+    south_id = add_account(admin, "pantries", "south")
+    (north, south) = (log_in("north"), log_in("south"))
+    cans = admin.post("/receipts", beans).text_at("id")
+    bags = admin.post("/receipts", rice).text_at("id")
+    boxes = repack(admin, 10, [(cans, 3), (bags, 1)]).text_at("id")
+    for quantity in [2, 5] {
+      expect ship(admin, north_id, [(boxes, quantity), (bags, 1)]).status() == 201
+    }
+
+    expect ship(admin, south_id, [(bags, 1)]).status() == 201
+
+    by_lot = upload(admin, some_beans)
+    by_date = upload(admin, `[{"product":"111","date_to":"2027-06-30"}]`)
+    expect north.get("/pull-list").int_at("items.size") == 0
+    for recall in [by_lot, by_date] { expect accept(admin, recall).status() == 200 }
+
+    list = north.get("/pull-list")
+    expect list.int_at("items.size") == 1 and list.text_at("items.0.stock") == boxes
+    expect list.int_at("items.0.quantity") == 7 and list.int_at("items.0.shipments.size") == 2
+    expect list.text_at("items.0.verdict") == "affected"
+    expect list.int_at("items.0.look_for.size") == 1
+      and list.int_at("items.0.look_for.0.units") == 3
+    expect list.int_at("items.0.look_for.0.recalls.size") == 2
+    expect admin.get("/pantries/{north_id}/pull-list").body == list.body
+
+    expect south.get("/pull-list").body == `{"pantry":"south","items":[]}`
+    expect south.get("/pantries/{north_id}/pull-list").status() == 403
+    expect admin.get("/pull-list").status() == 403
+
+    expect withdraw(admin, by_lot).status() == 200
+    expect north.get("/pull-list").text_at("items.0.verdict") == "possibly_affected"
+    expect withdraw(admin, by_date).status() == 200
+    expect north.get("/pull-list").int_at("items.size") == 0
+  })
+}
