@@ -342,3 +342,36 @@ test "a pantry's pull list has its own recalled food, while a recall covers it" 
     expect north.get("/pull-list").int_at("items.size") == 0
   })
 }
+
+test "a recall is uploaded as CSV" with scenarios {
+  with_server(() => {
+    admin = log_in("admin")
+    file = "\u{feff}lot_from,lot_to,product\r\nA100, A200,111\r\n,,0222\r\n,,\r\n"
+    id = admin.post("/recalls/csv?title=Listeria", file, :text).text_at("id")
+    expect admin.get("/recalls/{id}").json_at("lines")
+      == `[{"product":"111","lot_from":"A100","lot_to":"A200"},{"product":"0222"}]`
+  })
+}
+
+test "a CSV file that could be misread is refused" with scenarios {
+  with_server(() => {
+    admin = log_in("admin")
+    files = [
+      "",
+      "product\n",
+      "product,lot\n111,A1\n",
+      "product,lot_from\n111\n",
+      "product,lot_from\n,A1\n",
+      "product\n4.1303E+10\n",
+      "product,date_to\n111,1/2/27\n",
+    ]
+
+    for file in files {
+      expect admin.post("/recalls/csv?title=Listeria", file, :text).status() == 400
+    }
+
+    backward = "product,lot_from,lot_to\n111,A1,A2\n111,A2,A1\n"
+    expect admin.post("/recalls/csv?title=Listeria", backward, :text).contains("line 3")
+    expect admin.get("/recalls").int_at("recalls.size") == 0
+  })
+}

@@ -1,4 +1,5 @@
 // Decides what one line of a recall means for one label.
+import csv
 import json { Json }
 import time { Date }
 import ./codes { Lot, LotCode, ProductCode }
@@ -16,6 +17,8 @@ pub data Line is Json {
 }
   where is_lot_range(lot_from, lot_to), "needs lots that are readable, of one pattern and in order",
     is_date_range(date_from, date_to), "needs its dates in order"
+
+pub Line is csv.Csv
 
 // A range that ran backward would clear everything.
 fn is_lot_range(from: LotCode?, to: LotCode?) -> Bool {

@@ -6,6 +6,7 @@ import server/verbs { Verbs }
 import ./matching { Line }
 import ./paging { Wanted }
 import ./quarantine
+import ./recall_csv
 import ./state { database, Name, Recall, Status }
 
 pub fn add_routes(edit router: http.Router<Text>) {
@@ -16,6 +17,7 @@ pub fn add_routes(edit router: http.Router<Text>) {
   router.with(http.Options { max_body: 4 << 20, cpu: 1s }, group => {
     // allow(mass-assignment): every field of a Line is the coordinator's to set
     group.write("POST /recalls", upload)
+    group.write("POST /recalls/csv", upload_csv)
   })
 }
 
@@ -33,7 +35,9 @@ pub fn summarize(id: Str, recall: Recall) -> Summary {
   Summary { id, title, status, uploaded_at, accepted_at, withdrawn_at }
 }
 
-type Lines = List<Line> where 1 <= it.size <= 10_000, "must have 1 to 10,000 lines"
+const max_lines = 10_000
+
+type Lines = List<Line> where 1 <= it.size <= max_lines, "must have 1 to 10,000 lines"
 data NewRecall is Json { title: Name, lines: Lines }
 
 fn upload(caller: Staff<Text>, request: Request, new: NewRecall) -> Response {
@@ -44,6 +48,14 @@ fn upload(caller: Staff<Text>, request: Request, new: NewRecall) -> Response {
     for position, line in new.lines { state.lines.insert((id, position), line) }
     Created(summarize(id, recall)).respond()
   })
+}
+
+data Titled is http.Query { title: Name }
+
+fn upload_csv(caller: Staff<Text>, request: Request, query: Titled, file: http.Body) -> Response {
+  lines = Lines.of(recall_csv.read_lines(file.bytes, max_lines))
+    else fail error.bad_request("the file must have 1 to 10,000 lines")
+  upload(caller, request, NewRecall { title: query.title, lines })
 }
 
 data RecallPage is Json { recalls: List<Summary>, next: Text? }
