@@ -1,0 +1,254 @@
+// Compares the service with a plain model, which keeps every package and every unit in it, and has
+// small numbers for codes and dates. The model calls nothing of the service's.
+import error
+import time { Date }
+import ./codes { LotCode, ProductCode }
+import ./ledger
+import ./pull_list
+import ./state { Discard, Pantry, Portion, Recall, Status }
+
+type Small = Int where 0 <= it <= 2
+type Count = Int where 1 <= it <= 3
+
+data Tin { is_beans: Bool, lot: Small?, day: Small? }
+data Notice { is_beans: Bool, lots: (Small, Small)?, days: (Small, Small)? }
+
+// A u8 picks one of the batches or recalls that there are.
+type Step =
+  | receive(Tin)
+  | repack(Count, (u8, Count), (u8, Count))
+  | unpack(u8, Count)
+  | ship(u8, Count, Bool)
+  | discard(u8, Count)
+  | upload(Notice, Notice)
+  | accept(u8)
+  | withdraw(u8)
+
+const tins_in_a_receipt = 30
+
+// ## The model
+
+type Place = warehouse | north | south | bin
+
+// `tins` has the position in `Model.receipts` of each unit inside.
+data Package { batch: Int, tins: List<Int>, place: Place = :warehouse }
+
+data Model {
+  receipts: List<(Int, Tin)> = [],  // with the batch that has its loose units
+  packages: List<Package> = [],
+  batch_count: Int = 0,
+  recalls: List<(Status, List<Notice>)> = [],
+}
+
+fn is_within(value: Small, range: (Small, Small)?) -> Bool {
+  (a, b) = range else return true
+  min(a, b) <= value <= max(a, b)
+}
+
+// 0 is clear, 1 is possibly affected and 2 is affected.
+fn risk(tin: Tin, notice: Notice) -> Int {
+  if tin.is_beans != notice.is_beans { return 0 }
+  if tin.lot is some(lot) and not is_within(lot, notice.lots) { return 0 }
+  if tin.day is some(day) and not is_within(day, notice.days) { return 0 }
+  if tin.lot is none and notice.lots is not none { return 1 }
+  if tin.day is none and notice.days is not none { return 1 }
+  2
+}
+
+fn Model.risk_of(self, tins: [Int], notices: [Notice]) -> Int {
+  tins.flat_map(at => notices.map(notice => risk(@receipts[at].1, notice))).max() else 0
+}
+
+fn Model.in_force(self) -> List<Notice> {
+  @recalls.filter(recall => recall.0 is :accepted).flat_map(recall => recall.1)
+}
+
+// Returns none if there's no such package in the warehouse.
+fn Model.pick(edit self, batch: Int, must_be_clear: Bool) -> Package? {
+  at = try @packages.find_where(each => each.batch == batch and each.place is :warehouse)
+  if must_be_clear and @risk_of(@packages[at].tins, @in_force()) > 0 { return none }
+  @packages.remove(at)
+}
+
+fn Model.send(edit self, batch: Int, count: Int, place: Place) -> Bool {
+  for _ in 0..count {
+    package = @pick(batch, place is not :bin) else return false
+    @packages.push(Package { ..package, place })
+  }
+
+  true
+}
+
+// Returns false if the step is refused, and the caller then throws the model away.
+fn Model.apply(edit self, step: Step) -> Bool {
+  match step {
+    :receive(tin) => {
+      @packages.grow_by(tins_in_a_receipt, Package { batch: @batch_count, tins: [@receipts.size] })
+      @receipts.push((@batch_count, tin))
+      @batch_count += 1
+    }
+    :repack(count, a, b) => {
+      for _ in 0..count {
+        var tins = List<Int>()
+        for (pick, each) in [a, b] {
+          for _ in 0..each {
+            tins += (@pick(pick % @batch_count, true) else return false).tins
+          }
+        }
+
+        @packages.push(Package { batch: @batch_count, tins })
+      }
+
+      @batch_count += 1
+    }
+    :unpack(pick, count) => for _ in 0..count {
+      box = @pick(pick % @batch_count, false) else return false
+      if @receipts.any(receipt => receipt.0 == box.batch) { return false }
+      for at in box.tins {
+        @packages.push(Package { batch: @receipts[at].0, tins: [at] })
+      }
+    }
+    :ship(pick, count, is_north) =>
+      return @send(pick % @batch_count, count, if is_north { :north } else { :south })
+    :discard(pick, count) => return @send(pick % @batch_count, count, :bin)
+    :upload(a, b) => @recalls.push((:draft, [a, b]))
+    :accept(pick) => {
+      if @recalls[pick % @recalls.size].0 is :withdrawn { return false }
+      @recalls[pick % @recalls.size].0 = :accepted
+    }
+    :withdraw(pick) => @recalls[pick % @recalls.size].0 = :withdrawn
+  }
+
+  true
+}
+
+// ## The same steps in the service
+
+fn id_of(number: Int) -> Text { number.zero_pad(4) }
+fn date(day: Small) -> Date { Date.of(2027, 1, 1 + day) else panic("that's a date") }
+fn lot(number: Small) -> LotCode { LotCode.read("L{9 + number}") else panic("that's a lot") }
+
+fn product(is_beans: Bool) -> ProductCode {
+  ProductCode.read(if is_beans { "111" } else { "222" }) else panic("that's a product")
+}
+
+fn line(notice: Notice) -> Line {
+  Line {
+    product: product(notice.is_beans),
+    lot_from: notice.lots.map(((a, b)) => lot(min(a, b))),
+    lot_to: notice.lots.map(((a, b)) => lot(max(a, b))),
+    date_from: notice.days.map(((a, b)) => date(min(a, b))),
+    date_to: notice.days.map(((a, b)) => date(max(a, b))),
+  }
+}
+
+fn apply(edit state: State, step: Step) fails error.Error {
+  (batches, uploads, at) = (state.batches.size(), state.recalls.size(), Moment.epoch())
+  match step {
+    :receive(tin) => {
+      label = Label {
+        product: product(tin.is_beans),
+        lot: tin.lot.map(n => lot(n)),
+        date: tin.day.map(n => date(n)),
+      }
+
+      receipt = Receipt { name: "Tin", donor: none, label, quantity: tins_in_a_receipt, at }
+      ledger.receive(edit state, id_of(batches), receipt)
+    }
+    :repack(quantity, a, b) => {
+      each_box =
+        [a, b].map(((pick, count)) => Portion { batch: id_of(pick % batches), quantity: count })
+      ledger.repack(edit state, id_of(batches), Repacking { name: "Box", each_box, quantity, at })
+    }
+    :unpack(pick, quantity) => ledger.unpack(edit state, id_of(pick % batches), quantity)
+    :ship(pick, quantity, is_north) => {
+      pantry = if is_north { "north" } else { "south" }
+      delivery = Delivery { batch: id_of(pick % batches), quantity, at }
+      ledger.ship(edit state, (pantry, id_of(state.deliveries.size()), 0), delivery)
+    }
+    :discard(pick, quantity) => {
+      discarded = Discard { batch: id_of(pick % batches), quantity, reason: "Dented", at }
+      ledger.discard(edit state, id_of(state.discards.size()), discarded)
+    }
+    :upload(a, b) => {
+      state.recalls.insert(id_of(uploads), Recall { title: "Recall", uploaded_at: at })
+      for position, notice in [a, b] {
+        state.lines.insert((id_of(uploads), position), line(notice))
+      }
+    }
+    :accept(pick) => _ = quarantine.accept(edit state, id_of(pick % uploads), at)
+    :withdraw(pick) => _ = quarantine.withdraw(edit state, id_of(pick % uploads), at)
+  }
+}
+
+// ## Comparing them
+
+// Each batch that has packages in this place, with how many and their risk.
+fn Model.stock_in(self, place: Place, notices: [Notice]) -> List<(Text, Int, Int)> {
+  groups = @packages.filter(each => each.place == place).group_by(each => each.batch)
+  groups.map((batch, all) => (id_of(batch), Int(all.size), @risk_of(all[0].tins, notices))).sorted()
+}
+
+fn Model.units(self, notices: [Notice], level: Int) -> Units {
+  counts = Place.all.map(place => {
+    there = @packages.filter(each => each.place == place).flat_map(each => each.tins)
+    there.count(at => @risk_of([at], notices) == level)
+  })
+
+  Units {
+    received: counts.sum(),
+    on_hand: counts[0],
+    shipped: counts[1] + counts[2],
+    discarded: counts[3],
+  }
+}
+
+fn expect_same_sweep(model: Model, found: Sweep, notices: [Notice]) {
+  expect found.totals.affected == model.units(notices, 2)
+  expect found.totals.possibly_affected == model.units(notices, 1)
+
+  held = model.stock_in(:warehouse, model.in_force()).filter(each => each.2 > 0).map(each => each.0)
+  for level, group in [found.stock.clear, found.stock.possibly_affected, found.stock.affected] {
+    expect group.map(each => (each.id, each.on_hand, Int(level)))
+      == model.stock_in(:warehouse, notices).filter(each => each.2 == level)
+    expect group.all(each => each.quarantined == held.has(each.id))
+  }
+
+  for place in [Place.north, Place.south] {
+    sent = found.shipments.filter(each => each.pantry == place.name).group_by(each => each.stock)
+    expect sent.map((id, all) => (id, all.sum(each => each.quantity), Int(all[0].verdict))).sorted()
+      == model.stock_in(place, notices).filter(each => each.2 > 0)
+  }
+}
+
+// These come first, so that a step always has something to pick.
+const opening: [Step] = [
+  :receive(Tin { is_beans: true, lot: 1, day: none }),
+  :receive(Tin { is_beans: false, lot: none, day: 1 }),
+  :repack(3, (0, 2), (1, 1)),
+  :upload(
+    Notice { is_beans: true, lots: (0, 1), days: none },
+    Notice { is_beans: true, lots: (2, 2), days: (0, 0) },
+  ),
+]
+
+test "sweeps, quarantines and pull lists agree with a plain model" (steps: List<Step>) {
+  var model = Model {}, state = State {}
+  for name in ["north", "south"] { state.pantries.insert(name, Pantry { name }) }
+  for step in opening + steps {
+    var next_model = copy model, next_state = copy state, is_done = true
+    apply(edit next_state, step) catch _ { is_done = false }
+    expect next_model.apply(step) == is_done
+    if is_done {
+      model = next_model
+      state = next_state
+    }
+  }
+
+  for at, recall in model.recalls { expect_same_sweep(model, sweep(state, id_of(at)), recall.1) }
+  for place in [Place.north, Place.south] {
+    items = pull_list.pull_list(state, place.name).items
+    expect items.map(item => (item.stock, item.quantity, Int(item.verdict))).sorted()
+      == model.stock_in(place, model.in_force()).filter(each => each.2 > 0)
+  }
+}
