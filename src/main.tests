@@ -1,6 +1,8 @@
 // These tests run the real server on a simulated network, disk and clock.
 import json
 import tasks
+import server/access_test { Customer }
+import server/request_search
 import server/scenarios { Reply, TestClient, anonymous, as_user, kill, start, wait }
 
 const admin_settings: [Text] = ["ADMIN_NAME=admin", "ADMIN_PASSWORD=admin password"]
@@ -374,4 +376,76 @@ test "a CSV file that could be misread is refused" with scenarios {
     expect admin.post("/recalls/csv?title=Listeria", backward, :text).contains("line 3")
     expect admin.get("/recalls").int_at("recalls.size") == 0
   })
+}
+
+// This runs many times, each with a different crash, power loss, full disk or failed sync.
+test "whatever fails, what was acknowledged is kept, and a retry ships nothing twice"
+    with scenarios {
+  with_server(() => {
+    admin = log_in("admin")
+    north = add_account(admin, "pantries", "north")
+    cans = admin.post("/receipts", beans).text_at("id")
+    bags = admin.post("/receipts", rice).text_at("id")
+    expect ship(admin, north, [(cans, 7)]).status() == 201
+    recall = upload(admin, some_beans)
+    replies = simulate(() => tasks.map_index(3, i => {
+      if i == 0 { accept(admin, recall) } else { ship_once(admin, i, north, bags) }
+    }))
+
+    // A call that was cut off has no status, so this matches on how it ended.
+    if replies[0].end is :status(200) { expect is_quarantined(admin, cans) }
+    expect on_hand(admin, bags) <= 100 - 10 * replies.count(reply => reply.end is :status(201))
+
+    expect accept(admin, recall).status() == 200
+    for i in 1..3 { expect ship_once(admin, i, north, bags).status() == 201 }
+    expect on_hand(admin, bags) == 80
+    expect admin.get("/pantries/{north}/pull-list").int_at("items.0.quantity") == 7
+  })
+}
+
+fn ship_once(by: TestClient, number: Int, pantry: Str, stock: Str) -> Reply {
+  ship(by.with_header("idempotency-key", "key-{number}"), pantry, [(stock, 4), (stock, 6)])
+}
+
+// A customer is a pantry. This sends each route one request that works, with small numbers, so that
+// the next two tests can copy it and reach its limits.
+fn set_up_customer(name: Str) -> Customer {
+  admin = log_in("admin")
+  pantry = add_account(admin, "pantries", name)
+  password = json.object().put("password", "{name} password").finish()
+  change = json.object().put("old_password", "{name} password").put("password", "only we know")
+  _ = log_in(name).put("/password", change.finish())
+  _ = admin.put("/pantries/{pantry}/password", password)
+  _ = admin.delete("/coordinators/{add_account(admin, "coordinators", "left-{name}")}")
+  _ = add_account(admin, "coordinators", "staff-{name}")
+  spare_id = add_account(admin, "coordinators", "spare-{name}")
+  (staff, spare) = (log_in("staff-{name}"), log_in("spare-{name}"))
+
+  receipt = json.object().put("name", "{name} beans").put("product", name).put("quantity", 9)
+  cans = staff.post("/receipts", receipt.finish()).text_at("id")
+  boxes = repack(staff, 3, [(cans, 2)]).text_at("id")
+  _ = ship(staff, pantry, [(boxes, 1), (cans, 1)])
+  _ = unpack(staff, boxes, 1)
+  _ = discard(staff, cans, 1)
+  _ = withdraw(staff, staff.post("/recalls/csv?title=Old", "product\n{name}", :text).text_at("id"))
+  _ = accept(staff, upload(staff, "[\{\"product\":\"{name}\"}]"))
+
+  Customer {
+    people: [log_in(name)],
+    staff: [admin, staff],
+    staff_only: ["/* except /login /logout /password /pull-list /healthz"],
+    refused: [(staff, "/coordinators/*")],
+    leavers: [(spare, admin.new_request("DELETE", "/coordinators/{spare_id}", ""))],
+  }
+}
+
+// This finds each route by itself, including any that's added later.
+test "each route keeps pantries apart, and out of the coordinators' work" with scenarios {
+  set_time_limit(5m)
+  access_test.run(with_server, set_up_customer)
+}
+
+// This fails if a generated request breaks a rule in state.stet, causes a panic or gets a 500.
+test "no sequence of requests breaks a rule" (seed: request_search.Seed) with scenarios {
+  request_search.run(with_server, seed, set_up_customer)
 }
