@@ -2,7 +2,7 @@
 // fails may have edited the State, and relies on the store to undo that.
 import error
 import ./quarantine
-import ./state { Batch, Delivery, DeliveryKey, Discard, Quantity, Receipt, Repacking, State }
+import ./state { Batch, Delivery, Discard, Portion, Quantity, Receipt, Repacking, State }
 
 pub const max_receipts_in_a_box = 200
 
@@ -20,6 +20,7 @@ pub fn receive(edit state: State, id: Str, take receipt: Receipt) {
 pub fn repack(edit state: State, id: Str, take repacking: Repacking) {
   claim if succeeds and (old state).is_balanced() { state.is_balanced() }
 
+  refuse_quarantined(state, repacking.each_box)
   var contents = Map<Text, Size>()
   for portion in repacking.each_box {
     invariant every receipt: Text {
@@ -28,12 +29,10 @@ pub fn repack(edit state: State, id: Str, take repacking: Repacking) {
     }
 
     invariant not quarantine.has_recalled_units(state, contents)
-    invariant every key: Text {
-      identical(state.batches.row(key)?.contents, (old state).batches.row(key)?.contents)
-    }
+    invariant has_same_contents(state, old state)
 
     needed = portion.quantity * repacking.quantity
-    var source = fit_to_use(state, portion.batch, needed)
+    var source = in_stock(state, portion.batch, needed)
     add_contents(edit contents, source.contents, portion.quantity)
     source.on_hand -= needed
     state.batches.put(portion.batch, source)
@@ -45,6 +44,12 @@ pub fn repack(edit state: State, id: Str, take repacking: Repacking) {
 
   state.batches.insert(id, Batch { name: repacking.name, contents, on_hand: repacking.quantity })
   state.repackings.insert(id, repacking)
+}
+
+spec fn has_same_contents(after: State, before: State) -> Bool {
+  every id: Text {
+    identical(after.batches.row(id)?.contents, before.batches.row(id)?.contents)
+  }
 }
 
 fn add_contents(edit box: Map<Text, Size>, package: Map<Text, Size>, count: Quantity) {
@@ -100,15 +105,22 @@ fn one_unit_of(receipt: Str) -> Map<Text, Size> {
   contents
 }
 
-pub fn ship(edit state: State, key: DeliveryKey, take delivery: Delivery) {
+pub fn ship(edit state: State, id: Str, pantry: Str, items: [Portion], at: Moment) {
   claim if succeeds and (old state).is_balanced() { state.is_balanced() }
 
-  if not state.pantries.has(key.0) { fail error.not_found("there's no such pantry") }
-  var batch = fit_to_use(state, delivery.batch, delivery.quantity)
-  batch.on_hand -= delivery.quantity
-  batch.shipped += delivery.quantity
-  state.batches.put(delivery.batch, batch)
-  state.deliveries.insert(key, delivery)
+  if not state.pantries.has(pantry) { fail error.not_found("there's no such pantry") }
+  refuse_quarantined(state, items)
+  for position, item in items {
+    invariant every receipt: Text { state.units_of(receipt) == (old state).units_of(receipt) }
+    invariant has_same_contents(state, old state)
+
+    var batch = in_stock(state, item.batch, item.quantity)
+    batch.on_hand -= item.quantity
+    batch.shipped += item.quantity
+    state.batches.put(item.batch, batch)
+    delivery = Delivery { batch: item.batch, quantity: item.quantity, at }
+    state.deliveries.insert((pantry, id, position), delivery)
+  }
 }
 
 pub fn discard(edit state: State, id: Str, take discarded: Discard) {
@@ -131,14 +143,16 @@ fn in_stock(state: State, id: Str, quantity: Int) -> Batch {
   batch
 }
 
-// The same, for stock that's on its way to a family.
-fn fit_to_use(state: State, id: Str, quantity: Int) -> Batch {
-  batch = in_stock(state, id, quantity)
-  if quarantine.is_quarantined(state, batch) {
-    fail about(id, error.conflict("a recall has quarantined this stock", code: "quarantined"))
-  }
+fn refuse_quarantined(state: State, portions: [Portion]) {
+  claim fails == any portion in portions { quarantine.is_quarantined(state, portion.batch) }
 
-  batch
+  quarantined = quarantine.quarantined_among(state, portions.map(portion => portion.batch))
+  for portion in portions {
+    if quarantined.has(portion.batch) {
+      refusal = error.conflict("a recall has quarantined this stock", code: "quarantined")
+      fail about(portion.batch, refusal)
+    }
+  }
 }
 
 // Tells the client which of a request's batches was refused.

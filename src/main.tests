@@ -424,7 +424,9 @@ fn set_up_customer(name: Str) -> Customer {
   receipt = json.object().put("name", "{name} beans").put("product", name).put("quantity", 9)
   cans = staff.post("/receipts", receipt.finish()).text_at("id")
   boxes = repack(staff, 3, [(cans, 2)]).text_at("id")
+  bags = staff.post("/receipts", rice).text_at("id")  // These aren't recalled below.
   _ = ship(staff, pantry, [(boxes, 1), (cans, 1)])
+  _ = ship(staff, pantry, [(repack(staff, 9, [(bags, 1)]).text_at("id"), 1)])
   _ = unpack(staff, boxes, 1)
   _ = discard(staff, cans, 1)
   _ = withdraw(staff, staff.post("/recalls/csv?title=Old", "product\n{name}", :text).text_at("id"))

@@ -4,7 +4,7 @@ import json { Json }
 import server/http { Request, SignedIn, Staff }
 import server/verbs { Verbs }
 import ./matching { Label, Verdict, worse }
-import ./quarantine
+import ./quarantine { Holds }
 import ./state { database, Delivery, DeliveryKey, State }
 
 pub fn add_routes(edit router: http.Router<Text>) {
@@ -49,12 +49,9 @@ pub fn pull_list(state: State, pantry_id: Str) -> PullList {
     by_batch.get_or_insert(delivery.batch, []).push(shipped)
   }
 
-  PullList { pantry: pantry.name, items: by_batch.map((id, sent) => describe(state, id, sent)) }
-}
-
-spec fn must_pull(state: State, batch_id: Str) -> Bool {
-  state.batches.row(batch_id) is some(batch)
-    and quarantine.has_recalled_units(state, batch.contents)
+  holds = quarantine.holds_inside(state, by_batch.keys())
+  items = by_batch.map((id, shipments) => describe(state, holds, id, shipments))
+  PullList { pantry: pantry.name, items }
 }
 
 fn recalled_deliveries(state: State, pantry: Str) -> Map<DeliveryKey, Delivery> {
@@ -63,28 +60,20 @@ fn recalled_deliveries(state: State, pantry: Str) -> Map<DeliveryKey, Delivery> 
     result.has(key)
       == (key.0 == pantry
         and state.deliveries.row(key) is some(delivery)
-        and must_pull(state, delivery.batch))
+        and quarantine.is_quarantined(state, delivery.batch))
   }
 
   var sent = state.deliveries.all().under(pantry).to_map()
-
-  // A pantry is sent the same stock many times, so each batch is judged once.
-  var is_held = Map<Text, Bool>()
-  for _, delivery in sent {
-    invariant every id, held in is_held { held == must_pull(state, id) }
-    invariant every key, each in sent { _rest.has(key) or is_held.has(each.batch) }
-
-    if is_held.has(delivery.batch) { continue }
-    is_held[delivery.batch] = quarantine.is_quarantined(state, state.batch(delivery.batch))
-  }
-
-  sent.retain((_, delivery) => is_held[delivery.batch])
+  quarantined = quarantine.quarantined_among(state, sent.values().map(delivery => delivery.batch))
+  sent.retain((_, delivery) => quarantined.has(delivery.batch))
   sent
 }
 
-fn describe(state: State, batch_id: Str, shipments: [Shipped]) -> Item {
+fn describe(state: State, holds: Holds, batch_id: Str, shipments: [Shipped]) -> Item {
   batch = state.batch(batch_id)
-  look_for = batch.contents.filter_map((receipt, units) => recalled(state, receipt, units))
+  look_for =
+    batch.contents.filter_map((id, units) => { recalled(state, id, units, try holds.get(id)) })
+
   Item {
     stock: batch_id,
     name: batch.name,
@@ -95,12 +84,9 @@ fn describe(state: State, batch_id: Str, shipments: [Shipped]) -> Item {
   }
 }
 
-// Returns none if no accepted recall covers the receipt.
-fn recalled(state: State, receipt_id: Str, units: Int) -> Recalled? {
+fn recalled(state: State, receipt_id: Str, units: Int, verdicts: Map<Text, Verdict>) -> Recalled {
   receipt = state.receipt(receipt_id)
-  holds = quarantine.holds_on(state, receipt.label)
-  if holds.is_empty() { return none }
-  recalls = holds.map((id, _) => {
+  recalls = verdicts.map((id, _) => {
     Notice { id, title: state.recalls.get(id)?.title else panic("it's an accepted recall") }
   })
 
@@ -108,7 +94,7 @@ fn recalled(state: State, receipt_id: Str, units: Int) -> Recalled? {
     name: receipt.name,
     label: receipt.label,
     units,
-    verdict: worst(holds.values()),
+    verdict: worst(verdicts.values()),
     recalls,
   }
 }

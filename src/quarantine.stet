@@ -2,7 +2,7 @@
 // it's asked. So a donation that arrives after a recall is held too, and a withdrawal has nothing
 // to undo.
 import error
-import ./matching { Label, Verdict, worse }
+import ./matching { Label, Line, Verdict, worse }
 import ./state { Batch, LineKey, Recall, State }
 
 pub spec fn is_accepted(state: State, recall: Str) -> Bool {
@@ -18,44 +18,113 @@ pub spec fn is_recalled(state: State, label: Label) -> Bool {
   any key: LineKey { is_accepted(state, key.0) and line_covers(state, key, label) }
 }
 
-pub spec fn has_recalled_units(state: State, contents: Map<Text, Size>) -> Bool {
-  any id, _ in contents {
-    state.receipts.row(id) is some(receipt) and is_recalled(state, receipt.label)
-  }
+spec fn is_receipt_recalled(state: State, id: Str) -> Bool {
+  state.receipts.row(id) is some(receipt) and is_recalled(state, receipt.label)
 }
 
-// Returns the verdict of each accepted recall that covers this label.
-pub fn holds_on(state: State, label: Label) -> Map<Text, Verdict> {
-  claim result.is_empty() == not is_recalled(state, label)
+// One recalled unit holds its whole box.
+pub spec fn has_recalled_units(state: State, contents: Map<Text, Size>) -> Bool {
+  any id, _ in contents { is_receipt_recalled(state, id) }
+}
 
-  var holds = Map<Text, Verdict>()
-  for row in state.lines.all_with_key(it => it.product, label.product.key) {
-    invariant every key: LineKey {
-      if is_accepted(state, key.0) and line_covers(state, key, label) {
-        holds.has(key.0) or _rest.rows_left().get(key) is not none
-      }
+pub spec fn is_quarantined(state: State, id: Str) -> Bool {
+  state.batches.row(id) is some(batch) and has_recalled_units(state, batch.contents)
+}
+
+// Ask about all of a request's batches at once. They often share receipts, and a product may have
+// thousands of recalled lots, so each receipt is judged once.
+pub fn quarantined_among(state: State, ids: [Text]) -> Set<Text> {
+  claim every id: Text {
+    result.has(id) == (ids.has(id) and is_quarantined(state, id))
+  }
+
+  holds = holds_inside(state, ids)
+  var quarantined = Set<Text>()
+  for id in ids {
+    batch = state.batches.get(id) else continue
+    if batch.contents.any((receipt, _) => holds.has(receipt)) { quarantined.add(id) }
+  }
+
+  quarantined
+}
+
+// For each recalled receipt, the verdict of each accepted recall that covers it.
+pub type Holds = Map<Text, Map<Text, Verdict>>
+
+// Returns the holds on whatever is in these batches.
+pub fn holds_inside(state: State, batch_ids: [Text]) -> Holds {
+  claim every batch_id in batch_ids {
+    if state.batches.row(batch_id) is some(batch) {
+      every id, _ in batch.contents { result.has(id) == is_receipt_recalled(state, id) }
+    }
+  }
+
+  var holds = Holds(), by_product = Map<Text, List<(LineKey, Line)>>()
+  receipts = receipts_inside(state, batch_ids)
+  for id in receipts {
+    invariant every product, lines in by_product { are_lines_in_force(state, product, lines) }
+    invariant every each: Text {
+      holds.has(each)
+        == (receipts.has(each) and not _rest.has(each) and is_receipt_recalled(state, each))
     }
 
-    verdict = row.read(line => line.judge(label))
-    if verdict is :clear { continue }
-    (recall, _) = row.key()
-    if state.recalls.get(recall)?.status == :accepted {
-      holds[recall] = worse(holds.get(recall) else :clear, verdict)
-    }
+    label = state.receipt(id).label
+    product = label.product.key
+    if not by_product.has(product) { by_product[product] = lines_in_force(state, product) }
+    verdicts = judge_by_recall(by_product[product], label)
+    if not verdicts.is_empty() { holds[id] = verdicts }
   }
 
   holds
 }
 
-// One recalled unit holds its whole box.
-pub fn is_quarantined(state: State, batch: Batch) -> Bool {
-  claim result == has_recalled_units(state, batch.contents)
-
-  for id, _ in batch.contents {
-    if not holds_on(state, state.receipt(id).label).is_empty() { return true }
+fn receipts_inside(state: State, batch_ids: [Text]) -> Set<Text> {
+  claim every batch_id in batch_ids {
+    if state.batches.row(batch_id) is some(batch) {
+      every id, _ in batch.contents { result.has(id) }
+    }
   }
 
-  false
+  var receipts = Set<Text>()
+  for batch_id in batch_ids {
+    batch = state.batches.get(batch_id) else continue
+    for id, _ in batch.contents { receipts.add(id) }
+  }
+
+  receipts
+}
+
+spec fn are_lines_in_force(state: State, product: Str, lines: [(LineKey, Line)]) -> Bool {
+  (every (key, line) in lines {
+    is_accepted(state, key.0) and identical(state.lines.row(key), some(line))
+  })
+    and every key: LineKey {
+      if is_accepted(state, key.0) and state.lines.row(key)?.product.key == product {
+        any each in lines { each.0 == key }
+      }
+    }
+}
+
+fn lines_in_force(state: State, product: Str) -> List<(LineKey, Line)> {
+  claim are_lines_in_force(state, product, result)
+
+  var lines = state.lines.all_with_key(it => it.product, product).to_list()
+  lines.retain(((key, _)) => state.recalls.get(key.0)?.status == :accepted)
+  lines
+}
+
+fn judge_by_recall(lines: [(LineKey, Line)], label: Label) -> Map<Text, Verdict> {
+  claim result.is_empty() == every (_, line) in lines { line.judge(label) is :clear }
+
+  var verdicts = Map<Text, Verdict>()
+  for (key, line) in lines {
+    verdict = line.judge(label)
+    if verdict is not :clear {
+      verdicts[key.0] = worse(verdicts.get(key.0) else :clear, verdict)
+    }
+  }
+
+  verdicts
 }
 
 // Accepting a recall again changes nothing.

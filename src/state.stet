@@ -152,22 +152,31 @@ pub State is saved_state.Stored {
     kept_lines = tx.keeps_rule("a recall's lines stay as they were uploaded", lines_are_fixed)
     proved require kept_lines
 
-    ships_only_clear = deliveries.all_new_values(
+    // Asking about each row by itself is too slow to run, so these two are guarded for all of a
+    // change's rows together, and proved a row at a time at the end.
+    var shipped = List<Text>(), packed = List<Text>()
+    _ = deliveries.all_new_values(
       before.deliveries,
       delivery => delivery.batch,
       id => {
-        batches.get(id) is some(batch) and not quarantine.is_quarantined(after, batch)
+        shipped.push(id)
+        true
       },
     )
-    kept_shipping = tx.keeps_rule("recalled food is never shipped", ships_only_clear)
-    proved require kept_shipping
 
-    packs_only_clear = repackings.all_changes(before.repackings, (id, _, _) => {
-      batches.get(id) is some(boxes) and not quarantine.is_quarantined(after, boxes)
+    _ = repackings.all_changes(before.repackings, (id, _, _) => {
+      packed.push(id)
+      true
     })
 
-    kept_packing = tx.keeps_rule("recalled food is never packed into a box", packs_only_clear)
-    proved require kept_packing
+    tx.guard_rule(
+      "recalled food is never shipped",
+      quarantine.quarantined_among(after, shipped).is_empty(),
+    )
+    tx.guard_rule(
+      "recalled food is never packed into a box",
+      quarantine.quarantined_among(after, packed).is_empty(),
+    )
 
     shipments_add_up = deliveries.totals_match(
       before.deliveries,
@@ -193,6 +202,24 @@ pub State is saved_state.Stored {
 
     if not tx.skips_proof {
       proved require if before.is_balanced() { after.is_balanced() }
+      proved require ships_nothing_recalled(before, after)
+      proved require packs_nothing_recalled(before, after)
+    }
+  }
+}
+
+spec fn ships_nothing_recalled(before: State, after: State) -> Bool {
+  every key: DeliveryKey {
+    if before.deliveries.row(key) is none and after.deliveries.row(key) is some(delivery) {
+      not quarantine.is_quarantined(after, delivery.batch)
+    }
+  }
+}
+
+spec fn packs_nothing_recalled(before: State, after: State) -> Bool {
+  every id: Text {
+    if before.repackings.row(id) is none and after.repackings.row(id) is not none {
+      not quarantine.is_quarantined(after, id)
     }
   }
 }

@@ -5,7 +5,7 @@ import server/http { Request, Staff }
 import server/verbs { Verbs }
 import ./matching { Label }
 import ./paging { Wanted }
-import ./quarantine
+import ./quarantine { Holds }
 import ./state { Batch, database, State }
 
 pub fn add_routes(edit router: http.Router<Text>) {
@@ -37,7 +37,8 @@ data Stock is Json {
   made_from: List<Source>,
 }
 
-fn describe(state: State, id: Str, batch: Batch) -> Stock {
+fn describe(state: State, holds: Holds, id: Str) -> Stock {
+  batch = state.batch(id)
   contents = batch.contents.map((receipt_id, units) => {
     receipt = state.receipt(receipt_id)
     Content {
@@ -46,7 +47,7 @@ fn describe(state: State, id: Str, batch: Batch) -> Stock {
       donor: receipt.donor,
       label: receipt.label,
       units,
-      held_by: quarantine.holds_on(state, receipt.label).keys(),
+      held_by: holds.get(receipt_id).map(verdicts => verdicts.keys()) else [],
     }
   })
 
@@ -54,7 +55,7 @@ fn describe(state: State, id: Str, batch: Batch) -> Stock {
   Stock {
     id,
     name: batch.name,
-    quarantined: quarantine.is_quarantined(state, batch),
+    quarantined: contents.any(content => not content.held_by.is_empty()),
     on_hand: batch.on_hand,
     shipped: batch.shipped,
     discarded: batch.discarded,
@@ -70,13 +71,17 @@ data StockPage is Json { stock: List<Stock>, next: Text? }
 fn list(_: Staff<Text>, request: Request, wanted: Wanted) -> StockPage {
   database.read(request, state => {
     page = state.batches.all().page(wanted.from, wanted.limit, (id, batch) => {
-      if batch.on_hand > 0 { some(describe(state, id, batch)) } else { none }
+      if batch.on_hand > 0 { some(copy id) } else { none }
     })
 
-    StockPage { stock: page.items, next: page.next }
+    holds = quarantine.holds_inside(state, page.items)
+    StockPage { stock: page.items.map(id => describe(state, holds, id)), next: page.next }
   })
 }
 
 fn show(_: Staff<Text>, request: Request, id: Str) -> Stock {
-  database.read(request, state => describe(state, id, error.found(state.batches.get(id))))
+  database.read(request, state => {
+    if not state.batches.has(id) { fail error.not_found() }
+    describe(state, quarantine.holds_inside(state, [copy id]), id)
+  })
 }

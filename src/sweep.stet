@@ -118,12 +118,22 @@ pub data SortedStock {
 }
 
 fn sort_stock(state: State, verdicts: Map<Text, Verdict>) -> SortedStock {
-  var sorted = SortedStock {}
+  var on_hand = List<Text>()
   for row in state.batches.all() {
-    if row.read(batch => batch.on_hand == 0) { continue }
-    (id, batch) = (row.key(), row.value())
-    quarantined = quarantine.is_quarantined(state, batch)
-    shelved = Shelved { id, name: batch.name, on_hand: batch.on_hand, quarantined }
+    if row.read(batch => batch.on_hand > 0) { on_hand.push(row.key()) }
+  }
+
+  quarantined = quarantine.quarantined_among(state, on_hand)
+  var sorted = SortedStock {}
+  for id in on_hand {
+    batch = state.batch(id)
+    shelved = Shelved {
+      id,
+      name: batch.name,
+      on_hand: batch.on_hand,
+      quarantined: quarantined.has(id),
+    }
+
     match verdicts.get(id) else :clear {
       :affected => sorted.affected.push(shelved)
       :possibly_affected => sorted.possibly_affected.push(shelved)

@@ -163,8 +163,8 @@ fn apply(edit state: State, step: Step) fails error.Error {
     :unpack(pick, quantity) => ledger.unpack(edit state, id_of(pick % batches), quantity)
     :ship(pick, quantity, is_north) => {
       pantry = if is_north { "north" } else { "south" }
-      delivery = Delivery { batch: id_of(pick % batches), quantity, at }
-      ledger.ship(edit state, (pantry, id_of(state.deliveries.size()), 0), delivery)
+      items = [Portion { batch: id_of(pick % batches), quantity }]
+      ledger.ship(edit state, id_of(state.deliveries.size()), pantry, items, at)
     }
     :discard(pick, quantity) => {
       discarded = Discard { batch: id_of(pick % batches), quantity, reason: "Dented", at }

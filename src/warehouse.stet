@@ -6,7 +6,7 @@ import server/verbs { Verbs }
 import ./codes { LotCode, ProductCode }
 import ./ledger
 import ./matching { Label }
-import ./state { database, Delivery, Discard, Name, Portion, Quantity, Receipt, Repacking }
+import ./state { database, Discard, Name, Portion, Quantity, Receipt, Repacking }
 
 pub fn add_routes(edit router: http.Router<Text>) {
   router.write("POST /receipts", receive)
@@ -75,11 +75,7 @@ data NewShipment is Json { pantry: Text, items: Items }
 fn ship(caller: Staff<Text>, request: Request, new: NewShipment) -> Response {
   database.write(request, caller, (state, tx) => {
     id = tx.new_id()
-    for position, item in new.items {
-      delivery = Delivery { batch: item.stock, quantity: item.quantity, at: tx.now }
-      ledger.ship(edit state, (new.pantry, id, position), delivery)
-    }
-
+    ledger.ship(edit state, id, new.pantry, portions(new.items), tx.now)
     Created(Saved { id }).respond()
   })
 }
