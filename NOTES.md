@@ -10,6 +10,8 @@
   Food without a barcode takes a code of the food bank's own, which a recall has to use too.
 - **May the boxes of one repacking differ?** Taken as no. When a packing line moves on to another
   lot, that's a new repacking, so it's always known how many units are in which boxes.
+- **May a label be corrected, or possibly affected stock released after an inspection?** Taken as
+  no. Held stock stays held until it's discarded or its recalls are withdrawn.
 
 ## What must always hold
 1. A missing or unreadable lot code or date never clears an otherwise matching product.
@@ -19,3 +21,23 @@
 5. A pantry's pull list has everything it was sent that an accepted recall covers.
 6. A pantry sees only its own pull list, and only coordinators change the food bank's records.
 7. What was received, shipped, discarded or recalled is never lost or rewritten.
+
+## Other rules
+- Product codes ignore case, separators (space, tab and `-_./:`) and leading zeros. A code with any
+  other character is refused. A check digit is part of the code, so a recall has to include it.
+- Lots ignore case, and are compared from the left, letter by letter and number by number, so A9 is
+  before A10 and A-010 is A10. Lots that aren't in that order, such as MMDDYY, need a line each.
+- A lot whose pattern of letters and numbers isn't the range's, such as 150 or A150X against A100
+  to A200, can't be compared, and so is possibly affected.
+- A lot counts as missing if it's blank, all zeros, a placeholder such as "n/a" or "unknown", or has
+  any other character, so a smudge can be entered as `A1?0`.
+- A range that's left out at one end is open there. A recall is refused whole if a range runs
+  backward, or its lots are unreadable or of two patterns.
+- A box has the worst verdict of anything in it.
+- An accepted recall also quarantines donations that arrive later.
+- Quarantined stock can be discarded or unpacked. Unpacking frees the clear food in a box.
+- A sweep and a pull list show things as they are now. A pull list keeps an item until its recalls
+  are withdrawn, and what a pantry pulls still counts as shipped.
+- Accepting or withdrawing a recall a second time changes nothing. A draft can be withdrawn.
+- A quantity is 1 to 1,000,000,000, a name or a title up to 200 bytes, and a code up to 64. A recall
+  has up to 10,000 lines, a shipment or a box up to 200 items, and a box up to 200 receipts.
