@@ -1,5 +1,6 @@
 // The moves that stock can make. Each claims that it neither loses nor invents a unit. One that
-// fails may have edited the State, and relies on the store to undo that.
+// fails may have edited the State, and relies on the store to undo that. The id of a new row comes
+// from `tx.new_id()`, and never from a client.
 import error
 import ./quarantine
 import ./state { Batch, Delivery, Discard, Portion, Quantity, Receipt, Repacking, State }
@@ -8,6 +9,7 @@ pub const max_receipts_in_a_box = 200
 
 // A receipt's loose units are a batch, under the receipt's own id.
 pub fn receive(edit state: State, id: Str, take receipt: Receipt) {
+  require not state.batches.has(id)
   claim if (old state).is_balanced() { state.is_balanced() }
 
   contents = one_unit_of(id)
@@ -18,6 +20,7 @@ pub fn receive(edit state: State, id: Str, take receipt: Receipt) {
 // The boxes are a new batch, under the repacking's id. Boxes that go into them are recorded by
 // their receipts, so a recall finds its units in one step however often they've been repacked.
 pub fn repack(edit state: State, id: Str, take repacking: Repacking) {
+  require not state.batches.has(id)
   claim if succeeds and (old state).is_balanced() { state.is_balanced() }
 
   refuse_quarantined(state, repacking.each_box)
