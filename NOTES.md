@@ -5,6 +5,9 @@
   by, use by), and not the day that the donation arrived.
 - **Does a date clear a product whose lot is missing?** Taken as yes: a product whose date is
   outside the range isn't "otherwise matching". So does a lot outside the range, with no date.
+- **May a lot with no digit clear a product?** Taken as no, since it can't be told from a word such
+  as "torn" or "xxxx". The price is that if a maker's lots are all letters, a recall of one of them
+  leaves the others possibly affected, unless their dates clear them.
 - **Is possibly affected stock quarantined and pulled too?** Taken as yes, as the safer choice.
 - **May a donation have no product code?** Taken as no, since every recall would then cover it.
   Food without a barcode takes a code of the food bank's own, which a recall has to use too.

@@ -48,12 +48,14 @@ pub fn Line.judge(self, label: Label) -> Verdict {
   // Only something that was read on the label can clear it.
   claim (result is :clear)
     == (label.product.key != @product.key
-      or (label.lot?.lot is some(lot) and @rules_out_lot(lot))
+      or (label.lot?.lot is some(lot) and lot.pattern.has('9') and @rules_out_lot(lot))
       or (label.date is some(date) and @rules_out_date(date)))
 
   // Nothing is called affected on a guess.
   claim (result is :affected)
-    == (result is not :clear and @can_check_lot(label.lot?.lot) and @can_check_date(label.date))
+    == (label.product.key == @product.key
+      and @includes_lot(label.lot?.lot)
+      and @includes_date(label.date))
 
   if label.product.key != @product.key { return :clear }
   verdict_for(@lot_fit(label.lot), @date_fit(label.date))
@@ -68,13 +70,15 @@ spec fn Line.rules_out_date(self, date: Date) -> Bool {
   (@date_from is some(first) and date < first) or (@date_to is some(last) and date > last)
 }
 
-spec fn Line.can_check_lot(self, lot: Lot?) -> Bool {
-  (@lot_from is none or lot?.pattern == @lot_from?.lot?.pattern)
-    and (@lot_to is none or lot?.pattern == @lot_to?.lot?.pattern)
+spec fn Line.includes_lot(self, printed: Lot?) -> Bool {
+  lot = printed else return @lot_from is none and @lot_to is none
+  (if @lot_from?.lot is some(first) { lot.pattern == first.pattern and lot.place >= first.place })
+    and (if @lot_to?.lot is some(last) { lot.pattern == last.pattern and lot.place <= last.place })
 }
 
-spec fn Line.can_check_date(self, date: Date?) -> Bool {
-  date is not none or (@date_from is none and @date_to is none)
+spec fn Line.includes_date(self, printed: Date?) -> Bool {
+  date = printed else return @date_from is none and @date_to is none
+  not @rules_out_date(date)
 }
 
 // Whatever lot a label really had, losing the lot code or the date doesn't clear it.
@@ -98,9 +102,12 @@ fn Line.lot_fit(self, code: LotCode?) -> Fit {
   end = @lot_from?.lot else @lot_to?.lot else return :inside
   lot = code?.lot else return :unknown
   if lot.pattern != end.pattern { return :unknown }
-  if @lot_from?.lot is some(first) and lot.place < first.place { return :outside }
-  if @lot_to?.lot is some(last) and lot.place > last.place { return :outside }
-  :inside
+  is_outside = (@lot_from?.lot is some(first) and lot.place < first.place)
+    or (@lot_to?.lot is some(last) and lot.place > last.place)
+  if not is_outside { return :inside }
+
+  // Letters alone may be a word such as "torn", and no list of placeholders has them all.
+  if lot.pattern.has('9') { :outside } else { :unknown }
 }
 
 fn Line.date_fit(self, printed: Date?) -> Fit {

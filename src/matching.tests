@@ -56,3 +56,10 @@ test "a range that could clear everything is refused" {
 
   expect verdict(range, `"lot":null`) fails json.Error { .. }
 }
+
+test "a word in place of a lot doesn't clear it, even among lots that are all letters" {
+  letters = `"lot_from":"ABCD","lot_to":"ABCZ"`
+  label = each(`"lot":"torn"`, `"lot":"Lost"`, `"lot":"xxxx"`, `"lot":"AAAA"`)
+  expect verdict(letters, label) == :possibly_affected
+  expect verdict(letters, `"lot":"ABCE"`) == :affected
+}
