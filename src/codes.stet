@@ -9,7 +9,17 @@ fn is_plain(text: Str) -> Bool {
 }
 
 // The letters, in upper case, and the digits.
-fn without_separators(text: Str) -> Text { text.split_in(separators).list().join("").upper_ascii() }
+fn without_separators(text: Str) -> Text {
+  require is_plain(text)
+  claim result.bytes == spelling(text)
+
+  var kept = ""
+  for byte in text.bytes {
+    if not separators.has(byte) { kept.push(byte.upper_ascii()) }
+  }
+
+  kept
+}
 
 fn without_leading_zeros(text: Str) -> Str { text[text.skip(0, "0")..] }
 
@@ -26,6 +36,13 @@ pub ProductCode is FromText {
   misfit = "must be a product code of up to 64 letters, digits and separators"
 
   fn read(text: Str) -> ProductCode? {
+    claim (result is none) == (text.size > 64 or is_smudged(text) or is_blank_or_zeros(text))
+
+    // Two codes are one product just if they differ only in case, separators and leading zeros.
+    claim if result is some(code) {
+      code.key.bytes == spelling(text)[spelling(text).find_where(byte => byte != '0') else 0..]
+    }
+
     if text.size > max_code_size or not is_plain(text) { return none }
     squeezed = without_separators(text)
     key = without_leading_zeros(squeezed)
@@ -50,6 +67,10 @@ pub LotCode is FromText {
   misfit = "must be a lot code of up to 64 bytes"
 
   fn read(text: Str) -> LotCode? {
+    claim (result is none) == (text.size > 64)
+    claim if result is some(code) { (code.lot is none) == names_no_lot(text) }
+    claim if result?.lot is some(lot) { lot.pattern.has('9') == has_digit(text) }
+
     if text.size > max_code_size { return none }
     LotCode { written: text, lot: read_lot(text) }
   }
@@ -60,9 +81,38 @@ const placeholders: [Str] = [
   "NA", "NIL", "NONE", "NOLOT", "NULL", "MISSING", "TBD", "UNK", "UNKNOWN",
 ]
 
+// NOTES.md's rule for when a lot counts as missing.
+pub spec fn names_no_lot(text: [u8]) -> Bool {
+  is_smudged(text)
+    or is_blank_or_zeros(text)
+    or any word in placeholders { word.bytes == spelling(text) }
+}
+
+// This has its own list of separators, so that a slip in the code's doesn't go unnoticed.
+spec fn is_smudged(text: [u8]) -> Bool {
+  any byte in text {
+    byte is not ('0'..='9' | 'A'..='Z' | 'a'..='z' | ' ' | '\t' | '-' | '_' | '.' | '/' | ':')
+  }
+}
+
+spec fn spelling(text: [u8]) -> [u8] {
+  text.filter(byte => byte.is_letter() or byte.is_digit()).map(byte => byte.upper_ascii())
+}
+
+spec fn is_blank_or_zeros(text: [u8]) -> Bool {
+  every byte in spelling(text) { byte == '0' }
+}
+
+pub spec fn has_digit(text: [u8]) -> Bool {
+  any byte in text { byte.is_digit() }
+}
+
 const digits = ascii_set("0123456789")
 
 fn read_lot(text: Str) -> Lot? {
+  claim (result is none) == names_no_lot(text)
+  claim if result is some(lot) { lot.pattern.has('9') == has_digit(text) }
+
   if not is_plain(text) { return none }
   squeezed = without_separators(text)
   if without_leading_zeros(squeezed).is_empty() or placeholders.has(squeezed) { return none }

@@ -42,3 +42,17 @@ test "a code is kept as it was written" (text: Text) {
   if ProductCode.read(text) is some(code) { expect "{code}" == text }
   if LotCode.read(text) is some(code) { expect "{code}" == text }
 }
+
+// Saved codes were read this way before `without_separators` became a loop.
+test "dropping the separators is the same as splitting at them and joining the parts" (text: Text) {
+  for code in [text, text.bytes.map(byte => "{Char("aZ09 \t-_./:"[byte % 11])}").join("")] {
+    if not is_plain(code) { continue }
+    expect without_separators(code) == code.split_in(separators).join("").upper_ascii()
+  }
+}
+
+test "a number of any length is in order, however many zeros come before it" {
+  (size, zeros) = (each(1..=60), "0".repeat(each(0, 2)))
+  (nines, next) = (lot("{zeros}{"9".repeat(size)}Z"), lot("1{"0".repeat(size)}A"))
+  expect nines.pattern == next.pattern and nines.place < next.place
+}

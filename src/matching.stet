@@ -89,6 +89,15 @@ pub proof fn a_torn_label_is_never_cleared(line: Line, whole: Label, torn: Label
   claim if line.judge(whole) is not :clear { line.judge(torn) is not :clear }
 }
 
+// The same from the text that a coordinator typed. If it's blank, smudged or a placeholder, or has
+// no digit, then only a date can clear the recalled product.
+pub proof fn a_missing_lot_never_clears(line: Line, label: Label, typed: Str) {
+  require label.product.key == line.product.key
+  require label.lot == LotCode.read(typed)
+  require codes.names_no_lot(typed) or not codes.has_digit(typed)
+  claim (line.judge(label) is :clear) == (label.date is some(date) and line.rules_out_date(date))
+}
+
 type Fit = inside | unknown | outside
 
 table verdict_for(lot: Fit, date: Fit) -> Verdict {
