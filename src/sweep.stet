@@ -8,7 +8,7 @@ import ./matching { Label, Line, Verdict, worse }
 import ./quarantine
 import ./recalls
 import ./state { Batch, database, Delivery, Receipt, Repacking, State }
-import ./tracing { Tally }
+import ./tracing { receipt_verdict, Tally, units_at }
 
 pub fn add_routes(edit router: http.Router<Text>) { router.read("GET /recalls/:id/sweep", show) }
 
@@ -27,9 +27,29 @@ pub data Sweep is Json {
 }
 
 pub fn sweep(state: State, recall_id: Str) -> Sweep {
+  claim fails == (state.recalls.row(recall_id) is none)
+
+  // Each receipt that the recall doesn't clear is listed once, with its own verdict and counts.
+  claim if succeeds {
+    every id: Text {
+      result.receipts.count(found => found.id == id)
+        == if receipt_verdict(state, recall_id, id) is :clear { 0 } else { 1 }
+    }
+  }
+
+  claim if succeeds {
+    every found in result.receipts {
+      found.verdict == receipt_verdict(state, recall_id, found.id) and found.is_true_to(state)
+    }
+  }
+
+  claim if succeeds {
+    result.totals.affected.add_up(result.receipts, :affected)
+      and result.totals.possibly_affected.add_up(result.receipts, :possibly_affected)
+  }
+
   recall = error.found(state.recalls.get(recall_id))
-  lines = state.lines.all().under(recall_id).values()
-  verdicts = tracing.match_receipts(state, lines)
+  verdicts = tracing.match_receipts(state, recall_id)
   receipts = find_receipts(state, verdicts)
   batches = judge_batches(state, verdicts)
   Sweep {
@@ -42,7 +62,7 @@ pub fn sweep(state: State, recall_id: Str) -> Sweep {
     receipts,
     repackings: find_repackings(state, batches),
     shipments: find_deliveries(state, batches),
-    never_received: never_received(state, lines),
+    never_received: never_received(state, tracing.lines_of(state, recall_id)),
   }
 }
 
@@ -62,14 +82,50 @@ pub data FoundReceipt {
 
 spec fn Units.are_counted_once(self) -> Bool { @received == @on_hand + @shipped + @discarded }
 
+spec fn FoundReceipt.is_true_to(self, state: State) -> Bool {
+  receipt = state.receipts.row(@id) else return false
+  identical(@label, receipt.label)
+    and @units.received == receipt.quantity
+    and @units.on_hand == units_at(state, @id, :on_hand)
+    and @units.shipped == units_at(state, @id, :shipped)
+    and @units.discarded == units_at(state, @id, :discarded)
+    and if state.is_balanced() { @units.are_counted_once() }
+}
+
+spec fn Units.add_up(self, receipts: [FoundReceipt], verdict: Verdict) -> Bool {
+  chosen = receipts.filter(receipt => receipt.verdict == verdict).map(receipt => receipt.units)
+  @received == chosen.sum(units => units.received)
+    and @on_hand == chosen.sum(units => units.on_hand)
+    and @shipped == chosen.sum(units => units.shipped)
+    and @discarded == chosen.sum(units => units.discarded)
+}
+
 fn find_receipts(state: State, verdicts: Map<Text, Verdict>) -> List<FoundReceipt> {
-  claim if state.is_balanced() {
-    every receipt in result { receipt.units.are_counted_once() }
+  claim every id: Text {
+    result.count(found => found.id == id) == if verdicts.has(id) { 1 } else { 0 }
+  }
+
+  claim every found in result {
+    verdicts.get(found.id) == found.verdict and found.is_true_to(state)
   }
 
   tallies = tracing.count_units(state, verdicts)
   var found = List<FoundReceipt>()
   for id, verdict in verdicts {
+    invariant every each: Text {
+      found.count(receipt => receipt.id == each)
+        == if verdicts.has(each) and not _rest.has(each) { 1 } else { 0 }
+    }
+
+    prove if state.is_balanced() {
+      units_at(state, id, :on_hand)
+          + units_at(state, id, :shipped)
+          + units_at(state, id, :discarded)
+        == (state.receipts.row(id)?.quantity else 0)
+    } by {
+      tracing.the_three_counts_add_up(state, id)
+    }
+
     Receipt { name, donor, label, quantity, .. } = state.receipt(id)
     Tally { on_hand, shipped, discarded } = tallies.get(id) else panic("each receipt has a batch")
     units = Units { received: quantity, on_hand, shipped, discarded }
@@ -80,6 +136,8 @@ fn find_receipts(state: State, verdicts: Map<Text, Verdict>) -> List<FoundReceip
 }
 
 fn add_up(receipts: [FoundReceipt], verdict: Verdict) -> Units {
+  claim result.add_up(receipts, verdict)
+
   chosen = receipts.filter(receipt => receipt.verdict == verdict)
   Units {
     received: chosen.sum(receipt => receipt.units.received),

@@ -1,25 +1,41 @@
 // Finds the receipts that a recall covers, and counts where their units are now.
 import ./matching { Label, Line, Verdict, worse }
-import ./state { Batch, State }
+import ./state { Batch, LineKey, State }
 
-spec fn any_covers(lines: [Line], label: Label) -> Bool {
-  any line in lines { line.judge(label) is not :clear }
+// ## Which receipts a recall covers
+
+spec fn some_line_finds(state: State, recall: Str, label: Label, verdict: Verdict) -> Bool {
+  any key: LineKey {
+    key.0 == recall and state.lines.row(key) is some(line) and line.judge(label) == verdict
+  }
 }
 
-// Returns the verdict on each receipt that these lines don't clear.
-pub fn match_receipts(state: State, lines: [Line]) -> Map<Text, Verdict> {
-  claim every id: Text {
-    result.has(id) == (state.receipts.row(id) is some(receipt) and any_covers(lines, receipt.label))
-  }
+// The worst verdict that any line of this recall gives the receipt's label.
+pub spec fn receipt_verdict(state: State, recall: Str, id: Str) -> Verdict {
+  receipt = state.receipts.row(id) else return :clear
+  if some_line_finds(state, recall, receipt.label, :affected) { return :affected }
+  if some_line_finds(state, recall, receipt.label, :possibly_affected) { return :possibly_affected }
+  :clear
+}
 
-  by_product = lines.group_by(line => line.product.key)
+// Whether a map that leaves out whatever is clear has this verdict for `id`.
+pub spec fn records(verdicts: Map<Text, Verdict>, id: Str, verdict: Verdict) -> Bool {
+  if verdict is :clear { not verdicts.has(id) } else { verdicts.get(id) == verdict }
+}
+
+// Returns the verdict on each receipt that the recall doesn't clear.
+pub fn match_receipts(state: State, recall: Str) -> Map<Text, Verdict> {
+  claim every id: Text { records(result, id, receipt_verdict(state, recall, id)) }
+
+  by_product = lines_of(state, recall).group_by(line => line.product.key)
   var verdicts = Map<Text, Verdict>()
   for row in state.receipts.all() {
     invariant every id: Text {
-      verdicts.has(id)
-        == (_rest.rows_left().get(id) is none
-          and state.receipts.row(id) is some(receipt)
-          and any_covers(lines, receipt.label))
+      if _rest.rows_left().has(id) {
+        not verdicts.has(id)
+      } else {
+        records(verdicts, id, receipt_verdict(state, recall, id))
+      }
     }
 
     label = row.read(receipt => receipt.label)
@@ -28,6 +44,22 @@ pub fn match_receipts(state: State, lines: [Line]) -> Map<Text, Verdict> {
   }
 
   verdicts
+}
+
+pub fn lines_of(state: State, recall: Str) -> List<Line> {
+  claim every line in result {
+    any key: LineKey {
+      key.0 == recall and identical(state.lines.row(key), some(line))
+    }
+  }
+
+  claim every key: LineKey {
+    if key.0 == recall and state.lines.row(key) is some(line) {
+      any each in result { identical(each, line) }
+    }
+  }
+
+  state.lines.all().under(recall).values()
 }
 
 fn judge_by_all(lines: [Line], label: Label) -> Verdict {
@@ -39,17 +71,65 @@ fn judge_by_all(lines: [Line], label: Label) -> Verdict {
   verdict
 }
 
+// ## Where their units are
+
 // Where some units are, whether they're loose or in boxes.
 pub data Tally { on_hand: Int = 0, shipped: Int = 0, discarded: Int = 0 }
 
-pub spec fn Tally.total(self) -> Int { @on_hand + @shipped + @discarded }
+pub type Whereabouts = on_hand | shipped | discarded
+
+spec fn Tally.count(self, place: Whereabouts) -> Int {
+  match place {
+    :on_hand => @on_hand
+    :shipped => @shipped
+    :discarded => @discarded
+  }
+}
+
+spec fn units_in_batch(batch: Batch, receipt: Str, place: Whereabouts) -> Int {
+  packages = match place {
+    :on_hand => batch.on_hand
+    :shipped => batch.shipped
+    :discarded => batch.discarded
+  }
+
+  (batch.contents.get(receipt) else 0) * packages
+}
+
+// How many of a receipt's units are in packages that are on hand, say, in all of the batches.
+pub spec fn units_at(state: State, receipt: Str, place: Whereabouts) -> Int {
+  state.batches.sum(batch => units_in_batch(batch, receipt, place))
+}
+
+// State.rules proves that the stored data is always balanced.
+pub proof fn the_three_counts_add_up(state: State, id: Str) {
+  require state.is_balanced()
+  claim units_at(state, id, :on_hand)
+      + units_at(state, id, :shipped)
+      + units_at(state, id, :discarded)
+    == (state.receipts.row(id)?.quantity else 0)
+
+  sums_add_up(state.batches.contents().entry_list(), id)
+  prove every place: Whereabouts {
+    units_at(state, id, place) == units_in(state.batches.contents(), id, place)
+  }
+
+  prove state.units_of(id)
+    == state.batches.contents().entry_list().sum(entry => entry.value.units_of(id))
+}
+
+proof fn sums_add_up(batches: [MapEntry<Text, Batch>], id: Str) {
+  claim batches.sum(entry => entry.value.units_of(id))
+    == batches.sum(entry => units_in_batch(entry.value, id, :on_hand))
+      + batches.sum(entry => units_in_batch(entry.value, id, :shipped))
+      + batches.sum(entry => units_in_batch(entry.value, id, :discarded))
+}
 
 // Returns a tally for each receipt in `verdicts`.
 pub fn count_units(state: State, verdicts: Map<Text, Verdict>) -> Map<Text, Tally> {
-  // State.rules proves that the stored data is always balanced.
-  claim if state.is_balanced() {
-    every id, _ in verdicts {
-      (result.get(id) else Tally {}).total() == (state.receipts.row(id)?.quantity else 0)
+  claim every id: Text, place: Whereabouts {
+    if verdicts.has(id) {
+      (result.get(id) else Tally {}).count(place) == units_at(state, id, place)
     }
   }
 
@@ -57,8 +137,11 @@ pub fn count_units(state: State, verdicts: Map<Text, Verdict>) -> Map<Text, Tall
   spec var left = state.batches.contents()
   for row in state.batches.all() {
     invariant every key: Text { identical(left.get(key), _rest.rows_left().get(key)) }
-    invariant every id, _ in verdicts {
-      (tallies.get(id) else Tally {}).total() + units_in(left, id) == state.units_of(id)
+    invariant every id: Text, place: Whereabouts {
+      if verdicts.has(id) {
+        (tallies.get(id) else Tally {}).count(place) + units_in(left, id, place)
+          == units_at(state, id, place)
+      }
     }
 
     (key, batch) = (row.key(), row.value())
@@ -70,28 +153,33 @@ pub fn count_units(state: State, verdicts: Map<Text, Verdict>) -> Map<Text, Tall
   tallies
 }
 
-spec fn units_in(batches: SpecMap<Text, Batch>, receipt: Str) -> Int {
-  batches.entry_list().sum(entry => entry.value.units_of(receipt))
+spec fn units_in(batches: SpecMap<Text, Batch>, receipt: Str, place: Whereabouts) -> Int {
+  batches.entry_list().sum(entry => units_in_batch(entry.value, receipt, place))
 }
 
 proof fn one_batch_fewer(batches: SpecMap<Text, Batch>, key: Text, batch: Batch) {
   require identical(batches.get(key), some(batch))
-  claim every id: Text {
-    units_in(batches.without(key), id) == units_in(batches, id) - batch.units_of(id)
+  claim every id: Text, place: Whereabouts {
+    units_in(batches.without(key), id, place)
+      == units_in(batches, id, place) - units_in_batch(batch, id, place)
   }
 }
 
 fn add_batch(edit tallies: Map<Text, Tally>, batch: Batch, verdicts: Map<Text, Verdict>) {
-  claim every id, _ in verdicts {
-    (tallies.get(id) else Tally {}).total()
-      == ((old tallies).get(id) else Tally {}).total() + batch.units_of(id)
+  claim every id: Text, place: Whereabouts {
+    if verdicts.has(id) {
+      (tallies.get(id) else Tally {}).count(place)
+        == ((old tallies).get(id) else Tally {}).count(place) + units_in_batch(batch, id, place)
+    }
   }
 
   for id, units in batch.contents {
-    invariant every each, _ in verdicts {
-      (tallies.get(each) else Tally {}).total()
-        == ((old tallies).get(each) else Tally {}).total()
-          + if _rest.has(each) { 0 } else { batch.units_of(each) }
+    invariant every each: Text, place: Whereabouts {
+      if verdicts.has(each) {
+        (tallies.get(each) else Tally {}).count(place)
+          == ((old tallies).get(each) else Tally {}).count(place)
+            + if _rest.has(each) { 0 } else { units_in_batch(batch, each, place) }
+      }
     }
 
     if not verdicts.has(id) { continue }
