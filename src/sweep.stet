@@ -8,7 +8,7 @@ import ./matching { Label, Line, Verdict, worse }
 import ./quarantine
 import ./recalls
 import ./state { Batch, database, Delivery, Receipt, Repacking, State }
-import ./tracing { receipt_verdict, Tally, units_at }
+import ./tracing { receipt_verdict, stock_verdict, Tally, units_at }
 
 pub fn add_routes(edit router: http.Router<Text>) { router.read("GET /recalls/:id/sweep", show) }
 
@@ -48,10 +48,41 @@ pub fn sweep(state: State, recall_id: Str) -> Sweep {
       and result.totals.possibly_affected.add_up(result.receipts, :possibly_affected)
   }
 
+  // All that's on hand is listed once, under its own verdict.
+  claim if succeeds {
+    every id: Text, verdict: Verdict {
+      result.stock.under(verdict).count(shelved => shelved.id == id)
+        == if is_on_hand(state, id) and stock_verdict(state, recall_id, id) == verdict {
+          1
+        } else {
+          0
+        }
+    }
+  }
+
+  claim if succeeds {
+    every verdict: Verdict {
+      every shelved in result.stock.under(verdict) { shelved.is_true_to(state) }
+    }
+  }
+
+  // The harm: nothing that's listed as clear has a unit in it that a line of the recall covers.
+  claim if succeeds {
+    every shelved in result.stock.clear {
+      every receipt: Text, position: Int {
+        if state.batches.row(shelved.id) is some(batch)
+            and batch.contents.has(receipt)
+            and state.receipts.row(receipt) is some(row) {
+          not quarantine.line_covers(state, (recall_id, position), row.label)
+        }
+      }
+    }
+  }
+
   recall = error.found(state.recalls.get(recall_id))
   verdicts = tracing.match_receipts(state, recall_id)
   receipts = find_receipts(state, verdicts)
-  batches = judge_batches(state, verdicts)
+  batches = tracing.judge_batches(state, recall_id, verdicts)
   Sweep {
     recall: recalls.summarize(recall_id, recall),
     totals: Totals {
@@ -149,23 +180,6 @@ fn add_up(receipts: [FoundReceipt], verdict: Verdict) -> Units {
 
 // ## Counts of packages
 
-// Returns the verdict on each batch that isn't clear.
-fn judge_batches(state: State, receipts: Map<Text, Verdict>) -> Map<Text, Verdict> {
-  var verdicts = Map<Text, Verdict>()
-  for row in state.batches.all() {
-    verdict = row.read(batch => worst_inside(batch, receipts))
-    if verdict is not :clear { verdicts[row.key()] = verdict }
-  }
-
-  verdicts
-}
-
-fn worst_inside(batch: Batch, receipts: Map<Text, Verdict>) -> Verdict {
-  var verdict = Verdict.clear
-  for id, _ in batch.contents { verdict = worse(verdict, receipts.get(id) else :clear) }
-  verdict
-}
-
 // Stock that's clear of this recall may still be `quarantined` by another.
 pub data Shelved { id: Text, name: Text, on_hand: Int, quarantined: Bool }
 
@@ -175,15 +189,48 @@ pub data SortedStock {
   clear: List<Shelved> = [],
 }
 
+spec fn SortedStock.under(self, verdict: Verdict) -> [Shelved] {
+  match verdict {
+    :affected => @affected
+    :possibly_affected => @possibly_affected
+    :clear => @clear
+  }
+}
+
+spec fn is_on_hand(state: State, id: Str) -> Bool {
+  state.batches.row(id) is some(batch) and batch.on_hand > 0
+}
+
+spec fn Shelved.is_true_to(self, state: State) -> Bool {
+  state.batches.row(@id) is some(batch)
+    and @name == batch.name
+    and @on_hand == batch.on_hand
+    and @quarantined == quarantine.is_quarantined(state, @id)
+}
+
 fn sort_stock(state: State, verdicts: Map<Text, Verdict>) -> SortedStock {
-  var on_hand = List<Text>()
-  for row in state.batches.all() {
-    if row.read(batch => batch.on_hand > 0) { on_hand.push(row.key()) }
+  claim every id: Text, verdict: Verdict {
+    result.under(verdict).count(shelved => shelved.id == id)
+      == if is_on_hand(state, id) and (verdicts.get(id) else :clear) == verdict { 1 } else { 0 }
   }
 
+  claim every verdict: Verdict {
+    every shelved in result.under(verdict) { shelved.is_true_to(state) }
+  }
+
+  on_hand = stock_on_hand(state)
   quarantined = quarantine.quarantined_among(state, on_hand)
   var sorted = SortedStock {}
-  for id in on_hand {
+  for done, id in on_hand {
+    invariant every each: Text, verdict: Verdict {
+      sorted.under(verdict).count(shelved => shelved.id == each)
+        == if (verdicts.get(each) else :clear) == verdict {
+          on_hand[..done].count_of(each)
+        } else {
+          0
+        }
+    }
+
     batch = state.batch(id)
     shelved = Shelved {
       id,
@@ -200,6 +247,24 @@ fn sort_stock(state: State, verdicts: Map<Text, Verdict>) -> SortedStock {
   }
 
   sorted
+}
+
+fn stock_on_hand(state: State) -> List<Text> {
+  claim every id: Text {
+    result.count_of(id) == if is_on_hand(state, id) { 1 } else { 0 }
+  }
+
+  var ids = List<Text>()
+  for row in state.batches.all() {
+    invariant every id: Text {
+      ids.count_of(id)
+        == if is_on_hand(state, id) and not _rest.rows_left().has(id) { 1 } else { 0 }
+    }
+
+    if row.read(batch => batch.on_hand > 0) { ids.push(row.key()) }
+  }
+
+  ids
 }
 
 // `through` is the stock that brought the recalled units into these boxes.

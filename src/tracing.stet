@@ -1,8 +1,8 @@
-// Finds the receipts that a recall covers, and counts where their units are now.
+// Finds the receipts and the stock that a recall covers, and counts where their units are now.
 import ./matching { Label, Line, Verdict, worse }
 import ./state { Batch, LineKey, State }
 
-// ## Which receipts a recall covers
+// ## What a recall covers
 
 spec fn some_line_finds(state: State, recall: Str, label: Label, verdict: Verdict) -> Bool {
   any key: LineKey {
@@ -16,6 +16,18 @@ pub spec fn receipt_verdict(state: State, recall: Str, id: Str) -> Verdict {
   if some_line_finds(state, recall, receipt.label, :affected) { return :affected }
   if some_line_finds(state, recall, receipt.label, :possibly_affected) { return :possibly_affected }
   :clear
+}
+
+// A box has the worst verdict of anything in it.
+pub spec fn stock_verdict(state: State, recall: Str, id: Str) -> Verdict {
+  batch = state.batches.row(id) else return :clear
+  if holds_some(state, recall, batch, :affected) { return :affected }
+  if holds_some(state, recall, batch, :possibly_affected) { return :possibly_affected }
+  :clear
+}
+
+spec fn holds_some(state: State, recall: Str, batch: Batch, verdict: Verdict) -> Bool {
+  any id, _ in batch.contents { receipt_verdict(state, recall, id) == verdict }
 }
 
 // Whether a map that leaves out whatever is clear has this verdict for `id`.
@@ -44,6 +56,42 @@ pub fn match_receipts(state: State, recall: Str) -> Map<Text, Verdict> {
   }
 
   verdicts
+}
+
+// Returns the verdict on each batch that isn't clear, given those on the receipts.
+pub fn judge_batches(
+  state: State,
+  recall: Str,
+  receipts: Map<Text, Verdict>,
+) -> Map<Text, Verdict> {
+  proved require every id: Text { records(receipts, id, receipt_verdict(state, recall, id)) }
+  claim every id: Text { records(result, id, stock_verdict(state, recall, id)) }
+
+  var verdicts = Map<Text, Verdict>()
+  for row in state.batches.all() {
+    invariant every id: Text {
+      if _rest.rows_left().has(id) {
+        not verdicts.has(id)
+      } else {
+        records(verdicts, id, stock_verdict(state, recall, id))
+      }
+    }
+
+    verdict = row.read(batch => worst_inside(batch, receipts))
+    if verdict is not :clear { verdicts[row.key()] = verdict }
+  }
+
+  verdicts
+}
+
+fn worst_inside(batch: Batch, receipts: Map<Text, Verdict>) -> Verdict {
+  claim (result is :clear)
+    == every id, _ in batch.contents { (receipts.get(id) else :clear) is :clear }
+  claim (result is :affected) == any id, _ in batch.contents { receipts.get(id) == :affected }
+
+  var verdict = Verdict.clear
+  for id, _ in batch.contents { verdict = worse(verdict, receipts.get(id) else :clear) }
+  verdict
 }
 
 pub fn lines_of(state: State, recall: Str) -> List<Line> {
