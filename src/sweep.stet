@@ -7,7 +7,7 @@ import server/verbs { Verbs }
 import ./matching { Label, Line, Verdict, worse }
 import ./quarantine
 import ./recalls
-import ./state { Batch, database, Delivery, Receipt, Repacking, State }
+import ./state { Batch, database, Delivery, DeliveryKey, Receipt, Repacking, State }
 import ./tracing { receipt_verdict, stock_verdict, Tally, units_at }
 
 pub fn add_routes(edit router: http.Router<Text>) { router.read("GET /recalls/:id/sweep", show) }
@@ -79,6 +79,39 @@ pub fn sweep(state: State, recall_id: Str) -> Sweep {
     }
   }
 
+  // Each repacking that isn't clear is listed once, with the stock that brought the recall into it.
+  claim if succeeds {
+    every id: Text {
+      result.repackings.count(found => found.id == id)
+        == if state.repackings.row(id) is none or stock_verdict(state, recall_id, id) is :clear {
+          0
+        } else {
+          1
+        }
+    }
+  }
+
+  claim if succeeds {
+    every found in result.repackings { found.is_true_to(state, recall_id) }
+  }
+
+  // Each shipped item that isn't clear is listed. Items can be alike, so they're counted too.
+  claim if succeeds {
+    every key: DeliveryKey {
+      if state.deliveries.row(key) is some(delivery)
+          and stock_verdict(state, recall_id, delivery.batch) is not :clear {
+        any found in result.shipments { found.reports(state, recall_id, key, delivery) }
+      }
+    }
+  }
+
+  claim if succeeds {
+    every found: FoundDelivery {
+      result.shipments.count_of(found)
+        == found.times_in(state, recall_id, state.deliveries.contents())
+    }
+  }
+
   recall = error.found(state.recalls.get(recall_id))
   verdicts = tracing.match_receipts(state, recall_id)
   receipts = find_receipts(state, verdicts)
@@ -91,8 +124,8 @@ pub fn sweep(state: State, recall_id: Str) -> Sweep {
     },
     stock: sort_stock(state, batches),
     receipts,
-    repackings: find_repackings(state, batches),
-    shipments: find_deliveries(state, batches),
+    repackings: find_repackings(state, recall_id, batches),
+    shipments: find_deliveries(state, recall_id, batches),
     never_received: never_received(state, tracing.lines_of(state, recall_id)),
   }
 }
@@ -277,19 +310,53 @@ pub data FoundRepacking {
   through: List<Text>,
 }
 
-fn find_repackings(state: State, verdicts: Map<Text, Verdict>) -> List<FoundRepacking> {
-  verdicts.filter_map((id, verdict) => {
-    Repacking { name, each_box, quantity, at } = try state.repackings.get(id)
-    sources = Set.of(each_box.map(portion => portion.batch)).keys()
-    FoundRepacking {
-      id,
-      name,
-      at,
-      quantity,
-      verdict,
-      through: sources.filter(source => verdicts.has(source)),
+spec fn FoundRepacking.is_true_to(self, state: State, recall: Str) -> Bool {
+  repacking = state.repackings.row(@id) else return false
+  @quantity == repacking.quantity
+    and @verdict == stock_verdict(state, recall, @id)
+    and every source: Text {
+      @through.has(source)
+        == (repacking.each_box.any(portion => portion.batch == source)
+          and stock_verdict(state, recall, source) is not :clear)
     }
-  })
+}
+
+fn find_repackings(
+  state: State,
+  recall: Str,
+  verdicts: Map<Text, Verdict>,
+) -> List<FoundRepacking> {
+  proved require every id: Text {
+    tracing.records(verdicts, id, stock_verdict(state, recall, id))
+  }
+
+  claim every id: Text {
+    result.count(found => found.id == id)
+      == if verdicts.has(id) and state.repackings.row(id) is not none { 1 } else { 0 }
+  }
+
+  claim every found in result { found.is_true_to(state, recall) }
+
+  var found = List<FoundRepacking>()
+  for id, verdict in verdicts {
+    invariant every each: Text {
+      found.count(boxes => boxes.id == each)
+        == if verdicts.has(each)
+            and not _rest.has(each)
+            and state.repackings.row(each) is not none {
+              1
+            } else {
+              0
+            }
+    }
+
+    Repacking { name, each_box, quantity, at } = state.repackings.get(id) else continue
+    sources = Set.of(each_box.map(portion => portion.batch)).keys()
+    through = sources.filter(source => verdicts.has(source))
+    found.push(FoundRepacking { id, name, at, quantity, verdict, through })
+  }
+
+  found
 }
 
 pub data FoundDelivery {
@@ -302,17 +369,88 @@ pub data FoundDelivery {
   verdict: Verdict,
 }
 
-fn find_deliveries(state: State, verdicts: Map<Text, Verdict>) -> List<FoundDelivery> {
+spec fn FoundDelivery.reports(
+  self,
+  state: State,
+  recall: Str,
+  key: DeliveryKey,
+  delivery: Delivery,
+) -> Bool {
+  (@pantry, @shipment) == (key.0, key.1)
+    and state.pantries.row(@pantry)?.name == @pantry_name
+    and (@stock, @quantity, @at) == (delivery.batch, delivery.quantity, delivery.at)
+    and @verdict == stock_verdict(state, recall, @stock)
+    and @verdict is not :clear
+}
+
+spec fn FoundDelivery.times_in(
+  self,
+  state: State,
+  recall: Str,
+  deliveries: SpecMap<DeliveryKey, Delivery>,
+) -> Int {
+  deliveries.entry_list()
+    .sum(entry => if @reports(state, recall, entry.key, entry.value) { 1 } else { 0 })
+}
+
+fn find_deliveries(state: State, recall: Str, verdicts: Map<Text, Verdict>) -> List<FoundDelivery> {
+  proved require every id: Text {
+    tracing.records(verdicts, id, stock_verdict(state, recall, id))
+  }
+
+  claim every key: DeliveryKey {
+    if state.deliveries.row(key) is some(delivery) and verdicts.has(delivery.batch) {
+      any found in result { found.reports(state, recall, key, delivery) }
+    }
+  }
+
+  claim every each: FoundDelivery {
+    result.count_of(each) == each.times_in(state, recall, state.deliveries.contents())
+  }
+
   var found = List<FoundDelivery>()
+  spec var left = state.deliveries.contents()
   for row in state.deliveries.all() {
-    Delivery { batch, quantity, at } = row.value()
+    invariant every key: DeliveryKey { identical(left.get(key), _rest.rows_left().get(key)) }
+    invariant every key: DeliveryKey {
+      if not left.has(key)
+          and state.deliveries.row(key) is some(delivery)
+          and verdicts.has(delivery.batch) {
+        any each in found { each.reports(state, recall, key, delivery) }
+      }
+    }
+
+    invariant every each: FoundDelivery {
+      found.count_of(each) + each.times_in(state, recall, left)
+        == each.times_in(state, recall, state.deliveries.contents())
+    }
+
+    (key, delivery) = (row.key(), row.value())
+    proof one_delivery_fewer(state, recall, left, key, delivery)
+    spec left = left.without(key)
+    Delivery { batch, quantity, at } = delivery
     verdict = verdicts.get(batch) else continue
-    (pantry, shipment, _) = row.key()
+    (pantry, shipment, _) = key
     pantry_name = state.pantries.get(pantry)?.name else panic("shipments go to known pantries")
     found.push(FoundDelivery { shipment, pantry, pantry_name, at, stock: batch, quantity, verdict })
   }
 
   found
+}
+
+proof fn one_delivery_fewer(
+  state: State,
+  recall: Str,
+  deliveries: SpecMap<DeliveryKey, Delivery>,
+  key: DeliveryKey,
+  delivery: Delivery,
+) {
+  require identical(deliveries.get(key), some(delivery))
+  claim every each: FoundDelivery {
+    each.times_in(state, recall, deliveries.without(key))
+      == each.times_in(state, recall, deliveries)
+        - if each.reports(state, recall, key, delivery) { 1 } else { 0 }
+  }
 }
 
 // A mistyped product code matches nothing, which would otherwise look like good news.
