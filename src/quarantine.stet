@@ -4,6 +4,7 @@
 import error
 import ./matching { Label, Line, Verdict, worse }
 import ./state { Batch, LineKey, Recall, State }
+import ./tracing
 
 pub spec fn is_accepted(state: State, recall: Str) -> Bool {
   state.recalls.row(recall)?.status == :accepted
@@ -18,7 +19,7 @@ pub spec fn is_recalled(state: State, label: Label) -> Bool {
   any key: LineKey { is_accepted(state, key.0) and line_covers(state, key, label) }
 }
 
-spec fn is_receipt_recalled(state: State, id: Str) -> Bool {
+pub spec fn is_receipt_recalled(state: State, id: Str) -> Bool {
   state.receipts.row(id) is some(receipt) and is_recalled(state, receipt.label)
 }
 
@@ -51,22 +52,49 @@ pub fn quarantined_among(state: State, ids: [Text]) -> Set<Text> {
 // For each recalled receipt, the verdict of each accepted recall that covers it.
 pub type Holds = Map<Text, Map<Text, Verdict>>
 
+// A recall that's a draft or withdrawn holds nothing.
+pub spec fn verdict_in_force(state: State, recall: Str, receipt: Str) -> Verdict {
+  if is_accepted(state, recall) { tracing.receipt_verdict(state, recall, receipt) } else { :clear }
+}
+
+pub spec fn has_holds_on(holds: Holds, state: State, receipt: Str) -> Bool {
+  holds.has(receipt) == is_receipt_recalled(state, receipt)
+    and if holds.get(receipt) is some(verdicts) { are_verdicts_in_force(verdicts, state, receipt) }
+}
+
+pub spec fn are_verdicts_in_force(
+  verdicts: Map<Text, Verdict>,
+  state: State,
+  receipt: Str,
+) -> Bool {
+  every recall: Text {
+    tracing.records(verdicts, recall, verdict_in_force(state, recall, receipt))
+  }
+}
+
 // Returns the holds on whatever is in these batches.
 pub fn holds_inside(state: State, batch_ids: [Text]) -> Holds {
   claim every batch_id in batch_ids {
     if state.batches.row(batch_id) is some(batch) {
-      every id, _ in batch.contents { result.has(id) == is_receipt_recalled(state, id) }
+      every id, _ in batch.contents { has_holds_on(result, state, id) }
     }
   }
 
+  holds_on(state, receipts_inside(state, batch_ids))
+}
+
+pub fn holds_on(state: State, receipts: Set<Text>) -> Holds {
+  claim every id in receipts { has_holds_on(result, state, id) }
+
   var holds = Holds(), by_product = Map<Text, List<(LineKey, Line)>>()
-  receipts = receipts_inside(state, batch_ids)
   for id in receipts {
     invariant every product, lines in by_product { are_lines_in_force(state, product, lines) }
     invariant every each: Text {
       holds.has(each)
         == (receipts.has(each) and not _rest.has(each) and is_receipt_recalled(state, each))
     }
+
+    invariant every each, verdicts in holds { are_verdicts_in_force(verdicts, state, each) }
 
     label = state.receipt(id).label
     product = label.product.key
@@ -115,6 +143,17 @@ fn lines_in_force(state: State, product: Str) -> List<(LineKey, Line)> {
 
 fn judge_by_recall(lines: [(LineKey, Line)], label: Label) -> Map<Text, Verdict> {
   claim result.is_empty() == every (_, line) in lines { line.judge(label) is :clear }
+  claim every recall: Text {
+    result.has(recall)
+      == any (key, line) in lines { key.0 == recall and line.judge(label) is not :clear }
+  }
+
+  claim every recall: Text {
+    (result.get(recall) == :affected)
+      == any (key, line) in lines { key.0 == recall and line.judge(label) is :affected }
+  }
+
+  claim every _, verdict in result { verdict is not :clear }
 
   var verdicts = Map<Text, Verdict>()
   for (key, line) in lines {

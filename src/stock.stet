@@ -38,6 +38,19 @@ data Stock is Json {
 }
 
 fn describe(state: State, holds: Holds, id: Str) -> Stock {
+  proved require if state.batches.row(id) is some(batch) {
+    every receipt, _ in batch.contents { quarantine.has_holds_on(holds, state, receipt) }
+  }
+
+  // What a coordinator is shown is what the routes enforce.
+  claim result.quarantined == quarantine.is_quarantined(state, id)
+  claim every content in result.contents {
+    every recall: Text {
+      content.held_by.has(recall)
+        == (quarantine.verdict_in_force(state, recall, content.receipt) is not :clear)
+    }
+  }
+
   batch = state.batch(id)
   contents = batch.contents.map((receipt_id, units) => {
     receipt = state.receipt(receipt_id)
@@ -47,7 +60,7 @@ fn describe(state: State, holds: Holds, id: Str) -> Stock {
       donor: receipt.donor,
       label: receipt.label,
       units,
-      held_by: holds.get(receipt_id).map(verdicts => verdicts.keys()) else [],
+      held_by: recalls_holding(holds, receipt_id),
     }
   })
 
@@ -63,6 +76,15 @@ fn describe(state: State, holds: Holds, id: Str) -> Stock {
     contents,
     made_from: each_box.map(portion => Source { stock: portion.batch, quantity: portion.quantity }),
   }
+}
+
+fn recalls_holding(holds: Holds, receipt: Str) -> List<Text> {
+  claim every recall: Text {
+    result.has(recall) == (holds.get(receipt) is some(verdicts) and verdicts.has(recall))
+  }
+
+  verdicts = holds.get(receipt) else return []
+  verdicts.keys()
 }
 
 data StockPage is Json { stock: List<Stock>, next: Text? }
