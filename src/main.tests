@@ -4,6 +4,7 @@ import tasks
 import server/access_test { Customer }
 import server/request_search
 import server/scenarios { Reply, TestClient, anonymous, as_user, kill, start, wait }
+import server/two_worlds
 
 const admin_settings: [Text] = ["ADMIN_NAME=admin", "ADMIN_PASSWORD=admin password"]
 
@@ -342,6 +343,25 @@ test "a pantry's pull list has its own recalled food, while a recall covers it" 
     expect north.get("/pull-list").text_at("items.0.verdict") == "possibly_affected"
     expect withdraw(admin, by_date).status() == 200
     expect north.get("/pull-list").int_at("items.size") == 0
+  })
+}
+
+// This calls every route, with and without the shipment, and compares the replies byte for byte.
+test "a pantry can't tell what another was sent" with scenarios {
+  two_worlds.run(with_server, worlds => {
+    admin = log_in("admin")
+    north_id = add_account(admin, "pantries", "north")
+    south_id = add_account(admin, "pantries", "south")
+    (north, south) = (log_in("north"), log_in("south"))
+    cans = admin.post("/receipts", beans).text_at("id")
+    boxes = repack(admin, 10, [(cans, 3)]).text_at("id")
+    expect ship(admin, north_id, [(boxes, 1)]).status() == 201
+    _ = worlds.secretly(owner: south, outsiders: [north, anonymous()], () => {
+      ship(admin, south_id, [(boxes, 2), (cans, 5)])
+    })
+
+    expect ship(admin, north_id, [(boxes, 3)]).status() == 201
+    expect accept(admin, upload(admin, some_beans)).status() == 200
   })
 }
 

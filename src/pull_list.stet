@@ -1,5 +1,5 @@
 // What a pantry has to take off its shelves, under all of the accepted recalls.
-part proofs/pull_list
+part privacy, proofs/pull_list
 
 import error
 import json { Json }
@@ -15,10 +15,19 @@ pub fn add_routes(edit router: http.Router<Text>) {
 }
 
 fn show_own(caller: SignedIn<Text>, request: Request) -> PullList {
-  database.read(request, state => {
-    if not state.pantries.has(caller.id) { fail error.forbidden("only a pantry has a pull list") }
-    pull_list(state, caller.id)
-  })
+  claim before own_pull_list(_, id) { id == caller.id }
+
+  database.read(request, state => own_pull_list(state, caller.id))
+}
+
+// privacy.stet proves that this reveals nothing about another pantry, so put new logic here and not
+// in the handler.
+fn own_pull_list(state: State, caller: Str) -> PullList {
+  claim fails == (state.pantries.row(caller) is none)
+  claim if succeeds { identical(result, pull_list(state, caller)) }
+
+  if not state.pantries.has(caller) { fail error.forbidden("only a pantry has a pull list") }
+  pull_list(state, caller)
 }
 
 fn show_any(_: Staff<Text>, request: Request, id: Str) -> PullList {
@@ -72,7 +81,26 @@ pub fn pull_list(state: State, pantry_id: Str) -> PullList {
 
   pantry = error.found(state.pantries.get(pantry_id))
   parcels = recalled_parcels(state, pantry_id)
-  PullList { pantry: pantry.name, items: describe_all(state, parcels) }
+  records = recall_records(state)
+  items = describe_all(records, parcels)
+  prove every at, item in items { item.describes(parcels[at].contents, state) } by {
+    only_recall_records_matter(item, parcels[at].contents, records, state)
+  }
+
+  PullList { pantry: pantry.name, items }
+}
+
+// Leaves out all that could tell one pantry about another. Copying a table doesn't copy its rows.
+fn recall_records(state: State) -> State {
+  claim have_same_recall_records(result, state)
+
+  State { receipts: copy state.receipts, recalls: copy state.recalls, lines: copy state.lines }
+}
+
+spec fn have_same_recall_records(a: State, b: State) -> Bool {
+  identical(a.receipts, b.receipts)
+    and identical(a.recalls, b.recalls)
+    and identical(a.lines, b.lines)
 }
 
 // ## What the pantry was sent
@@ -84,6 +112,10 @@ data Parcel { stock: Text, name: Text, contents: Map<Text, Size>, shipments: Lis
 
 spec fn own_rows(state: State, pantry: Str) -> [DeliveryRow] {
   state.deliveries.entries().filter(row => row.0.0 == pantry)
+}
+
+spec fn recalled_rows(state: State, pantry: Str) -> [DeliveryRow] {
+  own_rows(state, pantry).filter(row => is_quarantined(state, row.1.batch))
 }
 
 spec fn sent_to(state: State, pantry: Str, stock: Str) -> [DeliveryRow] {
@@ -106,7 +138,7 @@ fn deliveries_to(state: State, pantry: Str) -> List<DeliveryRow> {
 }
 
 fn recalled_deliveries(state: State, pantry: Str) -> List<DeliveryRow> {
-  claim identical(result, own_rows(state, pantry).filter(row => is_quarantined(state, row.1.batch)))
+  claim identical(result, recalled_rows(state, pantry))
 
   var sent = deliveries_to(state, pantry)
   quarantined = quarantine.quarantined_among(state, sent.map(row => row.1.batch))

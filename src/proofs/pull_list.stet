@@ -1,4 +1,5 @@
-// Lemmas which show that a walk under a pantry's id gives just that pantry's rows, in order.
+// Lemmas for pull_list.stet. Most show that a walk under a pantry's id gives just its rows, in
+// order.
 part of pull_list
 
 spec fn are_own_rows(rows: [DeliveryRow], state: State, pantry: Str) -> Bool {
@@ -49,4 +50,21 @@ proof fn a_group_has_all_that_was_sent(rows: [DeliveryRow], state: State, stock:
     rows.filter(row => is_quarantined(state, row.1.batch)).filter(row => row.1.batch == stock),
     rows.filter(row => row.1.batch == stock),
   )
+}
+
+proof fn only_recall_records_matter(item: Item, contents: Map<Text, Size>, a: State, b: State) {
+  require have_same_recall_records(a, b), item.describes(contents, a)
+  claim item.describes(contents, b)
+
+  prove every id: Text {
+    quarantine.is_receipt_recalled(a, id) == quarantine.is_receipt_recalled(b, id)
+  }
+
+  prove every recall: Text, id: Text {
+    verdict_in_force(a, recall, id) == verdict_in_force(b, recall, id)
+  }
+
+  prove every each in item.look_for {
+    every id, units in contents { each.describes(id, units, a) == each.describes(id, units, b) }
+  }
 }

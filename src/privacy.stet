@@ -1,0 +1,56 @@
+// Proves that a pantry's pull list says nothing about another pantry. Nothing calls this code.
+part of pull_list
+
+type Outcome = replied(PullList) | refused(error.Error)
+
+fn outcome(state: State, caller: Str) -> Outcome {
+  :replied(own_pull_list(state, caller) catch refusal { return :refused(refusal) })
+}
+
+// The two may differ in other pantries and their shipments, in repackings and discards, and in
+// every count of stock.
+spec fn look_alike(a: State, b: State, pantry: Str) -> Bool {
+  have_same_recall_records(a, b)
+    and identical(a.pantries.row(pantry), b.pantries.row(pantry))
+    and (every key: DeliveryKey {
+      if key.0 == pantry { identical(a.deliveries.row(key), b.deliveries.row(key)) }
+    })
+    and every id: Text {
+      identical(a.batches.row(id)?.name, b.batches.row(id)?.name)
+        and identical(a.batches.row(id)?.contents, b.batches.row(id)?.contents)
+    }
+}
+
+pub fn other_pantries_change_no_reply(a: State, b: State, caller: Str) -> ProofOnly<Bool>
+    fails nothing {
+  proved require look_alike(a, b, caller)
+  claim result
+
+  (first, second) = (outcome(a, caller), outcome(b, caller))
+  proof same_parcels(a, b, caller)
+  proof_only(identical(first, second))
+}
+
+proof fn same_rows(a: State, b: State, pantry: Str) {
+  require look_alike(a, b, pantry)
+  claim identical(recalled_rows(a, pantry), recalled_rows(b, pantry))
+
+  own_rows_are_complete(a, pantry)
+  only_one_list_has_these_rows(own_rows(a, pantry), b, pantry)
+  prove every id: Text { is_quarantined(a, id) == is_quarantined(b, id) }
+  filter_same(
+    own_rows(a, pantry),
+    row => is_quarantined(a, row.1.batch),
+    row => is_quarantined(b, row.1.batch),
+  )
+}
+
+proof fn same_parcels(a: State, b: State, pantry: Str) {
+  require look_alike(a, b, pantry)
+  claim if recalled_parcels(a, pantry) returns first
+      and recalled_parcels(b, pantry) returns second {
+    identical(first, second)
+  }
+
+  same_rows(a, b, pantry)
+}
