@@ -10,7 +10,9 @@ fn outcome(state: State, caller: Str) -> Outcome {
 // The two may differ in other pantries and their shipments, in repackings and discards, and in
 // every count of stock.
 spec fn look_alike(a: State, b: State, pantry: Str) -> Bool {
-  have_same_recall_records(a, b)
+  identical(a.receipts, b.receipts)
+    and identical(a.recalls, b.recalls)
+    and identical(a.lines, b.lines)
     and identical(a.pantries.row(pantry), b.pantries.row(pantry))
     and (every key: DeliveryKey {
       if key.0 == pantry { identical(a.deliveries.row(key), b.deliveries.row(key)) }

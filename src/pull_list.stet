@@ -81,26 +81,7 @@ pub fn pull_list(state: State, pantry_id: Str) -> PullList {
 
   pantry = error.found(state.pantries.get(pantry_id))
   parcels = recalled_parcels(state, pantry_id)
-  records = recall_records(state)
-  items = describe_all(records, parcels)
-  prove every at, item in items { item.describes(parcels[at].contents, state) } by {
-    only_recall_records_matter(item, parcels[at].contents, records, state)
-  }
-
-  PullList { pantry: pantry.name, items }
-}
-
-// Leaves out all that could tell one pantry about another. Copying a table doesn't copy its rows.
-fn recall_records(state: State) -> State {
-  claim have_same_recall_records(result, state)
-
-  State { receipts: copy state.receipts, recalls: copy state.recalls, lines: copy state.lines }
-}
-
-spec fn have_same_recall_records(a: State, b: State) -> Bool {
-  identical(a.receipts, b.receipts)
-    and identical(a.recalls, b.recalls)
-    and identical(a.lines, b.lines)
+  PullList { pantry: pantry.name, items: describe_all(state, parcels) }
 }
 
 // ## What the pantry was sent
@@ -230,6 +211,7 @@ spec fn is_worst_of(worst: Verdict, verdicts: [Verdict]) -> Bool {
     and (worst is :affected) == verdicts.has(:affected)
 }
 
+// The proof in privacy.stet relies on this reading only receipts, recalls and their lines.
 fn describe_all(state: State, parcels: [Parcel]) -> List<Item> {
   claim result.size == parcels.size
   claim every id: Text {

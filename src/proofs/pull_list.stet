@@ -51,20 +51,3 @@ proof fn a_group_has_all_that_was_sent(rows: [DeliveryRow], state: State, stock:
     rows.filter(row => row.1.batch == stock),
   )
 }
-
-proof fn only_recall_records_matter(item: Item, contents: Map<Text, Size>, a: State, b: State) {
-  require have_same_recall_records(a, b), item.describes(contents, a)
-  claim item.describes(contents, b)
-
-  prove every id: Text {
-    quarantine.is_receipt_recalled(a, id) == quarantine.is_receipt_recalled(b, id)
-  }
-
-  prove every recall: Text, id: Text {
-    verdict_in_force(a, recall, id) == verdict_in_force(b, recall, id)
-  }
-
-  prove every each in item.look_for {
-    every id, units in contents { each.describes(id, units, a) == each.describes(id, units, b) }
-  }
-}
