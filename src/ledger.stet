@@ -11,6 +11,8 @@ pub const max_receipts_in_a_box = 200
 pub fn receive(edit state: State, id: Str, take receipt: Receipt) {
   require not state.batches.has(id)
   claim if (old state).is_balanced() { state.is_balanced() }
+  claim identical(state.receipts.row(id), some(old receipt))
+  claim state.batches.row(id)?.on_hand == (old receipt).quantity
 
   contents = one_unit_of(id)
   state.batches.insert(id, Batch { name: receipt.name, contents, on_hand: receipt.quantity })
@@ -23,9 +25,23 @@ pub fn repack(edit state: State, id: Str, take repacking: Repacking) {
   require not state.batches.has(id)
   claim if succeeds and (old state).is_balanced() { state.is_balanced() }
 
+  // A box's record has all that was in the stock that went into it, or a recall would miss it.
+  claim if succeeds {
+    state.batches.row(id) is some(boxes)
+      and boxes.on_hand == (old repacking).quantity
+      and every receipt: Text {
+        (boxes.contents.get(receipt) else 0)
+          == units_among(old state, (old repacking).each_box, receipt)
+      }
+  }
+
   refuse_quarantined(state, repacking.each_box)
   var contents = Map<Text, Size>()
-  for portion in repacking.each_box {
+  for done, portion in repacking.each_box {
+    invariant every receipt: Text {
+      (contents.get(receipt) else 0) == units_among(old state, repacking.each_box[..done], receipt)
+    }
+
     invariant every receipt: Text {
       state.units_of(receipt) + (contents.get(receipt) else 0) * repacking.quantity
         == (old state).units_of(receipt)
@@ -47,6 +63,22 @@ pub fn repack(edit state: State, id: Str, take repacking: Repacking) {
 
   state.batches.insert(id, Batch { name: repacking.name, contents, on_hand: repacking.quantity })
   state.repackings.insert(id, repacking)
+}
+
+spec fn units_among(state: State, portions: [Portion], receipt: Str) -> Int {
+  portions.sum(portion => units_in_one(state, portion.batch, receipt) * portion.quantity)
+}
+
+spec fn units_in_one(state: State, id: Str, receipt: Str) -> Int {
+  batch = state.batches.row(id) else return 0
+  batch.contents.get(receipt) else 0
+}
+
+spec fn on_hand(state: State, id: Str) -> Int { state.batches.row(id)?.on_hand else 0 }
+
+// A list may name a batch more than once.
+spec fn asked_of(portions: [Portion], id: Str) -> Int {
+  portions.sum(portion => if portion.batch == id { portion.quantity } else { 0 })
 }
 
 spec fn has_same_contents(after: State, before: State) -> Bool {
@@ -111,12 +143,36 @@ fn one_unit_of(receipt: Str) -> Map<Text, Size> {
 pub fn ship(edit state: State, id: Str, pantry: Str, items: [Portion], at: Moment) {
   claim if succeeds and (old state).is_balanced() { state.is_balanced() }
 
+  // A shipment that's in stock and isn't recalled is never refused.
+  claim succeeds
+    == ((old state).pantries.row(pantry) is not none and every item in items {
+      not quarantine.is_quarantined(old state, item.batch)
+        and asked_of(items, item.batch) <= on_hand(old state, item.batch)
+    })
+
+  // Each item is recorded in full, where this pantry's pull list will find it.
+  claim if succeeds {
+    every position, item in items {
+      state.deliveries.row((pantry, id, position))
+        == Delivery { batch: item.batch, quantity: item.quantity, at }
+    }
+  }
+
   if not state.pantries.has(pantry) { fail error.not_found("there's no such pantry") }
   refuse_quarantined(state, items)
   for position, item in items {
     invariant every receipt: Text { state.units_of(receipt) == (old state).units_of(receipt) }
     invariant has_same_contents(state, old state)
+    invariant every each: Text {
+      on_hand(state, each) == on_hand(old state, each) - asked_of(items[..position], each)
+    }
 
+    invariant every earlier, each in items[..position] {
+      state.deliveries.row((pantry, id, earlier))
+        == Delivery { batch: each.batch, quantity: each.quantity, at }
+    }
+
+    prove asked_of(items[..position], item.batch) + item.quantity <= asked_of(items, item.batch)
     var batch = in_stock(state, item.batch, item.quantity)
     batch.on_hand -= item.quantity
     batch.shipped += item.quantity
@@ -128,6 +184,10 @@ pub fn ship(edit state: State, id: Str, pantry: Str, items: [Portion], at: Momen
 
 pub fn discard(edit state: State, id: Str, take discarded: Discard) {
   claim if succeeds and (old state).is_balanced() { state.is_balanced() }
+
+  // Quarantined stock can be discarded too.
+  claim succeeds == ((old discarded).quantity <= on_hand(old state, (old discarded).batch))
+  claim if succeeds { state.discards.row(id) == old discarded }
 
   var batch = in_stock(state, discarded.batch, discarded.quantity)
   batch.on_hand -= discarded.quantity
