@@ -33,6 +33,25 @@ pub fn other_pantries_change_no_reply(a: State, b: State, caller: Str) -> ProofO
   proof_only(identical(first, second))
 }
 
+// The real route's change is such a difference, whether it succeeds or is refused partway.
+pub fn shipping_to_another_changes_no_reply(
+  state: State,
+  caller: Str,
+  other: Str,
+  id: Str,
+  items: [Portion],
+  at: Moment,
+) -> ProofOnly<Bool> fails nothing {
+  claim result
+
+  if other == caller { return proof_only(true) }
+  var after = copy state
+
+  // allow(lost-edit): it's only compared with the original
+  ledger.ship(edit after, id, other, items, at) catch _ {}
+  other_pantries_change_no_reply(state, after, caller)
+}
+
 proof fn same_rows(a: State, b: State, pantry: Str) {
   require look_alike(a, b, pantry)
   claim identical(recalled_rows(a, pantry), recalled_rows(b, pantry))

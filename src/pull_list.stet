@@ -5,9 +5,10 @@ import error
 import json { Json }
 import server/http { Request, SignedIn, Staff }
 import server/verbs { Verbs }
+import ./ledger
 import ./matching { Label, Verdict, worse }
 import ./quarantine { Holds, is_quarantined, verdict_in_force }
-import ./state { Batch, database, Delivery, DeliveryKey, State }
+import ./state { Batch, database, Delivery, DeliveryKey, Portion, State }
 
 pub fn add_routes(edit router: http.Router<Text>) {
   router.read("GET /pull-list", show_own)

@@ -32,6 +32,13 @@ pub spec fn is_quarantined(state: State, id: Str) -> Bool {
   state.batches.row(id) is some(batch) and has_recalled_units(state, batch.contents)
 }
 
+// Stock is quarantined just when the sweep of some accepted recall doesn't clear it.
+pub proof fn quarantine_follows_the_sweeps(state: State, id: Str) {
+  claim is_quarantined(state, id) == any recall: Text {
+    is_accepted(state, recall) and tracing.stock_verdict(state, recall, id) is not :clear
+  }
+}
+
 // Ask about all of a request's batches at once. They often share receipts, and a product may have
 // thousands of recalled lots, so each receipt is judged once.
 pub fn quarantined_among(state: State, ids: [Text]) -> Set<Text> {
@@ -168,6 +175,7 @@ fn judge_by_recall(lines: [(LineKey, Line)], label: Label) -> Map<Text, Verdict>
 
 // Accepting a recall again changes nothing.
 pub fn accept(edit state: State, id: Str, now: Moment) -> Recall {
+  claim succeeds == ((old state).recalls.row(id)?.status is some(:draft | :accepted))
   claim if succeeds {
     every key: LineKey, label: Label {
       if key.0 == id and line_covers(old state, key, label) { is_recalled(state, label) }
@@ -190,12 +198,23 @@ pub fn accept(edit state: State, id: Str, now: Moment) -> Recall {
 
 // Withdrawing a recall again changes nothing.
 pub fn withdraw(edit state: State, id: Str, now: Moment) -> Recall {
+  claim succeeds == ((old state).recalls.row(id) is not none)
+
   // What stays recalled is just what another accepted recall covers.
   claim if succeeds {
     every label: Label {
       is_recalled(state, label) == any key: LineKey {
         key.0 != id and is_accepted(old state, key.0) and line_covers(old state, key, label)
       }
+    }
+  }
+
+  // The harm, said of stock: no box is freed while another accepted recall finds anything in it.
+  claim every other: Text, stock: Text {
+    if other != id
+        and is_accepted(old state, other)
+        and tracing.stock_verdict(old state, other, stock) is not :clear {
+      is_quarantined(state, stock)
     }
   }
 

@@ -7,7 +7,7 @@ import ./matching { Line }
 import ./paging { Wanted }
 import ./quarantine
 import ./recall_csv
-import ./state { database, Name, Recall, Status }
+import ./state { database, Name, Recall, State, Status }
 
 pub fn add_routes(edit router: http.Router<Text>) {
   router.read("GET /recalls", list)
@@ -44,10 +44,17 @@ fn upload(caller: Staff<Text>, request: Request, new: NewRecall) -> Response {
   database.write(request, caller, (state, tx) => {
     id = tx.new_id()
     recall = Recall { title: new.title, uploaded_at: tx.now }
-    state.recalls.insert(id, recall)
-    for position, line in new.lines { state.lines.insert((id, position), line) }
+    save(edit state, id, recall, new.lines)
     Created(summarize(id, recall)).respond()
   })
+}
+
+fn save(edit state: State, id: Str, recall: Recall, lines: [Line]) {
+  // A line that was dropped would clear its lots.
+  claim every position, line in lines { identical(state.lines.row((id, position)), some(line)) }
+
+  state.recalls.insert(id, recall)
+  for position, line in lines { state.lines.insert((id, position), line) }
 }
 
 data Titled is http.Query { title: Name }
