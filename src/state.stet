@@ -89,6 +89,11 @@ pub spec fn State.units_of(self, receipt: Str) -> Int {
   @batches.sum(batch => batch.units_of(receipt))
 }
 
+pub spec fn State.units_in(self, id: Str, receipt: Str) -> Int {
+  batch = @batches.row(id) else return 0
+  batch.units_of(receipt)
+}
+
 // Every unit that was received is counted once.
 pub spec fn State.is_balanced(self) -> Bool {
   every id: Text { @units_of(id) == (@receipts.row(id)?.quantity else 0) }
@@ -101,6 +106,14 @@ fn is_same<K: store.SavedKey, V: Copy + Owned + Equal, In: store.Place<V>, By: s
   before: store.Table<K, V, In, By>,
 ) -> Bool {
   after.all_changes(before, (_, _, _) => false)
+}
+
+// Removing a recall is left to the rule on its status.
+fn keeps_its_past(before: Recall?, after: Recall?) -> Bool {
+  was = before else return true
+  now = after else return true
+  (now.title, now.uploaded_at) == (was.title, was.uploaded_at)
+    and (now.accepted_at == was.accepted_at or (was.status, now.status) is (:draft, :accepted))
 }
 
 pub State is saved_state.Stored {
@@ -129,8 +142,9 @@ pub State is saved_state.Stored {
       and deliveries.all_old_rows(before.deliveries, _ => false)
       and discards.all_old_rows(before.discards, _ => false)
       and batches.all_changes(before.batches, (_, was, now) => {
-        was is none or now?.contents == was?.contents
+        was is none or (now?.name == was?.name and now?.contents == was?.contents)
       })
+      and recalls.all_changes(before.recalls, (_, was, now) => keeps_its_past(was, now))
 
     kept_history = tx.keeps_rule("history is never rewritten", history_is_fixed)
     proved require kept_history
@@ -178,6 +192,12 @@ pub State is saved_state.Stored {
       quarantine.quarantined_among(after, packed).is_empty(),
     )
 
+    // Food that went anywhere else would be on nobody's pull list.
+    go_to_pantries =
+      deliveries.all_changes(before.deliveries, ((pantry, _, _), _, _) => pantries.has(pantry))
+    kept_pantries = tx.keeps_rule("a shipment goes to a known pantry", go_to_pantries)
+    proved require kept_pantries
+
     shipments_add_up = deliveries.totals_match(
       before.deliveries,
       key: delivery => delivery.batch,
@@ -204,6 +224,7 @@ pub State is saved_state.Stored {
       proved require if before.is_balanced() { after.is_balanced() }
       proved require ships_nothing_recalled(before, after)
       proved require packs_nothing_recalled(before, after)
+      proved require adds_nothing_recalled_to_boxes(before, after)
     }
   }
 }
@@ -220,6 +241,15 @@ spec fn packs_nothing_recalled(before: State, after: State) -> Bool {
   every id: Text {
     if before.repackings.row(id) is none and after.repackings.row(id) is not none {
       not quarantine.is_quarantined(after, id)
+    }
+  }
+}
+
+// This also covers a route that makes more boxes without recording a repacking.
+spec fn adds_nothing_recalled_to_boxes(before: State, after: State) -> Bool {
+  every id: Text, receipt: Text {
+    if id != receipt and after.units_in(id, receipt) > before.units_in(id, receipt) {
+      not quarantine.is_receipt_recalled(after, receipt)
     }
   }
 }

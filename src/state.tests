@@ -20,6 +20,7 @@ const boxes_of_beans = Repacking {
 // Returns the name of the rule that this edit breaks, or "" if it breaks none.
 fn broken_rule(make_edit: fn(edit State), role: Int = coordinator_role) -> Text {
   var before = State {}
+  before.pantries.insert("north", Pantry { name: "north" })
   ledger.receive(edit before, "beans", receipt(10))
   before.recalls.insert("recall", Recall { title: "Beans", uploaded_at: Moment.epoch() })
   before.lines.insert(("recall", 0), Line { product: beans() })
@@ -30,6 +31,18 @@ fn broken_rule(make_edit: fn(edit State), role: Int = coordinator_role) -> Text 
   })
 
   ledger.repack(edit before, "boxes", boxes_of_beans) catch _ { panic("there are enough") }
+  ledger.ship(
+    edit before,
+    "first",
+    "north",
+    [Portion { batch: "beans", quantity: 1 }],
+    Moment.epoch(),
+  ) catch _ {
+    panic("there are enough")
+  }
+
+  dented = Discard { batch: "beans", quantity: 1, reason: "Dented", at: Moment.epoch() }
+  ledger.discard(edit before, "dented", dented) catch _ { panic("there are enough") }
   var after = copy before, tx = saved_state.fake_tx("ann", Moment.epoch(), role: role)
   make_edit(edit after)
   saved_state.run_rules(before, after, edit tx)
@@ -47,18 +60,42 @@ test "only a coordinator changes the records" {
 }
 
 test "history is never rewritten" {
-  expect broken_rule(state => state.receipts.remove("beans")) == "history is never rewritten"
-  expect broken_rule(state => edit_beans(edit state, batch => batch.contents.clear()))
-    == "history is never rewritten"
+  what = each(0..10)
+  broken = broken_rule(state => match what {
+    0 => state.receipts.remove("beans")
+    1 => state.repackings.remove("boxes")
+    2 => state.pantries.remove("north")
+    3 => state.deliveries.remove(("north", "first", 0))
+    4 => state.discards.remove("dented")
+    5 => state.batches.remove("boxes")
+    6 => edit_beans(edit state, batch => batch.contents.clear())
+    7 => edit_beans(edit state, batch => batch.name = "Rice")
+    8 => withdraw_with(edit state, recall => recall.title = "Rice")
+    else => withdraw_with(edit state, recall => recall.accepted_at = Moment.epoch())
+  })
+
+  expect broken == "history is never rewritten"
+  expect broken_rule(state => withdraw_with(edit state, _ => {})) == ""
+}
+
+fn withdraw_with(edit state: State, change: fn(edit Recall)) {
+  set_status(edit state, "recall", :withdrawn)
+  expect state.recalls.update("recall", change)
+}
+
+test "a shipment goes to a known pantry" {
+  delivery = Delivery { batch: "beans", quantity: 1, at: Moment.epoch() }
+  expect broken_rule(state => state.deliveries.insert(("nowhere", "1", 0), delivery))
+    == "a shipment goes to a known pantry"
 }
 
 test "what's counted as discarded was discarded" {
-  expect broken_rule(state => edit_beans(edit state, batch => batch.discarded = 1))
+  expect broken_rule(state => edit_beans(edit state, batch => batch.discarded += 1))
     == "what's counted as discarded was discarded"
 }
 
 test "what's counted as shipped went to a pantry" {
-  expect broken_rule(state => edit_beans(edit state, batch => batch.shipped = 1))
+  expect broken_rule(state => edit_beans(edit state, batch => batch.shipped += 1))
     == "what's counted as shipped went to a pantry"
 }
 
