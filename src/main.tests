@@ -3,7 +3,7 @@ import json
 import tasks
 import server/access_test { Customer }
 import server/request_search
-import server/scenarios { Reply, TestClient, anonymous, as_user, kill, start, wait }
+import server/scenarios { Reply, TestClient, anonymous, as_user, kill, power_loss, start, wait }
 import server/two_worlds
 
 const admin_settings: [Text] = ["ADMIN_NAME=admin", "ADMIN_PASSWORD=admin password"]
@@ -275,6 +275,87 @@ test "one recall is withdrawn as another is accepted, and the stock ends up held
   })
 }
 
+test "a shipment that races a recall is refused, or else is on the pull list" with scenarios {
+  with_server(() => {
+    admin = log_in("admin")
+    north = add_account(admin, "pantries", "north")
+    cans = admin.post("/receipts", beans).text_at("id")
+    recall = upload(admin, some_beans)
+    statuses = simulate(only: [], () => tasks.map_index(3, i => {
+      if i == 1 { accept(admin, recall).status() } else { ship(admin, north, [(cans, 7)]).status() }
+    }))
+
+    sent = 7 * statuses.count(status => status == 201)
+    expect statuses[1] == 200 and [statuses[0], statuses[2]].all(status => status is 201 | 409)
+    expect on_hand(admin, cans) == 100 - sent
+    list = admin.get("/pantries/{north}/pull-list")
+    expect (if list.int_at("items.size") == 0 { 0 } else { list.int_at("items.0.quantity") })
+      == sent
+    expect ship(admin, north, [(cans, 7)]).text_at("error") == "quarantined"
+  })
+}
+
+test "a label's lot and date are judged as they were sent, before and after a power loss"
+    with scenarios {
+  with_server(() => {
+    admin = log_in("admin")
+    labels = [
+      (`"lot":"a-0150","date":"2027-02-01"`, "affected"),
+      (`"lot":"A150"`, "possibly_affected"),
+      (`"lot":null,"date":"2027-02-01"`, "possibly_affected"),
+      (`"lot":"","date":"2027-02-01"`, "possibly_affected"),
+      (`"lot":"A3?0","date":"2027-02-01"`, "possibly_affected"),
+      (`"lot":"A300","date":"2027-02-01"`, "clear"),
+      (`"lot":"A150","date":"2027-03-01"`, "clear"),
+    ]
+
+    ids = labels.map(((label, _)) => {
+      admin.post("/receipts", "\{\"name\":\"Beans\",\"product\":\"111\",\"quantity\":1,{label}}")
+        .text_at("id")
+    })
+
+    file = "product,lot_from,lot_to,date_from,date_to\n111,A100,A200,2027-02-01,2027-02-28\n"
+    recall = admin.post("/recalls/csv?title=Listeria", file, :text).text_at("id")
+    expect accept(admin, recall).status() == 200
+    for _ in 0..2 {
+      sweep = admin.get("/recalls/{recall}/sweep")
+      for at, (_, verdict) in labels {
+        expect sweep.json_at("stock.{verdict}").contains(ids[at])
+        expect is_quarantined(admin, ids[at]) == (verdict != "clear")
+      }
+
+      power_loss()
+      start([])
+    }
+  })
+}
+
+test "every kind of record reads the same after a power loss" with scenarios {
+  with_server(() => {
+    admin = log_in("admin")
+    _ = set_up_customer("north")
+    recalls = admin.get("/recalls")
+    expect recalls.int_at("recalls.size") == 2
+    var paths: List<Text> = [
+      "/recalls",
+      "/stock",
+      "/pantries/{admin.get("/pantries").text_at("pantries.0.id")}/pull-list",
+    ]
+    for at in 0..2 {
+      id = recalls.text_at("recalls.{at}.id")
+      paths.extend(["/recalls/{id}", "/recalls/{id}/sweep"])
+    }
+
+    before = paths.map(path => admin.get(path).body)
+    power_loss()
+    start([])
+    for at, path in paths {
+      reply = admin.get(path)
+      expect reply.status() == 200 and reply.body == before[at]
+    }
+  })
+}
+
 test "a sweep follows a recalled lot through two repackings to a pantry" with scenarios {
   with_server(() => {
     admin = log_in("admin")
@@ -395,6 +476,30 @@ test "a CSV file that could be misread is refused" with scenarios {
     backward = "product,lot_from,lot_to\n111,A1,A2\n111,A2,A1\n"
     expect admin.post("/recalls/csv?title=Listeria", backward, :text).contains("line 3")
     expect admin.get("/recalls").int_at("recalls.size") == 0
+  })
+}
+
+test "a CSV file that's too long or isn't text is refused, and never cut short" with scenarios {
+  set_time_limit(120s)
+  with_server(() => {
+    admin = log_in("admin")
+    path = "/recalls/csv?title=Listeria"
+    expect admin.post(path, "product\n{"1\n".repeat(10_001)}", :text).status() == 400
+    expect admin.call_with_bytes("POST", path, concat(["product\n111\n", [0xff]])).status() == 400
+    expect admin.get("/recalls").int_at("recalls.size") == 0
+  })
+}
+
+test "the pages of stock have all that's on hand, once each" with scenarios {
+  with_server(() => {
+    admin = log_in("admin")
+    var ids = List.filled_by(4, _ => admin.post("/receipts", beans).text_at("id"))
+    expect discard(admin, ids.remove(1), 100).status() == 201
+    first = admin.get("/stock?limit=2")
+    second = admin.get("/stock?limit=2&from={first.text_at("next")}")
+    expect [first.text_at("stock.0.id"), first.text_at("stock.1.id"), second.text_at("stock.0.id")]
+      == ids
+    expect second.int_at("stock.size") == 1
   })
 }
 
