@@ -98,6 +98,14 @@ pub proof fn a_missing_lot_never_clears(line: Line, label: Label, typed: Str) {
   claim (line.judge(label) is :clear) == (label.date is some(date) and line.rules_out_date(date))
 }
 
+// No line that can be uploaded is so tangled that it clears the lots and dates that it names.
+pub proof fn a_line_covers_its_own_ends(line: Line, label: Label) {
+  require label.product == line.product
+  require label.lot == line.lot_from or label.lot == line.lot_to
+  require label.date == line.date_from or label.date == line.date_to
+  claim line.judge(label) is not :clear
+}
+
 type Fit = inside | unknown | outside
 
 table verdict_for(lot: Fit, date: Fit) -> Verdict {

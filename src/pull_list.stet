@@ -139,6 +139,7 @@ fn recalled_parcels(state: State, pantry: Str) -> List<Parcel> {
 
   claim every parcel in result {
     is_quarantined(state, parcel.stock)
+      and state.batches.row(parcel.stock)?.name == parcel.name
       and identical(state.batches.row(parcel.stock)?.contents, some(parcel.contents))
       and are_shipments_of(parcel.shipments, state, pantry, parcel.stock)
   }
@@ -176,7 +177,7 @@ fn parcel(state: State, stock: Str, rows: [DeliveryRow]) -> Parcel {
 
 spec fn Item.says_what_to_look_for(self, state: State) -> Bool {
   batch = state.batches.row(@stock) else return false
-  @describes(batch.contents, state)
+  @name == batch.name and @describes(batch.contents, state)
 }
 
 spec fn Item.describes(self, contents: Map<Text, Size>, state: State) -> Bool {
@@ -239,7 +240,7 @@ fn receipts_in(parcels: [Parcel]) -> Set<Text> {
 }
 
 spec fn Item.is_made_from(self, parcel: Parcel, state: State) -> Bool {
-  @stock == parcel.stock
+  (@stock, @name) == (parcel.stock, parcel.name)
     and @shipments == parcel.shipments
     and @quantity == parcel.shipments.sum(shipped => shipped.quantity)
     and @describes(parcel.contents, state)
