@@ -58,7 +58,6 @@ proof fn same_rows(a: State, b: State, pantry: Str) {
 
   own_rows_are_complete(a, pantry)
   only_one_list_has_these_rows(own_rows(a, pantry), b, pantry)
-  prove every id: Text { is_quarantined(a, id) == is_quarantined(b, id) }
   filter_same(
     own_rows(a, pantry),
     row => is_quarantined(a, row.1.batch),

@@ -176,11 +176,6 @@ fn find_receipts(state: State, verdicts: Map<Text, Verdict>) -> List<FoundReceip
   tallies = tracing.count_units(state, verdicts)
   var found = List<FoundReceipt>()
   for id, verdict in verdicts {
-    invariant every each: Text {
-      found.count(receipt => receipt.id == each)
-        == if verdicts.has(each) and not _rest.has(each) { 1 } else { 0 }
-    }
-
     prove if state.is_balanced() {
       units_at(state, id, :on_hand)
           + units_at(state, id, :shipped)

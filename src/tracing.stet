@@ -157,20 +157,12 @@ pub proof fn the_three_counts_add_up(state: State, id: Str) {
       + units_at(state, id, :discarded)
     == (state.receipts.row(id)?.quantity else 0)
 
-  sums_add_up(state.batches.contents().entry_list(), id)
   prove every place: Whereabouts {
     units_at(state, id, place) == units_in(state.batches.contents(), id, place)
   }
 
   prove state.units_of(id)
     == state.batches.contents().entry_list().sum(entry => entry.value.units_of(id))
-}
-
-proof fn sums_add_up(batches: [MapEntry<Text, Batch>], id: Str) {
-  claim batches.sum(entry => entry.value.units_of(id))
-    == batches.sum(entry => units_in_batch(entry.value, id, :on_hand))
-      + batches.sum(entry => units_in_batch(entry.value, id, :shipped))
-      + batches.sum(entry => units_in_batch(entry.value, id, :discarded))
 }
 
 // Returns a tally for each receipt in `verdicts`.

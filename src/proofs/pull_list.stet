@@ -18,9 +18,6 @@ proof fn own_rows_are_complete(state: State, pantry: Str) {
   claim are_own_rows(own_rows(state, pantry), state, pantry)
 
   prove state.deliveries.entries().strictly_sorted((a, b) => a.0 < b.0)
-
-  filter_keeps_order(state.deliveries.entries(), row => row.0.0 == pantry)
-  filter_is(state.deliveries.entries(), row => row.0.0 == pantry)
 }
 
 proof fn only_one_list_has_these_rows(rows: [DeliveryRow], state: State, pantry: Str) {
@@ -28,20 +25,8 @@ proof fn only_one_list_has_these_rows(rows: [DeliveryRow], state: State, pantry:
   claim identical(rows, own_rows(state, pantry))
 
   own_rows_are_complete(state, pantry)
-  prove every row in own_rows(state, pantry) { rows.has(row) } by {
-    prove any each in rows { each.0 == row.0 }
-  }
-
-  prove every row in rows { own_rows(state, pantry).has(row) } by {
-    prove any each in own_rows(state, pantry) { each.0 == row.0 }
-  }
 
   same_members_sorted(rows, own_rows(state, pantry), (a, b) => a.0 < b.0)
-}
-
-proof fn filter_keeps_order(rows: [DeliveryRow], is_kept: fn(DeliveryRow) -> Bool) {
-  require rows.strictly_sorted((a, b) => a.0 < b.0)
-  claim rows.filter(is_kept).strictly_sorted((a, b) => a.0 < b.0)
 }
 
 proof fn a_group_has_all_that_was_sent(rows: [DeliveryRow], state: State, stock: Str) {
