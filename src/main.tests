@@ -361,7 +361,8 @@ test "a sweep follows a recalled lot through two repackings to a pantry" with sc
     admin = log_in("admin")
     north = add_account(admin, "pantries", "north")
     cans = admin.post("/receipts", beans).text_at("id")
-    torn = admin.post("/receipts", `{"name":"Beans","product":"111","quantity":5}`).text_at("id")
+    donated = `{"name":"Black beans","donor":"Corner shop","product":"111","quantity":5}`
+    torn = admin.post("/receipts", donated).text_at("id")
     bags = admin.post("/receipts", rice).text_at("id")
     boxes = repack(admin, 10, [(cans, 3), (bags, 1)]).text_at("id")
     crates = repack(admin, 4, [(boxes, 2), (cans, 1), (torn, 1), (bags, 1)]).text_at("id")
@@ -383,6 +384,10 @@ test "a sweep follows a recalled lot through two repackings to a pantry" with sc
     expect sweep.int_at("shipments.size") == 1
     expect sweep.text_at("shipments.0.shipment") == shipment
     expect sweep.text_at("shipments.0.pantry_name") == "north"
+    expect sweep.text_at("recall.id") == recall
+    expect sweep.text_at("repackings.1.name") == "Family box"
+    expect sweep.text_at("receipts.1.name") == "Black beans"
+    expect sweep.text_at("receipts.1.donor") == "Corner shop"
     expect sweep.json_at("never_received") == `["9-9"]`
   })
 }
@@ -414,6 +419,7 @@ test "a pantry's pull list has its own recalled food, while a recall covers it" 
     expect list.int_at("items.0.look_for.size") == 1
       and list.int_at("items.0.look_for.0.units") == 3
     expect list.int_at("items.0.look_for.0.recalls.size") == 2
+    expect list.text_at("items.0.look_for.0.recalls.0.title") == "Listeria"
     expect admin.get("/pantries/{north_id}/pull-list").body == list.body
 
     expect south.get("/pull-list").body == `{"pantry":"south","items":[]}`

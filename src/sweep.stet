@@ -4,10 +4,10 @@ import error
 import json { Json }
 import server/http { Request, Staff }
 import server/verbs { Verbs }
-import ./matching { Label, Line, Verdict, worse }
+import ./matching { Label, Line, Verdict }
 import ./quarantine
 import ./recalls
-import ./state { Batch, database, Delivery, DeliveryKey, Receipt, Repacking, State }
+import ./state { database, Delivery, DeliveryKey, Receipt, Repacking, State }
 import ./tracing { receipt_verdict, stock_verdict, Tally, units_at }
 
 pub fn add_routes(edit router: http.Router<Text>) { router.read("GET /recalls/:id/sweep", show) }
