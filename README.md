@@ -72,27 +72,59 @@ refusal has an `error` code, such as `quarantined` or `not_enough`, and its `fie
 
 ## What's proved
 
-These take the store's library at its word.
+The proofs take the store's library at its word. Those about a reply stop at its values, before
+they're written as JSON, and say nothing of a request that panics or runs out of time or memory.
 
-- **Only a lot or a date that was read, and is outside the recall's range, clears a matching
-  product.** Losing either from a label never clears it. Reading a code from its text, and the
-  order that this gives to lots, are only tested.
-- **Every unit received is counted once, as on hand, shipped or discarded,** after any route. The
-  shipped and discarded counts match the shipments and discards on record.
-- **A sweep finds every receipt that the recall's lines cover,** and each one's three counts add up
-  to what was received. Which count a unit goes in, the totals, and the sorting and listing of
-  stock, repackings and shipments are only tested.
-- **No route ships or packs stock that an accepted recall covers,** and no other stock is refused
-  as quarantined.
-- **Withdrawing a recall leaves quarantined exactly what the other accepted recalls cover.**
-- **A pull list is made from exactly that pantry's shipments of recalled stock.** Grouping and
-  describing them, and passing the signed-in pantry's own id, are only tested.
-- **No route edits or removes a receipt, repacking, shipment, discard or recall line,** and a
-  withdrawn recall stays withdrawn.
+**Labels**
+- A typed lot counts as missing just when NOTES.md says so. Neither such a lot nor one with no digit
+  clears the recalled product. Only a lot or a date that's outside the recall's range does, so
+  losing either from a label never clears it.
+- Two product codes match just when they differ only in case, separators and leading zeros.
+- How a lot is split into letters and numbers, and the order that this gives to lots, are only
+  tested. The list of placeholders is shared by the code and its claim.
 
-That only a coordinator changes these records is checked on every change. Who may read what, and
-that acknowledged writes survive crashes, are tested. So is agreement with a plain model that
-follows every unit (src/sweep.tests), and test/run.stet sends the built server its largest requests.
+**Stored data, after any route**
+- Every unit received is counted once, as on hand, shipped or discarded. The shipped and discarded
+  counts match the shipments and discards on record, and each shipment went to a known pantry.
+- Nothing that an accepted recall covers is shipped or packed.
+- No receipt, repacking, shipment, discard or recall line is edited or removed. A recall keeps its
+  title, and once withdrawn it stays so.
+
+**Changes**
+- A box's record has every unit of the stock that went into it. A shipment records each item in
+  full under its pantry, and an upload saves every line that was read.
+- A shipment to a known pantry is refused only if it's short or quarantined, and a discard only if
+  it's short. That a valid repacking or unpacking is accepted is only tested.
+- Withdrawing a recall leaves quarantined exactly what the other accepted recalls cover.
+- Getting a request's fields, or a CSV file's lines, to these changes is only tested.
+
+**A sweep**
+- It lists each receipt, repacking and shipped item that the recall doesn't clear, once and with
+  the right verdict, and no others.
+- All stock on hand is listed once, under the worst verdict of anything in it. So nothing that the
+  recall covers is listed as clear. `quarantined`, here and in `GET /stock`, is true of just the
+  stock that an accepted recall covers.
+- Each unit is in the count for where it is. A receipt's three counts add up to what was received,
+  and the totals add up the receipts of their own verdict.
+- `never_received`, the recall's summary, and the names and donors of the listed receipts and
+  repackings are only tested.
+
+**A pull list**
+- It has one item for each kind of recalled stock that the pantry was sent, with all of its
+  shipments and its full quantity, and no other items.
+- An item gives the label, units, verdict and accepted recalls of all that's recalled inside it.
+  The recalls' titles and the pantry's name are only tested.
+- `GET /pull-list` asks for the caller's own list. Neither that list nor its refusal depends on
+  another pantry, its shipments, or any count of stock. That leaves out how long the reply takes.
+
+## What's checked or tested
+
+That only a coordinator changes the records is checked on every change, as the server runs.
+
+These are tested: who may call each route, that no route tells a pantry about another's shipment,
+requests that race, and that acknowledged writes survive crashes and power loss. So is agreement
+with a plain model that follows every unit (src/sweep.tests), and test/run.stet sends the built
+server its largest requests.
 
 The data is held in memory and journaled to disk. With 100,000 receipts, 20,000 repackings and
 300,000 shipped items it took 125 MB, and a sweep took 0.4 s. One that covered nearly all of them
