@@ -420,12 +420,13 @@ fn find_deliveries(state: State, recall: Str, verdicts: Map<Text, Verdict>) -> L
         == each.times_in(state, recall, state.deliveries.contents())
     }
 
-    (key, delivery) = (row.key(), row.value())
+    delivery = row.value()
+    spec key = row.key()
     proof one_delivery_fewer(state, recall, left, key, delivery)
     spec left = left.without(key)
     Delivery { batch, quantity, at } = delivery
     verdict = verdicts.get(batch) else continue
-    (pantry, shipment, _) = key
+    (pantry, shipment, _) = row.key()
     pantry_name = state.pantries.get(pantry)?.name else panic("shipments go to known pantries")
     found.push(FoundDelivery { shipment, pantry, pantry_name, at, stock: batch, quantity, verdict })
   }
