@@ -93,8 +93,9 @@ they're written as JSON, and say nothing of a request that panics or runs out of
 **Changes**
 - A box's record has every unit of the stock that went into it. A shipment records each item in
   full under its pantry, and an upload saves every line that was read.
-- A shipment to a known pantry is refused only if it's short or quarantined, and a discard only if
-  it's short. That a valid repacking or unpacking is accepted is only tested.
+- A shipment to a known pantry is refused only if it's short or quarantined, and a discard or an
+  unpacking of boxes only if it's short. That a valid repacking is accepted, and that an unpacking
+  empties as many boxes as were asked for, are only tested.
 - Withdrawing a recall leaves quarantined exactly what the other accepted recalls cover.
 - Getting a request's fields, or a CSV file's lines, to these changes is only tested.
 

@@ -104,6 +104,10 @@ fn add_contents(edit box: Map<Text, Size>, package: Map<Text, Size>, count: Quan
 pub fn unpack(edit state: State, id: Str, quantity: Quantity) {
   claim if succeeds and (old state).is_balanced() { state.is_balanced() }
 
+  // Quarantined boxes can be unpacked too.
+  claim succeeds
+    == ((old state).repackings.row(id) is not none and quantity <= on_hand(old state, id))
+
   var boxes = in_stock(state, id, quantity)
   if not state.repackings.has(id) {
     fail about(id, error.conflict("only repacked boxes can be unpacked", code: "not_a_box"))
