@@ -63,3 +63,8 @@ test "a word in place of a lot doesn't clear it, even among lots that are all le
   expect verdict(letters, label) == :possibly_affected
   expect verdict(letters, `"lot":"ABCE"`) == :affected
 }
+
+test "a lot that's written with a gap doesn't clear a product, on a label or in a recall" {
+  expect verdict(lots, each(`"lot":"A1__"`, `"lot":"A1..."`, `"lot":"A15-"`)) == :possibly_affected
+  expect verdict(`"lot_from":"A1...","lot_to":"A1..."`, `"lot":"A150"`) == :possibly_affected
+}
