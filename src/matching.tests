@@ -68,3 +68,24 @@ test "a lot that's written with a gap doesn't clear a product, on a label or in 
   expect verdict(lots, each(`"lot":"A1__"`, `"lot":"A1..."`, `"lot":"A15-"`)) == :possibly_affected
   expect verdict(`"lot_from":"A1...","lot_to":"A1..."`, `"lot":"A150"`) == :possibly_affected
 }
+
+test "whatever part of a recalled lot is blanked out, and however, it's possibly affected" {
+  whole = each("A150", "1500", "12-345B")
+  from = each(0..whole.size)
+  to = each(from + 1..=whole.size)
+  blank = each("_", "-", ".", "/", ":", "__", "...", "- -", " _ ", "?")
+
+  // One separator between two characters is how whole lots are written too.
+  is_between = from > 0 and to < whole.size and whole[from - 1] != '-' and whole[to] != '-'
+  if is_between and blank.trim().size == 1 and blank != "?" { return }
+
+  partial = "{whole[..from]}{blank}{whole[to..]}"
+  expect verdict(only_lot(whole), "\"lot\":\"{partial}\"") == :possibly_affected
+  if LotCode.read(partial)?.lot is none {
+    expect verdict(only_lot(partial), `"lot":null`) fails json.Error { .. }
+  } else {
+    expect verdict(only_lot(partial), "\"lot\":\"{whole}\"") == :possibly_affected
+  }
+}
+
+fn only_lot(lot: Str) -> Text { "\"lot_from\":\"{lot}\",\"lot_to\":\"{lot}\"" }
