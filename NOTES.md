@@ -34,6 +34,8 @@
   to A200, can't be compared, and so is possibly affected.
 - A lot counts as missing if it's blank, all zeros, a placeholder such as "n/a" or "unknown", or has
   any other character, so a smudge can be entered as `A1?0`.
+- A lot has a gap if one of `-_./:` is at either end or next to another, as in `A1__` or `A1...`.
+  It can't be compared, whether it's on a label or in a recall, so the food is possibly affected.
 - A range that's left out at one end is open there. A recall is refused whole if a range runs
   backward, or its lots are unreadable or of two patterns.
 - A box has the worst verdict of anything in it.

@@ -52,7 +52,8 @@ pub ProductCode is FromText {
 
 // A lot code as a series of letters and numbers. "AB-0150x" has the pattern "AA9A". Two lots can be
 // compared only if they have the same pattern, and then they're in the order of their `place`.
-pub data Lot { pattern: Text, place: Text }
+// One with a gap, such as "A1__", is only part of a lot, and can't be compared at all.
+pub data Lot { pattern: Text, place: Text, has_gap: Bool }
 
 // `lot` is none if what was written doesn't name a lot, as "", "A1?0" and "unknown" don't.
 pub type LotCode { written: Text, pub readonly lot: Lot? }
@@ -70,6 +71,7 @@ pub LotCode is FromText {
     claim (result is none) == (text.size > 64)
     claim if result is some(code) { (code.lot is none) == names_no_lot(text) }
     claim if result?.lot is some(lot) { lot.pattern.has('9') == has_digit(text) }
+    claim if result?.lot is some(lot) { lot.has_gap == has_gap(text) }
 
     if text.size > max_code_size { return none }
     LotCode { written: text, lot: read_lot(text) }
@@ -107,11 +109,17 @@ pub spec fn has_digit(text: [u8]) -> Bool {
   any byte in text { byte.is_digit() }
 }
 
+const marks = ascii_set("-_./:")
+
+// A mark at either end, or next to another, separates nothing. It stands for what couldn't be read.
+pub fn has_gap(text: Str) -> Bool { text.split_in(marks).any(piece => piece.is_blank()) }
+
 const digits = ascii_set("0123456789")
 
 fn read_lot(text: Str) -> Lot? {
   claim (result is none) == names_no_lot(text)
   claim if result is some(lot) { lot.pattern.has('9') == has_digit(text) }
+  claim if result is some(lot) { lot.has_gap == has_gap(text) }
 
   if not is_plain(text) { return none }
   squeezed = without_separators(text)
@@ -136,5 +144,5 @@ fn read_lot(text: Str) -> Lot? {
     }
   }
 
-  Lot { pattern, place }
+  Lot { pattern, place, has_gap: has_gap(text) }
 }

@@ -61,7 +61,12 @@ pub fn Line.judge(self, label: Label) -> Verdict {
   verdict_for(@lot_fit(label.lot), @date_fit(label.date))
 }
 
+spec fn Line.meets_a_gap(self, lot: Lot) -> Bool {
+  lot.has_gap or @lot_from?.lot?.has_gap == true or @lot_to?.lot?.has_gap == true
+}
+
 spec fn Line.rules_out_lot(self, lot: Lot) -> Bool {
+  if @meets_a_gap(lot) { return false }
   (@lot_from?.lot is some(first) and lot.pattern == first.pattern and lot.place < first.place)
     or (@lot_to?.lot is some(last) and lot.pattern == last.pattern and lot.place > last.place)
 }
@@ -71,7 +76,9 @@ spec fn Line.rules_out_date(self, date: Date) -> Bool {
 }
 
 spec fn Line.includes_lot(self, printed: Lot?) -> Bool {
-  lot = printed else return @lot_from is none and @lot_to is none
+  if @lot_from is none and @lot_to is none { return true }
+  lot = printed else return false
+  if @meets_a_gap(lot) { return false }
   (if @lot_from?.lot is some(first) { lot.pattern == first.pattern and lot.place >= first.place })
     and (if @lot_to?.lot is some(last) { lot.pattern == last.pattern and lot.place <= last.place })
 }
@@ -90,11 +97,11 @@ pub proof fn a_torn_label_is_never_cleared(line: Line, whole: Label, torn: Label
 }
 
 // The same from the text that a coordinator typed. If it's blank, smudged or a placeholder, or has
-// no digit, then only a date can clear the recalled product.
+// a gap or no digit, then only a date can clear the recalled product.
 pub proof fn a_missing_lot_never_clears(line: Line, label: Label, typed: Str) {
   require label.product.key == line.product.key
   require label.lot == LotCode.read(typed)
-  require codes.names_no_lot(typed) or not codes.has_digit(typed)
+  require codes.names_no_lot(typed) or codes.has_gap(typed) or not codes.has_digit(typed)
   claim (line.judge(label) is :clear) == (label.date is some(date) and line.rules_out_date(date))
 }
 
@@ -118,7 +125,8 @@ table verdict_for(lot: Fit, date: Fit) -> Verdict {
 fn Line.lot_fit(self, code: LotCode?) -> Fit {
   end = @lot_from?.lot else @lot_to?.lot else return :inside
   lot = code?.lot else return :unknown
-  if lot.pattern != end.pattern { return :unknown }
+  has_gap = lot.has_gap or end.has_gap or (@lot_to?.lot is some(last) and last.has_gap)
+  if has_gap or lot.pattern != end.pattern { return :unknown }
   is_outside = (@lot_from?.lot is some(first) and lot.place < first.place)
     or (@lot_to?.lot is some(last) and lot.place > last.place)
   if not is_outside { return :inside }
