@@ -582,3 +582,16 @@ test "each route keeps pantries apart, and out of the coordinators' work" with s
 test "no sequence of requests breaks a rule" (seed: request_search.Seed) with scenarios {
   request_search.run(with_server, seed, set_up_customer)
 }
+
+test "a donation whose product code is a placeholder is refused" with scenarios {
+  with_server(() => {
+    admin = log_in("admin")
+    for product in ["unknown", "N/A", " none ", "", "000"] {
+      reply = admin.post("/receipts", beans.replace("111", product))
+      expect reply.status() == 400 and reply.text_at("field") == "product"
+    }
+
+    expect admin.post("/receipts", beans.replace("111", "BANANA")).status() == 201
+    expect admin.get("/stock").int_at("stock.size") == 1
+  })
+}
