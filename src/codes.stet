@@ -78,10 +78,12 @@ pub LotCode is FromText {
   }
 }
 
-// What people type when a form asks for a lot code that isn't there.
+// What people type when a form asks for a code that isn't there.
 const placeholders: [Str] = [
   "NA", "NIL", "NONE", "NOLOT", "NULL", "MISSING", "TBD", "UNK", "UNKNOWN",
 ]
+
+pub fn ProductCode.is_placeholder(self) -> Bool { placeholders.has(@key) }
 
 // NOTES.md's rule for when a lot counts as missing.
 pub spec fn names_no_lot(text: [u8]) -> Bool {

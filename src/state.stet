@@ -149,6 +149,14 @@ pub State is saved_state.Stored {
     kept_history = tx.keeps_rule("history is never rewritten", history_is_fixed)
     proved require kept_history
 
+    // No recall would ever find a donation that had none.
+    have_products = receipts.all_changes(before.receipts, (_, _, now) => {
+      not (now is some(receipt) and receipt.label.product.is_placeholder())
+    })
+
+    kept_products = tx.keeps_rule("a new donation has a product code", have_products)
+    proved require kept_products
+
     recalls_go_forward = recalls.all_changes(before.recalls, (_, was, now) => {
       (was?.status, now?.status) is (none, some(:draft))
         | (some(:draft), some(:accepted))

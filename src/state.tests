@@ -83,6 +83,12 @@ fn withdraw_with(edit state: State, change: fn(edit Recall)) {
   expect state.recalls.update("recall", change)
 }
 
+test "a new donation has a product code" {
+  label = Label { product: ProductCode.read("t.b.d.") else panic("that's read as a code") }
+  expect broken_rule(state => ledger.receive(edit state, "more", Receipt { ..receipt(5), label }))
+    == "a new donation has a product code"
+}
+
 test "a shipment goes to a known pantry" {
   delivery = Delivery { batch: "beans", quantity: 1, at: Moment.epoch() }
   expect broken_rule(state => state.deliveries.insert(("nowhere", "1", 0), delivery))
