@@ -27,7 +27,8 @@
 
 ## Other rules
 - Product codes ignore case, separators (space, tab and `-_./:`) and leading zeros. A code with any
-  other character is refused. A check digit is part of the code, so a recall has to include it.
+  other character is refused, and so is a donation whose code is a placeholder such as "n/a".
+  A check digit is part of the code, so a recall has to include it.
 - Lots ignore case, and are compared from the left, letter by letter and number by number, so A9 is
   before A10 and A-010 is A10. Lots that aren't in that order, such as MMDDYY, need a line each.
 - A lot whose pattern of letters and numbers isn't the range's, such as 150 or A150X against A100

@@ -18,10 +18,12 @@ pub fn add_routes(edit router: http.Router<Text>) {
 
 data Saved is Json { id: Text }
 
+type KnownProduct = ProductCode where not it.is_placeholder(), "must be a code, not a placeholder"
+
 data NewReceipt is Json {
   name: Name,
   donor: Name? = none,
-  product: ProductCode,
+  product: KnownProduct,
   lot: LotCode? = none,
   date: Date? = none,
   quantity: Quantity,
