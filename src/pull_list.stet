@@ -3,22 +3,25 @@ part privacy, proofs/pull_list
 
 import error
 import json { Json }
-import server/http { Request, SignedIn, Staff }
+import server/http { Request, Response, SignedIn, Staff }
 import server/verbs { Verbs }
 import ./ledger
 import ./matching { Label, Verdict, worse }
+import ./paging
 import ./quarantine { Holds, is_quarantined, verdict_in_force }
 import ./state { Batch, database, Delivery, DeliveryKey, Portion, State }
 
 pub fn add_routes(edit router: http.Router<Text>) {
-  router.read("GET /pull-list", show_own)
-  router.read("GET /pantries/:id/pull-list", show_any)
+  router.with(paging.unpaged, group => {
+    group.read("GET /pull-list", show_own)
+    group.read("GET /pantries/:id/pull-list", show_any)
+  })
 }
 
-fn show_own(caller: SignedIn<Text>, request: Request) -> PullList {
+fn show_own(caller: SignedIn<Text>, request: Request) -> Response {
   claim before own_pull_list(_, id) { id == caller.id }
 
-  database.read(request, state => own_pull_list(state, caller.id))
+  database.read(request, state => http.json_of(200, own_pull_list(state, caller.id)))
 }
 
 // privacy.stet proves that this reveals nothing about another pantry, so put new logic here and not
@@ -31,8 +34,8 @@ fn own_pull_list(state: State, caller: Str) -> PullList {
   pull_list(state, caller)
 }
 
-fn show_any(_: Staff<Text>, request: Request, id: Str) -> PullList {
-  database.read(request, state => pull_list(state, id))
+fn show_any(_: Staff<Text>, request: Request, id: Str) -> Response {
+  database.read(request, state => http.json_of(200, pull_list(state, id)))
 }
 
 // It isn't sent in pages, since a pantry that read only the first would leave food on its shelves.

@@ -2,18 +2,21 @@
 // request, so it can be read before the recall is accepted, and is never out of date.
 import error
 import json { Json }
-import server/http { Request, Staff }
+import server/http { Request, Response, Staff }
 import server/verbs { Verbs }
 import ./matching { Label, Line, Verdict }
+import ./paging
 import ./quarantine
 import ./recalls
 import ./state { database, Delivery, DeliveryKey, Receipt, Repacking, State }
 import ./tracing { receipt_verdict, stock_verdict, Tally, units_at }
 
-pub fn add_routes(edit router: http.Router<Text>) { router.read("GET /recalls/:id/sweep", show) }
+pub fn add_routes(edit router: http.Router<Text>) {
+  router.with(paging.unpaged, group => group.read("GET /recalls/:id/sweep", show))
+}
 
-fn show(_: Staff<Text>, request: Request, id: Str) -> Sweep {
-  database.read(request, state => sweep(state, id))
+fn show(_: Staff<Text>, request: Request, id: Str) -> Response {
+  database.read(request, state => http.json_of(200, sweep(state, id)))
 }
 
 pub data Sweep is Json {
