@@ -1,5 +1,6 @@
 // Checks that recalls with many lines for one product don't stop the built server's work.
 import exec
+import json
 import web
 import ./client {
   accept, add_pantry, get_long, Line, log_in, most_items, most_lines, receive, repack, Saved, ship,
@@ -14,9 +15,23 @@ fn each_lot(product: Str, prefix: Str) -> List<Line> {
   })
 }
 
+// Calls every route that asks what's recalled.
+fn expect_all_clear(api: web.Client, pantry: Str, recall: Str, stock: [Text]) {
+  paths: [Url] = ["/stock", "/stock/{stock[0]}", "/recalls/{recall}/sweep"]
+  for path in paths {
+    if get_long(api, path).contains(`"quarantined":true`) { panic("clear stock is held") }
+  }
+
+  list = json.parse(get_long(api, "/pantries/{pantry}/pull-list"))
+  if list.at("items").items().count() != 0 { panic("clear stock is pulled") }
+  ship(api, pantry, stock)
+  _ = repack(api, stock[..1])
+}
+
 // A recall is never removed, so whatever these stopped would stay stopped.
 fn recalls_not_in_force_stop_nothing(api: web.Client, pantry: Str) {
   tins = receive(api, "RICE", "L1")
+  ship(api, pantry, [tins])
   for i in 0..60 {
     recall = upload(api, each_lot("RICE", "L"))
     if i % 2 == 0 {
@@ -24,7 +39,8 @@ fn recalls_not_in_force_stop_nothing(api: web.Client, pantry: Str) {
     }
   }
 
-  ship(api, pantry, [tins])
+  other = upload(api, [Line { product: "SALT", lot_from: "L1", lot_to: "L1" }])
+  expect_all_clear(api, pantry, other, [tins])
 }
 
 fn main() {
