@@ -143,9 +143,93 @@ spec fn are_lines_in_force(state: State, product: Str, lines: [(LineKey, Line)])
 fn lines_in_force(state: State, product: Str) -> List<(LineKey, Line)> {
   claim are_lines_in_force(state, product, result)
 
-  var lines = state.lines.all_with_key(it => it.product, product).to_list()
-  lines.retain(((key, _)) => state.recalls.get(key.0)?.status == :accepted)
+  var lines = List<(LineKey, Line)>()
+  recalls = recalls_naming(state, product)
+  for done, recall in recalls {
+    invariant every key: LineKey {
+      if is_accepted(state, key.0) and names(state, key, product) and recalls[..done].has(key.0) {
+        any each in lines { each.0 == key }
+      }
+    }
+
+    if state.recalls.get(recall)?.status == :accepted {
+      lines.append(lines_naming(state, recall, product))
+    }
+  }
+
   lines
+}
+
+fn lines_naming(state: State, recall: Str, product: Str) -> List<(LineKey, Line)> {
+  claim every (key, line) in result {
+    key.0 == recall and identical(state.lines.row(key), some(line))
+  }
+
+  claim every key: LineKey {
+    if key.0 == recall and names(state, key, product) {
+      any each in result { each.0 == key }
+    }
+  }
+
+  state.lines.all_with_key(it => it.product_and_recall, (product, recall)).to_list()
+}
+
+// Drafts and withdrawn recalls pile up for good, so this skips over each recall's lines.
+fn recalls_naming(state: State, product: Str) -> List<Text> {
+  claim every key: LineKey {
+    if names(state, key, product) { result.has(key.0) }
+  }
+
+  var recalls = List<Text>(), next = first_recall_naming(state, product)
+  while next is some(recall) {
+    invariant every key: LineKey {
+      if names(state, key, product) {
+        recalls.has(key.0) or (next is some(first) and first <= key.0)
+      }
+    }
+
+    recalls.push(recall)
+    next = next_recall_naming(state, product, recall)
+  }
+
+  recalls
+}
+
+fn first_recall_naming(state: State, product: Str) -> Text? {
+  claim every key: LineKey {
+    if names(state, key, product) { result is some(first) and first <= key.0 }
+  }
+
+  found = state.lines.all_by(it => it.product_and_recall).under(product).limit(1).keys()
+  prove every key: LineKey {
+    if names(state, key, product) { found.size == 1 }
+  }
+
+  if found.is_empty() { none } else { found[0].0 }
+}
+
+fn next_recall_naming(state: State, product: Str, previous: Str) -> Text? {
+  claim every key: LineKey {
+    if names(state, key, product) and previous < key.0 { result is some(next) and next <= key.0 }
+  }
+
+  found = state.lines.all_by(it => it.product_and_recall).after((product, previous)).limit(1).keys()
+  prove every key: LineKey {
+    if names(state, key, product) and previous < key.0 { found.size == 1 }
+  }
+
+  prove every key: LineKey {
+    if names(state, key, product) and previous < key.0 and found.size == 1 {
+      found[0].0 <= key.0 and names(state, found[0], product)
+    }
+  }
+
+  if found.is_empty() or state.lines.get(found[0])?.product.key != product { return none }
+  found[0].0
+}
+
+spec fn names(state: State, key: LineKey, product: Str) -> Bool {
+  state.lines.row(key)?.product.key == product
 }
 
 fn judge_by_recall(lines: [(LineKey, Line)], label: Label) -> Map<Text, Verdict> {

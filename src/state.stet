@@ -50,10 +50,12 @@ pub data Recall {
 
 // A line's key is its recall and its position there.
 pub type LineKey = (Text, Int)
-pub data LineIndexes { product: store.Index<Text> }
+pub data LineIndexes { product_and_recall: store.Index<(Text, Text)> }
 
 pub LineIndexes is store.Indexes<LineKey, Line> {
-  fn add_keys(edit self, _key: LineKey, line: Line) { @product.add(line.product.key) }
+  fn add_keys(edit self, key: LineKey, line: Line) {
+    @product_and_recall.add((line.product.key, key.0))
+  }
 }
 
 pub type State {
