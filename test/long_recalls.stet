@@ -43,10 +43,24 @@ fn recalls_not_in_force_stop_nothing(api: web.Client, pantry: Str) {
   expect_all_clear(api, pantry, other, [tins])
 }
 
+// Judging each of these receipts by each line is more than a change has time for.
+fn a_long_recall_stops_no_clear_stock(api: web.Client, pantry: Str) {
+  boxes = List.filled_by(20, box => {
+    repack(
+      api,
+      List.filled_by(most_items, i => receive(api, "BEANS", "L{1 + box * most_items + i}")),
+    )
+  })
+
+  _ = accept(api, upload(api, each_lot("BEANS", "K")))
+  ship(api, pantry, boxes)
+}
+
 fn main() {
   server = start()
   api = log_in("admin")
   pantry = add_pantry(api, "north")
   recalls_not_in_force_stop_nothing(api, pantry)
+  a_long_recall_stops_no_clear_stock(api, pantry)
   if exec.stop(server, :term, 10s) is not :exited(0) { panic("the server didn't stop cleanly") }
 }
