@@ -9,7 +9,7 @@ pub const most_lines = 10_000
 
 data Joined is Json { token: Text }
 pub data Saved is Json { id: Text }
-data Item is Json { stock: Text, quantity: Int }
+pub data Item is Json { stock: Text, quantity: Int }
 pub data Line is Json { product: Text, lot_from: Text, lot_to: Text }
 
 // Starts the server, and waits until it says that it's ready.
@@ -37,7 +37,7 @@ pub fn log_in(name: Str) -> web.Client {
   api
 }
 
-fn one_of_each(stock: [Text]) -> List<Item> { stock.map(id => Item { stock: id, quantity: 1 }) }
+pub fn one_of_each(stock: [Text]) -> List<Item> { stock.map(id => Item { stock: id, quantity: 1 }) }
 
 pub fn add_pantry(api: web.Client, name: Str) -> Text {
   account = json.object().put("name", name).put("password", "a long password")

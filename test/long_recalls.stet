@@ -3,8 +3,8 @@ import exec
 import json
 import web
 import ./client {
-  accept, add_pantry, get_long, Line, log_in, most_items, most_lines, receive, repack, Saved, ship,
-  start, upload,
+  accept, add_pantry, get_long, Line, log_in, most_items, most_lines, one_of_each, receive, repack,
+  Saved, ship, start, upload,
 }
 
 // A line for each of the lots 1 to 10,000, out of order.
@@ -43,17 +43,34 @@ fn recalls_not_in_force_stop_nothing(api: web.Client, pantry: Str) {
   expect_all_clear(api, pantry, other, [tins])
 }
 
-// Judging each of these receipts by each line is more than a change has time for.
-fn a_long_recall_stops_no_clear_stock(api: web.Client, pantry: Str) {
-  boxes = List.filled_by(20, box => {
-    repack(
-      api,
-      List.filled_by(most_items, i => receive(api, "BEANS", "L{1 + box * most_items + i}")),
-    )
-  })
+// Judging each of these 4,000 receipts by each line is more than a change has time for.
+fn make_boxes(api: web.Client, product: Str, lot: fn(Int) -> Text) -> List<Text> {
+  receipts = List.filled_by(4_000, i => receive(api, product, lot(1 + i)))
+  receipts.chunks(most_items).map(stock => repack(api, stock))
+}
 
-  _ = accept(api, upload(api, each_lot("BEANS", "K")))
+fn a_long_recall_stops_no_clear_stock(api: web.Client, pantry: Str) {
+  boxes = make_boxes(api, "BEANS", number => "L{number}")
+  expect_all_clear(api, pantry, accept(api, upload(api, each_lot("BEANS", "K"))), boxes)
+}
+
+// Half of these lots are in one line each. The rest are missing, so every line covers them.
+fn a_long_recall_finds_all_its_stock(api: web.Client, pantry: Str) {
+  boxes = make_boxes(api, "CORN", number => if number % 2 == 0 { "L{number}" } else { "" })
   ship(api, pantry, boxes)
+  recall = accept(api, upload(api, each_lot("CORN", "L")))
+
+  shipment = json.object().put("pantry", pantry).put("items", one_of_each(boxes)).finish()
+  refusal = api.send("/shipments", web.Request { method: "POST", body: :json(shipment) })
+  if not (refusal is :response(reply) and reply.status == 409) { panic("it isn't quarantined") }
+
+  totals = json.parse(get_long(api, "/recalls/{recall}/sweep")).at("totals")
+  for verdict in ["affected", "possibly_affected"] {
+    if totals.at(verdict).at("shipped").int() != 2_000 { panic("the sweep is wrong") }
+  }
+
+  list = json.parse(get_long(api, "/pantries/{pantry}/pull-list"))
+  if list.at("items").items().count() != boxes.size { panic("the pull list is wrong") }
 }
 
 fn main() {
@@ -62,5 +79,6 @@ fn main() {
   pantry = add_pantry(api, "north")
   recalls_not_in_force_stop_nothing(api, pantry)
   a_long_recall_stops_no_clear_stock(api, pantry)
+  a_long_recall_finds_all_its_stock(api, add_pantry(api, "south"))
   if exec.stop(server, :term, 10s) is not :exited(0) { panic("the server didn't stop cleanly") }
 }
