@@ -142,3 +142,46 @@ fn Line.date_fit(self, printed: Date?) -> Fit {
   if @date_to is some(last) and date > last { return :outside }
   :inside
 }
+
+// ## Standing in for several lines
+
+// Whether this is at least as hard on every label as `other` is.
+pub spec fn Line.spans(self, other: Line) -> Bool {
+  every label: Label { Int(@judge(label)) >= Int(other.judge(label)) }
+}
+
+// A line whose ranges take in those of both. An end that the two can't share is left open.
+pub fn Line.widened(self, other: Line) -> Line {
+  require @product.key == other.product.key
+  claim result.spans(self) and result.spans(other)
+
+  are_alike = @pattern() is some(pattern) and other.pattern() == pattern
+  Line {
+    product: @product,
+    lot_from: if are_alike { lower_lot(@lot_from, other.lot_from) } else { none },
+    lot_to: if are_alike { higher_lot(@lot_to, other.lot_to) } else { none },
+    date_from: if (@date_from, other.date_from) is (some(a), some(b)) { min(a, b) } else { none },
+    date_to: if (@date_to, other.date_to) is (some(a), some(b)) { max(a, b) } else { none },
+  }
+}
+
+// The pattern of the lots that this line can rule out.
+fn Line.pattern(self) -> Text? {
+  if @lot_from?.lot?.has_gap == true or @lot_to?.lot?.has_gap == true { return none }
+  @lot_from?.lot?.pattern else @lot_to?.lot?.pattern
+}
+
+fn lower_lot(a: LotCode?, b: LotCode?) -> LotCode? {
+  if (try a?.lot).place <= (try b?.lot).place { a } else { b }
+}
+
+fn higher_lot(a: LotCode?, b: LotCode?) -> LotCode? {
+  if (try a?.lot).place >= (try b?.lot).place { a } else { b }
+}
+
+// Sorting by this puts lines with nearby ranges together.
+pub fn Line.start(self) -> (Str, Str, Int) {
+  day = (@date_from else @date_to).map(date => Int(date.day_number())) else 0
+  lot = @lot_from?.lot else @lot_to?.lot else return ("", "", day)
+  (lot.pattern, lot.place, day)
+}

@@ -2,7 +2,8 @@
 // it's asked. So a donation that arrives after a recall is held too, and a withdrawal has nothing
 // to undo.
 import error
-import ./matching { Label, Line, Verdict, worse }
+import ./line_set { LineSet }
+import ./matching { Label, Verdict }
 import ./state { Batch, LineKey, Recall, State }
 import ./tracing
 
@@ -93,7 +94,7 @@ pub fn holds_inside(state: State, batch_ids: [Text]) -> Holds {
 pub fn holds_on(state: State, receipts: Set<Text>) -> Holds {
   claim every id in receipts { has_holds_on(result, state, id) }
 
-  var holds = Holds(), by_product = Map<Text, List<(LineKey, Line)>>()
+  var holds = Holds(), by_product = Map<Text, Lines>()
   for id in receipts {
     invariant every product, lines in by_product { are_lines_in_force(state, product, lines) }
     invariant every each: Text {
@@ -107,6 +108,8 @@ pub fn holds_on(state: State, receipts: Set<Text>) -> Holds {
     product = label.product.key
     if not by_product.has(product) { by_product[product] = lines_in_force(state, product) }
     verdicts = judge_by_recall(by_product[product], label)
+    prove are_verdicts_in_force(verdicts, state, id)
+    prove verdicts.is_empty() == not is_receipt_recalled(state, id)
     if not verdicts.is_empty() { holds[id] = verdicts }
   }
 
@@ -129,49 +132,29 @@ fn receipts_inside(state: State, batch_ids: [Text]) -> Set<Text> {
   receipts
 }
 
-spec fn are_lines_in_force(state: State, product: Str, lines: [(LineKey, Line)]) -> Bool {
-  (every (key, line) in lines {
-    is_accepted(state, key.0) and identical(state.lines.row(key), some(line))
+// One product's lines, by recall.
+type Lines = Map<Text, LineSet>
+
+spec fn are_lines_in_force(state: State, product: Str, lines: Lines) -> Bool {
+  (every recall, set in lines {
+    is_accepted(state, recall) and tracing.are_lines_for(set, state, recall, product)
   })
     and every key: LineKey {
-      if is_accepted(state, key.0) and state.lines.row(key)?.product.key == product {
-        any each in lines { each.0 == key }
-      }
+      if is_accepted(state, key.0) and names(state, key, product) { lines.has(key.0) }
     }
 }
 
-fn lines_in_force(state: State, product: Str) -> List<(LineKey, Line)> {
+fn lines_in_force(state: State, product: Str) -> Lines {
   claim are_lines_in_force(state, product, result)
 
-  var lines = List<(LineKey, Line)>()
-  recalls = recalls_naming(state, product)
-  for done, recall in recalls {
-    invariant every key: LineKey {
-      if is_accepted(state, key.0) and names(state, key, product) and recalls[..done].has(key.0) {
-        any each in lines { each.0 == key }
-      }
-    }
-
+  var lines = Lines()
+  for recall in recalls_naming(state, product) {
     if state.recalls.get(recall)?.status == :accepted {
-      lines.append(lines_naming(state, recall, product))
+      lines[recall] = tracing.lines_for(state, recall, product)
     }
   }
 
   lines
-}
-
-fn lines_naming(state: State, recall: Str, product: Str) -> List<(LineKey, Line)> {
-  claim every (key, line) in result {
-    key.0 == recall and identical(state.lines.row(key), some(line))
-  }
-
-  claim every key: LineKey {
-    if key.0 == recall and names(state, key, product) {
-      any each in result { each.0 == key }
-    }
-  }
-
-  state.lines.all_with_key(it => it.product_and_recall, (product, recall)).to_list()
 }
 
 // Drafts and withdrawn recalls pile up for good, so this skips over each recall's lines.
@@ -232,26 +215,19 @@ spec fn names(state: State, key: LineKey, product: Str) -> Bool {
   state.lines.row(key)?.product.key == product
 }
 
-fn judge_by_recall(lines: [(LineKey, Line)], label: Label) -> Map<Text, Verdict> {
-  claim result.is_empty() == every (_, line) in lines { line.judge(label) is :clear }
+fn judge_by_recall(lines: Lines, label: Label) -> Map<Text, Verdict> {
   claim every recall: Text {
-    result.has(recall)
-      == any (key, line) in lines { key.0 == recall and line.judge(label) is not :clear }
+    tracing.records(
+      result,
+      recall,
+      if lines.get(recall) is some(set) { set.verdict_on(label) } else { :clear },
+    )
   }
-
-  claim every recall: Text {
-    (result.get(recall) == :affected)
-      == any (key, line) in lines { key.0 == recall and line.judge(label) is :affected }
-  }
-
-  claim every _, verdict in result { verdict is not :clear }
 
   var verdicts = Map<Text, Verdict>()
-  for (key, line) in lines {
-    verdict = line.judge(label)
-    if verdict is not :clear {
-      verdicts[key.0] = worse(verdicts.get(key.0) else :clear, verdict)
-    }
+  for recall, set in lines {
+    verdict = set.judge(label)
+    if verdict is not :clear { verdicts[recall] = verdict }
   }
 
   verdicts

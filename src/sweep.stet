@@ -129,7 +129,7 @@ pub fn sweep(state: State, recall_id: Str) -> Sweep {
     receipts,
     repackings: find_repackings(state, recall_id, batches),
     shipments: find_deliveries(state, recall_id, batches),
-    never_received: never_received(state, tracing.lines_of(state, recall_id)),
+    never_received: never_received(state, state.lines.all().under(recall_id).values()),
   }
 }
 

@@ -1,5 +1,6 @@
 // Finds the receipts and the stock that a recall covers, and counts where their units are now.
-import ./matching { Label, Line, Verdict, worse }
+import ./line_set { LineSet }
+import ./matching { Label, Verdict, worse }
 import ./state { Batch, LineKey, State }
 
 // ## What a recall covers
@@ -13,8 +14,12 @@ spec fn some_line_finds(state: State, recall: Str, label: Label, verdict: Verdic
 // The worst verdict that any line of this recall gives the receipt's label.
 pub spec fn receipt_verdict(state: State, recall: Str, id: Str) -> Verdict {
   receipt = state.receipts.row(id) else return :clear
-  if some_line_finds(state, recall, receipt.label, :affected) { return :affected }
-  if some_line_finds(state, recall, receipt.label, :possibly_affected) { return :possibly_affected }
+  label_verdict(state, recall, receipt.label)
+}
+
+pub spec fn label_verdict(state: State, recall: Str, label: Label) -> Verdict {
+  if some_line_finds(state, recall, label, :affected) { return :affected }
+  if some_line_finds(state, recall, label, :possibly_affected) { return :possibly_affected }
   :clear
 }
 
@@ -39,9 +44,9 @@ pub spec fn records(verdicts: Map<Text, Verdict>, id: Str, verdict: Verdict) -> 
 pub fn match_receipts(state: State, recall: Str) -> Map<Text, Verdict> {
   claim every id: Text { records(result, id, receipt_verdict(state, recall, id)) }
 
-  by_product = lines_of(state, recall).group_by(line => line.product.key)
-  var verdicts = Map<Text, Verdict>()
+  var verdicts = Map<Text, Verdict>(), by_product = Map<Text, LineSet>()
   for row in state.receipts.all() {
+    invariant every product, lines in by_product { are_lines_for(lines, state, recall, product) }
     invariant every id: Text {
       if _rest.rows_left().has(id) {
         not verdicts.has(id)
@@ -51,7 +56,9 @@ pub fn match_receipts(state: State, recall: Str) -> Map<Text, Verdict> {
     }
 
     label = row.read(receipt => receipt.label)
-    verdict = judge_by_all(by_product.get(label.product.key) else continue, label)
+    product = label.product.key
+    if not by_product.has(product) { by_product[product] = lines_for(state, recall, product) }
+    verdict = by_product[product].judge(label)
     if verdict is not :clear { verdicts[row.key()] = verdict }
   }
 
@@ -94,29 +101,25 @@ fn worst_inside(batch: Batch, receipts: Map<Text, Verdict>) -> Verdict {
   verdict
 }
 
-pub fn lines_of(state: State, recall: Str) -> List<Line> {
-  claim every line in result {
-    any key: LineKey {
-      key.0 == recall and identical(state.lines.row(key), some(line))
+pub spec fn are_lines_for(lines: LineSet, state: State, recall: Str, product: Str) -> Bool {
+  every label: Label {
+    if label.product.key == product {
+      lines.verdict_on(label) == label_verdict(state, recall, label)
     }
   }
-
-  claim every key: LineKey {
-    if key.0 == recall and state.lines.row(key) is some(line) {
-      any each in result { identical(each, line) }
-    }
-  }
-
-  state.lines.all().under(recall).values()
 }
 
-fn judge_by_all(lines: [Line], label: Label) -> Verdict {
-  claim (result is :clear) == lines.all(line => line.judge(label) is :clear)
-  claim (result is :affected) == lines.any(line => line.judge(label) is :affected)
+pub fn lines_for(state: State, recall: Str, product: Str) -> LineSet {
+  claim are_lines_for(result, state, recall, product)
 
-  var verdict = Verdict.clear
-  for line in lines { verdict = worse(verdict, line.judge(label)) }
-  verdict
+  lines = state.lines.all_with_key(it => it.product_and_recall, (product, recall)).values()
+  prove every label: Label, verdict: Verdict {
+    if label.product.key == product and verdict is not :clear {
+      line_set.some_finds(lines, label, verdict) == some_line_finds(state, recall, label, verdict)
+    }
+  }
+
+  LineSet(lines)
 }
 
 // ## Where their units are

@@ -49,8 +49,11 @@ pub fn receive(api: web.Client, product: Str, lot: Str) -> Text {
   api.post_json<Saved>("/receipts", receipt.put("quantity", 1_000_000_000).finish()).id
 }
 
-pub fn repack(api: web.Client, stock: [Text]) -> Text {
-  box = json.object().put("name", "Box").put("quantity", 2).put("each_box", one_of_each(stock))
+pub fn repack(api: web.Client, stock: [Text], quantity: Int = 2) -> Text {
+  box = json.object()
+    .put("name", "Box")
+    .put("quantity", quantity)
+    .put("each_box", one_of_each(stock))
   api.post_json<Saved>("/repackings", box.finish()).id
 }
 

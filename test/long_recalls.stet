@@ -25,7 +25,7 @@ fn expect_all_clear(api: web.Client, pantry: Str, recall: Str, stock: [Text]) {
   list = json.parse(get_long(api, "/pantries/{pantry}/pull-list"))
   if list.at("items").items().count() != 0 { panic("clear stock is pulled") }
   ship(api, pantry, stock)
-  _ = repack(api, stock[..1])
+  _ = repack(api, stock[..1], quantity: 1)
 }
 
 // A recall is never removed, so whatever these stopped would stay stopped.

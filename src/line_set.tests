@@ -1,0 +1,42 @@
+import time { Date }
+import ./codes { LotCode, ProductCode }
+
+type Small = Int where 1 <= it <= 4
+type Spelling = plain | other_pattern | with_gap
+
+data Range { spelling: Spelling, lots: (Small?, Small?), days: (Small?, Small?) }
+
+fn beans() -> ProductCode { ProductCode.read("111") else panic("that's a code") }
+fn date(day: Small?) -> Date? { Date.of(2027, 1, try day) }
+
+fn lot(number: Small?, spelling: Spelling) -> LotCode? {
+  LotCode.read("L{try number}{["", "X", "_"][Int(spelling)]}")
+}
+
+fn in_order(ends: (Small?, Small?)) -> (Small?, Small?) {
+  if ends is (some(a), some(b)) and a > b { (ends.1, ends.0) } else { ends }
+}
+
+fn line(range: Range) -> Line {
+  (lots, days) = (in_order(range.lots), in_order(range.days))
+  Line {
+    product: beans(),
+    lot_from: lot(lots.0, range.spelling),
+    lot_to: lot(lots.1, range.spelling),
+    date_from: date(days.0),
+    date_to: date(days.1),
+  }
+}
+
+// The claims don't say that building a block's span never panics.
+test "lines of any mix give the verdict that they give one by one" (
+  ranges: List<Range>,
+  number: Small?,
+  spelling: Spelling,
+  day: Small?,
+) {
+  lines = ranges.flat_map(range => List.filled(40, line(range)))
+  label = Label { product: beans(), lot: lot(number, spelling), date: date(day) }
+  expect Int(LineSet(lines).judge(label))
+    == (lines.map(each => Int(each.judge(label))).max() else 0)
+}
