@@ -35,6 +35,9 @@ pub fn repack(edit state: State, id: Str, take repacking: Repacking) {
       }
   }
 
+  // A sweep can't list a repacking that wasn't recorded.
+  claim if succeeds { identical(state.repackings.row(id), some(old repacking)) }
+
   refuse_quarantined(state, repacking.each_box)
   var contents = Map<Text, Size>()
   for done, portion in repacking.each_box {
@@ -108,6 +111,16 @@ pub fn unpack(edit state: State, id: Str, quantity: Quantity) {
   claim succeeds
     == ((old state).repackings.row(id) is not none and quantity <= on_hand(old state, id))
 
+  // Just these boxes are emptied, and all that was in them is loose again.
+  claim if succeeds {
+    every each: Text {
+      on_hand(state, each)
+        == on_hand(old state, each)
+          + units_in_one(old state, id, each) * quantity
+          - if each == id { quantity } else { 0 }
+    }
+  }
+
   var boxes = in_stock(state, id, quantity)
   if not state.repackings.has(id) {
     fail about(id, error.conflict("only repacked boxes can be unpacked", code: "not_a_box"))
@@ -123,6 +136,13 @@ pub fn unpack(edit state: State, id: Str, quantity: Quantity) {
         == (old state).units_of(each)
     }
 
+    invariant every each: Text {
+      on_hand(state, each)
+        == on_hand(old state, each)
+          + (if _rest.has(each) { 0 } else { (boxes.contents.get(each) else 0) * quantity })
+          - if each == id { quantity } else { 0 }
+    }
+
     put_back(edit state, receipt, units * quantity)
   }
 }
@@ -130,6 +150,10 @@ pub fn unpack(edit state: State, id: Str, quantity: Quantity) {
 fn put_back(edit state: State, receipt: Str, units: Size) {
   claim every each: Text {
     state.units_of(each) == (old state).units_of(each) + if each == receipt { units } else { 0 }
+  }
+
+  claim every each: Text {
+    on_hand(state, each) == on_hand(old state, each) + if each == receipt { units } else { 0 }
   }
 
   var loose = state.batch(receipt)
@@ -159,6 +183,13 @@ pub fn ship(edit state: State, id: Str, pantry: Str, items: [Portion], at: Momen
     every position, item in items {
       state.deliveries.row((pantry, id, position))
         == Delivery { batch: item.batch, quantity: item.quantity, at }
+    }
+  }
+
+  // Nothing else leaves with it.
+  claim if succeeds {
+    every each: Text {
+      on_hand(state, each) == on_hand(old state, each) - asked_of(items, each)
     }
   }
 

@@ -20,6 +20,7 @@ pub fn add_routes(edit router: http.Router<Text>) {
 
 fn show_own(caller: SignedIn<Text>, request: Request) -> Response {
   claim before own_pull_list(_, id) { id == caller.id }
+  claim before pull_list(_, id) { id == caller.id }
 
   database.read(request, state => http.json_of(200, own_pull_list(state, caller.id)))
 }

@@ -242,6 +242,17 @@ pub fn accept(edit state: State, id: Str, now: Moment) -> Recall {
     }
   }
 
+  // It doesn't replace an earlier recall, or put another draft in force.
+  claim every other: Text {
+    if other != id {
+      identical(state.recalls.row(other), (old state).recalls.row(other))
+    }
+  }
+
+  claim every stock: Text {
+    if is_quarantined(old state, stock) { is_quarantined(state, stock) }
+  }
+
   var recall = error.found(state.recalls.get(id))
   match recall.status {
     :withdrawn => fail error.conflict("that recall has been withdrawn", code: "withdrawn")

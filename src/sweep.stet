@@ -8,7 +8,7 @@ import ./matching { Label, Line, Verdict }
 import ./paging
 import ./quarantine
 import ./recalls
-import ./state { database, Delivery, DeliveryKey, Receipt, Repacking, State }
+import ./state { database, Delivery, DeliveryKey, LineKey, Receipt, Repacking, State }
 import ./tracing { receipt_verdict, stock_verdict, Tally, units_at }
 
 pub fn add_routes(edit router: http.Router<Text>) {
@@ -115,6 +115,12 @@ pub fn sweep(state: State, recall_id: Str) -> Sweep {
     }
   }
 
+  claim if succeeds {
+    every code: Text {
+      result.never_received.has(code) == is_never_received(state, recall_id, code)
+    }
+  }
+
   recall = error.found(state.recalls.get(recall_id))
   verdicts = tracing.match_receipts(state, recall_id)
   receipts = find_receipts(state, verdicts)
@@ -129,7 +135,7 @@ pub fn sweep(state: State, recall_id: Str) -> Sweep {
     receipts,
     repackings: find_repackings(state, recall_id, batches),
     shipments: find_deliveries(state, recall_id, batches),
-    never_received: never_received(state, state.lines.all().under(recall_id).values()),
+    never_received: never_received(state, tracing.lines_of(state, recall_id)),
   }
 }
 
@@ -454,8 +460,42 @@ proof fn one_delivery_fewer(
 
 // A mistyped product code matches nothing, which would otherwise look like good news.
 fn never_received(state: State, lines: [Line]) -> List<Text> {
-  var received = Set<Text>()
-  for row in state.receipts.all() { received.add(row.read(receipt => receipt.label.product.key)) }
+  claim every code: Text {
+    result.has(code) == any line in lines { names_unknown(state, line, code) }
+  }
+
+  received = products_received(state)
   unknown = lines.filter(line => not received.has(line.product.key))
-  Set.of(unknown.map(line => "{line.product}")).keys()
+  Set.of(unknown.map(line => line.product.text())).keys()
+}
+
+spec fn is_never_received(state: State, recall: Str, code: Str) -> Bool {
+  any key: LineKey {
+    key.0 == recall and state.lines.row(key) is some(line) and names_unknown(state, line, code)
+  }
+}
+
+spec fn names_unknown(state: State, line: Line, code: Str) -> Bool {
+  line.product.text() == code and not was_received(state, line.product.key)
+}
+
+spec fn was_received(state: State, product: Str) -> Bool {
+  any id: Text { state.receipts.row(id)?.label.product.key == product }
+}
+
+fn products_received(state: State) -> Set<Text> {
+  claim every product: Text { result.has(product) == was_received(state, product) }
+
+  var received = Set<Text>()
+  for row in state.receipts.all() {
+    invariant every product: Text {
+      received.has(product) == any id: Text {
+        not _rest.rows_left().has(id) and state.receipts.row(id)?.label.product.key == product
+      }
+    }
+
+    received.add(row.read(receipt => receipt.label.product.key))
+  }
+
+  received
 }

@@ -1,6 +1,6 @@
 // Finds the receipts and the stock that a recall covers, and counts where their units are now.
 import ./line_set { LineSet }
-import ./matching { Label, Verdict, worse }
+import ./matching { Label, Line, Verdict, worse }
 import ./state { Batch, LineKey, State }
 
 // ## What a recall covers
@@ -99,6 +99,22 @@ fn worst_inside(batch: Batch, receipts: Map<Text, Verdict>) -> Verdict {
   var verdict = Verdict.clear
   for id, _ in batch.contents { verdict = worse(verdict, receipts.get(id) else :clear) }
   verdict
+}
+
+pub fn lines_of(state: State, recall: Str) -> List<Line> {
+  claim every line in result {
+    any key: LineKey {
+      key.0 == recall and identical(state.lines.row(key), some(line))
+    }
+  }
+
+  claim every key: LineKey {
+    if key.0 == recall and state.lines.row(key) is some(line) {
+      any each in result { identical(each, line) }
+    }
+  }
+
+  state.lines.all().under(recall).values()
 }
 
 pub spec fn are_lines_for(lines: LineSet, state: State, recall: Str, product: Str) -> Bool {
