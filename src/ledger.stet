@@ -35,6 +35,11 @@ pub fn repack(edit state: State, id: Str, take repacking: Repacking) {
       }
   }
 
+  // A repacking that's in stock and isn't recalled can be refused only as too mixed.
+  claim if can_pack(old state, old repacking) {
+    succeeds or fails error.Error { code: "too_mixed", .. }
+  }
+
   // A sweep can't list a repacking that wasn't recorded.
   claim if succeeds { identical(state.repackings.row(id), some(old repacking)) }
 
@@ -50,9 +55,17 @@ pub fn repack(edit state: State, id: Str, take repacking: Repacking) {
         == (old state).units_of(receipt)
     }
 
+    invariant every each: Text {
+      on_hand(state, each)
+        == on_hand(old state, each)
+          - asked_of(repacking.each_box[..done], each) * repacking.quantity
+    }
+
     invariant not quarantine.has_recalled_units(state, contents)
     invariant has_same_contents(state, old state)
 
+    prove asked_of(repacking.each_box[..done], portion.batch) + portion.quantity
+      <= asked_of(repacking.each_box, portion.batch)
     needed = portion.quantity * repacking.quantity
     var source = in_stock(state, portion.batch, needed)
     add_contents(edit contents, source.contents, portion.quantity)
@@ -66,6 +79,14 @@ pub fn repack(edit state: State, id: Str, take repacking: Repacking) {
 
   state.batches.insert(id, Batch { name: repacking.name, contents, on_hand: repacking.quantity })
   state.repackings.insert(id, repacking)
+}
+
+spec fn can_pack(state: State, repacking: Repacking) -> Bool {
+  every portion in repacking.each_box {
+    not quarantine.is_quarantined(state, portion.batch)
+      and asked_of(repacking.each_box, portion.batch) * repacking.quantity
+        <= on_hand(state, portion.batch)
+  }
 }
 
 spec fn units_among(state: State, portions: [Portion], receipt: Str) -> Int {
