@@ -1,6 +1,17 @@
 # Notes
 
 ## Open questions
+- **Should a range of lots with dates in them be understood?** Taken as no: lots are compared from
+  the left, so JAN15 to MAR20 clears FEB01, and such lots need a line each or a date range. The
+  alternative is that a range whose ends have different letters clears nothing, which holds more.
+- **Is a label that looks whole to be believed?** Taken as yes. So a torn A150 that's typed as `A1`,
+  `A_50` or `X150` is cleared, as are a made-up lot such as 9999 and a date such as 0001-01-01 or
+  0027-02-01. A word such as "torn" is taken as a product code. The alternatives are to hold lots
+  that are shorter than the range's ends, and to refuse unlikely years and codes with no digit.
+- **May a range start at lot 000?** Taken as no, since all zeros counts as missing. The recall is
+  refused, and the coordinator has to leave out `lot_from`.
+- **Who removes an admin?** Nobody. Starting with a new `ADMIN_NAME` adds one, but the old account
+  still works. The alternative is a way to end it, for when its password is stolen.
 - **Which date does a recall's date range mean?** Taken as the date printed on the label (best
   by, use by), and not the day that the donation arrived.
 - **Does a date clear a product whose lot is missing?** Taken as yes: a product whose date is
@@ -28,7 +39,8 @@
 ## Other rules
 - Product codes ignore case, separators (space, tab and `-_./:`) and leading zeros. A code with any
   other character is refused, and so is a donation whose code is a placeholder such as "n/a".
-  A check digit is part of the code, so a recall has to include it.
+  A check digit is part of the code, and a short UPC-E isn't expanded, so a recall has to give the
+  code in the form that it was received in.
 - Lots ignore case, and are compared from the left, letter by letter and number by number, so A9 is
   before A10 and A-010 is A10. Lots that aren't in that order, such as MMDDYY, need a line each.
 - A lot whose pattern of letters and numbers isn't the range's, such as 150 or A150X against A100
@@ -45,5 +57,6 @@
 - A sweep and a pull list show things as they are now. A pull list keeps an item until its recalls
   are withdrawn, and what a pantry pulls still counts as shipped.
 - Accepting or withdrawing a recall a second time changes nothing. A draft can be withdrawn.
-- A quantity is 1 to 1,000,000,000, a name or a title up to 200 bytes, and a code up to 64. A recall
-  has up to 10,000 lines, a shipment or a box up to 200 items, and a box up to 200 receipts.
+- A quantity is 1 to 1,000,000,000, a name or a title up to 200 bytes, and a code or an account's
+  name up to 64. A recall has up to 10,000 lines, a shipment or a box up to 200 items, and a box up
+  to 200 receipts.

@@ -76,17 +76,18 @@ The proofs take the store's library at its word. Those about a reply stop at its
 they're written as JSON, and say nothing of a request that panics or runs out of time or memory.
 
 **Labels**
-- A typed lot counts as missing just when NOTES.md says so. Neither such a lot nor one with no digit
-  clears the recalled product. Only a lot or a date that's outside the recall's range does, so
-  losing either from a label never clears it.
+- A typed lot counts as missing just when NOTES.md says so. Neither such a lot nor one with a gap
+  or no digit clears the recalled product. Only a lot or a date that's outside the recall's range
+  does, so losing either from a label never clears it.
 - Two product codes match just when they differ only in case, separators and leading zeros.
-- How a lot is split into letters and numbers, and the order that this gives to lots, are only
-  tested. The list of placeholders is shared by the code and its claim.
+- How a lot is split into letters and numbers, the order that this gives to lots, and which lots
+  have a gap are only tested. The list of placeholders is shared by the code and its claims.
 
 **Stored data, after any route**
 - Every unit received is counted once, as on hand, shipped or discarded. The shipped and discarded
   counts match the shipments and discards on record, and each shipment went to a known pantry.
 - Nothing that an accepted recall covers is shipped or packed.
+- No new receipt has one of the listed placeholders as its product code.
 - No receipt, repacking, shipment, discard or recall line is edited or removed. A recall keeps its
   title, and once withdrawn it stays so.
 
@@ -94,8 +95,11 @@ they're written as JSON, and say nothing of a request that panics or runs out of
 - A box's record has every unit of the stock that went into it. A shipment records each item in
   full under its pantry, and an upload saves every line that was read.
 - A shipment to a known pantry is refused only if it's short or quarantined, and a discard or an
-  unpacking of boxes only if it's short. That a valid repacking is accepted, and that an unpacking
-  empties as many boxes as were asked for, are only tested.
+  unpacking of boxes only if it's short. A repacking that's neither is refused only as `too_mixed`.
+  That this takes more than 200 receipts is only tested.
+- A shipment takes just its own items off the shelves, and an unpacking empties just the boxes that
+  were asked for.
+- Accepting a recall frees nothing, and changes no other recall.
 - Withdrawing a recall leaves quarantined exactly what the other accepted recalls cover.
 - Getting a request's fields, or a CSV file's lines, to these changes is only tested.
 
@@ -107,8 +111,9 @@ they're written as JSON, and say nothing of a request that panics or runs out of
   stock that an accepted recall covers.
 - Each unit is in the count for where it is. A receipt's three counts add up to what was received,
   and the totals add up the receipts of their own verdict.
-- `never_received`, the recall's summary, and the names and donors of the listed receipts and
-  repackings are only tested.
+- `never_received` has just the recall's product codes that no receipt has.
+- The recall's summary, and the names and donors of the listed receipts and repackings, are only
+  tested.
 
 **A pull list**
 - It has one item for each kind of recalled stock that the pantry was sent, with all of its
@@ -124,9 +129,13 @@ That only a coordinator changes the records is checked on every change, as the s
 
 These are tested: who may call each route, that no route tells a pantry about another's shipment,
 requests that race, and that acknowledged writes survive crashes and power loss. So is agreement
-with a plain model that follows every unit (src/sweep.tests), and test/run.stet sends the built
-server its largest requests.
+with a plain model that follows every unit (src/sweep.tests). The scripts in test/ try the built
+server with its largest requests, very long replies, and long recalls of one product.
 
 The data is held in memory and journaled to disk. With 100,000 receipts, 20,000 repackings and
-300,000 shipped items it took 125 MB, and a sweep took 0.4 s. One that covered nearly all of them
-took 1.2 s and 460 MB.
+300,000 shipped items it took 125 MB, and a sweep took 0.7 s. One that covered all of them took
+1.6 s and 380 MB.
+
+A sweep or a pull list may use 1 GiB, which is tested with 800,000 shipped items. A shipment or a
+repacking has about a second, which is enough for about 200,000 lines of accepted recalls on its
+products. Past that it gets 422 until some are withdrawn.
