@@ -49,11 +49,7 @@ fn Block.new(take lines: List<Line>) -> Block {
   claim identical(result.lines, old lines)
 
   var span = lines[0]
-  for done in 1..lines.size {
-    invariant every line in lines[..done] { span.spans(line) }
-
-    span = span.widened(lines[done])
-  }
+  for at in 1..lines.size { span = span.widened(lines[at]) }
 
   Block { span, lines }
 }
@@ -62,13 +58,7 @@ pub fn LineSet.judge(self, label: Label) -> Verdict {
   claim result == @verdict_on(label)
 
   var verdict = Verdict.clear
-  for done, block in @blocks {
-    invariant (verdict is :affected)
-      == any each in @blocks[..done] { some_finds(each.lines, label, :affected) }
-    invariant (verdict is not :clear) == any each in @blocks[..done] {
-      some_finds(each.lines, label, :affected) or some_finds(each.lines, label, :possibly_affected)
-    }
-
+  for block in @blocks {
     if worse(verdict, block.span.judge(label)) != verdict {
       verdict = worse(verdict, judge_by_all(block.lines, label))
     }

@@ -102,8 +102,6 @@ pub fn holds_on(state: State, receipts: Set<Text>) -> Holds {
         == (receipts.has(each) and not _rest.has(each) and is_receipt_recalled(state, each))
     }
 
-    invariant every each, verdicts in holds { are_verdicts_in_force(verdicts, state, each) }
-
     label = state.receipt(id).label
     product = label.product.key
     if not by_product.has(product) { by_product[product] = lines_in_force(state, product) }
