@@ -595,3 +595,49 @@ test "a donation whose product code is a placeholder is refused" with scenarios 
     expect admin.get("/stock").int_at("stock.size") == 1
   })
 }
+
+// Receives 10 cans of beans.
+fn donate(by: TestClient, lot: Str, date: Str? = none) -> Reply {
+  var body = json.object().put("name", "Beans").put("product", "111").put("lot", lot)
+  if date is some(printed) { body = body.put("date", printed) }
+  by.post("/receipts", body.put("quantity", 10).finish())
+}
+
+// Returns the heading that the recall's sweep lists each of these under.
+fn verdicts(by: TestClient, recall: Str, stock: [Text]) -> List<Text> {
+  sweep = by.get("/recalls/{recall}/sweep")
+  headings: [Text] = ["affected", "possibly_affected", "clear"]
+  stock.flat_map(id => headings.filter(heading => sweep.json_at("stock.{heading}").contains(id)))
+}
+
+const months = `[{"product":"111","lot_from":"JAN15","lot_to":"MAR20"}]`
+
+test "a recall of JAN15 to MAR20 holds and pulls FEB01" with scenarios {
+  with_server(() => {
+    admin = log_in("admin")
+    north = add_account(admin, "pantries", "north")
+    ids = ["JAN14", "JAN20", "FEB01", "APR01"].map(lot => donate(admin, lot).text_at("id"))
+    expect ship(admin, north, [(ids[2], 4)]).status() == 201
+
+    recall = upload(admin, months)
+    expect verdicts(admin, recall, ids)
+      == ["possibly_affected", "affected", "possibly_affected", "possibly_affected"]
+    expect admin.get("/recalls/{recall}/sweep").json_at("totals.possibly_affected")
+      == `{"received":30,"on_hand":26,"shipped":4,"discarded":0}`
+
+    expect accept(admin, recall).status() == 200
+    expect ship(admin, north, [(ids[2], 1)]).text_at("error") == "quarantined"
+    list = log_in("north").get("/pull-list")
+    expect (list.text_at("items.0.stock"), list.int_at("items.0.quantity")) == (ids[2], 4)
+  })
+}
+
+test "a recall with a line for each month clears the other months" with scenarios {
+  with_server(() => {
+    admin = log_in("admin")
+    ids = ["FEB01", "JAN14", "MAR01"].map(lot => donate(admin, lot).text_at("id"))
+    file = "product,lot_from,lot_to\n111,JAN15,JAN31\n111,FEB01,FEB28\n"
+    recall = admin.post("/recalls/csv?title=Listeria", file, :text).text_at("id")
+    expect verdicts(admin, recall, ids) == ["affected", "clear", "clear"]
+  })
+}

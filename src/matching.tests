@@ -89,3 +89,26 @@ test "whatever part of a recalled lot is blanked out, and however, it's possibly
 }
 
 fn only_lot(lot: Str) -> Text { "\"lot_from\":\"{lot}\",\"lot_to\":\"{lot}\"" }
+
+test "only a date clears a lot from a range whose ends have different letters" {
+  line = `"lot_from":"15JAN27","lot_to":"20MAR27","date_from":"2027-01-01","date_to":"2027-03-31"`
+  expect verdict(line, `"lot":"01FEB27","date":"2027-06-01"`) == :clear
+  expect verdict(line, each(`"lot":"01FEB27","date":"2027-02-01"`, `"lot":"01FEB27"`))
+    == :possibly_affected
+}
+
+test "an open range clears only lots that have the letters of its end" {
+  (onward, up_to) = (`"lot_from":"JAN15"`, `"lot_to":"FEB10"`)
+  expect verdict(onward, `"lot":"JAN14"`) == :clear
+  expect verdict(onward, `"lot":"FEB01"`) == :possibly_affected
+  expect verdict(onward, each(`"lot":"JAN16"`, `"lot":"MAR01"`)) == :affected
+  expect verdict(up_to, `"lot":"FEB11"`) == :clear
+  expect verdict(up_to, `"lot":"JAN05"`) == :possibly_affected
+  expect verdict(up_to, `"lot":"FEB10"`) == :affected
+}
+
+test "a range whose ends have the same letters, in either case, clears other letters" {
+  line = `"lot_from":"a100","lot_to":"A200"`
+  expect verdict(line, `"lot":"A150"`) == :affected
+  expect verdict(line, each(`"lot":"A1"`, `"lot":"A300"`, `"lot":"B150"`)) == :clear
+}
