@@ -55,6 +55,10 @@ pub ProductCode is FromText {
 // One with a gap, such as "A1__", is only part of a lot, and can't be compared at all.
 pub data Lot { pattern: Text, place: Text, has_gap: Bool }
 
+pub type Letters = List<u8>
+
+pub fn Lot.letters(self) -> Letters { @place.bytes.filter(byte => byte.is_letter()) }
+
 // `lot` is none if what was written doesn't name a lot, as "", "A1?0" and "unknown" don't.
 pub type LotCode { written: Text, pub readonly lot: Lot? }
 
@@ -72,6 +76,7 @@ pub LotCode is FromText {
     claim if result is some(code) { (code.lot is none) == names_no_lot(text) }
     claim if result?.lot is some(lot) { lot.pattern.has('9') == has_digit(text) }
     claim if result?.lot is some(lot) { lot.has_gap == has_gap(text) }
+    claim if result?.lot is some(lot) { lot.letters() == letters_in(text) }
 
     if text.size > max_code_size { return none }
     LotCode { written: text, lot: read_lot(text) }
@@ -111,6 +116,10 @@ pub spec fn has_digit(text: [u8]) -> Bool {
   any byte in text { byte.is_digit() }
 }
 
+pub spec fn letters_in(text: [u8]) -> [u8] {
+  text.map(byte => byte.upper_ascii()).filter(byte => byte.is_letter())
+}
+
 const marks = ascii_set("-_./:")
 
 // A mark at either end, or next to another, separates nothing. It stands for what couldn't be read.
@@ -122,6 +131,7 @@ fn read_lot(text: Str) -> Lot? {
   claim (result is none) == names_no_lot(text)
   claim if result is some(lot) { lot.pattern.has('9') == has_digit(text) }
   claim if result is some(lot) { lot.has_gap == has_gap(text) }
+  claim if result is some(lot) { lot.letters() == letters_in(text) }
 
   if not is_plain(text) { return none }
   squeezed = without_separators(text)
@@ -130,9 +140,15 @@ fn read_lot(text: Str) -> Lot? {
   code = text.upper_ascii()
   var pattern = "", place = "", at = 0
   while at < code.size {
+    invariant place.bytes.filter(byte => byte.is_letter()) == code.bytes[..at].filter(byte => byte.is_letter())
+
     if code[at].is_digit() {
       end = code.skip(at, digits)
       number = without_leading_zeros(code[at..end])
+      proof filter_none(code.bytes[at..end], byte => byte.is_letter())
+      proof filter_none(number.bytes, byte => byte.is_letter())
+      proof filter_none(number.size.zero_pad(2).bytes, byte => byte.is_letter())
+      proof filter_join(code.bytes[..at], code.bytes[at..end], byte => byte.is_letter())
       pattern.push('9')
       place.add("{number.size.zero_pad(2)}{number}")  // The length comes first, so 9 is before 10.
       at = end

@@ -105,6 +105,31 @@ pub proof fn a_missing_lot_never_clears(line: Line, label: Label, typed: Str) {
   claim (line.judge(label) is :clear) == (label.date is some(date) and line.rules_out_date(date))
 }
 
+// A maker's letters may be months, or anything else. So if a range's ends were typed with different
+// letters, only a date can clear the recalled product.
+pub proof fn a_range_across_letters_never_clears(line: Line, label: Label, from: Str, to: Str) {
+  require label.product.key == line.product.key
+  require line.lot_from == LotCode.read(from) and line.lot_from?.lot is not none
+  require line.lot_to == LotCode.read(to) and line.lot_to is not none
+  require codes.letters_in(from) != codes.letters_in(to)
+  claim (line.judge(label) is :clear) == (label.date is some(date) and line.rules_out_date(date))
+}
+
+// The same if the range is open, and the label's letters aren't those of its one end.
+pub proof fn an_open_range_never_clears_other_letters(
+  line: Line,
+  label: Label,
+  end: Str,
+  typed: Str,
+) {
+  require label.product.key == line.product.key
+  require line.lot_from is none or line.lot_to is none
+  require (line.lot_from else line.lot_to) == LotCode.read(end)
+  require label.lot == LotCode.read(typed)
+  require codes.letters_in(typed) != codes.letters_in(end)
+  claim (line.judge(label) is :clear) == (label.date is some(date) and line.rules_out_date(date))
+}
+
 // No line that can be uploaded is so tangled that it clears the lots and dates that it names.
 pub proof fn a_line_covers_its_own_ends(line: Line, label: Label) {
   require label.product == line.product
