@@ -1,9 +1,6 @@
 # Notes
 
 ## Open questions
-- **Should a range of lots with dates in them be understood?** Taken as no: lots are compared from
-  the left, so JAN15 to MAR20 clears FEB01, and such lots need a line each or a date range. The
-  alternative is that a range whose ends have different letters clears nothing, which holds more.
 - **Is a label that looks whole to be believed?** Taken as yes. So a torn A150 that's typed as `A1`,
   `A_50` or `X150` is cleared, as are a made-up lot such as 9999 and a date such as 0001-01-01 or
   0027-02-01. A word such as "torn" is taken as a product code. The alternatives are to hold lots
@@ -35,6 +32,8 @@
 5. A pantry's pull list has everything it was sent that an accepted recall covers.
 6. A pantry sees only its own pull list, and only coordinators change the food bank's records.
 7. What was received, shipped, discarded or recalled is never lost or rewritten.
+8. Alphabetical order never clears a lot from a range that's open, or whose ends have different
+   letters.
 
 ## Other rules
 - Product codes ignore case, separators (space, tab and `-_./:`) and leading zeros. A code with any
@@ -43,6 +42,10 @@
   code in the form that it was received in.
 - Lots ignore case, and are compared from the left, letter by letter and number by number, so A9 is
   before A10 and A-010 is A10. Lots that aren't in that order, such as MMDDYY, need a line each.
+- A range whose ends have different letters, ignoring case, clears no lot. One that's open at an
+  end clears only lots with the letters of its given end. Any other lot that sorts outside such a
+  range is possibly affected, unless its date clears it. One that sorts inside is in the range.
+- A range whose ends have the same letters clears what sorts outside it: A100 to A200 clears B150.
 - A lot whose pattern of letters and numbers isn't the range's, such as 150 or A150X against A100
   to A200, can't be compared, and so is possibly affected.
 - A lot counts as missing if it's blank, all zeros, a placeholder such as "n/a" or "unknown", or has

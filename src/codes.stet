@@ -140,7 +140,8 @@ fn read_lot(text: Str) -> Lot? {
   code = text.upper_ascii()
   var pattern = "", place = "", at = 0
   while at < code.size {
-    invariant place.bytes.filter(byte => byte.is_letter()) == code.bytes[..at].filter(byte => byte.is_letter())
+    invariant place.bytes.filter(byte => byte.is_letter())
+      == code.bytes[..at].filter(byte => byte.is_letter())
 
     if code[at].is_digit() {
       end = code.skip(at, digits)

@@ -4,16 +4,19 @@ import ./codes { LotCode, ProductCode }
 type Small = Int where 1 <= it <= 4
 type Spelling = plain | other_pattern | with_gap
 
-data Range { spelling: Spelling, lots: (Small?, Small?), days: (Small?, Small?) }
+type Parts = (Small, Small)  // a lot's letter and its number
+
+data Range { spelling: Spelling, lots: (Parts?, Parts?), days: (Small?, Small?) }
 
 fn beans() -> ProductCode { ProductCode.read("111") else panic("that's a code") }
 fn date(day: Small?) -> Date? { Date.of(2027, 1, try day) }
 
-fn lot(number: Small?, spelling: Spelling) -> LotCode? {
-  LotCode.read("L{try number}{["", "X", "_"][Int(spelling)]}")
+fn lot(parts: Parts?, spelling: Spelling) -> LotCode? {
+  (letter, number) = try parts
+  LotCode.read("{Char("KLMN"[letter - 1])}{number}{["", "X", "_"][Int(spelling)]}")
 }
 
-fn in_order(ends: (Small?, Small?)) -> (Small?, Small?) {
+fn in_order<T: Ordered + Copy>(ends: (T?, T?)) -> (T?, T?) {
   if ends is (some(a), some(b)) and a > b { (ends.1, ends.0) } else { ends }
 }
 
@@ -31,12 +34,12 @@ fn line(range: Range) -> Line {
 // The claims don't say that building a block's span never panics.
 test "lines of any mix give the verdict that they give one by one" (
   ranges: List<Range>,
-  number: Small?,
+  parts: Parts?,
   spelling: Spelling,
   day: Small?,
 ) {
   lines = ranges.flat_map(range => List.filled(40, line(range)))
-  label = Label { product: beans(), lot: lot(number, spelling), date: date(day) }
+  label = Label { product: beans(), lot: lot(parts, spelling), date: date(day) }
   expect Int(LineSet(lines).judge(label))
     == (lines.map(each => Int(each.judge(label))).max() else 0)
 }

@@ -3,9 +3,13 @@ import csv
 import json { Json }
 import time { Date }
 import ./codes { Lot, LotCode, ProductCode }
+import ./doubts { Days, days, Doubt }
 
 // What could be read on a donation's label.
 pub data Label is Json { product: ProductCode, lot: LotCode? = none, date: Date? = none }
+
+// A label with no date may be of any day.
+pub fn Label.days(self) -> Days { days(@date, @date) }
 
 // One line of a recall. A range includes its ends, and is open at an end that's left out.
 pub data Line is Json {
@@ -57,16 +61,48 @@ pub fn Line.judge(self, label: Label) -> Verdict {
       and @includes_lot(label.lot?.lot)
       and @includes_date(label.date))
 
+  worse(@judge_by_order(label), if @doubts(label) { :possibly_affected } else { :clear })
+}
+
+// What the verdict would be if a maker's letters ran in the order of the alphabet. This alone
+// mustn't clear a label, since the line may doubt it.
+pub fn Line.judge_by_order(self, label: Label) -> Verdict {
   if label.product.key != @product.key { return :clear }
   verdict_for(@lot_fit(label.lot), @date_fit(label.date))
+}
+
+pub fn Line.doubts(self, label: Label) -> Bool {
+  lot = label.lot?.lot else return false
+  doubt = @doubt() else return false
+  label.product.key == @product.key and doubt.covers(lot.letters(), label.days())
+}
+
+// The lots that this line can't clear by their order.
+pub fn Line.doubt(self) -> Doubt? {
+  dated = days(@date_from, @date_to)
+  if @lot_from?.lot is some(first) and @lot_to?.lot is some(last) {
+    if first.letters() == last.letters() { return none }
+    return Doubt { days: dated, except: none }
+  }
+
+  end = @lot_from?.lot else @lot_to?.lot else return none
+  Doubt { days: dated, except: end.letters() }
 }
 
 spec fn Line.meets_a_gap(self, lot: Lot) -> Bool {
   lot.has_gap or @lot_from?.lot?.has_gap == true or @lot_to?.lot?.has_gap == true
 }
 
+spec fn Line.guesses_at_letters(self, lot: Lot) -> Bool {
+  match (@lot_from?.lot, @lot_to?.lot) {
+    (some(first), some(last)) => first.letters() != last.letters()
+    (some(end), none) | (none, some(end)) => lot.letters() != end.letters()
+    (none, none) => false
+  }
+}
+
 spec fn Line.rules_out_lot(self, lot: Lot) -> Bool {
-  if @meets_a_gap(lot) { return false }
+  if @meets_a_gap(lot) or @guesses_at_letters(lot) { return false }
   (@lot_from?.lot is some(first) and lot.pattern == first.pattern and lot.place < first.place)
     or (@lot_to?.lot is some(last) and lot.pattern == last.pattern and lot.place > last.place)
 }
@@ -170,9 +206,11 @@ fn Line.date_fit(self, printed: Date?) -> Fit {
 
 // ## Standing in for several lines
 
-// Whether this is at least as hard on every label as `other` is.
+// Whether this is at least as hard on every label as `other` is, going by order alone.
 pub spec fn Line.spans(self, other: Line) -> Bool {
-  every label: Label { Int(@judge(label)) >= Int(other.judge(label)) }
+  every label: Label {
+    Int(@judge_by_order(label)) >= Int(other.judge_by_order(label))
+  }
 }
 
 // A line whose ranges take in those of both. An end that the two can't share is left open.

@@ -29,7 +29,8 @@ test "a recall of every lot needs no lot code" {
 
 test "a range can be open at one end" {
   expect verdict(`"lot_from":"A95"`, `"lot":"Z1"`) == :affected
-  expect verdict(`"lot_to":"A95"`, `"lot":"Z1"`) == :clear
+  expect verdict(`"lot_to":"A95"`, `"lot":"A96"`) == :clear
+  expect verdict(`"lot_to":"A95"`, `"lot":"Z1"`) == :possibly_affected
   expect verdict(`"date_to":"2027-01-01"`, `"date":"1999-01-01"`) == :affected
 }
 

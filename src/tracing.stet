@@ -131,7 +131,8 @@ pub fn lines_for(state: State, recall: Str, product: Str) -> LineSet {
   lines = state.lines.all_with_key(it => it.product_and_recall, (product, recall)).values()
   prove every label: Label, verdict: Verdict {
     if label.product.key == product and verdict is not :clear {
-      line_set.some_finds(lines, label, verdict) == some_line_finds(state, recall, label, verdict)
+      (any line in lines { line.judge(label) == verdict })
+        == some_line_finds(state, recall, label, verdict)
     }
   }
 
