@@ -10,8 +10,11 @@ import ./state { Discard, Pantry, Portion, Recall, Status }
 type Small = Int where 0 <= it <= 2
 type Count = Int where 1 <= it <= 3
 
-data Tin { is_beans: Bool, lot: Small?, day: Small? }
-data Notice { is_beans: Bool, lots: (Small, Small)?, days: (Small, Small)? }
+type Stamp = (Small, Small)  // a lot's letter and its number
+type Lots = all | between(Stamp, Stamp) | from(Stamp) | up_to(Stamp)
+
+data Tin { is_beans: Bool, lot: Stamp?, day: Small? }
+data Notice { is_beans: Bool, lots: Lots, days: (Small, Small)? }
 
 // A u8 picks one of the batches or recalls that there are.
 type Step =
@@ -46,13 +49,23 @@ fn is_within(value: Small, range: (Small, Small)?) -> Bool {
 }
 
 // 0 is clear, 1 is possibly affected and 2 is affected.
+fn lot_risk(stamp: Stamp?, lots: Lots) -> Int {
+  lot = stamp else return if lots is :all { 2 } else { 1 }
+  (is_inside, may_clear) = match lots {
+    :all => (true, false)
+    :between(a, b) => (a <= lot <= b or b <= lot <= a, a.0 == b.0)
+    :from(first) => (first <= lot, lot.0 == first.0)
+    :up_to(last) => (lot <= last, lot.0 == last.0)
+  }
+
+  if is_inside { 2 } else if may_clear { 0 } else { 1 }
+}
+
 fn risk(tin: Tin, notice: Notice) -> Int {
   if tin.is_beans != notice.is_beans { return 0 }
-  if tin.lot is some(lot) and not is_within(lot, notice.lots) { return 0 }
   if tin.day is some(day) and not is_within(day, notice.days) { return 0 }
-  if tin.lot is none and notice.lots is not none { return 1 }
-  if tin.day is none and notice.days is not none { return 1 }
-  2
+  day_risk = if tin.day is none and notice.days is not none { 1 } else { 2 }
+  min(lot_risk(tin.lot, notice.lots), day_risk)
 }
 
 fn Model.risk_of(self, tins: [Int], notices: [Notice]) -> Int {
@@ -126,17 +139,27 @@ fn Model.apply(edit self, step: Step) -> Bool {
 
 fn id_of(number: Int) -> Text { number.zero_pad(4) }
 fn date(day: Small) -> Date { Date.of(2027, 1, 1 + day) else panic("that's a date") }
-fn lot(number: Small) -> LotCode { LotCode.read("L{9 + number}") else panic("that's a lot") }
+
+fn lot(stamp: Stamp) -> LotCode {
+  LotCode.read("{["K", "L", "M"][stamp.0]}{9 + stamp.1}") else panic("that's a lot")
+}
 
 fn product(is_beans: Bool) -> ProductCode {
   ProductCode.read(if is_beans { "111" } else { "222" }) else panic("that's a product")
 }
 
 fn line(notice: Notice) -> Line {
+  ends: (Stamp?, Stamp?) = match notice.lots {
+    :all => (none, none)
+    :between(a, b) => if a <= b { (a, b) } else { (b, a) }
+    :from(first) => (first, none)
+    :up_to(last) => (none, last)
+  }
+
   Line {
     product: product(notice.is_beans),
-    lot_from: notice.lots.map(((a, b)) => lot(min(a, b))),
-    lot_to: notice.lots.map(((a, b)) => lot(max(a, b))),
+    lot_from: ends.0.map(stamp => lot(stamp)),
+    lot_to: ends.1.map(stamp => lot(stamp)),
     date_from: notice.days.map(((a, b)) => date(min(a, b))),
     date_to: notice.days.map(((a, b)) => date(max(a, b))),
   }
@@ -148,7 +171,7 @@ fn apply(edit state: State, step: Step) fails error.Error {
     :receive(tin) => {
       label = Label {
         product: product(tin.is_beans),
-        lot: tin.lot.map(n => lot(n)),
+        lot: tin.lot.map(stamp => lot(stamp)),
         date: tin.day.map(n => date(n)),
       }
 
@@ -223,12 +246,12 @@ fn expect_same_sweep(model: Model, found: Sweep, notices: [Notice]) {
 
 // These come first, so that a step always has something to pick.
 const opening: [Step] = [
-  :receive(Tin { is_beans: true, lot: 1, day: none }),
+  :receive(Tin { is_beans: true, lot: (1, 1), day: none }),
   :receive(Tin { is_beans: false, lot: none, day: 1 }),
   :repack(3, (0, 2), (1, 1)),
   :upload(
-    Notice { is_beans: true, lots: (0, 1), days: none },
-    Notice { is_beans: true, lots: (2, 2), days: (0, 0) },
+    Notice { is_beans: true, lots: :between((1, 0), (1, 1)), days: none },
+    Notice { is_beans: true, lots: :between((1, 2), (1, 2)), days: (0, 0) },
   ),
 ]
 

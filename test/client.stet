@@ -2,6 +2,7 @@
 import exec
 import json { Json }
 import settings
+import time { Date }
 import web
 
 pub const most_items = 200  // in a box or a shipment
@@ -10,7 +11,14 @@ pub const most_lines = 10_000
 data Joined is Json { token: Text }
 pub data Saved is Json { id: Text }
 pub data Item is Json { stock: Text, quantity: Int }
-pub data Line is Json { product: Text, lot_from: Text, lot_to: Text }
+
+pub data Line is Json {
+  product: Text,
+  lot_from: Text,
+  lot_to: Text?,
+  date_from: Date? = none,
+  date_to: Date? = none,
+}
 
 // Starts the server, and waits until it says that it's ready.
 pub fn start() -> exec.Child {
@@ -44,8 +52,9 @@ pub fn add_pantry(api: web.Client, name: Str) -> Text {
   api.post_json<Saved>("/pantries", account.finish()).id
 }
 
-pub fn receive(api: web.Client, product: Str, lot: Str) -> Text {
-  receipt = json.object().put("name", "Tin").put("product", product).put("lot", lot)
+pub fn receive(api: web.Client, product: Str, lot: Str, date: Date? = none) -> Text {
+  var receipt = json.object().put("name", "Tin").put("product", product).put("lot", lot)
+  if date is some(printed) { receipt = receipt.put("date", printed) }
   api.post_json<Saved>("/receipts", receipt.put("quantity", 1_000_000_000).finish()).id
 }
 

@@ -1,6 +1,7 @@
 // Checks that recalls with many lines for one product don't stop the built server's work.
 import exec
 import json
+import time { Date }
 import web
 import ./client {
   accept, add_pantry, get_long, Line, log_in, most_items, most_lines, one_of_each, receive, repack,
@@ -73,12 +74,40 @@ fn a_long_recall_finds_all_its_stock(api: web.Client, pantry: Str) {
   if list.at("items").items().count() != boxes.size { panic("the pull list is wrong") }
 }
 
+// AAA, AAB and so on.
+fn letters(number: Int) -> Text {
+  [26 * 26, 26, 1].map(unit => "{Char('A' + u8(number / unit % 26))}").join("")
+}
+
+fn day(number: Int) -> Date {
+  Date.of(2020, 1, 1)?.plus_days(number) else panic("that's a date")
+}
+
+// Each line has its own letters and its own even day. A third are single lots, a third run on to
+// the next letters, and a third are open. The receipts' lots and odd days lie among them.
+fn many_letters_stop_no_clear_stock(api: web.Client, pantry: Str) {
+  lines = List.filled_by(most_lines, i => {
+    (lot, date) = ("{letters(i)}5", day(2 * (i * 7_919 % most_lines)))
+    line = Line { product: "PEAS-1", lot_from: lot, lot_to: lot, date_from: date, date_to: date }
+    match i % 3 {
+      0 => line
+      1 => Line { ..line, lot_to: "{letters(i + 1)}1" }
+      else => Line { ..line, lot_from: "{letters(most_lines + i / 3)}5", lot_to: none }
+    }
+  })
+
+  receipts = List.filled_by(4_000, i => receive(api, "PEAS-1", "{letters(2 * i)}3", day(4 * i + 1)))
+  boxes = receipts.chunks(most_items).map(stock => repack(api, stock))
+  expect_all_clear(api, pantry, accept(api, upload(api, lines)), boxes)
+}
+
 fn main() {
   server = start()
   api = log_in("admin")
   pantry = add_pantry(api, "north")
   recalls_not_in_force_stop_nothing(api, pantry)
   a_long_recall_stops_no_clear_stock(api, pantry)
+  many_letters_stop_no_clear_stock(api, pantry)
   a_long_recall_finds_all_its_stock(api, add_pantry(api, "south"))
   if exec.stop(server, :term, 10s) is not :exited(0) { panic("the server didn't stop cleanly") }
 }
