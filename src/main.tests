@@ -641,3 +641,50 @@ test "a recall with a line for each month clears the other months" with scenario
     expect verdicts(admin, recall, ids) == ["affected", "clear", "clear"]
   })
 }
+
+test "a donation with a mistyped year is refused" with scenarios {
+  with_server(() => {
+    admin = log_in("admin")
+    for date in ["0027-02-01", "1999-12-31", "2100-01-01"] {
+      reply = donate(admin, "A150", date)
+      expect reply.status() == 400 and reply.text_at("field") == "date"
+    }
+
+    for date in ["2000-01-01", "2099-12-31"] { expect donate(admin, "A150", date).status() == 201 }
+    expect admin.get("/stock").int_at("stock.size") == 2
+  })
+}
+
+// Uploads a recall whose second line has these fields, first as JSON and then as CSV.
+fn upload_both_ways(by: TestClient, fields: [(Str, Str)]) -> (Reply, Reply) {
+  members = fields.map(((name, value)) => "\"{name}\":\"{value}\"").join(",")
+  lines = "[\{\"product\":\"222\"},\{\"product\":\"111\",{members}}]"
+  (names, values) = (fields.map(field => field.0).join(","), fields.map(field => field.1).join(","))
+  file = "product,{names}\n222{",".repeat(fields.size)}\n111,{values}\n"
+  (
+    by.post("/recalls", "\{\"title\":\"Listeria\",\"lines\":{lines}}"),
+    by.post("/recalls/csv?title=Listeria", file, :text),
+  )
+}
+
+fn expect_line_refused(by: TestClient, fields: [(Str, Str)]) {
+  (as_json, as_csv) = upload_both_ways(by, fields)
+  expect as_json.status() == 400 and as_json.text_at("field") == "lines[1]"
+  expect as_csv.status() == 400 and as_csv.contains("line 3")
+}
+
+test "a recall with a mistyped year is refused whole, as JSON or CSV" with scenarios {
+  with_server(() => {
+    admin = log_in("admin")
+    for field in ["date_from", "date_to"] {
+      for date in ["0027-01-01", "1999-12-31", "2100-01-01"] {
+        expect_line_refused(admin, [(field, date)])
+      }
+    }
+
+    expect admin.get("/recalls").int_at("recalls.size") == 0
+    (as_json, as_csv) =
+      upload_both_ways(admin, [("date_from", "2000-01-01"), ("date_to", "2099-12-31")])
+    expect as_json.status() == 201 and as_csv.status() == 201
+  })
+}
