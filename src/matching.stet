@@ -39,6 +39,18 @@ fn is_date_range(from: Date?, to: Date?) -> Bool {
   first <= last
 }
 
+// Any other year is a slip, such as 0027 for 2027. This is asked only of new dates, and isn't part
+// of a Label or a Line, since saved ones may have any year.
+pub fn is_in_this_century(date: Date?) -> Bool {
+  claim result
+    == if date is some(given) {
+      Date { year: 2000, month: 1, day: 1 } <= given <= Date { year: 2099, month: 12, day: 31 }
+    }
+
+  printed = date else return true
+  2000 <= printed.year <= 2099
+}
+
 pub type Verdict = clear | possibly_affected | affected
 
 pub fn worse(a: Verdict, b: Verdict) -> Verdict {

@@ -1,7 +1,7 @@
 // The stored data, and the rules that every change to it has to follow.
 import server/saved_state { Tx }
 import server/store
-import ./matching { Label, Line }
+import ./matching { is_in_this_century, Label, Line }
 import ./quarantine
 
 // An account's role. Pantries have 0, and a higher role includes the lower ones.
@@ -158,6 +158,18 @@ pub State is saved_state.Stored {
 
     kept_products = tx.keeps_rule("a new donation has a product code", have_products)
     proved require kept_products
+
+    // A mistyped year would clear recalled food.
+    have_likely_dates = receipts.all_changes(
+      before.receipts,
+      (_, _, now) => is_in_this_century(now?.label.date),
+    )
+      and lines.all_changes(before.lines, (_, _, now) => {
+        is_in_this_century(now?.date_from) and is_in_this_century(now?.date_to)
+      })
+
+    kept_dates = tx.keeps_rule("a new date is in the years 2000 to 2099", have_likely_dates)
+    proved require kept_dates
 
     recalls_go_forward = recalls.all_changes(before.recalls, (_, was, now) => {
       (was?.status, now?.status) is (none, some(:draft))

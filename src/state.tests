@@ -1,5 +1,6 @@
 // These tests break each rule in `State.rules` on purpose. The routes never do, so nothing else
 // would notice if a rule were weakened or removed.
+import time { Date }
 import ./codes { ProductCode }
 import ./ledger
 
@@ -87,6 +88,18 @@ test "a new donation has a product code" {
   label = Label { product: ProductCode.read("t.b.d.") else panic("that's read as a code") }
   expect broken_rule(state => ledger.receive(edit state, "more", Receipt { ..receipt(5), label }))
     == "a new donation has a product code"
+}
+
+test "a new date is in the years 2000 to 2099" {
+  (date, place) = (Date.of(each(27, 1999, 2100), 2, 1), each(0..3))
+  label = Label { product: beans(), date }
+  broken = broken_rule(state => match place {
+    0 => ledger.receive(edit state, "more", Receipt { ..receipt(5), label })
+    1 => state.lines.insert(("new", 0), Line { product: beans(), date_from: date })
+    else => state.lines.insert(("new", 0), Line { product: beans(), date_to: date })
+  })
+
+  expect broken == "a new date is in the years 2000 to 2099"
 }
 
 test "a shipment goes to a known pantry" {
