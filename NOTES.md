@@ -34,6 +34,7 @@
 7. What was received, shipped, discarded or recalled is never lost or rewritten.
 8. Alphabetical order never clears a lot from a range that's open, or whose ends have different
    letters.
+9. No new donation or recall has a date outside the years 2000 to 2099.
 
 ## Other rules
 - Product codes ignore case, separators (space, tab and `-_./:`) and leading zeros. A code with any
@@ -54,6 +55,8 @@
   It can't be compared, whether it's on a label or in a recall, so the food is possibly affected.
 - A range that's left out at one end is open there. A recall is refused whole if a range runs
   backward, or its lots are unreadable or of two patterns.
+- A donation or a recall with a date before 2000-01-01 or after 2099-12-31 gets a 400 that names the
+  field or the line, and nothing is saved. A date that's already saved is judged as it stands.
 - A box has the worst verdict of anything in it.
 - An accepted recall also quarantines donations that arrive later.
 - Quarantined stock can be discarded or unpacked. Unpacking frees the clear food in a box.

@@ -24,6 +24,10 @@ pub data Line is Json {
 
 pub Line is csv.Csv
 
+pub type NewLine = Line
+  where is_in_this_century(it.date_from), "needs a date_from in the years 2000 to 2099",
+    is_in_this_century(it.date_to), "needs a date_to in the years 2000 to 2099"
+
 // A range that ran backward would clear everything.
 fn is_lot_range(from: LotCode?, to: LotCode?) -> Bool {
   if from is some(code) and code.lot is none { return false }

@@ -3,7 +3,7 @@ import error
 import json { Json }
 import server/http { Created, Reply, Request, Response, Staff }
 import server/verbs { Verbs }
-import ./matching { Line }
+import ./matching { Line, NewLine }
 import ./paging { Wanted }
 import ./quarantine
 import ./recall_csv
@@ -37,7 +37,7 @@ pub fn summarize(id: Str, recall: Recall) -> Summary {
 
 const max_lines = 10_000
 
-type Lines = List<Line> where 1 <= it.size <= max_lines, "must have 1 to 10,000 lines"
+type Lines = List<NewLine> where 1 <= it.size <= max_lines, "must have 1 to 10,000 lines"
 data NewRecall is Json { title: Name, lines: Lines }
 
 fn upload(caller: Staff<Text>, request: Request, new: NewRecall) -> Response {
@@ -49,7 +49,7 @@ fn upload(caller: Staff<Text>, request: Request, new: NewRecall) -> Response {
   })
 }
 
-fn save(edit state: State, id: Str, recall: Recall, lines: [Line]) {
+fn save(edit state: State, id: Str, recall: Recall, lines: [NewLine]) {
   // A line that was dropped would clear its lots.
   claim every position, line in lines { identical(state.lines.row((id, position)), some(line)) }
 

@@ -5,7 +5,7 @@ import server/http { Created, Reply, Request, Response, Staff }
 import server/verbs { Verbs }
 import ./codes { LotCode, ProductCode }
 import ./ledger
-import ./matching { Label }
+import ./matching { is_in_this_century, Label }
 import ./state { database, Discard, Name, Portion, Quantity, Receipt, Repacking }
 
 pub fn add_routes(edit router: http.Router<Text>) {
@@ -19,13 +19,14 @@ pub fn add_routes(edit router: http.Router<Text>) {
 data Saved is Json { id: Text }
 
 type KnownProduct = ProductCode where not it.is_placeholder(), "must be a code, not a placeholder"
+type NewDate = Date where is_in_this_century(it), "must be from 2000-01-01 to 2099-12-31"
 
 data NewReceipt is Json {
   name: Name,
   donor: Name? = none,
   product: KnownProduct,
   lot: LotCode? = none,
-  date: Date? = none,
+  date: NewDate? = none,
   quantity: Quantity,
 }
 
