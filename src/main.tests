@@ -688,3 +688,20 @@ test "a recall with a mistyped year is refused whole, as JSON or CSV" with scena
     expect as_json.status() == 201 and as_csv.status() == 201
   })
 }
+
+test "a donation's product code needs a digit, and a recall's doesn't" with scenarios {
+  with_server(() => {
+    admin = log_in("admin")
+    for product in ["no barcode", "torn", "BANANA"] {
+      reply = admin.post("/receipts", beans.replace("111", product))
+      expect reply.status() == 400 and reply.text_at("field") == "product"
+    }
+
+    for product in ["APPLES-1", "APPLES-0", "0-APPLES"] {
+      expect admin.post("/receipts", beans.replace("111", product)).status() == 201
+    }
+
+    expect admin.get("/stock").int_at("stock.size") == 3
+    expect admin.post("/recalls", `{"title":"Torn","lines":[{"product":"torn"}]}`).status() == 201
+  })
+}
