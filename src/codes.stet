@@ -37,6 +37,7 @@ pub ProductCode is FromText {
 
   fn read(text: Str) -> ProductCode? {
     claim (result is none) == (text.size > 64 or is_smudged(text) or is_blank_or_zeros(text))
+    claim if result is some(code) { code.has_digit() == has_digit(text) }
 
     // Two codes are one product just if they differ only in case, separators and leading zeros.
     claim if result is some(code) {
@@ -89,6 +90,9 @@ const placeholders: [Str] = [
 ]
 
 pub fn ProductCode.is_placeholder(self) -> Bool { placeholders.has(@key) }
+
+// A code with no digit may be a word such as "torn", and no list of placeholders has them all.
+pub fn ProductCode.has_digit(self) -> Bool { @written.bytes.any(byte => byte.is_digit()) }
 
 // NOTES.md's rule for when a lot counts as missing.
 pub spec fn names_no_lot(text: [u8]) -> Bool {

@@ -153,7 +153,8 @@ pub State is saved_state.Stored {
 
     // No recall would ever find a donation that had none.
     have_products = receipts.all_changes(before.receipts, (_, _, now) => {
-      not (now is some(receipt) and receipt.label.product.is_placeholder())
+      product = now?.label.product else return true
+      product.has_digit() and not product.is_placeholder()
     })
 
     kept_products = tx.keeps_rule("a new donation has a product code", have_products)

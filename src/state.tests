@@ -85,7 +85,8 @@ fn withdraw_with(edit state: State, change: fn(edit Recall)) {
 }
 
 test "a new donation has a product code" {
-  label = Label { product: ProductCode.read("t.b.d.") else panic("that's read as a code") }
+  typed = each("t.b.d.", "0 t.b.d.", "torn")
+  label = Label { product: ProductCode.read(typed) else panic("that's read as a code") }
   expect broken_rule(state => ledger.receive(edit state, "more", Receipt { ..receipt(5), label }))
     == "a new donation has a product code"
 }
