@@ -35,12 +35,16 @@
 8. Alphabetical order never clears a lot from a range that's open, or whose ends have different
    letters.
 9. No new donation or recall has a date outside the years 2000 to 2099.
+10. Every new donation has a product code with a digit.
 
 ## Other rules
 - Product codes ignore case, separators (space, tab and `-_./:`) and leading zeros. A code with any
   other character is refused, and so is a donation whose code is a placeholder such as "n/a".
   A check digit is part of the code, and a short UPC-E isn't expanded, so a recall has to give the
   code in the form that it was received in.
+- A new donation's product code needs a digit, and a leading zero counts. Food without a barcode
+  takes a code of the food bank's own, such as APPLES-1, which a recall has to use too. A saved
+  donation with no digit can still be packed and shipped, and a recall may name such a code.
 - Lots ignore case, and are compared from the left, letter by letter and number by number, so A9 is
   before A10 and A-010 is A10. Lots that aren't in that order, such as MMDDYY, need a line each.
 - A range whose ends have different letters, ignoring case, clears no lot. One that's open at an

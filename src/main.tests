@@ -552,7 +552,8 @@ fn set_up_customer(name: Str) -> Customer {
   spare_id = add_account(admin, "coordinators", "spare-{name}")
   (staff, spare) = (log_in("staff-{name}"), log_in("spare-{name}"))
 
-  receipt = json.object().put("name", "{name} beans").put("product", name).put("quantity", 9)
+  product = "{name}-1"
+  receipt = json.object().put("name", "{name} beans").put("product", product).put("quantity", 9)
   cans = staff.post("/receipts", receipt.finish()).text_at("id")
   boxes = repack(staff, 3, [(cans, 2)]).text_at("id")
   bags = staff.post("/receipts", rice).text_at("id")  // These aren't recalled below.
@@ -560,8 +561,11 @@ fn set_up_customer(name: Str) -> Customer {
   _ = ship(staff, pantry, [(repack(staff, 9, [(bags, 1)]).text_at("id"), 1)])
   _ = unpack(staff, boxes, 1)
   _ = discard(staff, cans, 1)
-  _ = withdraw(staff, staff.post("/recalls/csv?title=Old", "product\n{name}", :text).text_at("id"))
-  _ = accept(staff, upload(staff, "[\{\"product\":\"{name}\"}]"))
+  _ = withdraw(
+    staff,
+    staff.post("/recalls/csv?title=Old", "product\n{product}", :text).text_at("id"),
+  )
+  _ = accept(staff, upload(staff, "[\{\"product\":\"{product}\"}]"))
 
   Customer {
     people: [log_in(name)],
@@ -586,12 +590,12 @@ test "no sequence of requests breaks a rule" (seed: request_search.Seed) with sc
 test "a donation whose product code is a placeholder is refused" with scenarios {
   with_server(() => {
     admin = log_in("admin")
-    for product in ["unknown", "N/A", " none ", "", "000"] {
+    for product in ["unknown", "N/A", " none ", "0 none", "", "000"] {
       reply = admin.post("/receipts", beans.replace("111", product))
       expect reply.status() == 400 and reply.text_at("field") == "product"
     }
 
-    expect admin.post("/receipts", beans.replace("111", "BANANA")).status() == 201
+    expect admin.post("/receipts", beans.replace("111", "BANANA-1")).status() == 201
     expect admin.get("/stock").int_at("stock.size") == 1
   })
 }

@@ -18,7 +18,10 @@ pub fn add_routes(edit router: http.Router<Text>) {
 
 data Saved is Json { id: Text }
 
-type KnownProduct = ProductCode where not it.is_placeholder(), "must be a code, not a placeholder"
+type KnownProduct = ProductCode
+  where not it.is_placeholder(), "must be a code, not a placeholder",
+    it.has_digit(), "must be a code with a digit, such as APPLES-1"
+
 type NewDate = Date where is_in_this_century(it), "must be from 2000-01-01 to 2099-12-31"
 
 data NewReceipt is Json {

@@ -31,10 +31,10 @@ fn expect_all_clear(api: web.Client, pantry: Str, recall: Str, stock: [Text]) {
 
 // A recall is never removed, so whatever these stopped would stay stopped.
 fn recalls_not_in_force_stop_nothing(api: web.Client, pantry: Str) {
-  tins = receive(api, "RICE", "L1")
+  tins = receive(api, "RICE-1", "L1")
   ship(api, pantry, [tins])
   for i in 0..60 {
-    recall = upload(api, each_lot("RICE", "L"))
+    recall = upload(api, each_lot("RICE-1", "L"))
     if i % 2 == 0 {
       _ = api.post_json<Saved>("/recalls/{recall}/withdraw", "\{}")
     }
@@ -51,15 +51,15 @@ fn make_boxes(api: web.Client, product: Str, lot: fn(Int) -> Text) -> List<Text>
 }
 
 fn a_long_recall_stops_no_clear_stock(api: web.Client, pantry: Str) {
-  boxes = make_boxes(api, "BEANS", number => "L{number}")
-  expect_all_clear(api, pantry, accept(api, upload(api, each_lot("BEANS", "K"))), boxes)
+  boxes = make_boxes(api, "BEANS-1", number => "L{number}")
+  expect_all_clear(api, pantry, accept(api, upload(api, each_lot("BEANS-1", "K"))), boxes)
 }
 
 // Half of these lots are in one line each. The rest are missing, so every line covers them.
 fn a_long_recall_finds_all_its_stock(api: web.Client, pantry: Str) {
-  boxes = make_boxes(api, "CORN", number => if number % 2 == 0 { "L{number}" } else { "" })
+  boxes = make_boxes(api, "CORN-1", number => if number % 2 == 0 { "L{number}" } else { "" })
   ship(api, pantry, boxes)
-  recall = accept(api, upload(api, each_lot("CORN", "L")))
+  recall = accept(api, upload(api, each_lot("CORN-1", "L")))
 
   shipment = json.object().put("pantry", pantry).put("items", one_of_each(boxes)).finish()
   refusal = api.send("/shipments", web.Request { method: "POST", body: :json(shipment) })

@@ -27,9 +27,9 @@ fn make_boxes(api: web.Client) -> List<Text> {
 // Neither reply comes in pages, so a client can't ask for less.
 fn recall_800_000_shipped_items(api: web.Client) {
   pantry = add_pantry(api, "south")
-  tins = List.filled(most_items, receive(api, "SOUP", "L1"))
+  tins = List.filled(most_items, receive(api, "SOUP-1", "L1"))
   for _ in 0..4_000 { ship(api, pantry, tins) }
-  recall = accept(api, upload(api, [Line { product: "SOUP", lot_from: "L1", lot_to: "L1" }]))
+  recall = accept(api, upload(api, [Line { product: "SOUP-1", lot_from: "L1", lot_to: "L1" }]))
 
   sweep = json.parse(get_long(api, "/recalls/{recall}/sweep"))
   if sweep.at("shipments").items().count() != 800_000 { panic("the long sweep is wrong") }
