@@ -709,3 +709,24 @@ test "a donation's product code needs a digit, and a recall's doesn't" with scen
     expect admin.post("/recalls", `{"title":"Torn","lines":[{"product":"torn"}]}`).status() == 201
   })
 }
+
+test "a recall's lots may start at all zeros, if they end at a lot of that pattern" with scenarios {
+  with_server(() => {
+    admin = log_in("admin")
+    ids = ["050", "100", "000", "A50"].map(lot => donate(admin, lot).text_at("id"))
+    (as_json, as_csv) = upload_both_ways(admin, [("lot_from", "000"), ("lot_to", "099")])
+    for reply in [as_json, as_csv] {
+      expect reply.status() == 201
+      expect verdicts(admin, reply.text_at("id"), ids)
+        == ["affected", "clear", "possibly_affected", "possibly_affected"]
+      power_loss()
+      start([])
+    }
+
+    expect upload_both_ways(admin, [("lot_from", "0"), ("lot_to", "500")]).0.status() == 201
+    expect_line_refused(admin, [("lot_from", "000"), ("lot_to", "000")])
+    expect_line_refused(admin, [("lot_from", "000"), ("lot_to", "A99")])
+    expect_line_refused(admin, [("lot_from", "000")])
+    expect_line_refused(admin, [("lot_to", "000")])
+  })
+}
