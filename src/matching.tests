@@ -89,7 +89,8 @@ test "whatever part of a recalled lot is blanked out, and however, it's possibly
   }
 }
 
-fn only_lot(lot: Str) -> Text { "\"lot_from\":\"{lot}\",\"lot_to\":\"{lot}\"" }
+fn lots_between(from: Str, to: Str) -> Text { "\"lot_from\":\"{from}\",\"lot_to\":\"{to}\"" }
+fn only_lot(lot: Str) -> Text { lots_between(lot, lot) }
 
 test "only a date clears a lot from a range whose ends have different letters" {
   line = `"lot_from":"15JAN27","lot_to":"20MAR27","date_from":"2027-01-01","date_to":"2027-03-31"`
@@ -112,4 +113,43 @@ test "a range whose ends have the same letters, in either case, clears other let
   line = `"lot_from":"a100","lot_to":"A200"`
   expect verdict(line, `"lot":"A150"`) == :affected
   expect verdict(line, each(`"lot":"A1"`, `"lot":"A300"`, `"lot":"B150"`)) == :clear
+}
+
+test "any range of numbers may start at zero, and has just the lots up to its end" (
+  last: (u8, u8),
+  lot: (u8, u8),
+) {
+  if last == (0, 0) { return }
+  (width, between) = (each(1, 3), each("", "-", " "))
+  line = lots_between(numbers((0, 0), width, between), numbers(last, width, between))
+  expected: Verdict = if lot == (0, 0) {
+    :possibly_affected
+  } else if lot <= last {
+    :affected
+  } else {
+    :clear
+  }
+
+  expect verdict(line, "\"lot\":\"{numbers(lot, width, between)}\"") == expected
+}
+
+fn numbers(parts: (u8, u8), width: Int, between: Str) -> Text {
+  "{Int(parts.0).zero_pad(width)}{between}{Int(parts.1).zero_pad(3)}"
+}
+
+test "no other missing lot starts a range, and zeros need an end of their own pattern" {
+  (from, to) = each(
+    ("", "099"),
+    (" ", "099"),
+    ("-", "099"),
+    ("n/a", "099"),
+    ("0?0", "099"),
+    ("0__", "099"),
+    ("0-0", "099"),
+    ("000", "0-99"),
+    ("000", "09?"),
+    ("000", "99A"),
+    ("0-0", "0-0"),
+  )
+  expect verdict(lots_between(from, to), `"lot":null`) fails json.Error { .. }
 }
