@@ -5,8 +5,6 @@
   `A_50` or `X150` is cleared, as are a made-up lot such as 9999 and a date such as 0001-01-01 or
   0027-02-01. A word such as "torn" is taken as a product code. The alternatives are to hold lots
   that are shorter than the range's ends, and to refuse unlikely years and codes with no digit.
-- **May a range start at lot 000?** Taken as no, since all zeros counts as missing. The recall is
-  refused, and the coordinator has to leave out `lot_from`.
 - **Who removes an admin?** Nobody. Starting with a new `ADMIN_NAME` adds one, but the old account
   still works. The alternative is a way to end it, for when its password is stolen.
 - **Which date does a recall's date range mean?** Taken as the date printed on the label (best
@@ -59,6 +57,8 @@
   It can't be compared, whether it's on a label or in a recall, so the food is possibly affected.
 - A range that's left out at one end is open there. A recall is refused whole if a range runs
   backward, or its lots are unreadable or of two patterns.
+- A range may start at all zeros, with no gap, if it ends at a readable lot of the same pattern, as
+  in 000 to 099. Any other end of all zeros is refused. On a label, all zeros counts as missing.
 - A donation or a recall with a date before 2000-01-01 or after 2099-12-31 gets a 400 that names the
   field or the line, and nothing is saved. A date that's already saved is judged as it stands.
 - A box has the worst verdict of anything in it.

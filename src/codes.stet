@@ -84,6 +84,14 @@ pub LotCode is FromText {
   }
 }
 
+// A whole code of zeros, such as "00-000", names no lot. But it has a pattern, and comes before
+// every lot of that pattern.
+pub fn LotCode.pattern_if_zeros(self) -> Text? {
+  is_zeros = @written.bytes.all(byte => byte == '0' or separators.has(byte))
+  if not is_zeros or has_gap(@written) { return none }
+  read_lot(@written.replace("0", "1"))?.pattern
+}
+
 // What people type when a form asks for a code that isn't there.
 const placeholders: [Str] = [
   "NA", "NIL", "NONE", "NOLOT", "NULL", "MISSING", "TBD", "UNK", "UNKNOWN",

@@ -30,7 +30,11 @@ pub type NewLine = Line
 
 // A range that ran backward would clear everything.
 fn is_lot_range(from: LotCode?, to: LotCode?) -> Bool {
-  if from is some(code) and code.lot is none { return false }
+  if from is some(code) and code.lot is none {
+    // Notices say "000 to 099". No lot is before such a start, so it's judged as an open end is.
+    return to?.lot is some(end) and code.pattern_if_zeros() == end.pattern
+  }
+
   if to is some(code) and code.lot is none { return false }
   first = from?.lot else return true
   last = to?.lot else return true
