@@ -129,6 +129,7 @@ pub fn lines_for(state: State, recall: Str, product: Str) -> LineSet {
   claim are_lines_for(result, state, recall, product)
 
   lines = state.lines.all_with_key(it => it.product_and_recall, (product, recall)).values()
+  prove every line in lines { line.product.key == product }
   prove every label: Label, verdict: Verdict {
     if label.product.key == product and verdict is not :clear {
       (any line in lines { line.judge(label) == verdict })
