@@ -730,3 +730,43 @@ test "a recall's lots may start at all zeros, if they end at a lot of that patte
     expect_line_refused(admin, [("lot_to", "000")])
   })
 }
+
+// A data folder as commit daa4d13 saved it, before dates and product codes were limited. It has 10
+// each of lot FEB01, lot JAN20, and product "torn" dated 0027-02-01. North was sent 4 of each lot.
+// A recall of JAN15 to MAR20 is accepted, and one of "torn" with dates in 0027 is a draft.
+const old_data: [(Str, [u8])] = embed "../test/old_data/"
+
+// The folder's own passwords were hashed outside the tests, so this adds the admin ann.
+fn with_old_data(scene: fn()) {
+  paths = old_data.map(file => "data/{file.0}")
+  files = List.filled_by(old_data.size, i => (paths[i][..], old_data[i].1))
+  new_admin: [Str] = ["ADMIN_NAME=ann", "ADMIN_PASSWORD=ann password"]
+  scenarios.run(main, settings: new_admin, files: files, scene)
+}
+
+test "data that an older build saved still opens, and its recall now holds FEB01" with scenarios {
+  with_old_data(() => {
+    ann = log_in("ann")
+    north = ann.get("/pantries").text_at("pantries.0.id")
+    stock = ann.get("/stock")
+    expect stock.json_at("stock.0.contents.0.label") == `{"product":"111","lot":"FEB01"}`
+    expect stock.json_at("stock.2.contents.0.label") == `{"product":"torn","date":"0027-02-01"}`
+
+    list = ann.get("/pantries/{north}/pull-list")
+    for at in 0..2 {
+      held = stock.text_at("stock.{at}.id")
+      expect stock.json_at("stock.{at}.quarantined") == "true"
+      expect ship(ann, north, [(held, 1)]).text_at("error") == "quarantined"
+      expect (list.text_at("items.{at}.stock"), list.int_at("items.{at}.quantity")) == (held, 4)
+    }
+
+    torn = stock.text_at("stock.2.id")
+    expect ship(ann, north, [(torn, 1)]).status() == 201
+    expect repack(ann, 1, [(torn, 1)]).status() == 201
+
+    draft = ann.get("/recalls").text_at("recalls.0.id")
+    expect verdicts(ann, draft, [torn]) == ["affected"]
+    expect accept(ann, draft).status() == 200
+    expect ship(ann, north, [(torn, 1)]).text_at("error") == "quarantined"
+  })
+}
