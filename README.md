@@ -64,11 +64,41 @@ A sweep sorts the `stock` on hand into `affected`, `possibly_affected` and `clea
 units as received, on hand, shipped and discarded. Check `never_received` for mistyped codes.
 
 A range includes its ends, so give one lot as both. A line with no range recalls the whole product.
-NOTES.md says how codes are compared.
+Dates have to be in the years 2000 to 2099, and a donation's product code needs a digit, as in
+APPLES-1. NOTES.md says how codes are compared.
 
 `GET /stock` and `GET /recalls` come in pages: pass a reply's `next` as `?from=`, and up to 200 as
 `limit`. Send an `idempotency-key` header with a write, and a retry won't be recorded twice. A
 refusal has an `error` code, such as `quarantined` or `not_enough`, and its `field` says what it's about.
+
+## Limits that a coordinator has to know
+
+These can leave recalled food listed as clear:
+
+- **Numbers in a lot are compared from the left.** So a range of lots that are dates, such as
+  MMDDYY, misses some: 011527 to 022028 clears 060127, and 15JAN27 to 20JAN28 clears 01FEB27. Give
+  each such lot a line of its own, or give a date range and leave the lots out.
+- **A label that looks whole is believed.** A torn A150 that's typed as `A1` is clear of A100 to
+  A200. Type a `?` for what you can't read, as in `A1?`. Leave out a date that you can't read in
+  full, and check the year, since 2072 for 2027 is believed too.
+- **A product is found only by the code that it was received under.** Give a recall that form of the
+  code, or the food bank's own code, and check the sweep's `never_received`.
+- **Saved records are judged as they stand,** even with a product such as "torn" or a year such as
+  0027. Look for those in `GET /stock` and `GET /recalls/:id`. To hold such a donation, recall the
+  code that it was saved under, with no dates. Replace such a recall with a corrected one.
+
+These can hold food that's safe:
+
+- **A range across letters, such as JAN15 to MAR20, clears no lot,** and an open range clears none
+  with other letters. Give a line for each set of letters, such as JAN15 to JAN31 and FEB01 to
+  FEB28, or add the recall's dates.
+- **A lot that's missing, has no digit or is of another pattern is never cleared by a lot range.**
+  Enter the dates from both the label and the notice, since a date can clear it.
+- **A label can't be corrected, and held stock can't be released.** Check a label before you save
+  it. To narrow a recall, accept a narrower one and then withdraw the first. What's still held can
+  be discarded, and a held box can be unpacked to free the clear food in it.
+
+No admin can be removed, so if an admin's password gets out, change it with `PUT /password`.
 
 ## What's proved
 
@@ -79,15 +109,20 @@ they're written as JSON, and say nothing of a request that panics or runs out of
 - A typed lot counts as missing just when NOTES.md says so. Neither such a lot nor one with a gap
   or no digit clears the recalled product. Only a lot or a date that's outside the recall's range
   does, so losing either from a label never clears it.
+- If a range's ends are lots with different letters, only a date clears the recalled product. The
+  same goes for an open range, and a lot whose letters aren't those of its end.
 - Two product codes match just when they differ only in case, separators and leading zeros.
-- How a lot is split into letters and numbers, the order that this gives to lots, and which lots
-  have a gap are only tested. The list of placeholders is shared by the code and its claims.
+- How a lot is split into letters and numbers, the order that this gives to lots, which lots
+  have a gap, and which ranges may start at all zeros are only tested. The list of placeholders is
+  shared by the code and its claims.
 
 **Stored data, after any route**
 - Every unit received is counted once, as on hand, shipped or discarded. The shipped and discarded
   counts match the shipments and discards on record, and each shipment went to a known pantry.
 - Nothing that an accepted recall covers is shipped or packed.
-- No new receipt has one of the listed placeholders as its product code.
+- A new receipt's product code has a digit, and isn't one of the listed placeholders. No new receipt
+  or recall line has a date outside the years 2000 to 2099. That the others are accepted, and what a
+  refusal says, are only tested.
 - No receipt, repacking, shipment, discard or recall line is edited or removed. A recall keeps its
   title, and once withdrawn it stays so.
 
@@ -129,8 +164,9 @@ That only a coordinator changes the records is checked on every change, as the s
 
 These are tested: who may call each route, that no route tells a pantry about another's shipment,
 requests that race, and that acknowledged writes survive crashes and power loss. So is agreement
-with a plain model that follows every unit (src/sweep.tests). The scripts in test/ try the built
-server with its largest requests, very long replies, and long recalls of one product.
+with a plain model that follows every unit (src/sweep.tests), and that a data folder from an older
+build still opens (test/old_data). The scripts in test/ try the built server with its largest
+requests, very long replies, and long recalls of one product, also with many different letters.
 
 The data is held in memory and journaled to disk. With 100,000 receipts, 20,000 repackings and
 300,000 shipped items it took 125 MB, and a sweep took 0.7 s. One that covered all of them took
