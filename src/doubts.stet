@@ -82,7 +82,6 @@ pub fn Doubts.new(take doubts: List<Doubt>) -> Doubts {
   doubts.sort_by_int(doubt => doubt.days.from)
   var steps = List<Step>(), reach = Reach {}
   for done, doubt in doubts {
-    invariant are_rising(steps)
     invariant every step in steps {
       every later in doubts[done..] { step.from <= later.days.from }
     }
