@@ -5,16 +5,22 @@ None.
 
 ## What must always hold
 1. A missing or unreadable lot code or date never clears an otherwise matching product.
-2. Every unit received is counted once, as on hand, shipped or discarded, however it's repacked.
-3. Nothing that an accepted recall covers is shipped or packed into a box.
+2. Every unit received is counted once, as on hand, shipped or discarded, however it's repacked
+   or returned.
+3. Nothing that an accepted recall covers is shipped or packed into a box, even after a return.
 4. Withdrawing one recall never frees stock that another still covers.
-5. A pantry's pull list has everything it was sent that an accepted recall covers.
-6. A pantry sees only its own pull list, and only coordinators change the food bank's records.
-7. What was received, shipped, discarded or recalled is never lost or rewritten.
+5. Food that an accepted recall covers stays on a pantry's pull list until every package of it is
+   reported or returned.
+6. A pantry changes only its own reports, and learns nothing about another pantry. Only coordinators
+   change the other records.
+7. What was received, shipped, returned, reported, discarded or recalled is never lost or rewritten.
+   A report can only be cancelled.
 8. Alphabetical order never clears a lot from a range that's open, or whose ends have different
    letters.
 9. No new donation or recall has a date outside the years 2000 to 2099.
 10. Every new donation has a product code with a digit.
+11. What's outstanding is never negative. For each pantry, stock and receipt, that's the packages
+    sent, less those returned and those in reports that aren't cancelled.
 
 ## Other rules
 - Product codes ignore case, separators (space, tab and `-_./:`) and leading zeros. A code with any
@@ -55,10 +61,22 @@ None.
   or its recalls are withdrawn.
 - An accepted recall also quarantines donations that arrive later.
 - Quarantined stock can be discarded or unpacked. Unpacking frees the clear food in a box.
-- A sweep and a pull list show things as they are now. A pull list keeps an item until its recalls
-  are withdrawn, and what a pantry pulls still counts as shipped.
+- A sweep, a pull list and a recall's progress show things as they are now.
+- A report answers for one receipt's food in a stock, under every recall of it, now or later. It
+  says nothing of the rest of a box, and changes no count of stock.
+- A report gets the same 404 for food that the pantry wasn't sent in that stock, food that no
+  accepted recall covers, and an unknown id. That comes before any 409, whichever item it's in.
+- A report keeps its items as they were sent, and the name of the account that sent it, even once
+  that account is removed.
+- A report can be cancelled at any time, also after its recalls are withdrawn, and stays cancelled.
+- A coordinator gets 403 from `POST` and `GET /reports`, as from `GET /pull-list`.
+- Only whole packages come back, so a return's limit is the smallest `outstanding` of any food in
+  that stock, recalled or not. A return of unknown stock, or from an unknown pantry, gets 404.
+- A listed item's `look_for` and `verdict` cover all of its recalled food, even what's finished.
+- Progress counts possibly affected food as it does affected food. Its ties go by the bytes of the
+  pantries' names.
 - Accepting or withdrawing a recall a second time changes nothing. A draft can be withdrawn.
 - No admin can be removed. Starting with a new `ADMIN_NAME` adds one, and the old one still works.
 - A quantity is 1 to 1,000,000,000, a name or a title up to 200 bytes, and a code or an account's
-  name up to 64. A recall has up to 10,000 lines, a shipment or a box up to 200 items, and a box up
-  to 200 receipts.
+  name up to 64. A recall has up to 10,000 lines, a shipment, a return, a report or a box up to 200
+  items, and a box up to 200 receipts.
