@@ -2,6 +2,7 @@
 // fails may have edited the State, and relies on the store to undo that. The id of a new row comes
 // from `tx.new_id()`, and never from a client.
 import error
+import ./pantry_stock
 import ./quarantine
 import ./state { Batch, Delivery, Discard, Portion, Quantity, Receipt, Repacking, State }
 
@@ -238,6 +239,44 @@ pub fn ship(edit state: State, id: Str, pantry: Str, items: [Portion], at: Momen
   }
 }
 
+// Any stock may come back. If it's recalled, it's quarantined as soon as it's on hand.
+pub fn take_back(edit state: State, id: Str, pantry: Str, items: [Portion], at: Moment) {
+  claim if succeeds and (old state).is_balanced() { state.is_balanced() }
+
+  // Each item is recorded in full, and nothing else comes back with it.
+  claim if succeeds {
+    every position, item in items {
+      state.returns.row((pantry, id, position))
+        == Delivery { batch: item.batch, quantity: item.quantity, at }
+    }
+  }
+
+  claim if succeeds {
+    every each: Text {
+      on_hand(state, each) == on_hand(old state, each) + asked_of(items, each)
+    }
+  }
+
+  if not state.pantries.has(pantry) { fail error.not_found("there's no such pantry") }
+  sent = pantry_stock.sent_among(state, pantry, Set.of(items.map(item => item.batch)))
+  for position, item in items {
+    var batch = known_stock(state, item.batch)
+    var answers = pantry_stock.answers_for(state, pantry, item.batch)
+    if item.quantity > (sent.get(item.batch) else 0) - answers.returned {
+      fail about(item.batch, error.conflict("that's more than is outstanding", code: "too_many"))
+    }
+
+    answers.returned += item.quantity
+    state.answers.put((pantry, item.batch), answers)
+    batch.shipped -= item.quantity
+    batch.on_hand += item.quantity
+    batch.returned += item.quantity
+    state.batches.put(item.batch, batch)
+    delivery = Delivery { batch: item.batch, quantity: item.quantity, at }
+    state.returns.insert((pantry, id, position), delivery)
+  }
+}
+
 pub fn discard(edit state: State, id: Str, take discarded: Discard) {
   claim if succeeds and (old state).is_balanced() { state.is_balanced() }
 
@@ -252,9 +291,13 @@ pub fn discard(edit state: State, id: Str, take discarded: Discard) {
   state.discards.insert(id, discarded)
 }
 
+fn known_stock(state: State, id: Str) -> Batch {
+  state.batches.get(id) else fail about(id, error.not_found("there's no such stock"))
+}
+
 // Returns a batch that has at least `quantity` on hand.
 fn in_stock(state: State, id: Str, quantity: Int) -> Batch {
-  batch = state.batches.get(id) else fail about(id, error.not_found("there's no such stock"))
+  batch = known_stock(state, id)
   if batch.on_hand < quantity {
     fail about(id, error.conflict("there isn't that much on hand", code: "not_enough"))
   }

@@ -40,6 +40,10 @@ fn ship(by: TestClient, pantry: Str, pairs: [(Text, Int)]) -> Reply {
   by.post("/shipments", json.object().put("pantry", pantry).put("items", items(pairs)).finish())
 }
 
+fn take_back(by: TestClient, pantry: Str, pairs: [(Text, Int)]) -> Reply {
+  by.post("/returns", json.object().put("pantry", pantry).put("items", items(pairs)).finish())
+}
+
 fn on_hand(by: TestClient, stock: Str) -> Int { by.get("/stock/{stock}").int_at("on_hand") }
 
 fn discard(by: TestClient, stock: Str, quantity: Int) -> Reply {
@@ -557,8 +561,9 @@ fn set_up_customer(name: Str) -> Customer {
   cans = staff.post("/receipts", receipt.finish()).text_at("id")
   boxes = repack(staff, 3, [(cans, 2)]).text_at("id")
   bags = staff.post("/receipts", rice).text_at("id")  // These aren't recalled below.
-  _ = ship(staff, pantry, [(boxes, 1), (cans, 1)])
+  _ = ship(staff, pantry, [(boxes, 1), (cans, 2)])
   _ = ship(staff, pantry, [(repack(staff, 9, [(bags, 1)]).text_at("id"), 1)])
+  _ = take_back(staff, pantry, [(cans, 1)])
   _ = unpack(staff, boxes, 1)
   _ = discard(staff, cans, 1)
   _ = withdraw(
@@ -768,5 +773,83 @@ test "data that an older build saved still opens, and its recall now holds FEB01
     expect verdicts(ann, draft, [torn]) == ["affected"]
     expect accept(ann, draft).status() == 200
     expect ship(ann, north, [(torn, 1)]).text_at("error") == "quarantined"
+  })
+}
+
+// ## Returns, reports and progress
+
+data Bank {
+  admin: TestClient,
+  north: TestClient,
+  south: TestClient,
+  north_id: Text,
+  south_id: Text,
+  cans: Text,
+  bags: Text,
+  boxes: Text,
+  recall: Text,
+}
+
+// There are 20 boxes of 3 cans of beans and 2 bags of rice. North was sent 10 of them and 5 loose
+// cans, and south was sent 4. A recall of the beans is accepted.
+fn with_recalled_beans(scene: fn(Bank)) { with_server(() => scene(recall_beans())) }
+
+fn recall_beans() -> Bank {
+  admin = log_in("admin")
+  north_id = add_account(admin, "pantries", "north")
+  south_id = add_account(admin, "pantries", "south")
+  cans = admin.post("/receipts", beans).text_at("id")
+  bags = admin.post("/receipts", rice.replace("100", "200")).text_at("id")
+  boxes = repack(admin, 20, [(cans, 3), (bags, 2)]).text_at("id")
+  expect ship(admin, north_id, [(boxes, 10), (cans, 5)]).status() == 201
+  expect ship(admin, south_id, [(boxes, 4)]).status() == 201
+  recall = accept(admin, upload(admin, some_beans)).text_at("id")
+  (north, south) = (log_in("north"), log_in("south"))
+  Bank { admin, north, south, north_id, south_id, cans, bags, boxes, recall }
+}
+
+fn Bank.sweep(self) -> Reply { @admin.get("/recalls/{@recall}/sweep") }
+
+// The units on hand, shipped and discarded.
+fn Bank.swept(self) -> List<Int> {
+  sweep = @sweep()
+  ["on_hand", "shipped", "discarded"].map(place => sweep.int_at("totals.affected.{place}"))
+}
+
+fn is_too_many(reply: Reply) -> Bool {
+  reply.status() == 409 and reply.text_at("error") == "too_many"
+}
+
+test "returned food is on hand again, and is held while it's recalled" with scenarios {
+  with_recalled_beans(bank => {
+    Bank { admin, north_id, boxes, .. } = bank
+    expect bank.swept() == [53, 47, 0]
+    expect take_back(admin, north_id, [(boxes, 1), (boxes, 3)]).status() == 201
+    stock = admin.get("/stock/{boxes}")
+    expect (stock.int_at("on_hand"), stock.int_at("shipped")) == (10, 10)
+    expect bank.swept() == [65, 35, 0]
+    expect ship(admin, north_id, [(boxes, 1)]).text_at("error") == "quarantined"
+    expect repack(admin, 1, [(boxes, 1)]).text_at("error") == "quarantined"
+
+    expect withdraw(admin, bank.recall).status() == 200
+    expect take_back(admin, north_id, [(boxes, 6)]).status() == 201
+    expect ship(admin, north_id, [(boxes, 16)]).status() == 201
+  })
+}
+
+test "a return is saved whole or not at all, and only of what that pantry has" with scenarios {
+  with_recalled_beans(bank => {
+    Bank { admin, north_id, south_id, cans, boxes, .. } = bank
+    expect is_too_many(take_back(admin, north_id, [(cans, 5), (boxes, 6), (boxes, 5)]))
+    expect is_too_many(take_back(admin, south_id, [(cans, 1)]))
+    expect take_back(admin, south_id, [(boxes, 5)]).text_at("field") == "stock.{boxes}"
+    expect take_back(admin, north_id, [(cans, 5), ("nothing", 1)]).status() == 404
+    expect take_back(admin, "nobody", [(cans, 1)]).status() == 404
+    expect take_back(admin, north_id, []).status() == 400
+    expect take_back(bank.north, north_id, [(cans, 1)]).status() == 403
+    expect bank.swept() == [53, 47, 0]
+
+    expect take_back(admin, south_id, [(boxes, 4)]).status() == 201
+    expect is_too_many(take_back(admin, south_id, [(boxes, 1)]))
   })
 }

@@ -25,14 +25,21 @@ pub data Batch {
   name: Name,
   contents: Map<Text, Size>,  // how many units of each receipt are in one package
   on_hand: Size,
-  shipped: Size = 0,
+  shipped: Size = 0,  // not counting those that came back
   discarded: Size = 0,
   unpacked: Size = 0,  // boxes that were emptied, whose units are loose again
+  returned: Size = 0,  // packages that came back, and were put on hand again
 }
 
-// One item of a shipment. Its key is the pantry, the shipment's id and the item's position.
+// One item of a shipment or of a return. Its key is the pantry, that one's id and the item's
+// position.
 pub data Delivery { batch: Text, quantity: Quantity, at: Moment }
 pub type DeliveryKey = (Text, Text, Int)
+pub type Deliveries = store.Table<DeliveryKey, Delivery>
+
+// How many packages of one stock a pantry has answered for. Its key is the pantry and the stock.
+pub data Answers { returned: Size = 0 }
+pub type AnswersKey = (Text, Text)
 
 pub data Discard { batch: Text, quantity: Quantity, reason: Name, at: Moment }
 
@@ -63,7 +70,9 @@ pub type State {
   pub receipts: store.Table<Text, Receipt> = store.Table(),
   pub repackings: store.Table<Text, Repacking> = store.Table(),
   pub batches: store.Table<Text, Batch> = store.Table(),  // by receipt or repacking
-  pub deliveries: store.Table<DeliveryKey, Delivery> = store.Table(),
+  pub deliveries: Deliveries = store.Table(),
+  pub returns: Deliveries = store.Table(),
+  pub answers: store.Table<AnswersKey, Answers> = store.Table(),
   pub discards: store.Table<Text, Discard> = store.Table(),
   pub recalls: store.Table<Text, Recall> = store.Table(),
   pub lines: store.Table<LineKey, Line, store.InMemory, LineIndexes> = store.Table(),
@@ -123,13 +132,26 @@ pub State is saved_state.Stored {
 
   fn rules(before: State, after: State, edit tx: Tx) {
     // A new table won't compile until it's listed here.
-    State { pantries, receipts, repackings, batches, deliveries, discards, recalls, lines } = after
+    State {
+      pantries,
+      receipts,
+      repackings,
+      batches,
+      deliveries,
+      returns,
+      answers,
+      discards,
+      recalls,
+      lines,
+    } = after
 
     is_unchanged = is_same(pantries, before.pantries)
       and is_same(receipts, before.receipts)
       and is_same(repackings, before.repackings)
       and is_same(batches, before.batches)
       and is_same(deliveries, before.deliveries)
+      and is_same(returns, before.returns)
+      and is_same(answers, before.answers)
       and is_same(discards, before.discards)
       and is_same(recalls, before.recalls)
       and is_same(lines, before.lines)
@@ -142,6 +164,7 @@ pub State is saved_state.Stored {
       and receipts.all_old_rows(before.receipts, _ => false)
       and repackings.all_old_rows(before.repackings, _ => false)
       and deliveries.all_old_rows(before.deliveries, _ => false)
+      and returns.all_old_rows(before.returns, _ => false)
       and discards.all_old_rows(before.discards, _ => false)
       and batches.all_changes(before.batches, (_, was, now) => {
         was is none or (now?.name == was?.name and now?.contents == was?.contents)
@@ -227,10 +250,21 @@ pub State is saved_state.Stored {
       amount: delivery => delivery.quantity,
       totals: batches,
       totals_before: before.batches,
-      total: batch => batch.shipped,
+      total: batch => batch.shipped + batch.returned,
     )
     kept_shipments = tx.keeps_rule("what's counted as shipped went to a pantry", shipments_add_up)
     proved require kept_shipments
+
+    returns_add_up = returns.totals_match(
+      before.returns,
+      key: item => item.batch,
+      amount: item => item.quantity,
+      totals: batches,
+      totals_before: before.batches,
+      total: batch => batch.returned,
+    )
+    kept_returns = tx.keeps_rule("what's counted as returned came back", returns_add_up)
+    proved require kept_returns
 
     discards_add_up = discards.totals_match(
       before.discards,

@@ -36,10 +36,20 @@ fn broken_rule(make_edit: fn(edit State), role: Int = coordinator_role) -> Text 
     edit before,
     "first",
     "north",
-    [Portion { batch: "beans", quantity: 1 }],
+    [Portion { batch: "beans", quantity: 3 }],
     Moment.epoch(),
   ) catch _ {
     panic("there are enough")
+  }
+
+  ledger.take_back(
+    edit before,
+    "back",
+    "north",
+    [Portion { batch: "beans", quantity: 1 }],
+    Moment.epoch(),
+  ) catch _ {
+    panic("that was sent")
   }
 
   dented = Discard { batch: "beans", quantity: 1, reason: "Dented", at: Moment.epoch() }
@@ -61,7 +71,7 @@ test "only a coordinator changes the records" {
 }
 
 test "history is never rewritten" {
-  what = each(0..10)
+  what = each(0..11)
   broken = broken_rule(state => match what {
     0 => state.receipts.remove("beans")
     1 => state.repackings.remove("boxes")
@@ -72,6 +82,7 @@ test "history is never rewritten" {
     6 => edit_beans(edit state, batch => batch.contents.clear())
     7 => edit_beans(edit state, batch => batch.name = "Rice")
     8 => withdraw_with(edit state, recall => recall.title = "Rice")
+    9 => state.returns.remove(("north", "back", 0))
     else => withdraw_with(edit state, recall => recall.accepted_at = Moment.epoch())
   })
 
@@ -117,6 +128,15 @@ test "what's counted as discarded was discarded" {
 test "what's counted as shipped went to a pantry" {
   expect broken_rule(state => edit_beans(edit state, batch => batch.shipped += 1))
     == "what's counted as shipped went to a pantry"
+}
+
+test "what's counted as returned came back" {
+  broken = broken_rule(state => edit_beans(edit state, batch => {
+    batch.shipped -= 1
+    batch.returned += 1
+  }))
+
+  expect broken == "what's counted as returned came back"
 }
 
 fn set_status(edit state: State, id: Str, status: Status) {

@@ -13,6 +13,7 @@ pub fn add_routes(edit router: http.Router<Text>) {
   router.write("POST /repackings", repack)
   router.write("POST /unpackings", unpack)
   router.write("POST /shipments", ship)
+  router.write("POST /returns", take_back)
   router.write("POST /discards", discard)
 }
 
@@ -82,6 +83,14 @@ fn ship(caller: Staff<Text>, request: Request, new: NewShipment) -> Response {
   database.write(request, caller, (state, tx) => {
     id = tx.new_id()
     ledger.ship(edit state, id, new.pantry, portions(new.items), tx.now)
+    Created(Saved { id }).respond()
+  })
+}
+
+fn take_back(caller: Staff<Text>, request: Request, new: NewShipment) -> Response {
+  database.write(request, caller, (state, tx) => {
+    id = tx.new_id()
+    ledger.take_back(edit state, id, new.pantry, portions(new.items), tx.now)
     Created(Saved { id }).respond()
   })
 }
