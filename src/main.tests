@@ -853,3 +853,20 @@ test "a return is saved whole or not at all, and only of what that pantry has" w
     expect is_too_many(take_back(admin, south_id, [(boxes, 1)]))
   })
 }
+
+test "a sweep lists the returns that aren't clear, and keeps their shipments" with scenarios {
+  with_recalled_beans(bank => {
+    Bank { admin, north_id, bags, boxes, .. } = bank
+    before = bank.sweep()
+    expect before.json_at("returns") == "[]"
+    expect ship(admin, north_id, [(bags, 9)]).status() == 201
+    id = take_back(admin, north_id, [(bags, 2), (boxes, 4)]).text_at("id")
+
+    sweep = bank.sweep()
+    expect sweep.json_at("shipments") == before.json_at("shipments")
+    expect sweep.int_at("returns.size") == 1 and sweep.int_at("returns.0.quantity") == 4
+    expect ["return", "pantry", "pantry_name", "stock", "verdict"].map(
+      name => sweep.text_at("returns.0.{name}")
+    ) == [id, north_id, "north", boxes, "affected"]
+  })
+}

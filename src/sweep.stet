@@ -8,7 +8,7 @@ import ./matching { Label, Line, Verdict }
 import ./paging
 import ./quarantine
 import ./recalls
-import ./state { database, Delivery, DeliveryKey, LineKey, Receipt, Repacking, State }
+import ./state { database, Deliveries, Delivery, DeliveryKey, LineKey, Receipt, Repacking, State }
 import ./tracing { receipt_verdict, stock_verdict, Tally, units_at }
 
 pub fn add_routes(edit router: http.Router<Text>) {
@@ -26,6 +26,7 @@ pub data Sweep is Json {
   receipts: List<FoundReceipt>,
   repackings: List<FoundRepacking>,
   shipments: List<FoundDelivery>,
+  returns: List<FoundReturn>,
   never_received: List<Text>,
 }
 
@@ -115,6 +116,23 @@ pub fn sweep(state: State, recall_id: Str) -> Sweep {
     }
   }
 
+  // So is each returned item.
+  claim if succeeds {
+    every key: DeliveryKey {
+      if state.returns.row(key) is some(item)
+          and stock_verdict(state, recall_id, item.batch) is not :clear {
+        any found in result.returns { found.as_delivery().reports(state, recall_id, key, item) }
+      }
+    }
+  }
+
+  claim if succeeds {
+    every found: FoundDelivery {
+      result.returns.map(each => each.as_delivery()).count_of(found)
+        == found.times_in(state, recall_id, state.returns.contents())
+    }
+  }
+
   claim if succeeds {
     every code: Text {
       result.never_received.has(code) == is_never_received(state, recall_id, code)
@@ -134,7 +152,8 @@ pub fn sweep(state: State, recall_id: Str) -> Sweep {
     stock: sort_stock(state, batches),
     receipts,
     repackings: find_repackings(state, recall_id, batches),
-    shipments: find_deliveries(state, recall_id, batches),
+    shipments: find_deliveries(state, state.deliveries, recall_id, batches),
+    returns: as_returns(find_deliveries(state, state.returns, recall_id, batches)),
     never_received: never_received(state, tracing.lines_of(state, recall_id)),
   }
 }
@@ -397,28 +416,33 @@ spec fn FoundDelivery.times_in(
     .sum(entry => if @reports(state, recall, entry.key, entry.value) { 1 } else { 0 })
 }
 
-fn find_deliveries(state: State, recall: Str, verdicts: Map<Text, Verdict>) -> List<FoundDelivery> {
+fn find_deliveries(
+  state: State,
+  deliveries: Deliveries,
+  recall: Str,
+  verdicts: Map<Text, Verdict>,
+) -> List<FoundDelivery> {
   proved require every id: Text {
     tracing.records(verdicts, id, stock_verdict(state, recall, id))
   }
 
   claim every key: DeliveryKey {
-    if state.deliveries.row(key) is some(delivery) and verdicts.has(delivery.batch) {
+    if deliveries.row(key) is some(delivery) and verdicts.has(delivery.batch) {
       any found in result { found.reports(state, recall, key, delivery) }
     }
   }
 
   claim every each: FoundDelivery {
-    result.count_of(each) == each.times_in(state, recall, state.deliveries.contents())
+    result.count_of(each) == each.times_in(state, recall, deliveries.contents())
   }
 
   var found = List<FoundDelivery>()
-  spec var left = state.deliveries.contents()
-  for row in state.deliveries.all() {
+  spec var left = deliveries.contents()
+  for row in deliveries.all() {
     invariant every key: DeliveryKey { identical(left.get(key), _rest.rows_left().get(key)) }
     invariant every key: DeliveryKey {
       if not left.has(key)
-          and state.deliveries.row(key) is some(delivery)
+          and deliveries.row(key) is some(delivery)
           and verdicts.has(delivery.batch) {
         any each in found { each.reports(state, recall, key, delivery) }
       }
@@ -426,7 +450,7 @@ fn find_deliveries(state: State, recall: Str, verdicts: Map<Text, Verdict>) -> L
 
     invariant every each: FoundDelivery {
       found.count_of(each) + each.times_in(state, recall, left)
-        == each.times_in(state, recall, state.deliveries.contents())
+        == each.times_in(state, recall, deliveries.contents())
     }
 
     delivery = row.value()
@@ -456,6 +480,32 @@ proof fn one_delivery_fewer(
       == each.times_in(state, recall, deliveries)
         - if each.reports(state, recall, key, delivery) { 1 } else { 0 }
   }
+}
+
+pub data FoundReturn {
+  id: Text,
+  pantry: Text,
+  pantry_name: Text,
+  at: Moment,
+  stock: Text,
+  quantity: Int,
+  verdict: Verdict,
+}
+
+pub FoundReturn is Json { id as "return" }
+
+spec fn FoundReturn.as_delivery(self) -> FoundDelivery {
+  FoundReturn { id, pantry, pantry_name, at, stock, quantity, verdict } = self
+  FoundDelivery { shipment: id, pantry, pantry_name, at, stock, quantity, verdict }
+}
+
+fn as_returns(items: [FoundDelivery]) -> List<FoundReturn> {
+  claim result.map(each => each.as_delivery()) == items
+
+  items.map(item => {
+    FoundDelivery { shipment, pantry, pantry_name, at, stock, quantity, verdict } = item
+    FoundReturn { id: shipment, pantry, pantry_name, at, stock, quantity, verdict }
+  })
 }
 
 // A mistyped product code matches nothing, which would otherwise look like good news.
