@@ -239,7 +239,8 @@ pub fn ship(edit state: State, id: Str, pantry: Str, items: [Portion], at: Momen
   }
 }
 
-// Any stock may come back. If it's recalled, it's quarantined as soon as it's on hand.
+// Any stock may come back, but only in whole packages, of which nothing has been reported. If it's
+// recalled, it's quarantined as soon as it's on hand.
 pub fn take_back(edit state: State, id: Str, pantry: Str, items: [Portion], at: Moment) {
   claim if succeeds and (old state).is_balanced() { state.is_balanced() }
 
@@ -262,8 +263,9 @@ pub fn take_back(edit state: State, id: Str, pantry: Str, items: [Portion], at: 
   for position, item in items {
     var batch = known_stock(state, item.batch)
     var answers = pantry_stock.answers_for(state, pantry, item.batch)
-    if item.quantity > (sent.get(item.batch) else 0) - answers.returned {
-      fail about(item.batch, error.conflict("that's more than is outstanding", code: "too_many"))
+    packages = sent.get(item.batch) else 0
+    if batch.contents.any((receipt, _) => item.quantity > answers.outstanding(packages, receipt)) {
+      fail pantry_stock.too_many(item.batch)
     }
 
     answers.returned += item.quantity

@@ -12,6 +12,7 @@ import server/saved_state
 import ./accounts
 import ./pull_list
 import ./recalls
+import ./reports
 import ./state { admin_role, coordinator_role, database }
 import ./stock
 import ./sweep
@@ -21,6 +22,7 @@ fn add_routes(edit router: http.Router<Text>) {
   accounts.add_routes(edit router)
   pull_list.add_routes(edit router)
   recalls.add_routes(edit router)
+  reports.add_routes(edit router)
   stock.add_routes(edit router)
   sweep.add_routes(edit router)
   warehouse.add_routes(edit router)

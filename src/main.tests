@@ -44,6 +44,20 @@ fn take_back(by: TestClient, pantry: Str, pairs: [(Text, Int)]) -> Reply {
   by.post("/returns", json.object().put("pantry", pantry).put("items", items(pairs)).finish())
 }
 
+data Answer is json.Json { stock: Text, receipt: Text, outcome: Text, quantity: Int }
+
+fn destroyed(stock: Str, receipt: Str, quantity: Int) -> Answer {
+  Answer { stock, receipt, outcome: "destroyed", quantity }
+}
+
+fn handed_out(stock: Str, receipt: Str, quantity: Int) -> Answer {
+  Answer { stock, receipt, outcome: "handed_out", quantity }
+}
+
+fn report(by: TestClient, answers: List<Answer>, path: Str = "/reports") -> Reply {
+  by.post(path, json.object().put("items", answers).finish())
+}
+
 fn on_hand(by: TestClient, stock: Str) -> Int { by.get("/stock/{stock}").int_at("on_hand") }
 
 fn discard(by: TestClient, stock: Str, quantity: Int) -> Reply {
@@ -557,11 +571,11 @@ fn set_up_customer(name: Str) -> Customer {
   (staff, spare) = (log_in("staff-{name}"), log_in("spare-{name}"))
 
   product = "{name}-1"
-  receipt = json.object().put("name", "{name} beans").put("product", product).put("quantity", 9)
+  receipt = json.object().put("name", "{name} beans").put("product", product).put("quantity", 12)
   cans = staff.post("/receipts", receipt.finish()).text_at("id")
   boxes = repack(staff, 3, [(cans, 2)]).text_at("id")
   bags = staff.post("/receipts", rice).text_at("id")  // These aren't recalled below.
-  _ = ship(staff, pantry, [(boxes, 1), (cans, 2)])
+  _ = ship(staff, pantry, [(boxes, 1), (cans, 4)])
   _ = ship(staff, pantry, [(repack(staff, 9, [(bags, 1)]).text_at("id"), 1)])
   _ = take_back(staff, pantry, [(cans, 1)])
   _ = unpack(staff, boxes, 1)
@@ -571,11 +585,14 @@ fn set_up_customer(name: Str) -> Customer {
     staff.post("/recalls/csv?title=Old", "product\n{product}", :text).text_at("id"),
   )
   _ = accept(staff, upload(staff, "[\{\"product\":\"{product}\"}]"))
+  person = log_in(name)
+  _ = report(person, [destroyed(cans, cans, 1), handed_out(boxes, cans, 1)])
+  _ = report(staff, [handed_out(cans, cans, 1)], "/pantries/{pantry}/reports")
 
   Customer {
-    people: [log_in(name)],
+    people: [person],
     staff: [admin, staff],
-    staff_only: ["/* except /login /logout /password /pull-list /healthz"],
+    staff_only: ["/* except /login /logout /password /pull-list /reports/* /healthz"],
     refused: [(staff, "/coordinators/*")],
     leavers: [(spare, admin.new_request("DELETE", "/coordinators/{spare_id}", ""))],
   }
@@ -868,5 +885,89 @@ test "a sweep lists the returns that aren't clear, and keeps their shipments" wi
     expect ["return", "pantry", "pantry_name", "stock", "verdict"].map(
       name => sweep.text_at("returns.0.{name}")
     ) == [id, north_id, "north", boxes, "affected"]
+  })
+}
+
+test "a report is saved once for each key, and listed for its pantry, newest first" with scenarios {
+  with_recalled_beans(bank => {
+    Bank { admin, north, north_id, cans, boxes, .. } = bank
+    sweep = bank.sweep().body
+    answers: List<Answer> = [
+      destroyed(boxes, cans, 2),
+      handed_out(boxes, cans, 3),
+      destroyed(boxes, cans, 4),
+    ]
+    sent = List.filled_by(2, _ => report(north.with_header("idempotency-key", "k"), answers))
+    expect sent.all(reply => reply.status() == 201) and sent[0].body == sent[1].body
+
+    ann_id = add_account(admin, "coordinators", "ann")
+    path = "/pantries/{north_id}/reports"
+    ann = log_in("ann").with_header("idempotency-key", "k")
+    for _ in 0..2 {
+      expect report(ann, [destroyed(cans, cans, 1)], path).status() == 201
+    }
+
+    expect admin.delete("/coordinators/{ann_id}").status() == 204
+
+    first = north.get("/reports?limit=1")
+    expect first.int_at("reports.size") == 1 and first.text_at("reports.0.by") == "ann"
+    rest = north.get("/reports?from={first.text_at("next")}")
+    expect rest.int_at("reports.size") == 1 and rest.text_at("reports.0.by") == "north"
+    expect rest.text_at("reports.0.id") == sent[0].text_at("id")
+    expect rest.json_at("reports.0.items") == json.encode(answers)
+    expect rest.text_at("reports.0.at").starts_with("2027-03-01T09")
+    expect admin.get(path).body == north.get("/reports").body
+    expect bank.south.get("/reports?from={first.text_at("next")}").body == `{"reports":[]}`
+    expect bank.sweep().body == sweep
+  })
+}
+
+// Case 4
+test "a report is refused whole, and doesn't say why its food wasn't found" with scenarios {
+  with_recalled_beans(bank => {
+    Bank { admin, north, south, south_id, cans, bags, boxes, .. } = bank
+    expect is_too_many(report(north, [destroyed(boxes, cans, 6), handed_out(boxes, cans, 5)]))
+
+    _ = upload(admin, `[{"product":"222"}]`)  // A draft covers nothing.
+    later = admin.post("/receipts", beans).text_at("id")
+    refusals = [
+      report(north, [destroyed("nothing", cans, 1)]),
+      report(north, [destroyed(boxes, "nothing", 1)]),
+      report(north, [destroyed(boxes, bags, 1)]),
+      report(north, [destroyed(boxes, later, 1)]),
+      report(south, [destroyed(cans, cans, 1)]),
+      report(north, [destroyed(boxes, cans, 11), destroyed(boxes, bags, 1)]),
+      report(admin, [destroyed(boxes, cans, 1)], "/pantries/nobody/reports"),
+      admin.get("/pantries/nobody/reports"),
+    ]
+
+    expect refusals.all(reply => reply.status() == 404 and reply.body == refusals[0].body)
+
+    one = destroyed(boxes, cans, 1)
+    expect report(north, [Answer { ..one, outcome: "lost" }]).status() == 400
+    expect report(north, [Answer { ..one, quantity: 0 }]).status() == 400
+    for size in [0, 201] { expect report(north, List.filled(size, one)).status() == 400 }
+    expect report(north, [one], "/pantries/{south_id}/reports").status() == 403
+    expect north.get("/pantries/{south_id}/reports").status() == 403
+    expect report(admin, [one]).status() == 403 and admin.get("/reports").status() == 403
+
+    expect north.get("/reports").int_at("reports.size") == 0
+    expect report(north, List.filled(10, one)).status() == 201
+    expect is_too_many(report(north, [one]))
+  })
+}
+
+test "a package is reported or returned, and never both" with scenarios {
+  with_recalled_beans(bank => {
+    Bank { admin, north, north_id, cans, bags, boxes, .. } = bank
+    expect accept(admin, upload(admin, `[{"product":"222"}]`)).status() == 200
+    expect report(north, [destroyed(boxes, cans, 6), handed_out(boxes, bags, 3)]).status() == 201
+
+    // What was reported stays so, though it's no longer recalled.
+    expect withdraw(admin, bank.recall).status() == 200
+    expect is_too_many(take_back(admin, north_id, [(boxes, 5)]))
+    expect take_back(admin, north_id, [(boxes, 4)]).status() == 201
+    expect is_too_many(report(north, [destroyed(boxes, bags, 4)]))
+    expect report(north, [destroyed(boxes, bags, 3)]).status() == 201
   })
 }

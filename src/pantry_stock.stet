@@ -1,4 +1,5 @@
 // What a pantry was sent, and how much of that it still has to answer for.
+import error
 import ./state { Answers, Deliveries, State }
 
 pub spec fn packages_in(deliveries: Deliveries, pantry: Str, stock: Str) -> Int {
@@ -33,4 +34,9 @@ pub fn sent_among(state: State, pantry: Str, wanted: Set<Text>) -> Map<Text, Int
   }
 
   packages
+}
+
+pub fn too_many(stock: Str) -> error.Error {
+  refusal = error.conflict("that's more than is outstanding", code: "too_many")
+  error.with_field(refusal, "stock.{stock}")
 }

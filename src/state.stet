@@ -1,4 +1,5 @@
 // The stored data, and the rules that every change to it has to follow.
+import json { Json }
 import server/saved_state { Tx }
 import server/store
 import ./matching { is_in_this_century, Label, Line }
@@ -37,9 +38,56 @@ pub data Delivery { batch: Text, quantity: Quantity, at: Moment }
 pub type DeliveryKey = (Text, Text, Int)
 pub type Deliveries = store.Table<DeliveryKey, Delivery>
 
-// How many packages of one stock a pantry has answered for. Its key is the pantry and the stock.
-pub data Answers { returned: Size = 0 }
+pub type Outcome = destroyed | handed_out
+
+// What became of one receipt's food in `quantity` packages of this stock.
+pub data ReportItem is Json { stock: Text, receipt: Text, outcome: Outcome, quantity: Quantity }
+
+// `by` is the name of the account that sent it.
+pub data Report {
+  pantry: Text,
+  items: List<ReportItem>,
+  by: Text,
+  at: Moment,
+  cancelled: Bool = false,
+}
+
+pub data ReportIndexes { pantry: store.Index<Text> }
+
+pub ReportIndexes is store.Indexes<Text, Report> {
+  fn add_keys(edit self, _id: Text, report: Report) { @pantry.add(report.pantry) }
+}
+
+// How many packages of one stock a pantry has answered for, in all of its returns and reports.
+// Those pile up for good, so they're added up here. Its key is the pantry and the stock.
+pub data Answers {
+  returned: Size = 0,
+  reported: Map<Text, Reported> = Map(),  // by receipt
+}
+
+pub data Reported { destroyed: Size = 0, handed_out: Size = 0 }
 pub type AnswersKey = (Text, Text)
+
+pub fn Answers.reported_of(self, receipt: Str) -> Reported {
+  @reported.get(receipt) else Reported {}
+}
+
+// How many of `sent` packages still have to be answered for, as to this receipt's food.
+pub fn Answers.outstanding(self, sent: Int, receipt: Str) -> Int {
+  Reported { destroyed, handed_out } = @reported_of(receipt)
+  sent - @returned - destroyed - handed_out
+}
+
+// Adds to the count of the item's receipt and outcome.
+pub fn Answers.count(edit self, item: ReportItem, packages: Int) {
+  var counts = @reported_of(item.receipt)
+  match item.outcome {
+    :destroyed => counts.destroyed += packages
+    :handed_out => counts.handed_out += packages
+  }
+
+  @reported[item.receipt] = counts
+}
 
 pub data Discard { batch: Text, quantity: Quantity, reason: Name, at: Moment }
 
@@ -72,6 +120,7 @@ pub type State {
   pub batches: store.Table<Text, Batch> = store.Table(),  // by receipt or repacking
   pub deliveries: Deliveries = store.Table(),
   pub returns: Deliveries = store.Table(),
+  pub reports: store.Table<Text, Report, store.InMemory, ReportIndexes> = store.Table(),
   pub answers: store.Table<AnswersKey, Answers> = store.Table(),
   pub discards: store.Table<Text, Discard> = store.Table(),
   pub recalls: store.Table<Text, Recall> = store.Table(),
@@ -139,6 +188,7 @@ pub State is saved_state.Stored {
       batches,
       deliveries,
       returns,
+      reports,
       answers,
       discards,
       recalls,
@@ -151,7 +201,6 @@ pub State is saved_state.Stored {
       and is_same(batches, before.batches)
       and is_same(deliveries, before.deliveries)
       and is_same(returns, before.returns)
-      and is_same(answers, before.answers)
       and is_same(discards, before.discards)
       and is_same(recalls, before.recalls)
       and is_same(lines, before.lines)
@@ -160,11 +209,16 @@ pub State is saved_state.Stored {
       tx.role >= coordinator_role or is_unchanged,
     )
 
+    are_own = reports.all_changes(before.reports, (_, _, now) => now?.pantry == tx.user_id)
+      and answers.all_changes(before.answers, ((pantry, _), _, _) => pantry == tx.user_id)
+    tx.guard_rule("a pantry changes only its own reports", tx.role >= coordinator_role or are_own)
+
     history_is_fixed = pantries.all_old_rows(before.pantries, _ => false)
       and receipts.all_old_rows(before.receipts, _ => false)
       and repackings.all_old_rows(before.repackings, _ => false)
       and deliveries.all_old_rows(before.deliveries, _ => false)
       and returns.all_old_rows(before.returns, _ => false)
+      and reports.all_old_rows(before.reports, _ => false)
       and discards.all_old_rows(before.discards, _ => false)
       and batches.all_changes(before.batches, (_, was, now) => {
         was is none or (now?.name == was?.name and now?.contents == was?.contents)

@@ -18,6 +18,11 @@ const boxes_of_beans = Repacking {
   at: Moment.epoch(),
 }
 
+fn report_by(pantry: Str) -> Report {
+  item = ReportItem { stock: "beans", receipt: "beans", outcome: :destroyed, quantity: 1 }
+  Report { pantry, items: [item], by: pantry, at: Moment.epoch() }
+}
+
 // Returns the name of the rule that this edit breaks, or "" if it breaks none.
 fn broken_rule(make_edit: fn(edit State), role: Int = coordinator_role) -> Text {
   var before = State {}
@@ -52,6 +57,7 @@ fn broken_rule(make_edit: fn(edit State), role: Int = coordinator_role) -> Text 
     panic("that was sent")
   }
 
+  before.reports.insert("report", report_by("north"))
   dented = Discard { batch: "beans", quantity: 1, reason: "Dented", at: Moment.epoch() }
   ledger.discard(edit before, "dented", dented) catch _ { panic("there are enough") }
   var after = copy before, tx = saved_state.fake_tx("ann", Moment.epoch(), role: role)
@@ -70,8 +76,23 @@ test "only a coordinator changes the records" {
     == "only a coordinator changes the records"
 }
 
+// The caller is ann.
+test "a pantry changes only its own reports" {
+  (pantry, role, is_total) = (each("ann", "north"), each(0, coordinator_role), each(true, false))
+  broken = broken_rule(role: role, make_edit: state => {
+    if is_total {
+      state.answers.put((pantry, "boxes"), Answers {})
+    } else {
+      state.reports.insert("new", report_by(pantry))
+    }
+  })
+
+  expect broken
+    == if pantry == "north" and role == 0 { "a pantry changes only its own reports" } else { "" }
+}
+
 test "history is never rewritten" {
-  what = each(0..11)
+  what = each(0..12)
   broken = broken_rule(state => match what {
     0 => state.receipts.remove("beans")
     1 => state.repackings.remove("boxes")
@@ -83,6 +104,7 @@ test "history is never rewritten" {
     7 => edit_beans(edit state, batch => batch.name = "Rice")
     8 => withdraw_with(edit state, recall => recall.title = "Rice")
     9 => state.returns.remove(("north", "back", 0))
+    10 => state.reports.remove("report")
     else => withdraw_with(edit state, recall => recall.accepted_at = Moment.epoch())
   })
 

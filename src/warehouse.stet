@@ -17,7 +17,7 @@ pub fn add_routes(edit router: http.Router<Text>) {
   router.write("POST /discards", discard)
 }
 
-data Saved is Json { id: Text }
+pub data Saved is Json { id: Text }
 
 type KnownProduct = ProductCode
   where not it.is_placeholder(), "must be a code, not a placeholder",
