@@ -58,6 +58,8 @@ fn report(by: TestClient, answers: List<Answer>, path: Str = "/reports") -> Repl
   by.post(path, json.object().put("items", answers).finish())
 }
 
+fn cancel(by: TestClient, id: Str) -> Reply { by.post("/reports/{id}/cancel", "") }
+
 fn on_hand(by: TestClient, stock: Str) -> Int { by.get("/stock/{stock}").int_at("on_hand") }
 
 fn discard(by: TestClient, stock: Str, quantity: Int) -> Reply {
@@ -587,7 +589,8 @@ fn set_up_customer(name: Str) -> Customer {
   _ = accept(staff, upload(staff, "[\{\"product\":\"{product}\"}]"))
   person = log_in(name)
   _ = report(person, [destroyed(cans, cans, 1), handed_out(boxes, cans, 1)])
-  _ = report(staff, [handed_out(cans, cans, 1)], "/pantries/{pantry}/reports")
+  phoned = report(staff, [handed_out(cans, cans, 1)], "/pantries/{pantry}/reports")
+  _ = cancel(person, phoned.text_at("id"))
 
   Customer {
     people: [person],
@@ -969,5 +972,23 @@ test "a package is reported or returned, and never both" with scenarios {
     expect take_back(admin, north_id, [(boxes, 4)]).status() == 201
     expect is_too_many(report(north, [destroyed(boxes, bags, 4)]))
     expect report(north, [destroyed(boxes, bags, 3)]).status() == 201
+  })
+}
+
+test "a cancelled report counts for nothing, however often it's cancelled" with scenarios {
+  with_recalled_beans(bank => {
+    Bank { admin, north, south, north_id, cans, boxes, .. } = bank
+    expect report(north, [destroyed(boxes, cans, 4)]).status() == 201
+    id = report(north, [destroyed(boxes, cans, 1), destroyed(boxes, cans, 2)]).text_at("id")
+    refusals = [cancel(south, id), cancel(south, "nothing"), cancel(admin, "nothing")]
+    expect refusals.all(reply => reply.status() == 404 and reply.body == refusals[0].body)
+    expect is_too_many(take_back(admin, north_id, [(boxes, 4)]))
+
+    expect withdraw(admin, bank.recall).status() == 200
+    for by in [admin, north] { expect cancel(by, id).status() == 200 }
+    list = north.get("/reports")
+    expect [0, 1].map(at => list.json_at("reports.{at}.cancelled")) == ["true", "false"]
+    expect is_too_many(take_back(admin, north_id, [(boxes, 7)]))
+    expect take_back(admin, north_id, [(boxes, 6)]).status() == 201
   })
 }

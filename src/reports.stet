@@ -8,12 +8,13 @@ import server/verbs { Verbs }
 import ./pantry_stock
 import ./paging { Wanted }
 import ./quarantine
-import ./state { database, Report, ReportItem, State }
+import ./state { coordinator_role, database, Report, ReportItem, State }
 import ./warehouse { Saved }
 
 pub fn add_routes(edit router: http.Router<Text>) {
   router.write("POST /reports", send_own)
   router.write("POST /pantries/:id/reports", send_for)
+  router.write("POST /reports/:id/cancel", send_cancellation)
   router.read("GET /reports", list_own)
   router.read("GET /pantries/:id/reports", list_any)
 }
@@ -76,6 +77,37 @@ fn refuse_unlisted(state: State, sent: Map<Text, Int>, items: [ReportItem]) {
 
   holds = quarantine.holds_on(state, Set.of(items.map(item => item.receipt)))
   if not items.all(item => holds.has(item.receipt)) { fail error.not_found() }
+}
+
+// ## Cancelling one
+
+fn send_cancellation(caller: SignedIn<Text>, request: Request, id: Str) -> Response {
+  database.write(request, caller, (state, tx) => {
+    if tx.role < coordinator_role and state.reports.get(id)?.pantry != tx.user_id {
+      fail error.not_found()
+    }
+
+    http.json_of(200, listed(id, cancel(edit state, id)))
+  })
+}
+
+// Cancelling a report again changes nothing.
+pub fn cancel(edit state: State, id: Str) -> Report {
+  claim succeeds == ((old state).reports.row(id) is not none)
+  claim if succeeds { state.reports.row(id)?.cancelled == true }
+  claim if (old state).reports.row(id)?.cancelled == true { identical(state, old state) }
+
+  var report = error.found(state.reports.get(id))
+  if report.cancelled { return report }
+  for item in report.items {
+    var answers = pantry_stock.answers_for(state, report.pantry, item.stock)
+    answers.count(item, -item.quantity)
+    state.answers.put((report.pantry, item.stock), answers)
+  }
+
+  report.cancelled = true
+  state.reports.put(id, report)
+  report
 }
 
 // ## Listing them

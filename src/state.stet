@@ -58,8 +58,9 @@ pub ReportIndexes is store.Indexes<Text, Report> {
   fn add_keys(edit self, _id: Text, report: Report) { @pantry.add(report.pantry) }
 }
 
-// How many packages of one stock a pantry has answered for, in all of its returns and reports.
-// Those pile up for good, so they're added up here. Its key is the pantry and the stock.
+// How many packages of one stock a pantry has answered for, in its returns and in the reports that
+// aren't cancelled. Those pile up for good, so they're added up here. Its key is the pantry and the
+// stock.
 pub data Answers {
   returned: Size = 0,
   reported: Map<Text, Reported> = Map(),  // by receipt
@@ -176,6 +177,11 @@ fn keeps_its_past(before: Recall?, after: Recall?) -> Bool {
     and (now.accepted_at == was.accepted_at or (was.status, now.status) is (:draft, :accepted))
 }
 
+fn is_at_most_cancelled(before: Report?, after: Report?) -> Bool {
+  was = before else return true
+  after == Report { ..was, cancelled: true }
+}
+
 pub State is saved_state.Stored {
   keeps_members = true
 
@@ -218,7 +224,7 @@ pub State is saved_state.Stored {
       and repackings.all_old_rows(before.repackings, _ => false)
       and deliveries.all_old_rows(before.deliveries, _ => false)
       and returns.all_old_rows(before.returns, _ => false)
-      and reports.all_old_rows(before.reports, _ => false)
+      and reports.all_changes(before.reports, (_, was, now) => is_at_most_cancelled(was, now))
       and discards.all_old_rows(before.discards, _ => false)
       and batches.all_changes(before.batches, (_, was, now) => {
         was is none or (now?.name == was?.name and now?.contents == was?.contents)

@@ -58,6 +58,7 @@ fn broken_rule(make_edit: fn(edit State), role: Int = coordinator_role) -> Text 
   }
 
   before.reports.insert("report", report_by("north"))
+  before.reports.insert("cancelled", Report { ..report_by("north"), cancelled: true })
   dented = Discard { batch: "beans", quantity: 1, reason: "Dented", at: Moment.epoch() }
   ledger.discard(edit before, "dented", dented) catch _ { panic("there are enough") }
   var after = copy before, tx = saved_state.fake_tx("ann", Moment.epoch(), role: role)
@@ -89,10 +90,12 @@ test "a pantry changes only its own reports" {
 
   expect broken
     == if pantry == "north" and role == 0 { "a pantry changes only its own reports" } else { "" }
+  expect broken_rule(state => cancel_with(edit state, _ => {}), role: 0)
+    == "a pantry changes only its own reports"
 }
 
 test "history is never rewritten" {
-  what = each(0..12)
+  what = each(0..15)
   broken = broken_rule(state => match what {
     0 => state.receipts.remove("beans")
     1 => state.repackings.remove("boxes")
@@ -105,11 +108,20 @@ test "history is never rewritten" {
     8 => withdraw_with(edit state, recall => recall.title = "Rice")
     9 => state.returns.remove(("north", "back", 0))
     10 => state.reports.remove("report")
+    11 => cancel_with(edit state, report => report.items.clear())
+    12 => cancel_with(edit state, report => report.pantry = "south")
+    13 => state.reports.put("cancelled", report_by("north"))
     else => withdraw_with(edit state, recall => recall.accepted_at = Moment.epoch())
   })
 
   expect broken == "history is never rewritten"
   expect broken_rule(state => withdraw_with(edit state, _ => {})) == ""
+  expect broken_rule(state => cancel_with(edit state, _ => {})) == ""
+}
+
+fn cancel_with(edit state: State, change: fn(edit Report)) {
+  expect state.reports.update("report", report => report.cancelled = true)
+  expect state.reports.update("report", change)
 }
 
 fn withdraw_with(edit state: State, change: fn(edit Recall)) {
