@@ -992,3 +992,109 @@ test "a cancelled report counts for nothing, however often it's cancelled" with 
     expect take_back(admin, north_id, [(boxes, 6)]).status() == 201
   })
 }
+
+// Each item's stock and quantity, with what's outstanding of each recalled food in it.
+fn pulled(by: TestClient, path: Str = "/pull-list") -> List<(Text, Int, List<Int>)> {
+  list = by.get(path)
+  List.filled_by(list.int_at("items.size"), at => {
+    foods = list.int_at("items.{at}.look_for.size")
+    left = List.filled_by(foods, food => list.int_at("items.{at}.look_for.{food}.outstanding"))
+    (list.text_at("items.{at}.stock"), list.int_at("items.{at}.quantity"), left)
+  })
+}
+
+fn Bank.report_all_of_north(self) {
+  answers: List<Answer> = [destroyed(@boxes, @cans, 10), handed_out(@cans, @cans, 5)]
+  expect report(@north, answers).status() == 201
+}
+
+fn Bank.recall_all(self, product: Str) -> Text {
+  accept(@admin, upload(@admin, "[\{\"product\":\"{product}\"}]")).text_at("id")
+}
+
+// Case 1
+test "a report lowers what's outstanding, and changes no count of stock" with scenarios {
+  with_recalled_beans(bank => {
+    Bank { north, cans, boxes, .. } = bank
+    sweep = bank.sweep().body
+    expect report(north, [destroyed(boxes, cans, 6), handed_out(boxes, cans, 3)]).status() == 201
+    expect pulled(north) == [(boxes, 10, [1]), (cans, 5, [5])]
+    list = north.get("/pull-list")
+    expect list.text_at("items.0.look_for.0.receipt") == cans
+    expect list.int_at("items.0.look_for.0.destroyed") == 6
+    expect list.int_at("items.0.look_for.0.handed_out") == 3
+    expect bank.sweep().body == sweep
+  })
+}
+
+// Case 2
+test "a finished box is listed again when other food in it is recalled" with scenarios {
+  with_recalled_beans(bank => {
+    Bank { admin, north, north_id, cans, boxes, .. } = bank
+    bank.report_all_of_north()
+    for (by, path) in [(north, "/pull-list"), (admin, "/pantries/{north_id}/pull-list")] {
+      expect pulled(by, path).is_empty() and pulled(by, "{path}?all=false").is_empty()
+      expect pulled(by, "{path}?all=true") == [(boxes, 10, [0]), (cans, 5, [0])]
+    }
+
+    _ = bank.recall_all("222")
+    expect pulled(north) == [(boxes, 10, [0, 10])]
+  })
+}
+
+// Case 3
+test "a report answers for later recalls, but not for later shipments" with scenarios {
+  with_recalled_beans(bank => {
+    Bank { admin, north, north_id, boxes, .. } = bank
+    bank.report_all_of_north()
+    second = bank.recall_all("111")
+    expect withdraw(admin, bank.recall).status() == 200
+    expect pulled(north).is_empty()
+
+    expect withdraw(admin, second).status() == 200
+    expect ship(admin, north_id, [(boxes, 2)]).status() == 201
+    _ = bank.recall_all("111")
+    expect pulled(north) == [(boxes, 12, [2])]
+  })
+}
+
+// Case 5
+test "a return finishes the boxes that weren't reported" with scenarios {
+  with_recalled_beans(bank => {
+    Bank { admin, north, north_id, south_id, cans, boxes, .. } = bank
+    expect report(north, [destroyed(boxes, cans, 6)]).status() == 201
+    expect is_too_many(take_back(admin, north_id, [(boxes, 5)]))
+    expect is_too_many(take_back(admin, south_id, [(cans, 1)]))
+    once = admin.with_header("idempotency-key", "k")
+    for _ in 0..2 {
+      expect take_back(once, north_id, [(boxes, 4)]).status() == 201
+    }
+
+    stock = admin.get("/stock/{boxes}")
+    expect (stock.int_at("on_hand"), stock.int_at("shipped")) == (10, 10)
+    expect ship(admin, north_id, [(boxes, 1)]).text_at("error") == "quarantined"
+    expect bank.swept() == [65, 35, 0]
+    expect (bank.sweep().int_at("shipments.size"), bank.sweep().int_at("returns.size")) == (3, 1)
+    expect pulled(north) == [(cans, 5, [5])]
+    expect north.get("/pull-list?all=true").int_at("items.0.returned") == 4
+  })
+}
+
+// Case 6
+test "a pantry cancels what a coordinator reported for it, and it's listed again" with scenarios {
+  with_recalled_beans(bank => {
+    Bank { admin, north, south, south_id, cans, boxes, .. } = bank
+    id = report(admin, [handed_out(boxes, cans, 4)], "/pantries/{south_id}/reports").text_at("id")
+    expect pulled(south).is_empty()
+    list = south.get("/reports")
+    expect list.int_at("reports.size") == 1 and list.text_at("reports.0.id") == id
+    expect list.text_at("reports.0.by") == "admin"
+    expect north.get("/reports").int_at("reports.size") == 0
+
+    expect cancel(north, id).status() == 404
+    for _ in 0..2 { expect cancel(south, id).status() == 200 }
+    expect south.get("/reports").json_at("reports.0.cancelled") == "true"
+    expect pulled(south) == [(boxes, 4, [4])]
+    expect take_back(admin, south_id, [(boxes, 4)]).status() == 201
+  })
+}

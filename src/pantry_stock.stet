@@ -1,6 +1,6 @@
 // What a pantry was sent, and how much of that it still has to answer for.
 import error
-import ./state { Answers, Deliveries, State }
+import ./state { Answers, Deliveries, Outcome, State }
 
 pub spec fn packages_in(deliveries: Deliveries, pantry: Str, stock: Str) -> Int {
   deliveries.entries()
@@ -13,6 +13,22 @@ pub spec fn sent(state: State, pantry: Str, stock: Str) -> Int {
 
 pub spec fn returned(state: State, pantry: Str, stock: Str) -> Int {
   state.answers.row((pantry, stock))?.returned else 0
+}
+
+pub spec fn reported(state: State, pantry: Str, stock: Str, receipt: Str, outcome: Outcome) -> Int {
+  answers = state.answers.row((pantry, stock)) else return 0
+  counts = answers.reported.get(receipt) else return 0
+  match outcome {
+    :destroyed => counts.destroyed
+    :handed_out => counts.handed_out
+  }
+}
+
+pub spec fn outstanding(state: State, pantry: Str, stock: Str, receipt: Str) -> Int {
+  sent(state, pantry, stock)
+    - returned(state, pantry, stock)
+    - reported(state, pantry, stock, receipt, :destroyed)
+    - reported(state, pantry, stock, receipt, :handed_out)
 }
 
 pub fn answers_for(state: State, pantry: Str, stock: Str) -> Answers {

@@ -3,12 +3,12 @@ part of pull_list
 
 type Outcome = replied(PullList) | refused(error.Error)
 
-fn outcome(state: State, caller: Str) -> Outcome {
-  :replied(own_pull_list(state, caller) catch refusal { return :refused(refusal) })
+fn outcome(state: State, caller: Str, all: Bool) -> Outcome {
+  :replied(own_pull_list(state, caller, all) catch refusal { return :refused(refusal) })
 }
 
-// The two may differ in other pantries and their shipments, in repackings and discards, and in
-// every count of stock.
+// The two may differ in other pantries and their shipments, returns and reports, in repackings and
+// discards, and in every count of stock.
 spec fn look_alike(a: State, b: State, pantry: Str) -> Bool {
   identical(a.receipts, b.receipts)
     and identical(a.recalls, b.recalls)
@@ -17,18 +17,21 @@ spec fn look_alike(a: State, b: State, pantry: Str) -> Bool {
     and (every key: DeliveryKey {
       if key.0 == pantry { identical(a.deliveries.row(key), b.deliveries.row(key)) }
     })
+    and (every stock: Text {
+      identical(a.answers.row((pantry, stock)), b.answers.row((pantry, stock)))
+    })
     and every id: Text {
       identical(a.batches.row(id)?.name, b.batches.row(id)?.name)
         and identical(a.batches.row(id)?.contents, b.batches.row(id)?.contents)
     }
 }
 
-pub fn other_pantries_change_no_reply(a: State, b: State, caller: Str) -> ProofOnly<Bool>
+pub fn other_pantries_change_no_reply(a: State, b: State, caller: Str, all: Bool) -> ProofOnly<Bool>
     fails nothing {
   proved require look_alike(a, b, caller)
   claim result
 
-  (first, second) = (outcome(a, caller), outcome(b, caller))
+  (first, second) = (outcome(a, caller, all), outcome(b, caller, all))
   proof same_parcels(a, b, caller)
   proof_only(identical(first, second))
 }
@@ -37,6 +40,7 @@ pub fn other_pantries_change_no_reply(a: State, b: State, caller: Str) -> ProofO
 pub fn shipping_to_another_changes_no_reply(
   state: State,
   caller: Str,
+  all: Bool,
   other: Str,
   id: Str,
   items: [Portion],
@@ -49,7 +53,7 @@ pub fn shipping_to_another_changes_no_reply(
 
   // allow(lost-edit): it's only compared with the original
   ledger.ship(edit after, id, other, items, at) catch _ {}
-  other_pantries_change_no_reply(state, after, caller)
+  other_pantries_change_no_reply(state, after, caller, all)
 }
 
 proof fn same_rows(a: State, b: State, pantry: Str) {

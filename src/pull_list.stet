@@ -8,8 +8,9 @@ import server/verbs { Verbs }
 import ./ledger
 import ./matching { Label, Verdict, worse }
 import ./paging
+import ./pantry_stock { outstanding, reported, returned }
 import ./quarantine { Holds, is_quarantined, verdict_in_force }
-import ./state { Batch, database, Delivery, DeliveryKey, Portion, State }
+import ./state { Answers, Batch, database, Delivery, DeliveryKey, Portion, Reported, State }
 
 pub fn add_routes(edit router: http.Router<Text>) {
   router.with(paging.unpaged, group => {
@@ -18,55 +19,72 @@ pub fn add_routes(edit router: http.Router<Text>) {
   })
 }
 
-fn show_own(caller: SignedIn<Text>, request: Request) -> Response {
-  claim before own_pull_list(_, id) { id == caller.id }
-  claim before pull_list(_, id) { id == caller.id }
+// `all` also lists the items in which nothing recalled is outstanding.
+data Wanted is http.Query { all: Bool = false }
 
-  database.read(request, state => http.json_of(200, own_pull_list(state, caller.id)))
+fn show_own(caller: SignedIn<Text>, request: Request, wanted: Wanted) -> Response {
+  claim before own_pull_list(_, id, _) { id == caller.id }
+  claim before pull_list(_, id, _) { id == caller.id }
+
+  database.read(request, state => http.json_of(200, own_pull_list(state, caller.id, wanted.all)))
 }
 
 // privacy.stet proves that this reveals nothing about another pantry, so put new logic here and not
 // in the handler.
-fn own_pull_list(state: State, caller: Str) -> PullList {
+fn own_pull_list(state: State, caller: Str, all: Bool) -> PullList {
   claim fails == (state.pantries.row(caller) is none)
-  claim if succeeds { identical(result, pull_list(state, caller)) }
+  claim if succeeds { identical(result, pull_list(state, caller, all)) }
 
   if not state.pantries.has(caller) { fail error.forbidden("only a pantry has a pull list") }
-  pull_list(state, caller)
+  pull_list(state, caller, all)
 }
 
-fn show_any(_: Staff<Text>, request: Request, id: Str) -> Response {
-  database.read(request, state => http.json_of(200, pull_list(state, id)))
+fn show_any(_: Staff<Text>, request: Request, id: Str, wanted: Wanted) -> Response {
+  database.read(request, state => http.json_of(200, pull_list(state, id, wanted.all)))
 }
 
 // It isn't sent in pages, since a pantry that read only the first would leave food on its shelves.
 pub data PullList is Json { pantry: Text, items: List<Item> }
 
-// `quantity` is how many packages of this stock the pantry was sent in all.
+// `quantity` is how many packages of this stock the pantry was sent in all, counting those that
+// it `returned`.
 pub data Item {
   stock: Text,
   name: Text,
   quantity: Int,
+  returned: Int,
   verdict: Verdict,
   look_for: List<Recalled>,
   shipments: List<Shipped>,
 }
 
-// `units` is how many are in each package.
-pub data Recalled { name: Text, label: Label, units: Int, verdict: Verdict, recalls: List<Notice> }
+// `units` is how many are in each package. The other counts are of packages.
+pub data Recalled {
+  receipt: Text,
+  name: Text,
+  label: Label,
+  units: Int,
+  verdict: Verdict,
+  recalls: List<Notice>,
+  destroyed: Int,
+  handed_out: Int,
+  outstanding: Int,
+}
+
 pub data Notice { id: Text, title: Text }
 pub data Shipped { id: Text, at: Moment, quantity: Int }
 
-pub fn pull_list(state: State, pantry_id: Str) -> PullList {
+pub fn pull_list(state: State, pantry_id: Str, all: Bool) -> PullList {
   claim fails == (state.pantries.row(pantry_id) is none)
 
-  // Whatever the pantry was sent that's recalled is on its list.
+  // Whatever the pantry was sent that's recalled is on its list, until it's reported or returned.
   claim if succeeds {
     every key: DeliveryKey {
       if key.0 == pantry_id
           and state.deliveries.row(key) is some(delivery)
           and is_quarantined(state, delivery.batch) {
-        result.items.count(item => item.stock == delivery.batch) == 1
+        result.items.count(item => item.stock == delivery.batch)
+          == if all or is_unfinished(state, pantry_id, delivery.batch) { 1 } else { 0 }
       }
     }
   }
@@ -81,20 +99,49 @@ pub fn pull_list(state: State, pantry_id: Str) -> PullList {
   }
 
   claim if succeeds {
-    every item in result.items { item.says_what_to_look_for(state) }
+    every item in result.items {
+      item.says_what_to_look_for(state) and item.has_counts_of(state, pantry_id)
+    }
   }
 
   pantry = error.found(state.pantries.get(pantry_id))
   parcels = recalled_parcels(state, pantry_id)
-  PullList { pantry: pantry.name, items: describe_all(state, parcels) }
+  var items = describe_all(state, parcels)
+  items.retain(item => all or item.is_unfinished())
+  PullList { pantry: pantry.name, items }
+}
+
+// ## What's outstanding
+
+spec fn is_unfinished(state: State, pantry: Str, stock: Str) -> Bool {
+  batch = state.batches.row(stock) else return false
+  any id, _ in batch.contents {
+    quarantine.is_receipt_recalled(state, id) and outstanding(state, pantry, stock, id) > 0
+  }
+}
+
+fn Item.is_unfinished(self) -> Bool { @look_for.any(each => each.outstanding > 0) }
+
+spec fn Item.has_counts_of(self, state: State, pantry: Str) -> Bool {
+  @returned == returned(state, pantry, @stock) and every each in @look_for {
+    each.destroyed == reported(state, pantry, @stock, each.receipt, :destroyed)
+      and each.handed_out == reported(state, pantry, @stock, each.receipt, :handed_out)
+      and each.outstanding == outstanding(state, pantry, @stock, each.receipt)
+  }
 }
 
 // ## What the pantry was sent
 
 type DeliveryRow = (DeliveryKey, Delivery)
 
-// All that a pantry was sent of one batch.
-data Parcel { stock: Text, name: Text, contents: Map<Text, Size>, shipments: List<Shipped> }
+// All that a pantry was sent of one batch, and what it has answered for.
+data Parcel {
+  stock: Text,
+  name: Text,
+  contents: Map<Text, Size>,
+  shipments: List<Shipped>,
+  answers: Answers,
+}
 
 spec fn own_rows(state: State, pantry: Str) -> [DeliveryRow] {
   state.deliveries.entries().filter(row => row.0.0 == pantry)
@@ -146,6 +193,7 @@ fn recalled_parcels(state: State, pantry: Str) -> List<Parcel> {
       and state.batches.row(parcel.stock)?.name == parcel.name
       and identical(state.batches.row(parcel.stock)?.contents, some(parcel.contents))
       and are_shipments_of(parcel.shipments, state, pantry, parcel.stock)
+      and identical(parcel.answers, state.answers.row((pantry, parcel.stock)) else Answers {})
   }
 
   by_batch = recalled_deliveries(state, pantry).group_by(row => row.1.batch)
@@ -159,14 +207,14 @@ fn recalled_parcels(state: State, pantry: Str) -> List<Parcel> {
     if is_quarantined(state, row.1.batch) { by_batch.has(row.1.batch) }
   }
 
-  parcels = by_batch.map((id, rows) => parcel(state, id, rows))
+  parcels = by_batch.map((id, rows) => parcel(state, pantry, id, rows))
   prove parcels.map(parcel => parcel.stock) == by_batch.keys()
   prove every id, _ in by_batch { by_batch.keys().count_of(id) == 1 }
   prove every id, _ in by_batch { parcels.count(parcel => parcel.stock == id) == 1 }
   parcels
 }
 
-fn parcel(state: State, stock: Str, rows: [DeliveryRow]) -> Parcel {
+fn parcel(state: State, pantry: Str, stock: Str, rows: [DeliveryRow]) -> Parcel {
   Batch { name, contents, .. } = state.batch(stock)
   shipments = rows.map(((key, delivery)) => Shipped {
     id: key.1,
@@ -174,7 +222,8 @@ fn parcel(state: State, stock: Str, rows: [DeliveryRow]) -> Parcel {
     quantity: delivery.quantity,
   })
 
-  Parcel { stock, name, contents, shipments }
+  answers = pantry_stock.answers_for(state, pantry, stock)
+  Parcel { stock, name, contents, shipments, answers }
 }
 
 // ## What's recalled in it
@@ -200,7 +249,7 @@ spec fn Item.describes(self, contents: Map<Text, Size>, state: State) -> Bool {
 
 spec fn Recalled.describes(self, id: Str, units: Int, state: State) -> Bool {
   receipt = state.receipts.row(id) else return false
-  @name == receipt.name
+  (@receipt, @name) == (id, receipt.name)
     and identical(@label, receipt.label)
     and @units == units
     and @verdict is not :clear
@@ -248,43 +297,67 @@ spec fn Item.is_made_from(self, parcel: Parcel, state: State) -> Bool {
     and @shipments == parcel.shipments
     and @quantity == parcel.shipments.sum(shipped => shipped.quantity)
     and @describes(parcel.contents, state)
+    and @returned == parcel.answers.returned
+    and every each in @look_for { each.has_counts_in(parcel.answers, @quantity) }
+}
+
+spec fn Recalled.has_counts_in(self, answers: Answers, sent: Int) -> Bool {
+  counts = answers.reported.get(@receipt) else Reported {}
+  (@destroyed, @handed_out) == (counts.destroyed, counts.handed_out)
+    and @outstanding == sent - answers.returned - @destroyed - @handed_out
 }
 
 fn describe(state: State, holds: Holds, parcel: Parcel) -> Item {
   proved require every id, _ in parcel.contents { quarantine.has_holds_on(holds, state, id) }
   claim result.is_made_from(parcel, state)
 
+  quantity = parcel.shipments.sum(shipped => shipped.quantity)
   var look_for = List<Recalled>()
   for id, units in parcel.contents {
-    if holds.get(id) is some(verdicts) { look_for.push(recalled(state, id, units, verdicts)) }
+    if holds.get(id) is some(verdicts) {
+      look_for.push(recalled(state, id, units, verdicts, parcel.answers, quantity))
+    }
   }
 
   Item {
     stock: parcel.stock,
     name: parcel.name,
-    quantity: parcel.shipments.sum(shipped => shipped.quantity),
+    quantity,
+    returned: parcel.answers.returned,
     verdict: worst(look_for.map(each => each.verdict)),
     look_for,
     shipments: parcel.shipments,
   }
 }
 
-fn recalled(state: State, receipt_id: Str, units: Int, verdicts: Map<Text, Verdict>) -> Recalled {
+fn recalled(
+  state: State,
+  receipt_id: Str,
+  units: Int,
+  verdicts: Map<Text, Verdict>,
+  answers: Answers,
+  sent: Int,
+) -> Recalled {
   proved require quarantine.is_receipt_recalled(state, receipt_id)
   proved require quarantine.are_verdicts_in_force(verdicts, state, receipt_id)
-  claim result.describes(receipt_id, units, state)
+  claim result.describes(receipt_id, units, state) and result.has_counts_in(answers, sent)
 
   receipt = state.receipt(receipt_id)
   recalls = verdicts.map((id, _) => {
     Notice { id, title: state.recalls.get(id)?.title else panic("it's an accepted recall") }
   })
 
+  Reported { destroyed, handed_out } = answers.reported_of(receipt_id)
   Recalled {
+    receipt: receipt_id,
     name: receipt.name,
     label: receipt.label,
     units,
     verdict: worst(verdicts.values()),
     recalls,
+    destroyed,
+    handed_out,
+    outstanding: answers.outstanding(sent, receipt_id),
   }
 }
 

@@ -270,7 +270,7 @@ test "sweeps, quarantines and pull lists agree with a plain model" (steps: List<
 
   for at, recall in model.recalls { expect_same_sweep(model, sweep(state, id_of(at)), recall.1) }
   for place in [Place.north, Place.south] {
-    items = pull_list.pull_list(state, place.name).items
+    items = pull_list.pull_list(state, place.name, all: false).items
     expect items.map(item => (item.stock, item.quantity, Int(item.verdict))).sorted()
       == model.stock_in(place, model.in_force()).filter(each => each.2 > 0)
   }
