@@ -10,6 +10,7 @@ import server/http
 import server/members
 import server/saved_state
 import ./accounts
+import ./progress
 import ./pull_list
 import ./recalls
 import ./reports
@@ -20,6 +21,7 @@ import ./warehouse
 
 fn add_routes(edit router: http.Router<Text>) {
   accounts.add_routes(edit router)
+  progress.add_routes(edit router)
   pull_list.add_routes(edit router)
   recalls.add_routes(edit router)
   reports.add_routes(edit router)

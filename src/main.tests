@@ -952,6 +952,7 @@ test "a report is refused whole, and doesn't say why its food wasn't found" with
     for size in [0, 201] { expect report(north, List.filled(size, one)).status() == 400 }
     expect report(north, [one], "/pantries/{south_id}/reports").status() == 403
     expect north.get("/pantries/{south_id}/reports").status() == 403
+    expect north.get("/recalls/{bank.recall}/progress").status() == 403
     expect report(admin, [one]).status() == 403 and admin.get("/reports").status() == 403
 
     expect north.get("/reports").int_at("reports.size") == 0
@@ -1003,6 +1004,24 @@ fn pulled(by: TestClient, path: Str = "/pull-list") -> List<(Text, Int, List<Int
   })
 }
 
+fn Bank.progress(self, recall: Str? = none) -> Reply {
+  @admin.get("/recalls/{recall else @recall}/progress")
+}
+
+// The units sent, returned, destroyed, handed out and outstanding.
+fn counts_at(progress: Reply, path: Str) -> List<Int> {
+  names = ["sent", "returned", "destroyed", "handed_out", "outstanding"]
+  names.map(name => progress.int_at("{path}.{name}"))
+}
+
+fn by_pantry(progress: Reply) -> List<(Text, List<Int>)> {
+  List.filled_by(progress.int_at("pantries.size"), at => {
+    (progress.text_at("pantries.{at}.pantry_name"), counts_at(progress, "pantries.{at}"))
+  })
+}
+
+fn is_complete(progress: Reply) -> Bool { progress.json_at("complete") == "true" }
+
 fn Bank.report_all_of_north(self) {
   answers: List<Answer> = [destroyed(@boxes, @cans, 10), handed_out(@cans, @cans, 5)]
   expect report(@north, answers).status() == 201
@@ -1023,6 +1042,12 @@ test "a report lowers what's outstanding, and changes no count of stock" with sc
     expect list.text_at("items.0.look_for.0.receipt") == cans
     expect list.int_at("items.0.look_for.0.destroyed") == 6
     expect list.int_at("items.0.look_for.0.handed_out") == 3
+
+    progress = bank.progress()
+    expect by_pantry(progress) == [("south", [12, 0, 0, 0, 12]), ("north", [35, 0, 18, 9, 8])]
+    expect progress.text_at("pantries.0.pantry") == bank.south_id
+    expect counts_at(progress, "totals") == [47, 0, 18, 9, 20]
+    expect progress.int_at("on_hand") == 53 and not is_complete(progress)
     expect bank.sweep().body == sweep
   })
 }
@@ -1037,8 +1062,11 @@ test "a finished box is listed again when other food in it is recalled" with sce
       expect pulled(by, "{path}?all=true") == [(boxes, 10, [0]), (cans, 5, [0])]
     }
 
-    _ = bank.recall_all("222")
+    of_rice = bank.recall_all("222")
     expect pulled(north) == [(boxes, 10, [0, 10])]
+    expect by_pantry(bank.progress(of_rice))
+      == [("north", [20, 0, 0, 0, 20]), ("south", [8, 0, 0, 0, 8])]
+    expect by_pantry(bank.progress())[1] == ("north", [35, 0, 30, 5, 0])
   })
 }
 
@@ -1050,6 +1078,7 @@ test "a report answers for later recalls, but not for later shipments" with scen
     second = bank.recall_all("111")
     expect withdraw(admin, bank.recall).status() == 200
     expect pulled(north).is_empty()
+    expect by_pantry(bank.progress(second))[1] == ("north", [35, 0, 30, 5, 0])
 
     expect withdraw(admin, second).status() == 200
     expect ship(admin, north_id, [(boxes, 2)]).status() == 201
@@ -1096,5 +1125,44 @@ test "a pantry cancels what a coordinator reported for it, and it's listed again
     expect south.get("/reports").json_at("reports.0.cancelled") == "true"
     expect pulled(south) == [(boxes, 4, [4])]
     expect take_back(admin, south_id, [(boxes, 4)]).status() == 201
+  })
+}
+
+// Case 7
+test "a recall is complete while it's accepted and nothing is outstanding or on hand"
+    with scenarios {
+  with_recalled_beans(bank => {
+    Bank { admin, south, north_id, cans, boxes, .. } = bank
+    expect take_back(admin, north_id, [(boxes, 10), (cans, 5)]).status() == 201
+    expect report(south, [handed_out(boxes, cans, 4)]).status() == 201
+    progress = bank.progress()
+    expect by_pantry(progress) == [("north", [35, 35, 0, 0, 0]), ("south", [12, 0, 0, 12, 0])]
+    expect counts_at(progress, "totals") == [47, 35, 0, 12, 0]
+    expect progress.int_at("on_hand") == 88 and not is_complete(progress)
+
+    expect discard(admin, boxes, 16).status() == 201 and discard(admin, cans, 40).status() == 201
+    expect is_complete(bank.progress())
+    power_loss()
+    start([])
+    expect is_complete(bank.progress()) and bank.swept() == [0, 12, 88]
+    expect not is_complete(bank.progress(upload(admin, some_beans)))  // It's a draft.
+
+    late = `{"name":"Beans","product":"111","lot":"A160","quantity":7}`
+    id = admin.post("/receipts", late).text_at("id")
+    expect not is_complete(bank.progress())
+    expect discard(admin, id, 7).status() == 201 and is_complete(bank.progress())
+    expect withdraw(admin, bank.recall).status() == 200 and not is_complete(bank.progress())
+    expect bank.progress("nothing").status() == 404
+  })
+}
+
+test "progress breaks a tie by name, and leaves out a pantry that was sent only clear food"
+    with scenarios {
+  with_recalled_beans(bank => {
+    Bank { admin, bags, boxes, .. } = bank
+    expect withdraw(admin, bank.recall).status() == 200
+    expect ship(admin, add_account(admin, "pantries", "east"), [(boxes, 4)]).status() == 201
+    expect ship(admin, add_account(admin, "pantries", "west"), [(bags, 4)]).status() == 201
+    expect by_pantry(bank.progress()).map(each => each.0) == ["north", "east", "south"]
   })
 }
