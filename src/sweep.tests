@@ -4,8 +4,10 @@ import error
 import time { Date }
 import ./codes { LotCode, ProductCode }
 import ./ledger
+import ./progress
 import ./pull_list
-import ./state { Discard, Pantry, Portion, Recall, Status }
+import ./reports
+import ./state { Discard, Pantry, Portion, Recall, Report, ReportItem, Status }
 
 type Small = Int where 0 <= it <= 2
 type Count = Int where 1 <= it <= 3
@@ -16,7 +18,10 @@ type Lots = all | between(Stamp, Stamp) | from(Stamp) | up_to(Stamp)
 data Tin { is_beans: Bool, lot: Stamp?, day: Small? }
 data Notice { is_beans: Bool, lots: Lots, days: (Small, Small)? }
 
-// A u8 picks one of the batches or recalls that there are.
+// The u8s pick one of the batches that the pantry was sent, and one of the units in its packages.
+data Answer { stock: u8, food: u8, count: Count, is_destroyed: Bool }
+
+// A u8 picks one of the batches, recalls or reports that there are. A Bool picks north or south.
 type Step =
   | receive(Tin)
   | repack(Count, (u8, Count), (u8, Count))
@@ -26,6 +31,9 @@ type Step =
   | upload(Notice, Notice)
   | accept(u8)
   | withdraw(u8)
+  | take_back(u8, Count, Bool)
+  | report(Answer, Answer?, Bool)
+  | cancel(u8)
 
 const tins_in_a_receipt = 30
 
@@ -33,14 +41,25 @@ const tins_in_a_receipt = 30
 
 type Place = warehouse | north | south | bin
 
+fn pantry_at(is_north: Bool) -> Place {
+  if is_north { :north } else { :south }
+}
+
 // `tins` has the position in `Model.receipts` of each unit inside.
 data Package { batch: Int, tins: List<Int>, place: Place = :warehouse }
+
+// One package in a report.
+data Mark { report: Int, place: Place, batch: Int, tin: Int, is_destroyed: Bool }
 
 data Model {
   receipts: List<(Int, Tin)> = [],  // with the batch that has its loose units
   packages: List<Package> = [],
   batch_count: Int = 0,
   recalls: List<(Status, List<Notice>)> = [],
+  sent: List<Package> = [],      // a copy of each package as it was shipped
+  returned: List<Package> = [],  // and as it was just before it came back
+  marks: List<Mark> = [],
+  report_count: Int = 0,
 }
 
 fn is_within(value: Small, range: (Small, Small)?) -> Bool {
@@ -87,9 +106,47 @@ fn Model.send(edit self, batch: Int, count: Int, place: Place) -> Bool {
   for _ in 0..count {
     package = @pick(batch, place is not :bin) else return false
     @packages.push(Package { ..package, place })
+    @sent.push(Package { ..package, place })
   }
 
   true
+}
+
+fn Model.pick_sent(self, place: Place, pick: u8) -> Package? {
+  sent = @sent.filter(each => each.place == place)
+  if sent.is_empty() { none } else { sent[pick % sent.size] }
+}
+
+fn count_like(packages: [Package], package: Package) -> Int {
+  packages.count(each => each == package)
+}
+
+fn Model.marks_on(self, package: Package, tin: Int) -> List<Mark> {
+  @marks.filter(mark => (mark.place, mark.batch, mark.tin) == (package.place, package.batch, tin))
+}
+
+fn Model.outstanding(self, package: Package, tin: Int) -> Int {
+  count_like(@packages, package) - @marks_on(package, tin).size
+}
+
+fn Model.answer(edit self, answer: Answer, place: Place) -> Bool {
+  package = @pick_sent(place, answer.stock) else return false
+  tin = package.tins[answer.food % package.tins.size]
+  if @risk_of([tin], @in_force()) == 0 or @outstanding(package, tin) < answer.count { return false }
+  mark = Mark {
+    report: @report_count,
+    place,
+    batch: package.batch,
+    tin,
+    is_destroyed: answer.is_destroyed,
+  }
+
+  @marks.grow_by(answer.count, mark)
+  true
+}
+
+fn both(first: Answer, second: Answer?) -> List<Answer> {
+  if second is some(answer) { [first, answer] } else { [first] }
 }
 
 // Returns false if the step is refused, and the caller then throws the model away.
@@ -121,8 +178,7 @@ fn Model.apply(edit self, step: Step) -> Bool {
         @packages.push(Package { batch: @receipts[at].0, tins: [at] })
       }
     }
-    :ship(pick, count, is_north) =>
-      return @send(pick % @batch_count, count, if is_north { :north } else { :south })
+    :ship(pick, count, is_north) => return @send(pick % @batch_count, count, pantry_at(is_north))
     :discard(pick, count) => return @send(pick % @batch_count, count, :bin)
     :upload(a, b) => @recalls.push((:draft, [a, b]))
     :accept(pick) => {
@@ -130,6 +186,24 @@ fn Model.apply(edit self, step: Step) -> Bool {
       @recalls[pick % @recalls.size].0 = :accepted
     }
     :withdraw(pick) => @recalls[pick % @recalls.size].0 = :withdrawn
+    :take_back(pick, count, is_north) => for _ in 0..count {
+      package = @pick_sent(pantry_at(is_north), pick) else return false
+      if package.tins.any(tin => @outstanding(package, tin) == 0) { return false }
+      @packages[@packages.find(package) else panic("it's outstanding")].place = :warehouse
+      @returned.push(package)
+    }
+    :report(first, second, is_north) => {
+      for answer in both(first, second) {
+        if not @answer(answer, pantry_at(is_north)) { return false }
+      }
+
+      @report_count += 1
+    }
+    :cancel(pick) => {
+      if @report_count == 0 { return false }
+      cancelled = pick % @report_count
+      @marks.retain(mark => mark.report != cancelled)
+    }
   }
 
   true
@@ -165,7 +239,19 @@ fn line(notice: Notice) -> Line {
   }
 }
 
-fn apply(edit state: State, step: Step) fails error.Error {
+// The service's ids for what an answer picks. It's the first receipt if nothing was sent.
+fn report_item(model: Model, answer: Answer, place: Place) -> ReportItem {
+  package = model.pick_sent(place, answer.stock) else Package { batch: 0, tins: [0] }
+  ReportItem {
+    stock: id_of(package.batch),
+    receipt: id_of(model.receipts[package.tins[answer.food % package.tins.size]].0),
+    outcome: if answer.is_destroyed { :destroyed } else { :handed_out },
+    quantity: answer.count,
+  }
+}
+
+// The model only says what a step picks.
+fn apply(edit state: State, model: Model, step: Step) fails error.Error {
   (batches, uploads, at) = (state.batches.size(), state.recalls.size(), Moment.epoch())
   match step {
     :receive(tin) => {
@@ -201,14 +287,35 @@ fn apply(edit state: State, step: Step) fails error.Error {
     }
     :accept(pick) => _ = quarantine.accept(edit state, id_of(pick % uploads), at)
     :withdraw(pick) => _ = quarantine.withdraw(edit state, id_of(pick % uploads), at)
+    :take_back(pick, quantity, is_north) => {
+      place = pantry_at(is_north)
+      items = [Portion { batch: id_of(model.pick_sent(place, pick)?.batch else 0), quantity }]
+      ledger.take_back(edit state, id_of(state.returns.size()), place.name, items, at)
+    }
+    :report(first, second, is_north) => {
+      place = pantry_at(is_north)
+      items = both(first, second).map(answer => report_item(model, answer, place))
+      report = Report { pantry: place.name, items, by: "ann", at }
+      reports.save(edit state, id_of(state.reports.size()), report)
+    }
+    :cancel(pick) => _ = reports.cancel(edit state, id_of(pick % max(state.reports.size(), 1)))
   }
 }
 
 // ## Comparing them
 
-// Each batch that has packages in this place, with how many and their risk.
 fn Model.stock_in(self, place: Place, notices: [Notice]) -> List<(Text, Int, Int)> {
-  groups = @packages.filter(each => each.place == place).group_by(each => each.batch)
+  @stock_among(@packages, place, notices)
+}
+
+// Each batch that has some of these packages in this place, with how many and their risk.
+fn Model.stock_among(
+  self,
+  packages: [Package],
+  place: Place,
+  notices: [Notice],
+) -> List<(Text, Int, Int)> {
+  groups = packages.filter(each => each.place == place).group_by(each => each.batch)
   groups.map((batch, all) => (id_of(batch), Int(all.size), @risk_of(all[0].tins, notices))).sorted()
 }
 
@@ -240,8 +347,89 @@ fn expect_same_sweep(model: Model, found: Sweep, notices: [Notice]) {
   for place in [Place.north, Place.south] {
     sent = found.shipments.filter(each => each.pantry == place.name).group_by(each => each.stock)
     expect sent.map((id, all) => (id, all.sum(each => each.quantity), Int(all[0].verdict))).sorted()
-      == model.stock_in(place, notices).filter(each => each.2 > 0)
+      == model.stock_among(model.sent, place, notices).filter(each => each.2 > 0)
+
+    back = found.returns.filter(each => each.pantry == place.name).group_by(each => each.stock)
+    expect back.map((id, all) => (id, all.sum(each => each.quantity), Int(all[0].verdict))).sorted()
+      == model.stock_among(model.returned, place, notices).filter(each => each.2 > 0)
   }
+}
+
+// The packages like this one that were sent, returned, destroyed and handed out, and the rest.
+fn Model.counts(self, package: Package, tin: Int) -> List<Int> {
+  marks = @marks_on(package, tin)
+  [
+    count_like(@sent, package),
+    count_like(@returned, package),
+    marks.count(mark => mark.is_destroyed),
+    marks.count(mark => not mark.is_destroyed),
+    @outstanding(package, tin),
+  ]
+}
+
+// One package of each batch that the pantry was sent, paired with each unit in it that's at risk.
+fn Model.at_risk(self, place: Place, notices: [Notice]) -> List<(Package, Int)> {
+  var kinds = List<Package>()
+  for package in @sent.filter(each => each.place == place) { kinds.push_unique(package) }
+  kinds.flat_map(package => {
+    package.tins.filter(tin => @risk_of([tin], notices) > 0).map(tin => (package, tin))
+  })
+}
+
+fn expect_same_pull_list(model: Model, state: State, place: Place) {
+  items = pull_list.pull_list(state, place.name, all: true).items
+  expect items.map(item => (item.stock, item.quantity, Int(item.verdict))).sorted()
+    == model.stock_among(model.sent, place, model.in_force()).filter(each => each.2 > 0)
+
+  var foods = model.at_risk(place, model.in_force())
+    .map(
+      ((package, tin)) => (
+        id_of(package.batch),
+        id_of(model.receipts[tin].0),
+        model.counts(package, tin),
+      )
+    )
+    .sorted()
+  foods.dedup()
+  listed = items.flat_map(item => item.look_for.map(food => {
+    counts: List<Int> = [
+      item.quantity,
+      item.returned,
+      food.destroyed,
+      food.handed_out,
+      food.outstanding,
+    ]
+    (item.stock, food.receipt, counts)
+  }))
+
+  expect listed.sorted() == foods
+  expect pull_list.pull_list(state, place.name, all: false).items
+    == items.filter(item => foods.any(food => food.0 == item.stock and food.2[4] > 0))
+}
+
+fn added(rows: [List<Int>]) -> List<Int> { List.filled_by(5, at => rows.sum(row => row[at])) }
+
+fn expect_same_progress(model: Model, found: progress.Progress, status: Status, notices: [Notice]) {
+  var pantries = [Place.north, Place.south]
+    .map(
+      place => (
+        place.name,
+        added(model.at_risk(place, notices).map(((package, tin)) => model.counts(package, tin))),
+      )
+    )
+    .filter(each => each.1[0] > 0)
+  pantries.sort_by(each => -each.1[4])
+  expect found.pantries.size == pantries.size
+  for at, each in found.pantries {
+    expect each.pantry_name == pantries[at].0
+    expect [each.sent, each.returned, each.destroyed, each.handed_out, each.outstanding]
+      == pantries[at].1
+  }
+
+  progress.Counts { sent, returned, destroyed, handed_out, outstanding } = found.totals
+  expect [sent, returned, destroyed, handed_out, outstanding] == added(pantries.map(each => each.1))
+  expect found.on_hand == model.units(notices, 1).on_hand + model.units(notices, 2).on_hand
+  expect found.complete == (status is :accepted and outstanding == 0 and found.on_hand == 0)
 }
 
 // These come first, so that a step always has something to pick.
@@ -255,12 +443,12 @@ const opening: [Step] = [
   ),
 ]
 
-test "sweeps, quarantines and pull lists agree with a plain model" (steps: List<Step>) {
+fn expect_agreement(steps: [Step]) {
   var model = Model {}, state = State {}
   for name in ["north", "south"] { state.pantries.insert(name, Pantry { name }) }
-  for step in opening + steps {
+  for step in steps {
     var next_model = copy model, next_state = copy state, is_done = true
-    apply(edit next_state, step) catch _ { is_done = false }
+    apply(edit next_state, model, step) catch _ { is_done = false }
     expect next_model.apply(step) == is_done
     if is_done {
       model = next_model
@@ -268,10 +456,28 @@ test "sweeps, quarantines and pull lists agree with a plain model" (steps: List<
     }
   }
 
-  for at, recall in model.recalls { expect_same_sweep(model, sweep(state, id_of(at)), recall.1) }
-  for place in [Place.north, Place.south] {
-    items = pull_list.pull_list(state, place.name, all: false).items
-    expect items.map(item => (item.stock, item.quantity, Int(item.verdict))).sorted()
-      == model.stock_in(place, model.in_force()).filter(each => each.2 > 0)
+  for at, (status, notices) in model.recalls {
+    expect_same_sweep(model, sweep(state, id_of(at)), notices)
+    expect_same_progress(model, progress.progress(state, id_of(at)), status, notices)
   }
+
+  for place in [Place.north, Place.south] { expect_same_pull_list(model, state, place) }
+}
+
+test "sweeps, quarantines and pull lists agree with a plain model" (steps: List<Step>) {
+  expect_agreement(opening + steps)
+}
+
+// Few drawn runs would get as far as a report by themselves.
+const recalled_at_pantries: [Step] = [
+  :ship(2, 2, true),
+  :ship(2, 1, false),
+  :ship(0, 3, true),
+  :ship(1, 3, false),
+  :accept(0),
+  :report(Answer { stock: 0, food: 0, count: 1, is_destroyed: true }, none, true),
+]
+
+test "reports, returns and progress agree with a plain model" (steps: List<Step>) {
+  expect_agreement(opening + recalled_at_pantries + steps)
 }
