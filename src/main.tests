@@ -762,15 +762,15 @@ test "a recall's lots may start at all zeros, if they end at a lot of that patte
 const old_data: [(Str, [u8])] = embed "../test/old_data/"
 
 // The folder's own passwords were hashed outside the tests, so this adds the admin ann.
-fn with_old_data(scene: fn()) {
-  paths = old_data.map(file => "data/{file.0}")
-  files = List.filled_by(old_data.size, i => (paths[i][..], old_data[i].1))
+fn with_old_data(folder: [(Str, [u8])], scene: fn()) {
+  paths = folder.map(file => "data/{file.0}")
+  files = List.filled_by(folder.size, i => (paths[i][..], folder[i].1))
   new_admin: [Str] = ["ADMIN_NAME=ann", "ADMIN_PASSWORD=ann password"]
   scenarios.run(main, settings: new_admin, files: files, scene)
 }
 
 test "data that an older build saved still opens, and its recall now holds FEB01" with scenarios {
-  with_old_data(() => {
+  with_old_data(old_data, () => {
     ann = log_in("ann")
     north = ann.get("/pantries").text_at("pantries.0.id")
     stock = ann.get("/stock")
@@ -1164,5 +1164,32 @@ test "progress breaks a tie by name, and leaves out a pantry that was sent only 
     expect ship(admin, add_account(admin, "pantries", "east"), [(boxes, 4)]).status() == 201
     expect ship(admin, add_account(admin, "pantries", "west"), [(bags, 4)]).status() == 201
     expect by_pantry(bank.progress()).map(each => each.0) == ["north", "east", "south"]
+  })
+}
+
+// What `recall_beans` sets up, as commit 7bd7c0e saved it.
+const data_before_reports: [(Str, [u8])] = embed "../test/data_before_reports/"
+
+// Case 8
+test "food that an older build shipped can be returned, and shipped again" with scenarios {
+  with_old_data(data_before_reports, () => {
+    ann = log_in("ann")
+    (pantries, stock) = (ann.get("/pantries"), ann.get("/stock"))
+    (north, south) = (pantries.text_at("pantries.0.id"), pantries.text_at("pantries.1.id"))
+    (cans, boxes) = (stock.text_at("stock.0.id"), stock.text_at("stock.2.id"))
+    expect withdraw(ann, ann.get("/recalls").text_at("recalls.0.id")).status() == 200
+    expect take_back(ann, south, [(boxes, 4)]).status() == 201
+    expect ship(ann, north, [(boxes, 4)]).status() == 201
+    recall = accept(ann, upload(ann, `[{"product":"111"}]`)).text_at("id")
+
+    expect pulled(ann, "/pantries/{south}/pull-list").is_empty()
+    finished = "/pantries/{south}/pull-list?all=true"
+    expect pulled(ann, finished) == [(boxes, 4, [0])]
+    expect ann.get(finished).int_at("items.0.returned") == 4
+    expect pulled(ann, "/pantries/{north}/pull-list") == [(boxes, 14, [14]), (cans, 5, [5])]
+    expect by_pantry(ann.get("/recalls/{recall}/progress"))
+      == [("north", [47, 0, 0, 0, 47]), ("south", [12, 12, 0, 0, 0])]
+    expect ann.get("/recalls/{recall}/sweep").json_at("totals.affected")
+      == `{"received":100,"on_hand":53,"shipped":47,"discarded":0}`
   })
 }
