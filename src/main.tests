@@ -356,14 +356,17 @@ test "every kind of record reads the same after a power loss" with scenarios {
     _ = set_up_customer("north")
     recalls = admin.get("/recalls")
     expect recalls.int_at("recalls.size") == 2
+    pantry = admin.get("/pantries").text_at("pantries.0.id")
     var paths: List<Text> = [
       "/recalls",
       "/stock",
-      "/pantries/{admin.get("/pantries").text_at("pantries.0.id")}/pull-list",
+      "/pantries/{pantry}/pull-list",
+      "/pantries/{pantry}/pull-list?all=true",
+      "/pantries/{pantry}/reports",
     ]
     for at in 0..2 {
       id = recalls.text_at("recalls.{at}.id")
-      paths.extend(["/recalls/{id}", "/recalls/{id}/sweep"])
+      paths.extend(["/recalls/{id}", "/recalls/{id}/sweep", "/recalls/{id}/progress"])
     }
 
     before = paths.map(path => admin.get(path).body)
@@ -1191,5 +1194,77 @@ test "food that an older build shipped can be returned, and shipped again" with 
       == [("north", [47, 0, 0, 0, 47]), ("south", [12, 12, 0, 0, 0])]
     expect ann.get("/recalls/{recall}/sweep").json_at("totals.affected")
       == `{"received":100,"on_hand":53,"shipped":47,"discarded":0}`
+  })
+}
+
+test "when two reports and a return want the same boxes, only one gets them" with scenarios {
+  with_recalled_beans(bank => {
+    Bank { admin, north, north_id, cans, boxes, .. } = bank
+    statuses = simulate(only: [], () => tasks.map_index(3, i => match i {
+      0 => report(north, [destroyed(boxes, cans, 6)]).status()
+      1 => report(admin, [handed_out(boxes, cans, 6)], "/pantries/{north_id}/reports").status()
+      else => take_back(admin, north_id, [(boxes, 6)]).status()
+    }))
+
+    expect statuses.sorted() == [201, 409, 409]
+    expect pulled(north)[0] == (boxes, 10, [4])
+  })
+}
+
+test "a report that's cancelled twice at once, as a return arrives, is undone once" with scenarios {
+  with_recalled_beans(bank => {
+    Bank { admin, north, north_id, cans, boxes, .. } = bank
+    expect report(north, [destroyed(boxes, cans, 5)]).status() == 201
+    id = report(north, [destroyed(boxes, cans, 4)]).text_at("id")
+    statuses = simulate(only: [], () => tasks.map_index(3, i => match i {
+      0 => cancel(north, id).status()
+      1 => cancel(admin, id).status()
+      else => take_back(admin, north_id, [(boxes, 3)]).status()
+    }))
+
+    expect statuses == [200, 200, 201] or statuses == [200, 200, 409]
+    expect pulled(north)[0] == (boxes, 10, [if statuses[2] == 201 { 2 } else { 5 }])
+  })
+}
+
+fn Bank.answer_once(self, is_report: Bool) -> Reply {
+  if is_report {
+    report(@north.with_header("idempotency-key", "a"), [
+      destroyed(@boxes, @cans, 1),
+      handed_out(@boxes, @cans, 2),
+    ])
+  } else {
+    take_back(@admin.with_header("idempotency-key", "b"), @north_id, [(@boxes, 1), (@boxes, 1)])
+  }
+}
+
+test "whatever fails, a report or a return is kept, and a retry counts it once" with scenarios {
+  with_recalled_beans(bank => {
+    replies = simulate(() => tasks.map_index(2, i => bank.answer_once(i == 0)))
+    if replies[0].end is :status(201) {
+      expect bank.north.get("/reports").int_at("reports.size") == 1
+    }
+
+    if replies[1].end is :status(201) { expect bank.swept() == [59, 41, 0] }
+
+    for is_report in [true, false] { expect bank.answer_once(is_report).status() == 201 }
+    expect by_pantry(bank.progress())[0] == ("north", [35, 6, 3, 6, 20])
+  })
+}
+
+test "a pantry can't tell what another reported, cancelled or returned" with scenarios {
+  secret = each(0..3)
+  two_worlds.run(with_server, worlds => {
+    Bank { admin, north, south, south_id, cans, boxes, .. } = recall_beans()
+    earlier = report(south, [handed_out(boxes, cans, 1)]).text_at("id")
+    hidden = worlds.secretly(owner: south, outsiders: [north, anonymous()], () => match secret {
+      0 => report(south, [destroyed(boxes, cans, 3)])
+      1 => cancel(south, earlier)
+      else => take_back(admin, south_id, [(boxes, 3)])
+    })
+
+    expect cancel(north, hidden.text_at("id")).status() == 404
+    expect report(north, [destroyed(boxes, cans, 10)]).status() == 201
+    worlds.also_get(["/pull-list?all=true", "/reports?limit=1"])
   })
 }
