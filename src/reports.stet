@@ -2,6 +2,7 @@
 // them.
 import error
 import json { Json }
+import system
 import server/http { Created, Reply, Request, Response, SignedIn, Staff }
 import server/saved_state { Tx }
 import server/verbs { Verbs }
@@ -145,9 +146,10 @@ fn page_of(state: State, pantry: Str, wanted: Wanted) -> ReportPage {
         == (report.items, report.at, report.by, report.cancelled)
   }
 
+  // By default, a page of long reports would end well short of its `limit`.
   page = state.reports
     .all_with_key(it => it.pantry, pantry)
     .reversed()
-    .page(wanted.from, wanted.limit, (id, report) => listed(id, report))
+    .page(wanted.from, wanted.limit, (id, report) => listed(id, report), max_bytes: system.no_limit)
   ReportPage { reports: page.items, next: page.next }
 }

@@ -5,12 +5,14 @@ import settings
 import time { Date }
 import web
 
-pub const most_items = 200  // in a box or a shipment
+pub const most_items = 200  // in a box, a shipment, a return or a report
 pub const most_lines = 10_000
 
 data Joined is Json { token: Text }
 pub data Saved is Json { id: Text }
 pub data Item is Json { stock: Text, quantity: Int }
+
+pub data Answer is Json { stock: Text, receipt: Text, outcome: Text, quantity: Int }
 
 pub data Line is Json {
   product: Text,
@@ -69,6 +71,17 @@ pub fn repack(api: web.Client, stock: [Text], quantity: Int = 2) -> Text {
 pub fn ship(api: web.Client, pantry: Str, stock: [Text]) {
   shipment = json.object().put("pantry", pantry).put("items", one_of_each(stock))
   _ = api.post_json<Saved>("/shipments", shipment.finish())
+}
+
+pub fn take_back(api: web.Client, pantry: Str, stock: [Text]) {
+  items = json.object().put("pantry", pantry).put("items", one_of_each(stock))
+  _ = api.post_json<Saved>("/returns", items.finish())
+}
+
+// Reports one package of each stock as destroyed.
+pub fn report(api: web.Client, stock: [Text], receipt: Str) -> Text {
+  items = stock.map(id => Answer { stock: id, receipt, outcome: "destroyed", quantity: 1 })
+  api.post_json<Saved>("/reports", json.object().put("items", items).finish()).id
 }
 
 pub fn upload(api: web.Client, lines: List<Line>) -> Text {

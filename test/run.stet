@@ -1,11 +1,11 @@
 // Sends the built server the largest requests that it allows, kills it, and checks that the sweep
-// and the pull list are still right. Then it checks that very long ones can be read.
+// and the pull list are still right. Then it checks that very long ones can be read and answered.
 import exec
 import json
 import web
 import ./client {
-  accept, add_pantry, get_long, Line, log_in, most_items, most_lines, receive, repack, ship, start,
-  upload,
+  accept, add_pantry, get_long, Line, log_in, most_items, most_lines, receive, repack, report,
+  Saved, ship, start, take_back, upload,
 }
 
 // Each of 200 products has 50 lines, and lot L50 is in one of them.
@@ -19,9 +19,36 @@ fn accept_recall(api: web.Client, prefix: Str) -> Text {
 }
 
 // Makes 200 kinds of box, which each hold all of 200 receipts.
-fn make_boxes(api: web.Client) -> List<Text> {
+fn make_boxes(api: web.Client) -> (List<Text>, List<Text>) {
   receipts = List.filled_by(most_items, i => receive(api, "P{i}", "L50"))
-  List.filled_by(most_items, _ => repack(api, receipts))
+  boxes = List.filled_by(most_items, _ => repack(api, receipts))
+  (boxes, receipts)
+}
+
+fn outstanding(api: web.Client, recall: Str) -> Int {
+  json.parse(api.get("/recalls/{recall}/progress").body).at("totals").at("outstanding").int()
+}
+
+// North was sent one of each box. It reports all that's in them, cancels that, and returns them.
+fn answer_for_every_box(
+  api: web.Client,
+  pantry: Str,
+  recall: Str,
+  boxes: [Text],
+  receipts: [Text],
+) {
+  north = log_in("north")
+  reports = receipts.map(receipt => report(north, boxes, receipt))
+  page = json.parse(get_long(north, "/reports?limit=200"))
+  if page.at("reports").items().count() != reports.size { panic("the page of reports is short") }
+  if json.parse(north.get("/pull-list").body).at("items").items().count() != 0 {
+    panic("reported boxes are still listed")
+  }
+
+  for id in reports { _ = north.post_json<Saved>("/reports/{id}/cancel", "\{}") }
+  if outstanding(api, recall) != 40_000 { panic("cancelled reports still count") }
+  take_back(api, pantry, boxes)
+  if outstanding(api, recall) != 0 { panic("returned boxes are still outstanding") }
 }
 
 // Neither reply comes in pages, so a client can't ask for less.
@@ -38,6 +65,10 @@ fn recall_800_000_shipped_items(api: web.Client) {
       or get_long(api, "/pantries/{pantry}/pull-list") != own {
     panic("the long pull list is wrong")
   }
+
+  _ = report(log_in("south"), tins, tins[0])
+  take_back(api, pantry, tins)
+  if outstanding(api, recall) != 799_600 { panic("the long recall's progress is wrong") }
 }
 
 fn main() {
@@ -45,7 +76,8 @@ fn main() {
   api = log_in("admin")
   pantry = add_pantry(api, "north")
   _ = accept_recall(api, "K")  // Everything below has to be checked against this, and is clear.
-  ship(api, pantry, make_boxes(api))
+  (boxes, receipts) = make_boxes(api)
+  ship(api, pantry, boxes)
   recall = accept_recall(api, "L")
 
   _ = exec.stop(server, :kill, 0s)
@@ -58,6 +90,7 @@ fn main() {
   list = json.parse(log_in("north").get("/pull-list").body)
   if list.at("items").items().count() != most_items { panic("the pull list is wrong") }
 
+  answer_for_every_box(api, pantry, recall, boxes, receipts)
   recall_800_000_shipped_items(api)
   if exec.stop(server, :term, 10s) is not :exited(0) { panic("the server didn't stop cleanly") }
 }
