@@ -2,9 +2,12 @@
 // fails may have edited the State, and relies on the store to undo that. The id of a new row comes
 // from `tx.new_id()`, and never from a client.
 import error
-import ./pantry_stock
+import ./pantry_stock { none_is_negative, outstanding, packages_in, reported, returned }
 import ./quarantine
-import ./state { Batch, Delivery, Discard, Portion, Quantity, Receipt, Repacking, State }
+import ./state {
+  Batch, Deliveries, Delivery, DeliveryKey, Discard, Outcome, Portion, Quantity, Receipt, Repacking,
+  State,
+}
 
 pub const max_receipts_in_a_box = 200
 
@@ -193,6 +196,8 @@ fn one_unit_of(receipt: Str) -> Map<Text, Size> {
 pub fn ship(edit state: State, id: Str, pantry: Str, items: [Portion], at: Moment) {
   claim if succeeds and (old state).is_balanced() { state.is_balanced() }
 
+  claim if succeeds and none_is_negative(old state) { none_is_negative(state) }
+
   // A shipment that's in stock and isn't recalled is never refused.
   claim succeeds
     == ((old state).pantries.row(pantry) is not none and every item in items {
@@ -224,6 +229,10 @@ pub fn ship(edit state: State, id: Str, pantry: Str, items: [Portion], at: Momen
       on_hand(state, each) == on_hand(old state, each) - asked_of(items[..position], each)
     }
 
+    invariant every who: Text, stock: Text {
+      packages_in(state.deliveries, who, stock) >= packages_in((old state).deliveries, who, stock)
+    }
+
     invariant every earlier, each in items[..position] {
       state.deliveries.row((pantry, id, earlier))
         == Delivery { batch: each.batch, quantity: each.quantity, at }
@@ -244,6 +253,23 @@ pub fn ship(edit state: State, id: Str, pantry: Str, items: [Portion], at: Momen
 pub fn take_back(edit state: State, id: Str, pantry: Str, items: [Portion], at: Moment) {
   claim if succeeds and (old state).is_balanced() { state.is_balanced() }
 
+  claim if succeeds and none_is_negative(old state) { none_is_negative(state) }
+  claim if succeeds and pantry_stock.returns_add_up(old state) {
+    pantry_stock.returns_add_up(state)
+  }
+
+  claim if succeeds and pantry_stock.reports_add_up(old state) {
+    pantry_stock.reports_add_up(state)
+  }
+
+  // A return of known stock is refused only if some food in it has too little outstanding.
+  claim succeeds
+    == ((old state).pantries.row(pantry) is not none and every item in items {
+      (old state).batches.row(item.batch) is not none and every receipt: Text {
+        asked_of(items, item.batch) <= outstanding(old state, pantry, item.batch, receipt)
+      }
+    })
+
   // Each item is recorded in full, and nothing else comes back with it.
   claim if succeeds {
     every position, item in items {
@@ -261,22 +287,90 @@ pub fn take_back(edit state: State, id: Str, pantry: Str, items: [Portion], at: 
   if not state.pantries.has(pantry) { fail error.not_found("there's no such pantry") }
   sent = pantry_stock.sent_among(state, pantry, Set.of(items.map(item => item.batch)))
   for position, item in items {
-    var batch = known_stock(state, item.batch)
-    var answers = pantry_stock.answers_for(state, pantry, item.batch)
-    packages = sent.get(item.batch) else 0
-    if batch.contents.any((receipt, _) => item.quantity > answers.outstanding(packages, receipt)) {
-      fail pantry_stock.too_many(item.batch)
+    invariant every receipt: Text { state.units_of(receipt) == (old state).units_of(receipt) }
+    invariant has_same_contents(state, old state)
+    invariant every each: Text {
+      on_hand(state, each) == on_hand(old state, each) + asked_of(items[..position], each)
     }
 
-    answers.returned += item.quantity
-    state.answers.put((pantry, item.batch), answers)
+    invariant every earlier, each in items[..position] {
+      state.returns.row((pantry, id, earlier))
+        == Delivery { batch: each.batch, quantity: each.quantity, at }
+    }
+
+    invariant every who: Text, stock: Text {
+      returned(state, who, stock)
+        == returned(old state, who, stock)
+          + if who == pantry { asked_of(items[..position], stock) } else { 0 }
+    }
+
+    invariant every who: Text, stock: Text {
+      packages_in(state.returns, who, stock)
+        == packages_in((old state).returns, who, stock)
+          + if who == pantry { asked_of(items[..position], stock) } else { 0 }
+    }
+
+    invariant every who: Text, stock: Text, receipt: Text, outcome: Outcome {
+      reported(state, who, stock, receipt, outcome)
+        == reported(old state, who, stock, receipt, outcome)
+    }
+
+    invariant every each in items[..position] { (old state).batches.row(each.batch) is not none }
+    invariant every stock: Text, receipt: Text {
+      if asked_of(items[..position], stock) != 0 {
+        asked_of(items[..position], stock) <= outstanding(old state, pantry, stock, receipt)
+      }
+    }
+
+    prove asked_of(items[..position], item.batch) + item.quantity <= asked_of(items, item.batch)
+    var batch = known_stock(state, item.batch)
+    count_return(edit state, pantry, item, sent.get(item.batch) else 0)
     batch.shipped -= item.quantity
     batch.on_hand += item.quantity
     batch.returned += item.quantity
     state.batches.put(item.batch, batch)
     delivery = Delivery { batch: item.batch, quantity: item.quantity, at }
-    state.returns.insert((pantry, id, position), delivery)
+    record(edit state.returns, (pantry, id, position), delivery)
   }
+}
+
+fn record(edit deliveries: Deliveries, key: DeliveryKey, delivery: Delivery) {
+  claim every pantry: Text, stock: Text {
+    packages_in(deliveries, pantry, stock)
+      == packages_in(old deliveries, pantry, stock)
+        + if pantry == key.0 and stock == delivery.batch { delivery.quantity } else { 0 }
+  }
+
+  deliveries.insert(key, delivery)
+}
+
+fn count_return(edit state: State, pantry: Str, item: Portion, sent: Int) {
+  proved require sent == pantry_stock.sent(state, pantry, item.batch)
+  claim succeeds == every receipt: Text {
+    item.quantity <= outstanding(old state, pantry, item.batch, receipt)
+  }
+
+  claim if succeeds {
+    every who: Text, stock: Text {
+      returned(state, who, stock)
+        == returned(old state, who, stock)
+          + if who == pantry and stock == item.batch { item.quantity } else { 0 }
+    }
+  }
+
+  claim every who: Text, stock: Text, receipt: Text, outcome: Outcome {
+    reported(state, who, stock, receipt, outcome)
+      == reported(old state, who, stock, receipt, outcome)
+  }
+
+  var answers = pantry_stock.answers_for(state, pantry, item.batch)
+  prove every receipt: Text {
+    answers.exact_outstanding(sent, receipt) == outstanding(state, pantry, item.batch, receipt)
+  }
+
+  if item.quantity > answers.whole_packages(sent) { fail pantry_stock.too_many(item.batch) }
+  answers.returned += item.quantity
+  state.answers.put((pantry, item.batch), answers)
 }
 
 pub fn discard(edit state: State, id: Str, take discarded: Discard) {

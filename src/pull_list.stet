@@ -105,10 +105,52 @@ pub fn pull_list(state: State, pantry_id: Str, all: Bool) -> PullList {
   }
 
   pantry = error.found(state.pantries.get(pantry_id))
-  parcels = recalled_parcels(state, pantry_id)
-  var items = describe_all(state, parcels)
-  items.retain(item => all or item.is_unfinished())
-  PullList { pantry: pantry.name, items }
+  items = all_items(state, pantry_id)
+  prove every item in items {
+    item.is_unfinished() == is_unfinished(state, pantry_id, item.stock)
+  } by {
+    an_item_is_as_its_stock(item, state, pantry_id)
+  }
+
+  proof the_unfinished_are_kept(items, state, pantry_id)
+  PullList { pantry: pantry.name, items: if all { items } else { unfinished_among(items) } }
+}
+
+fn all_items(state: State, pantry: Str) -> List<Item> {
+  claim every key: DeliveryKey {
+    if key.0 == pantry
+        and state.deliveries.row(key) is some(delivery)
+        and is_quarantined(state, delivery.batch) {
+      result.count(item => item.stock == delivery.batch) == 1
+    }
+  }
+
+  claim every item in result {
+    is_quarantined(state, item.stock)
+      and are_shipments_of(item.shipments, state, pantry, item.stock)
+      and item.quantity == sent_to(state, pantry, item.stock).sum(row => row.1.quantity)
+      and item.says_what_to_look_for(state)
+  }
+
+  claim every item in result { item.has_counts_of(state, pantry) }
+
+  parcels = recalled_parcels(state, pantry)
+  items = describe_all(state, parcels)
+  prove every item in items {
+    item.quantity == sent_to(state, pantry, item.stock).sum(row => row.1.quantity)
+  }
+
+  prove every item in items {
+    item.quantity == pantry_stock.sent(state, pantry, item.stock)
+  } by {
+    own_rows_add_up(state, pantry, item.stock)
+  }
+
+  prove every at, item in items { item.has_counts_of(state, pantry) } by {
+    counts_are_the_pantrys(item, parcels[at], state, pantry)
+  }
+
+  items
 }
 
 // ## What's outstanding
@@ -120,7 +162,16 @@ spec fn is_unfinished(state: State, pantry: Str, stock: Str) -> Bool {
   }
 }
 
-fn Item.is_unfinished(self) -> Bool { @look_for.any(each => each.outstanding > 0) }
+spec fn Item.is_unfinished(self) -> Bool {
+  any each in @look_for { each.outstanding > 0 }
+}
+
+fn unfinished_among(take items: List<Item>) -> List<Item> {
+  claim identical(result, (old items).filter(item => item.is_unfinished()))
+
+  items.retain(item => item.look_for.any(each => each.outstanding > 0))
+  items
+}
 
 spec fn Item.has_counts_of(self, state: State, pantry: Str) -> Bool {
   @returned == returned(state, pantry, @stock) and every each in @look_for {

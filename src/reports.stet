@@ -6,10 +6,12 @@ import system
 import server/http { Created, Reply, Request, Response, SignedIn, Staff }
 import server/saved_state { Tx }
 import server/verbs { Verbs }
-import ./pantry_stock
+import ./pantry_stock {
+  none_is_negative, outstanding, packages_among, reported, reports_add_up, returned, returns_add_up,
+}
 import ./paging { Wanted }
 import ./quarantine
-import ./state { coordinator_role, database, Report, ReportItem, State }
+import ./state { coordinator_role, database, Outcome, Report, ReportItem, State }
 import ./warehouse { Saved }
 
 pub fn add_routes(edit router: http.Router<Text>) {
@@ -50,13 +52,44 @@ fn send(edit state: State, edit tx: Tx, pantry: Str, items: [ReportItem]) -> Res
 
 // A refusal may have edited the State, and relies on the store to undo that.
 pub fn save(edit state: State, id: Str, report: Report) {
+  require not report.cancelled
   claim if succeeds { identical(state.reports.row(id), some(report)) }
+  claim if succeeds and none_is_negative(old state) { none_is_negative(state) }
+  claim if succeeds and returns_add_up(old state) { returns_add_up(state) }
+  claim if succeeds and reports_add_up(old state) { reports_add_up(state) }
+
+  // It's refused with a 404 unless all of its food is listed, and otherwise only if it's too much.
+  claim if are_listed(old state, report.pantry, report.items) {
+    succeeds or fails error.Error { code: "too_many", .. }
+  } else {
+    fails error.Error { status: 404, .. }
+  }
+
+  claim succeeds
+    == (are_listed(old state, report.pantry, report.items) and every item in report.items {
+      asked_of(report.items, item.stock, item.receipt)
+        <= outstanding(old state, report.pantry, item.stock, item.receipt)
+    })
 
   Report { pantry, items, .. } = report
   sent = pantry_stock.sent_among(state, pantry, Set.of(items.map(item => item.stock)))
-  refuse_unlisted(state, sent, items)
-  for item in items {
+  refuse_unlisted(state, pantry, sent, items)
+  for done, item in items {
+    invariant has_counted(state, old state, pantry, items[..done], 1)
+    invariant every stock: Text, receipt: Text {
+      if asked_of(items[..done], stock, receipt) != 0 {
+        asked_of(items[..done], stock, receipt) <= outstanding(old state, pantry, stock, receipt)
+      }
+    }
+
+    prove asked_of(items[..done], item.stock, item.receipt) + item.quantity
+      <= asked_of(items, item.stock, item.receipt)
     var answers = pantry_stock.answers_for(state, pantry, item.stock)
+    prove answers.exact_outstanding(sent[item.stock], item.receipt)
+      == outstanding(state, pantry, item.stock, item.receipt)
+    prove outstanding(state, pantry, item.stock, item.receipt)
+      == outstanding(old state, pantry, item.stock, item.receipt)
+        - asked_of(items[..done], item.stock, item.receipt)
     if item.quantity > answers.outstanding(sent[item.stock], item.receipt) {
       fail pantry_stock.too_many(item.stock)
     }
@@ -68,8 +101,47 @@ pub fn save(edit state: State, id: Str, report: Report) {
   state.reports.insert(id, report)
 }
 
+spec fn asked_of(items: [ReportItem], stock: Str, receipt: Str) -> Int {
+  packages_among(items, stock, receipt, :destroyed)
+    + packages_among(items, stock, receipt, :handed_out)
+}
+
+// Whether the totals differ by just these items, which were added if `sign` is 1, or taken off if
+// it's -1.
+spec fn has_counted(
+  after: State,
+  before: State,
+  pantry: Str,
+  items: [ReportItem],
+  sign: Int,
+) -> Bool {
+  (every who: Text, stock: Text { returned(after, who, stock) == returned(before, who, stock) })
+    and every who: Text, stock: Text, receipt: Text, outcome: Outcome {
+      reported(after, who, stock, receipt, outcome)
+        == reported(before, who, stock, receipt, outcome)
+          + if who == pantry { sign * packages_among(items, stock, receipt, outcome) } else { 0 }
+    }
+}
+
+// Whether the pantry was sent each item's food in that stock, and an accepted recall covers it.
+spec fn are_listed(state: State, pantry: Str, items: [ReportItem]) -> Bool {
+  every item in items {
+    pantry_stock.sent(state, pantry, item.stock) > 0
+      and state.batches.row(item.stock) is some(batch)
+      and batch.contents.has(item.receipt)
+      and quarantine.is_receipt_recalled(state, item.receipt)
+  }
+}
+
 // The refusal doesn't say why, or it would tell a pantry about stock that it wasn't sent.
-fn refuse_unlisted(state: State, sent: Map<Text, Int>, items: [ReportItem]) {
+fn refuse_unlisted(state: State, pantry: Str, sent: Map<Text, Int>, items: [ReportItem]) {
+  proved require every item in items {
+    sent.has(item.stock) == (pantry_stock.sent(state, pantry, item.stock) > 0)
+  }
+
+  claim succeeds == are_listed(state, pantry, items)
+  claim succeeds or fails error.Error { status: 404, .. }
+
   for item in items {
     if not (sent.has(item.stock) and state.batch(item.stock).contents.has(item.receipt)) {
       fail error.not_found()
@@ -97,10 +169,15 @@ pub fn cancel(edit state: State, id: Str) -> Report {
   claim succeeds == ((old state).reports.row(id) is not none)
   claim if succeeds { state.reports.row(id)?.cancelled == true }
   claim if (old state).reports.row(id)?.cancelled == true { identical(state, old state) }
+  claim if none_is_negative(old state) { none_is_negative(state) }
+  claim if returns_add_up(old state) { returns_add_up(state) }
+  claim if reports_add_up(old state) { reports_add_up(state) }
 
   var report = error.found(state.reports.get(id))
   if report.cancelled { return report }
-  for item in report.items {
+  for done, item in report.items {
+    invariant has_counted(state, old state, report.pantry, report.items[..done], -1)
+
     var answers = pantry_stock.answers_for(state, report.pantry, item.stock)
     answers.count(item, -item.quantity)
     state.answers.put((report.pantry, item.stock), answers)

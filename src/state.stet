@@ -3,6 +3,7 @@ import json { Json }
 import server/saved_state { Tx }
 import server/store
 import ./matching { is_in_this_century, Label, Line }
+import ./pantry_stock { none_is_negative }
 import ./quarantine
 
 // An account's role. Pantries have 0, and a higher role includes the lower ones.
@@ -77,6 +78,28 @@ pub fn Answers.reported_of(self, receipt: Str) -> Reported {
 pub fn Answers.outstanding(self, sent: Int, receipt: Str) -> Int {
   Reported { destroyed, handed_out } = @reported_of(receipt)
   sent - @returned - destroyed - handed_out
+}
+
+// The smallest `outstanding` of any food in the stock.
+pub fn Answers.whole_packages(self, sent: Int) -> Int {
+  claim every receipt: Text { result <= @exact_outstanding(sent, receipt) }
+  claim any receipt: Text { result >= @exact_outstanding(sent, receipt) }
+
+  var fewest = sent - @returned
+  spec var witness: Text = ""
+  for receipt, _ in @reported {
+    invariant fewest >= @exact_outstanding(sent, witness) and fewest <= sent - @returned
+
+    spec witness = if @exact_outstanding(sent, receipt) < fewest { receipt } else { witness }
+    fewest = min(fewest, @outstanding(sent, receipt))
+  }
+
+  fewest
+}
+
+pub spec fn Answers.exact_outstanding(self, sent: Int, receipt: Str) -> Int {
+  counts = @reported.get(receipt) else return sent - @returned
+  sent - @returned - counts.destroyed - counts.handed_out
 }
 
 // Adds to the count of the item's receipt and outcome.
@@ -339,6 +362,9 @@ pub State is saved_state.Stored {
 
     if not tx.skips_proof {
       proved require if before.is_balanced() { after.is_balanced() }
+      proved require if none_is_negative(before) { none_is_negative(after) }
+      proved require if pantry_stock.returns_add_up(before) { pantry_stock.returns_add_up(after) }
+      proved require if pantry_stock.reports_add_up(before) { pantry_stock.reports_add_up(after) }
       proved require ships_nothing_recalled(before, after)
       proved require packs_nothing_recalled(before, after)
       proved require adds_nothing_recalled_to_boxes(before, after)
