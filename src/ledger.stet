@@ -115,6 +115,12 @@ spec fn has_same_contents(after: State, before: State) -> Bool {
   }
 }
 
+spec fn has_same_names(after: State, before: State) -> Bool {
+  every id: Text {
+    identical(after.batches.row(id)?.name, before.batches.row(id)?.name)
+  }
+}
+
 fn add_contents(edit box: Map<Text, Size>, package: Map<Text, Size>, count: Quantity) {
   claim every receipt: Text {
     box.has(receipt) == ((old box).has(receipt) or package.has(receipt))
@@ -262,6 +268,9 @@ pub fn take_back(edit state: State, id: Str, pantry: Str, items: [Portion], at: 
     pantry_stock.reports_add_up(state)
   }
 
+  claim pantry_stock.changes_only_answers_of(state, old state, pantry)
+  claim has_same_contents(state, old state) and has_same_names(state, old state)
+
   // A return of known stock is refused only if some food in it has too little outstanding.
   claim succeeds
     == ((old state).pantries.row(pantry) is not none and every item in items {
@@ -315,6 +324,8 @@ pub fn take_back(edit state: State, id: Str, pantry: Str, items: [Portion], at: 
         == reported(old state, who, stock, receipt, outcome)
     }
 
+    invariant has_same_names(state, old state)
+    invariant pantry_stock.changes_only_answers_of(state, old state, pantry)
     invariant every each in items[..position] { (old state).batches.row(each.batch) is not none }
     invariant every stock: Text, receipt: Text {
       if asked_of(items[..position], stock) != 0 {
@@ -362,6 +373,8 @@ fn count_return(edit state: State, pantry: Str, item: Portion, sent: Int) {
     reported(state, who, stock, receipt, outcome)
       == reported(old state, who, stock, receipt, outcome)
   }
+
+  claim pantry_stock.changes_only_answers_of(state, old state, pantry)
 
   var answers = pantry_stock.answers_for(state, pantry, item.batch)
   prove every receipt: Text {

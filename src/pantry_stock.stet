@@ -2,7 +2,9 @@
 part proofs/pantry_stock
 
 import error
-import ./state { Answers, Deliveries, Delivery, DeliveryKey, Outcome, Report, ReportItem, State }
+import ./state {
+  Answers, AnswersKey, Deliveries, Delivery, DeliveryKey, Outcome, Report, ReportItem, State,
+}
 
 pub spec fn packages_in(deliveries: Deliveries, pantry: Str, stock: Str) -> Int {
   deliveries.entries()
@@ -36,6 +38,12 @@ pub spec fn outstanding(state: State, pantry: Str, stock: Str, receipt: Str) -> 
 // No package is answered for twice, or without having been sent.
 pub spec fn none_is_negative(state: State) -> Bool {
   every pantry: Text, stock: Text, receipt: Text { outstanding(state, pantry, stock, receipt) >= 0 }
+}
+
+pub spec fn changes_only_answers_of(after: State, before: State, pantry: Str) -> Bool {
+  every key: AnswersKey {
+    key.0 == pantry or identical(after.answers.row(key), before.answers.row(key))
+  }
 }
 
 // A report may name the same food more than once.

@@ -56,6 +56,59 @@ pub fn shipping_to_another_changes_no_reply(
   other_pantries_change_no_reply(state, after, caller, all)
 }
 
+// So are another pantry's returns and reports, and its cancelling of one.
+pub fn a_return_by_another_changes_no_reply(
+  state: State,
+  caller: Str,
+  all: Bool,
+  other: Str,
+  id: Str,
+  items: [Portion],
+  at: Moment,
+) -> ProofOnly<Bool> fails nothing {
+  claim result
+
+  if other == caller { return proof_only(true) }
+  var after = copy state
+
+  // allow(lost-edit): it's only compared with the original
+  ledger.take_back(edit after, id, other, items, at) catch _ {}
+  other_pantries_change_no_reply(state, after, caller, all)
+}
+
+pub fn a_report_by_another_changes_no_reply(
+  state: State,
+  caller: Str,
+  all: Bool,
+  id: Str,
+  report: Report,
+) -> ProofOnly<Bool> fails nothing {
+  claim result
+
+  if report.pantry == caller or report.cancelled { return proof_only(true) }
+  var after = copy state
+
+  // allow(lost-edit): it's only compared with the original
+  reports.save(edit after, id, report) catch _ {}
+  other_pantries_change_no_reply(state, after, caller, all)
+}
+
+pub fn a_cancellation_by_another_changes_no_reply(
+  state: State,
+  caller: Str,
+  all: Bool,
+  id: Str,
+) -> ProofOnly<Bool> fails nothing {
+  claim result
+
+  if state.reports.get(id)?.pantry == caller { return proof_only(true) }
+  var after = copy state
+
+  // allow(lost-edit): it's only compared with the original
+  _ = reports.cancel(edit after, id) catch _ {}
+  other_pantries_change_no_reply(state, after, caller, all)
+}
+
 proof fn same_rows(a: State, b: State, pantry: Str) {
   require look_alike(a, b, pantry)
   claim identical(recalled_rows(a, pantry), recalled_rows(b, pantry))

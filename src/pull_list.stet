@@ -10,7 +10,8 @@ import ./matching { Label, Verdict, worse }
 import ./paging
 import ./pantry_stock { outstanding, reported, returned }
 import ./quarantine { Holds, is_quarantined, verdict_in_force }
-import ./state { Answers, Batch, database, Delivery, DeliveryKey, Portion, Reported, State }
+import ./reports
+import ./state { Answers, Batch, database, Delivery, DeliveryKey, Portion, Report, Reported, State }
 
 pub fn add_routes(edit router: http.Router<Text>) {
   router.with(paging.unpaged, group => {

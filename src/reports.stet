@@ -58,6 +58,10 @@ pub fn save(edit state: State, id: Str, report: Report) {
   claim if succeeds and returns_add_up(old state) { returns_add_up(state) }
   claim if succeeds and reports_add_up(old state) { reports_add_up(state) }
 
+  // It changes no count of stock, and nothing of another pantry's.
+  claim identical(state, State { ..old state, reports: state.reports, answers: state.answers })
+  claim pantry_stock.changes_only_answers_of(state, old state, report.pantry)
+
   // It's refused with a 404 unless all of its food is listed, and otherwise only if it's too much.
   claim if are_listed(old state, report.pantry, report.items) {
     succeeds or fails error.Error { code: "too_many", .. }
@@ -76,6 +80,7 @@ pub fn save(edit state: State, id: Str, report: Report) {
   refuse_unlisted(state, pantry, sent, items)
   for done, item in items {
     invariant has_counted(state, old state, pantry, items[..done], 1)
+    invariant pantry_stock.changes_only_answers_of(state, old state, pantry)
     invariant every stock: Text, receipt: Text {
       if asked_of(items[..done], stock, receipt) != 0 {
         asked_of(items[..done], stock, receipt) <= outstanding(old state, pantry, stock, receipt)
@@ -168,15 +173,25 @@ fn send_cancellation(caller: SignedIn<Text>, request: Request, id: Str) -> Respo
 pub fn cancel(edit state: State, id: Str) -> Report {
   claim succeeds == ((old state).reports.row(id) is not none)
   claim if succeeds { state.reports.row(id)?.cancelled == true }
-  claim if (old state).reports.row(id)?.cancelled == true { identical(state, old state) }
+  claim if fails or (old state).reports.row(id)?.cancelled == true { identical(state, old state) }
   claim if none_is_negative(old state) { none_is_negative(state) }
   claim if returns_add_up(old state) { returns_add_up(state) }
   claim if reports_add_up(old state) { reports_add_up(state) }
+
+  // It changes no other report, no count of stock, and nothing of another pantry's.
+  claim state.reports.differs_only_at((old state).reports, id)
+  claim identical(state, State { ..old state, reports: state.reports, answers: state.answers })
+  claim pantry_stock.changes_only_answers_of(
+    state,
+    old state,
+    (old state).reports.row(id)?.pantry else "",
+  )
 
   var report = error.found(state.reports.get(id))
   if report.cancelled { return report }
   for done, item in report.items {
     invariant has_counted(state, old state, report.pantry, report.items[..done], -1)
+    invariant pantry_stock.changes_only_answers_of(state, old state, report.pantry)
 
     var answers = pantry_stock.answers_for(state, report.pantry, item.stock)
     answers.count(item, -item.quantity)
