@@ -4,6 +4,7 @@ An HTTP service that matches recall lists against a food bank's stock, and follo
 through repacked boxes to the pantries that received them. Coordinators record what arrives, is
 repacked, shipped and discarded. They upload a recall, read its sweep, and accept it. That
 quarantines the warehouse's stock, and puts what was already shipped on each pantry's pull list.
+Pantries report what they did with it, or send it back, and the recall's progress shows what's left.
 
 ## Running it
 
@@ -31,6 +32,11 @@ call /recalls/$recall/accept -X POST
 
 token=$(log_in north)
 call /pull-list                # 4 family boxes, with 3 cans in each
+call /reports --json '{"items": [{"stock": "'$boxes'", "receipt": "'$beans'", "outcome": "destroyed", "quantity": 3}]}'
+
+token=$(log_in ann)
+call /returns --json '{"pantry": "'$north'", "items": [{"stock": "'$boxes'", "quantity": 1}]}'
+call /recalls/$recall/progress # 9 cans destroyed, 3 returned, none outstanding and 91 on hand
 ```
 
 ## Routes
@@ -49,27 +55,40 @@ is a receipt's loose units or a repacking's boxes, and has that receipt's or rep
 | `POST /repackings` | `name`, `quantity` of boxes, `each_box`: a list of `stock`, `quantity` |
 | `POST /unpackings` | `stock`, `quantity`. Empties boxes back to loose units |
 | `POST /shipments` | `pantry`, `items`: a list of `stock`, `quantity` |
+| `POST /returns` | The same. Puts whole packages from that pantry back on hand |
 | `POST /discards` | `stock`, `quantity`, `reason` |
 | `GET /stock`, `GET /stock/:id` | What's on hand, what's in it, and which recalls hold it |
 | `POST /recalls` | `title`, `lines`: a list of `product`, `lot_from?`, `lot_to?`, `date_from?`, `date_to?` |
 | `POST /recalls/csv?title=…` | The same lines, as a CSV file with those headings |
 | `GET /recalls`, `GET /recalls/:id` | The recalls, and one with its lines |
-| `GET /recalls/:id/sweep` | See below |
+| `GET /recalls/:id/sweep`, `GET /recalls/:id/progress` | See below |
 | `POST /recalls/:id/accept`, `POST /recalls/:id/withdraw` | Puts a recall in force, or ends it for good |
-| `GET /pull-list` (a pantry), `GET /pantries/:id/pull-list` | What to take off the shelves |
+| `GET /pull-list` (a pantry), `GET /pantries/:id/pull-list` | What to take off the shelves. `?all=true` adds the finished items |
+| `POST /reports` (a pantry), `POST /pantries/:id/reports` | `items`: a list of `stock`, `receipt`, `outcome` (`destroyed` or `handed_out`), `quantity` of packages |
+| `GET /reports` (a pantry), `GET /pantries/:id/reports` | That pantry's reports, newest first |
+| `POST /reports/:id/cancel` (its pantry too) | Makes a report count for nothing, and returns it |
 | `GET /healthz` (anyone) | Whether the server is up |
 
 A sweep sorts the `stock` on hand into `affected`, `possibly_affected` and `clear`. It lists the
-`receipts`, `repackings` and `shipments` that aren't clear, and its `totals` count their recalled
-units as received, on hand, shipped and discarded. Check `never_received` for mistyped codes.
+`receipts`, `repackings`, `shipments` and `returns` that aren't clear, and its `totals` count their
+recalled units as received, on hand, shipped and discarded. Check `never_received` for mistyped codes.
+
+A pull list's item has the `quantity` of packages that were sent, and how many were `returned`. Each
+recalled food in its `look_for` has the packages that were reported `destroyed` or `handed_out`, and
+those still `outstanding`. The item is finished once none is. A report changes no count of stock.
+
+Progress gives the same counts in units, for each of the `pantries` that was sent food that the
+recall doesn't clear, with the most outstanding first. It has their `totals`, and the units
+`on_hand`. It's `complete` while the recall is accepted and nothing is outstanding or on hand.
 
 A range includes its ends, so give one lot as both. A line with no range recalls the whole product.
 Dates have to be in the years 2000 to 2099, and a donation's product code needs a digit, as in
 APPLES-1. NOTES.md says how codes are compared.
 
-`GET /stock` and `GET /recalls` come in pages: pass a reply's `next` as `?from=`, and up to 200 as
-`limit`. Send an `idempotency-key` header with a write, and a retry won't be recorded twice. A
-refusal has an `error` code, such as `quarantined` or `not_enough`, and its `field` says what it's about.
+The lists of stock, recalls and reports come in pages: pass a reply's `next` as `?from=`, and up to
+200 as `limit`. Send an `idempotency-key` header with a write, and a retry won't be recorded twice.
+A refusal has an `error` code, such as `quarantined`, `not_enough` or `too_many`, and its `field`
+says what it's about.
 
 ## Limits that a coordinator has to know
 
@@ -98,6 +117,10 @@ These can hold food that's safe:
   it. To narrow a recall, accept a narrower one and then withdraw the first. What's still held can
   be discarded, and a held box can be unpacked to free the clear food in it.
 
+A return can't be cancelled, and it takes recalled food off the pantry's list, so count the packages
+before you save it. A report is taken at its word, and `complete` counts food that was `handed_out`
+as answered for, though families may still have it.
+
 No admin can be removed, so if an admin's password gets out, change it with `PUT /password`.
 
 ## What's proved
@@ -118,13 +141,16 @@ they're written as JSON, and say nothing of a request that panics or runs out of
 
 **Stored data, after any route**
 - Every unit received is counted once, as on hand, shipped or discarded. The shipped and discarded
-  counts match the shipments and discards on record, and each shipment went to a known pantry.
-- Nothing that an accepted recall covers is shipped or packed.
+  counts match the shipments, returns and discards on record, and each shipment went to a known
+  pantry.
+- Nothing that an accepted recall covers is shipped or packed, whether or not it was returned.
+- What's outstanding is never negative. The counts that it's worked out from match that pantry's
+  shipments, its returns and its reports that aren't cancelled.
 - A new receipt's product code has a digit, and isn't one of the listed placeholders. No new receipt
   or recall line has a date outside the years 2000 to 2099. That the others are accepted, and what a
   refusal says, are only tested.
-- No receipt, repacking, shipment, discard or recall line is edited or removed. A recall keeps its
-  title, and once withdrawn it stays so.
+- No receipt, repacking, shipment, return, discard or recall line is edited or removed. A recall
+  keeps its title, and once withdrawn it stays so. A report can only be cancelled, and stays so.
 
 **Changes**
 - A box's record has every unit of the stock that went into it. A shipment records each item in
@@ -134,13 +160,20 @@ they're written as JSON, and say nothing of a request that panics or runs out of
   That this takes more than 200 receipts is only tested.
 - A shipment takes just its own items off the shelves, and an unpacking empties just the boxes that
   were asked for.
+- A return of known stock from a known pantry is refused just when it's more than is outstanding of
+  some food in that stock. It records each item in full, and puts just those on hand.
+- A report gets a 404 just when it names food that the pantry wasn't sent in that stock, or that no
+  accepted recall covers. Otherwise it's refused just when it's more than is outstanding. That all
+  of those 404s look alike is only tested.
+- Neither a report nor its cancelling changes a count of stock, or another pantry's counts.
+  Cancelling again changes nothing.
 - Accepting a recall frees nothing, and changes no other recall.
 - Withdrawing a recall leaves quarantined exactly what the other accepted recalls cover.
 - Getting a request's fields, or a CSV file's lines, to these changes is only tested.
 
 **A sweep**
-- It lists each receipt, repacking and shipped item that the recall doesn't clear, once and with
-  the right verdict, and no others.
+- It lists each receipt, repacking, shipped item and returned item that the recall doesn't clear,
+  once and with the right verdict, and no others.
 - All stock on hand is listed once, under the worst verdict of anything in it. So nothing that the
   recall covers is listed as clear. `quarantined`, here and in `GET /stock`, is true of just the
   stock that an accepted recall covers.
@@ -151,22 +184,36 @@ they're written as JSON, and say nothing of a request that panics or runs out of
   tested.
 
 **A pull list**
-- It has one item for each kind of recalled stock that the pantry was sent, with all of its
-  shipments and its full quantity, and no other items.
-- An item gives the label, units, verdict and accepted recalls of all that's recalled inside it.
-  The recalls' titles and the pantry's name are only tested.
+- It has one item for each kind of stock that the pantry was sent in which some recalled food is
+  outstanding, and no others. With `all`, it has one for each that's recalled.
+- An item has all of its shipments, its full quantity and its count of returns. It gives the
+  receipt, label, units, verdict, accepted recalls and three counts of all that's recalled inside
+  it. The recalls' titles, the pantry's name and the reading of `?all=` are only tested.
 - `GET /pull-list` asks for the caller's own list. Neither that list nor its refusal depends on
-  another pantry, its shipments, or any count of stock. That leaves out how long the reply takes.
+  another pantry, its shipments, returns or reports, or any count of stock. That leaves out how long
+  the reply takes.
+
+**A pantry's reports**
+- `GET /reports` lists only the caller's own, as they were saved. Their order, that the pages have
+  them all, and whose name is in `by` are only tested.
+
+**Progress**
+- It lists each pantry that was ever sent food that the recall doesn't clear, once, and no others.
+- It's never `complete` unless the recall is accepted, and none of that food is on hand or
+  outstanding at any pantry.
+- Its numbers and its order are only tested, and so is that a finished recall does reach `complete`.
 
 ## What's checked or tested
 
-That only a coordinator changes the records is checked on every change, as the server runs.
+That a pantry changes only its own reports, and only a coordinator the other records, is checked on
+every change, as the server runs.
 
 These are tested: who may call each route, that no route tells a pantry about another's shipment,
-requests that race, and that acknowledged writes survive crashes and power loss. So is agreement
-with a plain model that follows every unit (src/sweep.tests), and that a data folder from an older
-build still opens (test/old_data). The scripts in test/ try the built server with its largest
-requests, very long replies, and long recalls of one product, also with many different letters.
+return or report, requests that race, and that acknowledged writes survive crashes and power loss.
+So is agreement with a plain model that follows every unit (src/sweep.tests), and that data folders
+from older builds still open (test/old_data and test/data_before_reports). The scripts in test/ try
+the built server with its largest requests, very long replies, and long recalls of one product,
+also with many different letters.
 
 The data is held in memory and journaled to disk. With 100,000 receipts, 20,000 repackings and
 300,000 shipped items it took 125 MB, and a sweep took 0.7 s. One that covered all of them took
@@ -174,4 +221,6 @@ The data is held in memory and journaled to disk. With 100,000 receipts, 20,000 
 
 A sweep or a pull list may use 1 GiB, which is tested with 800,000 shipped items. A shipment or a
 repacking has about a second, which is enough for about 200,000 lines of accepted recalls on its
-products. Past that it gets 422 until some are withdrawn.
+products. Past that it gets 422 until some are withdrawn. So does a report. A report or a return
+also reads all of its pantry's shipments, which took 50 ms with 800,000 shipped items. Progress took
+less time than the sweep in every trial.
