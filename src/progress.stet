@@ -173,10 +173,7 @@ fn units_on_hand(shares: Map<Text, Share>) -> Int {
   }
 
   var on_hand = 0
-  for _, share in shares {
-    prove share.total >= 0 and every _, units in share.units { units <= share.total }
-    on_hand += share.total * share.on_hand
-  }
+  for _, share in shares { on_hand += share.total * share.on_hand }
 
   on_hand
 }

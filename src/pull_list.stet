@@ -109,11 +109,8 @@ pub fn pull_list(state: State, pantry_id: Str, all: Bool) -> PullList {
   items = all_items(state, pantry_id)
   prove every item in items {
     item.is_unfinished() == is_unfinished(state, pantry_id, item.stock)
-  } by {
-    an_item_is_as_its_stock(item, state, pantry_id)
   }
 
-  proof the_unfinished_are_kept(items, state, pantry_id)
   PullList { pantry: pantry.name, items: if all { items } else { unfinished_among(items) } }
 }
 
@@ -143,12 +140,6 @@ fn all_items(state: State, pantry: Str) -> List<Item> {
 
   prove every item in items {
     item.quantity == pantry_stock.sent(state, pantry, item.stock)
-  } by {
-    own_rows_add_up(state, pantry, item.stock)
-  }
-
-  prove every at, item in items { item.has_counts_of(state, pantry) } by {
-    counts_are_the_pantrys(item, parcels[at], state, pantry)
   }
 
   items

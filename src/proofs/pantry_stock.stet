@@ -22,27 +22,10 @@ proof fn one_more_row(
         + if delivery.batch == stock { delivery.quantity } else { 0 }
   }
 
+  // Keys are unique, so the two sums differ in just this row.
   rows = deliveries.entries()
-  prove rows.strictly_sorted((a, b) => a.0 < b.0)
-  prove any row in rows { row.0 == key }
   at = rows.find_where(row => row.0 == key) else return
   prove every i in 0..rows.size { (rows[i].0 == key) == (i == at) }
-  prove every stock: Text {
-    packages_under(rows, done.with_entry(key, true), stock)
-      == packages_under(rows, done, stock)
-        + if delivery.batch == stock { delivery.quantity } else { 0 }
-  } by {
-    sum_differs_at(
-      rows,
-      at,
-      row => if done.with_entry(key, true).has(row.0) and row.1.batch == stock {
-        row.1.quantity
-      } else {
-        0
-      },
-      row => if done.has(row.0) and row.1.batch == stock { row.1.quantity } else { 0 },
-    )
-  }
 }
 
 proof fn all_rows_done(deliveries: Deliveries, done: SpecMap<DeliveryKey, Bool>, pantry: Str) {

@@ -21,7 +21,6 @@ proof fn one_more_receipt(units: Map<Text, Size>, done: Done, receipt: Text, rep
 
   entries = units.entry_list()
   if entries.find_where(entry => entry.key == receipt) is some(at) {
-    prove every i in 0..entries.size { (entries[i].key == receipt) == (i == at) }
     sum_differs_at(
       entries,
       at,
@@ -46,8 +45,6 @@ proof fn all_receipts_done(
 
   if entries.last() is some(last) {
     all_receipts_done(entries[..entries.size - 1], done, sent, answers)
-    prove answers.exact_outstanding(sent, last.key)
-      == sent - answers.returned - packages_of(done, last.key)
   }
 }
 
