@@ -222,5 +222,5 @@ The data is held in memory and journaled to disk. With 100,000 receipts, 20,000 
 A sweep or a pull list may use 1 GiB, which is tested with 800,000 shipped items. A shipment or a
 repacking has about a second, which is enough for about 200,000 lines of accepted recalls on its
 products. Past that it gets 422 until some are withdrawn. So does a report. A report or a return
-also reads all of its pantry's shipments, which took 50 ms with 800,000 shipped items. Progress took
+also reads all of its pantry's shipments, which took 70 ms with 800,000 shipped items. Progress took
 less time than the sweep in every trial.
