@@ -1,7 +1,10 @@
 # Notes
 
 ## Open questions
-None.
+- What should cancelling a return do once its packages have been discarded, unpacked, packed or
+  shipped again? The ticket says that it gets 200, but taking more than is on hand would count
+  those units twice, against rule 2. So for now it gets 409 `not_enough` and changes nothing. Its
+  food then stays off the pantry's pull list until enough is on hand to cancel it.
 
 ## What must always hold
 1. A missing or unreadable lot code or date never clears an otherwise matching product.
@@ -10,17 +13,18 @@ None.
 3. Nothing that an accepted recall covers is shipped or packed into a box, even after a return.
 4. Withdrawing one recall never frees stock that another still covers.
 5. Food that an accepted recall covers stays on a pantry's pull list until every package of it is
-   reported or returned.
+   reported or returned. Once a return is cancelled, its recalled food is on that list until it's
+   reported or returned again.
 6. A pantry changes only its own reports, and learns nothing about another pantry. Only coordinators
-   change the other records.
+   change the other records, so only they cancel a return.
 7. What was received, shipped, returned, reported, discarded or recalled is never lost or rewritten.
-   A report can only be cancelled.
+   A report or a return can only be cancelled, and no return is undone twice.
 8. Alphabetical order never clears a lot from a range that's open, or whose ends have different
    letters.
 9. No new donation or recall has a date outside the years 2000 to 2099.
 10. Every new donation has a product code with a digit.
 11. What's outstanding is never negative. For each pantry, stock and receipt, that's the packages
-    sent, less those returned and those in reports that aren't cancelled.
+    sent, less those in returns and reports that aren't cancelled.
 
 ## Other rules
 - Product codes ignore case, separators (space, tab and `-_./:`) and leading zeros. A code with any
@@ -72,6 +76,9 @@ None.
 - A coordinator gets 403 from `POST` and `GET /reports`, as from `GET /pull-list`.
 - Only whole packages come back, so a return's limit is the smallest `outstanding` of any food in
   that stock, recalled or not. A return of unknown stock, or from an unknown pantry, gets 404.
+- Cancelling a return is no new shipment, so quarantine doesn't stop it. Packages of one stock are
+  alike, so it takes any that are on hand, and not just those that came back.
+- A pantry gets 403 from cancelling a return whatever the id is, even an unknown one.
 - A listed item's `look_for` and `verdict` cover all of its recalled food, even what's finished.
 - Progress counts possibly affected food as it does affected food. Its ties go by the bytes of the
   pantries' names.
