@@ -2,11 +2,13 @@
 // fails may have edited the State, and relies on the store to undo that. The id of a new row comes
 // from `tx.new_id()`, and never from a client.
 import error
-import ./pantry_stock { none_is_negative, outstanding, packages_in, reported, returned }
+import ./pantry_stock {
+  none_is_negative, outstanding, packages_back, packages_in, reported, returned,
+}
 import ./quarantine
 import ./state {
-  Batch, Deliveries, Delivery, DeliveryKey, Discard, Outcome, Portion, Quantity, Receipt, Repacking,
-  State,
+  Batch, Delivery, DeliveryKey, Discard, Outcome, Portion, Quantity, Receipt, Repacking, ReturnItem,
+  Returns, State,
 }
 
 pub const max_receipts_in_a_box = 200
@@ -283,7 +285,7 @@ pub fn take_back(edit state: State, id: Str, pantry: Str, items: [Portion], at: 
   claim if succeeds {
     every position, item in items {
       state.returns.row((pantry, id, position))
-        == Delivery { batch: item.batch, quantity: item.quantity, at }
+        == ReturnItem { batch: item.batch, quantity: item.quantity, at }
     }
   }
 
@@ -304,7 +306,7 @@ pub fn take_back(edit state: State, id: Str, pantry: Str, items: [Portion], at: 
 
     invariant every earlier, each in items[..position] {
       state.returns.row((pantry, id, earlier))
-        == Delivery { batch: each.batch, quantity: each.quantity, at }
+        == ReturnItem { batch: each.batch, quantity: each.quantity, at }
     }
 
     invariant every who: Text, stock: Text {
@@ -314,8 +316,8 @@ pub fn take_back(edit state: State, id: Str, pantry: Str, items: [Portion], at: 
     }
 
     invariant every who: Text, stock: Text {
-      packages_in(state.returns, who, stock)
-        == packages_in((old state).returns, who, stock)
+      packages_back(state.returns, who, stock)
+        == packages_back((old state).returns, who, stock)
           + if who == pantry { asked_of(items[..position], stock) } else { 0 }
     }
 
@@ -340,19 +342,19 @@ pub fn take_back(edit state: State, id: Str, pantry: Str, items: [Portion], at: 
     batch.on_hand += item.quantity
     batch.returned += item.quantity
     state.batches.put(item.batch, batch)
-    delivery = Delivery { batch: item.batch, quantity: item.quantity, at }
-    record(edit state.returns, (pantry, id, position), delivery)
+    returned_item = ReturnItem { batch: item.batch, quantity: item.quantity, at }
+    record(edit state.returns, (pantry, id, position), returned_item)
   }
 }
 
-fn record(edit deliveries: Deliveries, key: DeliveryKey, delivery: Delivery) {
+fn record(edit items: Returns, key: DeliveryKey, item: ReturnItem) {
   claim every pantry: Text, stock: Text {
-    packages_in(deliveries, pantry, stock)
-      == packages_in(old deliveries, pantry, stock)
-        + if pantry == key.0 and stock == delivery.batch { delivery.quantity } else { 0 }
+    packages_back(items, pantry, stock)
+      == packages_back(old items, pantry, stock)
+        + if pantry == key.0 and stock == item.batch { item.counted() } else { 0 }
   }
 
-  deliveries.insert(key, delivery)
+  items.insert(key, item)
 }
 
 fn count_return(edit state: State, pantry: Str, item: Portion, sent: Int) {

@@ -891,6 +891,7 @@ test "a sweep lists the returns that aren't clear, and keeps their shipments" wi
     expect ["return", "pantry", "pantry_name", "stock", "verdict"].map(
       name => sweep.text_at("returns.0.{name}")
     ) == [id, north_id, "north", boxes, "affected"]
+    expect sweep.json_at("returns.0.cancelled") == "false"
   })
 }
 

@@ -3,7 +3,8 @@ part proofs/pantry_stock
 
 import error
 import ./state {
-  Answers, AnswersKey, Deliveries, Delivery, DeliveryKey, Outcome, Report, ReportItem, State,
+  Answers, AnswersKey, Deliveries, Delivery, DeliveryKey, Outcome, Report, ReportItem, Returns,
+  State,
 }
 
 pub spec fn packages_in(deliveries: Deliveries, pantry: Str, stock: Str) -> Int {
@@ -68,9 +69,20 @@ pub spec fn counted_by(
   packages_among(report.items, stock, receipt, outcome)
 }
 
+// Leaves out the returns that are cancelled.
+pub spec fn packages_back(items: Returns, pantry: Str, stock: Str) -> Int {
+  items.entries().sum(row => {
+    if row.0.0 == pantry and row.1.batch == stock and not row.1.cancelled {
+      row.1.quantity
+    } else {
+      0
+    }
+  })
+}
+
 pub spec fn returns_add_up(state: State) -> Bool {
   every pantry: Text, stock: Text {
-    returned(state, pantry, stock) == packages_in(state.returns, pantry, stock)
+    returned(state, pantry, stock) == packages_back(state.returns, pantry, stock)
   }
 }
 

@@ -33,11 +33,19 @@ pub data Batch {
   returned: Size = 0,  // packages that came back, and were put on hand again
 }
 
-// One item of a shipment or of a return. Its key is the pantry, that one's id and the item's
-// position.
+// One item of a shipment. Its key is the pantry, the shipment's id and the item's position.
 pub data Delivery { batch: Text, quantity: Quantity, at: Moment }
 pub type DeliveryKey = (Text, Text, Int)
 pub type Deliveries = store.Table<DeliveryKey, Delivery>
+
+// One item of a return. Its key is the pantry, the return's id and the item's position.
+pub data ReturnItem { batch: Text, quantity: Quantity, at: Moment, cancelled: Bool = false }
+pub type Returns = store.Table<DeliveryKey, ReturnItem>
+
+// How many packages it counts for.
+pub fn ReturnItem.counted(self) -> Int {
+  if @cancelled { 0 } else { @quantity }
+}
 
 pub type Outcome = destroyed | handed_out
 
@@ -59,7 +67,7 @@ pub ReportIndexes is store.Indexes<Text, Report> {
   fn add_keys(edit self, _id: Text, report: Report) { @pantry.add(report.pantry) }
 }
 
-// How many packages of one stock a pantry has answered for, in its returns and in the reports that
+// How many packages of one stock a pantry has answered for, in the returns and reports that
 // aren't cancelled. Those pile up for good, so they're added up here. Its key is the pantry and the
 // stock.
 pub data Answers {
@@ -143,7 +151,7 @@ pub type State {
   pub repackings: store.Table<Text, Repacking> = store.Table(),
   pub batches: store.Table<Text, Batch> = store.Table(),  // by receipt or repacking
   pub deliveries: Deliveries = store.Table(),
-  pub returns: Deliveries = store.Table(),
+  pub returns: Returns = store.Table(),
   pub reports: store.Table<Text, Report, store.InMemory, ReportIndexes> = store.Table(),
   pub answers: store.Table<AnswersKey, Answers> = store.Table(),
   pub discards: store.Table<Text, Discard> = store.Table(),
@@ -341,7 +349,7 @@ pub State is saved_state.Stored {
     returns_add_up = returns.totals_match(
       before.returns,
       key: item => item.batch,
-      amount: item => item.quantity,
+      amount: item => item.counted(),
       totals: batches,
       totals_before: before.batches,
       total: batch => batch.returned,

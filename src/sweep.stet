@@ -8,7 +8,7 @@ import ./matching { Label, Line, Verdict }
 import ./paging
 import ./quarantine
 import ./recalls
-import ./state { database, Deliveries, Delivery, DeliveryKey, LineKey, Receipt, Repacking, State }
+import ./state { database, Delivery, DeliveryKey, LineKey, Receipt, Repacking, ReturnItem, State }
 import ./tracing { receipt_verdict, stock_verdict, Tally, units_at }
 
 pub fn add_routes(edit router: http.Router<Text>) {
@@ -116,20 +116,19 @@ pub fn sweep(state: State, recall_id: Str) -> Sweep {
     }
   }
 
-  // So is each returned item.
+  // So is each returned item, even if it's cancelled.
   claim if succeeds {
     every key: DeliveryKey {
       if state.returns.row(key) is some(item)
           and stock_verdict(state, recall_id, item.batch) is not :clear {
-        any found in result.returns { found.as_delivery().reports(state, recall_id, key, item) }
+        any found in result.returns { found.reports(state, recall_id, key, item) }
       }
     }
   }
 
   claim if succeeds {
-    every found: FoundDelivery {
-      result.returns.map(each => each.as_delivery()).count_of(found)
-        == found.times_in(state, recall_id, state.returns.contents())
+    every found: FoundReturn {
+      result.returns.count_of(found) == found.times_in(state, recall_id, state.returns.contents())
     }
   }
 
@@ -152,8 +151,8 @@ pub fn sweep(state: State, recall_id: Str) -> Sweep {
     stock: sort_stock(state, batches),
     receipts,
     repackings: find_repackings(state, recall_id, batches),
-    shipments: find_deliveries(state, state.deliveries, recall_id, batches),
-    returns: as_returns(find_deliveries(state, state.returns, recall_id, batches)),
+    shipments: find_deliveries(state, recall_id, batches),
+    returns: find_returns(state, recall_id, batches),
     never_received: never_received(state, tracing.lines_of(state, recall_id)),
   }
 }
@@ -416,33 +415,28 @@ spec fn FoundDelivery.times_in(
     .sum(entry => if @reports(state, recall, entry.key, entry.value) { 1 } else { 0 })
 }
 
-fn find_deliveries(
-  state: State,
-  deliveries: Deliveries,
-  recall: Str,
-  verdicts: Map<Text, Verdict>,
-) -> List<FoundDelivery> {
+fn find_deliveries(state: State, recall: Str, verdicts: Map<Text, Verdict>) -> List<FoundDelivery> {
   proved require every id: Text {
     tracing.records(verdicts, id, stock_verdict(state, recall, id))
   }
 
   claim every key: DeliveryKey {
-    if deliveries.row(key) is some(delivery) and verdicts.has(delivery.batch) {
+    if state.deliveries.row(key) is some(delivery) and verdicts.has(delivery.batch) {
       any found in result { found.reports(state, recall, key, delivery) }
     }
   }
 
   claim every each: FoundDelivery {
-    result.count_of(each) == each.times_in(state, recall, deliveries.contents())
+    result.count_of(each) == each.times_in(state, recall, state.deliveries.contents())
   }
 
   var found = List<FoundDelivery>()
-  spec var left = deliveries.contents()
-  for row in deliveries.all() {
+  spec var left = state.deliveries.contents()
+  for row in state.deliveries.all() {
     invariant every key: DeliveryKey { identical(left.get(key), _rest.rows_left().get(key)) }
     invariant every key: DeliveryKey {
       if not left.has(key)
-          and deliveries.row(key) is some(delivery)
+          and state.deliveries.row(key) is some(delivery)
           and verdicts.has(delivery.batch) {
         any each in found { each.reports(state, recall, key, delivery) }
       }
@@ -450,7 +444,7 @@ fn find_deliveries(
 
     invariant every each: FoundDelivery {
       found.count_of(each) + each.times_in(state, recall, left)
-        == each.times_in(state, recall, deliveries.contents())
+        == each.times_in(state, recall, state.deliveries.contents())
     }
 
     delivery = row.value()
@@ -490,22 +484,101 @@ pub data FoundReturn {
   stock: Text,
   quantity: Int,
   verdict: Verdict,
+  cancelled: Bool,
 }
 
 pub FoundReturn is Json { id as "return" }
 
-spec fn FoundReturn.as_delivery(self) -> FoundDelivery {
-  FoundReturn { id, pantry, pantry_name, at, stock, quantity, verdict } = self
-  FoundDelivery { shipment: id, pantry, pantry_name, at, stock, quantity, verdict }
+spec fn FoundReturn.reports(
+  self,
+  state: State,
+  recall: Str,
+  key: DeliveryKey,
+  item: ReturnItem,
+) -> Bool {
+  (@pantry, @id) == (key.0, key.1)
+    and state.pantries.row(@pantry)?.name == @pantry_name
+    and (@stock, @quantity, @at, @cancelled) == (item.batch, item.quantity, item.at, item.cancelled)
+    and @verdict == stock_verdict(state, recall, @stock)
+    and @verdict is not :clear
 }
 
-fn as_returns(items: [FoundDelivery]) -> List<FoundReturn> {
-  claim result.map(each => each.as_delivery()) == items
+spec fn FoundReturn.times_in(
+  self,
+  state: State,
+  recall: Str,
+  rows: SpecMap<DeliveryKey, ReturnItem>,
+) -> Int {
+  rows.entry_list()
+    .sum(entry => if @reports(state, recall, entry.key, entry.value) { 1 } else { 0 })
+}
 
-  items.map(item => {
-    FoundDelivery { shipment, pantry, pantry_name, at, stock, quantity, verdict } = item
-    FoundReturn { id: shipment, pantry, pantry_name, at, stock, quantity, verdict }
-  })
+fn find_returns(state: State, recall: Str, verdicts: Map<Text, Verdict>) -> List<FoundReturn> {
+  proved require every id: Text {
+    tracing.records(verdicts, id, stock_verdict(state, recall, id))
+  }
+
+  claim every key: DeliveryKey {
+    if state.returns.row(key) is some(item) and verdicts.has(item.batch) {
+      any found in result { found.reports(state, recall, key, item) }
+    }
+  }
+
+  claim every each: FoundReturn {
+    result.count_of(each) == each.times_in(state, recall, state.returns.contents())
+  }
+
+  var found = List<FoundReturn>()
+  spec var left = state.returns.contents()
+  for row in state.returns.all() {
+    invariant every key: DeliveryKey { identical(left.get(key), _rest.rows_left().get(key)) }
+    invariant every key: DeliveryKey {
+      if not left.has(key) and state.returns.row(key) is some(item) and verdicts.has(item.batch) {
+        any each in found { each.reports(state, recall, key, item) }
+      }
+    }
+
+    invariant every each: FoundReturn {
+      found.count_of(each) + each.times_in(state, recall, left)
+        == each.times_in(state, recall, state.returns.contents())
+    }
+
+    item = row.value()
+    spec key = row.key()
+    proof one_return_fewer(state, recall, left, key, item)
+    spec left = left.without(key)
+    ReturnItem { batch, quantity, at, cancelled } = item
+    verdict = verdicts.get(batch) else continue
+    (pantry, id, _) = row.key()
+    pantry_name = state.pantries.get(pantry)?.name else panic("returns come from known pantries")
+    found.push(FoundReturn {
+      id,
+      pantry,
+      pantry_name,
+      at,
+      stock: batch,
+      quantity,
+      verdict,
+      cancelled,
+    })
+  }
+
+  found
+}
+
+proof fn one_return_fewer(
+  state: State,
+  recall: Str,
+  rows: SpecMap<DeliveryKey, ReturnItem>,
+  key: DeliveryKey,
+  item: ReturnItem,
+) {
+  require identical(rows.get(key), some(item))
+  claim every each: FoundReturn {
+    each.times_in(state, recall, rows.without(key))
+      == each.times_in(state, recall, rows)
+        - if each.reports(state, recall, key, item) { 1 } else { 0 }
+  }
 }
 
 // A mistyped product code matches nothing, which would otherwise look like good news.
