@@ -388,6 +388,32 @@ fn count_return(edit state: State, pantry: Str, item: Portion, sent: Int) {
   state.answers.put((pantry, item.batch), answers)
 }
 
+// Puts a return's packages back at their pantry. That's no new shipment, so they may be
+// quarantined. But they have to be on hand, or they'd be counted in two places. Cancelling again
+// changes nothing.
+pub fn cancel_return(edit state: State, id: Str) {
+  keys = state.returns.all_with_key(it => it.id, id).keys()
+  if keys.is_empty() { fail error.not_found("there's no such return") }
+  for key in keys { cancel_item(edit state, key) }
+}
+
+fn cancel_item(edit state: State, key: DeliveryKey) {
+  var item = state.returns.get(key) else panic("the index has only rows that exist")
+  if item.cancelled { return }
+  var batch = in_stock(state, item.batch, item.quantity)
+  batch.on_hand -= item.quantity
+  batch.shipped += item.quantity
+  batch.returned -= item.quantity
+  state.batches.put(item.batch, batch)
+
+  var answers = pantry_stock.answers_for(state, key.0, item.batch)
+  answers.returned -= item.quantity
+  state.answers.put((key.0, item.batch), answers)
+
+  item.cancelled = true
+  state.returns.put(key, item)
+}
+
 pub fn discard(edit state: State, id: Str, take discarded: Discard) {
   claim if succeeds and (old state).is_balanced() { state.is_balanced() }
 

@@ -60,6 +60,8 @@ fn report(by: TestClient, answers: List<Answer>, path: Str = "/reports") -> Repl
 
 fn cancel(by: TestClient, id: Str) -> Reply { by.post("/reports/{id}/cancel", "") }
 
+fn cancel_return(by: TestClient, id: Str) -> Reply { by.post("/returns/{id}/cancel", "") }
+
 fn on_hand(by: TestClient, stock: Str) -> Int { by.get("/stock/{stock}").int_at("on_hand") }
 
 fn discard(by: TestClient, stock: Str, quantity: Int) -> Reply {
@@ -583,6 +585,7 @@ fn set_up_customer(name: Str) -> Customer {
   _ = ship(staff, pantry, [(boxes, 1), (cans, 4)])
   _ = ship(staff, pantry, [(repack(staff, 9, [(bags, 1)]).text_at("id"), 1)])
   _ = take_back(staff, pantry, [(cans, 1)])
+  _ = cancel_return(staff, take_back(staff, pantry, [(cans, 1)]).text_at("id"))
   _ = unpack(staff, boxes, 1)
   _ = discard(staff, cans, 1)
   _ = withdraw(
@@ -1267,5 +1270,156 @@ test "a pantry can't tell what another reported, cancelled or returned" with sce
     expect cancel(north, hidden.text_at("id")).status() == 404
     expect report(north, [destroyed(boxes, cans, 10)]).status() == 201
     worlds.also_get(["/pull-list?all=true", "/reports?limit=1"])
+  })
+}
+
+// ## Cancelling a return
+
+// The packages on hand and shipped.
+fn whereabouts(by: TestClient, stock: Str) -> (Int, Int) {
+  found = by.get("/stock/{stock}")
+  (found.int_at("on_hand"), found.int_at("shipped"))
+}
+
+// The id of each returned item in the sweep, and whether it's cancelled.
+fn Bank.swept_returns(self) -> List<(Text, Bool)> {
+  sweep = @sweep()
+  List.filled_by(sweep.int_at("returns.size"), at => {
+    (sweep.text_at("returns.{at}.return"), sweep.json_at("returns.{at}.cancelled") == "true")
+  })
+}
+
+// Case 1
+test "a cancelled return's food is back at its pantry, though it's quarantined" with scenarios {
+  with_recalled_beans(bank => {
+    Bank { admin, north, north_id, cans, boxes, .. } = bank
+    shipments = bank.sweep().json_at("shipments")
+    list = north.get("/pull-list").body
+    id = take_back(admin, north_id, [(boxes, 4)]).text_at("id")
+    expect bank.swept() == [65, 35, 0] and bank.swept_returns() == [(id, false)]
+
+    reply = cancel_return(admin, id)
+    expect reply.status() == 200
+    expect reply.body == json.object().put("id", id).put("cancelled", true).finish()
+    expect whereabouts(admin, boxes) == (6, 14)
+    expect ship(admin, north_id, [(boxes, 1)]).text_at("error") == "quarantined"
+    expect bank.swept() == [53, 47, 0] and bank.swept_returns() == [(id, true)]
+    sweep = bank.sweep()
+    expect sweep.int_at("shipments.size") == 3 and sweep.json_at("shipments") == shipments
+    expect sweep.int_at("returns.0.quantity") == 4
+    expect pulled(north) == [(boxes, 10, [10]), (cans, 5, [5])]
+    expect north.get("/pull-list").int_at("items.0.returned") == 0
+    expect north.get("/pull-list").body == list
+  })
+}
+
+// Case 2
+test "a return from the wrong pantry is cancelled, and recorded again" with scenarios {
+  with_recalled_beans(bank => {
+    Bank { admin, north, south, north_id, south_id, cans, boxes, .. } = bank
+    wrong = take_back(admin, south_id, [(boxes, 4)]).text_at("id")
+    expect pulled(south).is_empty()
+    expect cancel_return(admin, wrong).status() == 200
+    right = take_back(admin, north_id, [(boxes, 4)]).text_at("id")
+
+    expect pulled(south) == [(boxes, 4, [4])]
+    expect pulled(north) == [(boxes, 10, [6]), (cans, 5, [5])]
+    progress = bank.progress()
+    expect by_pantry(progress) == [("north", [35, 12, 0, 0, 23]), ("south", [12, 0, 0, 0, 12])]
+    expect progress.int_at("on_hand") == 65
+    expect bank.swept_returns() == [(right, false), (wrong, true)]
+  })
+}
+
+// Case 3
+test "a return is undone whole and once, however often it's cancelled" with scenarios {
+  with_recalled_beans(bank => {
+    Bank { admin, north, north_id, cans, boxes, .. } = bank
+    first = take_back(admin, north_id, [(boxes, 2), (cans, 5)]).text_at("id")
+    second = take_back(admin, north_id, [(boxes, 3)]).text_at("id")
+    for time in 1..=3 {
+      if time == 3 {
+        kill()
+        start([])
+      }
+
+      expect cancel_return(admin, first).status() == 200
+      expect whereabouts(admin, boxes) == (9, 11) and whereabouts(admin, cans) == (35, 5)
+      expect pulled(north) == [(boxes, 10, [7]), (cans, 5, [5])]
+      list = north.get("/pull-list")
+      expect (list.int_at("items.0.returned"), list.int_at("items.1.returned")) == (3, 0)
+      expect bank.swept_returns() == [(first, true), (first, true), (second, false)]
+    }
+  })
+}
+
+// Case 4
+test "cancelling a return keeps the pantry's reports, and lets it report the rest" with scenarios {
+  with_recalled_beans(bank => {
+    Bank { admin, north, north_id, cans, boxes, .. } = bank
+    expect report(north, [destroyed(boxes, cans, 6)]).status() == 201
+    id = take_back(admin, north_id, [(boxes, 4)]).text_at("id")
+    expect pulled(north) == [(cans, 5, [5])]
+
+    expect cancel_return(admin, id).status() == 200
+    expect pulled(north) == [(boxes, 10, [4]), (cans, 5, [5])]
+    expect north.get("/pull-list").int_at("items.0.look_for.0.destroyed") == 6
+    expect north.get("/reports").json_at("reports.0.cancelled") == "false"
+    expect report(north, [handed_out(boxes, cans, 4)]).status() == 201
+    expect is_too_many(take_back(admin, north_id, [(boxes, 1)]))
+  })
+}
+
+// Case 5
+test "a pantry can't cancel a return, and only a return's id is found" with scenarios {
+  with_recalled_beans(bank => {
+    Bank { admin, north, south, north_id, boxes, .. } = bank
+    id = take_back(admin, north_id, [(boxes, 4)]).text_at("id")
+    for by in [north, south] {
+      expect cancel_return(by, id).status() == 403 and cancel_return(by, "nothing").status() == 403
+    }
+
+    shipment = bank.sweep().text_at("shipments.0.shipment")
+    others: [Text] = ["nothing", shipment, north_id, boxes, id[..8]]
+    for other in others { expect cancel_return(admin, other).status() == 404 }
+    expect bank.swept() == [65, 35, 0] and bank.swept_returns() == [(id, false)]
+  })
+}
+
+test "a return isn't cancelled, even in part, once its packages have left the shelves"
+    with scenarios {
+  way = each(0..4)
+  with_recalled_beans(bank => {
+    Bank { admin, north_id, south_id, cans, boxes, .. } = bank
+    id = take_back(admin, north_id, [(cans, 5), (boxes, 2), (boxes, 2)]).text_at("id")
+    expect withdraw(admin, bank.recall).status() == 200
+    _ = match way {
+      0 => discard(admin, boxes, 7)
+      1 => unpack(admin, boxes, 7)
+      2 => repack(admin, 1, [(boxes, 7)])
+      else => ship(admin, south_id, [(boxes, 7)])
+    }
+
+    expect on_hand(admin, boxes) == 3
+    before = (bank.sweep().body, bank.progress().body)
+    refusal = cancel_return(admin, id)
+    expect (refusal.status(), refusal.text_at("error")) == (409, "not_enough")
+    expect refusal.text_at("field") == "stock.{boxes}"
+    expect (bank.sweep().body, bank.progress().body) == before
+  })
+}
+
+test "a return whose boxes were discarded is corrected by recording the right one first"
+    with scenarios {
+  with_recalled_beans(bank => {
+    Bank { admin, south, north_id, south_id, boxes, .. } = bank
+    wrong = take_back(admin, south_id, [(boxes, 4)]).text_at("id")
+    expect discard(admin, boxes, 10).status() == 201
+    expect cancel_return(admin, wrong).text_at("error") == "not_enough"
+    expect take_back(admin, north_id, [(boxes, 4)]).status() == 201
+
+    // None is on hand the second time, and it still gets 200.
+    for _ in 0..2 { expect cancel_return(admin, wrong).status() == 200 }
+    expect whereabouts(admin, boxes) == (0, 10) and pulled(south) == [(boxes, 4, [4])]
   })
 }

@@ -30,7 +30,7 @@ pub data Batch {
   shipped: Size = 0,  // not counting those that came back
   discarded: Size = 0,
   unpacked: Size = 0,  // boxes that were emptied, whose units are loose again
-  returned: Size = 0,  // packages that came back, and were put on hand again
+  returned: Size = 0,  // packages that were put on hand again, by returns that aren't cancelled
 }
 
 // One item of a shipment. Its key is the pantry, the shipment's id and the item's position.
@@ -40,7 +40,12 @@ pub type Deliveries = store.Table<DeliveryKey, Delivery>
 
 // One item of a return. Its key is the pantry, the return's id and the item's position.
 pub data ReturnItem { batch: Text, quantity: Quantity, at: Moment, cancelled: Bool = false }
-pub type Returns = store.Table<DeliveryKey, ReturnItem>
+pub data ReturnIndexes { id: store.Index<Text> }
+pub type Returns = store.Table<DeliveryKey, ReturnItem, store.InMemory, ReturnIndexes>
+
+pub ReturnIndexes is store.Indexes<DeliveryKey, ReturnItem> {
+  fn add_keys(edit self, key: DeliveryKey, _item: ReturnItem) { @id.add(key.1) }
+}
 
 // How many packages it counts for.
 pub fn ReturnItem.counted(self) -> Int {
@@ -213,6 +218,11 @@ fn is_at_most_cancelled(before: Report?, after: Report?) -> Bool {
   after == Report { ..was, cancelled: true }
 }
 
+fn is_item_at_most_cancelled(before: ReturnItem?, after: ReturnItem?) -> Bool {
+  was = before else return true
+  after == ReturnItem { ..was, cancelled: true }
+}
+
 pub State is saved_state.Stored {
   keeps_members = true
 
@@ -254,7 +264,7 @@ pub State is saved_state.Stored {
       and receipts.all_old_rows(before.receipts, _ => false)
       and repackings.all_old_rows(before.repackings, _ => false)
       and deliveries.all_old_rows(before.deliveries, _ => false)
-      and returns.all_old_rows(before.returns, _ => false)
+      and returns.all_changes(before.returns, (_, was, now) => is_item_at_most_cancelled(was, now))
       and reports.all_changes(before.reports, (_, was, now) => is_at_most_cancelled(was, now))
       and discards.all_old_rows(before.discards, _ => false)
       and batches.all_changes(before.batches, (_, was, now) => {

@@ -57,6 +57,8 @@ fn broken_rule(make_edit: fn(edit State), role: Int = coordinator_role) -> Text 
     panic("that was sent")
   }
 
+  undone = ReturnItem { batch: "beans", quantity: 1, at: Moment.epoch(), cancelled: true }
+  before.returns.insert(("north", "undone", 0), undone)
   before.reports.insert("report", report_by("north"))
   before.reports.insert("cancelled", Report { ..report_by("north"), cancelled: true })
   dented = Discard { batch: "beans", quantity: 1, reason: "Dented", at: Moment.epoch() }
@@ -77,6 +79,17 @@ test "only a coordinator changes the records" {
     == "only a coordinator changes the records"
 }
 
+test "only a coordinator cancels a return" {
+  expect broken_rule(state => cancel_return_with(edit state, _ => {})) == ""
+  expect broken_rule(state => cancel_return_with(edit state, _ => {}), role: 0)
+    == "only a coordinator changes the records"
+}
+
+fn cancel_return_with(edit state: State, change: fn(edit ReturnItem)) {
+  ledger.cancel_return(edit state, "back") catch _ { panic("it's still on hand") }
+  expect state.returns.update(("north", "back", 0), change)
+}
+
 // The caller is ann.
 test "a pantry changes only its own reports" {
   (pantry, role, is_total) = (each("ann", "north"), each(0, coordinator_role), each(true, false))
@@ -95,7 +108,7 @@ test "a pantry changes only its own reports" {
 }
 
 test "history is never rewritten" {
-  what = each(0..15)
+  what = each(0..18)
   broken = broken_rule(state => match what {
     0 => state.receipts.remove("beans")
     1 => state.repackings.remove("boxes")
@@ -111,6 +124,9 @@ test "history is never rewritten" {
     11 => cancel_with(edit state, report => report.items.clear())
     12 => cancel_with(edit state, report => report.pantry = "south")
     13 => state.reports.put("cancelled", report_by("north"))
+    14 => cancel_return_with(edit state, item => item.quantity += 1)
+    15 => cancel_return_with(edit state, item => item.batch = "boxes")
+    16 => _ = state.returns.update(("north", "undone", 0), item => item.cancelled = false)
     else => withdraw_with(edit state, recall => recall.accepted_at = Moment.epoch())
   })
 
@@ -169,6 +185,14 @@ test "what's counted as returned came back" {
     batch.shipped -= 1
     batch.returned += 1
   }))
+
+  expect broken == "what's counted as returned came back"
+}
+
+test "a cancelled return isn't counted as returned" {
+  broken = broken_rule(state => {
+    expect state.returns.update(("north", "back", 0), item => item.cancelled = true)
+  })
 
   expect broken == "what's counted as returned came back"
 }

@@ -14,6 +14,7 @@ pub fn add_routes(edit router: http.Router<Text>) {
   router.write("POST /unpackings", unpack)
   router.write("POST /shipments", ship)
   router.write("POST /returns", take_back)
+  router.write("POST /returns/:id/cancel", cancel_return)
   router.write("POST /discards", discard)
 }
 
@@ -92,6 +93,15 @@ fn take_back(caller: Staff<Text>, request: Request, new: NewShipment) -> Respons
     id = tx.new_id()
     ledger.take_back(edit state, id, new.pantry, portions(new.items), tx.now)
     Created(Saved { id }).respond()
+  })
+}
+
+data Cancelled is Json { id: Text, cancelled: Bool }
+
+fn cancel_return(caller: Staff<Text>, request: Request, id: Str) -> Response {
+  database.write(request, caller, (state, _) => {
+    ledger.cancel_return(edit state, id)
+    http.json_of(200, Cancelled { id, cancelled: true })
   })
 }
 
