@@ -1423,3 +1423,25 @@ test "a return whose boxes were discarded is corrected by recording the right on
     expect whereabouts(admin, boxes) == (0, 10) and pulled(south) == [(boxes, 4, [4])]
   })
 }
+
+// What `recall_beans` sets up, as commit 78fddec saved it. South was then sent 50 loose bags of
+// rice, and 20 of them came back in this return.
+const data_before_cancelled_returns: [(Str, [u8])] = embed "../test/data_before_cancelled_returns/"
+const saved_return = "066476675522183ff134470fdc9173f9"
+
+// Case 6
+test "a return that an older build saved can be cancelled" with scenarios {
+  with_old_data(data_before_cancelled_returns, () => {
+    ann = log_in("ann")
+    south = ann.get("/pantries").text_at("pantries.1.id")
+    stock = ann.get("/stock")
+    (bags, boxes) = (stock.text_at("stock.1.id"), stock.text_at("stock.2.id"))
+    expect whereabouts(ann, bags) == (130, 30)
+    expect cancel_return(ann, saved_return).status() == 200
+    expect whereabouts(ann, bags) == (110, 50)
+
+    recall = accept(ann, upload(ann, `[{"product":"222"}]`)).text_at("id")
+    expect pulled(ann, "/pantries/{south}/pull-list") == [(boxes, 4, [4, 4]), (bags, 50, [50])]
+    expect by_pantry(ann.get("/recalls/{recall}/progress"))[0] == ("south", [58, 0, 0, 0, 58])
+  })
+}

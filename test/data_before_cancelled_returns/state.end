@@ -1,0 +1,2 @@
+
+484698213 9466 18 2 5155
