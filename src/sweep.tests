@@ -21,7 +21,8 @@ data Notice { is_beans: Bool, lots: Lots, days: (Small, Small)? }
 // The u8s pick one of the batches that the pantry was sent, and one of the units in its packages.
 data Answer { stock: u8, food: u8, count: Count, is_destroyed: Bool }
 
-// A u8 picks one of the batches, recalls or reports that there are. A Bool picks north or south.
+// A u8 picks one of the batches, recalls, reports or returns that there are. A Bool picks north or
+// south.
 type Step =
   | receive(Tin)
   | repack(Count, (u8, Count), (u8, Count))
@@ -34,6 +35,7 @@ type Step =
   | take_back(u8, Count, Bool)
   | report(Answer, Answer?, Bool)
   | cancel(u8)
+  | cancel_return(u8)
 
 const tins_in_a_receipt = 30
 
@@ -51,13 +53,16 @@ data Package { batch: Int, tins: List<Int>, place: Place = :warehouse }
 // One package in a report.
 data Mark { report: Int, place: Place, batch: Int, tin: Int, is_destroyed: Bool }
 
+// `package` is as each one was just before it came back.
+data Return { package: Package, count: Count, is_cancelled: Bool = false }
+
 data Model {
   receipts: List<(Int, Tin)> = [],  // with the batch that has its loose units
   packages: List<Package> = [],
   batch_count: Int = 0,
   recalls: List<(Status, List<Notice>)> = [],
-  sent: List<Package> = [],      // a copy of each package as it was shipped
-  returned: List<Package> = [],  // and as it was just before it came back
+  sent: List<Package> = [],  // a copy of each package as it was shipped
+  returns: List<Return> = [],
   marks: List<Mark> = [],
   report_count: Int = 0,
 }
@@ -115,6 +120,11 @@ fn Model.send(edit self, batch: Int, count: Int, place: Place) -> Bool {
 fn Model.pick_sent(self, place: Place, pick: u8) -> Package? {
   sent = @sent.filter(each => each.place == place)
   if sent.is_empty() { none } else { sent[pick % sent.size] }
+}
+
+fn Model.returned(self, is_cancelled: Bool = false) -> List<Package> {
+  chosen = @returns.filter(each => each.is_cancelled == is_cancelled)
+  chosen.flat_map(each => List.filled(each.count, each.package))
 }
 
 fn count_like(packages: [Package], package: Package) -> Int {
@@ -186,11 +196,14 @@ fn Model.apply(edit self, step: Step) -> Bool {
       @recalls[pick % @recalls.size].0 = :accepted
     }
     :withdraw(pick) => @recalls[pick % @recalls.size].0 = :withdrawn
-    :take_back(pick, count, is_north) => for _ in 0..count {
+    :take_back(pick, count, is_north) => {
       package = @pick_sent(pantry_at(is_north), pick) else return false
-      if package.tins.any(tin => @outstanding(package, tin) == 0) { return false }
-      @packages[@packages.find(package) else panic("it's outstanding")].place = :warehouse
-      @returned.push(package)
+      for _ in 0..count {
+        if package.tins.any(tin => @outstanding(package, tin) == 0) { return false }
+        @packages[@packages.find(package) else panic("it's outstanding")].place = :warehouse
+      }
+
+      @returns.push(Return { package, count })
     }
     :report(first, second, is_north) => {
       for answer in both(first, second) {
@@ -203,6 +216,18 @@ fn Model.apply(edit self, step: Step) -> Bool {
       if @report_count == 0 { return false }
       cancelled = pick % @report_count
       @marks.retain(mark => mark.report != cancelled)
+    }
+    :cancel_return(pick) => {
+      if @returns.is_empty() { return false }
+      at = pick % @returns.size
+      Return { package, count, is_cancelled } = copy @returns[at]
+      if is_cancelled { return true }
+      for _ in 0..count {
+        shelved = @pick(package.batch, false) else return false
+        @packages.push(Package { ..shelved, place: package.place })
+      }
+
+      @returns[at].is_cancelled = true
     }
   }
 
@@ -299,6 +324,8 @@ fn apply(edit state: State, model: Model, step: Step) fails error.Error {
       reports.save(edit state, id_of(state.reports.size()), report)
     }
     :cancel(pick) => _ = reports.cancel(edit state, id_of(pick % max(state.reports.size(), 1)))
+    :cancel_return(pick) =>
+      ledger.cancel_return(edit state, id_of(pick % max(state.returns.size(), 1)))
   }
 }
 
@@ -349,9 +376,16 @@ fn expect_same_sweep(model: Model, found: Sweep, notices: [Notice]) {
     expect sent.map((id, all) => (id, all.sum(each => each.quantity), Int(all[0].verdict))).sorted()
       == model.stock_among(model.sent, place, notices).filter(each => each.2 > 0)
 
-    back = found.returns.filter(each => each.pantry == place.name).group_by(each => each.stock)
-    expect back.map((id, all) => (id, all.sum(each => each.quantity), Int(all[0].verdict))).sorted()
-      == model.stock_among(model.returned, place, notices).filter(each => each.2 > 0)
+    for is_cancelled in [false, true] {
+      back = found.returns
+        .filter(each => each.pantry == place.name and each.cancelled == is_cancelled)
+        .group_by(each => each.stock)
+      expect back
+          .map((id, all) => (id, all.sum(each => each.quantity), Int(all[0].verdict)))
+          .sorted()
+        == model.stock_among(model.returned(is_cancelled), place, notices)
+          .filter(each => each.2 > 0)
+    }
   }
 }
 
@@ -360,7 +394,7 @@ fn Model.counts(self, package: Package, tin: Int) -> List<Int> {
   marks = @marks_on(package, tin)
   [
     count_like(@sent, package),
-    count_like(@returned, package),
+    count_like(@returned(), package),
     marks.count(mark => mark.is_destroyed),
     marks.count(mark => not mark.is_destroyed),
     @outstanding(package, tin),
@@ -480,4 +514,19 @@ const recalled_at_pantries: [Step] = [
 
 test "reports, returns and progress agree with a plain model" (steps: List<Step>) {
   expect_agreement(opening + recalled_at_pantries + steps)
+}
+
+// One box came back from each pantry, and one of the two has been discarded. So only one of those
+// returns can be cancelled, unless more boxes come back.
+const returned_by_pantries: [Step] = [
+  :take_back(0, 1, true),
+  :take_back(0, 1, false),
+  :take_back(2, 2, true),
+  :discard(2, 1),
+]
+
+test "cancelled returns agree with a plain model" (steps: List<Step>, last: u8) {
+  expect_agreement(
+    opening + recalled_at_pantries + returned_by_pantries + steps + [:cancel_return(last)]
+  )
 }
