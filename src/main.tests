@@ -1257,17 +1257,20 @@ test "whatever fails, a report or a return is kept, and a retry counts it once" 
 }
 
 test "a pantry can't tell what another reported, cancelled or returned" with scenarios {
-  secret = each(0..3)
+  secret = each(0..4)
   two_worlds.run(with_server, worlds => {
     Bank { admin, north, south, south_id, cans, boxes, .. } = recall_beans()
     earlier = report(south, [handed_out(boxes, cans, 1)]).text_at("id")
+    sent_back = take_back(admin, south_id, [(boxes, 1)]).text_at("id")
     hidden = worlds.secretly(owner: south, outsiders: [north, anonymous()], () => match secret {
-      0 => report(south, [destroyed(boxes, cans, 3)])
+      0 => report(south, [destroyed(boxes, cans, 2)])
       1 => cancel(south, earlier)
-      else => take_back(admin, south_id, [(boxes, 3)])
+      2 => cancel_return(admin, sent_back)
+      else => take_back(admin, south_id, [(boxes, 2)])
     })
 
     expect cancel(north, hidden.text_at("id")).status() == 404
+    expect cancel_return(north, hidden.text_at("id")).status() == 403
     expect report(north, [destroyed(boxes, cans, 10)]).status() == 201
     worlds.also_get(["/pull-list?all=true", "/reports?limit=1"])
   })
@@ -1443,5 +1446,54 @@ test "a return that an older build saved can be cancelled" with scenarios {
     recall = accept(ann, upload(ann, `[{"product":"222"}]`)).text_at("id")
     expect pulled(ann, "/pantries/{south}/pull-list") == [(boxes, 4, [4, 4]), (bags, 50, [50])]
     expect by_pantry(ann.get("/recalls/{recall}/progress"))[0] == ("south", [58, 0, 0, 0, 58])
+  })
+}
+
+test "a return that's cancelled twice at once, as its boxes are discarded, is undone at most once"
+    with scenarios {
+  with_recalled_beans(bank => {
+    Bank { admin, north, north_id, boxes, .. } = bank
+    expect take_back(admin, north_id, [(boxes, 5)]).status() == 201
+    id = take_back(admin, north_id, [(boxes, 4)]).text_at("id")
+    statuses = simulate(only: [], () => tasks.map_index(3, i => {
+      if i == 1 { discard(admin, boxes, 12).status() } else { cancel_return(admin, id).status() }
+    }))
+
+    if statuses[1] == 201 {
+      expect statuses == [409, 201, 409] and whereabouts(admin, boxes) == (3, 5)
+      expect pulled(north)[0] == (boxes, 10, [1])
+    } else {
+      expect statuses == [200, 409, 200] and whereabouts(admin, boxes) == (11, 9)
+      expect pulled(north)[0] == (boxes, 10, [5])
+    }
+  })
+}
+
+test "whatever fails, a cancellation is saved whole or not at all, and counts once" with scenarios {
+  with_recalled_beans(bank => {
+    Bank { admin, north_id, cans, boxes, .. } = bank
+    id = take_back(admin, north_id, [(boxes, 2), (cans, 5)]).text_at("id")
+    once = admin.with_header("idempotency-key", "k")
+    reply = simulate(() => cancel_return(once, id))
+    is_cancelled = bank.swept_returns()[0].1
+    expect is_cancelled or reply.end is not :status(200)
+    expect bank.swept_returns() == [(id, is_cancelled), (id, is_cancelled)]
+    expect bank.swept() == if is_cancelled { [53, 47, 0] } else { [64, 36, 0] }
+
+    expect cancel_return(once, id).status() == 200
+    expect bank.swept() == [53, 47, 0]
+    expect by_pantry(bank.progress())[0] == ("north", [35, 0, 0, 0, 35])
+  })
+}
+
+test "an idempotency key cancels only the return that it was first sent for" with scenarios {
+  with_recalled_beans(bank => {
+    Bank { admin, north_id, boxes, .. } = bank
+    ids = List.filled_by(2, _ => take_back(admin, north_id, [(boxes, 2)]).text_at("id"))
+    once = admin.with_header("idempotency-key", "k")
+    first = cancel_return(once, ids[0])
+    expect first.status() == 200 and cancel_return(once, ids[0]).body == first.body
+    expect cancel_return(once, ids[1]).text_at("error") == "key_reused"
+    expect bank.swept_returns() == [(ids[0], true), (ids[1], false)]
   })
 }
