@@ -73,9 +73,13 @@ pub fn ship(api: web.Client, pantry: Str, stock: [Text]) {
   _ = api.post_json<Saved>("/shipments", shipment.finish())
 }
 
-pub fn take_back(api: web.Client, pantry: Str, stock: [Text]) {
+pub fn take_back(api: web.Client, pantry: Str, stock: [Text]) -> Text {
   items = json.object().put("pantry", pantry).put("items", one_of_each(stock))
-  _ = api.post_json<Saved>("/returns", items.finish())
+  api.post_json<Saved>("/returns", items.finish()).id
+}
+
+pub fn cancel_return(api: web.Client, id: Str) {
+  _ = api.post_json<Saved>("/returns/{id}/cancel", "\{}")
 }
 
 // Reports one package of each stock as destroyed.

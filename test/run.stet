@@ -4,8 +4,8 @@ import exec
 import json
 import web
 import ./client {
-  accept, add_pantry, get_long, Line, log_in, most_items, most_lines, receive, repack, report,
-  Saved, ship, start, take_back, upload,
+  accept, add_pantry, cancel_return, get_long, Line, log_in, most_items, most_lines, receive,
+  repack, report, Saved, ship, start, take_back, upload,
 }
 
 // Each of 200 products has 50 lines, and lot L50 is in one of them.
@@ -30,6 +30,7 @@ fn outstanding(api: web.Client, recall: Str) -> Int {
 }
 
 // North was sent one of each box. It reports all that's in them, cancels that, and returns them.
+// Then that return is cancelled too.
 fn answer_for_every_box(
   api: web.Client,
   pantry: Str,
@@ -47,8 +48,10 @@ fn answer_for_every_box(
 
   for id in reports { _ = north.post_json<Saved>("/reports/{id}/cancel", "\{}") }
   if outstanding(api, recall) != 40_000 { panic("cancelled reports still count") }
-  take_back(api, pantry, boxes)
+  sent_back = take_back(api, pantry, boxes)
   if outstanding(api, recall) != 0 { panic("returned boxes are still outstanding") }
+  cancel_return(api, sent_back)
+  if outstanding(api, recall) != 40_000 { panic("a cancelled return still counts") }
 }
 
 // Neither reply comes in pages, so a client can't ask for less.
@@ -67,8 +70,10 @@ fn recall_800_000_shipped_items(api: web.Client) {
   }
 
   _ = report(log_in("south"), tins, tins[0])
-  take_back(api, pantry, tins)
+  sent_back = take_back(api, pantry, tins)
   if outstanding(api, recall) != 799_600 { panic("the long recall's progress is wrong") }
+  cancel_return(api, sent_back)
+  if outstanding(api, recall) != 799_800 { panic("the long recall counts a cancelled return") }
 }
 
 fn main() {
