@@ -3,7 +3,8 @@
 // from `tx.new_id()`, and never from a client.
 import error
 import ./pantry_stock {
-  none_is_negative, outstanding, packages_back, packages_in, reported, returned,
+  none_is_negative, outstanding, packages_back, packages_in, reported, reports_add_up, returned,
+  returns_add_up,
 }
 import ./quarantine
 import ./state {
@@ -262,13 +263,9 @@ pub fn take_back(edit state: State, id: Str, pantry: Str, items: [Portion], at: 
   claim if succeeds and (old state).is_balanced() { state.is_balanced() }
 
   claim if succeeds and none_is_negative(old state) { none_is_negative(state) }
-  claim if succeeds and pantry_stock.returns_add_up(old state) {
-    pantry_stock.returns_add_up(state)
-  }
+  claim if succeeds and returns_add_up(old state) { returns_add_up(state) }
 
-  claim if succeeds and pantry_stock.reports_add_up(old state) {
-    pantry_stock.reports_add_up(state)
-  }
+  claim if succeeds and reports_add_up(old state) { reports_add_up(state) }
 
   claim pantry_stock.changes_only_answers_of(state, old state, pantry)
   claim has_same_contents(state, old state) and has_same_names(state, old state)
@@ -392,26 +389,190 @@ fn count_return(edit state: State, pantry: Str, item: Portion, sent: Int) {
 // quarantined. But they have to be on hand, or they'd be counted in two places. Cancelling again
 // changes nothing.
 pub fn cancel_return(edit state: State, id: Str) {
+  claim if succeeds and (old state).is_balanced() { state.is_balanced() }
+  claim if succeeds and none_is_negative(old state) { none_is_negative(state) }
+  claim if succeeds and returns_add_up(old state) { returns_add_up(state) }
+  claim if succeeds and reports_add_up(old state) { reports_add_up(state) }
+
+  // A return that exists is refused only if too little is on hand, whatever is recalled.
+  claim succeeds
+    == (is_a_return(old state, id) and every stock: Text {
+      to_undo((old state).returns, id, stock) <= on_hand(old state, stock)
+    })
+
+  // All of its items are cancelled, and no others, and just their packages leave the shelves.
+  claim if succeeds {
+    every key: DeliveryKey { is_cancelled_if(key.1 == id, state, old state, key) }
+  }
+
+  claim if succeeds {
+    every stock: Text {
+      on_hand(state, stock) == on_hand(old state, stock) - to_undo((old state).returns, id, stock)
+    }
+  }
+
+  // The harm: no return is undone twice, and the pantry has to answer for what's undone.
+  claim if every key: DeliveryKey { not stands(old state, id, key) } { identical(state, old state) }
+  claim if succeeds and none_is_negative(old state) {
+    every key: DeliveryKey, receipt: Text {
+      if stands(old state, id, key) and (old state).returns.row(key) is some(item) {
+        outstanding(state, key.0, item.batch, receipt) >= item.quantity
+      }
+    }
+  }
+
+  // It changes no shipment or report, and nothing of another pantry's.
+  claim identical(state, State {
+    ..old state,
+    batches: state.batches,
+    returns: state.returns,
+    answers: state.answers,
+  })
+
+  claim has_same_contents(state, old state) and has_same_names(state, old state)
+  claim changes_only_answers_under(state, old state, id)
+
   keys = state.returns.all_with_key(it => it.id, id).keys()
+  prove every key: DeliveryKey {
+    keys.has(key) == (key.1 == id and state.returns.row(key) is not none)
+  }
+
   if keys.is_empty() { fail error.not_found("there's no such return") }
-  for key in keys { cancel_item(edit state, key) }
+  for done, key in keys {
+    invariant every receipt: Text { state.units_of(receipt) == (old state).units_of(receipt) }
+    invariant has_same_contents(state, old state) and has_same_names(state, old state)
+    invariant changes_only_answers_under(state, old state, id)
+    invariant every each: DeliveryKey {
+      is_cancelled_if(keys[..done].has(each), state, old state, each)
+    }
+
+    invariant every stock: Text {
+      on_hand(state, stock) - to_undo(state.returns, id, stock)
+        == on_hand(old state, stock) - to_undo((old state).returns, id, stock)
+    }
+
+    invariant every who: Text, stock: Text {
+      returned(state, who, stock) - packages_back(state.returns, who, stock)
+        == returned(old state, who, stock) - packages_back((old state).returns, who, stock)
+    }
+
+    invariant every who: Text, stock: Text {
+      returned(state, who, stock) <= returned(old state, who, stock)
+    }
+
+    invariant every each: DeliveryKey {
+      if stands(old state, id, each)
+          and not stands(state, id, each)
+          and (old state).returns.row(each) is some(item) {
+        returned(state, each.0, item.batch) + item.quantity
+          <= returned(old state, each.0, item.batch)
+      }
+    }
+
+    invariant every who: Text, stock: Text, receipt: Text, outcome: Outcome {
+      reported(state, who, stock, receipt, outcome)
+        == reported(old state, who, stock, receipt, outcome)
+    }
+
+    invariant if every each: DeliveryKey { not stands(old state, id, each) } {
+      identical(state, old state)
+    }
+
+    item = state.returns.get(key) else panic("the index has only rows that exist")
+    if item.cancelled { continue }
+    prove item.quantity <= to_undo(state.returns, id, item.batch)
+    undo_counts(edit state, key.0, item)
+    mark_cancelled(edit state.returns, key, item)
+  }
+
+  prove every key: DeliveryKey { not stands(state, id, key) }
+  proof nothing_left_to_undo(state, id)
 }
 
-fn cancel_item(edit state: State, key: DeliveryKey) {
-  var item = state.returns.get(key) else panic("the index has only rows that exist")
-  if item.cancelled { return }
+spec fn is_a_return(state: State, id: Str) -> Bool {
+  any key: DeliveryKey { key.1 == id and state.returns.row(key) is not none }
+}
+
+// Whether this is an item of that return, and isn't cancelled.
+spec fn stands(state: State, id: Str, key: DeliveryKey) -> Bool {
+  key.1 == id and state.returns.row(key)?.cancelled == false
+}
+
+// A return may name a batch more than once.
+spec fn to_undo(items: Returns, id: Str, stock: Str) -> Int {
+  items.entries().sum(row => {
+    if row.0.1 == id and row.1.batch == stock and not row.1.cancelled { row.1.quantity } else { 0 }
+  })
+}
+
+proof fn nothing_left_to_undo(state: State, id: Str) {
+  require every key: DeliveryKey { not stands(state, id, key) }
+  claim every stock: Text { to_undo(state.returns, id, stock) == 0 }
+}
+
+spec fn is_cancelled_if(is_chosen: Bool, after: State, before: State, key: DeliveryKey) -> Bool {
+  was = before.returns.row(key) else return after.returns.row(key) is none
+  after.returns.row(key) == ReturnItem { ..was, cancelled: was.cancelled or is_chosen }
+}
+
+spec fn changes_only_answers_under(after: State, before: State, id: Str) -> Bool {
+  every pantry: Text, stock: Text {
+    identical(after.answers.row((pantry, stock)), before.answers.row((pantry, stock)))
+      or any key: DeliveryKey { key.0 == pantry and stands(before, id, key) }
+  }
+}
+
+fn undo_counts(edit state: State, pantry: Str, item: ReturnItem) {
+  claim succeeds == (item.quantity <= on_hand(old state, item.batch))
+  claim if fails { identical(state, old state) }
+  claim has_same_contents(state, old state) and has_same_names(state, old state)
+  claim pantry_stock.changes_only_answers_of(state, old state, pantry)
+  claim every receipt: Text { state.units_of(receipt) == (old state).units_of(receipt) }
+  claim every who: Text, stock: Text, receipt: Text, outcome: Outcome {
+    reported(state, who, stock, receipt, outcome)
+      == reported(old state, who, stock, receipt, outcome)
+  }
+
+  claim if succeeds {
+    every stock: Text {
+      on_hand(state, stock)
+        == on_hand(old state, stock) - if stock == item.batch { item.quantity } else { 0 }
+    }
+  }
+
+  claim if succeeds {
+    every who: Text, stock: Text {
+      returned(state, who, stock)
+        == returned(old state, who, stock)
+          - if who == pantry and stock == item.batch { item.quantity } else { 0 }
+    }
+  }
+
   var batch = in_stock(state, item.batch, item.quantity)
   batch.on_hand -= item.quantity
   batch.shipped += item.quantity
   batch.returned -= item.quantity
   state.batches.put(item.batch, batch)
 
-  var answers = pantry_stock.answers_for(state, key.0, item.batch)
+  var answers = pantry_stock.answers_for(state, pantry, item.batch)
   answers.returned -= item.quantity
-  state.answers.put((key.0, item.batch), answers)
+  state.answers.put((pantry, item.batch), answers)
+}
 
-  item.cancelled = true
-  state.returns.put(key, item)
+fn mark_cancelled(edit items: Returns, key: DeliveryKey, item: ReturnItem) {
+  proved require items.row(key) == item and not item.cancelled
+  claim every pantry: Text, stock: Text {
+    packages_back(items, pantry, stock)
+      == packages_back(old items, pantry, stock)
+        - if pantry == key.0 and stock == item.batch { item.quantity } else { 0 }
+  }
+
+  claim every stock: Text {
+    to_undo(items, key.1, stock)
+      == to_undo(old items, key.1, stock) - if stock == item.batch { item.quantity } else { 0 }
+  }
+
+  items.put(key, ReturnItem { ..item, cancelled: true })
 }
 
 pub fn discard(edit state: State, id: Str, take discarded: Discard) {

@@ -56,7 +56,7 @@ pub fn shipping_to_another_changes_no_reply(
   other_pantries_change_no_reply(state, after, caller, all)
 }
 
-// So are another pantry's returns and reports, and its cancelling of one.
+// So are another pantry's returns and reports, and the cancelling of either.
 pub fn a_return_by_another_changes_no_reply(
   state: State,
   caller: Str,
@@ -106,6 +106,22 @@ pub fn a_cancellation_by_another_changes_no_reply(
 
   // allow(lost-edit): it's only compared with the original
   _ = reports.cancel(edit after, id) catch _ {}
+  other_pantries_change_no_reply(state, after, caller, all)
+}
+
+pub fn a_cancelled_return_of_another_changes_no_reply(
+  state: State,
+  caller: Str,
+  all: Bool,
+  id: Str,
+) -> ProofOnly<Bool> fails nothing {
+  proved require every position: Int { state.returns.row((caller, id, position)) is none }
+  claim result
+
+  var after = copy state
+
+  // allow(lost-edit): it's only compared with the original
+  ledger.cancel_return(edit after, id) catch _ {}
   other_pantries_change_no_reply(state, after, caller, all)
 }
 

@@ -158,6 +158,51 @@ spec fn Item.is_unfinished(self) -> Bool {
   any each in @look_for { each.outstanding > 0 }
 }
 
+// Once a return is cancelled, its recalled food is on that pantry's list. Nothing calls this.
+pub fn list_after_cancelling(state: State, key: DeliveryKey) -> PullList {
+  proved require pantry_stock.none_is_negative(state)
+  claim if succeeds
+      and state.returns.row(key) is some(undone)
+      and not undone.cancelled
+      and is_quarantined(state, undone.batch) {
+    any item in result.items {
+      item.stock == undone.batch
+        and every food in item.look_for { food.outstanding >= undone.quantity }
+    }
+  }
+
+  var after = copy state
+  undone = error.found(state.returns.get(key))
+
+  // allow(lost-edit): it's only read for the list
+  ledger.cancel_return(edit after, key.1)
+  prove is_quarantined(after, undone.batch) == is_quarantined(state, undone.batch)
+  prove if not undone.cancelled {
+    every receipt: Text {
+      outstanding(after, key.0, undone.batch, receipt) >= undone.quantity
+    }
+  }
+
+  proof what_is_outstanding_was_sent(after, key.0, undone.batch)
+  list = pull_list(after, key.0, all: false)
+  prove if not undone.cancelled and is_quarantined(after, undone.batch) {
+    is_unfinished(after, key.0, undone.batch)
+      and list.items.count(item => item.stock == undone.batch) == 1
+  }
+
+  prove every item in list.items {
+    if not undone.cancelled and item.stock == undone.batch {
+      every food in item.look_for { food.outstanding >= undone.quantity }
+    }
+  }
+
+  prove if not undone.cancelled and is_quarantined(after, undone.batch) {
+    any item in list.items { item.stock == undone.batch }
+  }
+
+  list
+}
+
 fn unfinished_among(take items: List<Item>) -> List<Item> {
   claim identical(result, (old items).filter(item => item.is_unfinished()))
 

@@ -36,3 +36,11 @@ proof fn a_group_has_all_that_was_sent(rows: [DeliveryRow], state: State, stock:
     rows.filter(row => row.1.batch == stock),
   )
 }
+
+proof fn what_is_outstanding_was_sent(state: State, pantry: Str, stock: Str) {
+  claim if outstanding(state, pantry, stock, "") > 0 {
+    any key: DeliveryKey {
+      key.0 == pantry and state.deliveries.row(key)?.batch == stock
+    }
+  }
+}
