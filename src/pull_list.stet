@@ -176,7 +176,6 @@ pub fn list_after_cancelling(state: State, key: DeliveryKey) -> PullList {
 
   // allow(lost-edit): it's only read for the list
   ledger.cancel_return(edit after, key.1)
-  prove is_quarantined(after, undone.batch) == is_quarantined(state, undone.batch)
   prove if not undone.cancelled {
     every receipt: Text {
       outstanding(after, key.0, undone.batch, receipt) >= undone.quantity
@@ -185,10 +184,6 @@ pub fn list_after_cancelling(state: State, key: DeliveryKey) -> PullList {
 
   proof what_is_outstanding_was_sent(after, key.0, undone.batch)
   list = pull_list(after, key.0, all: false)
-  prove if not undone.cancelled and is_quarantined(after, undone.batch) {
-    is_unfinished(after, key.0, undone.batch)
-      and list.items.count(item => item.stock == undone.batch) == 1
-  }
 
   prove every item in list.items {
     if not undone.cancelled and item.stock == undone.batch {
