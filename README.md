@@ -56,6 +56,7 @@ is a receipt's loose units or a repacking's boxes, and has that receipt's or rep
 | `POST /unpackings` | `stock`, `quantity`. Empties boxes back to loose units |
 | `POST /shipments` | `pantry`, `items`: a list of `stock`, `quantity` |
 | `POST /returns` | The same. Puts whole packages from that pantry back on hand |
+| `POST /returns/:id/cancel` | Makes a return count for nothing. Returns its `id`, and `cancelled` true |
 | `POST /discards` | `stock`, `quantity`, `reason` |
 | `GET /stock`, `GET /stock/:id` | What's on hand, what's in it, and which recalls hold it |
 | `POST /recalls` | `title`, `lines`: a list of `product`, `lot_from?`, `lot_to?`, `date_from?`, `date_to?` |
@@ -72,6 +73,7 @@ is a receipt's loose units or a repacking's boxes, and has that receipt's or rep
 A sweep sorts the `stock` on hand into `affected`, `possibly_affected` and `clear`. It lists the
 `receipts`, `repackings`, `shipments` and `returns` that aren't clear, and its `totals` count their
 recalled units as received, on hand, shipped and discarded. Check `never_received` for mistyped codes.
+Each of its `returns` says whether it's `cancelled`.
 
 A pull list's item has the `quantity` of packages that were sent, and how many were `returned`. Each
 recalled food in its `look_for` has the packages that were reported `destroyed` or `handed_out`, and
@@ -89,6 +91,18 @@ The lists of stock, recalls and reports come in pages: pass a reply's `next` as 
 200 as `limit`. Send an `idempotency-key` header with a write, and a retry won't be recorded twice.
 A refusal has an `error` code, such as `quarantined`, `not_enough` or `too_many`, and its `field`
 says what it's about.
+
+## Correcting a return
+
+If a return has the wrong pantry or the wrong count, cancel it with `POST /returns/:id/cancel`, and
+then record the right one. The id is the one that `POST /returns` gave, which a sweep lists as
+`return`. All of its packages go from on hand back to shipped, even if they're quarantined, and are
+outstanding at that pantry again. It stays cancelled, and cancelling it again changes nothing.
+
+The packages have to be on hand. If too many of that stock have since been discarded, unpacked,
+packed or shipped, the reply is 409 `not_enough`, and nothing changes. If they really came from
+another pantry, record that return first, and then cancel the wrong one. Otherwise the return stands
+until enough are on hand, and its food is missing from the pull list, so tell the pantry yourself.
 
 ## Limits that a coordinator has to know
 
@@ -117,9 +131,9 @@ These can hold food that's safe:
   it. To narrow a recall, accept a narrower one and then withdraw the first. What's still held can
   be discarded, and a held box can be unpacked to free the clear food in it.
 
-A return can't be cancelled, and it takes recalled food off the pantry's list, so count the packages
-before you save it. A report is taken at its word, and `complete` counts food that was `handed_out`
-as answered for, though families may still have it.
+A return takes recalled food off the pantry's list, so check it before you discard or unpack what
+came back. A report is taken at its word, and `complete` counts food that was `handed_out` as
+answered for, though families may still have it.
 
 No admin can be removed, so if an admin's password gets out, change it with `PUT /password`.
 
@@ -141,16 +155,17 @@ they're written as JSON, and say nothing of a request that panics or runs out of
 
 **Stored data, after any route**
 - Every unit received is counted once, as on hand, shipped or discarded. The shipped and discarded
-  counts match the shipments, returns and discards on record, and each shipment went to a known
-  pantry.
-- Nothing that an accepted recall covers is shipped or packed, whether or not it was returned.
+  counts match the shipments, the discards and the returns that aren't cancelled, and each shipment
+  went to a known pantry.
+- Nothing that an accepted recall covers is put in a new shipment or packed, whether or not it was
+  returned.
 - What's outstanding is never negative. The counts that it's worked out from match that pantry's
-  shipments, its returns and its reports that aren't cancelled.
+  shipments, and those of its returns and reports that aren't cancelled.
 - A new receipt's product code has a digit, and isn't one of the listed placeholders. No new receipt
   or recall line has a date outside the years 2000 to 2099. That the others are accepted, and what a
   refusal says, are only tested.
-- No receipt, repacking, shipment, return, discard or recall line is edited or removed. A recall
-  keeps its title, and once withdrawn it stays so. A report can only be cancelled, and stays so.
+- No receipt, repacking, shipment, discard or recall line is edited or removed. A recall keeps its
+  title, and once withdrawn it stays so. A report or a return can only be cancelled, and stays so.
 
 **Changes**
 - A box's record has every unit of the stock that went into it. A shipment records each item in
@@ -162,6 +177,12 @@ they're written as JSON, and say nothing of a request that panics or runs out of
   were asked for.
 - A return of known stock from a known pantry is refused just when it's more than is outstanding of
   some food in that stock. It records each item in full, and puts just those on hand.
+- Cancelling a return is refused just when there's no such return, or too little is on hand. It
+  cancels all of that return's items and no others, and takes just their packages off the shelves.
+  It changes no shipment or report, and cancelling again changes nothing. A refusal's status, and
+  that it saves nothing, are only tested.
+- Right after a return is cancelled, each recalled stock in it is on that pantry's pull list, with
+  at least that item's packages outstanding.
 - A report gets a 404 just when it names food that the pantry wasn't sent in that stock, or that no
   accepted recall covers. Otherwise it's refused just when it's more than is outstanding. That all
   of those 404s look alike is only tested.
@@ -173,7 +194,7 @@ they're written as JSON, and say nothing of a request that panics or runs out of
 
 **A sweep**
 - It lists each receipt, repacking, shipped item and returned item that the recall doesn't clear,
-  once and with the right verdict, and no others.
+  once and with the right verdict, and no others. A returned item says whether it's cancelled.
 - All stock on hand is listed once, under the worst verdict of anything in it. So nothing that the
   recall covers is listed as clear. `quarantined`, here and in `GET /stock`, is true of just the
   stock that an accepted recall covers.
@@ -205,15 +226,15 @@ they're written as JSON, and say nothing of a request that panics or runs out of
 
 ## What's checked or tested
 
-That a pantry changes only its own reports, and only a coordinator the other records, is checked on
-every change, as the server runs.
+That a pantry changes only its own reports, and only a coordinator the other records, such as a
+return, is checked on every change, as the server runs.
 
 These are tested: who may call each route, that no route tells a pantry about another's shipment,
 return or report, requests that race, and that acknowledged writes survive crashes and power loss.
 So is agreement with a plain model that follows every unit (src/sweep.tests), and that data folders
-from older builds still open (test/old_data and test/data_before_reports). The scripts in test/ try
-the built server with its largest requests, very long replies, and long recalls of one product,
-also with many different letters.
+from older builds still open (the folders in test/). The scripts there try the built server with its
+largest requests, very long replies, and long recalls of one product, also with many different
+letters.
 
 The data is held in memory and journaled to disk. With 100,000 receipts, 20,000 repackings and
 300,000 shipped items it took 125 MB, and a sweep took 0.7 s. One that covered all of them took
@@ -223,4 +244,5 @@ A sweep or a pull list may use 1 GiB, which is tested with 800,000 shipped items
 repacking has about a second, which is enough for about 200,000 lines of accepted recalls on its
 products. Past that it gets 422 until some are withdrawn. So does a report. A report or a return
 also reads all of its pantry's shipments, which took 70 ms with 800,000 shipped items. Progress took
-less time than the sweep in every trial.
+less time than the sweep in every trial. Cancelling a return of 200 items took about 5 ms, among
+360,000 returned items.
