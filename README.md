@@ -139,19 +139,29 @@ No admin can be removed, so if an admin's password gets out, change it with `PUT
 
 ## What's proved
 
-The proofs take the store's library at its word. Those about a reply stop at its values, before
-they're written as JSON, and say nothing of a request that panics or runs out of time or memory.
+These limits apply to all that follows:
+
+- The proofs are about the records as they were entered. A mistaken return or report still takes
+  food off a pull list, and can make a recall `complete`.
+- Where a rule says when a request is refused, it means a valid request from someone who may send
+  it. Any request can also fail by a panic, or for lack of time or memory. That can happen to a
+  shipment of clear stock, or to a sweep, as REVIEWS.md shows.
+- Getting a request's fields or a CSV file's lines to the proved code is only tested, and so is
+  writing its reply as JSON. The store's library is taken at its word.
+- Food is *recalled* if an accepted recall finds it affected or possibly affected. The order of lots
+  decides what's inside a range, and is only tested. So each rule on recalled food relies on that.
 
 **Labels**
-- A typed lot counts as missing just when NOTES.md says so. Neither such a lot nor one with a gap
-  or no digit clears the recalled product. Only a lot or a date that's outside the recall's range
-  does, so losing either from a label never clears it.
-- If a range's ends are lots with different letters, only a date clears the recalled product. The
-  same goes for an open range, and a lot whose letters aren't those of its end.
+- Only a lot or a date that's outside a recall's range clears a product that the recall names. So
+  losing either from a label never clears it.
+- A lot never clears it if it's missing, has a gap (as in `A1__`), or has no digit. A lot counts as
+  missing just when it's blank, all zeros, a listed placeholder such as "n/a", or has a character
+  that isn't a letter, a digit or a separator.
+- A range whose ends have different letters clears no lot. One that's open at an end clears only
+  lots with the letters of its other end. A date can still clear the food.
 - Two product codes match just when they differ only in case, separators and leading zeros.
-- How a lot is split into letters and numbers, the order that this gives to lots, which lots
-  have a gap, and which ranges may start at all zeros are only tested. The list of placeholders is
-  shared by the code and its claims.
+- These are only tested: how a lot is split into letters and numbers, which lots have a gap, which
+  words are placeholders, and which ranges may start at all zeros.
 
 **Stored data, after any route**
 - Every unit received is counted once, as on hand, shipped or discarded. The shipped and discarded
@@ -170,9 +180,10 @@ they're written as JSON, and say nothing of a request that panics or runs out of
 **Changes**
 - A box's record has every unit of the stock that went into it. A shipment records each item in
   full under its pantry, and an upload saves every line that was read.
-- A shipment to a known pantry is refused only if it's short or quarantined, and a discard or an
-  unpacking of boxes only if it's short. A repacking that's neither is refused only as `too_mixed`.
-  That this takes more than 200 receipts is only tested.
+- A shipment to a known pantry is refused only if too little is on hand, or it's quarantined. The
+  same goes for a repacking, which can also be refused as `too_mixed`. That this takes more than 200
+  receipts is only tested.
+- A discard, or an unpacking of boxes, is refused only if too little is on hand.
 - A shipment takes just its own items off the shelves, and an unpacking empties just the boxes that
   were asked for.
 - A return of known stock from a known pantry is refused just when it's more than is outstanding of
@@ -190,7 +201,6 @@ they're written as JSON, and say nothing of a request that panics or runs out of
   Cancelling again changes nothing.
 - Accepting a recall frees nothing, and changes no other recall.
 - Withdrawing a recall leaves quarantined exactly what the other accepted recalls cover.
-- Getting a request's fields, or a CSV file's lines, to these changes is only tested.
 
 **A sweep**
 - It lists each receipt, repacking, shipped item and returned item that the recall doesn't clear,
@@ -198,8 +208,8 @@ they're written as JSON, and say nothing of a request that panics or runs out of
 - All stock on hand is listed once, under the worst verdict of anything in it. So nothing that the
   recall covers is listed as clear. `quarantined`, here and in `GET /stock`, is true of just the
   stock that an accepted recall covers.
-- Each unit is in the count for where it is. A receipt's three counts add up to what was received,
-  and the totals add up the receipts of their own verdict.
+- Each unit is counted where it is: on hand, shipped or discarded. Those add up to what was
+  received, and each verdict's totals are the sums over its receipts.
 - `never_received` has just the recall's product codes that no receipt has.
 - The recall's summary, and the names and donors of the listed receipts and repackings, are only
   tested.
@@ -207,9 +217,10 @@ they're written as JSON, and say nothing of a request that panics or runs out of
 **A pull list**
 - It has one item for each kind of stock that the pantry was sent in which some recalled food is
   outstanding, and no others. With `all`, it has one for each that's recalled.
-- An item has all of its shipments, its full quantity and its count of returns. It gives the
-  receipt, label, units, verdict, accepted recalls and three counts of all that's recalled inside
-  it. The recalls' titles, the pantry's name and the reading of `?all=` are only tested.
+- An item has all of its shipments, and how many packages were sent and returned. For each recalled
+  food inside, it gives the receipt, label, units, verdict and accepted recalls, and the packages
+  that are destroyed, handed out and outstanding. The recalls' titles and the pantry's name are only
+  tested.
 - `GET /pull-list` asks for the caller's own list. Neither that list nor its refusal depends on
   another pantry, its shipments, returns or reports, or any count of stock. That leaves out how long
   the reply takes.
