@@ -61,3 +61,80 @@ README.md or NOTES.md names each of these gaps. I tried them, and each could hur
 - A kill during returns and cancellations, a second server on the same folder, a linked folder, a
   journal cut short, the three older data folders, and README.md's example.
 - The largest uploads, boxes, reports and pages, and 1,000 accepted recalls of one product.
+
+## 2027-01-07, a second review, of 3af9634
+
+The code is the same as above, so I looked where that review didn't. I found two more bugs about
+speed, and no wrong verdict, wrong count or lost record. Both are minor: they take large inputs, and
+the reply says that it failed. The times are from 4 cores.
+
+### Bug: withdrawn recalls and drafts can stop a clear shipment, for good
+
+This is a food bank that replaces its recall list each day, and whose boxes hold many of the listed
+products, in other lots.
+
+**Input**
+1. Receive 2,000 donations, one each of the products 100000 to 101999, with the lot B500 and
+   `quantity` 1,000,000.
+2. Make 200 repackings of 1,000 boxes. Each takes its own 10 receipts, with 1 of each per box.
+3. Upload a recall with a line for each of those products, with the lots B100 to B200. Accept it,
+   and withdraw it. Do that 200 times.
+4. Ship 1 box of each of the 200 repackings, in one shipment.
+
+**Right answer:** 201, as it gave in 0.01 s before step 3. No recall is in force, and none ever
+covered this stock. README.md counts only "lines of accepted recalls" against a shipment's time, and
+says that it gets 422 only "until some are withdrawn".
+
+**What it did:** 422 `over_cpu` after 1 s, three times. With 150 such recalls it got 201 in 0.9 s.
+With 365, 100 items failed too, and 50 got 201. A restart didn't help, and a recall can't be removed,
+so the only way out is smaller and smaller shipments.
+- 365 such drafts, none of them ever accepted, also gave 422.
+- If they're left accepted, the 422s start at 60 recalls. That's 120,000 lines, where README.md says
+  about 200,000.
+
+### Bug: a long recall of lots that mix letters and digits can time out its own sweep
+
+It looks like the first review's bug, but needs no dates, so a fix for that one should try this too.
+
+**Input**
+1. Receive 100,000 donations of product 111, with no date. Each lot is 10 random capital letters and
+   digits, such as 7K3F9QX2MB.
+2. Upload and accept a recall with 10,000 lines for product 111. Each gives one such lot as both ends.
+3. Fetch its sweep.
+
+**Right answer:** 200, in about the 1.6 s that README.md gives for that many receipts. With the lots
+L1 to L10000 in the recall instead, it took 1.3 s.
+
+**What it did:** 504 after 30 s, twice. Progress took 23 s. With 4,000 receipts the sweep took 1.9 s.
+
+### For the owner to decide
+
+These follow from README.md and NOTES.md, and the first review didn't list them. I tried each.
+
+1. **A shipment that's saved under the wrong pantry can't be put right once it's recalled.** Send 10
+   beans to north, but record them as south's, and then accept their recall. A return from south
+   takes them off south's list, but the shipment to north gets 409 `quarantined`. North has recalled
+   food and an empty pull list. A report for north gets 404, and a return from it 409 `too_many`.
+   It's the mistake that the last ticket mended for returns. Should a shipment be correctable too?
+2. **Whoever learns an admin's password can keep that account.** README.md says to change the
+   password, but they can change it first. A new admin from `ADMIN_NAME` then can't list, remove or
+   reset the old one, which can still withdraw recalls. Should a new admin be able to?
+3. **A date clears the very lot that a recall names.** A recall of lot A150, dated 2027-03-01, clears
+   a label with lot A150 and the date 2027-01-03, which has its day and month swapped. Should a label
+   that's inside the lots but outside the dates be possibly affected?
+4. **A placeholder with a digit is believed as a lot.** ABC100 to ABC200 clears `UNK-001`, `TBD1` and
+   `LOT 150`, and 100 to 200 clears `9999`. SPEC.md says that a missing lot never clears a product,
+   and README.md doesn't warn against making up a number for one.
+
+### What I tried, on the built server
+
+- Accounts: odd names and passwords, one name added 8 times at once, a coordinator removed or a
+  password reset in the middle of a request, a removed name used again, and `ADMIN_NAME` set to a
+  pantry's name. Idempotency keys on accounts, passwords and CSV uploads.
+- 8,000 random labels against CSV recalls of up to 450 lines, with lots of up to 25 digits, open
+  ranges and dates. Every verdict agreed with my own model of NOTES.md.
+- 300 pantries fetching their lists at once, among sweeps and writes, with 300,000 shipped items.
+  All were answered within 6 s. Sweeps and progress added up while returns were made and cancelled.
+- Pages of stock after 30,000 emptied receipts.
+- 10 kills during 10,000-line uploads, which lost nothing acknowledged and saved nothing in part. A
+  limit on file size, which gave 507. A flipped bit in the journal, which it refused to open.
