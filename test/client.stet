@@ -16,7 +16,7 @@ pub data Answer is Json { stock: Text, receipt: Text, outcome: Text, quantity: I
 
 pub data Line is Json {
   product: Text,
-  lot_from: Text,
+  lot_from: Text?,
   lot_to: Text?,
   date_from: Date? = none,
   date_to: Date? = none,
@@ -54,8 +54,9 @@ pub fn add_pantry(api: web.Client, name: Str) -> Text {
   api.post_json<Saved>("/pantries", account.finish()).id
 }
 
-pub fn receive(api: web.Client, product: Str, lot: Str, date: Date? = none) -> Text {
-  var receipt = json.object().put("name", "Tin").put("product", product).put("lot", lot)
+pub fn receive(api: web.Client, product: Str, lot: Str?, date: Date? = none) -> Text {
+  var receipt = json.object().put("name", "Tin").put("product", product)
+  if lot is some(printed) { receipt = receipt.put("lot", printed) }
   if date is some(printed) { receipt = receipt.put("date", printed) }
   api.post_json<Saved>("/receipts", receipt.put("quantity", 1_000_000_000).finish()).id
 }
@@ -88,6 +89,15 @@ pub fn report(api: web.Client, stock: [Text], receipt: Str) -> Text {
   api.post_json<Saved>("/reports", json.object().put("items", items).finish()).id
 }
 
+// A line for each of the lots L1 to L10000. The odd ones are dated 2027-01-10, and the even ones
+// 2027-03-10.
+pub fn dated_lots(product: Str) -> List<Line> {
+  List.filled_by(most_lines, i => {
+    (lot, date) = ("L{i + 1}", Date.of(2027, if i % 2 == 0 { 1 } else { 3 }, 10))
+    Line { product, lot_from: lot, lot_to: lot, date_from: date, date_to: date }
+  })
+}
+
 pub fn upload(api: web.Client, lines: List<Line>) -> Text {
   recall = json.object().put("title", "Big").put("lines", lines)
   api.post_json<Saved>("/recalls", recall.finish()).id
@@ -95,6 +105,10 @@ pub fn upload(api: web.Client, lines: List<Line>) -> Text {
 
 pub fn accept(api: web.Client, recall: Str) -> Text {
   api.post_json<Saved>("/recalls/{recall}/accept", "\{}").id
+}
+
+pub fn withdraw(api: web.Client, recall: Str) {
+  _ = api.post_json<Saved>("/recalls/{recall}/withdraw", "\{}")
 }
 
 pub fn get_long(api: web.Client, path: Url) -> List<u8> {

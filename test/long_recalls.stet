@@ -4,8 +4,8 @@ import json
 import time { Date }
 import web
 import ./client {
-  accept, add_pantry, get_long, Line, log_in, most_items, most_lines, one_of_each, receive, repack,
-  Saved, ship, start, upload,
+  accept, add_pantry, dated_lots, get_long, Line, log_in, most_items, most_lines, one_of_each,
+  receive, repack, ship, start, upload, withdraw,
 }
 
 // A line for each of the lots 1 to 10,000, out of order.
@@ -35,9 +35,7 @@ fn recalls_not_in_force_stop_nothing(api: web.Client, pantry: Str) {
   ship(api, pantry, [tins])
   for i in 0..60 {
     recall = upload(api, each_lot("RICE-1", "L"))
-    if i % 2 == 0 {
-      _ = api.post_json<Saved>("/recalls/{recall}/withdraw", "\{}")
-    }
+    if i % 2 == 0 { withdraw(api, recall) }
   }
 
   other = upload(api, [Line { product: "SALT", lot_from: "L1", lot_to: "L1" }])
@@ -101,6 +99,14 @@ fn many_letters_stop_no_clear_stock(api: web.Client, pantry: Str) {
   expect_all_clear(api, pantry, accept(api, upload(api, lines)), boxes)
 }
 
+// The lines' dates are on both sides of the labels', which have no lot.
+fn dated_lots_stop_no_clear_stock(api: web.Client, pantry: Str) {
+  receipts = List.filled_by(4_000, _ => receive(api, "111", none, Date.of(2027, 2, 10)))
+  boxes = receipts.chunks(most_items).map(stock => repack(api, stock, quantity: 20))
+  recalls = List.filled_by(3, _ => accept(api, upload(api, dated_lots("111"))))
+  expect_all_clear(api, pantry, recalls[0], boxes)
+}
+
 fn main() {
   server = start()
   api = log_in("admin")
@@ -108,6 +114,7 @@ fn main() {
   recalls_not_in_force_stop_nothing(api, pantry)
   a_long_recall_stops_no_clear_stock(api, pantry)
   many_letters_stop_no_clear_stock(api, pantry)
+  dated_lots_stop_no_clear_stock(api, pantry)
   a_long_recall_finds_all_its_stock(api, add_pantry(api, "south"))
   if exec.stop(server, :term, 10s) is not :exited(0) { panic("the server didn't stop cleanly") }
 }
