@@ -1,5 +1,6 @@
 // A range such as JAN15 to MAR20 may take in lots that the alphabet puts outside it, such as FEB01.
-// Those lots are in doubt. Their order doesn't matter, so doubts are looked up by date.
+// Those lots are in doubt, and so are lots of another pattern. Their order doesn't matter, so
+// doubts are looked up by date.
 import time { Date }
 import ./codes { Letters }
 
@@ -13,11 +14,17 @@ pub fn days(first: Date?, last: Date?) -> Days {
   }
 }
 
-// Every lot that may be dated in `days` is in doubt, unless it has the letters in `except`.
+pub fn Days.meet(self, other: Days) -> Bool { @from < other.until and other.from < @until }
+
+// From the last day to the first. Other days meet that just if they have all of these.
+pub fn Days.inside_out(self) -> Days { Days { from: @until - 1, until: @from + 1 } }
+
+// Every lot that may be dated in `days` is in doubt, unless it has the letters in `except`. For a
+// doubt about patterns, the letters are a pattern's, such as "AA9".
 pub data Doubt { days: Days, except: Letters? }
 
 pub fn Doubt.covers(self, letters: Letters, dated: Days) -> Bool {
-  @except != letters and @days.from < dated.until and dated.from < @days.until
+  @except != letters and @days.meet(dated)
 }
 
 // How long some doubts last. The longest of them lasts `until`, but leaves out the letters in

@@ -1,87 +1,147 @@
-// Judges a label by all of a recall's lines for its product. There may be thousands, so they're
-// sorted into blocks, and a block is skipped if none of its lines could make the verdict worse.
-// Blocks go by the order of lots alone. What their lines leave in doubt is looked up separately.
-import ./doubts { Doubts }
-import ./matching { Label, Line, Verdict, worse }
+// Judges a label by all of a recall's lines for its product. There may be thousands, so each way in
+// which a line can cover a label is looked up, and no line is tried by itself.
+import ./day_set { DaySet }
+import ./doubts { Days, Doubts }
+import ./lot_ranges { LotRange, LotRanges }
+import ./matching { Label, Line, Verdict }
 
-const block_size = 100  // the square root of the most lines that a recall has
-
-type Block { span: Line, lines: List<Line> }
-  claim every line in @lines { @span.spans(line) }
-
-pub type LineSet { blocks: List<Block>, doubts: Doubts }
+pub type LineSet {
+  every_lot: DaySet,                 // the lines that give no lots
+  by_pattern: Map<Text, LotRanges>,  // those whose lots can be compared
+  pattern_doubts: Doubts,
+  letter_doubts: Doubts,
+}
 
 // The worst verdict of any line.
 pub spec fn LineSet.verdict_on(self, label: Label) -> Verdict {
-  if @finds(label, :affected) { return :affected }
-  is_in_doubt = label.lot?.lot is some(lot) and @doubts.include(lot.letters(), label.days())
-  if is_in_doubt or @finds(label, :possibly_affected) { :possibly_affected } else { :clear }
+  if @includes(label, label.days()) {
+    return if @includes(label, label.days().inside_out()) { :affected } else { :possibly_affected }
+  }
+
+  if @has_doubts_of(label) { :possibly_affected } else { :clear }
 }
 
-spec fn LineSet.finds(self, label: Label, verdict: Verdict) -> Bool {
-  any block in @blocks { some_finds(block.lines, label, verdict) }
+spec fn LineSet.has_doubts_of(self, label: Label) -> Bool {
+  @pattern_doubts.include(label.pattern().bytes, label.days())
+    or (label.lot?.lot is some(lot) and @letter_doubts.include(lot.letters(), label.days()))
 }
 
-spec fn some_finds(lines: [Line], label: Label, verdict: Verdict) -> Bool {
-  any line in lines { line.judge_by_order(label) == verdict }
+spec fn LineSet.includes(self, label: Label, dated: Days) -> Bool {
+  @every_lot.include(dated)
+    or (label.lot?.lot is some(lot)
+      and not lot.has_gap
+      and @by_pattern.get(lot.pattern) is some(ranges)
+      and ranges.include(lot.place, dated))
 }
 
 // The lines have to be for one product.
-pub fn LineSet.new(take lines: List<Line>) -> LineSet {
+pub fn LineSet.new(lines: [Line]) -> LineSet {
   claim every label: Label {
-    if every line in old lines { line.product.key == label.product.key } {
-      (result.verdict_on(label) is :clear)
-          == (every line in old lines { line.judge(label) is :clear })
+    if every line in lines { line.product.key == label.product.key } {
+      (result.verdict_on(label) is :clear) == (every line in lines { line.judge(label) is :clear })
         and (result.verdict_on(label) is :affected)
-          == any line in old lines { line.judge(label) is :affected }
+          == any line in lines { line.judge(label) is :affected }
     }
   }
 
-  doubted = Doubts(lines.filter_map(line => line.doubt()))
-  lines.sort_by(line => line.start())  // The order affects only the speed.
-  var blocks = List<Block>()
-  while not lines.is_empty() {
-    invariant every label: Label, verdict: Verdict {
-      some_finds(old lines, label, verdict)
-        == (some_finds(lines, label, verdict)
-          or any block in blocks { some_finds(block.lines, label, verdict) })
-    }
-
-    blocks.push(Block(lines.split_off(max(lines.size - block_size, 0))))
+  set = LineSet {
+    every_lot: DaySet(lines.filter_map(line => line.days_of_every_lot())),
+    by_pattern: ranges_by_pattern(lines),
+    pattern_doubts: Doubts(lines.map(line => line.pattern_doubt())),
+    letter_doubts: Doubts(lines.filter_map(line => line.letter_doubt())),
   }
 
-  LineSet { blocks, doubts: doubted }
+  prove every label: Label, dated: Days {
+    set.includes(label, dated) == any line in lines { line.takes_in(label, dated) }
+  }
+
+  prove every label: Label {
+    set.has_doubts_of(label) == any line in lines { line.leaves_in_doubt(label) }
+  }
+
+  prove every label: Label {
+    every line in lines {
+      if line.product.key == label.product.key { line.is_judged_by_its_parts(label) }
+    }
+  } by {
+    matching.the_parts_give_the_verdict(line, label)
+  }
+
+  set
 }
 
-fn Block.new(take lines: List<Line>) -> Block {
-  require not lines.is_empty()
-  claim identical(result.lines, old lines)
+fn ranges_by_pattern(lines: [Line]) -> Map<Text, LotRanges> {
+  claim every pattern: Text, place: Text, dated: Days {
+    (result.get(pattern) is some(ranges) and ranges.include(place, dated)) == any line in lines {
+      line.pattern() == pattern and line.range().covers(place, dated)
+    }
+  }
 
-  var span = lines[0]
-  for at in 1..lines.size { span = span.widened(lines[at]) }
+  var by_pattern = Map<Text, LotRanges>()
+  groups = group_ranges(lines)
+  for pattern, group in groups {
+    invariant every each: Text {
+      by_pattern.has(each) == (groups.has(each) and not _rest.has(each))
+    }
 
-  Block { span, lines }
+    invariant every each: Text, place: Text, dated: Days {
+      if by_pattern.get(each) is some(ranges) {
+        ranges.include(place, dated) == has_range(groups, each, place, dated)
+      }
+    }
+
+    by_pattern[pattern] = LotRanges(group)
+  }
+
+  by_pattern
+}
+
+type Groups = Map<Text, List<LotRange>>
+
+spec fn has_range(groups: Groups, pattern: Str, place: Str, dated: Days) -> Bool {
+  groups.get(pattern) is some(ranges) and any range in ranges { range.covers(place, dated) }
+}
+
+fn group_ranges(lines: [Line]) -> Groups {
+  claim every pattern: Text, place: Text, dated: Days {
+    has_range(result, pattern, place, dated) == any line in lines {
+      line.pattern() == pattern and line.range().covers(place, dated)
+    }
+  }
+
+  var groups = Groups()
+  for done, line in lines {
+    invariant every pattern: Text, place: Text, dated: Days {
+      has_range(groups, pattern, place, dated) == any each in lines[..done] {
+        each.pattern() == pattern and each.range().covers(place, dated)
+      }
+    }
+
+    if line.pattern() is some(pattern) { groups.get_or_insert(pattern, []).push(line.range()) }
+  }
+
+  groups
 }
 
 pub fn LineSet.judge(self, label: Label) -> Verdict {
   claim result == @verdict_on(label)
 
-  is_in_doubt = label.lot?.lot is some(lot) and @doubts.cover(lot.letters(), label.days())
-  var verdict: Verdict = if is_in_doubt { :possibly_affected } else { :clear }
-  for block in @blocks {
-    if worse(verdict, block.span.judge_by_order(label)) != verdict {
-      verdict = worse(verdict, judge_by_all(block.lines, label))
-    }
+  dated = label.days()
+  if @takes_in(label, dated) {
+    return if @takes_in(label, dated.inside_out()) { :affected } else { :possibly_affected }
   }
 
-  verdict
+  is_in_doubt = @pattern_doubts.cover(label.pattern().bytes, dated)
+    or (label.lot?.lot is some(lot) and @letter_doubts.cover(lot.letters(), dated))
+  if is_in_doubt { :possibly_affected } else { :clear }
 }
 
-fn judge_by_all(lines: [Line], label: Label) -> Verdict {
-  claim (result is :clear) == lines.all(line => line.judge_by_order(label) is :clear)
-  claim (result is :affected) == lines.any(line => line.judge_by_order(label) is :affected)
+// Whether some line surely has the label's lot, and meets these days.
+fn LineSet.takes_in(self, label: Label, dated: Days) -> Bool {
+  claim result == @includes(label, dated)
 
-  var verdict = Verdict.clear
-  for line in lines { verdict = worse(verdict, line.judge_by_order(label)) }
-  verdict
+  if @every_lot.meet(dated) { return true }
+  lot = label.lot?.lot else return false
+  ranges = @by_pattern.get(lot.pattern) else return false
+  not lot.has_gap and ranges.cover(lot.place, dated)
 }

@@ -31,7 +31,7 @@ fn line(range: Range) -> Line {
   }
 }
 
-// The claims don't say that building a block's span never panics.
+// The claims don't say that building or searching a LineSet never panics.
 test "lines of any mix give the verdict that they give one by one" (
   ranges: List<Range>,
   parts: Parts?,

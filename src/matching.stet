@@ -4,6 +4,7 @@ import json { Json }
 import time { Date }
 import ./codes { Lot, LotCode, ProductCode }
 import ./doubts { Days, days, Doubt }
+import ./lot_ranges { LotRange }
 
 // What could be read on a donation's label.
 pub data Label is Json { product: ProductCode, lot: LotCode? = none, date: Date? = none }
@@ -86,27 +87,26 @@ pub fn Line.judge(self, label: Label) -> Verdict {
 
 // What the verdict would be if a maker's letters ran in the order of the alphabet. This alone
 // mustn't clear a label, since the line may doubt it.
-pub fn Line.judge_by_order(self, label: Label) -> Verdict {
+fn Line.judge_by_order(self, label: Label) -> Verdict {
   if label.product.key != @product.key { return :clear }
   verdict_for(@lot_fit(label.lot), @date_fit(label.date))
 }
 
-pub fn Line.doubts(self, label: Label) -> Bool {
+fn Line.doubts(self, label: Label) -> Bool {
   lot = label.lot?.lot else return false
-  doubt = @doubt() else return false
+  doubt = @letter_doubt() else return false
   label.product.key == @product.key and doubt.covers(lot.letters(), label.days())
 }
 
 // The lots that this line can't clear by their order.
-pub fn Line.doubt(self) -> Doubt? {
-  dated = days(@date_from, @date_to)
+pub fn Line.letter_doubt(self) -> Doubt? {
   if @lot_from?.lot is some(first) and @lot_to?.lot is some(last) {
     if first.letters() == last.letters() { return none }
-    return Doubt { days: dated, except: none }
+    return Doubt { days: @days(), except: none }
   }
 
   end = @lot_from?.lot else @lot_to?.lot else return none
-  Doubt { days: dated, except: end.letters() }
+  Doubt { days: @days(), except: end.letters() }
 }
 
 spec fn Line.meets_a_gap(self, lot: Lot) -> Bool {
@@ -224,47 +224,66 @@ fn Line.date_fit(self, printed: Date?) -> Fit {
   :inside
 }
 
-// ## Standing in for several lines
+// ## The parts that a LineSet looks up
 
-// Whether this is at least as hard on every label as `other` is, going by order alone.
-pub spec fn Line.spans(self, other: Line) -> Bool {
-  every label: Label {
-    Int(@judge_by_order(label)) >= Int(other.judge_by_order(label))
-  }
+pub fn Line.days(self) -> Days { days(@date_from, @date_to) }
+
+pub fn Line.days_of_every_lot(self) -> Days? {
+  if @lot_from?.lot is none and @lot_to?.lot is none { @days() } else { none }
 }
 
-// A line whose ranges take in those of both. An end that the two can't share is left open.
-pub fn Line.widened(self, other: Line) -> Line {
-  require @product.key == other.product.key
-  claim result.spans(self) and result.spans(other)
-
-  are_alike = @pattern() is some(pattern) and other.pattern() == pattern
-  Line {
-    product: @product,
-    lot_from: if are_alike { lower_lot(@lot_from, other.lot_from) } else { none },
-    lot_to: if are_alike { higher_lot(@lot_to, other.lot_to) } else { none },
-    date_from: if (@date_from, other.date_from) is (some(a), some(b)) { min(a, b) } else { none },
-    date_to: if (@date_to, other.date_to) is (some(a), some(b)) { max(a, b) } else { none },
-  }
-}
-
-// The pattern of the lots that this line can rule out.
-fn Line.pattern(self) -> Text? {
+// The pattern of the lots that this line can be compared with.
+pub fn Line.pattern(self) -> Str? {
   if @lot_from?.lot?.has_gap == true or @lot_to?.lot?.has_gap == true { return none }
-  @lot_from?.lot?.pattern else @lot_to?.lot?.pattern
+  if @lot_from?.lot is some(first) { return first.pattern }
+  if @lot_to?.lot is some(last) { last.pattern } else { none }
 }
 
-fn lower_lot(a: LotCode?, b: LotCode?) -> LotCode? {
-  if (try a?.lot).place <= (try b?.lot).place { a } else { b }
+// This is empty if the lot can't be compared with any line's.
+pub fn Label.pattern(self) -> Str {
+  if @lot?.lot is some(lot) and not lot.has_gap { lot.pattern } else { "" }
 }
 
-fn higher_lot(a: LotCode?, b: LotCode?) -> LotCode? {
-  if (try a?.lot).place >= (try b?.lot).place { a } else { b }
+pub fn Line.range(self) -> LotRange {
+  LotRange { from: place_of(@lot_from), to: place_of(@lot_to), days: @days() }
 }
 
-// Sorting by this puts lines with nearby ranges together.
-pub fn Line.start(self) -> (Str, Str, Int) {
-  day = (@date_from else @date_to).map(date => Int(date.day_number())) else 0
-  lot = @lot_from?.lot else @lot_to?.lot else return ("", "", day)
-  (lot.pattern, lot.place, day)
+fn place_of(code: LotCode?) -> Str? {
+  if code?.lot is some(lot) { lot.place } else { none }
+}
+
+// A line clears only lots of its own pattern, and only if that has a number.
+pub fn Line.pattern_doubt(self) -> Doubt {
+  if @pattern() is some(pattern) and pattern.has('9') {
+    return Doubt { days: @days(), except: copy pattern.bytes }
+  }
+
+  Doubt { days: @days(), except: none }
+}
+
+// Whether this line surely has the label's lot, and meets these days.
+pub spec fn Line.takes_in(self, label: Label, dated: Days) -> Bool {
+  (@days_of_every_lot() is some(own) and own.meet(dated))
+    or (label.lot?.lot is some(lot)
+      and not lot.has_gap
+      and @pattern() == lot.pattern
+      and @range().covers(lot.place, dated))
+}
+
+pub spec fn Line.leaves_in_doubt(self, label: Label) -> Bool {
+  @pattern_doubt().covers(label.pattern().bytes, label.days())
+    or (label.lot?.lot is some(lot)
+      and @letter_doubt() is some(doubt)
+      and doubt.covers(lot.letters(), label.days()))
+}
+
+pub spec fn Line.is_judged_by_its_parts(self, label: Label) -> Bool {
+  is_taken_in = @takes_in(label, label.days())
+  (@judge(label) is :affected) == @takes_in(label, label.days().inside_out())
+    and (@judge(label) is :clear) == not (is_taken_in or @leaves_in_doubt(label))
+    and if @judge(label) is :affected { is_taken_in }
+}
+
+pub proof fn the_parts_give_the_verdict(line: Line, label: Label) {
+  claim if line.product.key == label.product.key { line.is_judged_by_its_parts(label) }
 }
