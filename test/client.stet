@@ -114,3 +114,14 @@ pub fn withdraw(api: web.Client, recall: Str) {
 pub fn get_long(api: web.Client, path: Url) -> List<u8> {
   api.request(path, web.Request { max_body: 1 << 30 }).body
 }
+
+// The best of three, since other tests share the machine.
+pub fn time_of<E>(call: fn() fails E) -> Duration {
+  times = List.filled_by(3, _ => {
+    began = Clock.monotonic()
+    call()
+    Clock.monotonic() - began
+  })
+
+  times.min() else panic("there are three")
+}

@@ -6,19 +6,14 @@ import random
 import tasks
 import time { Date }
 import web
-import ./client { accept, dated_lots, get_long, Line, log_in, most_lines, receive, start, upload }
+import ./client {
+  accept, dated_lots, get_long, Line, log_in, most_lines, receive, start, time_of, upload,
+}
 
 const receipt_count = 100_000
 
-// The best of three, since other tests share the machine.
 fn time_to_get(api: web.Client, path: Url) -> Duration {
-  times = List.filled_by(3, _ => {
-    began = Clock.monotonic()
-    _ = get_long(api, path)
-    Clock.monotonic() - began
-  })
-
-  times.min() else panic("there are three")
+  time_of(() => { _ = get_long(api, path) })
 }
 
 fn times_of(api: web.Client, recall: Str) -> (Duration, Duration) {
