@@ -86,7 +86,11 @@ pub fn cancel_return(api: web.Client, id: Str) {
 // Reports one package of each stock as destroyed.
 pub fn report(api: web.Client, stock: [Text], receipt: Str) -> Text {
   items = stock.map(id => Answer { stock: id, receipt, outcome: "destroyed", quantity: 1 })
-  api.post_json<Saved>("/reports", json.object().put("items", items).finish()).id
+  send_report(api, "/reports", items)
+}
+
+pub fn send_report(api: web.Client, path: Url, items: List<Answer>) -> Text {
+  api.post_json<Saved>(path, json.object().put("items", items).finish()).id
 }
 
 // A line for each of the lots L1 to L10000. The odd ones are dated 2027-01-10, and the even ones
