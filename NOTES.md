@@ -25,6 +25,8 @@
 10. Every new donation has a product code with a digit.
 11. What's outstanding is never negative. For each pantry, stock and receipt, that's the packages
     sent, less those in returns and reports that aren't cancelled.
+12. Recalls that aren't in force never stop a shipment. Nor do they noticeably slow one, a repacking
+    or a report.
 
 ## Other rules
 - Product codes ignore case, separators (space, tab and `-_./:`) and leading zeros. A code with any

@@ -8,8 +8,10 @@ import server/auth
 import server/config
 import server/http
 import server/members
+import server/rules
 import server/saved_state
 import ./accounts
+import ./in_force
 import ./progress
 import ./pull_list
 import ./recalls
@@ -48,6 +50,7 @@ fn main() {
   // Check the settings first, since opening the data may upgrade it, and that can't be undone.
   http_config.validate(host)
   with saved_state.Store = database.open() {
+    database.change(rules.no_caller(), (state, _) => in_force.fill(edit state))
     members.add_admin_from_env("ADMIN_NAME", "ADMIN_PASSWORD", database, role: admin_role)
     cores.each(config.core_count(port), _ => {
       http.serve(

@@ -559,6 +559,33 @@ test "whatever fails, what was acknowledged is kept, and a retry ships nothing t
   })
 }
 
+// What's in force isn't saved, so it has to follow the recalls through every fault.
+test "whatever fails, stock is held just while its recall is accepted" with scenarios {
+  with_server(() => {
+    admin = log_in("admin")
+    stock = [beans, rice, beans.replace("111", "333")].map(body => {
+      admin.post("/receipts", body).text_at("id")
+    })
+
+    recalls = ["111", "222", "333"].map(product => upload(admin, "[\{\"product\":\"{product}\"}]"))
+    for recall in recalls[1..] { expect accept(admin, recall).status() == 200 }
+    _ = simulate(() => [accept(admin, recalls[0]), withdraw(admin, recalls[1])])
+    for at, recall in recalls {
+      status = admin.get("/recalls/{recall}").text_at("recall.status")
+      expect is_quarantined(admin, stock[at]) == (status == "accepted")
+    }
+  })
+}
+
+test "the server starts on a full disk, with its recalls in force" with scenarios {
+  with_recalled_beans(bank => {
+    kill()
+    scenarios.set_disk_fault(:full)
+    start([])
+    expect is_quarantined(bank.admin, bank.boxes) and not is_quarantined(bank.admin, bank.bags)
+  })
+}
+
 fn ship_once(by: TestClient, number: Int, pantry: Str, stock: Str) -> Reply {
   ship(by.with_header("idempotency-key", "key-{number}"), pantry, [(stock, 4), (stock, 6)])
 }

@@ -13,6 +13,7 @@ spec fn look_alike(a: State, b: State, pantry: Str) -> Bool {
   identical(a.receipts, b.receipts)
     and identical(a.recalls, b.recalls)
     and identical(a.lines, b.lines)
+    and identical(a.in_force, b.in_force)
     and identical(a.pantries.row(pantry), b.pantries.row(pantry))
     and (every key: DeliveryKey {
       if key.0 == pantry { identical(a.deliveries.row(key), b.deliveries.row(key)) }

@@ -6,11 +6,11 @@ import error
 import json { Json }
 import server/http { Request, Response, Staff }
 import server/verbs { Verbs }
+import ./in_force
 import ./matching { Verdict }
 import ./paging
 import ./pantry_stock { none_is_negative, outstanding }
 import ./state { Answers, Batch, database, Reported, State }
-import ./quarantine
 import ./tracing { receipt_verdict }
 
 pub fn add_routes(edit router: http.Router<Text>) {
@@ -54,7 +54,7 @@ pub fn progress(state: State, recall_id: Str) -> Progress {
 
   claim if succeeds {
     result.complete
-      == (quarantine.is_accepted(state, recall_id)
+      == (in_force.is_accepted(state, recall_id)
         and result.totals.outstanding == 0
         and result.on_hand == 0)
   }

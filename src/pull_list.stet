@@ -349,7 +349,7 @@ spec fn is_worst_of(worst: Verdict, verdicts: [Verdict]) -> Bool {
     and (worst is :affected) == verdicts.has(:affected)
 }
 
-// The proof in privacy.stet relies on this reading only receipts, recalls and their lines.
+// The proof in privacy.stet relies on this reading only receipts, recalls and what's in force.
 fn describe_all(state: State, parcels: [Parcel]) -> List<Item> {
   claim result.size == parcels.size
   claim every id: Text {

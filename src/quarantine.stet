@@ -2,14 +2,11 @@
 // it's asked. So a donation that arrives after a recall is held too, and a withdrawal has nothing
 // to undo.
 import error
+import ./in_force { is_accepted, is_up_to_date }
 import ./line_set { LineSet }
 import ./matching { Label, Verdict }
 import ./state { Batch, LineKey, Recall, State }
 import ./tracing
-
-pub spec fn is_accepted(state: State, recall: Str) -> Bool {
-  state.recalls.row(recall)?.status == :accepted
-}
 
 // Whether this line finds the label affected or possibly affected.
 pub spec fn line_covers(state: State, key: LineKey, label: Label) -> Bool {
@@ -17,7 +14,9 @@ pub spec fn line_covers(state: State, key: LineKey, label: Label) -> Bool {
 }
 
 pub spec fn is_recalled(state: State, label: Label) -> Bool {
-  any key: LineKey { is_accepted(state, key.0) and line_covers(state, key, label) }
+  any key: LineKey {
+    in_force.has_line(state, key) and line_covers(state, key, label)
+  }
 }
 
 pub spec fn is_receipt_recalled(state: State, id: Str) -> Bool {
@@ -35,6 +34,7 @@ pub spec fn is_quarantined(state: State, id: Str) -> Bool {
 
 // Stock is quarantined just when the sweep of some accepted recall doesn't clear it.
 pub proof fn quarantine_follows_the_sweeps(state: State, id: Str) {
+  require is_up_to_date(state)
   claim is_quarantined(state, id) == any recall: Text {
     is_accepted(state, recall) and tracing.stock_verdict(state, recall, id) is not :clear
   }
@@ -60,9 +60,32 @@ pub fn quarantined_among(state: State, ids: [Text]) -> Set<Text> {
 // For each recalled receipt, the verdict of each accepted recall that covers it.
 pub type Holds = Map<Text, Map<Text, Verdict>>
 
-// A recall that's a draft or withdrawn holds nothing.
+// The worst verdict of those of a recall's lines that are in force.
 pub spec fn verdict_in_force(state: State, recall: Str, receipt: Str) -> Verdict {
-  if is_accepted(state, recall) { tracing.receipt_verdict(state, recall, receipt) } else { :clear }
+  label = state.receipts.row(receipt)?.label else return :clear
+  if is_found_in_force(state, recall, label, :affected) { return :affected }
+  if is_found_in_force(state, recall, label, :possibly_affected) { return :possibly_affected }
+  :clear
+}
+
+spec fn is_found_in_force(state: State, recall: Str, label: Label, verdict: Verdict) -> Bool {
+  any key: LineKey {
+    key.0 == recall
+      and in_force.has_line(state, key)
+      and state.lines.row(key) is some(line)
+      and line.judge(label) == verdict
+  }
+}
+
+// Those are all of an accepted recall's lines. One that's a draft or withdrawn holds nothing.
+pub proof fn just_accepted_recalls_are_in_force(state: State, recall: Str, receipt: Str) {
+  require is_up_to_date(state)
+  claim verdict_in_force(state, recall, receipt)
+    == if is_accepted(state, recall) {
+      tracing.receipt_verdict(state, recall, receipt)
+    } else {
+      :clear
+    }
 }
 
 pub spec fn has_holds_on(holds: Holds, state: State, receipt: Str) -> Bool {
@@ -134,83 +157,19 @@ fn receipts_inside(state: State, batch_ids: [Text]) -> Set<Text> {
 type Lines = Map<Text, LineSet>
 
 spec fn are_lines_in_force(state: State, product: Str, lines: Lines) -> Bool {
-  (every recall, set in lines {
-    is_accepted(state, recall) and tracing.are_lines_for(set, state, recall, product)
-  })
-    and every key: LineKey {
-      if is_accepted(state, key.0) and names(state, key, product) { lines.has(key.0) }
-    }
+  (every recall: Text { lines.has(recall) == in_force.has(state, (product, recall)) })
+    and every recall, set in lines { tracing.are_lines_for(set, state, recall, product) }
 }
 
 fn lines_in_force(state: State, product: Str) -> Lines {
   claim are_lines_in_force(state, product, result)
 
   var lines = Lines()
-  for recall in recalls_naming(state, product) {
-    if state.recalls.get(recall)?.status == :accepted {
-      lines[recall] = tracing.lines_for(state, recall, product)
-    }
+  for recall in in_force.recalls_naming(state, product) {
+    lines[recall] = tracing.lines_for(state, recall, product)
   }
 
   lines
-}
-
-// Drafts and withdrawn recalls pile up for good, so this skips over each recall's lines.
-fn recalls_naming(state: State, product: Str) -> List<Text> {
-  claim every key: LineKey {
-    if names(state, key, product) { result.has(key.0) }
-  }
-
-  var recalls = List<Text>(), next = first_recall_naming(state, product)
-  while next is some(recall) {
-    invariant every key: LineKey {
-      if names(state, key, product) {
-        recalls.has(key.0) or (next is some(first) and first <= key.0)
-      }
-    }
-
-    recalls.push(recall)
-    next = next_recall_naming(state, product, recall)
-  }
-
-  recalls
-}
-
-fn first_recall_naming(state: State, product: Str) -> Text? {
-  claim every key: LineKey {
-    if names(state, key, product) { result is some(first) and first <= key.0 }
-  }
-
-  found = state.lines.all_by(it => it.product_and_recall).under(product).limit(1).keys()
-  prove every key: LineKey {
-    if names(state, key, product) { found.size == 1 }
-  }
-
-  if found.is_empty() { none } else { found[0].0 }
-}
-
-fn next_recall_naming(state: State, product: Str, previous: Str) -> Text? {
-  claim every key: LineKey {
-    if names(state, key, product) and previous < key.0 { result is some(next) and next <= key.0 }
-  }
-
-  found = state.lines.all_by(it => it.product_and_recall).after((product, previous)).limit(1).keys()
-  prove every key: LineKey {
-    if names(state, key, product) and previous < key.0 { found.size == 1 }
-  }
-
-  prove every key: LineKey {
-    if names(state, key, product) and previous < key.0 and found.size == 1 {
-      found[0].0 <= key.0 and names(state, found[0], product)
-    }
-  }
-
-  if found.is_empty() or state.lines.get(found[0])?.product.key != product { return none }
-  found[0].0
-}
-
-spec fn names(state: State, key: LineKey, product: Str) -> Bool {
-  state.lines.row(key)?.product.key == product
 }
 
 fn judge_by_recall(lines: Lines, label: Label) -> Map<Text, Verdict> {
@@ -234,7 +193,8 @@ fn judge_by_recall(lines: Lines, label: Label) -> Map<Text, Verdict> {
 // Accepting a recall again changes nothing.
 pub fn accept(edit state: State, id: Str, now: Moment) -> Recall {
   claim succeeds == ((old state).recalls.row(id)?.status is some(:draft | :accepted))
-  claim if succeeds {
+  claim if is_up_to_date(old state) { is_up_to_date(state) }
+  claim if succeeds and is_up_to_date(old state) {
     every key: LineKey, label: Label {
       if key.0 == id and line_covers(old state, key, label) { is_recalled(state, label) }
     }
@@ -259,6 +219,7 @@ pub fn accept(edit state: State, id: Str, now: Moment) -> Recall {
       recall.status = :accepted
       recall.accepted_at = now
       state.recalls.put(id, recall)
+      in_force.add(edit state, id)
     }
   }
 
@@ -268,9 +229,10 @@ pub fn accept(edit state: State, id: Str, now: Moment) -> Recall {
 // Withdrawing a recall again changes nothing.
 pub fn withdraw(edit state: State, id: Str, now: Moment) -> Recall {
   claim succeeds == ((old state).recalls.row(id) is not none)
+  claim if is_up_to_date(old state) { is_up_to_date(state) }
 
   // What stays recalled is just what another accepted recall covers.
-  claim if succeeds {
+  claim if succeeds and is_up_to_date(old state) {
     every label: Label {
       is_recalled(state, label) == any key: LineKey {
         key.0 != id and is_accepted(old state, key.0) and line_covers(old state, key, label)
@@ -281,6 +243,7 @@ pub fn withdraw(edit state: State, id: Str, now: Moment) -> Recall {
   // The harm, said of stock: no box is freed while another accepted recall finds anything in it.
   claim every other: Text, stock: Text {
     if other != id
+        and is_up_to_date(old state)
         and is_accepted(old state, other)
         and tracing.stock_verdict(old state, other, stock) is not :clear {
       is_quarantined(state, stock)
@@ -288,6 +251,7 @@ pub fn withdraw(edit state: State, id: Str, now: Moment) -> Recall {
   }
 
   var recall = error.found(state.recalls.get(id))
+  if recall.status is :accepted { in_force.remove(edit state, id) }
   if recall.status is not :withdrawn {
     recall.status = :withdrawn
     recall.withdrawn_at = now

@@ -2,6 +2,7 @@
 import json { Json }
 import server/saved_state { Tx }
 import server/store
+import ./in_force
 import ./matching { is_in_this_century, Label, Line }
 import ./pantry_stock { none_is_negative }
 import ./quarantine
@@ -142,6 +143,7 @@ pub data Recall {
 
 // A line's key is its recall and its position there.
 pub type LineKey = (Text, Int)
+pub type ProductAndRecall = (Text, Text)
 pub data LineIndexes { product_and_recall: store.Index<(Text, Text)> }
 
 pub LineIndexes is store.Indexes<LineKey, Line> {
@@ -162,6 +164,7 @@ pub type State {
   pub discards: store.Table<Text, Discard> = store.Table(),
   pub recalls: store.Table<Text, Recall> = store.Table(),
   pub lines: store.Table<LineKey, Line, store.InMemory, LineIndexes> = store.Table(),
+  pub in_force: store.Table<ProductAndRecall, (), store.Unsaved> = store.Table(),
 }
 
 pub State is store.Tables
@@ -240,6 +243,7 @@ pub State is saved_state.Stored {
       discards,
       recalls,
       lines,
+      in_force: _,  // It follows from the recalls and their lines, as is proved below.
     } = after
 
     is_unchanged = is_same(pantries, before.pantries)
@@ -383,6 +387,7 @@ pub State is saved_state.Stored {
       proved require if none_is_negative(before) { none_is_negative(after) }
       proved require if pantry_stock.returns_add_up(before) { pantry_stock.returns_add_up(after) }
       proved require if pantry_stock.reports_add_up(before) { pantry_stock.reports_add_up(after) }
+      proved require if in_force.is_up_to_date(before) { in_force.is_up_to_date(after) }
       proved require ships_nothing_recalled(before, after)
       proved require packs_nothing_recalled(before, after)
       proved require adds_nothing_recalled_to_boxes(before, after)

@@ -199,6 +199,7 @@ test "a cancelled return isn't counted as returned" {
 
 fn set_status(edit state: State, id: Str, status: Status) {
   expect state.recalls.update(id, recall => recall.status = status)
+  in_force.fill(edit state)
 }
 
 test "a recall goes from draft to accepted to withdrawn" {
