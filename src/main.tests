@@ -1524,3 +1524,80 @@ test "an idempotency key cancels only the return that it was first sent for" wit
     expect bank.swept_returns() == [(ids[0], true), (ids[1], false)]
   })
 }
+
+// ## Codes that lack a check digit
+
+fn receive_ten(by: TestClient, product: Str, lot: Str = "A150") -> Text {
+  body = json.object().put("name", "Beans").put("product", product).put("lot", lot)
+  by.post("/receipts", body.put("quantity", 10).finish()).text_at("id")
+}
+
+fn receive_five(by: TestClient) -> List<Text> {
+  [
+    receive_ten(by, "041303001236"),
+    receive_ten(by, "04130300123"),
+    receive_ten(by, "04130300123", "A300"),
+    receive_ten(by, "041303001243"),
+    receive_ten(by, "0413030012"),
+  ]
+}
+
+test "food whose code lacks the recall's check digit is held and pulled" with scenarios {
+  with_server(() => {
+    admin = log_in("admin")
+    north_id = add_account(admin, "pantries", "north")
+    ids = receive_five(admin)
+    cut = ids[1]
+    expect ship(admin, north_id, [(cut, 4)]).status() == 201
+    recall = upload(admin, some_beans.replace("111", "041303001236"))
+    expect accept(admin, recall).status() == 200
+
+    expect verdicts(admin, recall, ids)
+      == ["affected", "possibly_affected", "clear", "clear", "clear"]
+    expect admin.get("/recalls/{recall}/sweep").json_at("totals.possibly_affected")
+      == `{"received":10,"on_hand":6,"shipped":4,"discarded":0}`
+    for refusal in [ship(admin, north_id, [(cut, 1)]), repack(admin, 1, [(cut, 1)])] {
+      expect (refusal.status(), refusal.text_at("error")) == (409, "quarantined")
+    }
+
+    north = log_in("north")
+    expect pulled(north) == [(cut, 4, [4])]
+    expect report(north, [destroyed(cut, cut, 4)]).status() == 201
+    expect by_pantry(admin.get("/recalls/{recall}/progress")) == [("north", [4, 0, 4, 0, 0])]
+    expect withdraw(admin, recall).status() == 200
+    expect ship(admin, north_id, [(cut, 1)]).status() == 201
+  })
+}
+
+test "codes are near in either direction, if they're all digits and long enough" with scenarios {
+  with_server(() => {
+    admin = log_in("admin")
+    ids = receive_five(admin)
+    expect verdicts(admin, upload(admin, `[{"product":"41303-00123"}]`), ids)
+      == ["possibly_affected", "affected", "affected", "clear", "possibly_affected"]
+
+    more = ["1234567", "APPLES-1234567"].map(product => receive_ten(admin, product))
+    for lines in [`[{"product":"123456"}]`, `[{"product":"APPLES-12345678"}]`] {
+      expect verdicts(admin, upload(admin, lines), more) == ["clear", "clear"]
+    }
+
+    recall = upload(admin, `[{"product":"12345678"}]`)
+    expect verdicts(admin, recall, more) == ["possibly_affected", "clear"]
+    expect admin.get("/recalls/{recall}/sweep").json_at("never_received") == `["12345678"]`
+  })
+}
+
+// A data folder as commit 8b6a302 saved it. It has 10 each of 04130300123 and 413E11, in lot A150.
+// North was sent 4 of the first. A recall of 041303001236 is accepted, and one of 4.13E11 is a
+// draft.
+const data_before_near_codes: [(Str, [u8])] = embed "../test/data_before_near_codes/"
+
+test "a recall that an older build saved holds food that lacks its check digit" with scenarios {
+  with_old_data(data_before_near_codes, () => {
+    ann = log_in("ann")
+    north = ann.get("/pantries").text_at("pantries.0.id")
+    cut = ann.get("/stock").text_at("stock.0.id")
+    expect ship(ann, north, [(cut, 1)]).status() == 409
+    expect pulled(ann, "/pantries/{north}/pull-list") == [(cut, 4, [4])]
+  })
+}
