@@ -51,6 +51,16 @@ pub ProductCode is FromText {
   }
 }
 
+// NOTES.md's rule for when two products' keys are near.
+pub spec fn are_near(a: [u8], b: [u8]) -> Bool { adds_a_digit(a, b) or adds_a_digit(b, a) }
+
+spec fn adds_a_digit(long: [u8], short: [u8]) -> Bool {
+  short.size >= 7
+    and long.size == short.size + 1
+    and long[..short.size] == short
+    and every byte in long { byte.is_digit() }
+}
+
 // A lot code as a series of letters and numbers. "AB-0150x" has the pattern "AA9A". Two lots can be
 // compared only if they have the same pattern, and then they're in the order of their `place`.
 // One with a gap, such as "A1__", is only part of a lot, and can't be compared at all.

@@ -152,8 +152,16 @@ pub proof fn a_torn_label_is_never_cleared(line: Line, whole: Label, torn: Label
   claim if line.judge(whole) is not :clear { line.judge(torn) is not :clear }
 }
 
-// The same from the text that a coordinator typed. If it's blank, smudged or a placeholder, or has
-// a gap or no digit, then only a date can clear the recalled product.
+// Nor does losing a check digit, from the label's code or from the recall's.
+pub proof fn a_missing_check_digit_never_clears(line: Line, same: Label, near: Label) {
+  require same.product.key == line.product.key
+  require codes.are_near(near.product.key, line.product.key)
+  require near.lot == same.lot and near.date == same.date
+  claim line.judge(near) == if line.judge(same) is :clear { :clear } else { :possibly_affected }
+}
+
+// This starts from the lot that a coordinator typed. If it's blank, smudged or a placeholder, or
+// has a gap or no digit, then only a date can clear the recalled product.
 pub proof fn a_missing_lot_never_clears(line: Line, label: Label, typed: Str) {
   require label.product.key == line.product.key
   require label.lot == LotCode.read(typed)

@@ -15,8 +15,16 @@ type Count = Int where 1 <= it <= 3
 type Stamp = (Small, Small)  // a lot's letter and its number
 type Lots = all | between(Stamp, Stamp) | from(Stamp) | up_to(Stamp)
 
-data Tin { is_beans: Bool, lot: Stamp?, day: Small? }
-data Notice { is_beans: Bool, lots: Lots, days: (Small, Small)? }
+table Food        | code: Int {
+  beans           | 12_345_678
+  other_beans     | 12_345_679
+  beans_cut       | 1_234_567
+  beans_cut_twice | 123_456
+  rice            | 222
+}
+
+data Tin { food: Food, lot: Stamp?, day: Small? }
+data Notice { food: Food, lots: Lots, days: (Small, Small)? }
 
 // The u8s pick one of the batches that the pantry was sent, and one of the units in its packages.
 data Answer { stock: u8, food: u8, count: Count, is_destroyed: Bool }
@@ -85,11 +93,14 @@ fn lot_risk(stamp: Stamp?, lots: Lots) -> Int {
   if is_inside { 2 } else if may_clear { 0 } else { 1 }
 }
 
+fn code_risk(a: Int, b: Int) -> Int {
+  if a == b { 2 } else if max(a, b) / 10 == min(a, b) and min(a, b) >= 1_000_000 { 1 } else { 0 }
+}
+
 fn risk(tin: Tin, notice: Notice) -> Int {
-  if tin.is_beans != notice.is_beans { return 0 }
   if tin.day is some(day) and not is_within(day, notice.days) { return 0 }
   day_risk = if tin.day is none and notice.days is not none { 1 } else { 2 }
-  min(lot_risk(tin.lot, notice.lots), day_risk)
+  min(code_risk(tin.food.code, notice.food.code), min(lot_risk(tin.lot, notice.lots), day_risk))
 }
 
 fn Model.risk_of(self, tins: [Int], notices: [Notice]) -> Int {
@@ -243,8 +254,8 @@ fn lot(stamp: Stamp) -> LotCode {
   LotCode.read("{["K", "L", "M"][stamp.0]}{9 + stamp.1}") else panic("that's a lot")
 }
 
-fn product(is_beans: Bool) -> ProductCode {
-  ProductCode.read(if is_beans { "111" } else { "222" }) else panic("that's a product")
+fn product(food: Food) -> ProductCode {
+  ProductCode.read("{food.code}") else panic("that's a product")
 }
 
 fn line(notice: Notice) -> Line {
@@ -256,7 +267,7 @@ fn line(notice: Notice) -> Line {
   }
 
   Line {
-    product: product(notice.is_beans),
+    product: product(notice.food),
     lot_from: ends.0.map(stamp => lot(stamp)),
     lot_to: ends.1.map(stamp => lot(stamp)),
     date_from: notice.days.map(((a, b)) => date(min(a, b))),
@@ -281,7 +292,7 @@ fn apply(edit state: State, model: Model, step: Step) fails error.Error {
   match step {
     :receive(tin) => {
       label = Label {
-        product: product(tin.is_beans),
+        product: product(tin.food),
         lot: tin.lot.map(stamp => lot(stamp)),
         date: tin.day.map(n => date(n)),
       }
@@ -468,12 +479,12 @@ fn expect_same_progress(model: Model, found: progress.Progress, status: Status, 
 
 // These come first, so that a step always has something to pick.
 const opening: [Step] = [
-  :receive(Tin { is_beans: true, lot: (1, 1), day: none }),
-  :receive(Tin { is_beans: false, lot: none, day: 1 }),
+  :receive(Tin { food: :beans, lot: (1, 1), day: none }),
+  :receive(Tin { food: :rice, lot: none, day: 1 }),
   :repack(3, (0, 2), (1, 1)),
   :upload(
-    Notice { is_beans: true, lots: :between((1, 0), (1, 1)), days: none },
-    Notice { is_beans: true, lots: :between((1, 2), (1, 2)), days: (0, 0) },
+    Notice { food: :beans, lots: :between((1, 0), (1, 1)), days: none },
+    Notice { food: :beans, lots: :between((1, 2), (1, 2)), days: (0, 0) },
   ),
 ]
 
@@ -529,4 +540,12 @@ test "cancelled returns agree with a plain model" (steps: List<Step>, last: u8) 
   expect_agreement(
     opening + recalled_at_pantries + returned_by_pantries + steps + [:cancel_return(last)]
   )
+}
+
+// Each kind of beans is at a pantry, and the drawn recall is in force.
+test "near codes agree with a plain model" (first: Notice, second: Notice, steps: List<Step>) {
+  foods = [Food.other_beans, Food.beans_cut, Food.beans_cut_twice]
+  received = foods.map(food => Step.receive(Tin { food, lot: (1, 1), day: 1 }))
+  shipped = List.filled_by(6, batch => Step.ship(u8(batch), 2, true))
+  expect_agreement(opening + received + shipped + [:upload(first, second), :accept(1)] + steps)
 }
