@@ -27,12 +27,15 @@
     sent, less those in returns and reports that aren't cancelled.
 12. Recalls that aren't in force never stop a shipment. Nor do they noticeably slow one, a repacking
     or a report.
+13. A missing check digit never clears an otherwise matching product.
 
 ## Other rules
 - Product codes ignore case, separators (space, tab and `-_./:`) and leading zeros. A code with any
   other character is refused, and so is a donation whose code is a placeholder such as "n/a".
-  A check digit is part of the code, and a short UPC-E isn't expanded, so a recall has to give the
-  code in the form that it was received in.
+- Two codes are near if they're all digits, one is the other with any one digit added at the end, and
+  the shorter has at least 7 digits. Separators and leading zeros don't count. Food whose code is
+  near a line's is possibly affected, unless that line's lots or dates clear it. Codes that differ in
+  any other way don't match, and a short UPC-E isn't expanded. `never_received` goes by exact codes.
 - A donation must have a product code. A new one's needs a digit, and a leading zero counts. Food
   without a barcode takes a code of the food bank's own, such as APPLES-1, which a recall has to use
   too. A saved donation with no digit can still be packed and shipped, and a recall may name such a

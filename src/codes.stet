@@ -51,6 +51,21 @@ pub ProductCode is FromText {
   }
 }
 
+// A long key of digits may end in a check digit, which is often left off. This is what would be
+// left.
+pub fn shortened(key: Str) -> Str? {
+  claim every short: Text { (result == short) == adds_a_digit(key, short) }
+
+  if key.size < 8 or not key.bytes.all(byte => byte.is_digit()) { return none }
+  key[..key.size - 1]
+}
+
+pub fn is_near(a: Str, b: Str) -> Bool {
+  claim result == are_near(a, b)
+
+  shortened(a) == b or shortened(b) == a
+}
+
 // NOTES.md's rule for when two products' keys are near.
 pub spec fn are_near(a: [u8], b: [u8]) -> Bool { adds_a_digit(a, b) or adds_a_digit(b, a) }
 

@@ -1,8 +1,10 @@
 // Which accepted recalls name each product. Drafts and withdrawn recalls pile up for good, so
 // whatever asks about quarantine starts here, and never meets them. The table isn't saved: it's
 // filled at each start, and State.rules proves that every change keeps it up to date.
+import ./codes
+import ./matching { are_alike }
 import ./state { LineKey, ProductAndRecall, State }
-import ./tracing
+import ./tracing { is_named, products_of }
 
 pub spec fn is_accepted(state: State, recall: Str) -> Bool {
   state.recalls.row(recall)?.status == :accepted
@@ -12,12 +14,6 @@ pub spec fn has(state: State, key: ProductAndRecall) -> Bool { state.in_force.ro
 
 pub spec fn has_line(state: State, key: LineKey) -> Bool {
   state.lines.row(key) is some(line) and has(state, (line.product.key, key.0))
-}
-
-spec fn is_named(state: State, product: Str, recall: Str) -> Bool {
-  any key: LineKey {
-    key.0 == recall and state.lines.row(key)?.product.key == product
-  }
 }
 
 pub spec fn is_up_to_date(state: State) -> Bool {
@@ -58,12 +54,6 @@ pub fn remove(edit state: State, recall: Str) {
   }
 }
 
-fn products_of(state: State, recall: Str) -> List<Text> {
-  claim every product: Text { result.has(product) == is_named(state, product, recall) }
-
-  Set.of(tracing.lines_of(state, recall).map(line => line.product.key)).keys()
-}
-
 pub fn fill(edit state: State) {
   claim is_up_to_date(state)
 
@@ -79,8 +69,15 @@ pub fn fill(edit state: State) {
   }
 }
 
-pub fn recalls_naming(state: State, product: Str) -> List<Text> {
-  claim every recall: Text { result.has(recall) == has(state, (product, recall)) }
+// What's in force on this product and on those that are near it, oldest recall first.
+pub fn concerning(state: State, product: Str) -> List<ProductAndRecall> {
+  claim every key: ProductAndRecall {
+    result.has(key) == (has(state, key) and are_alike(key.0, product))
+  }
 
-  state.in_force.all().under(product).keys().map(key => key.1)
+  var keys = state.in_force.all().under(product).keys()
+  keys += state.in_force.all_with_key(it => it.shortened, product).keys()
+  if codes.shortened(product) is some(short) { keys += state.in_force.all().under(short).keys() }
+  keys.sort_by(key => key.1[..])
+  keys
 }

@@ -1,4 +1,4 @@
-// Judges a label by all of a recall's lines for its product. There may be thousands, so each way in
+// Judges a label by all of a recall's lines for one product. There may be thousands, so each way in
 // which a line can cover a label is looked up, and no line is tried by itself.
 import ./day_set { DaySet }
 import ./doubts { Days, Doubts }
@@ -6,6 +6,7 @@ import ./lot_ranges { LotRange, LotRanges }
 import ./matching { Label, Line, Verdict }
 
 pub type LineSet {
+  product: Text,
   every_lot: DaySet,                 // the lines that give no lots
   by_pattern: Map<Text, LotRanges>,  // those whose lots can be compared
   pattern_doubts: Doubts,
@@ -14,6 +15,10 @@ pub type LineSet {
 
 // The worst verdict of any line.
 pub spec fn LineSet.verdict_on(self, label: Label) -> Verdict {
+  matching.given_product(@product, label, @verdict_by_ranges(label))
+}
+
+spec fn LineSet.verdict_by_ranges(self, label: Label) -> Verdict {
   if @includes(label, label.days()) {
     return if @includes(label, label.days().inside_out()) { :affected } else { :possibly_affected }
   }
@@ -34,17 +39,16 @@ spec fn LineSet.includes(self, label: Label, dated: Days) -> Bool {
       and ranges.include(lot.place, dated))
 }
 
-// The lines have to be for one product.
-pub fn LineSet.new(lines: [Line]) -> LineSet {
+pub fn LineSet.new(product: Str, lines: [Line]) -> LineSet {
+  proved require every line in lines { line.product.key == product }
   claim every label: Label {
-    if every line in lines { line.product.key == label.product.key } {
-      (result.verdict_on(label) is :clear) == (every line in lines { line.judge(label) is :clear })
-        and (result.verdict_on(label) is :affected)
-          == any line in lines { line.judge(label) is :affected }
-    }
+    (result.verdict_on(label) is :clear) == (every line in lines { line.judge(label) is :clear })
+      and (result.verdict_on(label) is :affected)
+        == any line in lines { line.judge(label) is :affected }
   }
 
   set = LineSet {
+    product,
     every_lot: DaySet(lines.filter_map(line => line.days_of_every_lot())),
     by_pattern: ranges_by_pattern(lines),
     pattern_doubts: Doubts(lines.map(line => line.pattern_doubt())),
@@ -60,9 +64,7 @@ pub fn LineSet.new(lines: [Line]) -> LineSet {
   }
 
   prove every label: Label {
-    every line in lines {
-      if line.product.key == label.product.key { line.is_judged_by_its_parts(label) }
-    }
+    every line in lines { line.is_judged_by_its_parts(label) }
   } by {
     matching.the_parts_give_the_verdict(line, label)
   }
@@ -125,6 +127,12 @@ fn group_ranges(lines: [Line]) -> Groups {
 
 pub fn LineSet.judge(self, label: Label) -> Verdict {
   claim result == @verdict_on(label)
+
+  matching.given_product(@product, label, @judge_ranges(label))
+}
+
+fn LineSet.judge_ranges(self, label: Label) -> Verdict {
+  claim result == @verdict_by_ranges(label)
 
   dated = label.days()
   if @takes_in(label, dated) {

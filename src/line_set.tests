@@ -40,6 +40,6 @@ test "lines of any mix give the verdict that they give one by one" (
 ) {
   lines = ranges.flat_map(range => List.filled(40, line(range)))
   label = Label { product: beans(), lot: lot(parts, spelling), date: date(day) }
-  expect Int(LineSet(lines).judge(label))
+  expect Int(LineSet("111", lines).judge(label))
     == (lines.map(each => Int(each.judge(label))).max() else 0)
 }

@@ -72,7 +72,7 @@ pub fn worse(a: Verdict, b: Verdict) -> Verdict {
 pub fn Line.judge(self, label: Label) -> Verdict {
   // Only something that was read on the label can clear it.
   claim (result is :clear)
-    == (label.product.key != @product.key
+    == (not are_alike(@product.key, label.product.key)
       or (label.lot?.lot is some(lot) and lot.pattern.has('9') and @rules_out_lot(lot))
       or (label.date is some(date) and @rules_out_date(date)))
 
@@ -82,20 +82,29 @@ pub fn Line.judge(self, label: Label) -> Verdict {
       and @includes_lot(label.lot?.lot)
       and @includes_date(label.date))
 
-  worse(@judge_by_order(label), if @doubts(label) { :possibly_affected } else { :clear })
+  given_product(@product.key, label, @judge_ranges(label))
 }
 
-// What the verdict would be if a maker's letters ran in the order of the alphabet. This alone
-// mustn't clear a label, since the line may doubt it.
-fn Line.judge_by_order(self, label: Label) -> Verdict {
-  if label.product.key != @product.key { return :clear }
-  verdict_for(@lot_fit(label.lot), @date_fit(label.date))
+// Whether a recall of one of these products can cover the other.
+pub spec fn are_alike(a: Str, b: Str) -> Bool { a == b or codes.are_near(a, b) }
+
+// What a recall of `product` means for a label, if its lots and dates give the verdict `by_ranges`.
+pub fn given_product(product: Str, label: Label, by_ranges: Verdict) -> Verdict {
+  if by_ranges is :clear or label.product.key == product { return by_ranges }
+  if codes.is_near(product, label.product.key) { :possibly_affected } else { :clear }
 }
 
+// What the verdict would be if the label had this line's product.
+pub fn Line.judge_ranges(self, label: Label) -> Verdict {
+  by_order = verdict_for(@lot_fit(label.lot), @date_fit(label.date))
+  worse(by_order, if @doubts(label) { :possibly_affected } else { :clear })
+}
+
+// A maker's letters needn't run in the order of the alphabet.
 fn Line.doubts(self, label: Label) -> Bool {
   lot = label.lot?.lot else return false
   doubt = @letter_doubt() else return false
-  label.product.key == @product.key and doubt.covers(lot.letters(), label.days())
+  doubt.covers(lot.letters(), label.days())
 }
 
 // The lots that this line can't clear by their order.
@@ -163,7 +172,7 @@ pub proof fn a_missing_check_digit_never_clears(line: Line, same: Label, near: L
 // This starts from the lot that a coordinator typed. If it's blank, smudged or a placeholder, or
 // has a gap or no digit, then only a date can clear the recalled product.
 pub proof fn a_missing_lot_never_clears(line: Line, label: Label, typed: Str) {
-  require label.product.key == line.product.key
+  require are_alike(label.product.key, line.product.key)
   require label.lot == LotCode.read(typed)
   require codes.names_no_lot(typed) or codes.has_gap(typed) or not codes.has_digit(typed)
   claim (line.judge(label) is :clear) == (label.date is some(date) and line.rules_out_date(date))
@@ -172,7 +181,7 @@ pub proof fn a_missing_lot_never_clears(line: Line, label: Label, typed: Str) {
 // A maker's letters may be months, or anything else. So if a range's ends were typed with different
 // letters, only a date can clear the recalled product.
 pub proof fn a_range_across_letters_never_clears(line: Line, label: Label, from: Str, to: Str) {
-  require label.product.key == line.product.key
+  require are_alike(label.product.key, line.product.key)
   require line.lot_from == LotCode.read(from) and line.lot_from?.lot is not none
   require line.lot_to == LotCode.read(to) and line.lot_to is not none
   require codes.letters_in(from) != codes.letters_in(to)
@@ -186,7 +195,7 @@ pub proof fn an_open_range_never_clears_other_letters(
   end: Str,
   typed: Str,
 ) {
-  require label.product.key == line.product.key
+  require are_alike(label.product.key, line.product.key)
   require line.lot_from is none or line.lot_to is none
   require (line.lot_from else line.lot_to) == LotCode.read(end)
   require label.lot == LotCode.read(typed)
@@ -287,11 +296,11 @@ pub spec fn Line.leaves_in_doubt(self, label: Label) -> Bool {
 
 pub spec fn Line.is_judged_by_its_parts(self, label: Label) -> Bool {
   is_taken_in = @takes_in(label, label.days())
-  (@judge(label) is :affected) == @takes_in(label, label.days().inside_out())
-    and (@judge(label) is :clear) == not (is_taken_in or @leaves_in_doubt(label))
-    and if @judge(label) is :affected { is_taken_in }
+  (@judge_ranges(label) is :affected) == @takes_in(label, label.days().inside_out())
+    and (@judge_ranges(label) is :clear) == not (is_taken_in or @leaves_in_doubt(label))
+    and if @judge_ranges(label) is :affected { is_taken_in }
 }
 
 pub proof fn the_parts_give_the_verdict(line: Line, label: Label) {
-  claim if line.product.key == label.product.key { line.is_judged_by_its_parts(label) }
+  claim line.is_judged_by_its_parts(label)
 }

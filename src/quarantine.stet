@@ -1,11 +1,13 @@
 // Which stock is quarantined. No flag is stored: it follows from the accepted recalls each time
 // it's asked. So a donation that arrives after a recall is held too, and a withdrawal has nothing
 // to undo.
+part proofs/quarantine
+
 import error
 import ./in_force { is_accepted, is_up_to_date }
 import ./line_set { LineSet }
-import ./matching { Label, Verdict }
-import ./state { Batch, LineKey, Recall, State }
+import ./matching { are_alike, Label, Verdict, worse }
+import ./state { Batch, LineKey, ProductAndRecall, Recall, State }
 import ./tracing
 
 // Whether this line finds the label affected or possibly affected.
@@ -63,6 +65,10 @@ pub type Holds = Map<Text, Map<Text, Verdict>>
 // The worst verdict of those of a recall's lines that are in force.
 pub spec fn verdict_in_force(state: State, recall: Str, receipt: Str) -> Verdict {
   label = state.receipts.row(receipt)?.label else return :clear
+  label_verdict_in_force(state, recall, label)
+}
+
+spec fn label_verdict_in_force(state: State, recall: Str, label: Label) -> Verdict {
   if is_found_in_force(state, recall, label, :affected) { return :affected }
   if is_found_in_force(state, recall, label, :possibly_affected) { return :possibly_affected }
   :clear
@@ -117,9 +123,11 @@ pub fn holds_inside(state: State, batch_ids: [Text]) -> Holds {
 pub fn holds_on(state: State, receipts: Set<Text>) -> Holds {
   claim every id in receipts { has_holds_on(result, state, id) }
 
-  var holds = Holds(), by_product = Map<Text, Lines>()
+  var holds = Holds(), by_product = Map<Text, Lines>(), built = Built()
   for id in receipts {
+    invariant are_built_from(built, state)
     invariant every product, lines in by_product { are_lines_in_force(state, product, lines) }
+    invariant every each, verdicts in holds { are_verdicts_in_force(verdicts, state, each) }
     invariant every each: Text {
       holds.has(each)
         == (receipts.has(each) and not _rest.has(each) and is_receipt_recalled(state, each))
@@ -127,10 +135,13 @@ pub fn holds_on(state: State, receipts: Set<Text>) -> Holds {
 
     label = state.receipt(id).label
     product = label.product.key
-    if not by_product.has(product) { by_product[product] = lines_in_force(state, product) }
+    if not by_product.has(product) {
+      by_product[product] = lines_in_force(state, product, edit built)
+    }
+
     verdicts = judge_by_recall(by_product[product], label)
     prove are_verdicts_in_force(verdicts, state, id)
-    prove verdicts.is_empty() == not is_receipt_recalled(state, id)
+    proof some_recall_holds_it(verdicts, state, id)
     if not verdicts.is_empty() { holds[id] = verdicts }
   }
 
@@ -153,38 +164,87 @@ fn receipts_inside(state: State, batch_ids: [Text]) -> Set<Text> {
   receipts
 }
 
-// One product's lines, by recall.
-type Lines = Map<Text, LineSet>
+// The lines in force that can cover one product, with their recalls.
+type Lines = List<(Text, Frozen<LineSet>)>
 
-spec fn are_lines_in_force(state: State, product: Str, lines: Lines) -> Bool {
-  (every recall: Text { lines.has(recall) == in_force.has(state, (product, recall)) })
-    and every recall, set in lines { tracing.are_lines_for(set, state, recall, product) }
+// Products that are near each other share their lines, which take a while to read.
+type Built = Map<ProductAndRecall, Frozen<LineSet>>
+
+spec fn are_built_from(built: Built, state: State) -> Bool {
+  every key, set in built { tracing.are_lines_for(set.value, state, key.1, key.0) }
 }
 
-fn lines_in_force(state: State, product: Str) -> Lines {
+spec fn some_set_finds(
+  lines: [(Text, Frozen<LineSet>)],
+  recall: Str,
+  label: Label,
+  verdict: Verdict,
+) -> Bool {
+  any (id, set) in lines { id == recall and set.verdict_on(label) == verdict }
+}
+
+spec fn worst_of(lines: [(Text, Frozen<LineSet>)], recall: Str, label: Label) -> Verdict {
+  if some_set_finds(lines, recall, label, :affected) { return :affected }
+  if some_set_finds(lines, recall, label, :possibly_affected) { :possibly_affected } else { :clear }
+}
+
+spec fn are_lines_in_force(state: State, product: Str, lines: Lines) -> Bool {
+  every recall: Text, label: Label {
+    if label.product.key == product {
+      worst_of(lines, recall, label) == label_verdict_in_force(state, recall, label)
+    }
+  }
+}
+
+fn lines_in_force(state: State, product: Str, edit built: Built) -> Lines {
+  proved require are_built_from(built, state)
+  claim are_built_from(built, state)
   claim are_lines_in_force(state, product, result)
 
+  keys = in_force.concerning(state, product)
   var lines = Lines()
-  for recall in in_force.recalls_naming(state, product) {
-    lines[recall] = tracing.lines_for(state, recall, product)
+  for done, key in keys {
+    invariant are_built_from(built, state) and are_lines_of(keys[..done], lines, state)
+
+    if not built.has(key) {
+      built[key] = Frozen.of(tracing.lines_for(state, key.1, key.0))
+    }
+
+    lines.push((key.1, built[key]))
+  }
+
+  prove every recall: Text, label: Label {
+    if label.product.key == product {
+      worst_of(lines, recall, label) == label_verdict_in_force(state, recall, label)
+    }
+  } by {
+    no_other_line_matters(keys, lines, state, recall, label)
   }
 
   lines
 }
 
+spec fn are_lines_of(keys: [ProductAndRecall], lines: Lines, state: State) -> Bool {
+  lines.size == keys.size and every at, key in keys {
+    lines[at].0 == key.1 and tracing.are_lines_for(lines[at].1.value, state, key.1, key.0)
+  }
+}
+
 fn judge_by_recall(lines: Lines, label: Label) -> Map<Text, Verdict> {
   claim every recall: Text {
-    tracing.records(
-      result,
-      recall,
-      if lines.get(recall) is some(set) { set.verdict_on(label) } else { :clear },
-    )
+    tracing.records(result, recall, worst_of(lines, recall, label))
   }
 
   var verdicts = Map<Text, Verdict>()
-  for recall, set in lines {
+  for done, (recall, set) in lines {
+    invariant every each: Text {
+      tracing.records(verdicts, each, worst_of(lines[..done], each, label))
+    }
+
     verdict = set.judge(label)
-    if verdict is not :clear { verdicts[recall] = verdict }
+    if verdict is not :clear {
+      verdicts[recall] = worse(verdict, verdicts.get(recall) else :clear)
+    }
   }
 
   verdicts

@@ -2,6 +2,7 @@
 import json { Json }
 import server/saved_state { Tx }
 import server/store
+import ./codes
 import ./in_force
 import ./matching { is_in_this_century, Label, Line }
 import ./pantry_stock { none_is_negative }
@@ -143,12 +144,21 @@ pub data Recall {
 
 // A line's key is its recall and its position there.
 pub type LineKey = (Text, Int)
-pub type ProductAndRecall = (Text, Text)
 pub data LineIndexes { product_and_recall: store.Index<(Text, Text)> }
 
 pub LineIndexes is store.Indexes<LineKey, Line> {
   fn add_keys(edit self, key: LineKey, line: Line) {
     @product_and_recall.add((line.product.key, key.0))
+  }
+}
+
+// A product that an accepted recall names (see in_force.stet).
+pub type ProductAndRecall = (Text, Text)
+pub data InForceIndexes { shortened: store.Index<Text> }
+
+pub InForceIndexes is store.Indexes<ProductAndRecall, ()> {
+  fn add_keys(edit self, key: ProductAndRecall, _row: ()) {
+    if codes.shortened(key.0) is some(short) { @shortened.add(short) }
   }
 }
 
@@ -164,7 +174,7 @@ pub type State {
   pub discards: store.Table<Text, Discard> = store.Table(),
   pub recalls: store.Table<Text, Recall> = store.Table(),
   pub lines: store.Table<LineKey, Line, store.InMemory, LineIndexes> = store.Table(),
-  pub in_force: store.Table<ProductAndRecall, (), store.Unsaved> = store.Table(),
+  pub in_force: store.Table<ProductAndRecall, (), store.Unsaved, InForceIndexes> = store.Table(),
 }
 
 pub State is store.Tables

@@ -107,6 +107,13 @@ fn dated_lots_stop_no_clear_stock(api: web.Client, pantry: Str) {
   expect_all_clear(api, pantry, recalls[0], boxes)
 }
 
+// Each of these ten products is near the recalls', and so is judged by all of their lines.
+fn near_codes_stop_no_clear_stock(api: web.Client, pantry: Str) {
+  stock = List.filled_by(10, digit => receive(api, "4130300123{digit}", "K1"))
+  recalls = List.filled_by(4, _ => accept(api, upload(api, each_lot("4130300123", "L"))))
+  expect_all_clear(api, pantry, recalls[0], stock)
+}
+
 fn main() {
   server = start()
   api = log_in("admin")
@@ -115,6 +122,7 @@ fn main() {
   a_long_recall_stops_no_clear_stock(api, pantry)
   many_letters_stop_no_clear_stock(api, pantry)
   dated_lots_stop_no_clear_stock(api, pantry)
+  near_codes_stop_no_clear_stock(api, pantry)
   a_long_recall_finds_all_its_stock(api, add_pantry(api, "south"))
   if exec.stop(server, :term, 10s) is not :exited(0) { panic("the server didn't stop cleanly") }
 }
