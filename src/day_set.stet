@@ -47,3 +47,12 @@ pub fn DaySet.meet(self, dated: Days) -> Bool {
   begun = @ranges.partition_point(range => range.from < dated.until)
   begun > 0 and dated.from < @ranges[begun - 1].until
 }
+
+// Whether one of its ranges has all of these days.
+pub fn DaySet.has_all(self, days: Days) -> Bool {
+  claim every dated: Days {
+    if result and days.meet(dated) { @include(dated) }
+  }
+
+  @meet(days.inside_out())
+}

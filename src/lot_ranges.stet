@@ -46,7 +46,7 @@ pub fn LotRanges.new(take ranges: List<LotRange>) -> LotRanges {
   }
 
   throughout = days_of(ranges, range => range.is_open())
-  ranges.retain(range => not range.is_open())
+  ranges.retain(range => not range.is_open() and not throughout.has_all(range.days))
   if ranges.size <= most_in_a_leaf {
     kept = ranges.map(range => KeptRange { from: range.from, to: range.to, days: range.days })
     return LotRanges { throughout, rest: :leaf(kept) }
