@@ -1601,3 +1601,53 @@ test "a recall that an older build saved holds food that lacks its check digit" 
     expect pulled(ann, "/pantries/{north}/pull-list") == [(cut, 4, [4])]
   })
 }
+
+// ## Uploads that look wrong, or look right
+
+test "a range whose letters sort backward is saved, and only a date clears a lot" with scenarios {
+  with_server(() => {
+    admin = log_in("admin")
+    var ids = ["JAN15", "JAN20", "FEB01"].map(lot => donate(admin, lot).text_at("id"))
+    ids.push(donate(admin, "MAR05", "2027-03-05").text_at("id"))
+    lots: List<(Str, Str)> = [("lot_from", "JAN15"), ("lot_to", "FEB20")]
+    undated = upload_both_ways(admin, lots)
+    dated = upload_both_ways(admin, lots + [("date_from", "2027-01-15"), ("date_to", "2027-02-20")])
+    expect [undated.0, undated.1, dated.0, dated.1].all(reply => reply.status() == 201)
+
+    kill()
+    start([])
+    for reply in [undated.0, undated.1] {
+      expect verdicts(admin, reply.text_at("id"), ids) == List.filled(4, "possibly_affected")
+    }
+
+    for reply in [dated.0, dated.1] {
+      expect verdicts(admin, reply.text_at("id"), ids)
+        == ["possibly_affected", "possibly_affected", "possibly_affected", "clear"]
+    }
+
+    expect_line_refused(admin, [("lot_from", "A200"), ("lot_to", "A100")])
+  })
+}
+
+test "a recall of a barcode that a spreadsheet mangled is refused" with scenarios {
+  with_server(() => {
+    admin = log_in("admin")
+    as_csv = admin.post("/recalls/csv?title=Listeria", "product\n4.13E11\n111\n", :text)
+    expect as_csv.status() == 400 and as_csv.contains("line 2")
+    body = `{"title":"Listeria","lines":[{"product":"111"},{"product":"4.13E11"}]}`
+    as_json = admin.post("/recalls", body)
+    expect as_json.status() == 400 and as_json.text_at("field") == "lines[1]"
+    expect admin.get("/recalls").int_at("recalls.size") == 0
+    expect admin.post("/recalls", body.replace("4.13E11", "413E11")).status() == 201
+  })
+}
+
+test "a mangled product that an older build saved is judged as it stands" with scenarios {
+  with_old_data(data_before_near_codes, () => {
+    ann = log_in("ann")
+    recall = ann.get("/recalls").text_at("recalls.0.id")
+    expect ann.get("/recalls/{recall}").text_at("lines.0.product") == "4.13E11"
+    expect accept(ann, recall).status() == 200
+    expect ann.get("/stock").json_at("stock.1.quarantined") == "true"
+  })
+}
