@@ -127,6 +127,16 @@ pub fn ProductCode.is_placeholder(self) -> Bool { placeholders.has(@key) }
 // A code with no digit may be a word such as "torn", and no list of placeholders has them all.
 pub fn ProductCode.has_digit(self) -> Bool { @written.bytes.any(byte => byte.is_digit()) }
 
+// Such as 4.13E11, which is what a spreadsheet makes of a barcode. Most of its digits are lost.
+pub fn ProductCode.is_mangled(self) -> Bool {
+  (first, rest) = @written.trim().cut('.')
+  number = (rest else return false).upper_ascii()
+  (fraction, exponent) = number.cut('E')
+  first.size == 1 and is_number(first) and is_number(fraction) and is_number(exponent else "")
+}
+
+fn is_number(text: Str) -> Bool { not text.is_empty() and text.bytes.all(byte => byte.is_digit()) }
+
 // NOTES.md's rule for when a lot counts as missing.
 pub spec fn names_no_lot(text: [u8]) -> Bool {
   is_smudged(text)

@@ -188,7 +188,21 @@ pub proof fn a_range_across_letters_never_clears(line: Line, label: Label, from:
   claim (line.judge(label) is :clear) == (label.date is some(date) and line.rules_out_date(date))
 }
 
-// The same if the range is open, and the label's letters aren't those of its one end.
+// If they sort backward, no lot is known to be inside the range or outside it.
+pub proof fn a_backward_range_doubts_every_lot(line: Line, label: Label) {
+  require are_alike(label.product.key, line.product.key)
+  require line.lot_from?.lot is some(first)
+    and line.lot_to?.lot is some(last)
+    and first.place > last.place
+  claim line.judge(label)
+    == if label.date is some(date) and line.rules_out_date(date) {
+      :clear
+    } else {
+      :possibly_affected
+    }
+}
+
+// Only a date clears it if the range is open, and the label's letters aren't those of its one end.
 pub proof fn an_open_range_never_clears_other_letters(
   line: Line,
   label: Label,

@@ -153,3 +153,47 @@ test "no other missing lot starts a range, and zeros need an end of their own pa
   )
   expect verdict(lots_between(from, to), `"lot":null`) fails json.Error { .. }
 }
+
+type DayOfYear = Int where 0 <= it < 12 * 28
+
+fn dated_lot(day: DayOfYear) -> Text {
+  month = "JANFEBMARAPRMAYJUNJULAUGSEPOCTNOVDEC"[day / 28 * 3..][..3]
+  "{month}{(1 + day % 28).zero_pad(2)}"
+}
+
+test "any range of months and days is accepted, and clears no day in it" (days: [DayOfYear; 3]) {
+  lots_in_order = days.sorted().map(day => dated_lot(day))
+  line = lots_between(lots_in_order[0], lots_in_order[2])
+  expect verdict(line, "\"lot\":\"{lots_in_order[1]}\"") != :clear
+}
+
+fn is_accepted(product: Str) -> Bool {
+  json.try_decode<NewLine>("\{\"product\":\"{product}\"}") is not none
+}
+
+test "a barcode is accepted, and whatever a spreadsheet rounds it to is refused" (number: u64) {
+  barcode = "{10_000_000 + number % 99_999_990_000_000}"
+  (kept, e, space) = (each(2..=barcode.size), each("E", "e", "E+", "E0"), each("", " "))
+  expect is_accepted(barcode)
+  expect not is_accepted("{space}{barcode[..1]}.{barcode[1..kept]}{e}{barcode.size - 1}{space}")
+}
+
+test "a code that only resembles a rounded barcode is accepted" {
+  expect is_accepted(
+    each(
+      "413E11",
+      "41.3E11",
+      "4E11",
+      "4.E11",
+      ".13E11",
+      "4.13E",
+      "4.13",
+      "4.13F11",
+      "A.13E11",
+      "4.13E1A",
+      "4.1.3E11",
+      "4.1E3E11",
+      "4.13E-11",
+    )
+  )
+}

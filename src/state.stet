@@ -298,6 +298,14 @@ pub State is saved_state.Stored {
     kept_products = tx.keeps_rule("a new donation has a product code", have_products)
     proved require kept_products
 
+    // It would look as if the food were recalled, and hold none of it.
+    are_whole = lines.all_changes(before.lines, (_, _, now) => {
+      not (now is some(line) and line.product.is_mangled())
+    })
+
+    kept_codes = tx.keeps_rule("a new recall has no mangled barcode", are_whole)
+    proved require kept_codes
+
     // A mistyped year would clear recalled food.
     have_likely_dates = receipts.all_changes(
       before.receipts,

@@ -152,6 +152,12 @@ test "a new donation has a product code" {
     == "a new donation has a product code"
 }
 
+test "a new recall has no mangled barcode" {
+  product = ProductCode.read("4.13E11") else panic("that's read as a code")
+  expect broken_rule(state => state.lines.insert(("new", 0), Line { product }))
+    == "a new recall has no mangled barcode"
+}
+
 test "a new date is in the years 2000 to 2099" {
   (date, place) = (Date.of(each(27, 1999, 2100), 2, 1), each(0..3))
   label = Label { product: beans(), date }
