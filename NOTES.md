@@ -59,6 +59,10 @@
   unless a rule above keeps that lot from clearing.
 - A range that's left out at one end is open there. A recall is refused whole if a range runs
   backward, or its lots are unreadable or of two patterns.
+- A range whose ends have different letters is never refused for its order. If it sorts backward, as
+  JAN15 to FEB20 does, every lot is possibly affected, even its ends, unless its date clears it.
+- A new recall's product gets a 400 that names the line if it's a digit, a point, digits, E or e, and
+  digits, as in 4.13E11, even with spaces around it. One that's already saved is judged as it stands.
 - A range may start at all zeros, with no gap, if it ends at a readable lot of the same pattern, as
   in 000 to 099. Any other end of all zeros is refused. On a label, all zeros counts as missing.
 - A donation or a recall with a date before 2000-01-01 or after 2099-12-31 gets a 400 that names the

@@ -135,7 +135,9 @@ pub fn ProductCode.is_mangled(self) -> Bool {
   first.size == 1 and is_number(first) and is_number(fraction) and is_number(exponent else "")
 }
 
-fn is_number(text: Str) -> Bool { not text.is_empty() and text.bytes.all(byte => byte.is_digit()) }
+fn is_number(text: Str) -> Bool {
+  not text.is_empty() and text.bytes.all(byte => byte.is_digit())
+}
 
 // NOTES.md's rule for when a lot counts as missing.
 pub spec fn names_no_lot(text: [u8]) -> Bool {

@@ -21,7 +21,9 @@ fn in_order<T: Ordered + Copy>(ends: (T?, T?)) -> (T?, T?) {
 }
 
 fn line(range: Range) -> Line {
-  (lots, days) = (in_order(range.lots), in_order(range.days))
+  is_across_letters = range.lots.0?.0 != range.lots.1?.0
+  lots = if is_across_letters { range.lots } else { in_order(range.lots) }
+  days = in_order(range.days)
   Line {
     product: beans(),
     lot_from: lot(lots.0, range.spelling),

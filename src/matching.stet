@@ -27,9 +27,11 @@ pub Line is csv.Csv
 
 pub type NewLine = Line
   where is_in_this_century(it.date_from), "needs a date_from in the years 2000 to 2099",
-    is_in_this_century(it.date_to), "needs a date_to in the years 2000 to 2099"
+    is_in_this_century(it.date_to), "needs a date_to in the years 2000 to 2099",
+    not it.product.is_mangled(), "needs its whole product code, and not a number such as 4.13E11"
 
-// A range that ran backward would clear everything.
+// A range that ran backward would clear everything. But one across letters clears no lot, and the
+// alphabet doesn't say which way it runs.
 fn is_lot_range(from: LotCode?, to: LotCode?) -> Bool {
   if from is some(code) and code.lot is none {
     // Notices say "000 to 099". No lot is before such a start, so it's judged as an open end is.
@@ -39,7 +41,7 @@ fn is_lot_range(from: LotCode?, to: LotCode?) -> Bool {
   if to is some(code) and code.lot is none { return false }
   first = from?.lot else return true
   last = to?.lot else return true
-  first.pattern == last.pattern and first.place <= last.place
+  first.pattern == last.pattern and (first.place <= last.place or first.letters() != last.letters())
 }
 
 fn is_date_range(from: Date?, to: Date?) -> Bool {

@@ -13,6 +13,8 @@ type Small = Int where 0 <= it <= 2
 type Count = Int where 1 <= it <= 3
 
 type Stamp = (Small, Small)  // a lot's letter and its number
+
+// The ends of `between` are put in order only if they have the same letter.
 type Lots = all | between(Stamp, Stamp) | from(Stamp) | up_to(Stamp)
 
 table Food        | code: Int {
@@ -85,7 +87,7 @@ fn lot_risk(stamp: Stamp?, lots: Lots) -> Int {
   lot = stamp else return if lots is :all { 2 } else { 1 }
   (is_inside, may_clear) = match lots {
     :all => (true, false)
-    :between(a, b) => (a <= lot <= b or b <= lot <= a, a.0 == b.0)
+    :between(a, b) => (a <= lot <= b or (a.0 == b.0 and b <= lot <= a), a.0 == b.0)
     :from(first) => (first <= lot, lot.0 == first.0)
     :up_to(last) => (lot <= last, lot.0 == last.0)
   }
@@ -261,7 +263,7 @@ fn product(food: Food) -> ProductCode {
 fn line(notice: Notice) -> Line {
   ends: (Stamp?, Stamp?) = match notice.lots {
     :all => (none, none)
-    :between(a, b) => if a <= b { (a, b) } else { (b, a) }
+    :between(a, b) => if a <= b or a.0 != b.0 { (a, b) } else { (b, a) }
     :from(first) => (first, none)
     :up_to(last) => (none, last)
   }

@@ -17,6 +17,7 @@ type Lots =
   | onward
   | up_to
   | across_letters
+  | backward
   | of_many_patterns
   | with_gaps
 
@@ -41,6 +42,7 @@ fn line(i: Int, lots: Lots, dates: Dates) -> Line {
     :onward => ("L{i + 1}", none)
     :up_to => (none, "L{i + most_lines}")
     :across_letters => ("K{i + 1}", "M{i + 1}")
+    :backward => ("M{i + 1}", "K{i + 1}")
     :of_many_patterns => (patterned(i), patterned(i))
     :with_gaps => ("L{i + 1}__", "L{i + 1}__")
   }
