@@ -1651,3 +1651,80 @@ test "a mangled product that an older build saved is judged as it stands" with s
     expect ann.get("/stock").json_at("stock.1.quarantined") == "true"
   })
 }
+
+// ## Correcting a return
+
+fn correct(by: TestClient, id: Str, pantry: Str, pairs: [(Text, Int)]) -> Reply {
+  body = json.object().put("pantry", pantry).put("items", items(pairs)).finish()
+  by.post("/returns/{id}/correct", body)
+}
+
+fn refusal_of(reply: Reply) -> (Int, Text) { (reply.status(), reply.text_at("error")) }
+
+// As `recall_beans`, but the boxes have only beans, and nothing else was sent. 6 are on hand.
+fn with_recalled_boxes(scene: fn(Bank)) {
+  with_server(() => {
+    admin = log_in("admin")
+    north_id = add_account(admin, "pantries", "north")
+    south_id = add_account(admin, "pantries", "south")
+    cans = admin.post("/receipts", beans).text_at("id")
+    bags = admin.post("/receipts", rice).text_at("id")
+    boxes = repack(admin, 20, [(cans, 3)]).text_at("id")
+    expect ship(admin, north_id, [(boxes, 10)]).status() == 201
+    expect ship(admin, south_id, [(boxes, 4)]).status() == 201
+    recall = accept(admin, upload(admin, `[{"product":"111"}]`)).text_at("id")
+    (north, south) = (log_in("north"), log_in("south"))
+    scene(Bank { admin, north, south, north_id, south_id, cans, bags, boxes, recall })
+  })
+}
+
+fn Bank.everything(self) -> List<Text> {
+  [@sweep().body, @progress().body, @north.get("/pull-list").body, @south.get("/pull-list").body]
+}
+
+test "a miscounted return is corrected after its boxes were discarded" with scenarios {
+  with_recalled_boxes(bank => {
+    Bank { admin, south, south_id, boxes, .. } = bank
+    wrong = take_back(admin, south_id, [(boxes, 4)]).text_at("id")
+    expect discard(admin, boxes, 9).status() == 201
+    before = bank.everything()
+    expect refusal_of(cancel_return(admin, wrong)) == (409, "not_enough")
+    expect refusal_of(correct(admin, wrong, south_id, [(boxes, 2)])) == (409, "not_enough")
+    expect refusal_of(correct(admin, wrong, south_id, [(boxes, 5)])) == (409, "too_many")
+    expect bank.everything() == before
+
+    reply = correct(admin, wrong, south_id, [(boxes, 3)])
+    expect reply.status() == 201 and reply.text_at("id") != wrong
+    expect whereabouts(admin, boxes) == (0, 11)
+    expect admin.get("/stock/{boxes}").int_at("discarded") == 9
+    expect pulled(south) == [(boxes, 4, [1])]
+    expect south.get("/pull-list").int_at("items.0.returned") == 3
+    expect bank.swept() == [40, 33, 27]
+    expect bank.swept_returns() == [(wrong, true), (reply.text_at("id"), false)]
+
+    after = bank.everything()
+    kill()
+    start([])
+    expect refusal_of(correct(admin, wrong, south_id, [(boxes, 3)])) == (409, "cancelled")
+    expect cancel_return(admin, wrong).status() == 200
+    expect bank.everything() == after
+  })
+}
+
+test "a return is corrected to another pantry, once for each key" with scenarios {
+  with_recalled_boxes(bank => {
+    Bank { admin, north, south, north_id, south_id, boxes, .. } = bank
+    wrong = take_back(admin, south_id, [(boxes, 4)]).text_at("id")
+    expect unpack(admin, boxes, 10).status() == 204
+    expect correct(south, wrong, north_id, [(boxes, 4)]).status() == 403
+    shipment = bank.sweep().text_at("shipments.0.shipment")
+    expect correct(admin, shipment, north_id, [(boxes, 4)]).status() == 404
+
+    once = admin.with_header("idempotency-key", "k")
+    replies = List.filled_by(2, _ => correct(once, wrong, north_id, [(boxes, 4)]))
+    expect replies.all(reply => reply.status() == 201) and replies[0].body == replies[1].body
+    expect on_hand(admin, boxes) == 0
+    expect pulled(south) == [(boxes, 4, [4])] and pulled(north) == [(boxes, 10, [6])]
+    expect bank.swept() == [70, 30, 0] and bank.swept_returns().size == 2
+  })
+}
