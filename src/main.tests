@@ -1728,3 +1728,27 @@ test "a return is corrected to another pantry, once for each key" with scenarios
     expect bank.swept() == [70, 30, 0] and bank.swept_returns().size == 2
   })
 }
+
+// `real` boxes came back from south. Then all that was really on the shelf went one way or another.
+test "a mistaken return is corrected to what happened, whatever became of its boxes"
+    with scenarios {
+  (recorded, real, is_from_south, way) = (each(1, 4), each(1, 3), each(true, false), each(0..4))
+  with_recalled_boxes(bank => {
+    Bank { admin, north, south, north_id, south_id, boxes, .. } = bank
+    pantry = if is_from_south { south_id } else { north_id }
+    wrong = take_back(admin, pantry, [(boxes, recorded)]).text_at("id")
+    expect withdraw(admin, bank.recall).status() == 200
+    gone = 6 + min(real, recorded)
+    _ = match way {
+      0 => discard(admin, boxes, gone)
+      1 => unpack(admin, boxes, gone)
+      2 => repack(admin, 1, [(boxes, gone)])
+      else => ship(admin, add_account(admin, "pantries", "east"), [(boxes, gone)])
+    }
+
+    _ = bank.recall_all("111")
+    expect correct(admin, wrong, south_id, [(boxes, real)]).status() == 201
+    expect on_hand(admin, boxes) == 6 + real - gone and bank.swept().sum() == 100
+    expect pulled(south) == [(boxes, 4, [4 - real])] and pulled(north) == [(boxes, 10, [10])]
+  })
+}
