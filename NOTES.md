@@ -1,24 +1,24 @@
 # Notes
 
 ## Open questions
-- What should cancelling a return do once its packages have been discarded, unpacked, packed or
-  shipped again? The ticket says that it gets 200, but taking more than is on hand would count
-  those units twice, against rule 2. So for now it gets 409 `not_enough` and changes nothing. Its
-  food then stays off the pantry's pull list until enough is on hand to cancel it.
+- Should short barcodes be near too? Leading zeros don't count toward the 7 digits, so 01234565 isn't
+  near 0123456, and that missing check digit still clears the food. Rule 13 holds only for codes that
+  are near, as the ticket defines it.
 
 ## What must always hold
 1. A missing or unreadable lot code or date never clears an otherwise matching product.
 2. Every unit received is counted once, as on hand, shipped or discarded, however it's repacked
-   or returned.
+   or returned, and however a return is corrected.
 3. Nothing that an accepted recall covers is shipped or packed into a box, even after a return.
 4. Withdrawing one recall never frees stock that another still covers.
 5. Food that an accepted recall covers stays on a pantry's pull list until every package of it is
    reported or returned. Once a return is cancelled, its recalled food is on that list until it's
    reported or returned again.
 6. A pantry changes only its own reports, and learns nothing about another pantry. Only coordinators
-   change the other records, so only they cancel a return.
+   change the other records, so only they cancel or correct a return.
 7. What was received, shipped, returned, reported, discarded or recalled is never lost or rewritten.
-   A report or a return can only be cancelled, and no return is undone twice.
+   A report or a return can only be cancelled, as correcting a return does, and no return is undone
+   twice.
 8. Alphabetical order never clears a lot from a range that's open, or whose ends have different
    letters.
 9. No new donation or recall has a date outside the years 2000 to 2099.
@@ -27,7 +27,7 @@
     sent, less those in returns and reports that aren't cancelled.
 12. Recalls that aren't in force never stop a shipment. Nor do they noticeably slow one, a repacking
     or a report.
-13. A missing check digit never clears an otherwise matching product.
+13. A missing check digit never clears an otherwise matching product, if the two codes are near.
 
 ## Other rules
 - Product codes ignore case, separators (space, tab and `-_./:`) and leading zeros. A code with any
@@ -86,8 +86,11 @@
 - Only whole packages come back, so a return's limit is the smallest `outstanding` of any food in
   that stock, recalled or not. A return of unknown stock, or from an unknown pantry, gets 404.
 - Cancelling a return is no new shipment, so quarantine doesn't stop it. Packages of one stock are
-  alike, so it takes any that are on hand, and not just those that came back.
-- A pantry gets 403 from cancelling a return whatever the id is, even an unknown one.
+  alike, so it takes any that are on hand, and not just those that came back. With too few on hand,
+  it gets 409 `not_enough`.
+- A correction's 404s come before any 409, whichever item they're in. The new return is like any
+  other, so it can be cancelled or corrected, and nothing links it to the old one.
+- A pantry gets 403 from cancelling or correcting a return whatever the id is, even an unknown one.
 - A listed item's `look_for` and `verdict` cover all of its recalled food, even what's finished.
 - Progress counts possibly affected food as it does affected food. Its ties go by the bytes of the
   pantries' names.

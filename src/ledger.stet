@@ -118,6 +118,17 @@ spec fn has_same_contents(after: State, before: State) -> Bool {
   }
 }
 
+// Packages may have moved, but no batch has more or fewer.
+spec fn has_same_units(after: State, before: State) -> Bool {
+  (every receipt: Text { after.units_of(receipt) == before.units_of(receipt) })
+    and every id: Text { packages(after, id) == packages(before, id) }
+}
+
+spec fn packages(state: State, id: Str) -> Int {
+  batch = state.batches.row(id) else return 0
+  batch.on_hand + batch.shipped + batch.discarded
+}
+
 spec fn has_same_names(after: State, before: State) -> Bool {
   every id: Text {
     identical(after.batches.row(id)?.name, before.batches.row(id)?.name)
@@ -229,7 +240,7 @@ pub fn ship(edit state: State, id: Str, pantry: Str, items: [Portion], at: Momen
     }
   }
 
-  if not state.pantries.has(pantry) { fail error.not_found("there's no such pantry") }
+  check_pantry(state, pantry)
   refuse_quarantined(state, items)
   for position, item in items {
     invariant every receipt: Text { state.units_of(receipt) == (old state).units_of(receipt) }
@@ -261,6 +272,7 @@ pub fn ship(edit state: State, id: Str, pantry: Str, items: [Portion], at: Momen
 // recalled, it's quarantined as soon as it's on hand.
 pub fn take_back(edit state: State, id: Str, pantry: Str, items: [Portion], at: Moment) {
   claim if succeeds and (old state).is_balanced() { state.is_balanced() }
+  claim if succeeds { has_same_units(state, old state) }
 
   claim if succeeds and none_is_negative(old state) { none_is_negative(state) }
   claim if succeeds and returns_add_up(old state) { returns_add_up(state) }
@@ -286,16 +298,24 @@ pub fn take_back(edit state: State, id: Str, pantry: Str, items: [Portion], at: 
     }
   }
 
+  claim every key: DeliveryKey {
+    key.1 == id or identical(state.returns.row(key), (old state).returns.row(key))
+  }
+
   claim if succeeds {
     every each: Text {
       on_hand(state, each) == on_hand(old state, each) + asked_of(items, each)
     }
   }
 
-  if not state.pantries.has(pantry) { fail error.not_found("there's no such pantry") }
+  check_pantry(state, pantry)
   sent = pantry_stock.sent_among(state, pantry, Set.of(items.map(item => item.batch)))
   for position, item in items {
-    invariant every receipt: Text { state.units_of(receipt) == (old state).units_of(receipt) }
+    invariant has_same_units(state, old state)
+    invariant every key: DeliveryKey {
+      key.1 == id or identical(state.returns.row(key), (old state).returns.row(key))
+    }
+
     invariant has_same_contents(state, old state)
     invariant every each: Text {
       on_hand(state, each) == on_hand(old state, each) + asked_of(items[..position], each)
@@ -393,6 +413,7 @@ pub fn cancel_return(edit state: State, id: Str) {
   claim if succeeds and none_is_negative(old state) { none_is_negative(state) }
   claim if succeeds and returns_add_up(old state) { returns_add_up(state) }
   claim if succeeds and reports_add_up(old state) { reports_add_up(state) }
+  claim if succeeds { has_same_units(state, old state) }
 
   // A return that exists is refused only if too little is on hand, whatever is recalled.
   claim succeeds
@@ -432,23 +453,160 @@ pub fn cancel_return(edit state: State, id: Str) {
   claim has_same_contents(state, old state) and has_same_names(state, old state)
   claim changes_only_answers_under(state, old state, id)
 
+  undone = reopen(edit state, id)
+  proof same_units_among(state, old state, undone)
+  take_off_shelves(edit state, undone)
+}
+
+// Cancels the return `wrong` and records another, in one step. Only the difference between them has
+// to be on hand, so the first one's packages leave the shelves last.
+pub fn correct_return(
+  edit state: State,
+  wrong: Str,
+  id: Str,
+  pantry: Str,
+  items: [Portion],
+  at: Moment,
+) {
+  claim if succeeds and (old state).is_balanced() { state.is_balanced() }
+  claim if succeeds and none_is_negative(old state) { none_is_negative(state) }
+  claim if succeeds and returns_add_up(old state) { returns_add_up(state) }
+  claim if succeeds and reports_add_up(old state) { reports_add_up(state) }
+  claim if succeeds {
+    has_same_units(state, old state) and has_same_contents(state, old state)
+  }
+
+  // It's refused only if the return doesn't stand, or a count would end below nothing.
+  claim succeeds
+    == ((any key: DeliveryKey { stands(old state, wrong, key) })
+      and (old state).pantries.row(pantry) is not none
+      and fits_in_place_of(old state, wrong, pantry, items)
+      and every stock: Text {
+        to_undo((old state).returns, wrong, stock)
+          <= on_hand(old state, stock) + asked_of(items, stock)
+      })
+
+  // That return is cancelled and no other, and the new one is recorded in full.
+  claim if succeeds {
+    every key: DeliveryKey {
+      key.1 == id or is_cancelled_if(key.1 == wrong, state, old state, key)
+    }
+  }
+
+  claim if succeeds {
+    every position, item in items {
+      state.returns.row((pantry, id, position))
+        == ReturnItem { batch: item.batch, quantity: item.quantity, at }
+    }
+  }
+
+  claim if succeeds {
+    every stock: Text {
+      on_hand(state, stock)
+        == on_hand(old state, stock)
+          - to_undo((old state).returns, wrong, stock)
+          + asked_of(items, stock)
+    }
+  }
+
+  check_pantry(state, pantry)
+  for item in items { _ = known_stock(state, item.batch) }
+  undone = reopen(edit state, wrong)
+  if undone.is_empty() {
+    fail error.conflict("that return has been cancelled", code: "cancelled")
+  }
+
+  take_back(edit state, id, pantry, items, at)
+  proof same_units_among(state, old state, undone)
+  take_off_shelves(edit state, undone)
+}
+
+// Whether these items are no more than would be outstanding without that return.
+spec fn fits_in_place_of(state: State, wrong: Str, pantry: Str, items: [Portion]) -> Bool {
+  every item in items {
+    state.batches.row(item.batch) is not none and every receipt: Text {
+      asked_of(items, item.batch)
+        <= outstanding(state, pantry, item.batch, receipt)
+          + to_undo_at(state.returns, wrong, pantry, item.batch)
+    }
+  }
+}
+
+proof fn same_units_among(after: State, before: State, portions: [Portion]) {
+  require has_same_contents(after, before)
+  claim every receipt: Text {
+    units_among(after, portions, receipt) == units_among(before, portions, receipt)
+  }
+}
+
+// The first half of undoing a return: its items are cancelled, and count as shipped again. Returns
+// those that stood. They're counted twice until the caller takes them off the shelves.
+fn reopen(edit state: State, id: Str) -> List<Portion> {
+  claim succeeds == is_a_return(old state, id)
+  claim if succeeds {
+    result.is_empty() == (every key: DeliveryKey { not stands(old state, id, key) })
+      and every stock: Text {
+        asked_of(result, stock) == to_undo((old state).returns, id, stock)
+      }
+  }
+
+  claim if succeeds { has_gained(state, old state, result) }
+  claim if succeeds and none_is_negative(old state) { none_is_negative(state) }
+  claim if succeeds and returns_add_up(old state) { returns_add_up(state) }
+  claim if succeeds and reports_add_up(old state) { reports_add_up(state) }
+  claim if succeeds {
+    every key: DeliveryKey { is_cancelled_if(key.1 == id, state, old state, key) }
+  }
+
+  claim if succeeds {
+    every pantry: Text, stock: Text, receipt: Text {
+      outstanding(state, pantry, stock, receipt)
+        == outstanding(old state, pantry, stock, receipt)
+          + to_undo_at((old state).returns, id, pantry, stock)
+    }
+  }
+
+  claim if succeeds {
+    every key: DeliveryKey {
+      if stands(old state, id, key) and (old state).returns.row(key) is some(item) {
+        returned(state, key.0, item.batch) + item.quantity <= returned(old state, key.0, item.batch)
+      }
+    }
+  }
+
+  claim every who: Text, stock: Text, receipt: Text, outcome: Outcome {
+    reported(state, who, stock, receipt, outcome)
+      == reported(old state, who, stock, receipt, outcome)
+  }
+
+  claim if every key: DeliveryKey { not stands(old state, id, key) } { identical(state, old state) }
+  claim has_same_contents(state, old state) and has_same_names(state, old state)
+  claim changes_only_answers_under(state, old state, id)
+
   keys = state.returns.all_with_key(it => it.id, id).keys()
   prove every key: DeliveryKey {
     keys.has(key) == (key.1 == id and state.returns.row(key) is not none)
   }
 
   if keys.is_empty() { fail error.not_found("there's no such return") }
+  var undone = List<Portion>()
   for done, key in keys {
-    invariant every receipt: Text { state.units_of(receipt) == (old state).units_of(receipt) }
+    invariant has_gained(state, old state, undone)
     invariant has_same_contents(state, old state) and has_same_names(state, old state)
     invariant changes_only_answers_under(state, old state, id)
     invariant every each: DeliveryKey {
       is_cancelled_if(keys[..done].has(each), state, old state, each)
     }
 
+    invariant undone.is_empty() == every each in keys[..done] { not stands(old state, id, each) }
     invariant every stock: Text {
-      on_hand(state, stock) - to_undo(state.returns, id, stock)
-        == on_hand(old state, stock) - to_undo((old state).returns, id, stock)
+      asked_of(undone, stock) + to_undo(state.returns, id, stock)
+        == to_undo((old state).returns, id, stock)
+    }
+
+    invariant every who: Text, stock: Text {
+      returned(state, who, stock) - to_undo_at(state.returns, id, who, stock)
+        == returned(old state, who, stock) - to_undo_at((old state).returns, id, who, stock)
     }
 
     invariant every who: Text, stock: Text {
@@ -480,13 +638,55 @@ pub fn cancel_return(edit state: State, id: Str) {
 
     item = state.returns.get(key) else panic("the index has only rows that exist")
     if item.cancelled { continue }
-    prove item.quantity <= to_undo(state.returns, id, item.batch)
     undo_counts(edit state, key.0, item)
     mark_cancelled(edit state.returns, key, item)
+    undone.push(Portion { batch: item.batch, quantity: item.quantity })
   }
 
   prove every key: DeliveryKey { not stands(state, id, key) }
   proof nothing_left_to_undo(state, id)
+  undone
+}
+
+// Whether the batches have these packages more, though none is on hand.
+spec fn has_gained(after: State, before: State, portions: [Portion]) -> Bool {
+  (every receipt: Text {
+    after.units_of(receipt) == before.units_of(receipt) + units_among(before, portions, receipt)
+  })
+    and every stock: Text {
+      packages(after, stock) == packages(before, stock) + asked_of(portions, stock)
+        and on_hand(after, stock) == on_hand(before, stock)
+    }
+}
+
+// The second half of undoing a return.
+fn take_off_shelves(edit state: State, portions: [Portion]) {
+  claim succeeds == every stock: Text { asked_of(portions, stock) <= on_hand(old state, stock) }
+  claim if succeeds { has_lost(state, old state, portions) }
+  claim if portions.is_empty() { identical(state, old state) }
+  claim has_same_contents(state, old state) and has_same_names(state, old state)
+
+  for done, portion in portions {
+    invariant has_lost(state, old state, portions[..done])
+    invariant has_same_contents(state, old state) and has_same_names(state, old state)
+
+    prove asked_of(portions[..done], portion.batch) + portion.quantity
+      <= asked_of(portions, portion.batch)
+    var batch = in_stock(state, portion.batch, portion.quantity)
+    batch.on_hand -= portion.quantity
+    state.batches.put(portion.batch, batch)
+  }
+}
+
+// Whether the batches have these packages fewer, all of which were on hand.
+spec fn has_lost(after: State, before: State, portions: [Portion]) -> Bool {
+  (every receipt: Text {
+    after.units_of(receipt) == before.units_of(receipt) - units_among(before, portions, receipt)
+  })
+    and every stock: Text {
+      packages(after, stock) == packages(before, stock) - asked_of(portions, stock)
+        and on_hand(after, stock) == on_hand(before, stock) - asked_of(portions, stock)
+    }
 }
 
 spec fn is_a_return(state: State, id: Str) -> Bool {
@@ -505,9 +705,16 @@ spec fn to_undo(items: Returns, id: Str, stock: Str) -> Int {
   })
 }
 
+spec fn to_undo_at(items: Returns, id: Str, pantry: Str, stock: Str) -> Int {
+  items.entries().sum(row => {
+    if row.0.0 == pantry and row.0.1 == id and row.1.batch == stock { row.1.counted() } else { 0 }
+  })
+}
+
 proof fn nothing_left_to_undo(state: State, id: Str) {
   require every key: DeliveryKey { not stands(state, id, key) }
   claim every stock: Text { to_undo(state.returns, id, stock) == 0 }
+  claim every pantry: Text, stock: Text { to_undo_at(state.returns, id, pantry, stock) == 0 }
 }
 
 spec fn is_cancelled_if(is_chosen: Bool, after: State, before: State, key: DeliveryKey) -> Bool {
@@ -523,33 +730,32 @@ spec fn changes_only_answers_under(after: State, before: State, id: Str) -> Bool
 }
 
 fn undo_counts(edit state: State, pantry: Str, item: ReturnItem) {
-  claim succeeds == (item.quantity <= on_hand(old state, item.batch))
-  claim if fails { identical(state, old state) }
   claim has_same_contents(state, old state) and has_same_names(state, old state)
   claim pantry_stock.changes_only_answers_of(state, old state, pantry)
-  claim every receipt: Text { state.units_of(receipt) == (old state).units_of(receipt) }
+  claim every receipt: Text {
+    state.units_of(receipt)
+      == (old state).units_of(receipt)
+        + units_in_one(old state, item.batch, receipt) * item.quantity
+  }
+
   claim every who: Text, stock: Text, receipt: Text, outcome: Outcome {
     reported(state, who, stock, receipt, outcome)
       == reported(old state, who, stock, receipt, outcome)
   }
 
-  claim if succeeds {
-    every stock: Text {
-      on_hand(state, stock)
-        == on_hand(old state, stock) - if stock == item.batch { item.quantity } else { 0 }
-    }
+  claim every stock: Text {
+    on_hand(state, stock) == on_hand(old state, stock)
+      and packages(state, stock)
+        == packages(old state, stock) + if stock == item.batch { item.quantity } else { 0 }
   }
 
-  claim if succeeds {
-    every who: Text, stock: Text {
-      returned(state, who, stock)
-        == returned(old state, who, stock)
-          - if who == pantry and stock == item.batch { item.quantity } else { 0 }
-    }
+  claim every who: Text, stock: Text {
+    returned(state, who, stock)
+      == returned(old state, who, stock)
+        - if who == pantry and stock == item.batch { item.quantity } else { 0 }
   }
 
-  var batch = in_stock(state, item.batch, item.quantity)
-  batch.on_hand -= item.quantity
+  var batch = state.batch(item.batch)
   batch.shipped += item.quantity
   batch.returned -= item.quantity
   state.batches.put(item.batch, batch)
@@ -572,6 +778,12 @@ fn mark_cancelled(edit items: Returns, key: DeliveryKey, item: ReturnItem) {
       == to_undo(old items, key.1, stock) - if stock == item.batch { item.quantity } else { 0 }
   }
 
+  claim every pantry: Text, stock: Text {
+    to_undo_at(items, key.1, pantry, stock)
+      == to_undo_at(old items, key.1, pantry, stock)
+        - if pantry == key.0 and stock == item.batch { item.quantity } else { 0 }
+  }
+
   items.put(key, ReturnItem { ..item, cancelled: true })
 }
 
@@ -587,6 +799,10 @@ pub fn discard(edit state: State, id: Str, take discarded: Discard) {
   batch.discarded += discarded.quantity
   state.batches.put(discarded.batch, batch)
   state.discards.insert(id, discarded)
+}
+
+fn check_pantry(state: State, id: Str) {
+  if not state.pantries.has(id) { fail error.not_found("there's no such pantry") }
 }
 
 fn known_stock(state: State, id: Str) -> Batch {

@@ -609,7 +609,7 @@ fn set_up_customer(name: Str) -> Customer {
   cans = staff.post("/receipts", receipt.finish()).text_at("id")
   boxes = repack(staff, 3, [(cans, 2)]).text_at("id")
   bags = staff.post("/receipts", rice).text_at("id")  // These aren't recalled below.
-  _ = ship(staff, pantry, [(boxes, 1), (cans, 4)])
+  _ = ship(staff, pantry, [(boxes, 1), (cans, 5)])
   _ = ship(staff, pantry, [(repack(staff, 9, [(bags, 1)]).text_at("id"), 1)])
   _ = take_back(staff, pantry, [(cans, 1)])
   _ = cancel_return(staff, take_back(staff, pantry, [(cans, 1)]).text_at("id"))
@@ -624,6 +624,7 @@ fn set_up_customer(name: Str) -> Customer {
   _ = report(person, [destroyed(cans, cans, 1), handed_out(boxes, cans, 1)])
   phoned = report(staff, [handed_out(cans, cans, 1)], "/pantries/{pantry}/reports")
   _ = cancel(person, phoned.text_at("id"))
+  _ = correct(staff, take_back(staff, pantry, [(cans, 2)]).text_at("id"), pantry, [(cans, 1)])
 
   Customer {
     people: [person],
@@ -1750,5 +1751,42 @@ test "a mistaken return is corrected to what happened, whatever became of its bo
     expect correct(admin, wrong, south_id, [(boxes, real)]).status() == 201
     expect on_hand(admin, boxes) == 6 + real - gone and bank.swept().sum() == 100
     expect pulled(south) == [(boxes, 4, [4 - real])] and pulled(north) == [(boxes, 10, [10])]
+  })
+}
+
+test "a correction's refusals come in order, and change nothing" with scenarios {
+  with_recalled_beans(bank => {
+    Bank { admin, north_id, south_id, cans, boxes, .. } = bank
+    cancelled = take_back(admin, north_id, [(boxes, 1)]).text_at("id")
+    expect cancel_return(admin, cancelled).status() == 200
+    wrong = take_back(admin, north_id, [(cans, 5), (boxes, 2), (boxes, 2)]).text_at("id")
+    expect discard(admin, boxes, 10).status() == 201
+    before = bank.everything()
+
+    for id in [cancelled, wrong] {
+      expect correct(bank.north, id, north_id, [(boxes, 4)]).status() == 403
+      expect correct(admin, id, "nobody", [(boxes, 0)]).status() == 400
+      for size in [0, 201] {
+        expect correct(admin, id, "nobody", List.filled(size, (boxes, 1))).status() == 400
+      }
+
+      expect correct(admin, id, "nobody", [(boxes, 99)]).status() == 404
+      expect correct(admin, id, north_id, [(boxes, 99), ("nothing", 1)]).status() == 404
+    }
+
+    expect correct(admin, "nothing", north_id, [(boxes, 99)]).status() == 404
+    expect refusal_of(correct(admin, cancelled, north_id, [(boxes, 99)])) == (409, "cancelled")
+
+    // Each of these would also leave too few boxes. South gains nothing from north's return.
+    expect is_too_many(correct(admin, wrong, north_id, [(boxes, 3), (cans, 3), (cans, 3)]))
+    expect is_too_many(correct(admin, wrong, south_id, [(boxes, 3), (cans, 1)]))
+    short = correct(admin, wrong, north_id, [(cans, 5), (boxes, 3)])
+    expect refusal_of(short) == (409, "not_enough") and short.text_at("field") == "stock.{boxes}"
+    expect bank.everything() == before
+
+    // A correction can be corrected in its turn.
+    second = correct(admin, wrong, south_id, [(boxes, 1), (boxes, 3)]).text_at("id")
+    expect correct(admin, second, north_id, [(boxes, 10)]).status() == 201
+    expect whereabouts(admin, boxes) == (6, 4) and whereabouts(admin, cans) == (35, 5)
   })
 }

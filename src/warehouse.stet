@@ -15,6 +15,7 @@ pub fn add_routes(edit router: http.Router<Text>) {
   router.write("POST /shipments", ship)
   router.write("POST /returns", take_back)
   router.write("POST /returns/:id/cancel", cancel_return)
+  router.write("POST /returns/:id/correct", correct_return)
   router.write("POST /discards", discard)
 }
 
@@ -102,6 +103,14 @@ fn cancel_return(caller: Staff<Text>, request: Request, id: Str) -> Response {
   database.write(request, caller, (state, _) => {
     ledger.cancel_return(edit state, id)
     http.json_of(200, Cancelled { id, cancelled: true })
+  })
+}
+
+fn correct_return(caller: Staff<Text>, request: Request, id: Str, new: NewShipment) -> Response {
+  database.write(request, caller, (state, tx) => {
+    new_id = tx.new_id()
+    ledger.correct_return(edit state, id, new_id, new.pantry, portions(new.items), tx.now)
+    Created(Saved { id: new_id }).respond()
   })
 }
 
