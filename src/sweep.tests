@@ -46,6 +46,7 @@ type Step =
   | report(Answer, Answer?, Bool)
   | cancel(u8)
   | cancel_return(u8)
+  | correct_return(u8, u8, Count, Bool)
 
 const tins_in_a_receipt = 30
 
@@ -168,6 +169,17 @@ fn Model.answer(edit self, answer: Answer, place: Place) -> Bool {
   true
 }
 
+fn Model.take_back(edit self, pick: u8, count: Count, place: Place) -> Bool {
+  package = @pick_sent(place, pick) else return false
+  for _ in 0..count {
+    if package.tins.any(tin => @outstanding(package, tin) == 0) { return false }
+    @packages[@packages.find(package) else panic("it's outstanding")].place = :warehouse
+  }
+
+  @returns.push(Return { package, count })
+  true
+}
+
 fn both(first: Answer, second: Answer?) -> List<Answer> {
   if second is some(answer) { [first, answer] } else { [first] }
 }
@@ -209,15 +221,7 @@ fn Model.apply(edit self, step: Step) -> Bool {
       @recalls[pick % @recalls.size].0 = :accepted
     }
     :withdraw(pick) => @recalls[pick % @recalls.size].0 = :withdrawn
-    :take_back(pick, count, is_north) => {
-      package = @pick_sent(pantry_at(is_north), pick) else return false
-      for _ in 0..count {
-        if package.tins.any(tin => @outstanding(package, tin) == 0) { return false }
-        @packages[@packages.find(package) else panic("it's outstanding")].place = :warehouse
-      }
-
-      @returns.push(Return { package, count })
-    }
+    :take_back(pick, count, is_north) => return @take_back(pick, count, pantry_at(is_north))
     :report(first, second, is_north) => {
       for answer in both(first, second) {
         if not @answer(answer, pantry_at(is_north)) { return false }
@@ -241,6 +245,18 @@ fn Model.apply(edit self, step: Step) -> Bool {
       }
 
       @returns[at].is_cancelled = true
+    }
+    :correct_return(wrong, pick, count, is_north) => {
+      if @returns.is_empty() { return false }
+      at = wrong % @returns.size
+      undone = copy @returns[at]
+      if undone.is_cancelled { return false }
+      @returns[at].is_cancelled = true
+
+      // Those packages never left the pantry, so the shelves end with that many fewer.
+      @packages.grow_by(undone.count, undone.package)
+      if not @take_back(pick, count, pantry_at(is_north)) { return false }
+      for _ in 0..undone.count { _ = @pick(undone.package.batch, false) else return false }
     }
   }
 
@@ -339,6 +355,18 @@ fn apply(edit state: State, model: Model, step: Step) fails error.Error {
     :cancel(pick) => _ = reports.cancel(edit state, id_of(pick % max(state.reports.size(), 1)))
     :cancel_return(pick) =>
       ledger.cancel_return(edit state, id_of(pick % max(state.returns.size(), 1)))
+    :correct_return(wrong, pick, quantity, is_north) => {
+      (place, count) = (pantry_at(is_north), state.returns.size())
+      items = [Portion { batch: id_of(model.pick_sent(place, pick)?.batch else 0), quantity }]
+      ledger.correct_return(
+        edit state,
+        id_of(wrong % max(count, 1)),
+        id_of(count),
+        place.name,
+        items,
+        at,
+      )
+    }
   }
 }
 
@@ -542,6 +570,17 @@ test "cancelled returns agree with a plain model" (steps: List<Step>, last: u8) 
   expect_agreement(
     opening + recalled_at_pantries + returned_by_pantries + steps + [:cancel_return(last)]
   )
+}
+
+test "corrected returns agree with a plain model" (
+  corrections: List<(u8, u8, Count, Bool)>,
+  steps: List<Step>,
+) {
+  corrected = corrections.map(((wrong, pick, count, is_north)) => {
+    Step.correct_return(wrong, pick, count, is_north)
+  })
+
+  expect_agreement(opening + recalled_at_pantries + returned_by_pantries + corrected + steps)
 }
 
 // Each kind of beans is at a pantry, and the drawn recall is in force.
