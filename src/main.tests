@@ -1285,7 +1285,7 @@ test "whatever fails, a report or a return is kept, and a retry counts it once" 
 }
 
 test "a pantry can't tell what another reported, cancelled or returned" with scenarios {
-  secret = each(0..4)
+  secret = each(0..5)
   two_worlds.run(with_server, worlds => {
     Bank { admin, north, south, south_id, cans, boxes, .. } = recall_beans()
     earlier = report(south, [handed_out(boxes, cans, 1)]).text_at("id")
@@ -1294,6 +1294,7 @@ test "a pantry can't tell what another reported, cancelled or returned" with sce
       0 => report(south, [destroyed(boxes, cans, 2)])
       1 => cancel(south, earlier)
       2 => cancel_return(admin, sent_back)
+      3 => correct(admin, sent_back, south_id, [(boxes, 2)])
       else => take_back(admin, south_id, [(boxes, 2)])
     })
 
@@ -1788,5 +1789,43 @@ test "a correction's refusals come in order, and change nothing" with scenarios 
     second = correct(admin, wrong, south_id, [(boxes, 1), (boxes, 3)]).text_at("id")
     expect correct(admin, second, north_id, [(boxes, 10)]).status() == 201
     expect whereabouts(admin, boxes) == (6, 4) and whereabouts(admin, cans) == (35, 5)
+  })
+}
+
+test "a return that's corrected twice and cancelled, all at once, is undone once" with scenarios {
+  with_recalled_boxes(bank => {
+    Bank { admin, north, north_id, boxes, .. } = bank
+    wrong = take_back(admin, north_id, [(boxes, 4)]).text_at("id")
+    replies = simulate(only: [], () => tasks.map_index(3, i => {
+      if i == 0 {
+        cancel_return(admin, wrong)
+      } else {
+        correct(admin, wrong, north_id, [(boxes, i)])
+      }
+    }))
+
+    expect replies[0].status() == 200
+    back = replies.find_where(reply => reply.status() == 201) else 0
+    for i in 1..3 {
+      if i != back { expect refusal_of(replies[i]) == (409, "cancelled") }
+    }
+
+    expect whereabouts(admin, boxes) == (6 + back, 14 - back)
+    expect pulled(north) == [(boxes, 10, [10 - back])]
+  })
+}
+
+test "whatever fails, a correction is saved whole or not at all, and counts once" with scenarios {
+  with_recalled_boxes(bank => {
+    Bank { admin, north_id, south_id, boxes, .. } = bank
+    wrong = take_back(admin, south_id, [(boxes, 4)]).text_at("id")
+    once = admin.with_header("idempotency-key", "k")
+    reply = simulate(() => correct(once, wrong, north_id, [(boxes, 3)]))
+    flags = bank.swept_returns().map(each => each.1)
+    expect flags == [false, true] or (flags == [false] and reply.end is not :status(201))
+    expect bank.swept() == if flags.size == 2 { [67, 33, 0] } else { [70, 30, 0] }
+
+    expect correct(once, wrong, north_id, [(boxes, 3)]).status() == 201
+    expect bank.swept() == [67, 33, 0] and bank.swept_returns().size == 2
   })
 }

@@ -79,6 +79,11 @@ pub fn take_back(api: web.Client, pantry: Str, stock: [Text]) -> Text {
   api.post_json<Saved>("/returns", items.finish()).id
 }
 
+pub fn correct_return(api: web.Client, id: Str, pantry: Str, stock: [Text]) -> Text {
+  items = json.object().put("pantry", pantry).put("items", one_of_each(stock))
+  api.post_json<Saved>("/returns/{id}/correct", items.finish()).id
+}
+
 pub fn cancel_return(api: web.Client, id: Str) {
   _ = api.post_json<Saved>("/returns/{id}/cancel", "\{}")
 }

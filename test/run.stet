@@ -4,8 +4,8 @@ import exec
 import json
 import web
 import ./client {
-  accept, add_pantry, cancel_return, get_long, Line, log_in, most_items, most_lines, receive,
-  repack, report, Saved, ship, start, take_back, upload,
+  accept, add_pantry, cancel_return, correct_return, get_long, Line, log_in, most_items, most_lines,
+  receive, repack, report, Saved, ship, start, take_back, upload,
 }
 
 // Each of 200 products has 50 lines, and lot L50 is in one of them.
@@ -30,7 +30,7 @@ fn outstanding(api: web.Client, recall: Str) -> Int {
 }
 
 // North was sent one of each box. It reports all that's in them, cancels that, and returns them.
-// Then that return is cancelled too.
+// Then that return is corrected to half of them and back, and is cancelled.
 fn answer_for_every_box(
   api: web.Client,
   pantry: Str,
@@ -50,7 +50,9 @@ fn answer_for_every_box(
   if outstanding(api, recall) != 40_000 { panic("cancelled reports still count") }
   sent_back = take_back(api, pantry, boxes)
   if outstanding(api, recall) != 0 { panic("returned boxes are still outstanding") }
-  cancel_return(api, sent_back)
+  corrected = correct_return(api, sent_back, pantry, boxes[..100])
+  if outstanding(api, recall) != 20_000 { panic("a corrected return is miscounted") }
+  cancel_return(api, correct_return(api, corrected, pantry, boxes))
   if outstanding(api, recall) != 40_000 { panic("a cancelled return still counts") }
 }
 
@@ -72,7 +74,7 @@ fn recall_800_000_shipped_items(api: web.Client) {
   _ = report(log_in("south"), tins, tins[0])
   sent_back = take_back(api, pantry, tins)
   if outstanding(api, recall) != 799_600 { panic("the long recall's progress is wrong") }
-  cancel_return(api, sent_back)
+  cancel_return(api, correct_return(api, sent_back, pantry, tins))
   if outstanding(api, recall) != 799_800 { panic("the long recall counts a cancelled return") }
 }
 
