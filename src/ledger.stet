@@ -8,8 +8,8 @@ import ./pantry_stock {
 }
 import ./quarantine
 import ./state {
-  Batch, Delivery, DeliveryKey, Discard, Outcome, Portion, Quantity, Receipt, Repacking, ReturnItem,
-  Returns, State,
+  Batch, counts_what_came_back, Delivery, DeliveryKey, Discard, Outcome, Portion, Quantity, Receipt,
+  Repacking, ReturnItem, Returns, returns_change, State,
 }
 
 pub const max_receipts_in_a_box = 200
@@ -122,6 +122,18 @@ spec fn has_same_contents(after: State, before: State) -> Bool {
 spec fn has_same_units(after: State, before: State) -> Bool {
   (every receipt: Text { after.units_of(receipt) == before.units_of(receipt) })
     and every id: Text { packages(after, id) == packages(before, id) }
+}
+
+// What State.rules asks of each batch's totals, if no shipment or discard is added.
+spec fn keeps_totals(after: State, before: State) -> Bool {
+  after.batches.has_same_origin(before.batches)
+    and counts_what_came_back(before, after)
+    and every id: Text {
+      (was, now) = (before.batches.row(id), after.batches.row(id))
+      (now?.shipped else 0) + (now?.returned else 0)
+          == (was?.shipped else 0) + (was?.returned else 0)
+        and now?.discarded == was?.discarded
+    }
 }
 
 spec fn packages(state: State, id: Str) -> Int {
@@ -272,7 +284,9 @@ pub fn ship(edit state: State, id: Str, pantry: Str, items: [Portion], at: Momen
 // recalled, it's quarantined as soon as it's on hand.
 pub fn take_back(edit state: State, id: Str, pantry: Str, items: [Portion], at: Moment) {
   claim if succeeds and (old state).is_balanced() { state.is_balanced() }
-  claim if succeeds { has_same_units(state, old state) }
+  claim if succeeds {
+    has_same_units(state, old state) and keeps_totals(state, old state)
+  }
 
   claim if succeeds and none_is_negative(old state) { none_is_negative(state) }
   claim if succeeds and returns_add_up(old state) { returns_add_up(state) }
@@ -299,7 +313,8 @@ pub fn take_back(edit state: State, id: Str, pantry: Str, items: [Portion], at: 
   }
 
   claim every key: DeliveryKey {
-    key.1 == id or identical(state.returns.row(key), (old state).returns.row(key))
+    is_free_for(old state, id, key)
+      or identical(state.returns.row(key), (old state).returns.row(key))
   }
 
   claim if succeeds {
@@ -311,9 +326,12 @@ pub fn take_back(edit state: State, id: Str, pantry: Str, items: [Portion], at: 
   check_pantry(state, pantry)
   sent = pantry_stock.sent_among(state, pantry, Set.of(items.map(item => item.batch)))
   for position, item in items {
-    invariant has_same_units(state, old state)
+    invariant every receipt: Text { state.units_of(receipt) == (old state).units_of(receipt) }
+    invariant every each: Text { packages(state, each) == packages(old state, each) }
+    invariant keeps_totals(state, old state)
     invariant every key: DeliveryKey {
-      key.1 == id or identical(state.returns.row(key), (old state).returns.row(key))
+      is_free_for(old state, id, key)
+        or identical(state.returns.row(key), (old state).returns.row(key))
     }
 
     invariant has_same_contents(state, old state)
@@ -371,6 +389,13 @@ fn record(edit items: Returns, key: DeliveryKey, item: ReturnItem) {
         + if pantry == key.0 and stock == item.batch { item.counted() } else { 0 }
   }
 
+  claim (old items).row(key) is none
+    and items.row(key) == item
+    and items.differs_only_at(old items, key)
+  claim every stock: Text {
+    returns_change(items, old items, stock) == if stock == item.batch { item.counted() } else { 0 }
+  }
+
   items.insert(key, item)
 }
 
@@ -413,7 +438,9 @@ pub fn cancel_return(edit state: State, id: Str) {
   claim if succeeds and none_is_negative(old state) { none_is_negative(state) }
   claim if succeeds and returns_add_up(old state) { returns_add_up(state) }
   claim if succeeds and reports_add_up(old state) { reports_add_up(state) }
-  claim if succeeds { has_same_units(state, old state) }
+  claim if succeeds {
+    has_same_units(state, old state) and keeps_totals(state, old state)
+  }
 
   // A return that exists is refused only if too little is on hand, whatever is recalled.
   claim succeeds
@@ -473,8 +500,10 @@ pub fn correct_return(
   claim if succeeds and returns_add_up(old state) { returns_add_up(state) }
   claim if succeeds and reports_add_up(old state) { reports_add_up(state) }
   claim if succeeds {
-    has_same_units(state, old state) and has_same_contents(state, old state)
+    has_same_units(state, old state) and keeps_totals(state, old state)
   }
+
+  claim has_same_contents(state, old state) and has_same_names(state, old state)
 
   // It's refused only if the return doesn't stand, or a count would end below nothing.
   claim succeeds
@@ -489,7 +518,7 @@ pub fn correct_return(
   // That return is cancelled and no other, and the new one is recorded in full.
   claim if succeeds {
     every key: DeliveryKey {
-      key.1 == id or is_cancelled_if(key.1 == wrong, state, old state, key)
+      is_free_for(old state, id, key) or is_cancelled_if(key.1 == wrong, state, old state, key)
     }
   }
 
@@ -550,7 +579,10 @@ fn reopen(edit state: State, id: Str) -> List<Portion> {
       }
   }
 
-  claim if succeeds { has_gained(state, old state, result) }
+  claim if succeeds {
+    has_gained(state, old state, result) and keeps_totals(state, old state)
+  }
+
   claim if succeeds and none_is_negative(old state) { none_is_negative(state) }
   claim if succeeds and returns_add_up(old state) { returns_add_up(state) }
   claim if succeeds and reports_add_up(old state) { reports_add_up(state) }
@@ -591,7 +623,7 @@ fn reopen(edit state: State, id: Str) -> List<Portion> {
   if keys.is_empty() { fail error.not_found("there's no such return") }
   var undone = List<Portion>()
   for done, key in keys {
-    invariant has_gained(state, old state, undone)
+    invariant has_gained(state, old state, undone) and keeps_totals(state, old state)
     invariant has_same_contents(state, old state) and has_same_names(state, old state)
     invariant changes_only_answers_under(state, old state, id)
     invariant every each: DeliveryKey {
@@ -662,12 +694,15 @@ spec fn has_gained(after: State, before: State, portions: [Portion]) -> Bool {
 // The second half of undoing a return.
 fn take_off_shelves(edit state: State, portions: [Portion]) {
   claim succeeds == every stock: Text { asked_of(portions, stock) <= on_hand(old state, stock) }
-  claim if succeeds { has_lost(state, old state, portions) }
+  claim if succeeds {
+    has_lost(state, old state, portions) and keeps_totals(state, old state)
+  }
+
   claim if portions.is_empty() { identical(state, old state) }
   claim has_same_contents(state, old state) and has_same_names(state, old state)
 
   for done, portion in portions {
-    invariant has_lost(state, old state, portions[..done])
+    invariant has_lost(state, old state, portions[..done]) and keeps_totals(state, old state)
     invariant has_same_contents(state, old state) and has_same_names(state, old state)
 
     prove asked_of(portions[..done], portion.batch) + portion.quantity
@@ -687,6 +722,11 @@ spec fn has_lost(after: State, before: State, portions: [Portion]) -> Bool {
       packages(after, stock) == packages(before, stock) - asked_of(portions, stock)
         and on_hand(after, stock) == on_hand(before, stock) - asked_of(portions, stock)
     }
+}
+
+// Whether a new return with this id may put an item there.
+spec fn is_free_for(state: State, id: Str, key: DeliveryKey) -> Bool {
+  key.1 == id and state.returns.row(key) is none
 }
 
 spec fn is_a_return(state: State, id: Str) -> Bool {

@@ -421,7 +421,7 @@ fn recalled(
   answers: Answers,
   sent: Int,
 ) -> Recalled {
-  proved require quarantine.is_receipt_recalled(state, receipt_id)
+  proved require not verdicts.is_empty()
   proved require quarantine.are_verdicts_in_force(verdicts, state, receipt_id)
   claim result.describes(receipt_id, units, state) and result.has_counts_in(answers, sent)
 

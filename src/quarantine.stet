@@ -69,6 +69,7 @@ pub spec fn verdict_in_force(state: State, recall: Str, receipt: Str) -> Verdict
 }
 
 spec fn label_verdict_in_force(state: State, recall: Str, label: Label) -> Verdict {
+  opaque
   if is_found_in_force(state, recall, label, :affected) { return :affected }
   if is_found_in_force(state, recall, label, :possibly_affected) { return :possibly_affected }
   :clear
@@ -96,7 +97,9 @@ pub proof fn just_accepted_recalls_are_in_force(state: State, recall: Str, recei
 
 pub spec fn has_holds_on(holds: Holds, state: State, receipt: Str) -> Bool {
   holds.has(receipt) == is_receipt_recalled(state, receipt)
-    and if holds.get(receipt) is some(verdicts) { are_verdicts_in_force(verdicts, state, receipt) }
+    and if holds.get(receipt) is some(verdicts) {
+      not verdicts.is_empty() and are_verdicts_in_force(verdicts, state, receipt)
+    }
 }
 
 pub spec fn are_verdicts_in_force(
@@ -127,7 +130,10 @@ pub fn holds_on(state: State, receipts: Set<Text>) -> Holds {
   for id in receipts {
     invariant are_built_from(built, state)
     invariant every product, lines in by_product { are_lines_in_force(state, product, lines) }
-    invariant every each, verdicts in holds { are_verdicts_in_force(verdicts, state, each) }
+    invariant every each, verdicts in holds {
+      not verdicts.is_empty() and are_verdicts_in_force(verdicts, state, each)
+    }
+
     invariant every each: Text {
       holds.has(each)
         == (receipts.has(each) and not _rest.has(each) and is_receipt_recalled(state, each))

@@ -386,8 +386,9 @@ pub State is saved_state.Stored {
       totals_before: before.batches,
       total: batch => batch.returned,
     )
-    kept_returns = tx.keeps_rule("what's counted as returned came back", returns_add_up)
-    proved require kept_returns
+
+    // This is proved at the end, in a form that can be followed through a change of several steps.
+    tx.guard_rule("what's counted as returned came back", returns_add_up)
 
     discards_add_up = discards.totals_match(
       before.discards,
@@ -406,11 +407,23 @@ pub State is saved_state.Stored {
       proved require if pantry_stock.returns_add_up(before) { pantry_stock.returns_add_up(after) }
       proved require if pantry_stock.reports_add_up(before) { pantry_stock.reports_add_up(after) }
       proved require if in_force.is_up_to_date(before) { in_force.is_up_to_date(after) }
+      proved require counts_what_came_back(before, after)
       proved require ships_nothing_recalled(before, after)
       proved require packs_nothing_recalled(before, after)
       proved require adds_nothing_recalled_to_boxes(before, after)
     }
   }
+}
+
+pub spec fn counts_what_came_back(before: State, after: State) -> Bool {
+  every id: Text {
+    returns_change(after.returns, before.returns, id)
+      == (after.batches.row(id)?.returned else 0) - (before.batches.row(id)?.returned else 0)
+  }
+}
+
+pub spec fn returns_change(after: Returns, before: Returns, stock: Str) -> Int? {
+  after.sum_change(before, item => if item.batch == stock { item.counted() } else { 0 })
 }
 
 spec fn ships_nothing_recalled(before: State, after: State) -> Bool {
