@@ -16,10 +16,12 @@ pub spec fn has_line(state: State, key: LineKey) -> Bool {
   state.lines.row(key) is some(line) and has(state, (line.product.key, key.0))
 }
 
+spec fn should_have(state: State, key: ProductAndRecall) -> Bool {
+  is_accepted(state, key.1) and is_named(state, key.0, key.1)
+}
+
 pub spec fn is_up_to_date(state: State) -> Bool {
-  every key: ProductAndRecall {
-    has(state, key) == (is_accepted(state, key.1) and is_named(state, key.0, key.1))
-  }
+  every key: ProductAndRecall { has(state, key) == should_have(state, key) }
 }
 
 pub fn add(edit state: State, recall: Str) {
@@ -54,19 +56,13 @@ pub fn remove(edit state: State, recall: Str) {
   }
 }
 
-pub fn fill(edit state: State) {
-  claim is_up_to_date(state)
-
-  state.in_force.clear()
-  ids = state.recalls.all().keys()
-  for done, id in ids {
-    invariant every key: ProductAndRecall {
-      has(state, key)
-        == (ids[..done].has(key.1) and is_accepted(state, key.1) and is_named(state, key.0, key.1))
-    }
-
-    if state.recalls.get(id)?.status == :accepted { add(edit state, id) }
+// The table is up to date once a start has called this for each recall.
+pub fn restore(edit state: State, recall: Str) {
+  claim every key: ProductAndRecall {
+    has(state, key) == (has(old state, key) or (key.1 == recall and should_have(state, key)))
   }
+
+  if state.recalls.get(recall)?.status == :accepted { add(edit state, recall) }
 }
 
 // What's in force on this product and on those that are near it, oldest recall first.

@@ -37,6 +37,16 @@ fn sign_in(request: http.SignInRequest) -> auth.SignIn<Text> {
   members.identify_caller(request, database.members())
 }
 
+// Each has its own change, since one for them all would take several times the table's memory.
+fn restore_recalls() {
+  for id in database.state().recalls.all().keys() {
+    database.change(rules.no_caller(), (state, tx) => {
+      tx.allow_when_full()
+      in_force.restore(edit state, id)
+    })
+  }
+}
+
 fn main() {
   system.private_file_modes()  // so that this machine's other users can't read what it saves
   host = settings.host("HOST") else "127.0.0.1"
@@ -50,7 +60,7 @@ fn main() {
   // Check the settings first, since opening the data may upgrade it, and that can't be undone.
   http_config.validate(host)
   with saved_state.Store = database.open() {
-    database.change(rules.no_caller(), (state, _) => in_force.fill(edit state))
+    restore_recalls()
     members.add_admin_from_env("ADMIN_NAME", "ADMIN_PASSWORD", database, role: admin_role)
     cores.each(config.core_count(port), _ => {
       http.serve(

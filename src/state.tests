@@ -205,7 +205,7 @@ test "a cancelled return isn't counted as returned" {
 
 fn set_status(edit state: State, id: Str, status: Status) {
   expect state.recalls.update(id, recall => recall.status = status)
-  in_force.fill(edit state)
+  in_force.restore(edit state, id)
 }
 
 test "a recall goes from draft to accepted to withdrawn" {
