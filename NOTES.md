@@ -1,9 +1,9 @@
 # Notes
 
 ## Open questions
-- Should short barcodes be near too? Leading zeros don't count toward the 7 digits, so 01234565 isn't
-  near 0123456, and that missing check digit still clears the food. Rule 13 holds only for codes that
-  are near, as the ticket defines it.
+- Should short barcodes be near too? Leading zeros don't count toward the 7 digits, so 01234565
+  isn't near 0123456, and that missing check digit still clears the food. Rule 13 holds only for
+  codes that are near, as the ticket defines it.
 
 ## What must always hold
 1. A missing or unreadable lot code or date never clears an otherwise matching product.
@@ -32,10 +32,11 @@
 ## Other rules
 - Product codes ignore case, separators (space, tab and `-_./:`) and leading zeros. A code with any
   other character is refused, and so is a donation whose code is a placeholder such as "n/a".
-- Two codes are near if they're all digits, one is the other with any one digit added at the end, and
-  the shorter has at least 7 digits. Separators and leading zeros don't count. Food whose code is
-  near a line's is possibly affected, unless that line's lots or dates clear it. Codes that differ in
-  any other way don't match, and a short UPC-E isn't expanded. `never_received` goes by exact codes.
+- Two codes are near if they're all digits, one is the other with any one digit added at the end,
+  and the shorter has at least 7 digits. Separators and leading zeros don't count. Food whose code
+  is near a line's is possibly affected, unless that line's lots or dates clear it. Codes that
+  differ in any other way don't match, and a short UPC-E isn't expanded. `never_received` goes by
+  exact codes.
 - A donation must have a product code. A new one's needs a digit, and a leading zero counts. Food
   without a barcode takes a code of the food bank's own, such as APPLES-1, which a recall has to use
   too. A saved donation with no digit can still be packed and shipped, and a recall may name such a
@@ -61,8 +62,9 @@
   backward, or its lots are unreadable or of two patterns.
 - A range whose ends have different letters is never refused for its order. If it sorts backward, as
   JAN15 to FEB20 does, every lot is possibly affected, even its ends, unless its date clears it.
-- A new recall's product gets a 400 that names the line if it's a digit, a point, digits, E or e, and
-  digits, as in 4.13E11, even with spaces around it. One that's already saved is judged as it stands.
+- A new recall's product gets a 400 that names the line if it's a digit, a point, digits, E or e,
+  and digits, as in 4.13E11, even with spaces around it. One that's already saved is judged as it
+  stands.
 - A range may start at all zeros, with no gap, if it ends at a readable lot of the same pattern, as
   in 000 to 099. Any other end of all zeros is refused. On a label, all zeros counts as missing.
 - A donation or a recall with a date before 2000-01-01 or after 2099-12-31 gets a 400 that names the

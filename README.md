@@ -57,6 +57,7 @@ is a receipt's loose units or a repacking's boxes, and has that receipt's or rep
 | `POST /shipments` | `pantry`, `items`: a list of `stock`, `quantity` |
 | `POST /returns` | The same. Puts whole packages from that pantry back on hand |
 | `POST /returns/:id/cancel` | Makes a return count for nothing. Returns its `id`, and `cancelled` true |
+| `POST /returns/:id/correct` | The body of `POST /returns`. Cancels that return and records this one |
 | `POST /discards` | `stock`, `quantity`, `reason` |
 | `GET /stock`, `GET /stock/:id` | What's on hand, what's in it, and which recalls hold it |
 | `POST /recalls` | `title`, `lines`: a list of `product`, `lot_from?`, `lot_to?`, `date_from?`, `date_to?` |
@@ -72,8 +73,8 @@ is a receipt's loose units or a repacking's boxes, and has that receipt's or rep
 
 A sweep sorts the `stock` on hand into `affected`, `possibly_affected` and `clear`. It lists the
 `receipts`, `repackings`, `shipments` and `returns` that aren't clear, and its `totals` count their
-recalled units as received, on hand, shipped and discarded. Check `never_received` for mistyped codes.
-Each of its `returns` says whether it's `cancelled`.
+recalled units as received, on hand, shipped and discarded. Check `never_received` for mistyped
+codes. Each of its `returns` says whether it's `cancelled`.
 
 A pull list's item has the `quantity` of packages that were sent, and how many were `returned`. Each
 recalled food in its `look_for` has the packages that were reported `destroyed` or `handed_out`, and
@@ -85,7 +86,10 @@ recall doesn't clear, with the most outstanding first. It has their `totals`, an
 
 A range includes its ends, so give one lot as both. A line with no range recalls the whole product.
 Dates have to be in the years 2000 to 2099, and a donation's product code needs a digit, as in
-APPLES-1. NOTES.md says how codes are compared.
+APPLES-1. Food is possibly affected if its barcode is a line's with the last digit added or left
+off, unless that line's lots or dates clear it. A product such as 4.13E11 is refused in a recall,
+since a spreadsheet has rounded it: format that column as text. NOTES.md says how codes are
+compared.
 
 The lists of stock, recalls and reports come in pages: pass a reply's `next` as `?from=`, and up to
 200 as `limit`. Send an `idempotency-key` header with a write, and a retry won't be recorded twice.
@@ -94,15 +98,19 @@ says what it's about.
 
 ## Correcting a return
 
-If a return has the wrong pantry or the wrong count, cancel it with `POST /returns/:id/cancel`, and
-then record the right one. The id is the one that `POST /returns` gave, which a sweep lists as
-`return`. All of its packages go from on hand back to shipped, even if they're quarantined, and are
-outstanding at that pantry again. It stays cancelled, and cancelling it again changes nothing.
+If a return has the wrong pantry or the wrong count, send the right one to `POST
+/returns/:id/correct`. The id is the one that `POST /returns` gave, which a sweep lists as `return`.
+In one step it cancels that return and records the new one, and gets 201 with the new `id`. So it
+works even after what really came back was discarded. It changes nothing, and gets 409, for the
+first of these that applies:
 
-The packages have to be on hand. If too many of that stock have since been discarded, unpacked,
-packed or shipped, the reply is 409 `not_enough`, and nothing changes. If they really came from
-another pantry, record that return first, and then cancel the wrong one. Otherwise the return stands
-until enough are on hand, and its food is missing from the pull list, so tell the pantry yourself.
+- `cancelled`: that return is already cancelled or corrected.
+- `too_many`: the new return is more than would be outstanding without the old one.
+- `not_enough`: some stock would end with less than nothing on hand.
+
+If nothing came back at all, use `POST /returns/:id/cancel`. All of its packages go from on hand
+back to shipped, even if they're quarantined, and are outstanding at that pantry again. It gets 409
+`not_enough` if they aren't on hand. It stays cancelled, and cancelling it again changes nothing.
 
 ## Limits that a coordinator has to know
 
@@ -114,26 +122,39 @@ These can leave recalled food listed as clear:
 - **A label that looks whole is believed.** A torn A150 that's typed as `A1` is clear of A100 to
   A200. Type a `?` for what you can't read, as in `A1?`. Leave out a date that you can't read in
   full, and check the year, since 2072 for 2027 is believed too.
-- **A product is found only by the code that it was received under.** Give a recall that form of the
-  code, or the food bank's own code, and check the sweep's `never_received`.
-- **Saved records are judged as they stand,** even with a product such as "torn" or a year such as
-  0027. Look for those in `GET /stock` and `GET /recalls/:id`. To hold such a donation, recall the
-  code that it was saved under, with no dates. Replace such a recall with a corrected one.
+- **A made-up lot, a shortened year in a lot, and a swapped day and month are believed too.** ABC100
+  to ABC200 clears UNK-001, and 100 to 200 clears 9999, so leave out a lot that isn't there.
+  2027-001 to 2027-099 clears 27-050. A recall dated 2027-03-01 clears a label that's typed as
+  2027-01-03, even if it has the very lot.
+- **Codes that differ in other ways than a last digit don't match.** Nor does that digit count if
+  the codes have letters, or the shorter has under 7 digits after its leading zeros. So give a
+  recall the form of the code that was received, such as a short UPC-E or the food bank's own code.
+  Check the sweep's `never_received`, which goes by exact codes.
+- **Saved records are judged as they stand,** even with a product such as "torn" or 4.13E11, or a
+  year such as 0027. Look for those in `GET /stock` and `GET /recalls/:id`. To hold such a donation,
+  recall the code that it was saved under, with no dates. Replace such a recall with a corrected
+  one.
 
 These can hold food that's safe:
 
 - **A range across letters, such as JAN15 to MAR20, clears no lot,** and an open range clears none
   with other letters. Give a line for each set of letters, such as JAN15 to JAN31 and FEB01 to
-  FEB28, or add the recall's dates.
+  FEB28, or add the recall's dates. If it sorts backward, as JAN15 to FEB20 does, every lot is only
+  possibly affected.
+- **Two products whose codes differ by an added last digit are held together,** such as 1234567 and
+  12345678. Put a letter in a code of the food bank's own.
 - **A lot that's missing, has no digit or is of another pattern is never cleared by a lot range.**
   Enter the dates from both the label and the notice, since a date can clear it.
 - **A label can't be corrected, and held stock can't be released.** Check a label before you save
   it. To narrow a recall, accept a narrower one and then withdraw the first. What's still held can
   be discarded, and a held box can be unpacked to free the clear food in it.
 
-A return takes recalled food off the pantry's list, so check it before you discard or unpack what
-came back. A report is taken at its word, and `complete` counts food that was `handed_out` as
-answered for, though families may still have it.
+A recalled shipment can't be moved to another pantry. If it was saved under the wrong one, the
+pantry that has the food doesn't see it on its pull list, so tell them yourself.
+
+A return takes recalled food off the pantry's list, so correct a mistaken one. A report is taken at
+its word, and `complete` counts food that was `handed_out` as answered for, though families may
+still have it.
 
 No admin can be removed, so if an admin's password gets out, change it with `PUT /password`.
 
@@ -145,23 +166,29 @@ These limits apply to all that follows:
   food off a pull list, and can make a recall `complete`.
 - Where a rule says when a request is refused, it means a valid request from someone who may send
   it. Any request can also fail by a panic, or for lack of time or memory. That can happen to a
-  shipment of clear stock, or to a sweep, as REVIEWS.md shows.
+  shipment of clear stock, at the sizes given under Speed and memory.
 - Getting a request's fields or a CSV file's lines to the proved code is only tested, and so is
   writing its reply as JSON. The store's library is taken at its word.
 - Food is *recalled* if an accepted recall finds it affected or possibly affected. The order of lots
   decides what's inside a range, and is only tested. So each rule on recalled food relies on that.
+- Quarantine goes by a table of the accepted recalls' products. Every change is proved to keep that
+  table right, and so is restoring one recall to it. That a start restores them all is only tested.
 
 **Labels**
 - Only a lot or a date that's outside a recall's range clears a product that the recall names. So
   losing either from a label never clears it.
+- Nor does a missing check digit, on the label or in the recall, if the codes are near as NOTES.md
+  defines it. Such food is possibly affected just when it wouldn't be clear with the recall's code.
+  The rules on lots below hold for it too.
 - A lot never clears it if it's missing, has a gap (as in `A1__`), or has no digit. A lot counts as
   missing just when it's blank, all zeros, a listed placeholder such as "n/a", or has a character
   that isn't a letter, a digit or a separator.
 - A range whose ends have different letters clears no lot. One that's open at an end clears only
-  lots with the letters of its other end. A date can still clear the food.
-- Two product codes match just when they differ only in case, separators and leading zeros.
+  lots with the letters of its other end. One that sorts backward finds every lot possibly affected.
+  A date can still clear the food.
+- Two product codes are the same just when they differ only in case, separators and leading zeros.
 - These are only tested: how a lot is split into letters and numbers, which lots have a gap, which
-  words are placeholders, and which ranges may start at all zeros.
+  words are placeholders, and which ranges may start at all zeros or run backward.
 
 **Stored data, after any route**
 - Every unit received is counted once, as on hand, shipped or discarded. The shipped and discarded
@@ -174,6 +201,7 @@ These limits apply to all that follows:
 - A new receipt's product code has a digit, and isn't one of the listed placeholders. No new receipt
   or recall line has a date outside the years 2000 to 2099. That the others are accepted, and what a
   refusal says, are only tested.
+- No new recall line has a barcode that a spreadsheet mangled. Which codes those are is only tested.
 - No receipt, repacking, shipment, discard or recall line is edited or removed. A recall keeps its
   title, and once withdrawn it stays so. A report or a return can only be cancelled, and stays so.
 
@@ -192,6 +220,11 @@ These limits apply to all that follows:
   cancels all of that return's items and no others, and takes just their packages off the shelves.
   It changes no shipment or report, and cancelling again changes nothing. A refusal's status, and
   that it saves nothing, are only tested.
+- A correction is refused just when its return is unknown or cancelled, its pantry or stock is
+  unknown, it's more than would be outstanding without that return, or some stock would end below
+  nothing. It cancels all of that return and no other, records each new item in full, and changes
+  what's on hand by just the difference. Which refusal comes first, and that one saves nothing, are
+  only tested.
 - Right after a return is cancelled, each recalled stock in it is on that pantry's pull list, with
   at least that item's packages outstanding.
 - A report gets a 404 just when it names food that the pantry wasn't sent in that stock, or that no
@@ -244,16 +277,31 @@ These are tested: who may call each route, that no route tells a pantry about an
 return or report, requests that race, and that acknowledged writes survive crashes and power loss.
 So is agreement with a plain model that follows every unit (src/sweep.tests), and that data folders
 from older builds still open (the folders in test/). The scripts there try the built server with its
-largest requests, very long replies, and long recalls of one product, also with many different
-letters.
+largest requests, very long replies, many kinds of long recall, and hundreds of recalls that aren't
+in force. That those recalls never stop a shipment is only tested.
 
-The data is held in memory and journaled to disk. With 100,000 receipts, 20,000 repackings and
-300,000 shipped items it took 125 MB, and a sweep took 0.7 s. One that covered all of them took
-1.6 s and 380 MB.
+## Speed and memory
 
-A sweep or a pull list may use 1 GiB, which is tested with 800,000 shipped items. A shipment or a
-repacking has about a second, which is enough for about 200,000 lines of accepted recalls on its
-products. Past that it gets 422 until some are withdrawn. So does a report. A report or a return
-also reads all of its pantry's shipments, which took 70 ms with 800,000 shipped items. Progress took
-less time than the sweep in every trial. Cancelling a return of 200 items took about 5 ms, among
-360,000 returned items.
+These were measured on 4 cores. The data is held in memory and journaled to disk. With 100,000
+receipts, 20,000 repackings and 300,000 shipped items it took up to 125 MB, and a sweep took 0.7 s
+at most. One that covered all of them took up to 1.6 s and 380 MB. With 100,000 receipts of one
+product, the sweep of a 10,000-line recall took 0.2 s for dated lots, and 0.5 s for lots such as
+7K3F9QX2MB. Progress took less time than the sweep in every trial.
+
+A sweep or a pull list may use 1 GiB, which is tested with 800,000 shipped items. A report or a
+return reads all of its pantry's shipments, which took 70 ms with that many. Cancelling a return of
+200 items took about 5 ms, among 360,000 returned items, and a correction takes about as long as a
+return.
+
+A shipment, a repacking or a report has about a second, and then gets 422 `over_cpu`. Drafts and
+withdrawn recalls take none of that time. No single recall was slow, whatever its lots and dates,
+but many accepted ones can be, until some are withdrawn:
+
+- **Many lines on its products, or on codes near them.** The 422s began at about 180,000 lines, so
+  count on 100,000. Lines are slowest if each has its own product, or if their lots overlap and
+  their dates differ.
+- **Many recalls of one product, with many receipts of it.** Each receipt is judged by each recall.
+  Under 1,000 recalls, a shipment of 5,000 receipts took 0.5 s, and one of 10,000 got 422. They slow
+  a sweep too, by about 1 s for each 20,000 receipts. One long recall is much quicker.
+
+Each product of each accepted recall takes about 200 bytes more memory, and 5 µs at each start.
