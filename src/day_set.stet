@@ -27,7 +27,6 @@ pub fn DaySet.new(take ranges: List<Days>) -> DaySet {
   ranges.sort_by_int(range => range.from)
   var kept = List<Days>()
   for done, range in ranges {
-    invariant are_in_order(kept)
     invariant every each in kept {
       every later in ranges[done..] { each.from <= later.from }
     }

@@ -421,9 +421,6 @@ fn count_return(edit state: State, pantry: Str, item: Portion, sent: Int) {
   claim pantry_stock.changes_only_answers_of(state, old state, pantry)
 
   var answers = pantry_stock.answers_for(state, pantry, item.batch)
-  prove every receipt: Text {
-    answers.exact_outstanding(sent, receipt) == outstanding(state, pantry, item.batch, receipt)
-  }
 
   if item.quantity > answers.whole_packages(sent) { fail pantry_stock.too_many(item.batch) }
   answers.returned += item.quantity

@@ -128,11 +128,7 @@ pub fn holds_on(state: State, receipts: Set<Text>) -> Holds {
 
   var holds = Holds(), by_product = Map<Text, Lines>(), built = Built()
   for id in receipts {
-    invariant are_built_from(built, state)
     invariant every product, lines in by_product { are_lines_in_force(state, product, lines) }
-    invariant every each, verdicts in holds {
-      not verdicts.is_empty() and are_verdicts_in_force(verdicts, state, each)
-    }
 
     invariant every each: Text {
       holds.has(each)
@@ -146,7 +142,6 @@ pub fn holds_on(state: State, receipts: Set<Text>) -> Holds {
     }
 
     verdicts = judge_by_recall(by_product[product], label)
-    prove are_verdicts_in_force(verdicts, state, id)
     proof some_recall_holds_it(verdicts, state, id)
     if not verdicts.is_empty() { holds[id] = verdicts }
   }

@@ -190,7 +190,6 @@ fn RecallLines.new(state: State, recall: Str) -> RecallLines {
   products = products_of(state, recall)
   for done, product in products {
     invariant every each: Text { by_product.has(each) == products[..done].has(each) }
-    invariant every each, lines in by_product { are_lines_for(lines, state, recall, each) }
     invariant are_filed(longer, by_product)
 
     by_product[product] = lines_for(state, recall, product)

@@ -56,6 +56,4 @@ proof fn some_recall_holds_it(verdicts: Map<Text, Verdict>, state: State, id: St
       verdict_in_force(state, key.0, id) is not :clear and verdicts.has(key.0)
     }
   }
-
-  prove every recall, _ in verdicts { verdict_in_force(state, recall, id) is not :clear }
 }

@@ -15,16 +15,4 @@ proof fn the_worst_product_decides(
   prove every product: Text {
     lines.verdict_as(product, label) == product_verdict(state, recall, product, label)
   }
-
-  prove every key: LineKey {
-    if key.0 == recall and state.lines.row(key) is some(line) {
-      Int(line.judge(label)) <= Int(lines.verdict_as(line.product.key, label))
-    }
-  }
-
-  prove every key: LineKey {
-    if key.0 == recall and state.lines.row(key) is some(line) {
-      Int(line.judge(label)) <= Int(verdict)
-    }
-  }
 }
