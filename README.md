@@ -127,13 +127,14 @@ These can leave recalled food listed as clear:
   2027-001 to 2027-099 clears 27-050. A recall dated 2027-03-01 clears a label that's typed as
   2027-01-03, even if it has the very lot.
 - **Codes that differ in other ways than a last digit don't match.** Nor does that digit count if
-  the codes have letters, or the shorter has under 7 digits after its leading zeros. So give a
-  recall the form of the code that was received, such as a short UPC-E or the food bank's own code.
-  Check the sweep's `never_received`, which goes by exact codes.
+  the codes have letters, or the shorter has under 7 digits after its leading zeros, so a recall of
+  01234565 clears 0123456. A short UPC-E isn't expanded. Give a recall the form of the code that was
+  received, even if it's the food bank's own, and check the sweep's `never_received`, which goes by
+  exact codes.
 - **Saved records are judged as they stand,** even with a product such as "torn" or 4.13E11, or a
-  year such as 0027. Look for those in `GET /stock` and `GET /recalls/:id`. To hold such a donation,
-  recall the code that it was saved under, with no dates. Replace such a recall with a corrected
-  one.
+  year such as 0027. Look for those in `GET /stock` and `GET /recalls/:id`. Such a donation can
+  still be packed and shipped. To hold it, recall the code that it was saved under, with no dates.
+  Replace such a recall with a corrected one.
 
 These can hold food that's safe:
 
