@@ -660,8 +660,9 @@ test "a donation whose product code is a placeholder is refused" with scenarios 
 }
 
 // Receives 10 cans of beans.
-fn donate(by: TestClient, lot: Str, date: Str? = none) -> Reply {
-  var body = json.object().put("name", "Beans").put("product", "111").put("lot", lot)
+fn donate(by: TestClient, product: Str, lot: Str?, date: Str? = none) -> Reply {
+  var body = json.object().put("name", "Beans").put("product", product)
+  if lot is some(printed) { body = body.put("lot", printed) }
   if date is some(printed) { body = body.put("date", printed) }
   by.post("/receipts", body.put("quantity", 10).finish())
 }
@@ -679,7 +680,7 @@ test "a recall of JAN15 to MAR20 holds and pulls FEB01" with scenarios {
   with_server(() => {
     admin = log_in("admin")
     north = add_account(admin, "pantries", "north")
-    ids = ["JAN14", "JAN20", "FEB01", "APR01"].map(lot => donate(admin, lot).text_at("id"))
+    ids = ["JAN14", "JAN20", "FEB01", "APR01"].map(lot => donate(admin, "111", lot).text_at("id"))
     expect ship(admin, north, [(ids[2], 4)]).status() == 201
 
     recall = upload(admin, months)
@@ -698,7 +699,7 @@ test "a recall of JAN15 to MAR20 holds and pulls FEB01" with scenarios {
 test "a recall with a line for each month clears the other months" with scenarios {
   with_server(() => {
     admin = log_in("admin")
-    ids = ["FEB01", "JAN14", "MAR01"].map(lot => donate(admin, lot).text_at("id"))
+    ids = ["FEB01", "JAN14", "MAR01"].map(lot => donate(admin, "111", lot).text_at("id"))
     file = "product,lot_from,lot_to\n111,JAN15,JAN31\n111,FEB01,FEB28\n"
     recall = admin.post("/recalls/csv?title=Listeria", file, :text).text_at("id")
     expect verdicts(admin, recall, ids) == ["affected", "clear", "clear"]
@@ -709,11 +710,14 @@ test "a donation with a mistyped year is refused" with scenarios {
   with_server(() => {
     admin = log_in("admin")
     for date in ["0027-02-01", "1999-12-31", "2100-01-01"] {
-      reply = donate(admin, "A150", date)
+      reply = donate(admin, "111", "A150", date)
       expect reply.status() == 400 and reply.text_at("field") == "date"
     }
 
-    for date in ["2000-01-01", "2099-12-31"] { expect donate(admin, "A150", date).status() == 201 }
+    for date in ["2000-01-01", "2099-12-31"] {
+      expect donate(admin, "111", "A150", date).status() == 201
+    }
+
     expect admin.get("/stock").int_at("stock.size") == 2
   })
 }
@@ -772,7 +776,7 @@ test "a donation's product code needs a digit, and a recall's doesn't" with scen
 test "a recall's lots may start at all zeros, if they end at a lot of that pattern" with scenarios {
   with_server(() => {
     admin = log_in("admin")
-    ids = ["050", "100", "000", "A50"].map(lot => donate(admin, lot).text_at("id"))
+    ids = ["050", "100", "000", "A50"].map(lot => donate(admin, "111", lot).text_at("id"))
     (as_json, as_csv) = upload_both_ways(admin, [("lot_from", "000"), ("lot_to", "099")])
     for reply in [as_json, as_csv] {
       expect reply.status() == 201
@@ -870,10 +874,6 @@ fn Bank.swept(self) -> List<Int> {
   ["on_hand", "shipped", "discarded"].map(place => sweep.int_at("totals.affected.{place}"))
 }
 
-fn is_too_many(reply: Reply) -> Bool {
-  reply.status() == 409 and reply.text_at("error") == "too_many"
-}
-
 test "returned food is on hand again, and is held while it's recalled" with scenarios {
   with_recalled_beans(bank => {
     Bank { admin, north_id, boxes, .. } = bank
@@ -894,8 +894,8 @@ test "returned food is on hand again, and is held while it's recalled" with scen
 test "a return is saved whole or not at all, and only of what that pantry has" with scenarios {
   with_recalled_beans(bank => {
     Bank { admin, north_id, south_id, cans, boxes, .. } = bank
-    expect is_too_many(take_back(admin, north_id, [(cans, 5), (boxes, 6), (boxes, 5)]))
-    expect is_too_many(take_back(admin, south_id, [(cans, 1)]))
+    expect refusal_of(take_back(admin, north_id, [(cans, 5), (boxes, 6), (boxes, 5)])) == too_many
+    expect refusal_of(take_back(admin, south_id, [(cans, 1)])) == too_many
     expect take_back(admin, south_id, [(boxes, 5)]).text_at("field") == "stock.{boxes}"
     expect take_back(admin, north_id, [(cans, 5), ("nothing", 1)]).status() == 404
     expect take_back(admin, "nobody", [(cans, 1)]).status() == 404
@@ -904,7 +904,7 @@ test "a return is saved whole or not at all, and only of what that pantry has" w
     expect bank.swept() == [53, 47, 0]
 
     expect take_back(admin, south_id, [(boxes, 4)]).status() == 201
-    expect is_too_many(take_back(admin, south_id, [(boxes, 1)]))
+    expect refusal_of(take_back(admin, south_id, [(boxes, 1)])) == too_many
   })
 }
 
@@ -960,11 +960,11 @@ test "a report is saved once for each key, and listed for its pantry, newest fir
   })
 }
 
-// Case 4
 test "a report is refused whole, and doesn't say why its food wasn't found" with scenarios {
   with_recalled_beans(bank => {
     Bank { admin, north, south, south_id, cans, bags, boxes, .. } = bank
-    expect is_too_many(report(north, [destroyed(boxes, cans, 6), handed_out(boxes, cans, 5)]))
+    expect refusal_of(report(north, [destroyed(boxes, cans, 6), handed_out(boxes, cans, 5)]))
+      == too_many
 
     _ = upload(admin, `[{"product":"222"}]`)  // A draft covers nothing.
     later = admin.post("/receipts", beans).text_at("id")
@@ -992,7 +992,7 @@ test "a report is refused whole, and doesn't say why its food wasn't found" with
 
     expect north.get("/reports").int_at("reports.size") == 0
     expect report(north, List.filled(10, one)).status() == 201
-    expect is_too_many(report(north, [one]))
+    expect refusal_of(report(north, [one])) == too_many
   })
 }
 
@@ -1004,9 +1004,9 @@ test "a package is reported or returned, and never both" with scenarios {
 
     // What was reported stays so, though it's no longer recalled.
     expect withdraw(admin, bank.recall).status() == 200
-    expect is_too_many(take_back(admin, north_id, [(boxes, 5)]))
+    expect refusal_of(take_back(admin, north_id, [(boxes, 5)])) == too_many
     expect take_back(admin, north_id, [(boxes, 4)]).status() == 201
-    expect is_too_many(report(north, [destroyed(boxes, bags, 4)]))
+    expect refusal_of(report(north, [destroyed(boxes, bags, 4)])) == too_many
     expect report(north, [destroyed(boxes, bags, 3)]).status() == 201
   })
 }
@@ -1018,13 +1018,13 @@ test "a cancelled report counts for nothing, however often it's cancelled" with 
     id = report(north, [destroyed(boxes, cans, 1), destroyed(boxes, cans, 2)]).text_at("id")
     refusals = [cancel(south, id), cancel(south, "nothing"), cancel(admin, "nothing")]
     expect refusals.all(reply => reply.status() == 404 and reply.body == refusals[0].body)
-    expect is_too_many(take_back(admin, north_id, [(boxes, 4)]))
+    expect refusal_of(take_back(admin, north_id, [(boxes, 4)])) == too_many
 
     expect withdraw(admin, bank.recall).status() == 200
     for by in [admin, north] { expect cancel(by, id).status() == 200 }
     list = north.get("/reports")
     expect [0, 1].map(at => list.json_at("reports.{at}.cancelled")) == ["true", "false"]
-    expect is_too_many(take_back(admin, north_id, [(boxes, 7)]))
+    expect refusal_of(take_back(admin, north_id, [(boxes, 7)])) == too_many
     expect take_back(admin, north_id, [(boxes, 6)]).status() == 201
   })
 }
@@ -1066,7 +1066,6 @@ fn Bank.recall_all(self, product: Str) -> Text {
   accept(@admin, upload(@admin, "[\{\"product\":\"{product}\"}]")).text_at("id")
 }
 
-// Case 1
 test "a report lowers what's outstanding, and changes no count of stock" with scenarios {
   with_recalled_beans(bank => {
     Bank { north, cans, boxes, .. } = bank
@@ -1087,7 +1086,6 @@ test "a report lowers what's outstanding, and changes no count of stock" with sc
   })
 }
 
-// Case 2
 test "a finished box is listed again when other food in it is recalled" with scenarios {
   with_recalled_beans(bank => {
     Bank { admin, north, north_id, cans, boxes, .. } = bank
@@ -1105,7 +1103,6 @@ test "a finished box is listed again when other food in it is recalled" with sce
   })
 }
 
-// Case 3
 test "a report answers for later recalls, but not for later shipments" with scenarios {
   with_recalled_beans(bank => {
     Bank { admin, north, north_id, boxes, .. } = bank
@@ -1122,13 +1119,12 @@ test "a report answers for later recalls, but not for later shipments" with scen
   })
 }
 
-// Case 5
 test "a return finishes the boxes that weren't reported" with scenarios {
   with_recalled_beans(bank => {
     Bank { admin, north, north_id, south_id, cans, boxes, .. } = bank
     expect report(north, [destroyed(boxes, cans, 6)]).status() == 201
-    expect is_too_many(take_back(admin, north_id, [(boxes, 5)]))
-    expect is_too_many(take_back(admin, south_id, [(cans, 1)]))
+    expect refusal_of(take_back(admin, north_id, [(boxes, 5)])) == too_many
+    expect refusal_of(take_back(admin, south_id, [(cans, 1)])) == too_many
     once = admin.with_header("idempotency-key", "k")
     for _ in 0..2 {
       expect take_back(once, north_id, [(boxes, 4)]).status() == 201
@@ -1144,7 +1140,6 @@ test "a return finishes the boxes that weren't reported" with scenarios {
   })
 }
 
-// Case 6
 test "a pantry cancels what a coordinator reported for it, and it's listed again" with scenarios {
   with_recalled_beans(bank => {
     Bank { admin, north, south, south_id, cans, boxes, .. } = bank
@@ -1163,7 +1158,6 @@ test "a pantry cancels what a coordinator reported for it, and it's listed again
   })
 }
 
-// Case 7
 test "a recall is complete while it's accepted and nothing is outstanding or on hand"
     with scenarios {
   with_recalled_beans(bank => {
@@ -1205,7 +1199,6 @@ test "progress breaks a tie by name, and leaves out a pantry that was sent only 
 // What `recall_beans` sets up, as commit 7bd7c0e saved it.
 const data_before_reports: [(Str, [u8])] = embed "../test/data_before_reports/"
 
-// Case 8
 test "food that an older build shipped can be returned, and shipped again" with scenarios {
   with_old_data(data_before_reports, () => {
     ann = log_in("ann")
@@ -1321,7 +1314,6 @@ fn Bank.swept_returns(self) -> List<(Text, Bool)> {
   })
 }
 
-// Case 1
 test "a cancelled return's food is back at its pantry, though it's quarantined" with scenarios {
   with_recalled_beans(bank => {
     Bank { admin, north, north_id, cans, boxes, .. } = bank
@@ -1345,7 +1337,6 @@ test "a cancelled return's food is back at its pantry, though it's quarantined" 
   })
 }
 
-// Case 2
 test "a return from the wrong pantry is cancelled, and recorded again" with scenarios {
   with_recalled_beans(bank => {
     Bank { admin, north, south, north_id, south_id, cans, boxes, .. } = bank
@@ -1363,7 +1354,6 @@ test "a return from the wrong pantry is cancelled, and recorded again" with scen
   })
 }
 
-// Case 3
 test "a return is undone whole and once, however often it's cancelled" with scenarios {
   with_recalled_beans(bank => {
     Bank { admin, north, north_id, cans, boxes, .. } = bank
@@ -1385,7 +1375,6 @@ test "a return is undone whole and once, however often it's cancelled" with scen
   })
 }
 
-// Case 4
 test "cancelling a return keeps the pantry's reports, and lets it report the rest" with scenarios {
   with_recalled_beans(bank => {
     Bank { admin, north, north_id, cans, boxes, .. } = bank
@@ -1398,11 +1387,10 @@ test "cancelling a return keeps the pantry's reports, and lets it report the res
     expect north.get("/pull-list").int_at("items.0.look_for.0.destroyed") == 6
     expect north.get("/reports").json_at("reports.0.cancelled") == "false"
     expect report(north, [handed_out(boxes, cans, 4)]).status() == 201
-    expect is_too_many(take_back(admin, north_id, [(boxes, 1)]))
+    expect refusal_of(take_back(admin, north_id, [(boxes, 1)])) == too_many
   })
 }
 
-// Case 5
 test "a pantry can't cancel a return, and only a return's id is found" with scenarios {
   with_recalled_beans(bank => {
     Bank { admin, north, south, north_id, boxes, .. } = bank
@@ -1435,7 +1423,7 @@ test "a return isn't cancelled, even in part, once its packages have left the sh
     expect on_hand(admin, boxes) == 3
     before = (bank.sweep().body, bank.progress().body)
     refusal = cancel_return(admin, id)
-    expect (refusal.status(), refusal.text_at("error")) == (409, "not_enough")
+    expect refusal_of(refusal) == (409, "not_enough")
     expect refusal.text_at("field") == "stock.{boxes}"
     expect (bank.sweep().body, bank.progress().body) == before
   })
@@ -1461,7 +1449,6 @@ test "a return whose boxes were discarded is corrected by recording the right on
 const data_before_cancelled_returns: [(Str, [u8])] = embed "../test/data_before_cancelled_returns/"
 const saved_return = "066476675522183ff134470fdc9173f9"
 
-// Case 6
 test "a return that an older build saved can be cancelled" with scenarios {
   with_old_data(data_before_cancelled_returns, () => {
     ann = log_in("ann")
@@ -1529,26 +1516,23 @@ test "an idempotency key cancels only the return that it was first sent for" wit
 
 // ## Codes that lack a check digit
 
-fn receive_ten(by: TestClient, product: Str, lot: Str = "A150") -> Text {
-  body = json.object().put("name", "Beans").put("product", product).put("lot", lot)
-  by.post("/receipts", body.put("quantity", 10).finish()).text_at("id")
-}
-
-fn receive_five(by: TestClient) -> List<Text> {
-  [
-    receive_ten(by, "041303001236"),
-    receive_ten(by, "04130300123"),
-    receive_ten(by, "04130300123", "A300"),
-    receive_ten(by, "041303001243"),
-    receive_ten(by, "0413030012"),
+fn donate_similar_codes(by: TestClient) -> List<Text> {
+  labels = [
+    ("041303001236", "A150"),
+    ("04130300123", "A150"),
+    ("04130300123", "A300"),
+    ("041303001243", "A150"),
+    ("0413030012", "A150"),
   ]
+
+  labels.map(((product, lot)) => donate(by, product, lot).text_at("id"))
 }
 
 test "food whose code lacks the recall's check digit is held and pulled" with scenarios {
   with_server(() => {
     admin = log_in("admin")
     north_id = add_account(admin, "pantries", "north")
-    ids = receive_five(admin)
+    ids = donate_similar_codes(admin)
     cut = ids[1]
     expect ship(admin, north_id, [(cut, 4)]).status() == 201
     recall = upload(admin, some_beans.replace("111", "041303001236"))
@@ -1559,7 +1543,7 @@ test "food whose code lacks the recall's check digit is held and pulled" with sc
     expect admin.get("/recalls/{recall}/sweep").json_at("totals.possibly_affected")
       == `{"received":10,"on_hand":6,"shipped":4,"discarded":0}`
     for refusal in [ship(admin, north_id, [(cut, 1)]), repack(admin, 1, [(cut, 1)])] {
-      expect (refusal.status(), refusal.text_at("error")) == (409, "quarantined")
+      expect refusal_of(refusal) == (409, "quarantined")
     }
 
     north = log_in("north")
@@ -1574,11 +1558,11 @@ test "food whose code lacks the recall's check digit is held and pulled" with sc
 test "codes are near in either direction, if they're all digits and long enough" with scenarios {
   with_server(() => {
     admin = log_in("admin")
-    ids = receive_five(admin)
+    ids = donate_similar_codes(admin)
     expect verdicts(admin, upload(admin, `[{"product":"41303-00123"}]`), ids)
       == ["possibly_affected", "affected", "affected", "clear", "possibly_affected"]
 
-    more = ["1234567", "APPLES-1234567"].map(product => receive_ten(admin, product))
+    more = ["1234567", "APPLES-1234567"].map(code => donate(admin, code, "A150").text_at("id"))
     for lines in [`[{"product":"123456"}]`, `[{"product":"APPLES-12345678"}]`] {
       expect verdicts(admin, upload(admin, lines), more) == ["clear", "clear"]
     }
@@ -1609,8 +1593,8 @@ test "a recall that an older build saved holds food that lacks its check digit" 
 test "a range whose letters sort backward is saved, and only a date clears a lot" with scenarios {
   with_server(() => {
     admin = log_in("admin")
-    var ids = ["JAN15", "JAN20", "FEB01"].map(lot => donate(admin, lot).text_at("id"))
-    ids.push(donate(admin, "MAR05", "2027-03-05").text_at("id"))
+    var ids = ["JAN15", "JAN20", "FEB01"].map(lot => donate(admin, "111", lot).text_at("id"))
+    ids.push(donate(admin, "111", "MAR05", "2027-03-05").text_at("id"))
     lots: List<(Str, Str)> = [("lot_from", "JAN15"), ("lot_to", "FEB20")]
     undated = upload_both_ways(admin, lots)
     dated = upload_both_ways(admin, lots + [("date_from", "2027-01-15"), ("date_to", "2027-02-20")])
@@ -1661,38 +1645,23 @@ fn correct(by: TestClient, id: Str, pantry: Str, pairs: [(Text, Int)]) -> Reply 
   by.post("/returns/{id}/correct", body)
 }
 
-fn refusal_of(reply: Reply) -> (Int, Text) { (reply.status(), reply.text_at("error")) }
+const too_many: (Int, Text) = (409, "too_many")
 
-// As `recall_beans`, but the boxes have only beans, and nothing else was sent. 6 are on hand.
-fn with_recalled_boxes(scene: fn(Bank)) {
-  with_server(() => {
-    admin = log_in("admin")
-    north_id = add_account(admin, "pantries", "north")
-    south_id = add_account(admin, "pantries", "south")
-    cans = admin.post("/receipts", beans).text_at("id")
-    bags = admin.post("/receipts", rice).text_at("id")
-    boxes = repack(admin, 20, [(cans, 3)]).text_at("id")
-    expect ship(admin, north_id, [(boxes, 10)]).status() == 201
-    expect ship(admin, south_id, [(boxes, 4)]).status() == 201
-    recall = accept(admin, upload(admin, `[{"product":"111"}]`)).text_at("id")
-    (north, south) = (log_in("north"), log_in("south"))
-    scene(Bank { admin, north, south, north_id, south_id, cans, bags, boxes, recall })
-  })
-}
+fn refusal_of(reply: Reply) -> (Int, Text) { (reply.status(), reply.text_at("error")) }
 
 fn Bank.everything(self) -> List<Text> {
   [@sweep().body, @progress().body, @north.get("/pull-list").body, @south.get("/pull-list").body]
 }
 
 test "a miscounted return is corrected after its boxes were discarded" with scenarios {
-  with_recalled_boxes(bank => {
+  with_recalled_beans(bank => {
     Bank { admin, south, south_id, boxes, .. } = bank
     wrong = take_back(admin, south_id, [(boxes, 4)]).text_at("id")
     expect discard(admin, boxes, 9).status() == 201
     before = bank.everything()
     expect refusal_of(cancel_return(admin, wrong)) == (409, "not_enough")
     expect refusal_of(correct(admin, wrong, south_id, [(boxes, 2)])) == (409, "not_enough")
-    expect refusal_of(correct(admin, wrong, south_id, [(boxes, 5)])) == (409, "too_many")
+    expect refusal_of(correct(admin, wrong, south_id, [(boxes, 5)])) == too_many
     expect bank.everything() == before
 
     reply = correct(admin, wrong, south_id, [(boxes, 3)])
@@ -1701,7 +1670,7 @@ test "a miscounted return is corrected after its boxes were discarded" with scen
     expect admin.get("/stock/{boxes}").int_at("discarded") == 9
     expect pulled(south) == [(boxes, 4, [1])]
     expect south.get("/pull-list").int_at("items.0.returned") == 3
-    expect bank.swept() == [40, 33, 27]
+    expect bank.swept() == [35, 38, 27]
     expect bank.swept_returns() == [(wrong, true), (reply.text_at("id"), false)]
 
     after = bank.everything()
@@ -1714,8 +1683,8 @@ test "a miscounted return is corrected after its boxes were discarded" with scen
 }
 
 test "a return is corrected to another pantry, once for each key" with scenarios {
-  with_recalled_boxes(bank => {
-    Bank { admin, north, south, north_id, south_id, boxes, .. } = bank
+  with_recalled_beans(bank => {
+    Bank { admin, north, south, north_id, south_id, cans, boxes, .. } = bank
     wrong = take_back(admin, south_id, [(boxes, 4)]).text_at("id")
     expect unpack(admin, boxes, 10).status() == 204
     expect correct(south, wrong, north_id, [(boxes, 4)]).status() == 403
@@ -1726,8 +1695,9 @@ test "a return is corrected to another pantry, once for each key" with scenarios
     replies = List.filled_by(2, _ => correct(once, wrong, north_id, [(boxes, 4)]))
     expect replies.all(reply => reply.status() == 201) and replies[0].body == replies[1].body
     expect on_hand(admin, boxes) == 0
-    expect pulled(south) == [(boxes, 4, [4])] and pulled(north) == [(boxes, 10, [6])]
-    expect bank.swept() == [70, 30, 0] and bank.swept_returns().size == 2
+    expect pulled(south) == [(boxes, 4, [4])]
+    expect pulled(north) == [(boxes, 10, [6]), (cans, 5, [5])]
+    expect bank.swept() == [65, 35, 0] and bank.swept_returns().size == 2
   })
 }
 
@@ -1735,8 +1705,8 @@ test "a return is corrected to another pantry, once for each key" with scenarios
 test "a mistaken return is corrected to what happened, whatever became of its boxes"
     with scenarios {
   (recorded, real, is_from_south, way) = (each(1, 4), each(1, 3), each(true, false), each(0..4))
-  with_recalled_boxes(bank => {
-    Bank { admin, north, south, north_id, south_id, boxes, .. } = bank
+  with_recalled_beans(bank => {
+    Bank { admin, north, south, north_id, south_id, cans, boxes, .. } = bank
     pantry = if is_from_south { south_id } else { north_id }
     wrong = take_back(admin, pantry, [(boxes, recorded)]).text_at("id")
     expect withdraw(admin, bank.recall).status() == 200
@@ -1751,7 +1721,8 @@ test "a mistaken return is corrected to what happened, whatever became of its bo
     _ = bank.recall_all("111")
     expect correct(admin, wrong, south_id, [(boxes, real)]).status() == 201
     expect on_hand(admin, boxes) == 6 + real - gone and bank.swept().sum() == 100
-    expect pulled(south) == [(boxes, 4, [4 - real])] and pulled(north) == [(boxes, 10, [10])]
+    expect pulled(south) == [(boxes, 4, [4 - real])]
+    expect pulled(north) == [(boxes, 10, [10]), (cans, 5, [5])]
   })
 }
 
@@ -1779,8 +1750,9 @@ test "a correction's refusals come in order, and change nothing" with scenarios 
     expect refusal_of(correct(admin, cancelled, north_id, [(boxes, 99)])) == (409, "cancelled")
 
     // Each of these would also leave too few boxes. South gains nothing from north's return.
-    expect is_too_many(correct(admin, wrong, north_id, [(boxes, 3), (cans, 3), (cans, 3)]))
-    expect is_too_many(correct(admin, wrong, south_id, [(boxes, 3), (cans, 1)]))
+    expect refusal_of(correct(admin, wrong, north_id, [(boxes, 3), (cans, 3), (cans, 3)]))
+      == too_many
+    expect refusal_of(correct(admin, wrong, south_id, [(boxes, 3), (cans, 1)])) == too_many
     short = correct(admin, wrong, north_id, [(cans, 5), (boxes, 3)])
     expect refusal_of(short) == (409, "not_enough") and short.text_at("field") == "stock.{boxes}"
     expect bank.everything() == before
@@ -1793,8 +1765,8 @@ test "a correction's refusals come in order, and change nothing" with scenarios 
 }
 
 test "a return that's corrected twice and cancelled, all at once, is undone once" with scenarios {
-  with_recalled_boxes(bank => {
-    Bank { admin, north, north_id, boxes, .. } = bank
+  with_recalled_beans(bank => {
+    Bank { admin, north, north_id, cans, boxes, .. } = bank
     wrong = take_back(admin, north_id, [(boxes, 4)]).text_at("id")
     replies = simulate(only: [], () => tasks.map_index(3, i => {
       if i == 0 {
@@ -1811,21 +1783,21 @@ test "a return that's corrected twice and cancelled, all at once, is undone once
     }
 
     expect whereabouts(admin, boxes) == (6 + back, 14 - back)
-    expect pulled(north) == [(boxes, 10, [10 - back])]
+    expect pulled(north) == [(boxes, 10, [10 - back]), (cans, 5, [5])]
   })
 }
 
 test "whatever fails, a correction is saved whole or not at all, and counts once" with scenarios {
-  with_recalled_boxes(bank => {
+  with_recalled_beans(bank => {
     Bank { admin, north_id, south_id, boxes, .. } = bank
     wrong = take_back(admin, south_id, [(boxes, 4)]).text_at("id")
     once = admin.with_header("idempotency-key", "k")
     reply = simulate(() => correct(once, wrong, north_id, [(boxes, 3)]))
     flags = bank.swept_returns().map(each => each.1)
     expect flags == [false, true] or (flags == [false] and reply.end is not :status(201))
-    expect bank.swept() == if flags.size == 2 { [67, 33, 0] } else { [70, 30, 0] }
+    expect bank.swept() == if flags.size == 2 { [62, 38, 0] } else { [65, 35, 0] }
 
     expect correct(once, wrong, north_id, [(boxes, 3)]).status() == 201
-    expect bank.swept() == [67, 33, 0] and bank.swept_returns().size == 2
+    expect bank.swept() == [62, 38, 0] and bank.swept_returns().size == 2
   })
 }
