@@ -5,81 +5,17 @@ import server/access_test { Customer }
 import server/request_search
 import server/scenarios { Reply, TestClient, anonymous, as_user, kill, power_loss, start, wait }
 import server/two_worlds
+import ./scenes/api {
+  accept, add_account, Answer, beans, by_pantry, cancel_report, cancel_return, correct_return,
+  counts_at, destroyed, discard, donate, expect_line_refused, handed_out, is_complete,
+  is_quarantined, log_in, on_hand, pulled, refusal_of, repack, report, rice, ship, some_beans,
+  take_back, too_many, unpack, upload, upload_both_ways, verdicts, whereabouts, withdraw,
+}
+import ./scenes/bank { Bank, recall_beans, with_recalled_beans }
 
 const admin_settings: [Text] = ["ADMIN_NAME=admin", "ADMIN_PASSWORD=admin password"]
 
-fn with_server(scene: fn()) { scenarios.run(main, settings: admin_settings, scene) }
-
-fn log_in(name: Str) -> TestClient {
-  as_user(name)
-    .with_login(anonymous().post("/login", "name={name}&password={name}+password", :form))
-}
-
-// `kind` is "pantries" or "coordinators". Returns the new account's id.
-fn add_account(by: TestClient, kind: Str, name: Str) -> Text {
-  body = json.object().put("name", name).put("password", "{name} password").finish()
-  by.post("/{kind}", body).text_at("id")
-}
-
-data Item is json.Json { stock: Text, quantity: Int }
-
-fn items(pairs: [(Text, Int)]) -> List<Item> {
-  pairs.map(((stock, quantity)) => Item { stock, quantity })
-}
-
-fn repack(by: TestClient, quantity: Int, each_box: [(Text, Int)]) -> Reply {
-  body = json.object().put("name", "Family box").put("quantity", quantity)
-  by.post("/repackings", body.put("each_box", items(each_box)).finish())
-}
-
-fn unpack(by: TestClient, stock: Str, quantity: Int) -> Reply {
-  by.post("/unpackings", json.encode(Item { stock, quantity }))
-}
-
-fn ship(by: TestClient, pantry: Str, pairs: [(Text, Int)]) -> Reply {
-  by.post("/shipments", json.object().put("pantry", pantry).put("items", items(pairs)).finish())
-}
-
-fn take_back(by: TestClient, pantry: Str, pairs: [(Text, Int)]) -> Reply {
-  by.post("/returns", json.object().put("pantry", pantry).put("items", items(pairs)).finish())
-}
-
-data Answer is json.Json { stock: Text, receipt: Text, outcome: Text, quantity: Int }
-
-fn destroyed(stock: Str, receipt: Str, quantity: Int) -> Answer {
-  Answer { stock, receipt, outcome: "destroyed", quantity }
-}
-
-fn handed_out(stock: Str, receipt: Str, quantity: Int) -> Answer {
-  Answer { stock, receipt, outcome: "handed_out", quantity }
-}
-
-fn report(by: TestClient, answers: List<Answer>, path: Str = "/reports") -> Reply {
-  by.post(path, json.object().put("items", answers).finish())
-}
-
-fn cancel(by: TestClient, id: Str) -> Reply { by.post("/reports/{id}/cancel", "") }
-
-fn cancel_return(by: TestClient, id: Str) -> Reply { by.post("/returns/{id}/cancel", "") }
-
-fn on_hand(by: TestClient, stock: Str) -> Int { by.get("/stock/{stock}").int_at("on_hand") }
-
-fn discard(by: TestClient, stock: Str, quantity: Int) -> Reply {
-  body = json.object().put("stock", stock).put("quantity", quantity).put("reason", "Dented")
-  by.post("/discards", body.finish())
-}
-
-// `lines` is a JSON list. Returns the new recall's id.
-fn upload(by: TestClient, lines: Str) -> Text {
-  by.post("/recalls", "\{\"title\":\"Listeria\",\"lines\":{lines}}").text_at("id")
-}
-
-fn accept(by: TestClient, recall: Str) -> Reply { by.post("/recalls/{recall}/accept", "") }
-fn withdraw(by: TestClient, recall: Str) -> Reply { by.post("/recalls/{recall}/withdraw", "") }
-
-const some_beans = `[{"product":"111","lot_from":"A100","lot_to":"A200"}]`
-const rice = `{"name":"Rice","product":"222","quantity":100}`
-const beans = `{"name":"Beans","product":"111","lot":"A150","quantity":100}`
+pub fn with_server(scene: fn()) { scenarios.run(main, settings: admin_settings, scene) }
 
 test "a receipt is saved once for each idempotency key, and survives a crash" with scenarios {
   with_server(() => {
@@ -236,10 +172,6 @@ test "a recall with a bad line is refused whole, and the reply says which" with 
     expect admin.post("/recalls", `{"title":"Listeria","lines":[]}`).status() == 400
     expect admin.get("/recalls").int_at("recalls.size") == 0
   })
-}
-
-fn is_quarantined(by: TestClient, stock: Str) -> Bool {
-  by.get("/stock/{stock}").json_at("quarantined") == "true"
 }
 
 test "accepting a recall quarantines its boxes, and donations that come later" with scenarios {
@@ -623,8 +555,10 @@ fn set_up_customer(name: Str) -> Customer {
   person = log_in(name)
   _ = report(person, [destroyed(cans, cans, 1), handed_out(boxes, cans, 1)])
   phoned = report(staff, [handed_out(cans, cans, 1)], "/pantries/{pantry}/reports")
-  _ = cancel(person, phoned.text_at("id"))
-  _ = correct(staff, take_back(staff, pantry, [(cans, 2)]).text_at("id"), pantry, [(cans, 1)])
+  _ = cancel_report(person, phoned.text_at("id"))
+  _ = correct_return(staff, take_back(staff, pantry, [(cans, 2)]).text_at("id"), pantry, [
+    (cans, 1),
+  ])
 
   Customer {
     people: [person],
@@ -657,21 +591,6 @@ test "a donation whose product code is a placeholder is refused" with scenarios 
     expect admin.post("/receipts", beans.replace("111", "BANANA-1")).status() == 201
     expect admin.get("/stock").int_at("stock.size") == 1
   })
-}
-
-// Receives 10 cans of beans.
-fn donate(by: TestClient, product: Str, lot: Str?, date: Str? = none) -> Reply {
-  var body = json.object().put("name", "Beans").put("product", product)
-  if lot is some(printed) { body = body.put("lot", printed) }
-  if date is some(printed) { body = body.put("date", printed) }
-  by.post("/receipts", body.put("quantity", 10).finish())
-}
-
-// Returns the heading that the recall's sweep lists each of these under.
-fn verdicts(by: TestClient, recall: Str, stock: [Text]) -> List<Text> {
-  sweep = by.get("/recalls/{recall}/sweep")
-  headings: [Text] = ["affected", "possibly_affected", "clear"]
-  stock.flat_map(id => headings.filter(heading => sweep.json_at("stock.{heading}").contains(id)))
 }
 
 const months = `[{"product":"111","lot_from":"JAN15","lot_to":"MAR20"}]`
@@ -720,24 +639,6 @@ test "a donation with a mistyped year is refused" with scenarios {
 
     expect admin.get("/stock").int_at("stock.size") == 2
   })
-}
-
-// Uploads a recall whose second line has these fields, first as JSON and then as CSV.
-fn upload_both_ways(by: TestClient, fields: [(Str, Str)]) -> (Reply, Reply) {
-  members = fields.map(((name, value)) => "\"{name}\":\"{value}\"").join(",")
-  lines = "[\{\"product\":\"222\"},\{\"product\":\"111\",{members}}]"
-  (names, values) = (fields.map(field => field.0).join(","), fields.map(field => field.1).join(","))
-  file = "product,{names}\n222{",".repeat(fields.size)}\n111,{values}\n"
-  (
-    by.post("/recalls", "\{\"title\":\"Listeria\",\"lines\":{lines}}"),
-    by.post("/recalls/csv?title=Listeria", file, :text),
-  )
-}
-
-fn expect_line_refused(by: TestClient, fields: [(Str, Str)]) {
-  (as_json, as_csv) = upload_both_ways(by, fields)
-  expect as_json.status() == 400 and as_json.text_at("field") == "lines[1]"
-  expect as_csv.status() == 400 and as_csv.contains("line 3")
 }
 
 test "a recall with a mistyped year is refused whole, as JSON or CSV" with scenarios {
@@ -835,44 +736,6 @@ test "data that an older build saved still opens, and its recall now holds FEB01
 }
 
 // ## Returns, reports and progress
-
-data Bank {
-  admin: TestClient,
-  north: TestClient,
-  south: TestClient,
-  north_id: Text,
-  south_id: Text,
-  cans: Text,
-  bags: Text,
-  boxes: Text,
-  recall: Text,
-}
-
-// There are 20 boxes of 3 cans of beans and 2 bags of rice. North was sent 10 of them and 5 loose
-// cans, and south was sent 4. A recall of the beans is accepted.
-fn with_recalled_beans(scene: fn(Bank)) { with_server(() => scene(recall_beans())) }
-
-fn recall_beans() -> Bank {
-  admin = log_in("admin")
-  north_id = add_account(admin, "pantries", "north")
-  south_id = add_account(admin, "pantries", "south")
-  cans = admin.post("/receipts", beans).text_at("id")
-  bags = admin.post("/receipts", rice.replace("100", "200")).text_at("id")
-  boxes = repack(admin, 20, [(cans, 3), (bags, 2)]).text_at("id")
-  expect ship(admin, north_id, [(boxes, 10), (cans, 5)]).status() == 201
-  expect ship(admin, south_id, [(boxes, 4)]).status() == 201
-  recall = accept(admin, upload(admin, some_beans)).text_at("id")
-  (north, south) = (log_in("north"), log_in("south"))
-  Bank { admin, north, south, north_id, south_id, cans, bags, boxes, recall }
-}
-
-fn Bank.sweep(self) -> Reply { @admin.get("/recalls/{@recall}/sweep") }
-
-// The units on hand, shipped and discarded.
-fn Bank.swept(self) -> List<Int> {
-  sweep = @sweep()
-  ["on_hand", "shipped", "discarded"].map(place => sweep.int_at("totals.affected.{place}"))
-}
 
 test "returned food is on hand again, and is held while it's recalled" with scenarios {
   with_recalled_beans(bank => {
@@ -1016,54 +879,21 @@ test "a cancelled report counts for nothing, however often it's cancelled" with 
     Bank { admin, north, south, north_id, cans, boxes, .. } = bank
     expect report(north, [destroyed(boxes, cans, 4)]).status() == 201
     id = report(north, [destroyed(boxes, cans, 1), destroyed(boxes, cans, 2)]).text_at("id")
-    refusals = [cancel(south, id), cancel(south, "nothing"), cancel(admin, "nothing")]
+    refusals = [
+      cancel_report(south, id),
+      cancel_report(south, "nothing"),
+      cancel_report(admin, "nothing"),
+    ]
     expect refusals.all(reply => reply.status() == 404 and reply.body == refusals[0].body)
     expect refusal_of(take_back(admin, north_id, [(boxes, 4)])) == too_many
 
     expect withdraw(admin, bank.recall).status() == 200
-    for by in [admin, north] { expect cancel(by, id).status() == 200 }
+    for by in [admin, north] { expect cancel_report(by, id).status() == 200 }
     list = north.get("/reports")
     expect [0, 1].map(at => list.json_at("reports.{at}.cancelled")) == ["true", "false"]
     expect refusal_of(take_back(admin, north_id, [(boxes, 7)])) == too_many
     expect take_back(admin, north_id, [(boxes, 6)]).status() == 201
   })
-}
-
-// Each item's stock and quantity, with what's outstanding of each recalled food in it.
-fn pulled(by: TestClient, path: Str = "/pull-list") -> List<(Text, Int, List<Int>)> {
-  list = by.get(path)
-  List.filled_by(list.int_at("items.size"), at => {
-    foods = list.int_at("items.{at}.look_for.size")
-    left = List.filled_by(foods, food => list.int_at("items.{at}.look_for.{food}.outstanding"))
-    (list.text_at("items.{at}.stock"), list.int_at("items.{at}.quantity"), left)
-  })
-}
-
-fn Bank.progress(self, recall: Str? = none) -> Reply {
-  @admin.get("/recalls/{recall else @recall}/progress")
-}
-
-// The units sent, returned, destroyed, handed out and outstanding.
-fn counts_at(progress: Reply, path: Str) -> List<Int> {
-  names = ["sent", "returned", "destroyed", "handed_out", "outstanding"]
-  names.map(name => progress.int_at("{path}.{name}"))
-}
-
-fn by_pantry(progress: Reply) -> List<(Text, List<Int>)> {
-  List.filled_by(progress.int_at("pantries.size"), at => {
-    (progress.text_at("pantries.{at}.pantry_name"), counts_at(progress, "pantries.{at}"))
-  })
-}
-
-fn is_complete(progress: Reply) -> Bool { progress.json_at("complete") == "true" }
-
-fn Bank.report_all_of_north(self) {
-  answers: List<Answer> = [destroyed(@boxes, @cans, 10), handed_out(@cans, @cans, 5)]
-  expect report(@north, answers).status() == 201
-}
-
-fn Bank.recall_all(self, product: Str) -> Text {
-  accept(@admin, upload(@admin, "[\{\"product\":\"{product}\"}]")).text_at("id")
 }
 
 test "a report lowers what's outstanding, and changes no count of stock" with scenarios {
@@ -1150,8 +980,8 @@ test "a pantry cancels what a coordinator reported for it, and it's listed again
     expect list.text_at("reports.0.by") == "admin"
     expect north.get("/reports").int_at("reports.size") == 0
 
-    expect cancel(north, id).status() == 404
-    for _ in 0..2 { expect cancel(south, id).status() == 200 }
+    expect cancel_report(north, id).status() == 404
+    for _ in 0..2 { expect cancel_report(south, id).status() == 200 }
     expect south.get("/reports").json_at("reports.0.cancelled") == "true"
     expect pulled(south) == [(boxes, 4, [4])]
     expect take_back(admin, south_id, [(boxes, 4)]).status() == 201
@@ -1242,8 +1072,8 @@ test "a report that's cancelled twice at once, as a return arrives, is undone on
     expect report(north, [destroyed(boxes, cans, 5)]).status() == 201
     id = report(north, [destroyed(boxes, cans, 4)]).text_at("id")
     statuses = simulate(only: [], () => tasks.map_index(3, i => match i {
-      0 => cancel(north, id).status()
-      1 => cancel(admin, id).status()
+      0 => cancel_report(north, id).status()
+      1 => cancel_report(admin, id).status()
       else => take_back(admin, north_id, [(boxes, 3)]).status()
     }))
 
@@ -1285,13 +1115,13 @@ test "a pantry can't tell what another reported, cancelled or returned" with sce
     sent_back = take_back(admin, south_id, [(boxes, 1)]).text_at("id")
     hidden = worlds.secretly(owner: south, outsiders: [north, anonymous()], () => match secret {
       0 => report(south, [destroyed(boxes, cans, 2)])
-      1 => cancel(south, earlier)
+      1 => cancel_report(south, earlier)
       2 => cancel_return(admin, sent_back)
-      3 => correct(admin, sent_back, south_id, [(boxes, 2)])
+      3 => correct_return(admin, sent_back, south_id, [(boxes, 2)])
       else => take_back(admin, south_id, [(boxes, 2)])
     })
 
-    expect cancel(north, hidden.text_at("id")).status() == 404
+    expect cancel_report(north, hidden.text_at("id")).status() == 404
     expect cancel_return(north, hidden.text_at("id")).status() == 403
     expect report(north, [destroyed(boxes, cans, 10)]).status() == 201
     worlds.also_get(["/pull-list?all=true", "/reports?limit=1"])
@@ -1299,20 +1129,6 @@ test "a pantry can't tell what another reported, cancelled or returned" with sce
 }
 
 // ## Cancelling a return
-
-// The packages on hand and shipped.
-fn whereabouts(by: TestClient, stock: Str) -> (Int, Int) {
-  found = by.get("/stock/{stock}")
-  (found.int_at("on_hand"), found.int_at("shipped"))
-}
-
-// The id of each returned item in the sweep, and whether it's cancelled.
-fn Bank.swept_returns(self) -> List<(Text, Bool)> {
-  sweep = @sweep()
-  List.filled_by(sweep.int_at("returns.size"), at => {
-    (sweep.text_at("returns.{at}.return"), sweep.json_at("returns.{at}.cancelled") == "true")
-  })
-}
 
 test "a cancelled return's food is back at its pantry, though it's quarantined" with scenarios {
   with_recalled_beans(bank => {
@@ -1640,19 +1456,6 @@ test "a mangled product that an older build saved is judged as it stands" with s
 
 // ## Correcting a return
 
-fn correct(by: TestClient, id: Str, pantry: Str, pairs: [(Text, Int)]) -> Reply {
-  body = json.object().put("pantry", pantry).put("items", items(pairs)).finish()
-  by.post("/returns/{id}/correct", body)
-}
-
-const too_many: (Int, Text) = (409, "too_many")
-
-fn refusal_of(reply: Reply) -> (Int, Text) { (reply.status(), reply.text_at("error")) }
-
-fn Bank.everything(self) -> List<Text> {
-  [@sweep().body, @progress().body, @north.get("/pull-list").body, @south.get("/pull-list").body]
-}
-
 test "a miscounted return is corrected after its boxes were discarded" with scenarios {
   with_recalled_beans(bank => {
     Bank { admin, south, south_id, boxes, .. } = bank
@@ -1660,11 +1463,11 @@ test "a miscounted return is corrected after its boxes were discarded" with scen
     expect discard(admin, boxes, 9).status() == 201
     before = bank.everything()
     expect refusal_of(cancel_return(admin, wrong)) == (409, "not_enough")
-    expect refusal_of(correct(admin, wrong, south_id, [(boxes, 2)])) == (409, "not_enough")
-    expect refusal_of(correct(admin, wrong, south_id, [(boxes, 5)])) == too_many
+    expect refusal_of(correct_return(admin, wrong, south_id, [(boxes, 2)])) == (409, "not_enough")
+    expect refusal_of(correct_return(admin, wrong, south_id, [(boxes, 5)])) == too_many
     expect bank.everything() == before
 
-    reply = correct(admin, wrong, south_id, [(boxes, 3)])
+    reply = correct_return(admin, wrong, south_id, [(boxes, 3)])
     expect reply.status() == 201 and reply.text_at("id") != wrong
     expect whereabouts(admin, boxes) == (0, 11)
     expect admin.get("/stock/{boxes}").int_at("discarded") == 9
@@ -1676,7 +1479,7 @@ test "a miscounted return is corrected after its boxes were discarded" with scen
     after = bank.everything()
     kill()
     start([])
-    expect refusal_of(correct(admin, wrong, south_id, [(boxes, 3)])) == (409, "cancelled")
+    expect refusal_of(correct_return(admin, wrong, south_id, [(boxes, 3)])) == (409, "cancelled")
     expect cancel_return(admin, wrong).status() == 200
     expect bank.everything() == after
   })
@@ -1687,12 +1490,12 @@ test "a return is corrected to another pantry, once for each key" with scenarios
     Bank { admin, north, south, north_id, south_id, cans, boxes, .. } = bank
     wrong = take_back(admin, south_id, [(boxes, 4)]).text_at("id")
     expect unpack(admin, boxes, 10).status() == 204
-    expect correct(south, wrong, north_id, [(boxes, 4)]).status() == 403
+    expect correct_return(south, wrong, north_id, [(boxes, 4)]).status() == 403
     shipment = bank.sweep().text_at("shipments.0.shipment")
-    expect correct(admin, shipment, north_id, [(boxes, 4)]).status() == 404
+    expect correct_return(admin, shipment, north_id, [(boxes, 4)]).status() == 404
 
     once = admin.with_header("idempotency-key", "k")
-    replies = List.filled_by(2, _ => correct(once, wrong, north_id, [(boxes, 4)]))
+    replies = List.filled_by(2, _ => correct_return(once, wrong, north_id, [(boxes, 4)]))
     expect replies.all(reply => reply.status() == 201) and replies[0].body == replies[1].body
     expect on_hand(admin, boxes) == 0
     expect pulled(south) == [(boxes, 4, [4])]
@@ -1719,7 +1522,7 @@ test "a mistaken return is corrected to what happened, whatever became of its bo
     }
 
     _ = bank.recall_all("111")
-    expect correct(admin, wrong, south_id, [(boxes, real)]).status() == 201
+    expect correct_return(admin, wrong, south_id, [(boxes, real)]).status() == 201
     expect on_hand(admin, boxes) == 6 + real - gone and bank.swept().sum() == 100
     expect pulled(south) == [(boxes, 4, [4 - real])]
     expect pulled(north) == [(boxes, 10, [10]), (cans, 5, [5])]
@@ -1736,30 +1539,31 @@ test "a correction's refusals come in order, and change nothing" with scenarios 
     before = bank.everything()
 
     for id in [cancelled, wrong] {
-      expect correct(bank.north, id, north_id, [(boxes, 4)]).status() == 403
-      expect correct(admin, id, "nobody", [(boxes, 0)]).status() == 400
+      expect correct_return(bank.north, id, north_id, [(boxes, 4)]).status() == 403
+      expect correct_return(admin, id, "nobody", [(boxes, 0)]).status() == 400
       for size in [0, 201] {
-        expect correct(admin, id, "nobody", List.filled(size, (boxes, 1))).status() == 400
+        expect correct_return(admin, id, "nobody", List.filled(size, (boxes, 1))).status() == 400
       }
 
-      expect correct(admin, id, "nobody", [(boxes, 99)]).status() == 404
-      expect correct(admin, id, north_id, [(boxes, 99), ("nothing", 1)]).status() == 404
+      expect correct_return(admin, id, "nobody", [(boxes, 99)]).status() == 404
+      expect correct_return(admin, id, north_id, [(boxes, 99), ("nothing", 1)]).status() == 404
     }
 
-    expect correct(admin, "nothing", north_id, [(boxes, 99)]).status() == 404
-    expect refusal_of(correct(admin, cancelled, north_id, [(boxes, 99)])) == (409, "cancelled")
+    expect correct_return(admin, "nothing", north_id, [(boxes, 99)]).status() == 404
+    expect refusal_of(correct_return(admin, cancelled, north_id, [(boxes, 99)]))
+      == (409, "cancelled")
 
     // Each of these would also leave too few boxes. South gains nothing from north's return.
-    expect refusal_of(correct(admin, wrong, north_id, [(boxes, 3), (cans, 3), (cans, 3)]))
+    expect refusal_of(correct_return(admin, wrong, north_id, [(boxes, 3), (cans, 3), (cans, 3)]))
       == too_many
-    expect refusal_of(correct(admin, wrong, south_id, [(boxes, 3), (cans, 1)])) == too_many
-    short = correct(admin, wrong, north_id, [(cans, 5), (boxes, 3)])
+    expect refusal_of(correct_return(admin, wrong, south_id, [(boxes, 3), (cans, 1)])) == too_many
+    short = correct_return(admin, wrong, north_id, [(cans, 5), (boxes, 3)])
     expect refusal_of(short) == (409, "not_enough") and short.text_at("field") == "stock.{boxes}"
     expect bank.everything() == before
 
     // A correction can be corrected in its turn.
-    second = correct(admin, wrong, south_id, [(boxes, 1), (boxes, 3)]).text_at("id")
-    expect correct(admin, second, north_id, [(boxes, 10)]).status() == 201
+    second = correct_return(admin, wrong, south_id, [(boxes, 1), (boxes, 3)]).text_at("id")
+    expect correct_return(admin, second, north_id, [(boxes, 10)]).status() == 201
     expect whereabouts(admin, boxes) == (6, 4) and whereabouts(admin, cans) == (35, 5)
   })
 }
@@ -1772,7 +1576,7 @@ test "a return that's corrected twice and cancelled, all at once, is undone once
       if i == 0 {
         cancel_return(admin, wrong)
       } else {
-        correct(admin, wrong, north_id, [(boxes, i)])
+        correct_return(admin, wrong, north_id, [(boxes, i)])
       }
     }))
 
@@ -1792,12 +1596,12 @@ test "whatever fails, a correction is saved whole or not at all, and counts once
     Bank { admin, north_id, south_id, boxes, .. } = bank
     wrong = take_back(admin, south_id, [(boxes, 4)]).text_at("id")
     once = admin.with_header("idempotency-key", "k")
-    reply = simulate(() => correct(once, wrong, north_id, [(boxes, 3)]))
+    reply = simulate(() => correct_return(once, wrong, north_id, [(boxes, 3)]))
     flags = bank.swept_returns().map(each => each.1)
     expect flags == [false, true] or (flags == [false] and reply.end is not :status(201))
     expect bank.swept() == if flags.size == 2 { [62, 38, 0] } else { [65, 35, 0] }
 
-    expect correct(once, wrong, north_id, [(boxes, 3)]).status() == 201
+    expect correct_return(once, wrong, north_id, [(boxes, 3)]).status() == 201
     expect bank.swept() == [62, 38, 0] and bank.swept_returns().size == 2
   })
 }
