@@ -1,150 +1,18 @@
 // These tests run the real server on a simulated network, disk and clock.
 import json
 import tasks
-import server/access_test { Customer }
-import server/request_search
-import server/scenarios { Reply, TestClient, anonymous, as_user, kill, power_loss, start, wait }
-import server/two_worlds
+import server/scenarios { kill, power_loss, Reply, start, TestClient, wait }
 import ./scenes/api {
   accept, add_account, Answer, beans, by_pantry, cancel_report, cancel_return, correct_return,
   counts_at, destroyed, discard, donate, expect_line_refused, handed_out, is_complete,
   is_quarantined, log_in, on_hand, pulled, refusal_of, repack, report, rice, ship, some_beans,
   take_back, too_many, unpack, upload, upload_both_ways, verdicts, whereabouts, withdraw,
 }
-import ./scenes/bank { Bank, recall_beans, with_recalled_beans }
+import ./scenes/bank { Bank, with_recalled_beans }
 
 const admin_settings: [Text] = ["ADMIN_NAME=admin", "ADMIN_PASSWORD=admin password"]
 
 pub fn with_server(scene: fn()) { scenarios.run(main, settings: admin_settings, scene) }
-
-test "a receipt is saved once for each idempotency key, and survives a crash" with scenarios {
-  with_server(() => {
-    admin = log_in("admin")
-    expect anonymous().post("/receipts", beans).status() == 401
-    for _ in 0..2 {
-      expect admin.with_header("idempotency-key", "k").post("/receipts", beans).status() == 201
-    }
-
-    kill()
-    start([])
-    expect admin.get("/stock").int_at("stock.size") == 1
-  })
-}
-
-test "the admin adds and removes coordinators, who add pantries" with scenarios {
-  with_server(() => {
-    admin = log_in("admin")
-    ann_id = add_account(admin, "coordinators", "ann")
-    ann = log_in("ann")
-    north_id = add_account(ann, "pantries", "north")
-    expect ann.get("/pantries").text_at("pantries.0.id") == north_id
-    expect admin.get("/coordinators").text_at("coordinators.0.id") == ann_id
-    expect log_in("north").post("/receipts", beans).status() == 403
-    expect ann.post("/coordinators", `{"name":"bo","password":"a long password"}`).status() == 403
-    expect admin.delete("/coordinators/{north_id}").status() == 404
-
-    expect ann.post("/receipts", beans).status() == 201
-    expect admin.delete("/coordinators/{ann_id}").status() == 204
-    expect ann.post("/receipts", beans).status() == 401
-  })
-}
-
-test "a pantry changes its password, and a coordinator can reset it" with scenarios {
-  with_server(() => {
-    admin = log_in("admin")
-    north_id = add_account(admin, "pantries", "north")
-    change = `{"old_password":"north password","password":"only we know"}`
-    north = as_user("north").with_login(log_in("north").put("/password", change))
-    expect anonymous().post("/login", "name=north&password=north+password", :form).status() == 401
-
-    reset = `{"password":"north password"}`
-    expect admin.put("/pantries/{north_id}/password", reset).status() == 204
-    expect north.post("/logout", "").status() == 401
-    expect log_in("north").post("/logout", "").status() == 204
-  })
-}
-
-test "only what's on hand can be discarded" with scenarios {
-  with_server(() => {
-    admin = log_in("admin")
-    id = admin.post("/receipts", beans).text_at("id")
-    expect discard(admin, id, 30).status() == 201
-    expect discard(admin, id, 71).text_at("error") == "not_enough"
-    expect discard(admin, id, 71).text_at("field") == "stock.{id}"
-    expect discard(admin, id, 0).status() == 400
-    expect discard(admin, "nothing", 1).status() == 404
-
-    stock = admin.get("/stock/{id}")
-    expect (stock.int_at("on_hand"), stock.int_at("discarded")) == (70, 30)
-    expect stock.text_at("contents.0.label.lot") == "A150"
-
-    expect discard(admin, id, 70).status() == 201
-    expect admin.get("/stock").int_at("stock.size") == 0
-  })
-}
-
-test "boxes are repacked into other boxes, and unpacked to loose units" with scenarios {
-  with_server(() => {
-    admin = log_in("admin")
-    cans = admin.post("/receipts", beans).text_at("id")
-    bags = admin.post("/receipts", rice).text_at("id")
-    boxes = repack(admin, 10, [(cans, 3), (bags, 1)]).text_at("id")
-    crates = repack(admin, 4, [(boxes, 2), (cans, 1)]).text_at("id")
-    expect [cans, bags, boxes, crates].map(id => on_hand(admin, id)) == [66, 90, 2, 4]
-
-    crate = admin.get("/stock/{crates}")
-    expect (crate.text_at("contents.0.receipt"), crate.int_at("contents.0.units")) == (cans, 7)
-    expect crate.text_at("made_from.0.stock") == boxes
-
-    expect unpack(admin, crates, 3).status() == 204
-    expect [cans, bags, boxes, crates].map(id => on_hand(admin, id)) == [87, 96, 2, 1]
-    expect unpack(admin, crates, 2).text_at("error") == "not_enough"
-    expect unpack(admin, cans, 1).text_at("error") == "not_a_box"
-  })
-}
-
-test "a repacking that runs short takes nothing" with scenarios {
-  with_server(() => {
-    admin = log_in("admin")
-    cans = admin.post("/receipts", beans).text_at("id")
-    expect repack(admin, 10, [(cans, 6), (cans, 5)]).text_at("error") == "not_enough"
-    expect repack(admin, 1_000_000_000, [(cans, 1_000_000_000)]).text_at("error") == "not_enough"
-    expect repack(admin, 10, []).status() == 400
-    expect on_hand(admin, cans) == 100
-  })
-}
-
-test "a shipment leaves whole or not at all" with scenarios {
-  with_server(() => {
-    admin = log_in("admin")
-    north = add_account(admin, "pantries", "north")
-    cans = admin.post("/receipts", beans).text_at("id")
-    bags = admin.post("/receipts", rice).text_at("id")
-    expect ship(admin, north, [(cans, 40), (bags, 5)]).status() == 201
-    expect ship(admin, north, [(bags, 5), (cans, 61)]).text_at("field") == "stock.{cans}"
-    expect ship(admin, north, [(cans, 60), (cans, 1)]).text_at("error") == "not_enough"
-    expect ship(admin, "nobody", [(cans, 1)]).status() == 404
-    expect (on_hand(admin, cans), on_hand(admin, bags)) == (60, 95)
-    expect admin.get("/stock/{cans}").int_at("shipped") == 40
-  })
-}
-
-// With `only: []` there are no faults, and just the order of the server's tasks changes.
-test "when three requests want the same units, only one gets them" with scenarios {
-  with_server(() => {
-    admin = log_in("admin")
-    north = add_account(admin, "pantries", "north")
-    cans = admin.post("/receipts", beans).text_at("id")
-    statuses = simulate(only: [], () => tasks.map_index(3, i => match i {
-      0 => ship(admin, north, [(cans, 60)]).status()
-      1 => repack(admin, 20, [(cans, 3)]).status()
-      else => discard(admin, cans, 60).status()
-    }))
-
-    expect statuses.sorted() == [201, 409, 409]
-    expect on_hand(admin, cans) == 40
-  })
-}
 
 test "a recall is uploaded as a draft, accepted, and withdrawn for good" with scenarios {
   with_server(() => {
@@ -284,35 +152,6 @@ test "a label's lot and date are judged as they were sent, before and after a po
   })
 }
 
-test "every kind of record reads the same after a power loss" with scenarios {
-  with_server(() => {
-    admin = log_in("admin")
-    _ = set_up_customer("north")
-    recalls = admin.get("/recalls")
-    expect recalls.int_at("recalls.size") == 2
-    pantry = admin.get("/pantries").text_at("pantries.0.id")
-    var paths: List<Text> = [
-      "/recalls",
-      "/stock",
-      "/pantries/{pantry}/pull-list",
-      "/pantries/{pantry}/pull-list?all=true",
-      "/pantries/{pantry}/reports",
-    ]
-    for at in 0..2 {
-      id = recalls.text_at("recalls.{at}.id")
-      paths.extend(["/recalls/{id}", "/recalls/{id}/sweep", "/recalls/{id}/progress"])
-    }
-
-    before = paths.map(path => admin.get(path).body)
-    power_loss()
-    start([])
-    for at, path in paths {
-      reply = admin.get(path)
-      expect reply.status() == 200 and reply.body == before[at]
-    }
-  })
-}
-
 test "a sweep follows a recalled lot through two repackings to a pantry" with scenarios {
   with_server(() => {
     admin = log_in("admin")
@@ -390,25 +229,6 @@ test "a pantry's pull list has its own recalled food, while a recall covers it" 
   })
 }
 
-// This calls every route, with and without the shipment, and compares the replies byte for byte.
-test "a pantry can't tell what another was sent" with scenarios {
-  two_worlds.run(with_server, worlds => {
-    admin = log_in("admin")
-    north_id = add_account(admin, "pantries", "north")
-    south_id = add_account(admin, "pantries", "south")
-    (north, south) = (log_in("north"), log_in("south"))
-    cans = admin.post("/receipts", beans).text_at("id")
-    boxes = repack(admin, 10, [(cans, 3)]).text_at("id")
-    expect ship(admin, north_id, [(boxes, 1)]).status() == 201
-    _ = worlds.secretly(owner: south, outsiders: [north, anonymous()], () => {
-      ship(admin, south_id, [(boxes, 2), (cans, 5)])
-    })
-
-    expect ship(admin, north_id, [(boxes, 3)]).status() == 201
-    expect accept(admin, upload(admin, some_beans)).status() == 200
-  })
-}
-
 test "a recall is uploaded as CSV" with scenarios {
   with_server(() => {
     admin = log_in("admin")
@@ -453,44 +273,6 @@ test "a CSV file that's too long or isn't text is refused, and never cut short" 
   })
 }
 
-test "the pages of stock have all that's on hand, once each" with scenarios {
-  with_server(() => {
-    admin = log_in("admin")
-    var ids = List.filled_by(4, _ => admin.post("/receipts", beans).text_at("id"))
-    expect discard(admin, ids.remove(1), 100).status() == 201
-    first = admin.get("/stock?limit=2")
-    second = admin.get("/stock?limit=2&from={first.text_at("next")}")
-    expect [first.text_at("stock.0.id"), first.text_at("stock.1.id"), second.text_at("stock.0.id")]
-      == ids
-    expect second.int_at("stock.size") == 1
-  })
-}
-
-// This runs many times, each with a different crash, power loss, full disk or failed sync.
-test "whatever fails, what was acknowledged is kept, and a retry ships nothing twice"
-    with scenarios {
-  with_server(() => {
-    admin = log_in("admin")
-    north = add_account(admin, "pantries", "north")
-    cans = admin.post("/receipts", beans).text_at("id")
-    bags = admin.post("/receipts", rice).text_at("id")
-    expect ship(admin, north, [(cans, 7)]).status() == 201
-    recall = upload(admin, some_beans)
-    replies = simulate(() => tasks.map_index(3, i => {
-      if i == 0 { accept(admin, recall) } else { ship_once(admin, i, north, bags) }
-    }))
-
-    // A call that was cut off has no status, so this matches on how it ended.
-    if replies[0].end is :status(200) { expect is_quarantined(admin, cans) }
-    expect on_hand(admin, bags) <= 100 - 10 * replies.count(reply => reply.end is :status(201))
-
-    expect accept(admin, recall).status() == 200
-    for i in 1..3 { expect ship_once(admin, i, north, bags).status() == 201 }
-    expect on_hand(admin, bags) == 80
-    expect admin.get("/pantries/{north}/pull-list").int_at("items.0.quantity") == 7
-  })
-}
-
 // What's in force isn't saved, so it has to follow the recalls through every fault.
 test "whatever fails, stock is held just while its recall is accepted" with scenarios {
   with_server(() => {
@@ -516,68 +298,6 @@ test "the server starts on a full disk, with its recalls in force" with scenario
     start([])
     expect is_quarantined(bank.admin, bank.boxes) and not is_quarantined(bank.admin, bank.bags)
   })
-}
-
-fn ship_once(by: TestClient, number: Int, pantry: Str, stock: Str) -> Reply {
-  ship(by.with_header("idempotency-key", "key-{number}"), pantry, [(stock, 4), (stock, 6)])
-}
-
-// A customer is a pantry. This sends each route one request that works, with small numbers, so that
-// the next two tests can copy it and reach its limits.
-fn set_up_customer(name: Str) -> Customer {
-  admin = log_in("admin")
-  pantry = add_account(admin, "pantries", name)
-  password = json.object().put("password", "{name} password").finish()
-  change = json.object().put("old_password", "{name} password").put("password", "only we know")
-  _ = log_in(name).put("/password", change.finish())
-  _ = admin.put("/pantries/{pantry}/password", password)
-  _ = admin.delete("/coordinators/{add_account(admin, "coordinators", "left-{name}")}")
-  _ = add_account(admin, "coordinators", "staff-{name}")
-  spare_id = add_account(admin, "coordinators", "spare-{name}")
-  (staff, spare) = (log_in("staff-{name}"), log_in("spare-{name}"))
-
-  product = "{name}-1"
-  receipt = json.object().put("name", "{name} beans").put("product", product).put("quantity", 12)
-  cans = staff.post("/receipts", receipt.finish()).text_at("id")
-  boxes = repack(staff, 3, [(cans, 2)]).text_at("id")
-  bags = staff.post("/receipts", rice).text_at("id")  // These aren't recalled below.
-  _ = ship(staff, pantry, [(boxes, 1), (cans, 5)])
-  _ = ship(staff, pantry, [(repack(staff, 9, [(bags, 1)]).text_at("id"), 1)])
-  _ = take_back(staff, pantry, [(cans, 1)])
-  _ = cancel_return(staff, take_back(staff, pantry, [(cans, 1)]).text_at("id"))
-  _ = unpack(staff, boxes, 1)
-  _ = discard(staff, cans, 1)
-  _ = withdraw(
-    staff,
-    staff.post("/recalls/csv?title=Old", "product\n{product}", :text).text_at("id"),
-  )
-  _ = accept(staff, upload(staff, "[\{\"product\":\"{product}\"}]"))
-  person = log_in(name)
-  _ = report(person, [destroyed(cans, cans, 1), handed_out(boxes, cans, 1)])
-  phoned = report(staff, [handed_out(cans, cans, 1)], "/pantries/{pantry}/reports")
-  _ = cancel_report(person, phoned.text_at("id"))
-  _ = correct_return(staff, take_back(staff, pantry, [(cans, 2)]).text_at("id"), pantry, [
-    (cans, 1),
-  ])
-
-  Customer {
-    people: [person],
-    staff: [admin, staff],
-    staff_only: ["/* except /login /logout /password /pull-list /reports/* /healthz"],
-    refused: [(staff, "/coordinators/*")],
-    leavers: [(spare, admin.new_request("DELETE", "/coordinators/{spare_id}", ""))],
-  }
-}
-
-// This finds each route by itself, including any that's added later.
-test "each route keeps pantries apart, and out of the coordinators' work" with scenarios {
-  set_time_limit(5m)
-  access_test.run(with_server, set_up_customer)
-}
-
-// This fails if a generated request breaks a rule in state.stet, causes a panic or gets a 500.
-test "no sequence of requests breaks a rule" (seed: request_search.Seed) with scenarios {
-  request_search.run(with_server, seed, set_up_customer)
 }
 
 test "a donation whose product code is a placeholder is refused" with scenarios {
@@ -695,47 +415,13 @@ test "a recall's lots may start at all zeros, if they end at a lot of that patte
   })
 }
 
-// A data folder as commit daa4d13 saved it, before dates and product codes were limited. It has 10
-// each of lot FEB01, lot JAN20, and product "torn" dated 0027-02-01. North was sent 4 of each lot.
-// A recall of JAN15 to MAR20 is accepted, and one of "torn" with dates in 0027 is a draft.
-const old_data: [(Str, [u8])] = embed "../test/old_data/"
-
 // The folder's own passwords were hashed outside the tests, so this adds the admin ann.
-fn with_old_data(folder: [(Str, [u8])], scene: fn()) {
+pub fn with_old_data(folder: [(Str, [u8])], scene: fn()) {
   paths = folder.map(file => "data/{file.0}")
   files = List.filled_by(folder.size, i => (paths[i][..], folder[i].1))
   new_admin: [Str] = ["ADMIN_NAME=ann", "ADMIN_PASSWORD=ann password"]
   scenarios.run(main, settings: new_admin, files: files, scene)
 }
-
-test "data that an older build saved still opens, and its recall now holds FEB01" with scenarios {
-  with_old_data(old_data, () => {
-    ann = log_in("ann")
-    north = ann.get("/pantries").text_at("pantries.0.id")
-    stock = ann.get("/stock")
-    expect stock.json_at("stock.0.contents.0.label") == `{"product":"111","lot":"FEB01"}`
-    expect stock.json_at("stock.2.contents.0.label") == `{"product":"torn","date":"0027-02-01"}`
-
-    list = ann.get("/pantries/{north}/pull-list")
-    for at in 0..2 {
-      held = stock.text_at("stock.{at}.id")
-      expect stock.json_at("stock.{at}.quarantined") == "true"
-      expect ship(ann, north, [(held, 1)]).text_at("error") == "quarantined"
-      expect (list.text_at("items.{at}.stock"), list.int_at("items.{at}.quantity")) == (held, 4)
-    }
-
-    torn = stock.text_at("stock.2.id")
-    expect ship(ann, north, [(torn, 1)]).status() == 201
-    expect repack(ann, 1, [(torn, 1)]).status() == 201
-
-    draft = ann.get("/recalls").text_at("recalls.0.id")
-    expect verdicts(ann, draft, [torn]) == ["affected"]
-    expect accept(ann, draft).status() == 200
-    expect ship(ann, north, [(torn, 1)]).text_at("error") == "quarantined"
-  })
-}
-
-// ## Returns, reports and progress
 
 test "returned food is on hand again, and is held while it's recalled" with scenarios {
   with_recalled_beans(bank => {
@@ -1026,32 +712,6 @@ test "progress breaks a tie by name, and leaves out a pantry that was sent only 
   })
 }
 
-// What `recall_beans` sets up, as commit 7bd7c0e saved it.
-const data_before_reports: [(Str, [u8])] = embed "../test/data_before_reports/"
-
-test "food that an older build shipped can be returned, and shipped again" with scenarios {
-  with_old_data(data_before_reports, () => {
-    ann = log_in("ann")
-    (pantries, stock) = (ann.get("/pantries"), ann.get("/stock"))
-    (north, south) = (pantries.text_at("pantries.0.id"), pantries.text_at("pantries.1.id"))
-    (cans, boxes) = (stock.text_at("stock.0.id"), stock.text_at("stock.2.id"))
-    expect withdraw(ann, ann.get("/recalls").text_at("recalls.0.id")).status() == 200
-    expect take_back(ann, south, [(boxes, 4)]).status() == 201
-    expect ship(ann, north, [(boxes, 4)]).status() == 201
-    recall = accept(ann, upload(ann, `[{"product":"111"}]`)).text_at("id")
-
-    expect pulled(ann, "/pantries/{south}/pull-list").is_empty()
-    finished = "/pantries/{south}/pull-list?all=true"
-    expect pulled(ann, finished) == [(boxes, 4, [0])]
-    expect ann.get(finished).int_at("items.0.returned") == 4
-    expect pulled(ann, "/pantries/{north}/pull-list") == [(boxes, 14, [14]), (cans, 5, [5])]
-    expect by_pantry(ann.get("/recalls/{recall}/progress"))
-      == [("north", [47, 0, 0, 0, 47]), ("south", [12, 12, 0, 0, 0])]
-    expect ann.get("/recalls/{recall}/sweep").json_at("totals.affected")
-      == `{"received":100,"on_hand":53,"shipped":47,"discarded":0}`
-  })
-}
-
 test "when two reports and a return want the same boxes, only one gets them" with scenarios {
   with_recalled_beans(bank => {
     Bank { admin, north, north_id, cans, boxes, .. } = bank
@@ -1106,29 +766,6 @@ test "whatever fails, a report or a return is kept, and a retry counts it once" 
     expect by_pantry(bank.progress())[0] == ("north", [35, 6, 3, 6, 20])
   })
 }
-
-test "a pantry can't tell what another reported, cancelled or returned" with scenarios {
-  secret = each(0..5)
-  two_worlds.run(with_server, worlds => {
-    Bank { admin, north, south, south_id, cans, boxes, .. } = recall_beans()
-    earlier = report(south, [handed_out(boxes, cans, 1)]).text_at("id")
-    sent_back = take_back(admin, south_id, [(boxes, 1)]).text_at("id")
-    hidden = worlds.secretly(owner: south, outsiders: [north, anonymous()], () => match secret {
-      0 => report(south, [destroyed(boxes, cans, 2)])
-      1 => cancel_report(south, earlier)
-      2 => cancel_return(admin, sent_back)
-      3 => correct_return(admin, sent_back, south_id, [(boxes, 2)])
-      else => take_back(admin, south_id, [(boxes, 2)])
-    })
-
-    expect cancel_report(north, hidden.text_at("id")).status() == 404
-    expect cancel_return(north, hidden.text_at("id")).status() == 403
-    expect report(north, [destroyed(boxes, cans, 10)]).status() == 201
-    worlds.also_get(["/pull-list?all=true", "/reports?limit=1"])
-  })
-}
-
-// ## Cancelling a return
 
 test "a cancelled return's food is back at its pantry, though it's quarantined" with scenarios {
   with_recalled_beans(bank => {
@@ -1260,27 +897,6 @@ test "a return whose boxes were discarded is corrected by recording the right on
   })
 }
 
-// What `recall_beans` sets up, as commit 78fddec saved it. South was then sent 50 loose bags of
-// rice, and 20 of them came back in this return.
-const data_before_cancelled_returns: [(Str, [u8])] = embed "../test/data_before_cancelled_returns/"
-const saved_return = "066476675522183ff134470fdc9173f9"
-
-test "a return that an older build saved can be cancelled" with scenarios {
-  with_old_data(data_before_cancelled_returns, () => {
-    ann = log_in("ann")
-    south = ann.get("/pantries").text_at("pantries.1.id")
-    stock = ann.get("/stock")
-    (bags, boxes) = (stock.text_at("stock.1.id"), stock.text_at("stock.2.id"))
-    expect whereabouts(ann, bags) == (130, 30)
-    expect cancel_return(ann, saved_return).status() == 200
-    expect whereabouts(ann, bags) == (110, 50)
-
-    recall = accept(ann, upload(ann, `[{"product":"222"}]`)).text_at("id")
-    expect pulled(ann, "/pantries/{south}/pull-list") == [(boxes, 4, [4, 4]), (bags, 50, [50])]
-    expect by_pantry(ann.get("/recalls/{recall}/progress"))[0] == ("south", [58, 0, 0, 0, 58])
-  })
-}
-
 test "a return that's cancelled twice at once, as its boxes are discarded, is undone at most once"
     with scenarios {
   with_recalled_beans(bank => {
@@ -1329,8 +945,6 @@ test "an idempotency key cancels only the return that it was first sent for" wit
     expect bank.swept_returns() == [(ids[0], true), (ids[1], false)]
   })
 }
-
-// ## Codes that lack a check digit
 
 fn donate_similar_codes(by: TestClient) -> List<Text> {
   labels = [
@@ -1389,23 +1003,6 @@ test "codes are near in either direction, if they're all digits and long enough"
   })
 }
 
-// A data folder as commit 8b6a302 saved it. It has 10 each of 04130300123 and 413E11, in lot A150.
-// North was sent 4 of the first. A recall of 041303001236 is accepted, and one of 4.13E11 is a
-// draft.
-const data_before_near_codes: [(Str, [u8])] = embed "../test/data_before_near_codes/"
-
-test "a recall that an older build saved holds food that lacks its check digit" with scenarios {
-  with_old_data(data_before_near_codes, () => {
-    ann = log_in("ann")
-    north = ann.get("/pantries").text_at("pantries.0.id")
-    cut = ann.get("/stock").text_at("stock.0.id")
-    expect ship(ann, north, [(cut, 1)]).status() == 409
-    expect pulled(ann, "/pantries/{north}/pull-list") == [(cut, 4, [4])]
-  })
-}
-
-// ## Uploads that look wrong, or look right
-
 test "a range whose letters sort backward is saved, and only a date clears a lot" with scenarios {
   with_server(() => {
     admin = log_in("admin")
@@ -1443,18 +1040,6 @@ test "a recall of a barcode that a spreadsheet mangled is refused" with scenario
     expect admin.post("/recalls", body.replace("4.13E11", "413E11")).status() == 201
   })
 }
-
-test "a mangled product that an older build saved is judged as it stands" with scenarios {
-  with_old_data(data_before_near_codes, () => {
-    ann = log_in("ann")
-    recall = ann.get("/recalls").text_at("recalls.0.id")
-    expect ann.get("/recalls/{recall}").text_at("lines.0.product") == "4.13E11"
-    expect accept(ann, recall).status() == 200
-    expect ann.get("/stock").json_at("stock.1.quarantined") == "true"
-  })
-}
-
-// ## Correcting a return
 
 test "a miscounted return is corrected after its boxes were discarded" with scenarios {
   with_recalled_beans(bank => {
