@@ -276,7 +276,7 @@ return, is checked on every change, as the server runs.
 
 These are tested: who may call each route, that no route tells a pantry about another's shipment,
 return or report, requests that race, and that acknowledged writes survive crashes and power loss.
-So is agreement with a plain model that follows every unit (src/sweep.tests), and that data folders
+So is agreement with a plain model that follows every unit (src/model.tests), and that data folders
 from older builds still open (the folders in test/). The scripts there try the built server with its
 largest requests, very long replies, many kinds of long recall, and hundreds of recalls that aren't
 in force. That those recalls never stop a shipment is only tested.

@@ -1,13 +1,18 @@
-// Compares the service with a plain model, which keeps every package and every unit in it, and has
-// small numbers for codes and dates. The model calls nothing of the service's.
+// Compares the whole service with a plain model, which keeps every package and every unit in it,
+// and has small numbers for codes and dates. The model calls nothing of the service's.
 import error
 import time { Date }
 import ./codes { LotCode, ProductCode }
 import ./ledger
+import ./matching { Label, Line }
 import ./progress
 import ./pull_list
+import ./quarantine
 import ./reports
-import ./state { Discard, Pantry, Portion, Recall, Report, ReportItem, Status }
+import ./state {
+  Discard, Pantry, Portion, Recall, Receipt, Repacking, Report, ReportItem, State, Status,
+}
+import ./sweep { Sweep, Units }
 
 type Small = Int where 0 <= it <= 2
 type Count = Int where 1 <= it <= 3
@@ -532,7 +537,7 @@ fn expect_agreement(steps: [Step]) {
   }
 
   for at, (status, notices) in model.recalls {
-    expect_same_sweep(model, sweep(state, id_of(at)), notices)
+    expect_same_sweep(model, sweep.sweep(state, id_of(at)), notices)
     expect_same_progress(model, progress.progress(state, id_of(at)), status, notices)
   }
 
