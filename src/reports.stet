@@ -6,10 +6,10 @@ import system
 import server/http { Created, Reply, Request, Response, SignedIn, Staff }
 import server/saved_state { Tx }
 import server/verbs { Verbs }
+import ./paging { Wanted }
 import ./pantry_stock {
   none_is_negative, outstanding, packages_among, reported, reports_add_up, returned, returns_add_up,
 }
-import ./paging { Wanted }
 import ./quarantine
 import ./state { coordinator_role, database, Outcome, Report, ReportItem, State }
 import ./warehouse { Saved }

@@ -7,7 +7,8 @@ import server/two_worlds
 import ../main { with_server }
 import ./api {
   accept, add_account, beans, cancel_report, cancel_return, correct_return, destroyed, discard,
-  handed_out, log_in, repack, report, rice, ship, some_beans, take_back, unpack, upload, withdraw,
+  handed_out, log_in, repack, report, rice, ship, some_beans, take_back, unpack, upload,
+  upload_all_of, withdraw,
 }
 import ./bank { Bank, recall_beans }
 
@@ -42,7 +43,7 @@ pub fn set_up_customer(name: Str) -> Customer {
     staff,
     staff.post("/recalls/csv?title=Old", "product\n{product}", :text).text_at("id"),
   )
-  _ = accept(staff, upload(staff, "[\{\"product\":\"{product}\"}]"))
+  _ = accept(staff, upload_all_of(staff, product))
   person = log_in(name)
   _ = report(person, [destroyed(cans, cans, 1), handed_out(boxes, cans, 1)])
   phoned = report(staff, [handed_out(cans, cans, 1)], "/pantries/{pantry}/reports")

@@ -92,6 +92,11 @@ pub fn expect_line_refused(by: TestClient, fields: [(Str, Str)]) {
   expect as_csv.status() == 400 and as_csv.contains("line 3")
 }
 
+// Uploads a recall of every lot of one product.
+pub fn upload_all_of(by: TestClient, product: Str) -> Text {
+  upload(by, "[\{\"product\":\"{product}\"}]")
+}
+
 pub fn accept(by: TestClient, recall: Str) -> Reply { by.post("/recalls/{recall}/accept", "") }
 
 pub fn withdraw(by: TestClient, recall: Str) -> Reply { by.post("/recalls/{recall}/withdraw", "") }

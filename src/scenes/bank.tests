@@ -3,7 +3,7 @@ import server/scenarios { Reply, TestClient }
 import ../main { with_server }
 import ./api {
   accept, add_account, Answer, beans, destroyed, handed_out, log_in, repack, report, rice, ship,
-  some_beans, upload,
+  some_beans, upload, upload_all_of,
 }
 
 pub data Bank {
@@ -37,7 +37,7 @@ pub fn recall_beans() -> Bank {
 }
 
 pub fn Bank.recall_all(self, product: Str) -> Text {
-  accept(@admin, upload(@admin, "[\{\"product\":\"{product}\"}]")).text_at("id")
+  accept(@admin, upload_all_of(@admin, product)).text_at("id")
 }
 
 pub fn Bank.report_all_of_north(self) {

@@ -1,9 +1,10 @@
 // Correcting a return in one step.
 import tasks
 import server/scenarios { kill, start }
+import ../main { with_server }
 import ./api {
-  add_account, cancel_return, correct_return, discard, on_hand, pulled, refusal_of, repack, ship,
-  take_back, too_many, unpack, whereabouts, withdraw,
+  accept, add_account, beans, cancel_return, correct_return, discard, log_in, on_hand, pulled,
+  refusal_of, repack, ship, take_back, too_many, unpack, upload_all_of, whereabouts, withdraw,
 }
 import ./bank { Bank, with_recalled_beans }
 
@@ -54,6 +55,36 @@ test "a return is corrected to another pantry, once for each key" {
     expect pulled(south) == [(boxes, 4, [4])]
     expect pulled(north) == [(boxes, 10, [6]), (cans, 5, [5])]
     expect bank.swept() == [65, 35, 0] and bank.swept_returns().size == 2
+  })
+}
+
+test "a return is corrected to other stock, and cancelling that doesn't bring the first back" {
+  with_server(() => {
+    admin = log_in("admin")
+    north_id = add_account(admin, "pantries", "north")
+    north = log_in("north")
+    cans = admin.post("/receipts", beans).text_at("id")
+    boxes = repack(admin, 10, [(cans, 3)]).text_at("id")
+    expect ship(admin, north_id, [(boxes, 4), (cans, 5)]).status() == 201
+    recall = accept(admin, upload_all_of(admin, "111")).text_at("id")
+    wrong = take_back(admin, north_id, [(cans, 2)]).text_at("id")
+
+    reply = correct_return(admin, wrong, north_id, [(boxes, 2)])
+    expect reply.status() == 201
+    expect admin.get("/recalls/{recall}/sweep").json_at("totals.affected")
+      == `{"received":100,"on_hand":89,"shipped":11,"discarded":0}`
+    expect pulled(north) == [(boxes, 4, [2]), (cans, 5, [5])]
+
+    expect cancel_return(admin, reply.text_at("id")).status() == 200
+    sweep = admin.get("/recalls/{recall}/sweep")
+    expect sweep.json_at("totals.affected")
+      == `{"received":100,"on_hand":83,"shipped":17,"discarded":0}`
+    expect sweep.int_at("returns.size") == 2
+    expect pulled(north) == [(boxes, 4, [4]), (cans, 5, [5])]
+    for at in 0..2 {
+      expect sweep.json_at("returns.{at}.cancelled") == "true"
+      expect north.get("/pull-list").int_at("items.{at}.returned") == 0
+    }
   })
 }
 

@@ -229,3 +229,31 @@ test "codes are near in either direction, if they're all digits and long enough"
     expect admin.get("/recalls/{recall}/sweep").json_at("never_received") == `["12345678"]`
   })
 }
+
+test "a recall that names two near codes holds each food once, by its worse line" {
+  with_server(() => {
+    admin = log_in("admin")
+    north = add_account(admin, "pantries", "north")
+    (whole, cut) = ("041303001236", "04130300123")
+    ids = ["A150", "B150", "C150"].map(lot => donate(admin, whole, lot).text_at("id"))
+      + [some("A150"), some("B150"), none].map(lot => donate(admin, cut, lot).text_at("id"))
+    expect ship(admin, north, [(ids[5], 2)]).status() == 201
+    file = "product,lot_from,lot_to\n{whole},A100,A200\n{cut},B100,B200\n"
+    recall = admin.post("/recalls/csv?title=Listeria", file, :text).text_at("id")
+    expect accept(admin, recall).status() == 200
+
+    expect verdicts(admin, recall, ids[..3]) == ["affected", "possibly_affected", "clear"]
+    expect verdicts(admin, recall, ids[3..])
+      == ["possibly_affected", "affected", "possibly_affected"]
+    for at, id in ids {
+      expect admin.get("/stock/{id}").json_at("contents.0.held_by")
+        == if at == 2 { "[]" } else { "[\"{recall}\"]" }
+    }
+
+    list = log_in("north").get("/pull-list")
+    expect list.int_at("items.size") == 1 and list.text_at("items.0.stock") == ids[5]
+    expect list.text_at("items.0.verdict") == "possibly_affected"
+    expect list.int_at("items.0.look_for.0.recalls.size") == 1
+    expect list.text_at("items.0.look_for.0.recalls.0.id") == recall
+  })
+}

@@ -3,8 +3,8 @@ import tasks
 import server/scenarios { kill, start }
 import ../main { with_server }
 import ./api {
-  accept, add_account, beans, discard, is_quarantined, log_in, on_hand, repack, rice, ship,
-  some_beans, unpack, upload, withdraw,
+  accept, add_account, beans, discard, donate, is_quarantined, log_in, on_hand, repack, rice, ship,
+  some_beans, unpack, upload, upload_all_of, withdraw,
 }
 import ./bank { with_recalled_beans }
 
@@ -95,7 +95,7 @@ test "whatever fails, stock is held just while its recall is accepted" {
       admin.post("/receipts", body).text_at("id")
     })
 
-    recalls = ["111", "222", "333"].map(product => upload(admin, "[\{\"product\":\"{product}\"}]"))
+    recalls = ["111", "222", "333"].map(product => upload_all_of(admin, product))
     for recall in recalls[1..] { expect accept(admin, recall).status() == 200 }
     _ = simulate(() => [accept(admin, recalls[0]), withdraw(admin, recalls[1])])
     for at, recall in recalls {
@@ -113,5 +113,22 @@ test "the server starts on a full disk, with its recalls in force" {
     scenarios.set_disk_fault(:full)
     start([])
     expect is_quarantined(bank.admin, bank.boxes) and not is_quarantined(bank.admin, bank.bags)
+  })
+}
+
+test "after a start, just the accepted ones of 900 recalls hold their stock" {
+  set_time_limit(120s)
+  with_server(() => {
+    admin = log_in("admin")
+    stock = List.filled_by(900, at => donate(admin, "P{at + 1}", none).text_at("id"))
+    for i in 1..=900 {
+      recall = upload_all_of(admin, "P{i}")
+      if i % 3 != 1 { expect accept(admin, recall).status() == 200 }
+      if i % 3 == 2 { expect withdraw(admin, recall).status() == 200 }
+    }
+
+    kill()
+    start([])
+    for i in 1..=900 { expect is_quarantined(admin, stock[i - 1]) == (i % 3 == 0) }
   })
 }

@@ -1,7 +1,10 @@
 // Uploading, accepting and withdrawing a recall.
 import server/scenarios { wait }
 import ../main { with_server }
-import ./api { accept, expect_line_refused, log_in, some_beans, upload, upload_both_ways, withdraw }
+import ./api {
+  accept, add_account, beans, expect_line_refused, log_in, refusal_of, ship, some_beans, upload,
+  upload_all_of, upload_both_ways, withdraw,
+}
 
 with scenarios
 
@@ -19,6 +22,42 @@ test "a recall is uploaded as a draft, accepted, and withdrawn for good" {
     expect withdraw(admin, id).text_at("status") == "withdrawn"
     expect accept(admin, id).status() == 409
     expect accept(admin, "nothing").status() == 404
+  })
+}
+
+test "a draft that's withdrawn can't be accepted, and holds nothing" {
+  with_server(() => {
+    admin = log_in("admin")
+    cans = admin.post("/receipts", beans).text_at("id")
+    id = upload_all_of(admin, "111")
+    reply = withdraw(admin, id)
+    expect (reply.status(), reply.text_at("status")) == (200, "withdrawn")
+    expect reply.text_at("withdrawn_at").starts_with("2027-03-01T09")
+    expect not reply.contains("accepted_at")
+    expect refusal_of(accept(admin, id)) == (409, "withdrawn")
+
+    sweep = admin.get("/recalls/{id}/sweep")
+    expect sweep.text_at("stock.affected.0.id") == cans
+    expect sweep.json_at("stock.affected.0.quarantined") == "false"
+    expect ship(admin, add_account(admin, "pantries", "north"), [(cans, 100)]).status() == 201
+  })
+}
+
+test "recalls are listed newest first, and they and the stock come in pages of 1 to 200" {
+  with_server(() => {
+    admin = log_in("admin")
+    ids = List.filled_by(3, _ => upload(admin, some_beans))
+    first = admin.get("/recalls?limit=2")
+    expect first.int_at("recalls.size") == 2
+    expect (first.text_at("recalls.0.id"), first.text_at("recalls.1.id")) == (ids[2], ids[1])
+    last = admin.get("/recalls?limit=2&from={first.text_at("next")}")
+    expect last.int_at("recalls.size") == 1 and last.text_at("recalls.0.id") == ids[0]
+    expect not last.body.contains(`"next"`)
+
+    for path in ["/recalls", "/stock"] {
+      expect [200, 0, 201].map(limit => admin.get("{path}?limit={limit}").status())
+        == [200, 400, 400]
+    }
   })
 }
 

@@ -1,4 +1,5 @@
 // Receiving, repacking, shipping and discarding stock.
+import json { Json }
 import tasks
 import server/scenarios { anonymous, kill, Reply, start, TestClient }
 import ../main { with_server }
@@ -20,6 +21,37 @@ test "a receipt is saved once for each idempotency key, and survives a crash" {
     kill()
     start([])
     expect admin.get("/stock").int_at("stock.size") == 1
+  })
+}
+
+data Donation is Json { name: Text, product: Text, lot: Text, quantity: Int }
+
+test "a donation may be at every limit, and is refused one past any of them" {
+  with_server(() => {
+    admin = log_in("admin")
+    largest = Donation {
+      name: "é".repeat(100),
+      product: "1".repeat(64),
+      lot: "A{"1".repeat(63)}",
+      quantity: 1_000_000_000,
+    }
+
+    saved = admin.post("/receipts", json.encode(largest))
+    expect saved.status() == 201
+    too_large = [
+      ("name", Donation { ..largest, name: "{largest.name}e" }),
+      ("product", Donation { ..largest, product: "{largest.product}1" }),
+      ("lot", Donation { ..largest, lot: "{largest.lot}1" }),
+      ("quantity", Donation { ..largest, quantity: largest.quantity + 1 }),
+    ]
+
+    for (field, donation) in too_large {
+      reply = admin.post("/receipts", json.encode(donation))
+      expect reply.status() == 400 and reply.text_at("field") == field
+    }
+
+    stock = admin.get("/stock")
+    expect stock.int_at("stock.size") == 1 and stock.text_at("stock.0.id") == saved.text_at("id")
   })
 }
 
