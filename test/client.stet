@@ -39,6 +39,15 @@ pub fn start() -> exec.Child {
   server
 }
 
+pub fn stop(server: exec.Child) {
+  if exec.stop(server, :term, 10s) is not :exited(0) { panic("the server didn't stop cleanly") }
+}
+
+pub fn kill_and_start(server: exec.Child) -> exec.Child {
+  _ = exec.stop(server, :kill, 0s)
+  start()
+}
+
 pub fn log_in(name: Str) -> web.Client {
   url = settings.url("URL") else panic("URL isn't set")
   var api = web.Client { site: web.site(url) }
@@ -98,15 +107,6 @@ pub fn send_report(api: web.Client, path: Url, items: List<Answer>) -> Text {
   api.post_json<Saved>(path, json.object().put("items", items).finish()).id
 }
 
-// A line for each of the lots L1 to L10000. The odd ones are dated 2027-01-10, and the even ones
-// 2027-03-10.
-pub fn dated_lots(product: Str) -> List<Line> {
-  List.filled_by(most_lines, i => {
-    (lot, date) = ("L{i + 1}", Date.of(2027, if i % 2 == 0 { 1 } else { 3 }, 10))
-    Line { product, lot_from: lot, lot_to: lot, date_from: date, date_to: date }
-  })
-}
-
 pub fn upload(api: web.Client, lines: List<Line>) -> Text {
   recall = json.object().put("title", "Big").put("lines", lines)
   api.post_json<Saved>("/recalls", recall.finish()).id
@@ -122,15 +122,4 @@ pub fn withdraw(api: web.Client, recall: Str) {
 
 pub fn get_long(api: web.Client, path: Url) -> List<u8> {
   api.request(path, web.Request { max_body: 1 << 30 }).body
-}
-
-// The best of three, since other tests share the machine.
-pub fn time_of<E>(call: fn() fails E) -> Duration {
-  times = List.filled_by(3, _ => {
-    began = Clock.monotonic()
-    call()
-    Clock.monotonic() - began
-  })
-
-  times.min() else panic("there are three")
 }

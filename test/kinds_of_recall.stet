@@ -1,13 +1,10 @@
 // Checks that no kind of long recall stops the built server from shipping clear stock. It tries
 // each way to give a line's lots with each way to give its dates, against each kind of label.
-import exec
-import tasks
 import time { Date }
-import web
 import ./client {
-  accept, add_pantry, Line, log_in, most_items, most_lines, receive, repack, ship, start, upload,
-  withdraw,
+  accept, add_pantry, Line, log_in, most_lines, ship, start, stop, upload, withdraw,
 }
+import ./loads { day, make_boxes }
 
 type Lots =
   | left_out
@@ -25,10 +22,6 @@ type Lots =
 type Dates = alternating | scattered | open_outward
 
 type Printed = missing | among_the_lines | past_the_lines | other_letters | other_pattern
-
-fn day(number: Int) -> Date {
-  Date.of(2020, 1, 1)?.plus_days(number) else panic("that's a date")
-}
 
 // Each number has its own pattern of letters and digits.
 fn patterned(number: Int) -> Text { (number + 1).to_radix(2, 14).replace("0", "K") }
@@ -67,17 +60,14 @@ fn lot(i: Int, printed: Printed) -> Text? {
   }
 }
 
-// Judging each of these 4,000 receipts by each line is more than a change has time for.
-fn make_boxes(api: web.Client, printed: Printed) -> List<Text> {
-  receipts = tasks.map_index(4_000, 32, i => receive(api, "111", lot(i, printed), day(4 * i + 1)))
-  receipts.chunks(most_items).map(stock => repack(api, stock, quantity: 100))
-}
-
 fn main() {
   server = start()
   api = log_in("admin")
   pantry = add_pantry(api, "north")
-  shipments = Printed.all.map(printed => make_boxes(api, printed))
+  shipments = Printed.all.map(printed => {
+    make_boxes(api, "111", i => (lot(i, printed), day(4 * i + 1)))
+  })
+
   for lots in Lots.all {
     for dates in Dates.all {
       recall = accept(api, upload(api, List.filled_by(most_lines, i => line(i, lots, dates))))
@@ -92,5 +82,5 @@ fn main() {
     }
   }
 
-  if exec.stop(server, :term, 10s) is not :exited(0) { panic("the server didn't stop cleanly") }
+  stop(server)
 }

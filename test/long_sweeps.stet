@@ -1,14 +1,12 @@
 // Checks that a long recall hardly slows the built server's sweep of 100,000 receipts. Machines
 // differ, so it's timed against a recall of one line that finds as much.
-import exec
 import json
 import random
 import tasks
 import time { Date }
 import web
-import ./client {
-  accept, dated_lots, get_long, Line, log_in, most_lines, receive, start, time_of, upload,
-}
+import ./client { accept, get_long, Line, log_in, most_lines, receive, start, stop, upload }
+import ./loads { dated_lots, time_of }
 
 const receipt_count = 100_000
 
@@ -61,5 +59,5 @@ fn main() {
   api = log_in("admin")
   dated_lots_are_swept_quickly(api)
   mixed_lots_are_swept_quickly(api)
-  if exec.stop(server, :term, 10s) is not :exited(0) { panic("the server didn't stop cleanly") }
+  stop(server)
 }

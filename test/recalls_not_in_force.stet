@@ -1,12 +1,12 @@
-// Checks that drafts and withdrawn recalls don't slow the built server's work. They're never
-// removed, so whatever they stopped would stay stopped.
-import exec
+// Checks that drafts and withdrawn recalls don't slow or stop the built server's work. They're
+// never removed, so whatever they stopped would stay stopped.
 import tasks
 import web
 import ./client {
-  accept, add_pantry, Answer, get_long, Line, log_in, most_items, receive, repack, send_report,
-  ship, start, time_of, upload, withdraw,
+  accept, add_pantry, Answer, get_long, kill_and_start, Line, log_in, most_items, receive, repack,
+  send_report, ship, start, stop, upload, withdraw,
 }
+import ./loads { each_lot, expect_all_clear, time_of }
 
 const product_count = 2_000
 
@@ -16,8 +16,14 @@ fn each_product(from: Str, to: Str) -> List<Line> {
   List.filled_by(product_count, i => Line { product: product(i), lot_from: from, lot_to: to })
 }
 
-// The `receipts` and their `boxes` are clear. North was sent the `recalled` receipts.
-data Bank { pantry: Text, receipts: List<Text>, boxes: List<Text>, recalled: List<Text> }
+// The `receipts` and their `boxes` are clear. North was sent the receipts that `recall` covers.
+data Bank {
+  pantry: Text,
+  receipts: List<Text>,
+  boxes: List<Text>,
+  recalled: List<Text>,
+  recall: Text,
+}
 
 // Whatever asks what's quarantined.
 type Work = shipment | repacking | report | pull_list | page_of_stock
@@ -57,8 +63,21 @@ fn stock_up(api: web.Client) -> Bank {
   boxes = receipts.chunks(10).map(stock => repack(api, stock, quantity: 1_000))
   recalled = List.filled_by(most_items, i => receive(api, product(i), "R1"))
   for _ in 0..20 { ship(api, pantry, recalled) }
-  _ = accept(api, upload(api, each_product("R1", "R1")))
-  Bank { pantry, receipts, boxes, recalled }
+  recall = accept(api, upload(api, each_product("R1", "R1")))
+  Bank { pantry, receipts, boxes, recalled, recall }
+}
+
+// These have all of their 10,000 lines on one product.
+fn long_ones_stop_nothing(api: web.Client, pantry: Str) {
+  tins = receive(api, "RICE-1", "L1")
+  ship(api, pantry, [tins])
+  for i in 0..60 {
+    recall = upload(api, each_lot("RICE-1", "L"))
+    if i % 2 == 0 { withdraw(api, recall) }
+  }
+
+  other = upload(api, [Line { product: "SALT", lot_from: "L1", lot_to: "L1" }])
+  expect_all_clear(api, pantry, other, [tins])
 }
 
 fn main() {
@@ -71,8 +90,7 @@ fn main() {
   for _ in 0..365 { withdraw(api, accept(api, upload(api, lines))) }
   expect_about_as_quick(api, bank, before)
 
-  _ = exec.stop(server, :kill, 0s)
-  server = start()
+  server = kill_and_start(server)
   expect_about_as_quick(api, bank, before)
 
   // With accepted recalls of other food among them, there's no run of drafts to skip.
@@ -82,5 +100,8 @@ fn main() {
   }
 
   expect_about_as_quick(api, bank, before)
-  if exec.stop(server, :term, 10s) is not :exited(0) { panic("the server didn't stop cleanly") }
+
+  withdraw(api, bank.recall)  // Now all of the stock is clear.
+  long_ones_stop_nothing(api, bank.pantry)
+  stop(server)
 }

@@ -1,11 +1,10 @@
 // Sends the built server the largest requests that it allows, kills it, and checks that the sweep
 // and the pull list are still right. Then it checks that very long ones can be read and answered.
-import exec
 import json
 import web
 import ./client {
-  accept, add_pantry, cancel_return, correct_return, get_long, Line, log_in, most_items, most_lines,
-  receive, repack, report, Saved, ship, start, take_back, upload,
+  accept, add_pantry, cancel_return, correct_return, get_long, kill_and_start, Line, log_in,
+  most_items, most_lines, receive, repack, report, Saved, ship, start, stop, take_back, upload,
 }
 
 // Each of 200 products has 50 lines, and lot L50 is in one of them.
@@ -19,7 +18,7 @@ fn accept_recall(api: web.Client, prefix: Str) -> Text {
 }
 
 // Makes 200 kinds of box, which each hold all of 200 receipts.
-fn make_boxes(api: web.Client) -> (List<Text>, List<Text>) {
+fn pack_full_boxes(api: web.Client) -> (List<Text>, List<Text>) {
   receipts = List.filled_by(most_items, i => receive(api, "P{i}", "L50"))
   boxes = List.filled_by(most_items, _ => repack(api, receipts))
   (boxes, receipts)
@@ -83,12 +82,11 @@ fn main() {
   api = log_in("admin")
   pantry = add_pantry(api, "north")
   _ = accept_recall(api, "K")  // Everything below has to be checked against this, and is clear.
-  (boxes, receipts) = make_boxes(api)
+  (boxes, receipts) = pack_full_boxes(api)
   ship(api, pantry, boxes)
   recall = accept_recall(api, "L")
 
-  _ = exec.stop(server, :kill, 0s)
-  server = start()
+  server = kill_and_start(server)
   units = json.parse(api.get("/recalls/{recall}/sweep").body).at("totals").at("affected")
   if units.at("shipped").int() != 40_000 or units.at("on_hand").int() != 199_999_960_000 {
     panic("the sweep is wrong")
@@ -99,5 +97,5 @@ fn main() {
 
   answer_for_every_box(api, pantry, recall, boxes, receipts)
   recall_800_000_shipped_items(api)
-  if exec.stop(server, :term, 10s) is not :exited(0) { panic("the server didn't stop cleanly") }
+  stop(server)
 }
