@@ -9,6 +9,7 @@ import ./progress
 import ./pull_list
 import ./quarantine
 import ./reports
+import ./returns
 import ./state {
   Discard, Pantry, Portion, Recall, Receipt, Repacking, Report, ReportItem, State, Status,
 }
@@ -349,7 +350,7 @@ fn apply(edit state: State, model: Model, step: Step) fails error.Error {
     :take_back(pick, quantity, is_north) => {
       place = pantry_at(is_north)
       items = [Portion { batch: id_of(model.pick_sent(place, pick)?.batch else 0), quantity }]
-      ledger.take_back(edit state, id_of(state.returns.size()), place.name, items, at)
+      returns.take_back(edit state, id_of(state.returns.size()), place.name, items, at)
     }
     :report(first, second, is_north) => {
       place = pantry_at(is_north)
@@ -359,11 +360,11 @@ fn apply(edit state: State, model: Model, step: Step) fails error.Error {
     }
     :cancel(pick) => _ = reports.cancel(edit state, id_of(pick % max(state.reports.size(), 1)))
     :cancel_return(pick) =>
-      ledger.cancel_return(edit state, id_of(pick % max(state.returns.size(), 1)))
+      returns.cancel_return(edit state, id_of(pick % max(state.returns.size(), 1)))
     :correct_return(wrong, pick, quantity, is_north) => {
       (place, count) = (pantry_at(is_north), state.returns.size())
       items = [Portion { batch: id_of(model.pick_sent(place, pick)?.batch else 0), quantity }]
-      ledger.correct_return(
+      returns.correct_return(
         edit state,
         id_of(wrong % max(count, 1)),
         id_of(count),

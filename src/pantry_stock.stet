@@ -3,8 +3,7 @@ part proofs/pantry_stock
 
 import error
 import ./state {
-  Answers, AnswersKey, Deliveries, Delivery, DeliveryKey, Outcome, Report, ReportItem, Returns,
-  State,
+  Answers, AnswersKey, Deliveries, Delivery, ItemKey, Outcome, Report, ReportItem, Returns, State,
 }
 
 pub spec fn packages_in(deliveries: Deliveries, pantry: Str, stock: Str) -> Int {
@@ -115,9 +114,9 @@ pub fn sent_among(state: State, pantry: Str, wanted: Set<Text>) -> Map<Text, Int
   }
 
   var packages = Map<Text, Int>()
-  spec var done = SpecMap<DeliveryKey, Bool>()
+  spec var done = SpecMap<ItemKey, Bool>()
   for row in state.deliveries.all().under(pantry) {
-    invariant every key: DeliveryKey {
+    invariant every key: ItemKey {
       identical(
         _rest.rows_left().get(key),
         if key.0 == pantry and not done.has(key) { state.deliveries.row(key) } else { none },
@@ -128,7 +127,7 @@ pub fn sent_among(state: State, pantry: Str, wanted: Set<Text>) -> Map<Text, Int
       (packages.get(stock) else 0) == packages_under(state.deliveries.entries(), done, stock)
     }
 
-    invariant every key: DeliveryKey {
+    invariant every key: ItemKey {
       if done.has(key) { key.0 == pantry }
     }
 

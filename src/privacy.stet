@@ -15,7 +15,7 @@ spec fn look_alike(a: State, b: State, pantry: Str) -> Bool {
     and identical(a.lines, b.lines)
     and identical(a.in_force, b.in_force)
     and identical(a.pantries.row(pantry), b.pantries.row(pantry))
-    and (every key: DeliveryKey {
+    and (every key: ItemKey {
       if key.0 == pantry { identical(a.deliveries.row(key), b.deliveries.row(key)) }
     })
     and (every stock: Text {
@@ -73,7 +73,7 @@ pub fn a_return_by_another_changes_no_reply(
   var after = copy state
 
   // allow(lost-edit): it's only compared with the original
-  ledger.take_back(edit after, id, other, items, at) catch _ {}
+  returns.take_back(edit after, id, other, items, at) catch _ {}
   other_pantries_change_no_reply(state, after, caller, all)
 }
 
@@ -122,7 +122,7 @@ pub fn a_cancelled_return_of_another_changes_no_reply(
   var after = copy state
 
   // allow(lost-edit): it's only compared with the original
-  ledger.cancel_return(edit after, id) catch _ {}
+  returns.cancel_return(edit after, id) catch _ {}
   other_pantries_change_no_reply(state, after, caller, all)
 }
 

@@ -11,7 +11,8 @@ import ./paging
 import ./pantry_stock { outstanding, reported, returned }
 import ./quarantine { Holds, is_quarantined, verdict_in_force }
 import ./reports
-import ./state { Answers, Batch, database, Delivery, DeliveryKey, Portion, Report, Reported, State }
+import ./returns
+import ./state { Answers, Batch, database, Delivery, ItemKey, Portion, Report, Reported, State }
 
 pub fn add_routes(edit router: http.Router<Text>) {
   router.with(paging.unpaged, group => {
@@ -80,7 +81,7 @@ pub fn pull_list(state: State, pantry_id: Str, all: Bool) -> PullList {
 
   // Whatever the pantry was sent that's recalled is on its list, until it's reported or returned.
   claim if succeeds {
-    every key: DeliveryKey {
+    every key: ItemKey {
       if key.0 == pantry_id
           and state.deliveries.row(key) is some(delivery)
           and is_quarantined(state, delivery.batch) {
@@ -115,7 +116,7 @@ pub fn pull_list(state: State, pantry_id: Str, all: Bool) -> PullList {
 }
 
 fn all_items(state: State, pantry: Str) -> List<Item> {
-  claim every key: DeliveryKey {
+  claim every key: ItemKey {
     if key.0 == pantry
         and state.deliveries.row(key) is some(delivery)
         and is_quarantined(state, delivery.batch) {
@@ -159,7 +160,7 @@ spec fn Item.is_unfinished(self) -> Bool {
 }
 
 // Once a return is cancelled, its recalled food is on that pantry's list. Nothing calls this.
-pub fn list_after_cancelling(state: State, key: DeliveryKey) -> PullList {
+pub fn list_after_cancelling(state: State, key: ItemKey) -> PullList {
   proved require pantry_stock.none_is_negative(state)
   claim if succeeds
       and state.returns.row(key) is some(undone)
@@ -175,7 +176,7 @@ pub fn list_after_cancelling(state: State, key: DeliveryKey) -> PullList {
   undone = error.found(state.returns.get(key))
 
   // allow(lost-edit): it's only read for the list
-  ledger.cancel_return(edit after, key.1)
+  returns.cancel_return(edit after, key.1)
   prove if not undone.cancelled {
     every receipt: Text {
       outstanding(after, key.0, undone.batch, receipt) >= undone.quantity
@@ -215,7 +216,7 @@ spec fn Item.has_counts_of(self, state: State, pantry: Str) -> Bool {
 
 // ## What the pantry was sent
 
-type DeliveryRow = (DeliveryKey, Delivery)
+type DeliveryRow = (ItemKey, Delivery)
 
 // All that a pantry was sent of one batch, and what it has answered for.
 data Parcel {
@@ -263,7 +264,7 @@ fn recalled_deliveries(state: State, pantry: Str) -> List<DeliveryRow> {
 }
 
 fn recalled_parcels(state: State, pantry: Str) -> List<Parcel> {
-  claim every key: DeliveryKey {
+  claim every key: ItemKey {
     if key.0 == pantry
         and state.deliveries.row(key) is some(delivery)
         and is_quarantined(state, delivery.batch) {

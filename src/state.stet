@@ -35,18 +35,20 @@ pub data Batch {
   returned: Size = 0,  // packages that were put on hand again, by returns that aren't cancelled
 }
 
-// One item of a shipment. Its key is the pantry, the shipment's id and the item's position.
-pub data Delivery { batch: Text, quantity: Quantity, at: Moment }
-pub type DeliveryKey = (Text, Text, Int)
-pub type Deliveries = store.Table<DeliveryKey, Delivery>
+// The pantry, the id of a shipment or a return, and an item's position in that.
+pub type ItemKey = (Text, Text, Int)
 
-// One item of a return. Its key is the pantry, the return's id and the item's position.
+// One item of a shipment.
+pub data Delivery { batch: Text, quantity: Quantity, at: Moment }
+pub type Deliveries = store.Table<ItemKey, Delivery>
+
+// One item of a return.
 pub data ReturnItem { batch: Text, quantity: Quantity, at: Moment, cancelled: Bool = false }
 pub data ReturnIndexes { id: store.Index<Text> }
-pub type Returns = store.Table<DeliveryKey, ReturnItem, store.InMemory, ReturnIndexes>
+pub type Returns = store.Table<ItemKey, ReturnItem, store.InMemory, ReturnIndexes>
 
-pub ReturnIndexes is store.Indexes<DeliveryKey, ReturnItem> {
-  fn add_keys(edit self, key: DeliveryKey, _item: ReturnItem) { @id.add(key.1) }
+pub ReturnIndexes is store.Indexes<ItemKey, ReturnItem> {
+  fn add_keys(edit self, key: ItemKey, _item: ReturnItem) { @id.add(key.1) }
 }
 
 // How many packages it counts for.
@@ -427,7 +429,7 @@ pub spec fn returns_change(after: Returns, before: Returns, stock: Str) -> Int? 
 }
 
 spec fn ships_nothing_recalled(before: State, after: State) -> Bool {
-  every key: DeliveryKey {
+  every key: ItemKey {
     if before.deliveries.row(key) is none and after.deliveries.row(key) is some(delivery) {
       not quarantine.is_quarantined(after, delivery.batch)
     }

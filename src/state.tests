@@ -3,6 +3,7 @@
 import time { Date }
 import ./codes { ProductCode }
 import ./ledger
+import ./returns
 
 fn beans() -> ProductCode { ProductCode.read("111") else panic("that's a code") }
 
@@ -47,7 +48,7 @@ fn broken_rule(make_edit: fn(edit State), role: Int = coordinator_role) -> Text 
     panic("there are enough")
   }
 
-  ledger.take_back(
+  returns.take_back(
     edit before,
     "back",
     "north",
@@ -86,7 +87,7 @@ test "only a coordinator cancels a return" {
 }
 
 fn cancel_return_with(edit state: State, change: fn(edit ReturnItem)) {
-  ledger.cancel_return(edit state, "back") catch _ { panic("it's still on hand") }
+  returns.cancel_return(edit state, "back") catch _ { panic("it's still on hand") }
   expect state.returns.update(("north", "back", 0), change)
 }
 

@@ -8,7 +8,7 @@ import ./matching { Label, Line, Verdict }
 import ./paging
 import ./quarantine
 import ./recalls
-import ./state { database, Delivery, DeliveryKey, LineKey, Receipt, Repacking, ReturnItem, State }
+import ./state { database, Delivery, ItemKey, LineKey, Receipt, Repacking, ReturnItem, State }
 import ./tracing { receipt_verdict, stock_verdict, Tally, units_at }
 
 pub fn add_routes(edit router: http.Router<Text>) {
@@ -101,7 +101,7 @@ pub fn sweep(state: State, recall_id: Str) -> Sweep {
 
   // Each shipped item that isn't clear is listed. Items can be alike, so they're counted too.
   claim if succeeds {
-    every key: DeliveryKey {
+    every key: ItemKey {
       if state.deliveries.row(key) is some(delivery)
           and stock_verdict(state, recall_id, delivery.batch) is not :clear {
         any found in result.shipments { found.reports(state, recall_id, key, delivery) }
@@ -118,7 +118,7 @@ pub fn sweep(state: State, recall_id: Str) -> Sweep {
 
   // So is each returned item, even if it's cancelled.
   claim if succeeds {
-    every key: DeliveryKey {
+    every key: ItemKey {
       if state.returns.row(key) is some(item)
           and stock_verdict(state, recall_id, item.batch) is not :clear {
         any found in result.returns { found.reports(state, recall_id, key, item) }
@@ -395,7 +395,7 @@ spec fn FoundDelivery.reports(
   self,
   state: State,
   recall: Str,
-  key: DeliveryKey,
+  key: ItemKey,
   delivery: Delivery,
 ) -> Bool {
   (@pantry, @shipment) == (key.0, key.1)
@@ -409,7 +409,7 @@ spec fn FoundDelivery.times_in(
   self,
   state: State,
   recall: Str,
-  deliveries: SpecMap<DeliveryKey, Delivery>,
+  deliveries: SpecMap<ItemKey, Delivery>,
 ) -> Int {
   deliveries.entry_list()
     .sum(entry => if @reports(state, recall, entry.key, entry.value) { 1 } else { 0 })
@@ -420,7 +420,7 @@ fn find_deliveries(state: State, recall: Str, verdicts: Map<Text, Verdict>) -> L
     tracing.records(verdicts, id, stock_verdict(state, recall, id))
   }
 
-  claim every key: DeliveryKey {
+  claim every key: ItemKey {
     if state.deliveries.row(key) is some(delivery) and verdicts.has(delivery.batch) {
       any found in result { found.reports(state, recall, key, delivery) }
     }
@@ -433,8 +433,8 @@ fn find_deliveries(state: State, recall: Str, verdicts: Map<Text, Verdict>) -> L
   var found = List<FoundDelivery>()
   spec var left = state.deliveries.contents()
   for row in state.deliveries.all() {
-    invariant every key: DeliveryKey { identical(left.get(key), _rest.rows_left().get(key)) }
-    invariant every key: DeliveryKey {
+    invariant every key: ItemKey { identical(left.get(key), _rest.rows_left().get(key)) }
+    invariant every key: ItemKey {
       if not left.has(key)
           and state.deliveries.row(key) is some(delivery)
           and verdicts.has(delivery.batch) {
@@ -464,8 +464,8 @@ fn find_deliveries(state: State, recall: Str, verdicts: Map<Text, Verdict>) -> L
 proof fn one_delivery_fewer(
   state: State,
   recall: Str,
-  deliveries: SpecMap<DeliveryKey, Delivery>,
-  key: DeliveryKey,
+  deliveries: SpecMap<ItemKey, Delivery>,
+  key: ItemKey,
   delivery: Delivery,
 ) {
   require identical(deliveries.get(key), some(delivery))
@@ -493,7 +493,7 @@ spec fn FoundReturn.reports(
   self,
   state: State,
   recall: Str,
-  key: DeliveryKey,
+  key: ItemKey,
   item: ReturnItem,
 ) -> Bool {
   (@pantry, @id) == (key.0, key.1)
@@ -507,7 +507,7 @@ spec fn FoundReturn.times_in(
   self,
   state: State,
   recall: Str,
-  rows: SpecMap<DeliveryKey, ReturnItem>,
+  rows: SpecMap<ItemKey, ReturnItem>,
 ) -> Int {
   rows.entry_list()
     .sum(entry => if @reports(state, recall, entry.key, entry.value) { 1 } else { 0 })
@@ -518,7 +518,7 @@ fn find_returns(state: State, recall: Str, verdicts: Map<Text, Verdict>) -> List
     tracing.records(verdicts, id, stock_verdict(state, recall, id))
   }
 
-  claim every key: DeliveryKey {
+  claim every key: ItemKey {
     if state.returns.row(key) is some(item) and verdicts.has(item.batch) {
       any found in result { found.reports(state, recall, key, item) }
     }
@@ -531,8 +531,8 @@ fn find_returns(state: State, recall: Str, verdicts: Map<Text, Verdict>) -> List
   var found = List<FoundReturn>()
   spec var left = state.returns.contents()
   for row in state.returns.all() {
-    invariant every key: DeliveryKey { identical(left.get(key), _rest.rows_left().get(key)) }
-    invariant every key: DeliveryKey {
+    invariant every key: ItemKey { identical(left.get(key), _rest.rows_left().get(key)) }
+    invariant every key: ItemKey {
       if not left.has(key) and state.returns.row(key) is some(item) and verdicts.has(item.batch) {
         any each in found { each.reports(state, recall, key, item) }
       }
@@ -569,8 +569,8 @@ fn find_returns(state: State, recall: Str, verdicts: Map<Text, Verdict>) -> List
 proof fn one_return_fewer(
   state: State,
   recall: Str,
-  rows: SpecMap<DeliveryKey, ReturnItem>,
-  key: DeliveryKey,
+  rows: SpecMap<ItemKey, ReturnItem>,
+  key: ItemKey,
   item: ReturnItem,
 ) {
   require identical(rows.get(key), some(item))

@@ -6,6 +6,7 @@ import server/verbs { Verbs }
 import ./codes { LotCode, ProductCode }
 import ./ledger
 import ./matching { is_in_this_century, Label }
+import ./returns
 import ./state { database, Discard, Name, Portion, Quantity, Receipt, Repacking }
 
 pub fn add_routes(edit router: http.Router<Text>) {
@@ -79,9 +80,10 @@ fn unpack(caller: Staff<Text>, request: Request, boxes: Item) -> Response {
   })
 }
 
-data NewShipment is Json { pantry: Text, items: Items }
+// The body of a shipment, a return or a correction.
+data PantryAndItems is Json { pantry: Text, items: Items }
 
-fn ship(caller: Staff<Text>, request: Request, new: NewShipment) -> Response {
+fn ship(caller: Staff<Text>, request: Request, new: PantryAndItems) -> Response {
   database.write(request, caller, (state, tx) => {
     id = tx.new_id()
     ledger.ship(edit state, id, new.pantry, portions(new.items), tx.now)
@@ -89,10 +91,10 @@ fn ship(caller: Staff<Text>, request: Request, new: NewShipment) -> Response {
   })
 }
 
-fn take_back(caller: Staff<Text>, request: Request, new: NewShipment) -> Response {
+fn take_back(caller: Staff<Text>, request: Request, new: PantryAndItems) -> Response {
   database.write(request, caller, (state, tx) => {
     id = tx.new_id()
-    ledger.take_back(edit state, id, new.pantry, portions(new.items), tx.now)
+    returns.take_back(edit state, id, new.pantry, portions(new.items), tx.now)
     Created(Saved { id }).respond()
   })
 }
@@ -101,15 +103,15 @@ data Cancelled is Json { id: Text, cancelled: Bool }
 
 fn cancel_return(caller: Staff<Text>, request: Request, id: Str) -> Response {
   database.write(request, caller, (state, _) => {
-    ledger.cancel_return(edit state, id)
+    returns.cancel_return(edit state, id)
     http.json_of(200, Cancelled { id, cancelled: true })
   })
 }
 
-fn correct_return(caller: Staff<Text>, request: Request, id: Str, new: NewShipment) -> Response {
+fn correct_return(caller: Staff<Text>, request: Request, id: Str, new: PantryAndItems) -> Response {
   database.write(request, caller, (state, tx) => {
     new_id = tx.new_id()
-    ledger.correct_return(edit state, id, new_id, new.pantry, portions(new.items), tx.now)
+    returns.correct_return(edit state, id, new_id, new.pantry, portions(new.items), tx.now)
     Created(Saved { id: new_id }).respond()
   })
 }

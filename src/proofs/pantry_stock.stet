@@ -2,8 +2,8 @@
 part of pantry_stock
 
 spec fn packages_under(
-  rows: [(DeliveryKey, Delivery)],
-  keys: SpecMap<DeliveryKey, Bool>,
+  rows: [(ItemKey, Delivery)],
+  keys: SpecMap<ItemKey, Bool>,
   stock: Str,
 ) -> Int {
   rows.sum(row => if keys.has(row.0) and row.1.batch == stock { row.1.quantity } else { 0 })
@@ -11,8 +11,8 @@ spec fn packages_under(
 
 proof fn one_more_row(
   deliveries: Deliveries,
-  done: SpecMap<DeliveryKey, Bool>,
-  key: DeliveryKey,
+  done: SpecMap<ItemKey, Bool>,
+  key: ItemKey,
   delivery: Delivery,
 ) {
   require deliveries.row(key) == delivery and not done.has(key)
@@ -28,8 +28,8 @@ proof fn one_more_row(
   prove every i in 0..rows.size { (rows[i].0 == key) == (i == at) }
 }
 
-proof fn all_rows_done(deliveries: Deliveries, done: SpecMap<DeliveryKey, Bool>, pantry: Str) {
-  require every key: DeliveryKey {
+proof fn all_rows_done(deliveries: Deliveries, done: SpecMap<ItemKey, Bool>, pantry: Str) {
+  require every key: ItemKey {
     if deliveries.row(key) is not none { done.has(key) == (key.0 == pantry) }
   }
 

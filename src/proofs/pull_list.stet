@@ -7,7 +7,7 @@ spec fn are_own_rows(rows: [DeliveryRow], state: State, pantry: Str) -> Bool {
     and (every (key, delivery) in rows {
       key.0 == pantry and state.deliveries.row(key) == delivery
     })
-    and every key: DeliveryKey {
+    and every key: ItemKey {
       if key.0 == pantry and state.deliveries.row(key) is not none {
         any row in rows { row.0 == key }
       }
@@ -39,7 +39,7 @@ proof fn a_group_has_all_that_was_sent(rows: [DeliveryRow], state: State, stock:
 
 proof fn what_is_outstanding_was_sent(state: State, pantry: Str, stock: Str) {
   claim if outstanding(state, pantry, stock, "") > 0 {
-    any key: DeliveryKey {
+    any key: ItemKey {
       key.0 == pantry and state.deliveries.row(key)?.batch == stock
     }
   }
