@@ -63,7 +63,7 @@ pub fn repack(edit state: State, id: Str, take repacking: Repacking) {
     }
 
     invariant not quarantine.has_recalled_units(state, contents)
-    invariant has_same_contents(state, old state)
+    invariant has_same_batches(state, old state)
 
     prove asked_of(repacking.each_box[..done], portion.batch) + portion.quantity
       <= asked_of(repacking.each_box, portion.batch)
@@ -106,9 +106,11 @@ pub spec fn asked_of(portions: [Portion], id: Str) -> Int {
   portions.sum(portion => if portion.batch == id { portion.quantity } else { 0 })
 }
 
-pub spec fn has_same_contents(after: State, before: State) -> Bool {
+// Only their counts may differ.
+pub spec fn has_same_batches(after: State, before: State) -> Bool {
   every id: Text {
     identical(after.batches.row(id)?.contents, before.batches.row(id)?.contents)
+      and identical(after.batches.row(id)?.name, before.batches.row(id)?.name)
   }
 }
 
@@ -221,7 +223,7 @@ pub fn ship(edit state: State, id: Str, pantry: Str, items: [Portion], at: Momen
   refuse_quarantined(state, items)
   for position, item in items {
     invariant every receipt: Text { state.units_of(receipt) == (old state).units_of(receipt) }
-    invariant has_same_contents(state, old state)
+    invariant has_same_batches(state, old state)
     invariant every each: Text {
       on_hand(state, each) == on_hand(old state, each) - asked_of(items[..position], each)
     }

@@ -40,6 +40,13 @@ pub spec fn none_is_negative(state: State) -> Bool {
   every pantry: Text, stock: Text, receipt: Text { outstanding(state, pantry, stock, receipt) >= 0 }
 }
 
+pub spec fn has_same_reports(after: State, before: State) -> Bool {
+  every pantry: Text, stock: Text, receipt: Text, outcome: Outcome {
+    reported(after, pantry, stock, receipt, outcome)
+      == reported(before, pantry, stock, receipt, outcome)
+  }
+}
+
 pub spec fn changes_only_answers_of(after: State, before: State, pantry: Str) -> Bool {
   every key: AnswersKey {
     key.0 == pantry or identical(after.answers.row(key), before.answers.row(key))
@@ -92,8 +99,14 @@ pub spec fn reports_add_up(state: State) -> Bool {
   }
 }
 
-// State.rules proves that every change keeps these three. Data from before there were returns and
-// reports has them too.
+// State.rules proves this of every change.
+pub spec fn keeps_answers_right(after: State, before: State) -> Bool {
+  (if none_is_negative(before) { none_is_negative(after) })
+    and (if returns_add_up(before) { returns_add_up(after) })
+    and if reports_add_up(before) { reports_add_up(after) }
+}
+
+// Data from before there were returns and reports has those three too.
 pub proof fn they_hold_before_any_answer(state: State) {
   require identical(state.returns, State {}.returns)
   require identical(state.reports, State {}.reports)

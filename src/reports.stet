@@ -7,9 +7,7 @@ import server/http { Created, Reply, Request, Response, SignedIn, Staff }
 import server/saved_state { Tx }
 import server/verbs { Verbs }
 import ./paging { Wanted }
-import ./pantry_stock {
-  none_is_negative, outstanding, packages_among, reported, reports_add_up, returned, returns_add_up,
-}
+import ./pantry_stock { keeps_answers_right, outstanding, packages_among, reported, returned }
 import ./quarantine
 import ./state { coordinator_role, database, Outcome, Report, ReportItem, State }
 import ./warehouse { Saved }
@@ -54,9 +52,7 @@ fn send(edit state: State, edit tx: Tx, pantry: Str, items: [ReportItem]) -> Res
 pub fn save(edit state: State, id: Str, report: Report) {
   require not report.cancelled
   claim if succeeds { identical(state.reports.row(id), some(report)) }
-  claim if succeeds and none_is_negative(old state) { none_is_negative(state) }
-  claim if succeeds and returns_add_up(old state) { returns_add_up(state) }
-  claim if succeeds and reports_add_up(old state) { reports_add_up(state) }
+  claim if succeeds { keeps_answers_right(state, old state) }
 
   // It changes no count of stock, and nothing of another pantry's.
   claim identical(state, State { ..old state, reports: state.reports, answers: state.answers })
@@ -174,9 +170,7 @@ pub fn cancel(edit state: State, id: Str) -> Report {
   claim succeeds == ((old state).reports.row(id) is not none)
   claim if succeeds { state.reports.row(id)?.cancelled == true }
   claim if fails or (old state).reports.row(id)?.cancelled == true { identical(state, old state) }
-  claim if none_is_negative(old state) { none_is_negative(state) }
-  claim if returns_add_up(old state) { returns_add_up(state) }
-  claim if reports_add_up(old state) { reports_add_up(state) }
+  claim keeps_answers_right(state, old state)
 
   // It changes no other report, no count of stock, and nothing of another pantry's.
   claim state.reports.differs_only_at((old state).reports, id)

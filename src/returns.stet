@@ -1,32 +1,26 @@
 // Food that comes back from a pantry, and the cancelling or correcting of that. As in ledger.stet,
 // a move that fails may have edited the State, and relies on the store to undo that.
+part proofs/returns
+
 import error
 import ./ledger {
-  asked_of, check_pantry, has_same_contents, in_stock, known_stock, on_hand, units_among,
-  units_in_one,
+  asked_of, check_pantry, has_same_batches, in_stock, known_stock, on_hand, units_among,
 }
 import ./pantry_stock {
-  none_is_negative, outstanding, packages_back, reported, reports_add_up, returned, returns_add_up,
+  changes_only_answers_of, has_same_reports, keeps_answers_right, none_is_negative, outstanding,
+  packages_back, returned,
 }
 import ./state {
-  counts_what_came_back, ItemKey, Outcome, Portion, ReturnItem, Returns, returns_change, State,
+  Batch, counts_what_came_back, ItemKey, Portion, ReturnItem, Returns, returns_change, State,
 }
+
+// ## Recording one
 
 // Any stock may come back, but only in whole packages, of which nothing has been reported. If it's
 // recalled, it's quarantined as soon as it's on hand.
 pub fn take_back(edit state: State, id: Str, pantry: Str, items: [Portion], at: Moment) {
-  claim if succeeds and (old state).is_balanced() { state.is_balanced() }
-  claim if succeeds {
-    has_same_units(state, old state) and keeps_totals(state, old state)
-  }
-
-  claim if succeeds and none_is_negative(old state) { none_is_negative(state) }
-  claim if succeeds and returns_add_up(old state) { returns_add_up(state) }
-
-  claim if succeeds and reports_add_up(old state) { reports_add_up(state) }
-
-  claim pantry_stock.changes_only_answers_of(state, old state, pantry)
-  claim has_same_contents(state, old state) and has_same_names(state, old state)
+  claim if succeeds { keeps_the_books(state, old state) }
+  claim changes_only_counts(state, old state) and changes_only_answers_of(state, old state, pantry)
 
   // A return of known stock is refused only if some food in it has too little outstanding.
   claim succeeds
@@ -37,139 +31,69 @@ pub fn take_back(edit state: State, id: Str, pantry: Str, items: [Portion], at: 
     })
 
   // Each item is recorded in full, and nothing else comes back with it.
-  claim if succeeds {
-    every position, item in items {
-      state.returns.row((pantry, id, position))
-        == ReturnItem { batch: item.batch, quantity: item.quantity, at }
-    }
-  }
-
-  claim every key: ItemKey {
-    is_free_for(old state, id, key)
-      or identical(state.returns.row(key), (old state).returns.row(key))
-  }
-
-  claim if succeeds {
-    every each: Text {
-      on_hand(state, each) == on_hand(old state, each) + asked_of(items, each)
-    }
-  }
+  claim if succeeds { are_recorded(state, id, pantry, items, at) }
+  claim only_adds_to(state, old state, id)
+  claim if succeeds { are_put_on_hand(state, old state, items) }
 
   check_pantry(state, pantry)
   sent = pantry_stock.sent_among(state, pantry, Set.of(items.map(item => item.batch)))
   for position, item in items {
-    invariant every receipt: Text { state.units_of(receipt) == (old state).units_of(receipt) }
-    invariant every each: Text { packages(state, each) == packages(old state, each) }
-    invariant keeps_totals(state, old state)
-    invariant every key: ItemKey {
-      is_free_for(old state, id, key)
-        or identical(state.returns.row(key), (old state).returns.row(key))
-    }
-
-    invariant has_same_contents(state, old state)
-    invariant every each: Text {
-      on_hand(state, each) == on_hand(old state, each) + asked_of(items[..position], each)
-    }
-
-    invariant every earlier, each in items[..position] {
-      state.returns.row((pantry, id, earlier))
-        == ReturnItem { batch: each.batch, quantity: each.quantity, at }
-    }
-
-    invariant every who: Text, stock: Text {
-      returned(state, who, stock)
-        == returned(old state, who, stock)
-          + if who == pantry { asked_of(items[..position], stock) } else { 0 }
-    }
-
-    invariant every who: Text, stock: Text {
-      packages_back(state.returns, who, stock)
-        == packages_back((old state).returns, who, stock)
-          + if who == pantry { asked_of(items[..position], stock) } else { 0 }
-    }
-
-    invariant every who: Text, stock: Text, receipt: Text, outcome: Outcome {
-      reported(state, who, stock, receipt, outcome)
-        == reported(old state, who, stock, receipt, outcome)
-    }
-
-    invariant has_same_names(state, old state)
-    invariant pantry_stock.changes_only_answers_of(state, old state, pantry)
-    invariant every each in items[..position] { (old state).batches.row(each.batch) is not none }
-    invariant every stock: Text, receipt: Text {
-      if asked_of(items[..position], stock) != 0 {
-        asked_of(items[..position], stock) <= outstanding(old state, pantry, stock, receipt)
-      }
-    }
+    invariant has_same_units(state, old state) and keeps_totals(state, old state)
+    invariant changes_only_counts(state, old state)
+    invariant are_put_on_hand(state, old state, items[..position])
+    invariant has_taken_back(state, old state, id, pantry, items[..position], at)
 
     prove asked_of(items[..position], item.batch) + item.quantity <= asked_of(items, item.batch)
-    var batch = known_stock(state, item.batch)
-    count_return(edit state, pantry, item, sent.get(item.batch) else 0)
-    batch.shipped -= item.quantity
-    batch.on_hand += item.quantity
-    batch.returned += item.quantity
-    state.batches.put(item.batch, batch)
+    batch = known_stock(state, item.batch)
+    count_as_returned(edit state, pantry, item, sent.get(item.batch) else 0)
+    put_on_shelves(edit state, item, batch)
     returned_item = ReturnItem { batch: item.batch, quantity: item.quantity, at }
     insert_item(edit state.returns, (pantry, id, position), returned_item)
   }
 }
 
-fn insert_item(edit items: Returns, key: ItemKey, item: ReturnItem) {
-  claim every pantry: Text, stock: Text {
-    packages_back(items, pantry, stock)
-      == packages_back(old items, pantry, stock)
-        + if pantry == key.0 and stock == item.batch { item.counted() } else { 0 }
-  }
-
-  claim (old items).row(key) is none
-    and items.row(key) == item
-    and items.differs_only_at(old items, key)
-  claim every stock: Text {
-    returns_change(items, old items, stock) == if stock == item.batch { item.counted() } else { 0 }
-  }
-
-  items.insert(key, item)
-}
-
-fn count_return(edit state: State, pantry: Str, item: Portion, sent: Int) {
+fn count_as_returned(edit state: State, pantry: Str, item: Portion, sent: Int) {
   proved require sent == pantry_stock.sent(state, pantry, item.batch)
   claim succeeds == every receipt: Text {
     item.quantity <= outstanding(old state, pantry, item.batch, receipt)
   }
 
   claim if succeeds {
-    every who: Text, stock: Text {
-      returned(state, who, stock)
-        == returned(old state, who, stock)
-          + if who == pantry and stock == item.batch { item.quantity } else { 0 }
-    }
+    adds_to_returned(state, old state, pantry, item.batch, item.quantity)
   }
 
-  claim every who: Text, stock: Text, receipt: Text, outcome: Outcome {
-    reported(state, who, stock, receipt, outcome)
-      == reported(old state, who, stock, receipt, outcome)
-  }
-
-  claim pantry_stock.changes_only_answers_of(state, old state, pantry)
+  claim has_same_reports(state, old state) and changes_only_answers_of(state, old state, pantry)
 
   var answers = pantry_stock.answers_for(state, pantry, item.batch)
-
   if item.quantity > answers.whole_packages(sent) { fail pantry_stock.too_many(item.batch) }
   answers.returned += item.quantity
   state.answers.put((pantry, item.batch), answers)
 }
 
+fn put_on_shelves(edit state: State, item: Portion, take batch: Batch) {
+  proved require identical(state.batches.row(item.batch), some(batch))
+  claim has_same_units(state, old state) and has_same_batches(state, old state)
+
+  batch.shipped -= item.quantity
+  batch.on_hand += item.quantity
+  batch.returned += item.quantity
+  state.batches.put(item.batch, batch)
+}
+
+fn insert_item(edit items: Returns, key: ItemKey, item: ReturnItem) {
+  claim (old items).row(key) is none and items.row(key) == item
+  claim adds_to_sums(items, old items, key, item.batch, item.counted())
+
+  items.insert(key, item)
+}
+
+// ## Cancelling or correcting one
+
 // Puts a return's packages back at their pantry. That's no new shipment, so they may be
 // quarantined. But they have to be on hand, or they'd be counted in two places. Cancelling again
 // changes nothing.
 pub fn cancel_return(edit state: State, id: Str) {
-  claim if succeeds and (old state).is_balanced() { state.is_balanced() }
-  claim if succeeds and none_is_negative(old state) { none_is_negative(state) }
-  claim if succeeds and returns_add_up(old state) { returns_add_up(state) }
-  claim if succeeds and reports_add_up(old state) { reports_add_up(state) }
-  claim if succeeds {
-    has_same_units(state, old state) and keeps_totals(state, old state)
-  }
+  claim if succeeds { keeps_the_books(state, old state) }
 
   // A return that exists is refused only if too little is on hand, whatever is recalled.
   claim succeeds
@@ -206,8 +130,7 @@ pub fn cancel_return(edit state: State, id: Str) {
     answers: state.answers,
   })
 
-  claim has_same_contents(state, old state) and has_same_names(state, old state)
-  claim changes_only_answers_under(state, old state, id)
+  claim changes_only_counts(state, old state) and changes_only_answers_under(state, old state, id)
 
   undone = reopen(edit state, id)
   proof same_units_among(state, old state, undone)
@@ -224,15 +147,8 @@ pub fn correct_return(
   items: [Portion],
   at: Moment,
 ) {
-  claim if succeeds and (old state).is_balanced() { state.is_balanced() }
-  claim if succeeds and none_is_negative(old state) { none_is_negative(state) }
-  claim if succeeds and returns_add_up(old state) { returns_add_up(state) }
-  claim if succeeds and reports_add_up(old state) { reports_add_up(state) }
-  claim if succeeds {
-    has_same_units(state, old state) and keeps_totals(state, old state)
-  }
-
-  claim has_same_contents(state, old state) and has_same_names(state, old state)
+  claim if succeeds { keeps_the_books(state, old state) }
+  claim changes_only_counts(state, old state)
 
   // It's refused only if the return doesn't stand, or a count would end below nothing.
   claim succeeds
@@ -251,13 +167,7 @@ pub fn correct_return(
     }
   }
 
-  claim if succeeds {
-    every position, item in items {
-      state.returns.row((pantry, id, position))
-        == ReturnItem { batch: item.batch, quantity: item.quantity, at }
-    }
-  }
-
+  claim if succeeds { are_recorded(state, id, pantry, items, at) }
   claim if succeeds {
     every stock: Text {
       on_hand(state, stock)
@@ -279,70 +189,12 @@ pub fn correct_return(
   take_off_shelves(edit state, undone)
 }
 
-// Whether these items are no more than would be outstanding without that return.
-spec fn fits_in_place_of(state: State, wrong: Str, pantry: Str, items: [Portion]) -> Bool {
-  every item in items {
-    state.batches.row(item.batch) is not none and every receipt: Text {
-      asked_of(items, item.batch)
-        <= outstanding(state, pantry, item.batch, receipt)
-          + to_undo_at(state.returns, wrong, pantry, item.batch)
-    }
-  }
-}
-
-proof fn same_units_among(after: State, before: State, portions: [Portion]) {
-  require has_same_contents(after, before)
-  claim every receipt: Text {
-    units_among(after, portions, receipt) == units_among(before, portions, receipt)
-  }
-}
-
 // The first half of undoing a return: its items are cancelled, and count as shipped again. Returns
 // those that stood. They're counted twice until the caller takes them off the shelves.
 fn reopen(edit state: State, id: Str) -> List<Portion> {
   claim succeeds == is_a_return(old state, id)
-  claim if succeeds {
-    result.is_empty() == (every key: ItemKey { not stands(old state, id, key) })
-      and every stock: Text {
-        asked_of(result, stock) == to_undo((old state).returns, id, stock)
-      }
-  }
-
-  claim if succeeds {
-    has_gained(state, old state, result) and keeps_totals(state, old state)
-  }
-
-  claim if succeeds and none_is_negative(old state) { none_is_negative(state) }
-  claim if succeeds and returns_add_up(old state) { returns_add_up(state) }
-  claim if succeeds and reports_add_up(old state) { reports_add_up(state) }
-  claim if succeeds {
-    every key: ItemKey { is_cancelled_if(key.1 == id, state, old state, key) }
-  }
-
-  claim if succeeds {
-    every pantry: Text, stock: Text, receipt: Text {
-      outstanding(state, pantry, stock, receipt)
-        == outstanding(old state, pantry, stock, receipt)
-          + to_undo_at((old state).returns, id, pantry, stock)
-    }
-  }
-
-  claim if succeeds {
-    every key: ItemKey {
-      if stands(old state, id, key) and (old state).returns.row(key) is some(item) {
-        returned(state, key.0, item.batch) + item.quantity <= returned(old state, key.0, item.batch)
-      }
-    }
-  }
-
-  claim every who: Text, stock: Text, receipt: Text, outcome: Outcome {
-    reported(state, who, stock, receipt, outcome)
-      == reported(old state, who, stock, receipt, outcome)
-  }
-
-  claim if every key: ItemKey { not stands(old state, id, key) } { identical(state, old state) }
-  claim has_same_contents(state, old state) and has_same_names(state, old state)
-  claim changes_only_answers_under(state, old state, id)
+  claim touches_only(state, old state, id)
+  claim if succeeds { has_reopened(state, old state, id, result) }
 
   keys = state.returns.all_with_key(it => it.id, id).keys()
   prove every key: ItemKey {
@@ -352,50 +204,8 @@ fn reopen(edit state: State, id: Str) -> List<Portion> {
   if keys.is_empty() { fail error.not_found("there's no such return") }
   var undone = List<Portion>()
   for done, key in keys {
-    invariant has_gained(state, old state, undone) and keeps_totals(state, old state)
-    invariant has_same_contents(state, old state) and has_same_names(state, old state)
-    invariant changes_only_answers_under(state, old state, id)
-    invariant every each: ItemKey {
-      is_cancelled_if(keys[..done].has(each), state, old state, each)
-    }
-
-    invariant undone.is_empty() == every each in keys[..done] { not stands(old state, id, each) }
-    invariant every stock: Text {
-      asked_of(undone, stock) + to_undo(state.returns, id, stock)
-        == to_undo((old state).returns, id, stock)
-    }
-
-    invariant every who: Text, stock: Text {
-      returned(state, who, stock) - to_undo_at(state.returns, id, who, stock)
-        == returned(old state, who, stock) - to_undo_at((old state).returns, id, who, stock)
-    }
-
-    invariant every who: Text, stock: Text {
-      returned(state, who, stock) - packages_back(state.returns, who, stock)
-        == returned(old state, who, stock) - packages_back((old state).returns, who, stock)
-    }
-
-    invariant every who: Text, stock: Text {
-      returned(state, who, stock) <= returned(old state, who, stock)
-    }
-
-    invariant every each: ItemKey {
-      if stands(old state, id, each)
-          and not stands(state, id, each)
-          and (old state).returns.row(each) is some(item) {
-        returned(state, each.0, item.batch) + item.quantity
-          <= returned(old state, each.0, item.batch)
-      }
-    }
-
-    invariant every who: Text, stock: Text, receipt: Text, outcome: Outcome {
-      reported(state, who, stock, receipt, outcome)
-        == reported(old state, who, stock, receipt, outcome)
-    }
-
-    invariant if every each: ItemKey { not stands(old state, id, each) } {
-      identical(state, old state)
-    }
+    invariant touches_only(state, old state, id)
+    invariant has_reopened_some(state, old state, id, keys[..done], undone)
 
     item = state.returns.get(key) else panic("the index has only rows that exist")
     if item.cancelled { continue }
@@ -409,30 +219,41 @@ fn reopen(edit state: State, id: Str) -> List<Portion> {
   undone
 }
 
-// Whether the batches have these packages more, though none is on hand.
-spec fn has_gained(after: State, before: State, portions: [Portion]) -> Bool {
-  (every receipt: Text {
-    after.units_of(receipt) == before.units_of(receipt) + units_among(before, portions, receipt)
-  })
-    and every stock: Text {
-      packages(after, stock) == packages(before, stock) + asked_of(portions, stock)
-        and on_hand(after, stock) == on_hand(before, stock)
-    }
+fn count_as_shipped_again(edit state: State, pantry: Str, item: ReturnItem) {
+  claim changes_only_counts(state, old state) and changes_only_answers_of(state, old state, pantry)
+  claim adds_to_returned(state, old state, pantry, item.batch, -item.quantity)
+  claim adds_to_shipped(state, old state, item.batch, item.quantity)
+
+  var batch = state.batch(item.batch)
+  batch.shipped += item.quantity
+  batch.returned -= item.quantity
+  state.batches.put(item.batch, batch)
+
+  var answers = pantry_stock.answers_for(state, pantry, item.batch)
+  answers.returned -= item.quantity
+  state.answers.put((pantry, item.batch), answers)
+}
+
+fn mark_cancelled(edit items: Returns, key: ItemKey, item: ReturnItem) {
+  proved require items.row(key) == item and not item.cancelled
+  claim adds_to_sums(items, old items, key, item.batch, -item.quantity)
+
+  items.put(key, ReturnItem { ..item, cancelled: true })
 }
 
 // The second half of undoing a return.
 fn take_off_shelves(edit state: State, portions: [Portion]) {
   claim succeeds == every stock: Text { asked_of(portions, stock) <= on_hand(old state, stock) }
   claim if succeeds {
-    has_lost(state, old state, portions) and keeps_totals(state, old state)
+    has_moved(state, old state, portions, to_shelves: -1, to_pantries: 0)
   }
 
   claim if portions.is_empty() { identical(state, old state) }
-  claim has_same_contents(state, old state) and has_same_names(state, old state)
+  claim has_same_batches(state, old state)
 
   for done, portion in portions {
-    invariant has_lost(state, old state, portions[..done]) and keeps_totals(state, old state)
-    invariant has_same_contents(state, old state) and has_same_names(state, old state)
+    invariant has_moved(state, old state, portions[..done], to_shelves: -1, to_pantries: 0)
+    invariant has_same_batches(state, old state)
 
     prove asked_of(portions[..done], portion.batch) + portion.quantity
       <= asked_of(portions, portion.batch)
@@ -442,15 +263,62 @@ fn take_off_shelves(edit state: State, portions: [Portion]) {
   }
 }
 
-// Whether the batches have these packages fewer, all of which were on hand.
-spec fn has_lost(after: State, before: State, portions: [Portion]) -> Bool {
-  (every receipt: Text {
-    after.units_of(receipt) == before.units_of(receipt) - units_among(before, portions, receipt)
-  })
-    and every stock: Text {
-      packages(after, stock) == packages(before, stock) - asked_of(portions, stock)
-        and on_hand(after, stock) == on_hand(before, stock) - asked_of(portions, stock)
+// ## The terms of the claims
+
+// What State.rules asks of a change to the returns.
+spec fn keeps_the_books(after: State, before: State) -> Bool {
+  (if before.is_balanced() { after.is_balanced() })
+    and has_same_units(after, before)
+    and keeps_totals(after, before)
+    and keeps_answers_right(after, before)
+}
+
+// Packages may have moved, but no batch has more or fewer.
+spec fn has_same_units(after: State, before: State) -> Bool {
+  (every receipt: Text { after.units_of(receipt) == before.units_of(receipt) })
+    and every id: Text { packages(after, id) == packages(before, id) }
+}
+
+// What State.rules asks of each batch's totals, if no shipment or discard is added.
+spec fn keeps_totals(after: State, before: State) -> Bool {
+  after.batches.has_same_origin(before.batches)
+    and counts_what_came_back(before, after)
+    and every id: Text {
+      (was, now) = (before.batches.row(id), after.batches.row(id))
+      (now?.shipped else 0) + (now?.returned else 0)
+          == (was?.shipped else 0) + (was?.returned else 0)
+        and now?.discarded == was?.discarded
     }
+}
+
+// No stock has another name or contents, and what was reported is the same.
+spec fn changes_only_counts(after: State, before: State) -> Bool {
+  has_same_batches(after, before) and has_same_reports(after, before)
+}
+
+spec fn are_recorded(state: State, id: Str, pantry: Str, items: [Portion], at: Moment) -> Bool {
+  every position, item in items {
+    state.returns.row((pantry, id, position))
+      == ReturnItem { batch: item.batch, quantity: item.quantity, at }
+  }
+}
+
+spec fn are_put_on_hand(after: State, before: State, items: [Portion]) -> Bool {
+  every stock: Text {
+    on_hand(after, stock) == on_hand(before, stock) + asked_of(items, stock)
+  }
+}
+
+// No item of any return has changed, and only this one has new ones.
+spec fn only_adds_to(after: State, before: State, id: Str) -> Bool {
+  every key: ItemKey {
+    is_free_for(before, id, key) or identical(after.returns.row(key), before.returns.row(key))
+  }
+}
+
+spec fn packages(state: State, id: Str) -> Int {
+  batch = state.batches.row(id) else return 0
+  batch.on_hand + batch.shipped + batch.discarded
 }
 
 // Whether a new return with this id may put an item there.
@@ -480,10 +348,15 @@ spec fn to_undo_at(items: Returns, id: Str, pantry: Str, stock: Str) -> Int {
   })
 }
 
-proof fn nothing_left_to_undo(state: State, id: Str) {
-  require every key: ItemKey { not stands(state, id, key) }
-  claim every stock: Text { to_undo(state.returns, id, stock) == 0 }
-  claim every pantry: Text, stock: Text { to_undo_at(state.returns, id, pantry, stock) == 0 }
+// Whether these items are no more than would be outstanding without that return.
+spec fn fits_in_place_of(state: State, wrong: Str, pantry: Str, items: [Portion]) -> Bool {
+  every item in items {
+    state.batches.row(item.batch) is not none and every receipt: Text {
+      asked_of(items, item.batch)
+        <= outstanding(state, pantry, item.batch, receipt)
+          + to_undo_at(state.returns, wrong, pantry, item.batch)
+    }
+  }
 }
 
 spec fn is_cancelled_if(is_chosen: Bool, after: State, before: State, key: ItemKey) -> Bool {
@@ -495,92 +368,5 @@ spec fn changes_only_answers_under(after: State, before: State, id: Str) -> Bool
   every pantry: Text, stock: Text {
     identical(after.answers.row((pantry, stock)), before.answers.row((pantry, stock)))
       or any key: ItemKey { key.0 == pantry and stands(before, id, key) }
-  }
-}
-
-fn count_as_shipped_again(edit state: State, pantry: Str, item: ReturnItem) {
-  claim has_same_contents(state, old state) and has_same_names(state, old state)
-  claim pantry_stock.changes_only_answers_of(state, old state, pantry)
-  claim every receipt: Text {
-    state.units_of(receipt)
-      == (old state).units_of(receipt)
-        + units_in_one(old state, item.batch, receipt) * item.quantity
-  }
-
-  claim every who: Text, stock: Text, receipt: Text, outcome: Outcome {
-    reported(state, who, stock, receipt, outcome)
-      == reported(old state, who, stock, receipt, outcome)
-  }
-
-  claim every stock: Text {
-    on_hand(state, stock) == on_hand(old state, stock)
-      and packages(state, stock)
-        == packages(old state, stock) + if stock == item.batch { item.quantity } else { 0 }
-  }
-
-  claim every who: Text, stock: Text {
-    returned(state, who, stock)
-      == returned(old state, who, stock)
-        - if who == pantry and stock == item.batch { item.quantity } else { 0 }
-  }
-
-  var batch = state.batch(item.batch)
-  batch.shipped += item.quantity
-  batch.returned -= item.quantity
-  state.batches.put(item.batch, batch)
-
-  var answers = pantry_stock.answers_for(state, pantry, item.batch)
-  answers.returned -= item.quantity
-  state.answers.put((pantry, item.batch), answers)
-}
-
-fn mark_cancelled(edit items: Returns, key: ItemKey, item: ReturnItem) {
-  proved require items.row(key) == item and not item.cancelled
-  claim every pantry: Text, stock: Text {
-    packages_back(items, pantry, stock)
-      == packages_back(old items, pantry, stock)
-        - if pantry == key.0 and stock == item.batch { item.quantity } else { 0 }
-  }
-
-  claim every stock: Text {
-    to_undo(items, key.1, stock)
-      == to_undo(old items, key.1, stock) - if stock == item.batch { item.quantity } else { 0 }
-  }
-
-  claim every pantry: Text, stock: Text {
-    to_undo_at(items, key.1, pantry, stock)
-      == to_undo_at(old items, key.1, pantry, stock)
-        - if pantry == key.0 and stock == item.batch { item.quantity } else { 0 }
-  }
-
-  items.put(key, ReturnItem { ..item, cancelled: true })
-}
-
-// Packages may have moved, but no batch has more or fewer.
-spec fn has_same_units(after: State, before: State) -> Bool {
-  (every receipt: Text { after.units_of(receipt) == before.units_of(receipt) })
-    and every id: Text { packages(after, id) == packages(before, id) }
-}
-
-// What State.rules asks of each batch's totals, if no shipment or discard is added.
-spec fn keeps_totals(after: State, before: State) -> Bool {
-  after.batches.has_same_origin(before.batches)
-    and counts_what_came_back(before, after)
-    and every id: Text {
-      (was, now) = (before.batches.row(id), after.batches.row(id))
-      (now?.shipped else 0) + (now?.returned else 0)
-          == (was?.shipped else 0) + (was?.returned else 0)
-        and now?.discarded == was?.discarded
-    }
-}
-
-spec fn packages(state: State, id: Str) -> Int {
-  batch = state.batches.row(id) else return 0
-  batch.on_hand + batch.shipped + batch.discarded
-}
-
-spec fn has_same_names(after: State, before: State) -> Bool {
-  every id: Text {
-    identical(after.batches.row(id)?.name, before.batches.row(id)?.name)
   }
 }
