@@ -81,6 +81,7 @@ spec fn adds_a_digit(long: [u8], short: [u8]) -> Bool {
 // One with a gap, such as "A1__", is only part of a lot, and can't be compared at all.
 pub data Lot { pattern: Text, place: Text, has_gap: Bool }
 
+pub type Pattern = Text
 pub type Letters = List<u8>
 
 pub fn Lot.letters(self) -> Letters { @place.bytes.filter(byte => byte.is_letter()) }

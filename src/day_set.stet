@@ -1,5 +1,5 @@
 // Finds whether any of many ranges of days meets another.
-import ./doubts { Days }
+import ./days { Days }
 
 // A range that lies inside another isn't kept, so both ends are in order.
 pub type DaySet { ranges: List<Days> }
@@ -17,11 +17,11 @@ spec fn some_meets(ranges: [Days], dated: Days) -> Bool {
   any range in ranges { range.meet(dated) }
 }
 
-pub spec fn DaySet.include(self, dated: Days) -> Bool { some_meets(@ranges, dated) }
+pub spec fn DaySet.any_meets(self, dated: Days) -> Bool { some_meets(@ranges, dated) }
 
 pub fn DaySet.new(take ranges: List<Days>) -> DaySet {
   claim every dated: Days {
-    result.include(dated) == any range in old ranges { range.meet(dated) }
+    result.any_meets(dated) == any range in old ranges { range.meet(dated) }
   }
 
   ranges.sort_by_int(range => range.from)
@@ -40,8 +40,8 @@ pub fn DaySet.new(take ranges: List<Days>) -> DaySet {
   DaySet { ranges: kept }
 }
 
-pub fn DaySet.meet(self, dated: Days) -> Bool {
-  claim result == @include(dated)
+pub fn DaySet.look_up(self, dated: Days) -> Bool {
+  claim result == @any_meets(dated)
 
   begun = @ranges.partition_point(range => range.from < dated.until)
   begun > 0 and dated.from < @ranges[begun - 1].until
@@ -50,8 +50,8 @@ pub fn DaySet.meet(self, dated: Days) -> Bool {
 // Whether one of its ranges has all of these days.
 pub fn DaySet.has_all(self, days: Days) -> Bool {
   claim every dated: Days {
-    if result and days.meet(dated) { @include(dated) }
+    if result and days.meet(dated) { @any_meets(dated) }
   }
 
-  @meet(days.inside_out())
+  @look_up(days.inside_out())
 }

@@ -1,3 +1,5 @@
+import ./codes { Letters }
+
 type Day = Int where 0 <= it <= 8
 type Letter = u8 where 'A' <= it <= 'C'
 
@@ -5,7 +7,7 @@ fn between(a: Day, b: Day) -> Days { Days { from: min(a, b), until: max(a, b) + 
 fn letters(letter: Letter) -> Letters { [letter] }
 
 // The claims don't say that building or searching the steps never panics.
-test "doubts cover together what they cover one by one" (
+test "doubts apply together just where they apply one by one" (
   drawn: List<(Day, Day, Letter?)>,
   letter: Letter,
   day: Day?,
@@ -15,7 +17,7 @@ test "doubts cover together what they cover one by one" (
     except: except.map(one => letters(one)),
   })
 
-  dated = if day is some(known) { between(known, known) } else { days(none, none) }
-  expect Doubts(all).cover(letters(letter), dated)
-    == all.any(doubt => doubt.covers(letters(letter), dated))
+  dated = if day is some(known) { between(known, known) } else { Days.between(none, none) }
+  expect Doubts(all).look_up(letters(letter), dated)
+    == all.any(doubt => doubt.applies(letters(letter), dated))
 }

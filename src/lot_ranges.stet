@@ -1,8 +1,8 @@
-// Finds whether any of thousands of dated ranges takes in a lot. They're kept in a tree that forks
+// Finds whether any of thousands of dated ranges has a lot. They're kept in a tree that forks
 // at their ends, so a search takes about as long however they overlap, and whatever their dates.
 import sorted
 import ./day_set { DaySet }
-import ./doubts { Days }
+import ./days { Days }
 
 const most_in_a_leaf = 32
 
@@ -16,33 +16,33 @@ pub fn is_between(from: Str?, place: Str, to: Str?) -> Bool {
   not (from is some(first) and place < first) and not (to is some(last) and place > last)
 }
 
-pub spec fn LotRange.covers(self, place: Str, dated: Days) -> Bool {
+pub spec fn LotRange.has(self, place: Str, dated: Days) -> Bool {
   is_between(@from, place, @to) and @days.meet(dated)
 }
 
-fn KeptRange.covers(self, place: Str, dated: Days) -> Bool {
+fn KeptRange.has(self, place: Str, dated: Days) -> Bool {
   @days.meet(dated) and is_between(@from, place, @to)
 }
 
-// `throughout` has the ranges that take in every lot whose search comes this way. They go no
+// `throughout` has the ranges that have every lot whose search comes this way. They go no
 // further down, so a range is kept only a few times on each level.
 pub type LotRanges { throughout: DaySet, rest: Rest }
 type Rest = leaf(List<KeptRange>) | fork(Fork)
 type Fork { place: Text, at: DaySet, before: LotRanges, after: LotRanges }
 
-pub spec fn LotRanges.include(self, place: Str, dated: Days) -> Bool {
-  if @throughout.include(dated) { return true }
+pub spec fn LotRanges.any_has(self, place: Str, dated: Days) -> Bool {
+  if @throughout.any_meets(dated) { return true }
   match @rest {
-    :leaf(ranges) => ranges.any(range => range.covers(place, dated))
-    :fork(fork) if place < fork.place => fork.before.include(place, dated)
-    :fork(fork) if place > fork.place => fork.after.include(place, dated)
-    :fork(fork) => fork.at.include(dated)
+    :leaf(ranges) => ranges.any(range => range.has(place, dated))
+    :fork(fork) if place < fork.place => fork.before.any_has(place, dated)
+    :fork(fork) if place > fork.place => fork.after.any_has(place, dated)
+    :fork(fork) => fork.at.any_meets(dated)
   }
 }
 
 pub fn LotRanges.new(take ranges: List<LotRange>) -> LotRanges {
   claim every place: Text, dated: Days {
-    result.include(place, dated) == any range in old ranges { range.covers(place, dated) }
+    result.any_has(place, dated) == any range in old ranges { range.has(place, dated) }
   }
 
   throughout = days_of(ranges, range => range.is_open())
@@ -90,14 +90,14 @@ fn LotRange.after(self, place: Str) -> LotRange? {
   if @from is some(first) and first <= place { LotRange { ..self, from: none } } else { self }
 }
 
-pub fn LotRanges.cover(self, place: Str, dated: Days) -> Bool {
-  claim result == @include(place, dated)
+pub fn LotRanges.look_up(self, place: Str, dated: Days) -> Bool {
+  claim result == @any_has(place, dated)
 
-  if @throughout.meet(dated) { return true }
+  if @throughout.look_up(dated) { return true }
   match @rest {
-    :leaf(ranges) => ranges.any(range => range.covers(place, dated))
-    :fork(fork) if place < fork.place => fork.before.cover(place, dated)
-    :fork(fork) if place > fork.place => fork.after.cover(place, dated)
-    :fork(fork) => fork.at.meet(dated)
+    :leaf(ranges) => ranges.any(range => range.has(place, dated))
+    :fork(fork) if place < fork.place => fork.before.look_up(place, dated)
+    :fork(fork) if place > fork.place => fork.after.look_up(place, dated)
+    :fork(fork) => fork.at.look_up(dated)
   }
 }

@@ -2,15 +2,16 @@
 import csv
 import json { Json }
 import time { Date }
-import ./codes { Lot, LotCode, ProductCode }
-import ./doubts { Days, days, Doubt }
+import ./codes { Letters, Lot, LotCode, Pattern, ProductCode }
+import ./days { Days }
+import ./doubts { Doubt }
 import ./lot_ranges { LotRange }
 
 // What could be read on a donation's label.
 pub data Label is Json { product: ProductCode, lot: LotCode? = none, date: Date? = none }
 
 // A label with no date may be of any day.
-pub fn Label.days(self) -> Days { days(@date, @date) }
+pub fn Label.days(self) -> Days { Days.between(@date, @date) }
 
 // One line of a recall. A range includes its ends, and is open at an end that's left out.
 pub data Line is Json {
@@ -106,11 +107,11 @@ pub fn Line.judge_ranges(self, label: Label) -> Verdict {
 fn Line.doubts(self, label: Label) -> Bool {
   lot = label.lot?.lot else return false
   doubt = @letter_doubt() else return false
-  doubt.covers(lot.letters(), label.days())
+  doubt.applies(lot.letters(), label.days())
 }
 
 // The lots that this line can't clear by their order.
-pub fn Line.letter_doubt(self) -> Doubt? {
+pub fn Line.letter_doubt(self) -> Doubt<Letters>? {
   if @lot_from?.lot is some(first) and @lot_to?.lot is some(last) {
     if first.letters() == last.letters() { return none }
     return Doubt { days: @days(), except: none }
@@ -259,7 +260,7 @@ fn Line.date_fit(self, printed: Date?) -> Fit {
 
 // ## The parts that a LineSet looks up
 
-pub fn Line.days(self) -> Days { days(@date_from, @date_to) }
+pub fn Line.days(self) -> Days { Days.between(@date_from, @date_to) }
 
 pub fn Line.days_of_every_lot(self) -> Days? {
   if @lot_from?.lot is none and @lot_to?.lot is none { @days() } else { none }
@@ -286,35 +287,37 @@ fn place_of(code: LotCode?) -> Str? {
 }
 
 // A line clears only lots of its own pattern, and only if that has a number.
-pub fn Line.pattern_doubt(self) -> Doubt {
+pub fn Line.pattern_doubt(self) -> Doubt<Pattern> {
   if @pattern() is some(pattern) and pattern.has('9') {
-    return Doubt { days: @days(), except: copy pattern.bytes }
+    return Doubt { days: @days(), except: pattern }
   }
 
   Doubt { days: @days(), except: none }
 }
 
 // Whether this line surely has the label's lot, and meets these days.
-pub spec fn Line.takes_in(self, label: Label, dated: Days) -> Bool {
+pub spec fn Line.has_lot(self, label: Label, dated: Days) -> Bool {
   (@days_of_every_lot() is some(own) and own.meet(dated))
     or (label.lot?.lot is some(lot)
       and not lot.has_gap
       and @pattern() == lot.pattern
-      and @range().covers(lot.place, dated))
+      and @range().has(lot.place, dated))
 }
 
 pub spec fn Line.leaves_in_doubt(self, label: Label) -> Bool {
-  @pattern_doubt().covers(label.pattern().bytes, label.days())
+  @pattern_doubt().applies(label.pattern(), label.days())
     or (label.lot?.lot is some(lot)
       and @letter_doubt() is some(doubt)
-      and doubt.covers(lot.letters(), label.days()))
+      and doubt.applies(lot.letters(), label.days()))
 }
 
+// A label is affected if the line has its lot on all of the days that it may be dated, which is
+// what `inside_out` asks. It's clear if the line has its lot on none of them, and has no doubt.
 pub spec fn Line.is_judged_by_its_parts(self, label: Label) -> Bool {
-  is_taken_in = @takes_in(label, label.days())
-  (@judge_ranges(label) is :affected) == @takes_in(label, label.days().inside_out())
-    and (@judge_ranges(label) is :clear) == not (is_taken_in or @leaves_in_doubt(label))
-    and if @judge_ranges(label) is :affected { is_taken_in }
+  has_its_lot = @has_lot(label, label.days())
+  (@judge_ranges(label) is :affected) == @has_lot(label, label.days().inside_out())
+    and (@judge_ranges(label) is :clear) == not (has_its_lot or @leaves_in_doubt(label))
+    and if @judge_ranges(label) is :affected { has_its_lot }
 }
 
 pub proof fn the_parts_give_the_verdict(line: Line, label: Label) {
