@@ -9,7 +9,8 @@ import ./paging
 import ./quarantine
 import ./recalls
 import ./state { database, Delivery, ItemKey, LineKey, Receipt, Repacking, ReturnItem, State }
-import ./tracing { receipt_verdict, stock_verdict, Tally, units_at }
+import ./tally { Tally, units_at }
+import ./tracing { receipt_verdict, stock_verdict }
 
 pub fn add_routes(edit router: http.Router<Text>) {
   router.with(paging.unpaged, group => group.read("GET /recalls/:id/sweep", show))
@@ -200,7 +201,7 @@ fn find_receipts(state: State, verdicts: Map<Text, Verdict>) -> List<FoundReceip
     verdicts.get(found.id) == found.verdict and found.is_true_to(state)
   }
 
-  tallies = tracing.count_units(state, verdicts)
+  tallies = tally.count_units(state, verdicts)
   var found = List<FoundReceipt>()
   for id, verdict in verdicts {
     prove if state.is_balanced() {
@@ -209,7 +210,7 @@ fn find_receipts(state: State, verdicts: Map<Text, Verdict>) -> List<FoundReceip
           + units_at(state, id, :discarded)
         == (state.receipts.row(id)?.quantity else 0)
     } by {
-      tracing.the_three_counts_add_up(state, id)
+      tally.the_three_counts_add_up(state, id)
     }
 
     Receipt { name, donor, label, quantity, .. } = state.receipt(id)
