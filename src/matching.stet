@@ -72,6 +72,19 @@ pub fn worse(a: Verdict, b: Verdict) -> Verdict {
   if Int(a) >= Int(b) { a } else { b }
 }
 
+pub fn worst(verdicts: [Verdict]) -> Verdict {
+  claim is_worst_of(result, verdicts)
+
+  var so_far = Verdict.clear
+  for verdict in verdicts { so_far = worse(so_far, verdict) }
+  so_far
+}
+
+pub spec fn is_worst_of(worst: Verdict, verdicts: [Verdict]) -> Bool {
+  (worst is :clear) == (every verdict in verdicts { verdict is :clear })
+    and (worst is :affected) == verdicts.has(:affected)
+}
+
 pub fn Line.judge(self, label: Label) -> Verdict {
   // Only something that was read on the label can clear it.
   claim (result is :clear)

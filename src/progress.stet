@@ -10,6 +10,7 @@ import ./in_force
 import ./matching { Verdict }
 import ./paging
 import ./pantry_stock { none_is_negative, outstanding }
+import ./recall_lines { records }
 import ./state { Answers, Batch, database, Reported, State }
 import ./tracing { receipt_verdict }
 
@@ -125,9 +126,7 @@ spec fn has_share_of(shares: Map<Text, Share>, state: State, recall: Str, stock:
 
 // Leaves out the batches that are clear.
 fn find_shares(state: State, recall: Str, verdicts: Map<Text, Verdict>) -> Map<Text, Share> {
-  proved require every id: Text {
-    tracing.records(verdicts, id, receipt_verdict(state, recall, id))
-  }
+  proved require every id: Text { records(verdicts, id, receipt_verdict(state, recall, id)) }
 
   claim every id: Text { has_share_of(result, state, recall, id) }
 

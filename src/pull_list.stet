@@ -6,7 +6,7 @@ import json { Json }
 import server/http { Request, Response, SignedIn, Staff }
 import server/verbs { Verbs }
 import ./ledger
-import ./matching { Label, Verdict, worse }
+import ./matching { is_worst_of, Label, Verdict, worst }
 import ./paging
 import ./pantry_stock { outstanding, reported, returned }
 import ./quarantine { Holds, is_quarantined, verdict_in_force }
@@ -345,11 +345,6 @@ spec fn Recalled.describes(self, id: Str, units: Int, state: State) -> Bool {
     }
 }
 
-spec fn is_worst_of(worst: Verdict, verdicts: [Verdict]) -> Bool {
-  (worst is :clear) == (every verdict in verdicts { verdict is :clear })
-    and (worst is :affected) == verdicts.has(:affected)
-}
-
 // The proof in privacy.stet relies on this reading only receipts, recalls and what's in force.
 fn describe_all(state: State, parcels: [Parcel]) -> List<Item> {
   claim result.size == parcels.size
@@ -443,12 +438,4 @@ fn recalled(
     handed_out,
     outstanding: answers.outstanding(sent, receipt_id),
   }
-}
-
-fn worst(verdicts: [Verdict]) -> Verdict {
-  claim is_worst_of(result, verdicts)
-
-  var so_far = Verdict.clear
-  for verdict in verdicts { so_far = worse(so_far, verdict) }
-  so_far
 }

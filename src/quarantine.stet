@@ -5,9 +5,9 @@ part proofs/quarantine
 
 import error
 import ./in_force { is_accepted, is_up_to_date }
-import ./line_set { LineSet }
-import ./matching { are_alike, Label, Verdict, worse }
-import ./state { Batch, LineKey, ProductAndRecall, Recall, State }
+import ./matching { Label, Verdict }
+import ./recall_lines { label_verdict_in_force, LinesInForce, records }
+import ./state { LineKey, Recall, State }
 import ./tracing
 
 // Whether this line finds the label affected or possibly affected.
@@ -68,22 +68,6 @@ pub spec fn verdict_in_force(state: State, recall: Str, receipt: Str) -> Verdict
   label_verdict_in_force(state, recall, label)
 }
 
-spec fn label_verdict_in_force(state: State, recall: Str, label: Label) -> Verdict {
-  opaque
-  if is_found_in_force(state, recall, label, :affected) { return :affected }
-  if is_found_in_force(state, recall, label, :possibly_affected) { return :possibly_affected }
-  :clear
-}
-
-spec fn is_found_in_force(state: State, recall: Str, label: Label, verdict: Verdict) -> Bool {
-  any key: LineKey {
-    key.0 == recall
-      and in_force.has_line(state, key)
-      and state.lines.row(key) is some(line)
-      and line.judge(label) == verdict
-  }
-}
-
 // Those are all of an accepted recall's lines. One that's a draft or withdrawn holds nothing.
 pub proof fn just_accepted_recalls_are_in_force(state: State, recall: Str, receipt: Str) {
   require is_up_to_date(state)
@@ -108,7 +92,7 @@ pub spec fn are_verdicts_in_force(
   receipt: Str,
 ) -> Bool {
   every recall: Text {
-    tracing.records(verdicts, recall, verdict_in_force(state, recall, receipt))
+    records(verdicts, recall, verdict_in_force(state, recall, receipt))
   }
 }
 
@@ -126,22 +110,15 @@ pub fn holds_inside(state: State, batch_ids: [Text]) -> Holds {
 pub fn holds_on(state: State, receipts: Set<Text>) -> Holds {
   claim every id in receipts { has_holds_on(result, state, id) }
 
-  var holds = Holds(), by_product = Map<Text, Lines>(), built = Built()
+  var holds = Holds(), lines = LinesInForce()
   for id in receipts {
-    invariant every product, lines in by_product { are_lines_in_force(state, product, lines) }
-
+    invariant lines.are_of(state)
     invariant every each: Text {
       holds.has(each)
         == (receipts.has(each) and not _rest.has(each) and is_receipt_recalled(state, each))
     }
 
-    label = state.receipt(id).label
-    product = label.product.key
-    if not by_product.has(product) {
-      by_product[product] = lines_in_force(state, product, edit built)
-    }
-
-    verdicts = judge_by_recall(by_product[product], label)
+    verdicts = lines.judge(state, state.receipt(id).label)
     proof some_recall_holds_it(verdicts, state, id)
     if not verdicts.is_empty() { holds[id] = verdicts }
   }
@@ -163,92 +140,6 @@ fn receipts_inside(state: State, batch_ids: [Text]) -> Set<Text> {
   }
 
   receipts
-}
-
-// The lines in force that can cover one product, with their recalls.
-type Lines = List<(Text, Frozen<LineSet>)>
-
-// Products that are near each other share their lines, which take a while to read.
-type Built = Map<ProductAndRecall, Frozen<LineSet>>
-
-spec fn are_built_from(built: Built, state: State) -> Bool {
-  every key, set in built { tracing.are_lines_for(set.value, state, key.1, key.0) }
-}
-
-spec fn some_set_finds(
-  lines: [(Text, Frozen<LineSet>)],
-  recall: Str,
-  label: Label,
-  verdict: Verdict,
-) -> Bool {
-  any (id, set) in lines { id == recall and set.verdict_on(label) == verdict }
-}
-
-spec fn worst_of(lines: [(Text, Frozen<LineSet>)], recall: Str, label: Label) -> Verdict {
-  if some_set_finds(lines, recall, label, :affected) { return :affected }
-  if some_set_finds(lines, recall, label, :possibly_affected) { :possibly_affected } else { :clear }
-}
-
-spec fn are_lines_in_force(state: State, product: Str, lines: Lines) -> Bool {
-  every recall: Text, label: Label {
-    if label.product.key == product {
-      worst_of(lines, recall, label) == label_verdict_in_force(state, recall, label)
-    }
-  }
-}
-
-fn lines_in_force(state: State, product: Str, edit built: Built) -> Lines {
-  proved require are_built_from(built, state)
-  claim are_built_from(built, state)
-  claim are_lines_in_force(state, product, result)
-
-  keys = in_force.concerning(state, product)
-  var lines = Lines()
-  for done, key in keys {
-    invariant are_built_from(built, state) and are_lines_of(keys[..done], lines, state)
-
-    if not built.has(key) {
-      built[key] = Frozen.of(tracing.lines_for(state, key.1, key.0))
-    }
-
-    lines.push((key.1, built[key]))
-  }
-
-  prove every recall: Text, label: Label {
-    if label.product.key == product {
-      worst_of(lines, recall, label) == label_verdict_in_force(state, recall, label)
-    }
-  } by {
-    no_other_line_matters(keys, lines, state, recall, label)
-  }
-
-  lines
-}
-
-spec fn are_lines_of(keys: [ProductAndRecall], lines: Lines, state: State) -> Bool {
-  lines.size == keys.size and every at, key in keys {
-    lines[at].0 == key.1 and tracing.are_lines_for(lines[at].1.value, state, key.1, key.0)
-  }
-}
-
-fn judge_by_recall(lines: Lines, label: Label) -> Map<Text, Verdict> {
-  claim every recall: Text {
-    tracing.records(result, recall, worst_of(lines, recall, label))
-  }
-
-  var verdicts = Map<Text, Verdict>()
-  for done, (recall, set) in lines {
-    invariant every each: Text {
-      tracing.records(verdicts, each, worst_of(lines[..done], each, label))
-    }
-
-    verdict = set.judge(label)
-    if verdict is not :clear {
-      verdicts[recall] = worse(verdict, verdicts.get(recall) else :clear)
-    }
-  }
-
-  verdicts
 }
 
 // Accepting a recall again changes nothing.

@@ -7,6 +7,7 @@ import server/verbs { Verbs }
 import ./matching { Label, Line, Verdict }
 import ./paging
 import ./quarantine
+import ./recall_lines { records }
 import ./recalls
 import ./state { database, Delivery, ItemKey, LineKey, Receipt, Repacking, ReturnItem, State }
 import ./tally { Tally, units_at }
@@ -154,7 +155,7 @@ pub fn sweep(state: State, recall_id: Str) -> Sweep {
     repackings: find_repackings(state, recall_id, batches),
     shipments: find_deliveries(state, recall_id, batches),
     returns: find_returns(state, recall_id, batches),
-    never_received: never_received(state, tracing.lines_of(state, recall_id)),
+    never_received: never_received(state, recall_lines.lines_of(state, recall_id)),
   }
 }
 
@@ -349,9 +350,7 @@ fn find_repackings(
   recall: Str,
   verdicts: Map<Text, Verdict>,
 ) -> List<FoundRepacking> {
-  proved require every id: Text {
-    tracing.records(verdicts, id, stock_verdict(state, recall, id))
-  }
+  proved require every id: Text { records(verdicts, id, stock_verdict(state, recall, id)) }
 
   claim every id: Text {
     result.count(found => found.id == id)
@@ -417,9 +416,7 @@ spec fn FoundDelivery.times_in(
 }
 
 fn find_deliveries(state: State, recall: Str, verdicts: Map<Text, Verdict>) -> List<FoundDelivery> {
-  proved require every id: Text {
-    tracing.records(verdicts, id, stock_verdict(state, recall, id))
-  }
+  proved require every id: Text { records(verdicts, id, stock_verdict(state, recall, id)) }
 
   claim every key: ItemKey {
     if state.deliveries.row(key) is some(delivery) and verdicts.has(delivery.batch) {
@@ -515,9 +512,7 @@ spec fn FoundReturn.times_in(
 }
 
 fn find_returns(state: State, recall: Str, verdicts: Map<Text, Verdict>) -> List<FoundReturn> {
-  proved require every id: Text {
-    tracing.records(verdicts, id, stock_verdict(state, recall, id))
-  }
+  proved require every id: Text { records(verdicts, id, stock_verdict(state, recall, id)) }
 
   claim every key: ItemKey {
     if state.returns.row(key) is some(item) and verdicts.has(item.batch) {
