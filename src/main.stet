@@ -41,6 +41,8 @@ fn sign_in(request: http.SignInRequest) -> auth.SignIn<Text> {
 fn restore_recalls() {
   for id in database.state().recalls.all().keys() {
     database.change(rules.no_caller(), (state, tx) => {
+      // The store refuses to add rows once memory is 75% full. Without this, a server that had
+      // filled up couldn't start again, even to show a pull list.
       tx.allow_when_full()
       in_force.restore(edit state, id)
     })

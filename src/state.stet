@@ -1,11 +1,13 @@
-// The stored data, and the rules that every change to it has to follow.
+// The stored data. state_rules.stet has the rules that every change to it has to follow.
+part state_rules
+
 import json { Json }
 import server/saved_state { Tx }
 import server/store
 import ./codes
 import ./in_force
 import ./matching { is_in_this_century, Label, Line }
-import ./pantry_stock { none_is_negative }
+import ./pantry_stock
 import ./quarantine
 
 // An account's role. Pantries have 0, and a higher role includes the lower ones.
@@ -212,243 +214,3 @@ pub spec fn State.is_balanced(self) -> Bool {
 }
 
 pub proof fn new_state_is_balanced() { claim State {}.is_balanced() }
-
-fn is_same<K: store.SavedKey, V: Copy + Owned + Equal, In: store.Place<V>, By: store.Indexes<K, V>>(
-  after: store.Table<K, V, In, By>,
-  before: store.Table<K, V, In, By>,
-) -> Bool {
-  after.all_changes(before, (_, _, _) => false)
-}
-
-// Removing a recall is left to the rule on its status.
-fn keeps_its_past(before: Recall?, after: Recall?) -> Bool {
-  was = before else return true
-  now = after else return true
-  (now.title, now.uploaded_at) == (was.title, was.uploaded_at)
-    and (now.accepted_at == was.accepted_at or (was.status, now.status) is (:draft, :accepted))
-}
-
-fn is_at_most_cancelled(before: Report?, after: Report?) -> Bool {
-  was = before else return true
-  after == Report { ..was, cancelled: true }
-}
-
-fn is_item_at_most_cancelled(before: ReturnItem?, after: ReturnItem?) -> Bool {
-  was = before else return true
-  after == ReturnItem { ..was, cancelled: true }
-}
-
-pub State is saved_state.Stored {
-  keeps_members = true
-
-  fn rules(before: State, after: State, edit tx: Tx) {
-    // A new table won't compile until it's listed here.
-    State {
-      pantries,
-      receipts,
-      repackings,
-      batches,
-      deliveries,
-      returns,
-      reports,
-      answers,
-      discards,
-      recalls,
-      lines,
-      in_force: _,  // It follows from the recalls and their lines, as is proved below.
-    } = after
-
-    is_unchanged = is_same(pantries, before.pantries)
-      and is_same(receipts, before.receipts)
-      and is_same(repackings, before.repackings)
-      and is_same(batches, before.batches)
-      and is_same(deliveries, before.deliveries)
-      and is_same(returns, before.returns)
-      and is_same(discards, before.discards)
-      and is_same(recalls, before.recalls)
-      and is_same(lines, before.lines)
-    tx.guard_rule(
-      "only a coordinator changes the records",
-      tx.role >= coordinator_role or is_unchanged,
-    )
-
-    are_own = reports.all_changes(before.reports, (_, _, now) => now?.pantry == tx.user_id)
-      and answers.all_changes(before.answers, ((pantry, _), _, _) => pantry == tx.user_id)
-    tx.guard_rule("a pantry changes only its own reports", tx.role >= coordinator_role or are_own)
-
-    history_is_fixed = pantries.all_old_rows(before.pantries, _ => false)
-      and receipts.all_old_rows(before.receipts, _ => false)
-      and repackings.all_old_rows(before.repackings, _ => false)
-      and deliveries.all_old_rows(before.deliveries, _ => false)
-      and returns.all_changes(before.returns, (_, was, now) => is_item_at_most_cancelled(was, now))
-      and reports.all_changes(before.reports, (_, was, now) => is_at_most_cancelled(was, now))
-      and discards.all_old_rows(before.discards, _ => false)
-      and batches.all_changes(before.batches, (_, was, now) => {
-        was is none or (now?.name == was?.name and now?.contents == was?.contents)
-      })
-      and recalls.all_changes(before.recalls, (_, was, now) => keeps_its_past(was, now))
-
-    kept_history = tx.keeps_rule("history is never rewritten", history_is_fixed)
-    proved require kept_history
-
-    // No recall would ever find a donation that had none.
-    have_products = receipts.all_changes(before.receipts, (_, _, now) => {
-      product = now?.label.product else return true
-      product.has_digit() and not product.is_placeholder()
-    })
-
-    kept_products = tx.keeps_rule("a new donation has a product code", have_products)
-    proved require kept_products
-
-    // It would look as if the food were recalled, and hold none of it.
-    are_whole = lines.all_changes(before.lines, (_, _, now) => {
-      not (now is some(line) and line.product.is_mangled())
-    })
-
-    kept_codes = tx.keeps_rule("a new recall has no mangled barcode", are_whole)
-    proved require kept_codes
-
-    // A mistyped year would clear recalled food.
-    have_likely_dates = receipts.all_changes(
-      before.receipts,
-      (_, _, now) => is_in_this_century(now?.label.date),
-    )
-      and lines.all_changes(before.lines, (_, _, now) => {
-        is_in_this_century(now?.date_from) and is_in_this_century(now?.date_to)
-      })
-
-    kept_dates = tx.keeps_rule("a new date is in the years 2000 to 2099", have_likely_dates)
-    proved require kept_dates
-
-    recalls_go_forward = recalls.all_changes(before.recalls, (_, was, now) => {
-      (was?.status, now?.status) is (none, some(:draft))
-        | (some(:draft), some(:accepted))
-        | (some(:draft | :accepted), some(:withdrawn))
-    })
-
-    kept_recalls =
-      tx.keeps_rule("a recall goes from draft to accepted to withdrawn", recalls_go_forward)
-    proved require kept_recalls
-
-    lines_are_fixed = lines.all_changes(before.lines, ((recall, _), was, _) => {
-      was is none and not before.recalls.has(recall)
-    })
-
-    kept_lines = tx.keeps_rule("a recall's lines stay as they were uploaded", lines_are_fixed)
-    proved require kept_lines
-
-    // Asking about each row by itself is too slow to run, so these two are guarded for all of a
-    // change's rows together, and proved a row at a time at the end.
-    var shipped = List<Text>(), packed = List<Text>()
-    _ = deliveries.all_new_values(
-      before.deliveries,
-      delivery => delivery.batch,
-      id => {
-        shipped.push(id)
-        true
-      },
-    )
-
-    _ = repackings.all_changes(before.repackings, (id, _, _) => {
-      packed.push(id)
-      true
-    })
-
-    tx.guard_rule(
-      "recalled food is never shipped",
-      quarantine.quarantined_among(after, shipped).is_empty(),
-    )
-    tx.guard_rule(
-      "recalled food is never packed into a box",
-      quarantine.quarantined_among(after, packed).is_empty(),
-    )
-
-    // Food that went anywhere else would be on nobody's pull list.
-    go_to_pantries =
-      deliveries.all_changes(before.deliveries, ((pantry, _, _), _, _) => pantries.has(pantry))
-    kept_pantries = tx.keeps_rule("a shipment goes to a known pantry", go_to_pantries)
-    proved require kept_pantries
-
-    shipments_add_up = deliveries.totals_match(
-      before.deliveries,
-      key: delivery => delivery.batch,
-      amount: delivery => delivery.quantity,
-      totals: batches,
-      totals_before: before.batches,
-      total: batch => batch.shipped + batch.returned,
-    )
-    kept_shipments = tx.keeps_rule("what's counted as shipped went to a pantry", shipments_add_up)
-    proved require kept_shipments
-
-    returns_add_up = returns.totals_match(
-      before.returns,
-      key: item => item.batch,
-      amount: item => item.counted(),
-      totals: batches,
-      totals_before: before.batches,
-      total: batch => batch.returned,
-    )
-
-    // This is proved at the end, in a form that can be followed through a change of several steps.
-    tx.guard_rule("what's counted as returned came back", returns_add_up)
-
-    discards_add_up = discards.totals_match(
-      before.discards,
-      key: discard => discard.batch,
-      amount: discard => discard.quantity,
-      totals: batches,
-      totals_before: before.batches,
-      total: batch => batch.discarded,
-    )
-    kept_discards = tx.keeps_rule("what's counted as discarded was discarded", discards_add_up)
-    proved require kept_discards
-
-    if not tx.skips_proof {
-      proved require if before.is_balanced() { after.is_balanced() }
-      proved require if none_is_negative(before) { none_is_negative(after) }
-      proved require if pantry_stock.returns_add_up(before) { pantry_stock.returns_add_up(after) }
-      proved require if pantry_stock.reports_add_up(before) { pantry_stock.reports_add_up(after) }
-      proved require if in_force.is_up_to_date(before) { in_force.is_up_to_date(after) }
-      proved require counts_what_came_back(before, after)
-      proved require ships_nothing_recalled(before, after)
-      proved require packs_nothing_recalled(before, after)
-      proved require adds_nothing_recalled_to_boxes(before, after)
-    }
-  }
-}
-
-pub spec fn counts_what_came_back(before: State, after: State) -> Bool {
-  every id: Text {
-    returns_change(after.returns, before.returns, id)
-      == (after.batches.row(id)?.returned else 0) - (before.batches.row(id)?.returned else 0)
-  }
-}
-
-pub spec fn returns_change(after: Returns, before: Returns, stock: Str) -> Int? {
-  after.sum_change(before, item => if item.batch == stock { item.counted() } else { 0 })
-}
-
-spec fn ships_nothing_recalled(before: State, after: State) -> Bool {
-  every key: ItemKey {
-    if before.deliveries.row(key) is none and after.deliveries.row(key) is some(delivery) {
-      not quarantine.is_quarantined(after, delivery.batch)
-    }
-  }
-}
-
-spec fn packs_nothing_recalled(before: State, after: State) -> Bool {
-  every id: Text {
-    if before.repackings.row(id) is none and after.repackings.row(id) is not none {
-      not quarantine.is_quarantined(after, id)
-    }
-  }
-}
-
-// This also covers a route that makes more boxes without recording a repacking.
-spec fn adds_nothing_recalled_to_boxes(before: State, after: State) -> Bool {
-  every id: Text, receipt: Text {
-    if id != receipt and after.units_in(id, receipt) > before.units_in(id, receipt) {
-      not quarantine.is_receipt_recalled(after, receipt)
-    }
-  }
-}
