@@ -172,8 +172,8 @@ These limits apply to all that follows:
   writing its reply as JSON. The store's library is taken at its word.
 - Food is *recalled* if an accepted recall finds it affected or possibly affected. The order of lots
   decides what's inside a range, and is only tested. So each rule on recalled food relies on that.
-- Quarantine goes by a table of the accepted recalls' products. Every change is proved to keep that
-  table right, and so is restoring one recall to it. That a start restores them all is only tested.
+- Quarantine goes by a table of the accepted recalls' products. It's proved that a start restores
+  every accepted recall to it before any request is served, and that every change keeps it right.
 
 **Labels**
 - Only a lot or a date that's outside a recall's range clears a product that the recall names. So

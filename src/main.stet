@@ -16,7 +16,7 @@ import ./progress
 import ./pull_list
 import ./recalls
 import ./reports
-import ./state { admin_role, coordinator_role, database }
+import ./state { admin_role, coordinator_role, database, State }
 import ./stock
 import ./sweep
 import ./warehouse
@@ -37,19 +37,25 @@ fn sign_in(request: http.SignInRequest) -> auth.SignIn<Text> {
   members.identify_caller(request, database.members())
 }
 
-// Each has its own change, since one for them all would take several times the table's memory.
+// Each accepted recall has its own change, since one for them all would take several times the
+// table's memory.
 fn restore_recalls() {
-  for id in database.state().recalls.all().keys() {
+  while not in_force.is_filled(database.state()) {
     database.change(rules.no_caller(), (state, tx) => {
       // The store refuses to add rows once memory is 75% full. Without this, a server that had
       // filled up couldn't start again, even to show a pull list.
       tx.allow_when_full()
-      in_force.restore(edit state, id)
+      in_force.restore_next(edit state)
     })
   }
 }
 
 fn main() {
+  // No request is served until every accepted recall is in force again (see in_force.stet).
+  claim before http.serve {
+    any saved_state.Database<State>.state(_) returned state { in_force.is_filled(state) }
+  }
+
   system.private_file_modes()  // so that this machine's other users can't read what it saves
   host = settings.host("HOST") else "127.0.0.1"
   port = settings.port("PORT") else 8080

@@ -146,6 +146,7 @@ fn receipts_inside(state: State, batch_ids: [Text]) -> Set<Text> {
 pub fn accept(edit state: State, id: Str, now: Moment) -> Recall {
   claim succeeds == ((old state).recalls.row(id)?.status is some(:draft | :accepted))
   claim if is_up_to_date(old state) { is_up_to_date(state) }
+  claim in_force.keeps_what_is_restored(state, old state)
   claim if succeeds and is_up_to_date(old state) {
     every key: LineKey, label: Label {
       if key.0 == id and line_covers(old state, key, label) { is_recalled(state, label) }
@@ -182,6 +183,7 @@ pub fn accept(edit state: State, id: Str, now: Moment) -> Recall {
 pub fn withdraw(edit state: State, id: Str, now: Moment) -> Recall {
   claim succeeds == ((old state).recalls.row(id) is not none)
   claim if is_up_to_date(old state) { is_up_to_date(state) }
+  claim in_force.keeps_what_is_restored(state, old state)
 
   // What stays recalled is just what another accepted recall covers.
   claim if succeeds and is_up_to_date(old state) {

@@ -9,6 +9,7 @@ import ./in_force
 import ./matching { is_in_this_century, Label, Line }
 import ./pantry_stock
 import ./quarantine
+import ./tracing
 
 // An account's role. Pantries have 0, and a higher role includes the lower ones.
 pub const coordinator_role = 1
@@ -166,6 +167,9 @@ pub InForceIndexes is store.Indexes<ProductAndRecall, ()> {
   }
 }
 
+// How far this start has got in filling `in_force`. It goes through the recalls by their ids.
+pub type Restored = nothing | through(Text) | all
+
 pub type State {
   pub pantries: store.Table<Text, Pantry> = store.Table(),  // by the id of the pantry's account
   pub receipts: store.Table<Text, Receipt> = store.Table(),
@@ -179,6 +183,7 @@ pub type State {
   pub recalls: store.Table<Text, Recall> = store.Table(),
   pub lines: store.Table<LineKey, Line, store.InMemory, LineIndexes> = store.Table(),
   pub in_force: store.Table<ProductAndRecall, (), store.Unsaved, InForceIndexes> = store.Table(),
+  pub restored: store.Table<Int, Restored, store.Unsaved> = store.Table(),  // at most one row
 }
 
 pub State is store.Tables

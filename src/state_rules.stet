@@ -66,8 +66,10 @@ pub State is saved_state.Stored {
       proved require if before.is_balanced() { after.is_balanced() }
       proved require pantry_stock.keeps_answers_right(after, before)
       proved require if in_force.is_up_to_date(before) { in_force.is_up_to_date(after) }
+      proved require in_force.keeps_what_is_restored(after, before)
       proved require counts_what_came_back(before, after)
       proved require ships_nothing_recalled(before, after)
+      proved require if in_force.is_ready(before) { obeys_accepted_recalls(before, after) }
       proved require packs_nothing_recalled(before, after)
       proved require adds_nothing_recalled_to_boxes(before, after)
     }
@@ -90,7 +92,8 @@ fn changes_no_record(before: State, after: State) -> Bool {
     lines,
     reports: _,  // A pantry may change these two, by the next rule.
     answers: _,
-    in_force: _,  // It's proved to follow from the recalls and their lines.
+    in_force: _,  // These two are proved to follow from the recalls and their lines.
+    restored: _,
   } = after
 
   is_same(pantries, before.pantries)
@@ -241,6 +244,17 @@ spec fn packs_nothing_recalled(before: State, after: State) -> Bool {
   every id: Text {
     if before.repackings.row(id) is none and after.repackings.row(id) is not none {
       not quarantine.is_quarantined(after, id)
+    }
+  }
+}
+
+// The same, said of the recalls' status and their sweeps, and not of the table of what's in force.
+spec fn obeys_accepted_recalls(before: State, after: State) -> Bool {
+  every key: ItemKey, recall: Text {
+    if in_force.is_accepted(after, recall)
+        and before.deliveries.row(key) is none
+        and after.deliveries.row(key) is some(delivery) {
+      tracing.stock_verdict(after, recall, delivery.batch) is :clear
     }
   }
 }

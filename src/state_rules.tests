@@ -206,7 +206,7 @@ test "a cancelled return isn't counted as returned" {
 
 fn set_status(edit state: State, id: Str, status: Status) {
   expect state.recalls.update(id, recall => recall.status = status)
-  in_force.restore(edit state, id)
+  if status is :accepted { in_force.add(edit state, id) }
 }
 
 test "a recall goes from draft to accepted to withdrawn" {
