@@ -3,6 +3,7 @@
 import error
 import json { Json }
 import server/http { Request, Response, Staff }
+import server/store
 import server/verbs { Verbs }
 import ./matching { Label, Line, Verdict }
 import ./paging
@@ -114,7 +115,7 @@ pub fn sweep(state: State, recall_id: Str) -> Sweep {
   claim if succeeds {
     every found: FoundDelivery {
       result.shipments.count_of(found)
-        == found.times_in(state, recall_id, state.deliveries.contents())
+        == times_in(found, state, recall_id, state.deliveries.contents())
     }
   }
 
@@ -130,7 +131,7 @@ pub fn sweep(state: State, recall_id: Str) -> Sweep {
 
   claim if succeeds {
     every found: FoundReturn {
-      result.returns.count_of(found) == found.times_in(state, recall_id, state.returns.contents())
+      result.returns.count_of(found) == times_in(found, state, recall_id, state.returns.contents())
     }
   }
 
@@ -153,8 +154,8 @@ pub fn sweep(state: State, recall_id: Str) -> Sweep {
     stock: sort_stock(state, batches),
     receipts,
     repackings: find_repackings(state, recall_id, batches),
-    shipments: find_deliveries(state, recall_id, batches),
-    returns: find_returns(state, recall_id, batches),
+    shipments: find_items(state, recall_id, batches, state.deliveries),
+    returns: find_items(state, recall_id, batches, state.returns),
     never_received: never_received(state, recall_lines.lines_of(state, recall_id)),
   }
 }
@@ -381,6 +382,16 @@ fn find_repackings(
   found
 }
 
+// ## Shipments and returns
+
+// What a sweep lists for one item of either.
+trait FoundItem: Copy + Owned + Equal {
+  type Row: Copy + Owned
+  stock_in(row: Self.Row) -> Str
+  of(take key: ItemKey, take row: Self.Row, take pantry_name: Text, verdict: Verdict) -> Self
+  spec reports(self, state: State, recall: Str, key: ItemKey, row: Self.Row) -> Bool
+}
+
 pub data FoundDelivery {
   shipment: Text,
   pantry: Text,
@@ -391,86 +402,25 @@ pub data FoundDelivery {
   verdict: Verdict,
 }
 
-spec fn FoundDelivery.reports(
-  self,
-  state: State,
-  recall: Str,
-  key: ItemKey,
-  delivery: Delivery,
-) -> Bool {
-  (@pantry, @shipment) == (key.0, key.1)
-    and state.pantries.row(@pantry)?.name == @pantry_name
-    and (@stock, @quantity, @at) == (delivery.batch, delivery.quantity, delivery.at)
-    and @verdict == stock_verdict(state, recall, @stock)
-    and @verdict is not :clear
-}
+FoundDelivery is FoundItem {
+  fn stock_in(row: Delivery) -> Str { row.batch }
 
-spec fn FoundDelivery.times_in(
-  self,
-  state: State,
-  recall: Str,
-  deliveries: SpecMap<ItemKey, Delivery>,
-) -> Int {
-  deliveries.entry_list()
-    .sum(entry => if @reports(state, recall, entry.key, entry.value) { 1 } else { 0 })
-}
-
-fn find_deliveries(state: State, recall: Str, verdicts: Map<Text, Verdict>) -> List<FoundDelivery> {
-  proved require every id: Text { records(verdicts, id, stock_verdict(state, recall, id)) }
-
-  claim every key: ItemKey {
-    if state.deliveries.row(key) is some(delivery) and verdicts.has(delivery.batch) {
-      any found in result { found.reports(state, recall, key, delivery) }
-    }
+  fn of(
+    take key: ItemKey,
+    take row: Delivery,
+    take pantry_name: Text,
+    verdict: Verdict,
+  ) -> FoundDelivery {
+    (pantry, shipment, _) = take key
+    Delivery { batch, quantity, at } = take row
+    FoundDelivery { shipment, pantry, pantry_name, at, stock: batch, quantity, verdict }
   }
 
-  claim every each: FoundDelivery {
-    result.count_of(each) == each.times_in(state, recall, state.deliveries.contents())
-  }
-
-  var found = List<FoundDelivery>()
-  spec var left = state.deliveries.contents()
-  for row in state.deliveries.all() {
-    invariant every key: ItemKey { identical(left.get(key), _rest.rows_left().get(key)) }
-    invariant every key: ItemKey {
-      if not left.has(key)
-          and state.deliveries.row(key) is some(delivery)
-          and verdicts.has(delivery.batch) {
-        any each in found { each.reports(state, recall, key, delivery) }
-      }
-    }
-
-    invariant every each: FoundDelivery {
-      found.count_of(each) + each.times_in(state, recall, left)
-        == each.times_in(state, recall, state.deliveries.contents())
-    }
-
-    delivery = row.value()
-    spec key = row.key()
-    proof one_delivery_fewer(state, recall, left, key, delivery)
-    spec left = left.without(key)
-    Delivery { batch, quantity, at } = delivery
-    verdict = verdicts.get(batch) else continue
-    (pantry, shipment, _) = row.key()
-    pantry_name = state.pantries.get(pantry)?.name else panic("shipments go to known pantries")
-    found.push(FoundDelivery { shipment, pantry, pantry_name, at, stock: batch, quantity, verdict })
-  }
-
-  found
-}
-
-proof fn one_delivery_fewer(
-  state: State,
-  recall: Str,
-  deliveries: SpecMap<ItemKey, Delivery>,
-  key: ItemKey,
-  delivery: Delivery,
-) {
-  require identical(deliveries.get(key), some(delivery))
-  claim every each: FoundDelivery {
-    each.times_in(state, recall, deliveries.without(key))
-      == each.times_in(state, recall, deliveries)
-        - if each.reports(state, recall, key, delivery) { 1 } else { 0 }
+  spec fn reports(self, state: State, recall: Str, key: ItemKey, row: Delivery) -> Bool {
+    (@pantry, @shipment) == (key.0, key.1)
+      and (@stock, @quantity, @at) == (row.batch, row.quantity, row.at)
+      and state.pantries.row(@pantry)?.name == @pantry_name
+      and is_found_as(@verdict, state, recall, @stock)
   }
 }
 
@@ -487,95 +437,102 @@ pub data FoundReturn {
 
 pub FoundReturn is Json { id as "return" }
 
-spec fn FoundReturn.reports(
-  self,
-  state: State,
-  recall: Str,
-  key: ItemKey,
-  item: ReturnItem,
-) -> Bool {
-  (@pantry, @id) == (key.0, key.1)
-    and state.pantries.row(@pantry)?.name == @pantry_name
-    and (@stock, @quantity, @at, @cancelled) == (item.batch, item.quantity, item.at, item.cancelled)
-    and @verdict == stock_verdict(state, recall, @stock)
-    and @verdict is not :clear
+FoundReturn is FoundItem {
+  fn stock_in(row: ReturnItem) -> Str { row.batch }
+
+  fn of(
+    take key: ItemKey,
+    take row: ReturnItem,
+    take pantry_name: Text,
+    verdict: Verdict,
+  ) -> FoundReturn {
+    (pantry, id, _) = take key
+    ReturnItem { batch, quantity, at, cancelled } = take row
+    FoundReturn { id, pantry, pantry_name, at, stock: batch, quantity, verdict, cancelled }
+  }
+
+  spec fn reports(self, state: State, recall: Str, key: ItemKey, row: ReturnItem) -> Bool {
+    (@pantry, @id) == (key.0, key.1)
+      and (@stock, @quantity, @at, @cancelled) == (row.batch, row.quantity, row.at, row.cancelled)
+      and state.pantries.row(@pantry)?.name == @pantry_name
+      and is_found_as(@verdict, state, recall, @stock)
+  }
 }
 
-spec fn FoundReturn.times_in(
-  self,
+spec fn is_found_as(verdict: Verdict, state: State, recall: Str, stock: Str) -> Bool {
+  verdict is not :clear and verdict == stock_verdict(state, recall, stock)
+}
+
+spec fn times_in<F: FoundItem>(
+  found: F,
   state: State,
   recall: Str,
-  rows: SpecMap<ItemKey, ReturnItem>,
+  rows: SpecMap<ItemKey, F.Row>,
 ) -> Int {
   rows.entry_list()
-    .sum(entry => if @reports(state, recall, entry.key, entry.value) { 1 } else { 0 })
+    .sum(entry => if found.reports(state, recall, entry.key, entry.value) { 1 } else { 0 })
 }
 
-fn find_returns(state: State, recall: Str, verdicts: Map<Text, Verdict>) -> List<FoundReturn> {
+fn find_items<F: FoundItem, By: store.Indexes<ItemKey, F.Row>>(
+  state: State,
+  recall: Str,
+  verdicts: Map<Text, Verdict>,
+  rows: store.Table<ItemKey, F.Row, store.InMemory, By>,
+) -> List<F> {
   proved require every id: Text { records(verdicts, id, stock_verdict(state, recall, id)) }
-
   claim every key: ItemKey {
-    if state.returns.row(key) is some(item) and verdicts.has(item.batch) {
+    if rows.row(key) is some(item) and verdicts.has(F.stock_in(item)) {
       any found in result { found.reports(state, recall, key, item) }
     }
   }
 
-  claim every each: FoundReturn {
-    result.count_of(each) == each.times_in(state, recall, state.returns.contents())
+  claim every each: F {
+    result.count_of(each) == times_in(each, state, recall, rows.contents())
   }
 
-  var found = List<FoundReturn>()
-  spec var left = state.returns.contents()
-  for row in state.returns.all() {
+  var found = List<F>()
+  spec var left = rows.contents()
+  for row in rows.all() {
     invariant every key: ItemKey { identical(left.get(key), _rest.rows_left().get(key)) }
     invariant every key: ItemKey {
-      if not left.has(key) and state.returns.row(key) is some(item) and verdicts.has(item.batch) {
+      if not left.has(key) and rows.row(key) is some(item) and verdicts.has(F.stock_in(item)) {
         any each in found { each.reports(state, recall, key, item) }
       }
     }
 
-    invariant every each: FoundReturn {
-      found.count_of(each) + each.times_in(state, recall, left)
-        == each.times_in(state, recall, state.returns.contents())
+    invariant every each: F {
+      found.count_of(each) + times_in(each, state, recall, left)
+        == times_in(each, state, recall, rows.contents())
     }
 
     item = row.value()
-    spec key = row.key()
-    proof one_return_fewer(state, recall, left, key, item)
-    spec left = left.without(key)
-    ReturnItem { batch, quantity, at, cancelled } = item
-    verdict = verdicts.get(batch) else continue
-    (pantry, id, _) = row.key()
-    pantry_name = state.pantries.get(pantry)?.name else panic("returns come from known pantries")
-    found.push(FoundReturn {
-      id,
-      pantry,
-      pantry_name,
-      at,
-      stock: batch,
-      quantity,
-      verdict,
-      cancelled,
-    })
+    proof one_item_fewer<F>(state, recall, left, row.key(), item)
+    spec left = left.without(row.key())
+    verdict = verdicts.get(F.stock_in(item)) else continue
+    key = row.key()
+    pantry_name = state.pantries.get(key.0)?.name else panic("an item names a known pantry")
+    found.push(F.of(key, item, pantry_name, verdict))
   }
 
   found
 }
 
-proof fn one_return_fewer(
+proof fn one_item_fewer<F: FoundItem>(
   state: State,
   recall: Str,
-  rows: SpecMap<ItemKey, ReturnItem>,
+  rows: SpecMap<ItemKey, F.Row>,
   key: ItemKey,
-  item: ReturnItem,
+  item: F.Row,
 ) {
   require identical(rows.get(key), some(item))
-  claim every each: FoundReturn {
-    each.times_in(state, recall, rows.without(key))
-      == each.times_in(state, recall, rows)
+  claim every each: F {
+    times_in(each, state, recall, rows.without(key))
+      == times_in(each, state, recall, rows)
         - if each.reports(state, recall, key, item) { 1 } else { 0 }
   }
 }
+
+// ## Products that were never received
 
 // A mistyped product code matches nothing, which would otherwise look like good news.
 fn never_received(state: State, lines: [Line]) -> List<Text> {
