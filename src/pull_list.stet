@@ -1,5 +1,5 @@
 // What a pantry has to take off its shelves, under all of the accepted recalls.
-part privacy, proofs/pull_list
+part proofs/cancelled_returns, proofs/privacy, proofs/pull_list
 
 import error
 import json { Json }
@@ -31,8 +31,8 @@ fn show_own(caller: SignedIn<Text>, request: Request, wanted: Wanted) -> Respons
   database.read(request, state => http.json_of(200, own_pull_list(state, caller.id, wanted.all)))
 }
 
-// privacy.stet proves that this reveals nothing about another pantry, so put new logic here and not
-// in the handler.
+// proofs/privacy.stet proves that this reveals nothing about another pantry, so put new logic here
+// and not in the handler.
 fn own_pull_list(state: State, caller: Str, all: Bool) -> PullList {
   claim fails == (state.pantries.row(caller) is none)
   claim if succeeds { identical(result, pull_list(state, caller, all)) }
@@ -157,46 +157,6 @@ spec fn is_unfinished(state: State, pantry: Str, stock: Str) -> Bool {
 
 spec fn Item.is_unfinished(self) -> Bool {
   any each in @look_for { each.outstanding > 0 }
-}
-
-// Once a return is cancelled, its recalled food is on that pantry's list. Nothing calls this.
-pub fn list_after_cancelling(state: State, key: ItemKey) -> PullList {
-  proved require pantry_stock.none_is_negative(state)
-  claim if succeeds
-      and state.returns.row(key) is some(undone)
-      and not undone.cancelled
-      and is_quarantined(state, undone.batch) {
-    any item in result.items {
-      item.stock == undone.batch
-        and every food in item.look_for { food.outstanding >= undone.quantity }
-    }
-  }
-
-  var after = copy state
-  undone = error.found(state.returns.get(key))
-
-  // allow(lost-edit): it's only read for the list
-  returns.cancel_return(edit after, key.1)
-  prove if not undone.cancelled {
-    every receipt: Text {
-      outstanding(after, key.0, undone.batch, receipt) >= undone.quantity
-    }
-  }
-
-  proof what_is_outstanding_was_sent(after, key.0, undone.batch)
-  list = pull_list(after, key.0, all: false)
-
-  prove every item in list.items {
-    if not undone.cancelled and item.stock == undone.batch {
-      every food in item.look_for { food.outstanding >= undone.quantity }
-    }
-  }
-
-  prove if not undone.cancelled and is_quarantined(after, undone.batch) {
-    any item in list.items { item.stock == undone.batch }
-  }
-
-  list
 }
 
 fn unfinished_among(take items: List<Item>) -> List<Item> {
@@ -345,7 +305,8 @@ spec fn Recalled.describes(self, id: Str, units: Int, state: State) -> Bool {
     }
 }
 
-// The proof in privacy.stet relies on this reading only receipts, recalls and what's in force.
+// proofs/privacy.stet relies on this reading only receipts, recalls and what's in force. So it
+// takes the contents from the parcels, and not from the batches.
 fn describe_all(state: State, parcels: [Parcel]) -> List<Item> {
   claim result.size == parcels.size
   claim every id: Text {
@@ -354,21 +315,8 @@ fn describe_all(state: State, parcels: [Parcel]) -> List<Item> {
 
   claim every at, item in result { item.is_made_from(parcels[at], state) }
 
-  holds = quarantine.holds_on(state, receipts_in(parcels))
+  holds = quarantine.holds_on(state, quarantine.receipts_in(parcels, parcel => parcel.contents))
   parcels.map(parcel => describe(state, holds, parcel))
-}
-
-fn receipts_in(parcels: [Parcel]) -> Set<Text> {
-  claim every parcel in parcels {
-    every id, _ in parcel.contents { result.has(id) }
-  }
-
-  var receipts = Set<Text>()
-  for parcel in parcels {
-    for id, _ in parcel.contents { receipts.add(id) }
-  }
-
-  receipts
 }
 
 spec fn Item.is_made_from(self, parcel: Parcel, state: State) -> Bool {

@@ -52,8 +52,8 @@ pub fn quarantined_among(state: State, ids: [Text]) -> Set<Text> {
   holds = holds_inside(state, ids)
   var quarantined = Set<Text>()
   for id in ids {
-    batch = state.batches.get(id) else continue
-    if batch.contents.any((receipt, _) => holds.has(receipt)) { quarantined.add(id) }
+    is_held = state.batches.read(id, batch => batch.contents.any((each, _) => holds.has(each)))
+    if is_held == true { quarantined.add(id) }
   }
 
   quarantined
@@ -104,7 +104,7 @@ pub fn holds_inside(state: State, batch_ids: [Text]) -> Holds {
     }
   }
 
-  holds_on(state, receipts_inside(state, batch_ids))
+  holds_on(state, receipts_in(batch_ids, id => state.batches.get(id)?.contents else Map()))
 }
 
 pub fn holds_on(state: State, receipts: Set<Text>) -> Holds {
@@ -126,17 +126,14 @@ pub fn holds_on(state: State, receipts: Set<Text>) -> Holds {
   holds
 }
 
-fn receipts_inside(state: State, batch_ids: [Text]) -> Set<Text> {
-  claim every batch_id in batch_ids {
-    if state.batches.row(batch_id) is some(batch) {
-      every id, _ in batch.contents { result.has(id) }
-    }
+pub fn receipts_in<T>(packages: [T], contents_of: fn(T) -> Map<Text, Size>) -> Set<Text> {
+  claim every package in packages {
+    every id, _ in contents_of(package) { result.has(id) }
   }
 
   var receipts = Set<Text>()
-  for batch_id in batch_ids {
-    batch = state.batches.get(batch_id) else continue
-    for id, _ in batch.contents { receipts.add(id) }
+  for package in packages {
+    for id, _ in contents_of(package) { receipts.add(id) }
   }
 
   receipts

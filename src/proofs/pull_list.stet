@@ -1,4 +1,4 @@
-// Lemmas for pull_list.stet. Most show that a walk under a pantry's id gives just its rows, in
+// Lemmas for pull_list.stet, which show that a walk under a pantry's id gives just its rows, in
 // order.
 part of pull_list
 
@@ -35,12 +35,4 @@ proof fn a_group_has_all_that_was_sent(rows: [DeliveryRow], state: State, stock:
     rows.filter(row => is_quarantined(state, row.1.batch)).filter(row => row.1.batch == stock),
     rows.filter(row => row.1.batch == stock),
   )
-}
-
-proof fn what_is_outstanding_was_sent(state: State, pantry: Str, stock: Str) {
-  claim if outstanding(state, pantry, stock, "") > 0 {
-    any key: ItemKey {
-      key.0 == pantry and state.deliveries.row(key)?.batch == stock
-    }
-  }
 }

@@ -37,92 +37,47 @@ pub fn other_pantries_change_no_reply(a: State, b: State, caller: Str, all: Bool
   proof_only(identical(first, second))
 }
 
-// The real route's change is such a difference, whether it succeeds or is refused partway.
-pub fn shipping_to_another_changes_no_reply(
-  state: State,
-  caller: Str,
-  all: Bool,
-  other: Str,
-  id: Str,
-  items: [Portion],
-  at: Moment,
-) -> ProofOnly<Bool> fails nothing {
-  claim result
+// What the real routes do for a pantry.
+pub type Change =
+  | ship(id: Text, pantry: Text, items: List<Portion>, at: Moment)
+  | take_back(id: Text, pantry: Text, items: List<Portion>, at: Moment)
+  | cancel_return(id: Text)
+  | report(id: Text, report: Report)
+  | cancel_report(id: Text)
 
-  if other == caller { return proof_only(true) }
-  var after = copy state
-
-  // allow(lost-edit): it's only compared with the original
-  ledger.ship(edit after, id, other, items, at) catch _ {}
-  other_pantries_change_no_reply(state, after, caller, all)
+spec fn Change.is_not_for(self, caller: Str, state: State) -> Bool {
+  match self {
+    :ship(_, pantry, _, _) | :take_back(_, pantry, _, _) => pantry != caller
+    :cancel_return(id) => every position: Int { state.returns.row((caller, id, position)) is none }
+    :report(_, report) => report.pantry != caller and not report.cancelled
+    :cancel_report(id) => state.reports.row(id)?.pantry != caller
+  }
 }
 
-// So are another pantry's returns and reports, and the cancelling of either.
-pub fn a_return_by_another_changes_no_reply(
-  state: State,
-  caller: Str,
-  all: Bool,
-  other: Str,
-  id: Str,
-  items: [Portion],
-  at: Moment,
-) -> ProofOnly<Bool> fails nothing {
-  claim result
-
-  if other == caller { return proof_only(true) }
-  var after = copy state
-
-  // allow(lost-edit): it's only compared with the original
-  returns.take_back(edit after, id, other, items, at) catch _ {}
-  other_pantries_change_no_reply(state, after, caller, all)
+inline fn Change.apply(self, edit state: State) {
+  match self {
+    :ship(id, pantry, items, at) => ledger.ship(edit state, id, pantry, items, at)
+    :take_back(id, pantry, items, at) => returns.take_back(edit state, id, pantry, items, at)
+    :cancel_return(id) => returns.cancel_return(edit state, id)
+    :report(id, report) => reports.save(edit state, id, report)
+    :cancel_report(id) => _ = reports.cancel(edit state, id)
+  }
 }
 
-pub fn a_report_by_another_changes_no_reply(
+// Each of those is such a difference, whether it succeeds or is refused partway.
+pub fn a_change_for_another_changes_no_reply(
   state: State,
   caller: Str,
   all: Bool,
-  id: Str,
-  report: Report,
+  change: Change,
 ) -> ProofOnly<Bool> fails nothing {
-  claim result
-
-  if report.pantry == caller or report.cancelled { return proof_only(true) }
-  var after = copy state
-
-  // allow(lost-edit): it's only compared with the original
-  reports.save(edit after, id, report) catch _ {}
-  other_pantries_change_no_reply(state, after, caller, all)
-}
-
-pub fn a_cancellation_by_another_changes_no_reply(
-  state: State,
-  caller: Str,
-  all: Bool,
-  id: Str,
-) -> ProofOnly<Bool> fails nothing {
-  claim result
-
-  if state.reports.get(id)?.pantry == caller { return proof_only(true) }
-  var after = copy state
-
-  // allow(lost-edit): it's only compared with the original
-  _ = reports.cancel(edit after, id) catch _ {}
-  other_pantries_change_no_reply(state, after, caller, all)
-}
-
-pub fn a_cancelled_return_of_another_changes_no_reply(
-  state: State,
-  caller: Str,
-  all: Bool,
-  id: Str,
-) -> ProofOnly<Bool> fails nothing {
-  proved require every position: Int { state.returns.row((caller, id, position)) is none }
+  proved require change.is_not_for(caller, state)
   claim result
 
   var after = copy state
 
   // allow(lost-edit): it's only compared with the original
-  returns.cancel_return(edit after, id) catch _ {}
+  change.apply(edit after) catch _ {}
   other_pantries_change_no_reply(state, after, caller, all)
 }
 
