@@ -99,7 +99,9 @@ pub fn save(edit state: State, id: Str, report: Report) {
     state.answers.put((pantry, item.stock), answers)
   }
 
+  // Saying this apart from the other sums spares the proof a long search.
   state.reports.insert(id, report)
+  prove if pantry_stock.reports_add_up(old state) { pantry_stock.reports_add_up(state) }
 }
 
 spec fn asked_of(items: [ReportItem], stock: Str, receipt: Str) -> Int {

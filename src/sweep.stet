@@ -362,8 +362,10 @@ fn find_repackings(
 
   var found = List<FoundRepacking>()
   for id, verdict in verdicts {
+    // A proof is slow to work this one out for itself.
+    invariant every each in found { each.is_true_to(state, recall) }
     invariant every each: Text {
-      found.count(boxes => boxes.id == each)
+      found.count(listed => listed.id == each)
         == if verdicts.has(each)
             and not _rest.has(each)
             and state.repackings.row(each) is not none {
@@ -376,7 +378,10 @@ fn find_repackings(
     Repacking { name, each_box, quantity, at } = state.repackings.get(id) else continue
     sources = Set.of(each_box.map(portion => portion.batch)).keys()
     through = sources.filter(source => verdicts.has(source))
-    found.push(FoundRepacking { id, name, at, quantity, verdict, through })
+    boxes = FoundRepacking { id, name, at, quantity, verdict, through }
+
+    prove boxes.is_true_to(state, recall)
+    found.push(boxes)
   }
 
   found
