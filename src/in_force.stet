@@ -114,8 +114,25 @@ pub proof fn a_start_restores_every_recall(state: State) {
   claim is_up_to_date(state)
 }
 
+const rows_in_a_change = 100
+
+// One change for all of the recalls would take several times the table's memory, and one for each
+// short recall would be slow. So this stops after the recall that brings it to `rows_in_a_change`.
+pub fn restore_some(edit state: State) {
+  claim keeps_what_is_restored(state, old state)
+  claim if is_up_to_date(old state) { is_up_to_date(state) }
+
+  enough = state.in_force.size() + rows_in_a_change
+  while not is_filled(state) and state.in_force.size() < enough {
+    invariant keeps_what_is_restored(state, old state)
+    invariant if is_up_to_date(old state) { is_up_to_date(state) }
+
+    restore_next(edit state)
+  }
+}
+
 // Restores one more accepted recall, or else records that the start has finished.
-pub fn restore_next(edit state: State) {
+fn restore_next(edit state: State) {
   claim keeps_what_is_restored(state, old state)
   claim if is_up_to_date(old state) { is_up_to_date(state) }
 

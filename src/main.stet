@@ -37,15 +37,13 @@ fn sign_in(request: http.SignInRequest) -> auth.SignIn<Text> {
   members.identify_caller(request, database.members())
 }
 
-// Each accepted recall has its own change, since one for them all would take several times the
-// table's memory.
 fn restore_recalls() {
   while not in_force.is_filled(database.state()) {
     database.change(rules.no_caller(), (state, tx) => {
       // The store refuses to add rows once memory is 75% full. Without this, a server that had
       // filled up couldn't start again, even to show a pull list.
       tx.allow_when_full()
-      in_force.restore_next(edit state)
+      in_force.restore_some(edit state)
     })
   }
 }
