@@ -30,7 +30,8 @@
   character is refused, and so is a donation whose code is a placeholder such as "n/a". A leading
   zero counts as the digit that a donation's code needs.
 - Two codes are near if they're all digits, one is the other with any one digit added at the end,
-  and the shorter has at least 7 digits. Separators and leading zeros don't count.
+  and the shorter has at least 7 digits. Separators and leading zeros don't count. Food whose code
+  is near a line's is possibly affected, unless that line's lots or dates clear it.
 - A recall's product is refused as rounded if it's a digit, a point, digits, E or e, and digits, as
   in 4.13E11, even with spaces around it.
 
