@@ -153,7 +153,8 @@ pub data LineIndexes { product_and_recall: store.Index<(Text, Text)> }
 
 pub LineIndexes is store.Indexes<LineKey, Line> {
   fn add_keys(edit self, key: LineKey, line: Line) {
-    @product_and_recall.add((line.product.key, key.0))
+    (recall, _) = key
+    @product_and_recall.add((line.product.key, recall))
   }
 }
 
@@ -163,7 +164,8 @@ pub data InForceIndexes { shortened: store.Index<Text> }
 
 pub InForceIndexes is store.Indexes<ProductAndRecall, ()> {
   fn add_keys(edit self, key: ProductAndRecall, _row: ()) {
-    if codes.shortened(key.0) is some(short) { @shortened.add(short) }
+    (product, _) = key
+    if codes.shortened(product) is some(short) { @shortened.add(short) }
   }
 }
 
