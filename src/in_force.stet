@@ -123,12 +123,7 @@ pub fn restore_some(edit state: State) {
   claim if is_up_to_date(old state) { is_up_to_date(state) }
 
   enough = state.in_force.size() + rows_in_a_change
-  while not is_filled(state) and state.in_force.size() < enough {
-    invariant keeps_what_is_restored(state, old state)
-    invariant if is_up_to_date(old state) { is_up_to_date(state) }
-
-    restore_next(edit state)
-  }
+  while not is_filled(state) and state.in_force.size() < enough { restore_next(edit state) }
 }
 
 // Restores one more accepted recall, or else records that the start has finished.

@@ -112,7 +112,6 @@ pub fn holds_on(state: State, receipts: Set<Text>) -> Holds {
 
   var holds = Holds(), lines = LinesInForce()
   for id in receipts {
-    invariant lines.are_of(state)
     invariant every each: Text {
       holds.has(each)
         == (receipts.has(each) and not _rest.has(each) and is_receipt_recalled(state, each))

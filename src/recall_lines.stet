@@ -134,8 +134,7 @@ pub fn RecallLines.new(state: State, recall: Str) -> RecallLines {
 
   var by_product = Map<Text, LineSet>(), longer = Map<Text, List<Text>>()
   products = products_of(state, recall)
-  for done, product in products {
-    invariant every each: Text { by_product.has(each) == products[..done].has(each) }
+  for product in products {
     invariant are_filed(longer, by_product)
 
     by_product[product] = lines_for(state, recall, product)

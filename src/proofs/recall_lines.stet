@@ -74,12 +74,14 @@ proof fn no_other_line_matters(
       and sets[at].1.verdict_on(label) == product_verdict(state, id, product, label)
   }
 
+  // Whatever a set finds, a line in force finds too.
   prove every verdict: Verdict {
     if verdict is not :clear and some_set_finds(sets, recall, label, verdict) {
       is_found_in_force(state, recall, label, verdict)
     }
   }
 
+  // The other way round, a line that covers the label is in one of the sets.
   prove every key: LineKey {
     if key.0 == recall
         and in_force.has_line(state, key)
@@ -90,6 +92,7 @@ proof fn no_other_line_matters(
     }
   }
 
+  // And no set's verdict is worse than their worst.
   prove every (product, id) in keys {
     if id == recall {
       Int(product_verdict(state, recall, product, label)) <= Int(worst_of(sets, recall, label))
