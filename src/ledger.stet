@@ -1,7 +1,6 @@
 // The moves that stock can make, apart from those in returns.stet. Each claims that it neither
 // loses nor invents a unit. One that fails may have edited the State, and relies on the store to
-// undo that. The id of a new row comes from `tx.new_id()`, and never from a client. If it were in
-// use, `insert` would panic.
+// undo that. The id of a new row comes from `tx.new_id()`, and never from a client.
 import error
 import ./pantry_stock { none_is_negative, packages_in }
 import ./quarantine
@@ -10,7 +9,9 @@ import ./state { Batch, Delivery, Discard, Portion, Quantity, Receipt, Repacking
 pub const max_receipts_in_a_box = 200
 
 // A receipt's loose units are a batch, under the receipt's own id.
+// allow(slow-guard): the require is one search of a tree, and not a walk through the table
 pub fn receive(edit state: State, id: Str, take receipt: Receipt) {
+  require not state.batches.has(id)
   claim if (old state).is_balanced() { state.is_balanced() }
   claim identical(state.receipts.row(id), some(old receipt))
   claim state.batches.row(id)?.on_hand == (old receipt).quantity
@@ -22,7 +23,9 @@ pub fn receive(edit state: State, id: Str, take receipt: Receipt) {
 
 // The boxes are a new batch, under the repacking's id. Boxes that go into them are recorded by
 // their receipts, so a recall finds its units in one step however often they've been repacked.
+// allow(slow-guard): the require is one search of a tree, and not a walk through the table
 pub fn repack(edit state: State, id: Str, take repacking: Repacking) {
+  require not state.batches.has(id)
   claim if succeeds and (old state).is_balanced() { state.is_balanced() }
 
   // A box's record has all that was in the stock that went into it, or a recall would miss it.
